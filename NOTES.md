@@ -1,0 +1,36 @@
+# Notes
+
+## Open questions
+- **Does an income that goes past the third band still "reach the third band"?** We say no. The brief speaks of landing in the intended band, so an example makes its point only while its last dollar is in that band.
+- **How are fractions of a cent rounded?** Each band's tax is rounded to the nearest cent, with half a cent going up, and the total is the sum of those amounts. So a total can differ by a few cents from one that's rounded only once.
+- **Can an income have cents?** No. Incomes and band limits are whole dollars.
+- **Is an admin one of the technical staff?** No. An admin gives out roles, and can't change rates or examples.
+- **Should an example that misses its point stop a year from being published?** No, since rates may have to go out on the day. That example is kept from visitors in that year until a writer mends it.
+
+## Rules that must always hold
+| Who | Sees | Changes |
+|-|-|-|
+| A visitor, or a reader with an account | Published years, and the published examples that make their point in them | Nothing |
+| A writer | Every year and example, and the history of the rates | Examples, and their incomes for each year |
+| Technical staff | The same | Years: their bands and rates, and whether they're published |
+| An admin | The same, and the list of people | Who has an account, and their role |
+
+1. Every dollar of an income falls in exactly one band.
+2. The amounts that are shown add up to the total that's shown, to the cent.
+3. An example is listed for attention exactly when its income doesn't do what its purpose says. Every income in the range that's offered would work, and no other would.
+4. Only technical staff can change rates, or start, publish, withdraw or delete a year.
+5. Visitors never see a draft year's figures, including the incomes that were chosen for it.
+6. Visitors never see an example in a year where it misses its point.
+7. What's published is exactly the draft. Its rates then can't change unless the year is withdrawn.
+8. Every change to a year's rates is recorded with who made it, and that record never changes.
+9. Only writers can change examples.
+10. Nobody overwrites, publishes or deletes a colleague's change that they haven't seen.
+
+## Other rules
+- A tax year runs from 1 April to 31 March, New Zealand time. The guide opens at today's year if that's published, and otherwise at the nearest published one.
+- A year has 1 to 12 bands. A limit belongs to the band below it. A rate is from 0% to 100%, with up to two decimals, and an income is from $1 to $1,000,000,000.
+- A purpose names a band, by number or as the top one, and says that the income reaches it, only just enters it (by up to $1,000) or exactly fills it.
+- An example has a usual income, and a writer can give it another for one year. That income has to make the example's point when it's saved.
+- A new year takes over the incomes that were set for the latest published year before it, and never those of a draft.
+- A new example is unpublished. Any writer can change any example, and a change to a published one shows at once. An example's number is never used again.
+- Nobody joins without an admin's invitation.
