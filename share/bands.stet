@@ -1,6 +1,6 @@
 // A year's income bands. Only the limits between them are entered, so there's no way to write down
 // a gap or an overlap. In code, bands are counted from 0.
-import ./figures { Rate, max_income }
+import ./figures { Income, Rate, max_income }
 
 pub const max_bands = 12
 
@@ -20,7 +20,15 @@ pub type Source = Text where it.char_count() <= 200, "Keep the source to 200 cha
 pub data Rates { scale: Scale, source: Source = "" }
 
 pub fn is_ascending(lower: [Band]) -> Bool {
+  claim result == every b in 0..lower.size {
+    every a in 0..b { lower[a].up_to < lower[b].up_to }
+  }
+
   for i in 1..lower.size {
+    invariant every b in 0..min(i, lower.size) {
+      every a in 0..b { lower[a].up_to < lower[b].up_to }
+    }
+
     if lower[i - 1].up_to >= lower[i].up_to { return false }
   }
 
@@ -40,4 +48,24 @@ pub fn Scale.last_dollar(self, band: Int) -> Int {
 
 pub fn Scale.rate(self, band: Int) -> Rate {
   if band == @top_band() { @top_rate } else { @lower[band].rate }
+}
+
+// What it means for the nth dollar of an income to fall in a band: it's over the limit below, and
+// isn't over the band's own. Claims use this, and the code doesn't.
+pub spec fn Scale.holds(self, band: Int, dollar: Int) -> Bool {
+  0 <= band <= @lower.size
+    and dollar >= 1
+    and (band == 0 or dollar > @lower[band - 1].up_to)
+    and (band == @lower.size or dollar <= @lower[band].up_to)
+}
+
+// The band that an income lands in, which is the one that has its last dollar.
+pub fn Scale.band_of(self, income: Income) -> Int {
+  // Every dollar falls in exactly one band.
+  claim @holds(result, income)
+  claim every band: Int {
+    if @holds(band, income) { band == result }
+  }
+
+  @lower.find_where(band => income <= band.up_to) else @top_band()
 }

@@ -11,6 +11,10 @@ pub type Rate = Percent where 0 <= it <= 100, "Enter a rate from 0% to 100%."
 
 pub fn dollars(amount: Int) -> Text { "${amount.with_commas()}" }
 
+pub fn money(amount: Money) -> Text {
+  "{dollars(amount.units / 100)}.{(amount.units % 100).zero_pad(2)}"
+}
+
 // Leaves off trailing zeros, as in "10.5%".
 pub fn percent(rate: Percent) -> Text {
   (whole, hundredths) = (rate.units / 100, rate.units % 100)
@@ -24,4 +28,5 @@ pub fn percent(rate: Percent) -> Text {
 }
 
 expect dollars(1_053_500) == "$1,053,500"
+expect money(10_220.05) == "$10,220.05" and money(0.3) == "$0.30"
 expect percent(30) == "30%" and percent(10.5) == "10.5%" and percent(30.09) == "30.09%"
