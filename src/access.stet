@@ -1,10 +1,18 @@
 // Who may see and do what. Queries and mutations ask these functions, and don't test the user
 // themselves.
+import calls
 import server/backend { User }
+import server/private_rows { Private }
 import ./roles
 import ./roles { Role }
+import ./state { Edition, State, office }
 
-pub type Right = see_drafts | write_examples | change_rates | manage_people
+pub table Right  | refusal: Str {
+  see_drafts     | "Only the office's staff can see that."
+  write_examples | "Only writers can change examples."
+  change_rates   | "Only technical staff can change rates."
+  manage_people  | "Only admins can manage accounts."
+}
 
 // The first row that matches wins.
 table has_right(role: Role, right: Right) -> Bool {
@@ -18,5 +26,37 @@ table has_right(role: Role, right: Right) -> Bool {
 
 // A visitor is none.
 pub fn may(user: User?, right: Right) -> Bool {
+  claim if user is none { not result }
+
   user is some(known) and has_right(roles.with_rank(known.role), right)
+}
+
+pub fn permit(user: User, right: Right) {
+  if not may(user, right) { fail calls.forbidden(right.refusal) }
+}
+
+// This is the only way for a query or a mutation to look inside a private row.
+pub fn open<T>(user: User?, stored: Private<T>) -> read T? {
+  from stored
+
+  claim if result is not none { may(user, :see_drafts) }
+
+  if not may(user, :see_drafts) { return none }
+  stored.read(private_rows.read_as(office))
+}
+
+// ## Years
+
+// The years that the user may know of, with the newest first.
+pub fn years(db: State, user: User?) -> List<Int> {
+  var known = db.published.all().keys()
+  if may(user, :see_drafts) { known.append(db.drafts.all().keys()) }
+  known.sorted().reversed()
+}
+
+// To someone who may not see it, a draft is just like a year that doesn't exist.
+pub fn edition(db: State, user: User?, year: Int) -> Edition {
+  if db.published.get(year) is some(published) { return published }
+  if db.drafts.get(year) is some(stored) and open(user, stored) is some(draft) { return draft }
+  fail calls.not_found("That tax year isn't in the guide.")
 }

@@ -1,9 +1,11 @@
 import server/access_test { Customer }
-import server/scenarios { anonymous }
+import server/scenarios { TestClient, anonymous }
 import server/two_worlds
+import ../share/bands { new_scale, old_scale }
 import ./account { joined, signed_in }
 import ./main { play }
 import ./people { invited }
+import ./years { change_of, draft_year, publish_year, seen_year }
 
 // This fails if a user can see or change what's another's, or use what's only for staff. It finds
 // each export by itself, so keep it when you replace the example. If the app is meant to share
@@ -33,6 +35,9 @@ test "only an admin can tell what someone's email address is" with scenarios {
   })
 }
 
+// These list what others may use after `except`, so that a route that's added later is refused too.
+const changing_rates = "/_calls/years/* except /_calls/years/list /_calls/years/one"
+
 // This is called for each of two users, on one server. If the test can't make an export work, it
 // prints a line to add here, and a release waits for that.
 fn set_up_users(name: Str) -> Customer {
@@ -40,11 +45,29 @@ fn set_up_users(name: Str) -> Customer {
   expect signed_out.post("/_calls/sign_out", "").status() == 204
   ((writer, _), (leaver, leaver_id)) =
     (invited("writer-{name}", :writer), invited("left-{name}", :technical))
+  (technical, _) = invited("technical-{name}", :technical)
+  use_years(technical, if name == access_test.names[0] { 2020 } else { 2030 })
   Customer {
     people: [user],
-    staff: [copy admin, copy writer],  // They may see every user's data.
-    staff_only: ["/_calls/people/*"],
-    refused: [(signed_out, "/_calls/account/my_name"), (writer, "/_calls/people/*")],
+    staff: [copy admin, copy writer, copy technical],  // They may see every user's data.
+    staff_only: ["/_calls/people/*", "/_calls/years/*"],
+    refused: [
+      (signed_out, "/_calls/account/my_name"),
+      (copy writer, "/_calls/people/*"),
+      (copy technical, "/_calls/people/*"),
+      (copy writer, changing_rates),
+      (copy admin, changing_rates),
+    ],
     leavers: [(leaver, admin.new_call(Server.people.set_disabled(leaver_id, true)))],
   }
+}
+
+// Leaves a published year and a draft, and shows the test a call of each kind that works.
+fn use_years(technical: TestClient, first: Int) {
+  publish_year(technical, first, old_scale())
+  technical.send(Server.years.withdraw(seen_year(technical, first)))
+  technical.send(Server.years.delete(seen_year(technical, first)))
+  publish_year(technical, first + 1, old_scale())
+  draft_year(technical, first + 2, old_scale())
+  _ = technical.send(Server.years.save(first + 2, change_of(old_scale(), new_scale())))
 }

@@ -1,8 +1,7 @@
 // The guide as it's read, which is all that visitors can ask for.
 import server/backend { User }
+import ./access
 import ./state { State }
 
 // The newest year comes first.
-export query years(_user: User?, db: State) -> List<Int> by anyone {
-  db.published.all().reversed().keys()
-}
+export query years(user: User?, db: State) -> List<Int> by anyone { access.years(db, user) }

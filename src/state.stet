@@ -1,6 +1,7 @@
 // What the server saves, and the rules that it follows. Rows are held in memory, and each change is
 // synced to a log on disk before the reply is sent.
 import server/members
+import server/private_rows { Private }
 import server/saved_state
 import server/store
 import ../share/bands { Rates }
@@ -13,10 +14,16 @@ pub type UserName = Text
 // The guide for one tax year.
 pub data Edition { rates: Rates }
 
+// The owner of every private row. access.stet says who may read them.
+pub const office = "office"
+
 pub type State {
   // By user id. Show these to others, and not email addresses.
   pub names: store.Table<Text, UserName> = store.Table(),
-  pub published: store.Table<Int, Edition> = store.Table(),  // by tax year
+
+  // By tax year. Drafts have a table of their own, so that nothing a visitor asks for touches them.
+  pub published: store.Table<Int, Edition> = store.Table(),
+  pub drafts: store.Table<Int, Private<Edition>> = store.Table(),
 }
 
 pub State is store.Tables
@@ -43,7 +50,7 @@ pub State is saved_state.Stored {
   // nothing is saved. To add a rule, copy one of these, and test it in state.tests.
   fn rules(before: State, after: State, edit tx: saved_state.Tx) {
     // A new table won't compile until it's listed here. Give it a rule, or write `name: _`.
-    State { names, published } = after
+    State { names, published, drafts } = after
 
     only_own_name = names.all_changes(before.names, (member_id, _, _) => member_id == tx.user_id)
     tx.guard_rule(
@@ -51,11 +58,43 @@ pub State is saved_state.Stored {
       only_own_name or tx.role == Role.admin.rank(),
     )
 
+    reader = private_rows.read_as(office)
     same_rates = published.all_changes(before.published, (_, was, now) => was?.rates == now?.rates)
+      and drafts.all_changes(before.drafts, (_, was, now) => {
+        opened(was, reader)?.rates == opened(now, reader)?.rates
+      })
+
     kept_rates = tx.keeps_rule(
       "only technical staff can change rates",
       same_rates or tx.role == Role.technical.rank(),
     )
     proved require kept_rates
+
+    as_drafted = published.all_changes(before.published, (year, was, now) => match (was, now) {
+      (none, some(_)) => now == opened(before.drafts.get(year), reader)
+      (some(earlier), some(later)) => earlier.rates == later.rates
+      (_, none) => true
+    })
+
+    kept_as_drafted = tx.keeps_rule("a published year has the rates of its draft", as_drafted)
+    proved require kept_as_drafted
   }
+
+  fn invariants(before: State, after: State, edit checks: saved_state.Checks) {
+    State { published, drafts, .. } = after
+    one_status = published.all_changes(
+      before.published,
+      (year, _, now) => now is none or not drafts.has(year),
+    )
+      and drafts.all_changes(
+        before.drafts,
+        (year, _, now) => now is none or not published.has(year),
+      )
+    kept_one_status = checks.keeps_rule("no year is both a draft and published", one_status)
+    proved require kept_one_status
+  }
+}
+
+fn opened(draft: Private<Edition>?, reader: private_rows.Reader) -> Edition? {
+  (try draft).read(reader)
 }

@@ -7,10 +7,13 @@ fn flat(rate: Rate) -> Edition {
   Edition { rates: Rates { scale: Scale { lower: [], top_rate: rate } } }
 }
 
+fn draft(rate: Rate) -> Private<Edition> { Private(office, flat(rate)) }
+
 // Returns the rule that stops Ann from making this edit in the given role, or "" if none does.
 fn broken_rule(role: Role, make_edit: fn(edit State)) -> Text {
   var before = State {}
   before.published.insert(2027, flat(20))
+  before.drafts.insert(2028, draft(21))
   var after = copy before, tx = saved_state.fake_tx("ann", Moment.epoch(), role.rank())
   make_edit(edit after)
   saved_state.run_rules(before, after, edit tx)
@@ -27,4 +30,26 @@ test "only technical staff can change rates" {
   role: Role = each(:reader, :writer, :admin)
   expect broken_rule(role, db => db.published.put(2027, flat(25))).contains("only technical")
   expect broken_rule(role, db => db.published.remove(2027)).contains("only technical")
+  expect broken_rule(role, db => db.drafts.put(each(2028, 2029), draft(25)))
+    .contains("only technical")
+  expect broken_rule(role, db => db.drafts.remove(2028)).contains("only technical")
+  expect broken_rule(role, db => publish_2028(edit db, 21)).contains("only technical")
+  expect broken_rule(:technical, db => db.drafts.put(2028, draft(25))) == ""
+}
+
+fn publish_2028(edit db: State, rate: Rate) {
+  db.drafts.remove(2028)
+  db.published.put(2028, flat(rate))
+}
+
+test "a published year has the rates of its draft" {
+  expect broken_rule(:technical, db => publish_2028(edit db, 21)) == ""
+  expect broken_rule(:technical, db => publish_2028(edit db, 22)).contains("of its draft")
+  expect broken_rule(:technical, db => db.published.put(each(2027, 2030), flat(25)))
+    .contains("of its draft")
+}
+
+test "no year is both a draft and published" {
+  expect broken_rule(:technical, db => db.drafts.put(2027, draft(20))).contains("both")
+  expect broken_rule(:technical, db => db.published.put(2028, flat(21))).contains("both")
 }

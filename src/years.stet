@@ -1,0 +1,80 @@
+// Technical staff start each year as a draft, and publish it when its rates are settled.
+import calls { Edit, Seen }
+import server/backend { User }
+import server/private_rows { Private }
+import ../share/bands { Rates }
+import ../share/tax_year { TaxYear }
+import ./access
+import ./state { Edition, State, office }
+
+pub data Year { key year: Int, is_draft: Bool, rates: Rates }
+
+fn shown(db: State, year: Int, edition: Edition) -> Year {
+  Year { year, is_draft: not db.published.has(year), rates: edition.rates }
+}
+
+// The newest year comes first.
+export query list(user: User, db: State) -> List<Year> {
+  access.permit(user, :see_drafts)
+  access.years(db, user).map(year => shown(db, year, access.edition(db, user, year)))
+}
+
+export query one(user: User, db: State, year: Int) -> Year {
+  access.permit(user, :see_drafts)
+  shown(db, year, access.edition(db, user, year))
+}
+
+export mutation start(user: User, edit db: State, year: TaxYear, rates: Rates) -> TaxYear {
+  access.permit(user, :change_rates)
+  if db.published.has(year) or db.drafts.has(year) {
+    fail calls.invalid("{tax_year.label(year)} has already been started.", field: "year")
+  }
+
+  db.drafts.insert(year, Private(office, Edition { rates }))
+  year
+}
+
+export mutation save(user: User, edit db: State, year: Int, change: Edit<Rates>) -> Rates {
+  access.permit(user, :change_rates)
+  if db.published.has(year) {
+    fail calls.invalid("This year has been published. Withdraw it to change its rates.")
+  }
+
+  edition = access.edition(db, user, year)
+  rates = change.over(edition.rates)
+  if rates != edition.rates { db.drafts.put(year, Private(office, Edition { rates })) }
+  rates
+}
+
+export mutation publish(user: User, edit db: State, seen: Seen<Year>) {
+  (year, edition) = to_decide_on(db, user, seen)
+  if db.published.has(year) { fail calls.invalid("This year is already published.") }
+  db.drafts.remove(year)
+  db.published.insert(year, edition)
+}
+
+// Makes a published year a draft again, so that a mistake in it can be put right.
+export mutation withdraw(user: User, edit db: State, seen: Seen<Year>) {
+  (year, edition) = to_decide_on(db, user, seen)
+  if not db.published.has(year) { fail calls.invalid("This year is already a draft.") }
+  db.published.remove(year)
+  db.drafts.put(year, Private(office, edition))
+}
+
+export mutation delete(user: User, edit db: State, seen: Seen<Year>) {
+  (year, _) = to_decide_on(db, user, seen)
+  if db.published.has(year) {
+    fail calls.invalid("Withdraw this year before you delete it.")
+  }
+
+  db.drafts.remove(year)
+}
+
+// Refuses if the year's rates or its status have changed since the user saw them.
+fn to_decide_on(db: State, user: User, seen: Seen<Year>) -> (Int, Edition) {
+  access.permit(user, :change_rates)
+  year = seen.value.year
+  edition = access.edition(db, user, year)
+  seen.check_unchanged(shown(db, year, edition))
+  (year, edition)
+}
