@@ -5,7 +5,7 @@ import server/backend { User }
 import server/private_rows { Private }
 import ./roles
 import ./roles { Role }
-import ./state { Edition, State, office }
+import ./state { Edition, Event, State, office }
 
 pub table Right  | refusal: Str {
   see_drafts     | "Only the office's staff can see that."
@@ -59,4 +59,9 @@ pub fn edition(db: State, user: User?, year: Int) -> Edition {
   if db.published.get(year) is some(published) { return published }
   if db.drafts.get(year) is some(stored) and open(user, stored) is some(draft) { return draft }
   fail calls.not_found("That tax year isn't in the guide.")
+}
+
+pub fn history(db: State, user: User, year: Int) -> List<Event> {
+  permit(user, :see_drafts)
+  db.history.all().under(year).values().filter_map(stored => copy open(user, stored))
 }

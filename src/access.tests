@@ -50,7 +50,7 @@ fn set_up_users(name: Str) -> Customer {
   Customer {
     people: [user],
     staff: [copy admin, copy writer, copy technical],  // They may see every user's data.
-    staff_only: ["/_calls/people/*", "/_calls/years/*"],
+    staff_only: ["/_calls/people/*", "/_calls/years/*", "/_calls/history/*"],
     refused: [
       (signed_out, "/_calls/account/my_name"),
       (copy writer, "/_calls/people/*"),

@@ -14,6 +14,11 @@ pub type UserName = Text
 // The guide for one tax year.
 pub data Edition { rates: Rates }
 
+pub type Action = started | changed | published | withdrew | deleted
+
+// Something that was done to a year, with the rates that it then had.
+pub data Event { at: Moment, user_id: Text, action: Action, rates: Rates }
+
 // The owner of every private row. access.stet says who may read them.
 pub const office = "office"
 
@@ -24,6 +29,9 @@ pub type State {
   // By tax year. Drafts have a table of their own, so that nothing a visitor asks for touches them.
   pub published: store.Table<Int, Edition> = store.Table(),
   pub drafts: store.Table<Int, Private<Edition>> = store.Table(),
+
+  // By tax year, and then in the order that things happened.
+  pub history: store.Table<(Int, Text), Private<Event>> = store.Table(),
 }
 
 pub State is store.Tables
@@ -50,7 +58,7 @@ pub State is saved_state.Stored {
   // nothing is saved. To add a rule, copy one of these, and test it in state.tests.
   fn rules(before: State, after: State, edit tx: saved_state.Tx) {
     // A new table won't compile until it's listed here. Give it a rule, or write `name: _`.
-    State { names, published, drafts } = after
+    State { names, published, drafts, history } = after
 
     only_own_name = names.all_changes(before.names, (member_id, _, _) => member_id == tx.user_id)
     tx.guard_rule(
@@ -78,6 +86,23 @@ pub State is saved_state.Stored {
 
     kept_as_drafted = tx.keeps_rule("a published year has the rates of its draft", as_drafted)
     proved require kept_as_drafted
+
+    is_recorded = published.all_changes(before.published, (year, was, now) => {
+      was?.rates == now?.rates or history.count_under(year) > before.history.count_under(year)
+    })
+
+    is_draft_recorded = drafts.all_changes(before.drafts, (year, was, now) => {
+      opened(was, reader)?.rates == opened(now, reader)?.rates
+        or history.count_under(year) > before.history.count_under(year)
+    })
+
+    kept_recorded =
+      tx.keeps_rule("every change of rates is recorded", is_recorded and is_draft_recorded)
+    proved require kept_recorded
+
+    is_fixed = history.all_old_rows(before.history, _ => false)
+    kept_fixed = tx.keeps_rule("the history never changes", is_fixed)
+    proved require kept_fixed
   }
 
   fn invariants(before: State, after: State, edit checks: saved_state.Checks) {

@@ -9,11 +9,17 @@ fn flat(rate: Rate) -> Edition {
 
 fn draft(rate: Rate) -> Private<Edition> { Private(office, flat(rate)) }
 
+fn record(edit db: State, year: Int, id: Str) {
+  event = Event { at: Moment.epoch(), user_id: "ann", action: :changed, rates: flat(21).rates }
+  db.history.put((year, id), Private(office, event))
+}
+
 // Returns the rule that stops Ann from making this edit in the given role, or "" if none does.
 fn broken_rule(role: Role, make_edit: fn(edit State)) -> Text {
   var before = State {}
   before.published.insert(2027, flat(20))
   before.drafts.insert(2028, draft(21))
+  record(edit before, 2028, "first")
   var after = copy before, tx = saved_state.fake_tx("ann", Moment.epoch(), role.rank())
   make_edit(edit after)
   saved_state.run_rules(before, after, edit tx)
@@ -34,12 +40,18 @@ test "only technical staff can change rates" {
     .contains("only technical")
   expect broken_rule(role, db => db.drafts.remove(2028)).contains("only technical")
   expect broken_rule(role, db => publish_2028(edit db, 21)).contains("only technical")
-  expect broken_rule(:technical, db => db.drafts.put(2028, draft(25))) == ""
+  expect broken_rule(:technical, db => change_2028(edit db, recorded_under: 2028)) == ""
 }
 
 fn publish_2028(edit db: State, rate: Rate) {
   db.drafts.remove(2028)
   db.published.put(2028, flat(rate))
+  record(edit db, 2028, "second")
+}
+
+fn change_2028(edit db: State, recorded_under: Int) {
+  db.drafts.put(2028, draft(25))
+  record(edit db, recorded_under, "second")
 }
 
 test "a published year has the rates of its draft" {
@@ -50,6 +62,22 @@ test "a published year has the rates of its draft" {
 }
 
 test "no year is both a draft and published" {
-  expect broken_rule(:technical, db => db.drafts.put(2027, draft(20))).contains("both")
-  expect broken_rule(:technical, db => db.published.put(2028, flat(21))).contains("both")
+  broken = broken_rule(:technical, db => {
+    db.published.put(2028, flat(21))
+    record(edit db, 2028, "second")
+  })
+
+  also_broken = broken_rule(:technical, db => {
+    db.drafts.put(2027, draft(20))
+    record(edit db, 2027, "first")
+  })
+
+  expect broken.contains("both") and also_broken.contains("both")
+}
+
+test "every change of rates is recorded, and the history never changes" {
+  expect broken_rule(:technical, db => change_2028(edit db, recorded_under: 2027))
+    .contains("is recorded")
+  expect broken_rule(:technical, db => db.published.remove(2027)).contains("is recorded")
+  expect broken_rule(:technical, db => db.history.remove((2028, "first"))).contains("never changes")
 }

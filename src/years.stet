@@ -1,10 +1,11 @@
 // Technical staff start each year as a draft, and publish it when its rates are settled.
 import calls { Edit, Seen }
-import server/backend { User }
+import server/backend { Tx, User }
 import server/private_rows { Private }
 import ../share/bands { Rates }
 import ../share/tax_year { TaxYear }
 import ./access
+import ./history
 import ./state { Edition, State, office }
 
 pub data Year { key year: Int, is_draft: Bool, rates: Rates }
@@ -24,17 +25,30 @@ export query one(user: User, db: State, year: Int) -> Year {
   shown(db, year, access.edition(db, user, year))
 }
 
-export mutation start(user: User, edit db: State, year: TaxYear, rates: Rates) -> TaxYear {
+export mutation start(
+  user: User,
+  edit db: State,
+  edit tx: Tx,
+  year: TaxYear,
+  rates: Rates,
+) -> TaxYear {
   access.permit(user, :change_rates)
   if db.published.has(year) or db.drafts.has(year) {
     fail calls.invalid("{tax_year.label(year)} has already been started.", field: "year")
   }
 
   db.drafts.insert(year, Private(office, Edition { rates }))
+  history.record(edit db, edit tx, year, :started, rates)
   year
 }
 
-export mutation save(user: User, edit db: State, year: Int, change: Edit<Rates>) -> Rates {
+export mutation save(
+  user: User,
+  edit db: State,
+  edit tx: Tx,
+  year: Int,
+  change: Edit<Rates>,
+) -> Rates {
   access.permit(user, :change_rates)
   if db.published.has(year) {
     fail calls.invalid("This year has been published. Withdraw it to change its rates.")
@@ -42,32 +56,37 @@ export mutation save(user: User, edit db: State, year: Int, change: Edit<Rates>)
 
   edition = access.edition(db, user, year)
   rates = change.over(edition.rates)
-  if rates != edition.rates { db.drafts.put(year, Private(office, Edition { rates })) }
+  if rates == edition.rates { return rates }
+  db.drafts.put(year, Private(office, Edition { rates }))
+  history.record(edit db, edit tx, year, :changed, rates)
   rates
 }
 
-export mutation publish(user: User, edit db: State, seen: Seen<Year>) {
+export mutation publish(user: User, edit db: State, edit tx: Tx, seen: Seen<Year>) {
   (year, edition) = to_decide_on(db, user, seen)
   if db.published.has(year) { fail calls.invalid("This year is already published.") }
   db.drafts.remove(year)
   db.published.insert(year, edition)
+  history.record(edit db, edit tx, year, :published, edition.rates)
 }
 
 // Makes a published year a draft again, so that a mistake in it can be put right.
-export mutation withdraw(user: User, edit db: State, seen: Seen<Year>) {
+export mutation withdraw(user: User, edit db: State, edit tx: Tx, seen: Seen<Year>) {
   (year, edition) = to_decide_on(db, user, seen)
   if not db.published.has(year) { fail calls.invalid("This year is already a draft.") }
   db.published.remove(year)
   db.drafts.put(year, Private(office, edition))
+  history.record(edit db, edit tx, year, :withdrew, edition.rates)
 }
 
-export mutation delete(user: User, edit db: State, seen: Seen<Year>) {
-  (year, _) = to_decide_on(db, user, seen)
+export mutation delete(user: User, edit db: State, edit tx: Tx, seen: Seen<Year>) {
+  (year, edition) = to_decide_on(db, user, seen)
   if db.published.has(year) {
     fail calls.invalid("Withdraw this year before you delete it.")
   }
 
   db.drafts.remove(year)
+  history.record(edit db, edit tx, year, :deleted, edition.rates)
 }
 
 // Refuses if the year's rates or its status have changed since the user saw them.

@@ -1,0 +1,27 @@
+// The record of what technical staff have done to each year.
+import server/backend { Tx, User }
+import server/private_rows { Private }
+import ../share/bands { Rates }
+import ./access
+import ./account
+import ./state { Event, State, office }
+
+pub type Action = state.Action
+
+// `rates` are the year's rates once the action was done.
+pub data Entry { at: Moment, name: Text, action: Action, rates: Rates }
+
+pub fn record(edit db: State, edit tx: Tx, year: Int, action: Action, rates: Rates) {
+  event = Event { at: tx.now, user_id: tx.user_id, action, rates }
+  db.history.insert((year, tx.new_id()), Private(office, event))
+}
+
+// The oldest entry comes first.
+export query of_year(user: User, db: State, year: Int) -> List<Entry> {
+  access.history(db, user, year).map(event => Entry {
+    at: event.at,
+    name: account.name_of(db, event.user_id),
+    action: event.action,
+    rates: event.rates,
+  })
+}
