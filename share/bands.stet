@@ -1,6 +1,6 @@
 // A year's income bands. Only the limits between them are entered, so there's no way to write down
 // a gap or an overlap. In code, bands are counted from 0.
-import ./figures { Income, Rate, max_income }
+import ./figures { Income, Rate, dollars, max_income }
 
 pub const max_bands = 12
 
@@ -48,6 +48,11 @@ pub fn Scale.last_dollar(self, band: Int) -> Int {
 
 pub fn Scale.rate(self, band: Int) -> Rate {
   if band == @top_band() { @top_rate } else { @lower[band].rate }
+}
+
+pub fn Scale.range_text(self, band: Int) -> Text {
+  first = dollars(@first_dollar(band))
+  if band == @top_band() { "{first} and over" } else { "{first} to {dollars(@last_dollar(band))}" }
 }
 
 // What it means for the nth dollar of an income to fall in a band: it's over the limit below, and

@@ -3,7 +3,18 @@
 /* The build works out the page's colors from this one. `stet doc PAGE-PARTS.look` has the other settings, and the classes. */
 @palette { color: #14586b; gray: warm }
 
-:root { --font-heading: Charter, "Bitstream Charter", "Iowan Old Style", Georgia, serif }
+:root {
+  --font-heading: Charter, "Bitstream Charter", "Iowan Old Style", Georgia, serif;
+  --tint: color-mix(in oklab, var(--primary) 13%, var(--background));
+}
+
+h1 .badge, h2 .badge { font-family: var(--font-sans); vertical-align: middle }
+
+/* A main column with a narrower one beside it, which goes underneath on a small screen. */
+.with-aside { display: grid; grid-template-columns: minmax(0, 1fr); gap: 2rem; align-items: start }
+@media (width >= 60rem) {
+  .with-aside { grid-template-columns: minmax(0, 1fr) 20rem }
+}
 
 /* Signing in */
 .way-back { text-align: center }

@@ -1,6 +1,7 @@
 // Technical staff start each year as a draft, and publish it when its rates are settled.
 import calls { Edit, Seen }
-import server/backend { Tx, User }
+import fields
+import server/backend { Now, Tx, User }
 import server/private_rows { Private }
 import ../share/bands { Rates }
 import ../share/tax_year { TaxYear }
@@ -9,6 +10,11 @@ import ./history
 import ./state { Edition, State, office }
 
 pub data Year { key year: Int, is_draft: Bool, rates: Rates }
+
+pub Year is fields.Fields
+
+// What the form for a new year begins with. `latest` is the newest published year.
+pub data Proposal { year: Int, latest: Year? }
 
 fn shown(db: State, year: Int, edition: Edition) -> Year {
   Year { year, is_draft: not db.published.has(year), rates: edition.rates }
@@ -23,6 +29,15 @@ export query list(user: User, db: State) -> List<Year> {
 export query one(user: User, db: State, year: Int) -> Year {
   access.permit(user, :see_drafts)
   shown(db, year, access.edition(db, user, year))
+}
+
+export query propose(user: User, db: State, now: Now) -> Proposal {
+  access.permit(user, :change_rates)
+  years = list(user, db)
+  Proposal {
+    year: if years.first() is some(newest) { newest.year + 1 } else { tax_year.containing(now) },
+    latest: years.first_where(year => not year.is_draft),
+  }
 }
 
 export mutation start(

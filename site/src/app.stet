@@ -8,6 +8,8 @@ import ./guide_screen
 import ./people_screen
 import ./reset_screens
 import ./sign_in { SignInForm }
+import ./year_screen
+import ./years_screens
 
 // The page's settings, which an ordinary app leaves as they are.
 const config = site.Config {}

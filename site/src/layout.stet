@@ -32,6 +32,9 @@ pub view Shell(children: view()) in Layout {
       <a class="brand" href="/"><Icon name={icons.book_open_check}/>"Income tax by example"</a>
       <nav>
         <SectionLink section=""><Icon name={icons.book_open}/>"Guide"</SectionLink>
+        if may(@me, :see_drafts) {
+          <SectionLink section="years"><Icon name={icons.percent}/>"Rates"</SectionLink>
+        }
         if may(@me, :manage_people) {
           <SectionLink section="people"><Icon name={icons.users}/>"People"</SectionLink>
         }
@@ -79,3 +82,11 @@ pub fn may(me: Me?, right: Right) -> Bool { me is some(known) and known.rights.h
 // An input and its label. If what's typed is refused, Stet puts the reason after the label, inside
 // the div.
 pub view Field(label: Str, ...input) {<div><label>{label} <input .../></label></div>}
+
+pub view StatusBadge(is_draft: Bool) {
+  if is_draft {
+    <span class="badge warning">"Draft"</span>
+  } else {
+    <span class="badge success">"Published"</span>
+  }
+}

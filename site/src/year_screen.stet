@@ -1,0 +1,108 @@
+// One year's rates, which technical staff edit and publish here.
+import calls
+import editing { Draft }
+import router
+import widgets/dialog
+import widgets/toasts
+import ../../share/tax_year
+import ../../src/years { Year }
+import ./band_views { BandList }
+import ./layout { Shell, StatusBadge, may }
+import ./rates_fields { RatesFields }
+import ./year_history { History }
+import ../../src/account
+import ../../src/history
+
+view YearScreen(number: Int) at "/years/{number}" in Shell {
+  live me = await Server.account.me()
+  live year = await Server.years.one(number)
+  live entries = await Server.history.of_year(number)
+
+  <title>"Rates for {tax_year.label(number)}"</title>
+  <main class="flow">
+    <hgroup>
+      <h1>"Rates for {tax_year.label(number)} " <StatusBadge is_draft={@year.is_draft}/></h1>
+      <p>{tax_year.dates(number)}</p>
+    </hgroup>
+    <div class="with-aside">
+      if @year.is_draft and may(@me, :change_rates) {
+        <DraftEditor year={@year}/>
+      } else {
+        <FixedRates year={@year} may_withdraw={may(@me, :change_rates)}/>
+      }
+      <History entries={@entries}/>
+    </div>
+  </main>
+}
+
+view FixedRates(year: Year, may_withdraw: Bool) {
+  live decision = calls.deciding_on(year)
+
+  fn withdraw() {
+    question = "Withdraw {tax_year.label(year.year)}?"
+    detail = "It becomes a draft, and visitors won't see it until it's published again."
+    if await dialog.confirm(question, detail, accept: "Withdraw") {
+      await Server.years.withdraw(@decision.seen)
+    }
+  }
+
+  <div class="card stack">
+    <BandList scale={year.rates.scale}/>
+    if not year.rates.source.is_blank() { <p class="muted">"Source: {year.rates.source}"</p> }
+    if may_withdraw {
+      <div><button on.click={await withdraw()}>"Withdraw to correct"</button></div>
+    } else {
+      <p class="muted">"Only technical staff can change rates."</p>
+    }
+  </div>
+}
+
+view DraftEditor(year: Year) {
+  var draft = Draft.of(year.rates)
+  live is_saved = @draft.value() == year.rates
+  live decision = calls.deciding_on(year)
+  live label = tax_year.label(year.year)
+
+  fn publish() {
+    detail = "Visitors will see these rates straight away."
+    if await dialog.confirm("Publish {@label}?", detail, accept: "Publish") {
+      await Server.years.publish(@decision.seen)
+    }
+  }
+
+  fn delete() {
+    if await dialog.confirm(
+      "Delete the draft for {@label}?",
+      accept: "Delete",
+      is_destructive: true,
+    ) {
+      await Server.years.delete(@decision.seen)
+      router.replace("/years")
+    }
+  }
+
+  <form
+    class="card"
+    edits={edit @draft}
+    key={year.year}
+    on.submit={
+      await Server.years.save(year.year, form)
+      toasts.show("The draft is saved.", kind: :success)
+    }
+  >
+    <RatesFields rates={edit @draft}/>
+    <div class="row">
+      <button class.primary={not @is_saved}>"Save draft"</button>
+      // Publishing sends out what's saved, so it waits until that's what the form shows.
+      <button
+        type="button"
+        class.primary={@is_saved}
+        disabled={not @is_saved}
+        on.click={await publish()}
+      >
+        "Publish {@label}"
+      </button>
+      <button type="button" class="ghost end" on.click={await delete()}>"Delete draft"</button>
+    </div>
+  </form>
+}

@@ -1,0 +1,105 @@
+// Technical staff at work, through the page.
+import test_tabs { css }
+import server/scenarios { wait }
+import ../share/bands { new_scale, old_scale, scale_of }
+import ./main { play }
+import ./people { invited }
+import ./years { change_of, draft_year, publish_year }
+
+with scenarios, test_tabs
+
+test "the first year is entered by hand, and published" {
+  play(() => {
+    tab = invited("tama", :technical).0.open_tab("/years")
+    tab.click("Start a year")
+    expect tab.is_visible("That's 2026–27, from 1 April 2026 to 31 March 2027.")
+    tab.click("Add a band before band 1")
+    tab.type("Limit of band 1", "15,600")
+    tab.type("Rate of band 1", "10.5")
+    tab.type("Rate of band 2", "30.99")
+    expect tab.texts(css(".from")) == ["$1", "$15,601"]
+    tab.click("Save as a draft")
+    tab.click("Publish 2026–27")
+    tab.click("Publish")
+    expect tab.texts(css(".bands .range")) == ["$1 to $15,600", "$15,601 and over"]
+    expect tab.texts(css(".bands strong")) == ["10.5%", "30.99%"]
+    expect tab.texts(css(".history p")) == ["tama published the year", "tama started the draft"]
+    tab.click("Rates")
+    expect tab.is_visible("10.5%, 30.99%") and tab.is_visible("Published")
+  })
+}
+
+test "the next year starts from the last one's bands, and a lost reply doesn't matter" {
+  play(() => {
+    (tama, _) = invited("tama", :technical)
+    publish_year(tama, 2027, new_scale())
+    tab = tama.open_tab("/years/new")
+    tab.double_click("Remove band 2")
+    tab.set_network(:lost_reply(1))
+    tab.click("Save as a draft")
+    wait(45s)
+    expect tab.address() == "/years/2028"
+    expect tama.send(Server.years.one(2028)).rates.scale
+      == scale_of([(15_600, 10.5), (78_100, 30), (180_000, 33)], 39)
+  })
+}
+
+test "a mistake in the bands is explained, and can't be saved or published" {
+  play(() => {
+    (tama, _) = invited("tama", :technical)
+    draft_year(tama, 2028, new_scale())
+    tab = tama.open_tab("/years/2028")
+    tab.type("Limit of band 3", "7810")
+    expect tab.is_visible("This has to be over $53,500, where band 2 ends.")
+    tab.click("Save draft")
+    expect tab.has_text(css("form"), "Each band has to end higher than the one before it.")
+    tab.type("Limit of band 3", "78100")
+    tab.type("Rate of band 3", "300")
+    tab.click("Save draft")
+    expect tab.is_visible("Enter a rate from 0% to 100%.") and tab.is_disabled("Publish 2027–28")
+    expect tama.send(Server.years.one(2028)).rates.scale == new_scale()
+  })
+}
+
+test "a published year is withdrawn and corrected, and the history shows how" {
+  play(() => {
+    (tama, _) = invited("tama", :technical)
+    publish_year(tama, 2027, new_scale())
+    tab = tama.open_tab("/years/2027")
+    tab.click("Withdraw to correct")
+    tab.click("Withdraw")
+    tab.type("Rate of band 3", "31")
+    tab.click("Save draft")
+    expect tab.texts(css("del")) == ["$53,501 to $78,100 at 30%"]
+    expect tab.texts(css("ins")) == ["$53,501 to $78,100 at 31%"]
+    tab.click("Delete draft")
+    tab.click("Delete")
+    expect tab.address() == "/years" and tab.is_visible("No year has been started yet.")
+  })
+}
+
+test "a colleague's change while the question is open stops the year from being published" {
+  play(() => {
+    ((tama, _), (mei, _)) = (invited("tama", :technical), invited("mei", :technical))
+    draft_year(tama, 2028, old_scale())
+    tab = tama.open_tab("/years/2028")
+    tab.click("Publish 2027–28")
+    _ = mei.send(Server.years.save(2028, change_of(old_scale(), new_scale())))
+    wait(15s)
+    tab.click("Publish")
+    expect tab.has_text(css("body"), "has changed since")
+      and tama.send(Server.years.one(2028)).is_draft
+  })
+}
+
+test "a writer sees a draft's rates, but no way to change them" {
+  play(() => {
+    draft_year(invited("tama", :technical).0, 2028, new_scale())
+    tab = invited("wiri", :writer).0.open_tab("/years")
+    expect not tab.is_visible("Start a year")
+    tab.click("2027–28")
+    expect tab.is_visible("$53,501 to $78,100") and tab.count(css("main input, main button")) == 0
+    tab.visit("/years/new")
+    expect tab.is_visible("Only technical staff can change rates.")
+  })
+}
