@@ -5,7 +5,7 @@ import server/backend { User }
 import server/private_rows { Private }
 import ./roles
 import ./roles { Role }
-import ./state { Edition, Event, State, office }
+import ./state { Edition, Event, Example, State, office }
 
 pub table Right  | refusal: Str {
   see_drafts     | "Only the office's staff can see that."
@@ -64,4 +64,12 @@ pub fn edition(db: State, user: User?, year: Int) -> Edition {
 pub fn history(db: State, user: User, year: Int) -> List<Event> {
   permit(user, :see_drafts)
   db.history.all().under(year).values().filter_map(stored => copy open(user, stored))
+}
+
+// ## Examples
+
+pub fn example(db: State, user: User, number: Int, right: Right) -> Example {
+  permit(user, right)
+  db.examples.get(number)
+    else fail calls.not_found("There's no such example. It may have been deleted.")
 }

@@ -3,6 +3,7 @@ import server/scenarios { TestClient, anonymous }
 import server/two_worlds
 import ../share/bands { new_scale, old_scale }
 import ./account { joined, signed_in }
+import ./examples { aroha, publish_example }
 import ./main { play }
 import ./people { invited }
 import ./years { change_of, draft_year, publish_year, seen_year }
@@ -37,6 +38,7 @@ test "only an admin can tell what someone's email address is" with scenarios {
 
 // These list what others may use after `except`, so that a route that's added later is refused too.
 const changing_rates = "/_calls/years/* except /_calls/years/list /_calls/years/one"
+const changing_examples = "/_calls/examples/* except /_calls/examples/one"
 
 // This is called for each of two users, on one server. If the test can't make an export work, it
 // prints a line to add here, and a release waits for that.
@@ -47,16 +49,19 @@ fn set_up_users(name: Str) -> Customer {
     (invited("writer-{name}", :writer), invited("left-{name}", :technical))
   (technical, _) = invited("technical-{name}", :technical)
   use_years(technical, if name == access_test.names[0] { 2020 } else { 2030 })
+  _ = publish_example(writer, aroha())
   Customer {
     people: [user],
     staff: [copy admin, copy writer, copy technical],  // They may see every user's data.
-    staff_only: ["/_calls/people/*", "/_calls/years/*", "/_calls/history/*"],
+    staff_only: ["/_calls/people/*", "/_calls/years/*", "/_calls/history/*", "/_calls/examples/*"],
     refused: [
       (signed_out, "/_calls/account/my_name"),
       (copy writer, "/_calls/people/*"),
       (copy technical, "/_calls/people/*"),
       (copy writer, changing_rates),
       (copy admin, changing_rates),
+      (copy technical, changing_examples),
+      (copy admin, changing_examples),
     ],
     leavers: [(leaver, admin.new_call(Server.people.set_disabled(leaver_id, true)))],
   }

@@ -5,11 +5,15 @@ import server/private_rows { Private }
 import server/saved_state
 import server/store
 import ../share/bands { Rates }
+import ../share/figures { Income }
+import ../share/wording { Wording }
 import ./roles { Role }
 
 // A form shows the message that follows each `where`.
 pub type UserName = Text
   where not it.is_blank() and it.char_count() <= 100, "Enter a name of up to 100 characters."
+
+pub data Example { wording: Wording, usual_income: Income, is_published: Bool }
 
 // The guide for one tax year.
 pub data Edition { rates: Rates }
@@ -32,6 +36,9 @@ pub type State {
 
   // By tax year, and then in the order that things happened.
   pub history: store.Table<(Int, Text), Private<Event>> = store.Table(),
+
+  pub examples: store.Table<Int, Example> = store.Table(),  // by number
+  pub last_example_number: Int = 0,
 }
 
 pub State is store.Tables
@@ -58,7 +65,7 @@ pub State is saved_state.Stored {
   // nothing is saved. To add a rule, copy one of these, and test it in state.tests.
   fn rules(before: State, after: State, edit tx: saved_state.Tx) {
     // A new table won't compile until it's listed here. Give it a rule, or write `name: _`.
-    State { names, published, drafts, history } = after
+    State { names, published, drafts, history, examples, last_example_number: _ } = after
 
     only_own_name = names.all_changes(before.names, (member_id, _, _) => member_id == tx.user_id)
     tx.guard_rule(
@@ -103,6 +110,13 @@ pub State is saved_state.Stored {
     is_fixed = history.all_old_rows(before.history, _ => false)
     kept_fixed = tx.keeps_rule("the history never changes", is_fixed)
     proved require kept_fixed
+
+    same_examples = examples.all_changes(before.examples, (_, _, _) => false)
+    kept_examples = tx.keeps_rule(
+      "only writers can change examples",
+      same_examples or tx.role == Role.writer.rank(),
+    )
+    proved require kept_examples
   }
 
   fn invariants(before: State, after: State, edit checks: saved_state.Checks) {

@@ -2,6 +2,7 @@
 // would notice if a rule were weakened or removed.
 import ../share/bands { Scale }
 import ../share/figures { Rate }
+import ./examples { aroha }
 
 fn flat(rate: Rate) -> Edition {
   Edition { rates: Rates { scale: Scale { lower: [], top_rate: rate } } }
@@ -80,4 +81,11 @@ test "every change of rates is recorded, and the history never changes" {
     .contains("is recorded")
   expect broken_rule(:technical, db => db.published.remove(2027)).contains("is recorded")
   expect broken_rule(:technical, db => db.history.remove((2028, "first"))).contains("never changes")
+}
+
+test "only writers can change examples" {
+  example = Example { wording: aroha().wording, usual_income: 50_000, is_published: true }
+  expect broken_rule(:writer, db => db.examples.put(1, example)) == ""
+  role: Role = each(:reader, :technical, :admin)
+  expect broken_rule(role, db => db.examples.put(1, example)).contains("only writers")
 }
