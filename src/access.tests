@@ -4,6 +4,7 @@ import server/two_worlds
 import ../share/bands { new_scale, old_scale }
 import ./account { joined, signed_in }
 import ./examples { aroha, publish_example }
+import ./incomes { set_income }
 import ./main { play }
 import ./people { invited }
 import ./years { change_of, draft_year, publish_year, seen_year }
@@ -38,7 +39,14 @@ test "only an admin can tell what someone's email address is" with scenarios {
 
 // These list what others may use after `except`, so that a route that's added later is refused too.
 const changing_rates = "/_calls/years/* except /_calls/years/list /_calls/years/one"
-const changing_examples = "/_calls/examples/* except /_calls/examples/one"
+const changing_examples = """
+  /_calls/examples/* /_calls/incomes/* except /_calls/examples/one /_calls/incomes/by_year
+  """
+
+const for_staff = """
+  /_calls/* except /_calls/guide/* /_calls/account/* /_calls/reset/* /_calls/session
+  /_calls/sign_out
+  """
 
 // This is called for each of two users, on one server. If the test can't make an export work, it
 // prints a line to add here, and a release waits for that.
@@ -48,12 +56,13 @@ fn set_up_users(name: Str) -> Customer {
   ((writer, _), (leaver, leaver_id)) =
     (invited("writer-{name}", :writer), invited("left-{name}", :technical))
   (technical, _) = invited("technical-{name}", :technical)
-  use_years(technical, if name == access_test.names[0] { 2020 } else { 2030 })
-  _ = publish_example(writer, aroha())
+  first_year = if name == access_test.names[0] { 2020 } else { 2030 }
+  use_years(technical, first_year)
+  set_income(writer, publish_example(writer, aroha()), first_year + 2, 60_000)
   Customer {
     people: [user],
     staff: [copy admin, copy writer, copy technical],  // They may see every user's data.
-    staff_only: ["/_calls/people/*", "/_calls/years/*", "/_calls/history/*", "/_calls/examples/*"],
+    staff_only: [for_staff],
     refused: [
       (signed_out, "/_calls/account/my_name"),
       (copy writer, "/_calls/people/*"),

@@ -4,6 +4,7 @@ import server/backend { User }
 import ../share/figures { Income }
 import ../share/wording { Wording }
 import ./access
+import ./incomes
 import ./state { State }
 
 // What a writer enters. `income` is the usual one, for years that haven't been given their own.
@@ -57,4 +58,5 @@ export mutation delete(user: User, edit db: State, seen: Seen<Example>) {
   number = seen.value.number
   seen.check_unchanged(shown(number, access.example(db, user, number, :write_examples)))
   db.examples.remove(number)
+  incomes.forget(edit db, user, number)
 }

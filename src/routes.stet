@@ -6,6 +6,7 @@ import ./account_mail
 import ./examples
 import ./guide
 import ./history
+import ./incomes
 import ./people
 import ./reset
 import ./state { database }
@@ -24,6 +25,7 @@ pub fn add(edit router: backend.Router) {
   examples.add_routes(edit router)
   guide.add_routes(edit router)
   history.add_routes(edit router)
+  incomes.add_routes(edit router)
   people.add_routes(edit router)
   reset.add_routes(edit router)
   years.add_routes(edit router)

@@ -15,8 +15,13 @@ pub type UserName = Text
 
 pub data Example { wording: Wording, usual_income: Income, is_published: Bool }
 
-// The guide for one tax year.
-pub data Edition { rates: Rates }
+// The guide for one tax year. `incomes` has those that were chosen for this year, by example
+// number. They're kept here because they can give a draft's limits away.
+pub data Edition { rates: Rates, incomes: Map<Int, Income> = Map() }
+
+pub fn Edition.income_of(self, number: Int, example: Example) -> Income {
+  @incomes.get(number) else example.usual_income
+}
 
 pub type Action = started | changed | published | withdrew | deleted
 
@@ -112,6 +117,11 @@ pub State is saved_state.Stored {
     proved require kept_fixed
 
     same_examples = examples.all_changes(before.examples, (_, _, _) => false)
+      and published.all_changes(before.published, (_, was, now) => keeps_incomes(was, now))
+      and drafts.all_changes(before.drafts, (_, was, now) => {
+        keeps_incomes(opened(was, reader), opened(now, reader))
+      })
+
     kept_examples = tx.keeps_rule(
       "only writers can change examples",
       same_examples or tx.role == Role.writer.rank(),
@@ -121,13 +131,15 @@ pub State is saved_state.Stored {
 
   fn invariants(before: State, after: State, edit checks: saved_state.Checks) {
     State { published, drafts, .. } = after
+
+    // Only a row that's added can break this.
     one_status = published.all_changes(
       before.published,
-      (year, _, now) => now is none or not drafts.has(year),
+      (year, was, _) => was is not none or not drafts.has(year),
     )
       and drafts.all_changes(
         before.drafts,
-        (year, _, now) => now is none or not published.has(year),
+        (year, was, _) => was is not none or not published.has(year),
       )
     kept_one_status = checks.keeps_rule("no year is both a draft and published", one_status)
     proved require kept_one_status
@@ -136,4 +148,9 @@ pub State is saved_state.Stored {
 
 fn opened(draft: Private<Edition>?, reader: private_rows.Reader) -> Edition? {
   (try draft).read(reader)
+}
+
+// A year that's added or removed takes its incomes with it.
+fn keeps_incomes(was: Edition?, now: Edition?) -> Bool {
+  was is none or now is none or was?.incomes == now?.incomes
 }

@@ -89,3 +89,13 @@ test "only writers can change examples" {
   role: Role = each(:reader, :technical, :admin)
   expect broken_rule(role, db => db.examples.put(1, example)).contains("only writers")
 }
+
+test "only writers can change a year's incomes" {
+  var published = flat(20), drafted = flat(21)
+  published.incomes[1] = 60_000
+  drafted.incomes[1] = 60_000
+  expect broken_rule(:writer, db => db.published.put(2027, published)) == ""
+  expect broken_rule(:technical, db => db.published.put(2027, published)).contains("only writers")
+  expect broken_rule(:technical, db => db.drafts.put(2028, Private(office, drafted)))
+    .contains("only writers")
+}

@@ -52,7 +52,11 @@ export mutation start(
     fail calls.invalid("{tax_year.label(year)} has already been started.", field: "year")
   }
 
-  db.drafts.insert(year, Private(office, Edition { rates }))
+  // Examples that were mended stay mended. A draft's incomes aren't copied, since this year might
+  // be published before that one.
+  previous = db.published.all().before(year).reversed().limit(1).values()
+  incomes = previous.first()?.incomes else Map()
+  db.drafts.insert(year, Private(office, Edition { rates, incomes }))
   history.record(edit db, edit tx, year, :started, rates)
   year
 }
@@ -72,7 +76,7 @@ export mutation save(
   edition = access.edition(db, user, year)
   rates = change.over(edition.rates)
   if rates == edition.rates { return rates }
-  db.drafts.put(year, Private(office, Edition { rates }))
+  db.drafts.put(year, Private(office, Edition { ..edition, rates }))
   history.record(edit db, edit tx, year, :changed, rates)
   rates
 }
@@ -90,7 +94,7 @@ export mutation withdraw(user: User, edit db: State, edit tx: Tx, seen: Seen<Yea
   (year, edition) = to_decide_on(db, user, seen)
   if not db.published.has(year) { fail calls.invalid("This year is already a draft.") }
   db.published.remove(year)
-  db.drafts.put(year, Private(office, edition))
+  db.drafts.insert(year, Private(office, edition))
   history.record(edit db, edit tx, year, :withdrew, edition.rates)
 }
 

@@ -43,6 +43,7 @@ view BandRow(edit scale: Draft<Scale>, band: Int) {
           />
         </span>
       </div>
+      // allow(old-index): A row stands for a position, and its field never waits.
       <RateField name={@name} rate={edit @scale.lower[band].rate}/>
     } else {
       <span class="muted">"No limit"</span>

@@ -1,0 +1,102 @@
+// An example's income in each year. Giving a year an income of its own mends the example there,
+// without breaking it in other years or hinting to visitors at where a draft's limits are.
+import calls { Seen }
+import fields
+import server/backend { User }
+import server/private_rows { Private }
+import ../share/bands { Rates, Scale }
+import ../share/figures { Income, dollars }
+import ../share/purpose { Purpose }
+import ../share/tax_year
+import ./access
+import ./state { Edition, Example, State, office }
+
+// All that decides whether an example makes its point in one year.
+pub data Placement {
+  number: Int,
+  year: Int,
+  is_draft: Bool,
+  scale: Scale,
+  purpose: Purpose,
+  income: Income,
+  usual_income: Income,
+}
+
+pub Placement is fields.Fields
+
+pub fn place(db: State, number: Int, example: Example, year: Int, edition: Edition) -> Placement {
+  Placement {
+    number,
+    year,
+    is_draft: not db.published.has(year),
+    scale: edition.rates.scale,
+    purpose: example.wording.purpose,
+    income: edition.income_of(number, example),
+    usual_income: example.usual_income,
+  }
+}
+
+// The newest year comes first.
+export query by_year(user: User, db: State, number: Int) -> List<Placement> {
+  example = access.example(db, user, number, :see_drafts)
+  access.years(db, user)
+    .map(year => place(db, number, example, year, access.edition(db, user, year)))
+}
+
+// Setting the usual income makes the year follow that again.
+export mutation set(user: User, edit db: State, seen: Seen<Placement>, income: Income) {
+  (number, year) = (seen.value.number, seen.value.year)
+  example = access.example(db, user, number, :write_examples)
+  placement = place(db, number, example, year, access.edition(db, user, year))
+  seen.check_unchanged(placement)
+  check_would_work(placement, income)
+  save_own_income(
+    edit db,
+    user,
+    year,
+    number,
+    if income == example.usual_income { none } else { income },
+  )
+}
+
+fn check_would_work(placement: Placement, income: Income) {
+  claim succeeds == placement.purpose.is_shown_by(placement.scale, income)
+
+  if placement.purpose.is_met(placement.scale, income) { return }
+  label = tax_year.label(placement.year)
+  range = placement.purpose.incomes(placement.scale)
+    else fail calls.invalid("No income would make this point in {label}.", field: "income")
+  fail calls.invalid(
+    "{dollars(income)} wouldn't make the point. In {label} it takes {range.phrase()}.",
+    field: "income",
+  )
+}
+
+// For an example that's being deleted.
+pub fn forget(edit db: State, user: User, number: Int) {
+  for year in access.years(db, user) {
+    invariant every other: Int { draft_rates(db, other) == draft_rates(old db, other) }
+
+    save_own_income(edit db, user, year, number, none)
+  }
+}
+
+spec fn draft_rates(db: State, year: Int) -> Rates? {
+  (try db.drafts.row(year)).read(private_rows.read_as(office))?.rates
+}
+
+fn save_own_income(edit db: State, user: User, year: Int, number: Int, income: Income?) {
+  var edition = access.edition(db, user, year)
+  if edition.incomes.get(number) == income { return }
+  if income is some(own) {
+    edition.incomes[number] = own
+  } else {
+    _ = edition.incomes.swap_remove(number)
+  }
+
+  if db.published.has(year) {
+    db.published.put(year, edition)
+  } else {
+    db.drafts.put(year, Private(office, edition))
+  }
+}

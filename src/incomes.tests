@@ -1,0 +1,88 @@
+import calls { Edit }
+import server/scenarios { TestClient }
+import ../share/bands { blended_scale, new_scale, old_scale, scale_of }
+import ./examples { Details, aroha, publish_example, seen_example }
+import ./main { play }
+import ./people { invited }
+import ./years { change_of, draft_year, publish_year, seen_year }
+
+with scenarios
+
+pub fn seen_placement(staff: TestClient, number: Int, year: Int) -> Seen<Placement> {
+  placements = staff.send(Server.incomes.by_year(number))
+  Seen.of(placements.first_where(it => it.year == year) else panic("there's no such year"))
+}
+
+pub fn set_income(writer: TestClient, number: Int, year: Int, income: Income) {
+  writer.send(Server.incomes.set(seen_placement(writer, number, year), income))
+}
+
+// Publishes 2026–27 with the old scale, drafts 2027–28 with the new one, and publishes Aroha as
+// example 1. Returns one of the technical staff and a writer.
+pub fn open_office() -> (TestClient, TestClient) {
+  ((tama, _), (wiri, _)) = (invited("tama", :technical), invited("wiri", :writer))
+  publish_year(tama, 2027, old_scale())
+  draft_year(tama, 2028, new_scale())
+  _ = publish_example(wiri, aroha())
+  (tama, wiri)
+}
+
+fn arohas_incomes(staff: TestClient) -> List<Text> {
+  staff.send(Server.incomes.by_year(1)).map(it => "{it.year}: {it.income}")
+}
+
+test "a year's own income lasts through changes to that year, and leaves the others alone" {
+  play(() => {
+    (tama, wiri) = open_office()
+    set_income(wiri, 1, 2028, 75_000)
+    _ = tama.send(Server.years.save(2028, change_of(new_scale(), blended_scale())))
+    tama.send(Server.years.publish(seen_year(tama, 2028)))
+    tama.send(Server.years.withdraw(seen_year(tama, 2028)))
+    expect arohas_incomes(wiri) == ["2028: 75000", "2027: 50000"]
+  })
+}
+
+test "a year that's set back to the usual income follows that again" {
+  play(() => {
+    (_, wiri) = open_office()
+    set_income(wiri, 1, 2028, 75_000)
+    set_income(wiri, 1, 2027, 60_000)
+    set_income(wiri, 1, 2027, 50_000)
+    _ = wiri.send(Server.examples.save(1, Edit.of(aroha(), Details { ..aroha(), income: 51_000 })))
+    expect arohas_incomes(wiri) == ["2028: 75000", "2027: 51000"]
+  })
+}
+
+test "a new year takes over the incomes of the published year before it, and not a draft's" {
+  play(() => {
+    (tama, wiri) = open_office()
+    publish_year(tama, 2025, old_scale())
+    set_income(wiri, 1, 2027, 60_000)
+    set_income(wiri, 1, 2028, 75_000)
+    for year in [2026, 2029] { draft_year(tama, year, new_scale()) }
+    expect arohas_incomes(wiri)
+      == ["2029: 60000", "2028: 75000", "2027: 60000", "2026: 50000", "2025: 50000"]
+  })
+}
+
+test "an income that wouldn't make the point is refused, with the range that would" {
+  play(() => {
+    (tama, wiri) = open_office()
+    expect set_income(wiri, 1, 2028, each(53_500, 78_101)) fails e
+      and e.message.ends_with("wouldn't make the point. In 2027–28 it takes $53,501 to $78,100.")
+    draft_year(tama, 2029, scale_of([], 20))
+    expect set_income(wiri, 1, 2029, 60_000) fails e and e.message.starts_with("No income would")
+  })
+}
+
+test "an income can't be set by anyone but a writer, or from a screen that's out of date" {
+  play(() => {
+    (tama, wiri) = open_office()
+    setting = Server.incomes.set(seen_placement(wiri, 1, 2028), 60_000)
+    expect tama.send(setting) fails e and e.message == "Only writers can change examples."
+    set_income(wiri, 1, 2028, 75_000)
+    expect wiri.send(setting) fails e and e.code == "changed_elsewhere"
+    wiri.send(Server.examples.delete(seen_example(wiri, 1)))
+    expect wiri.send(setting) fails e and e.message.contains("deleted")
+  })
+}
