@@ -8,6 +8,7 @@ import ../share/bands { Rates }
 import ../share/figures { Income }
 import ../share/wording { Wording }
 import ./roles { Role }
+import ./rules
 
 // A form shows the message that follows each `where`.
 pub type UserName = Text
@@ -70,87 +71,38 @@ pub State is saved_state.Stored {
   // nothing is saved. To add a rule, copy one of these, and test it in state.tests.
   fn rules(before: State, after: State, edit tx: saved_state.Tx) {
     // A new table won't compile until it's listed here. Give it a rule, or write `name: _`.
-    State { names, published, drafts, history, examples, last_example_number: _ } = after
-
-    only_own_name = names.all_changes(before.names, (member_id, _, _) => member_id == tx.user_id)
-    tx.guard_rule(
-      "only an admin can set someone else's name",
-      only_own_name or tx.role == Role.admin.rank(),
-    )
-
+    State { names, history, published: _, drafts: _, examples: _, last_example_number: _ } = after
     reader = private_rows.read_as(office)
-    same_rates = published.all_changes(before.published, (_, was, now) => was?.rates == now?.rates)
-      and drafts.all_changes(before.drafts, (_, was, now) => {
-        opened(was, reader)?.rates == opened(now, reader)?.rates
-      })
 
-    kept_rates = tx.keeps_rule(
-      "only technical staff can change rates",
-      same_rates or tx.role == Role.technical.rank(),
-    )
+    may_set_names = tx.role == Role.admin.rank()
+      or names.all_changes(before.names, (member_id, _, _) => member_id == tx.user_id)
+    tx.guard_rule("only an admin can set someone else's name", may_set_names)
+
+    may_set_rates =
+      tx.role == Role.technical.rank() or rules.rates_are_unchanged(before, after, reader)
+    kept_rates = tx.keeps_rule("only technical staff can change rates", may_set_rates)
     proved require kept_rates
 
-    as_drafted = published.all_changes(before.published, (year, was, now) => match (was, now) {
-      (none, some(_)) => now == opened(before.drafts.get(year), reader)
-      (some(earlier), some(later)) => earlier.rates == later.rates
-      (_, none) => true
-    })
-
+    as_drafted = rules.years_are_published_as_drafted(before, after, reader)
     kept_as_drafted = tx.keeps_rule("a published year has the rates of its draft", as_drafted)
     proved require kept_as_drafted
 
-    is_recorded = published.all_changes(before.published, (year, was, now) => {
-      was?.rates == now?.rates or history.count_under(year) > before.history.count_under(year)
-    })
-
-    is_draft_recorded = drafts.all_changes(before.drafts, (year, was, now) => {
-      opened(was, reader)?.rates == opened(now, reader)?.rates
-        or history.count_under(year) > before.history.count_under(year)
-    })
-
-    kept_recorded =
-      tx.keeps_rule("every change of rates is recorded", is_recorded and is_draft_recorded)
+    is_recorded = rules.rate_changes_are_recorded(before, after, reader)
+    kept_recorded = tx.keeps_rule("every change of rates is recorded", is_recorded)
     proved require kept_recorded
 
     is_fixed = history.all_old_rows(before.history, _ => false)
     kept_fixed = tx.keeps_rule("the history never changes", is_fixed)
     proved require kept_fixed
 
-    same_examples = examples.all_changes(before.examples, (_, _, _) => false)
-      and published.all_changes(before.published, (_, was, now) => keeps_incomes(was, now))
-      and drafts.all_changes(before.drafts, (_, was, now) => {
-        keeps_incomes(opened(was, reader), opened(now, reader))
-      })
-
-    kept_examples = tx.keeps_rule(
-      "only writers can change examples",
-      same_examples or tx.role == Role.writer.rank(),
-    )
+    may_write = tx.role == Role.writer.rank() or rules.examples_are_unchanged(before, after, reader)
+    kept_examples = tx.keeps_rule("only writers can change examples", may_write)
     proved require kept_examples
   }
 
   fn invariants(before: State, after: State, edit checks: saved_state.Checks) {
-    State { published, drafts, .. } = after
-
-    // Only a row that's added can break this.
-    one_status = published.all_changes(
-      before.published,
-      (year, was, _) => was is not none or not drafts.has(year),
-    )
-      and drafts.all_changes(
-        before.drafts,
-        (year, was, _) => was is not none or not published.has(year),
-      )
+    one_status = rules.years_have_one_status(before, after)
     kept_one_status = checks.keeps_rule("no year is both a draft and published", one_status)
     proved require kept_one_status
   }
-}
-
-fn opened(draft: Private<Edition>?, reader: private_rows.Reader) -> Edition? {
-  (try draft).read(reader)
-}
-
-// A year that's added or removed takes its incomes with it.
-fn keeps_incomes(was: Edition?, now: Edition?) -> Bool {
-  was is none or now is none or was?.incomes == now?.incomes
 }

@@ -1,0 +1,60 @@
+// The questions that `State.rules` asks about a change, given the State before and after it.
+import server/private_rows { Private, Reader }
+import ./state { Edition, State }
+
+// Starting, publishing, withdrawing or deleting a year counts as changing its rates.
+pub fn rates_are_unchanged(before: State, after: State, reader: Reader) -> Bool {
+  all_edition_changes(before, after, reader, (_, was, now) => was?.rates == now?.rates)
+}
+
+pub fn rate_changes_are_recorded(before: State, after: State, reader: Reader) -> Bool {
+  all_edition_changes(before, after, reader, (year, was, now) => {
+    was?.rates == now?.rates or after.history.count_under(year) > before.history.count_under(year)
+  })
+}
+
+pub fn years_are_published_as_drafted(before: State, after: State, reader: Reader) -> Bool {
+  after.published.all_changes(before.published, (year, was, now) => match (was, now) {
+    (none, some(_)) => now == opened(before.drafts.get(year), reader)
+    (some(earlier), some(later)) => earlier.rates == later.rates
+    (_, none) => true
+  })
+}
+
+// This includes their incomes for each year, though those may come and go with a whole year.
+pub fn examples_are_unchanged(before: State, after: State, reader: Reader) -> Bool {
+  same_incomes = all_edition_changes(before, after, reader, (_, was, now) => {
+    was is none or now is none or was?.incomes == now?.incomes
+  })
+
+  same_incomes and after.examples.all_changes(before.examples, (_, _, _) => false)
+}
+
+// Only a row that's added can break this.
+pub fn years_have_one_status(before: State, after: State) -> Bool {
+  State { published, drafts, .. } = after
+  not_drafts = published.all_changes(before.published, (year, was, _) => {
+    was is not none or not drafts.has(year)
+  })
+
+  not_published = drafts.all_changes(before.drafts, (year, was, _) => {
+    was is not none or not published.has(year)
+  })
+
+  not_drafts and not_published
+}
+
+// Tests each year that was added, edited or removed, whether it's published or a draft.
+fn all_edition_changes(
+  before: State,
+  after: State,
+  reader: Reader,
+  is_allowed: fn(Int, Edition?, Edition?) -> Bool,
+) -> Bool {
+  after.published.all_changes(before.published, (year, was, now) => is_allowed(year, was, now))
+    and after.drafts.all_changes(before.drafts, (year, was, now) => {
+      is_allowed(year, opened(was, reader), opened(now, reader))
+    })
+}
+
+fn opened(draft: Private<Edition>?, reader: Reader) -> Edition? { (try draft).read(reader) }
