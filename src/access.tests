@@ -1,13 +1,14 @@
 import server/access_test { Customer }
 import server/scenarios { TestClient, anonymous }
 import server/two_worlds
-import ../share/bands { new_scale, old_scale }
+import ../share/bands { Rates, new_scale, old_scale }
 import ./account { joined, signed_in }
 import ./examples { aroha, publish_example }
-import ./incomes { set_income }
+import ./incomes { open_office, seen_placement, set_income }
 import ./main { play }
 import ./people { invited }
 import ./years { change_of, draft_year, publish_year, seen_year }
+import ./guide
 
 // This fails if a user can see or change what's another's, or use what's only for staff. It finds
 // each export by itself, so keep it when you replace the example. If the app is meant to share
@@ -34,7 +35,28 @@ test "only an admin can tell what someone's email address is" with scenarios {
       () => admin.post_call(Server.people.invite("Ann", "ann@example.com", :reader)),
       () => admin.post_call(Server.people.invite("Ann", "amy@example.com", :reader)),
     )
+    for outsider in [copy bo, anonymous()] { pry_at(outsider, 2029) }
   })
+}
+
+test "no route tells a visitor or a reader anything about a draft year" with scenarios {
+  set_time_limit(5m)
+  two_worlds.run(play, worlds => {
+    ((tama, wiri), (rua, _)) = (open_office(), invited("rua"))
+    _ = worlds.secretly(owner: tama, outsiders: [rua, anonymous()], () => {
+      draft_year(tama, 2029, new_scale())
+      wiri.post_call(Server.incomes.set(seen_placement(wiri, 1, 2029), 53_501))
+    })
+
+    for outsider in [copy rua, anonymous()] { pry_at(outsider, 2029) }
+  })
+}
+
+// These are the calls that the tests above can't make up for themselves.
+fn pry_at(outsider: TestClient, year: Int) {
+  _ = outsider.post_call(Server.guide.for_year(year))
+  _ = outsider.post_call(Server.years.start(year, Rates { scale: old_scale() }))
+  _ = outsider.post_call(Server.years.save(year, change_of(new_scale(), old_scale())))
 }
 
 // These list what others may use after `except`, so that a route that's added later is refused too.

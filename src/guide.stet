@@ -1,7 +1,77 @@
-// The guide as it's read, which is all that visitors can ask for.
-import server/backend { User }
+// The guide as it's read, which is all that visitors can ask for. Staff can read a draft year here
+// too, as visitors will once it's published.
+import server/backend { Now, User }
+import ../share/bands { Rates }
+import ../share/figures { Income }
+import ../share/tax_year
+import ../share/wording { Wording }
 import ./access
-import ./state { State }
+import ./roles { Role }
+import ./state { Edition, State }
+
+pub data YearChoice { key year: Int, is_draft: Bool }
+
+// This leaves out the usual income, which may have been chosen with a draft in mind.
+pub data Entry { key number: Int, wording: Wording, income: Income }
+
+pub data Guide { year: Int, is_draft: Bool, rates: Rates, entries: List<Entry> }
 
 // The newest year comes first.
-export query years(user: User?, db: State) -> List<Int> by anyone { access.years(db, user) }
+export query years(user: User?, db: State) -> List<YearChoice> by anyone {
+  published = db.published.all().keys()
+  access.years(db, user).map(year => YearChoice { year, is_draft: not published.has(year) })
+}
+
+// With no year, this gives the published one that's nearest to today, or none if there isn't one.
+export query for_year(user: User?, db: State, now: Now, wanted: Int?) -> Guide? by anyone {
+  // No example is shown in a year where it misses its point.
+  claim if succeeds and result is some(guide) {
+    every entry in guide.entries {
+      entry.wording.purpose.is_shown_by(guide.rates.scale, entry.income)
+    }
+  }
+
+  year = wanted else try tax_year.nearest(db.published.all().keys(), tax_year.containing(now))
+  edition = access.edition(db, user, year)
+  entries = entries_for(db.examples.all().to_list(), edition)
+  Guide { year, is_draft: not db.published.has(year), rates: edition.rates, entries }
+}
+
+fn entries_for(examples: [(Int, state.Example)], edition: Edition) -> List<Entry> {
+  var entries = List<Entry>()
+  for (number, example) in examples {
+    income = edition.income_of(number, example)
+    if example.is_published and example.wording.purpose.is_met(edition.rates.scale, income) {
+      entries.push(Entry { number, wording: example.wording, income })
+    }
+  }
+
+  entries
+}
+
+// ## Proof that drafts stay hidden
+
+// Swapping every draft and all of the history for any others makes no difference to what a visitor
+// or a reader is sent, or to how they're refused. Nothing calls this, but `stet prove` proves it.
+pub fn keeps_drafts_hidden(
+  edit db: State,
+  other: State,
+  user: User?,
+  now: Now,
+  wanted: Int?,
+) -> ProofOnly<Bool> fails nothing {
+  claim result
+
+  if user is some(known) and known.role != Role.reader.rank() { return proof_only(true) }
+  before = (outcome(() => years(user, db)), outcome(() => for_year(user, db, now, wanted)))
+  db.drafts = copy other.drafts
+  db.history = copy other.history
+  after = (outcome(() => years(user, db)), outcome(() => for_year(user, db, now, wanted)))
+  proof_only(identical(before, after))
+}
+
+type Outcome<T, E> = replied(T) | refused(E)
+
+fn outcome<T, E>(ask: fn() -> T fails E) -> Outcome<T, E> {
+  :replied(ask() catch failure { return :refused(failure) })
+}

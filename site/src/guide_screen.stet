@@ -10,6 +10,6 @@ view GuideScreen() at "/" in Shell {
     if @years.is_empty() {
       <div class="empty"><h1>"No tax year has been published yet"</h1></div>
     }
-    for year in @years { <p>{tax_year.label(year)}</p> }
+    for year in @years { <p>{tax_year.label(year.year)}</p> }
   </main>
 }
