@@ -5,6 +5,7 @@
 
 :root {
   --font-heading: Charter, "Bitstream Charter", "Iowan Old Style", Georgia, serif;
+  --kowhai: #dfa019;  /* Marks the band that an example is about. */
   --tint: color-mix(in oklab, var(--primary) 13%, var(--background));
 }
 
@@ -14,6 +15,13 @@ h1 .badge, h2 .badge { font-family: var(--font-sans); vertical-align: middle }
 .with-aside { display: grid; grid-template-columns: minmax(0, 1fr); gap: 2rem; align-items: start }
 @media (width >= 60rem) {
   .with-aside { grid-template-columns: minmax(0, 1fr) 20rem }
+}
+
+.year-picker { display: flex; align-items: center; gap: 0.6rem; white-space: nowrap }
+.year-picker select { width: auto }
+
+@media print {
+  .screen-only { display: none }
 }
 
 /* Signing in */

@@ -32,6 +32,7 @@ pub view Shell(children: view()) in Layout {
       <a class="brand" href="/"><Icon name={icons.book_open_check}/>"Income tax by example"</a>
       <nav>
         <SectionLink section=""><Icon name={icons.book_open}/>"Guide"</SectionLink>
+        <SectionLink section="calculator"><Icon name={icons.calculator}/>"Calculator"</SectionLink>
         if may(@me, :see_drafts) {
           <SectionLink section="years"><Icon name={icons.percent}/>"Rates"</SectionLink>
         }

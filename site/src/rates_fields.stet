@@ -35,7 +35,7 @@ view BandRow(edit scale: Draft<Scale>, band: Int) {
     if band < @scale.lower.size {
       <div>
         <span class="input">
-          "$"
+          <span>"$"</span>
           <input
             aria-label="Limit of {@name}"
             inputmode="numeric"
@@ -87,7 +87,7 @@ view RateField(name: Str, edit rate: Draft<Rate>) {
   <div>
     <span class="input">
       <input aria-label="Rate of {name}" inputmode="decimal" value={edit @rate}/>
-      "%"
+      <span>"%"</span>
     </span>
   </div>
 }

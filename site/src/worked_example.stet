@@ -1,0 +1,69 @@
+// An example as it's printed in the guide, with its arithmetic filled in.
+import ../../share/bands { Scale }
+import ../../share/figures { Income, dollars, money, percent }
+import ../../share/wording { Wording, fill_in }
+import ../../share/working { Working, work_out }
+import ./band_views { BandBar, BandNumber }
+
+// `children` goes above the title.
+pub view WorkedExample(
+  wording: Wording,
+  income: Income,
+  scale: Scale,
+  year: Int,
+  children: view(),
+  ...article,
+) {
+  live working = work_out(scale, income)
+
+  <article class="card example" ...>
+    <div>
+      <div class="row kicker">children()</div>
+      <h2>{wording.title}</h2>
+      <p class="muted purpose">"Shows an income that {wording.purpose.phrase()}."</p>
+    </div>
+    if not wording.story.is_blank() {
+      <p class="story">{fill_in(wording.story, @working, year)}</p>
+    }
+    <BandBar scale={scale} income={income} intended={wording.purpose.band_in(scale)}/>
+    <WorkingTable working={@working}/>
+    if not wording.lesson.is_blank() {
+      <p class="lesson">{fill_in(wording.lesson, @working, year)}</p>
+    }
+  </article>
+}
+
+pub view WorkingTable(working: Working) {
+  <div class="working">
+    <table aria-label="The tax on {dollars(working.income)}, band by band">
+      <thead>
+        <tr>
+          <th scope="col">"Band"</th>
+          <th scope="col" class="number">"Income"</th>
+          <th scope="col" class="number">"Rate"</th>
+          <th scope="col" class="number">"Tax"</th>
+        </tr>
+      </thead>
+      <tbody>
+        for band, line in working.lines key band {
+          <tr>
+            <th scope="row">
+              <BandNumber band={band}/>
+              <span class="part">"{dollars(line.first)} to {dollars(line.last)}"</span>
+            </th>
+            <td class="number dollars">{dollars(line.dollars)}</td>
+            <td class="number">"× {percent(line.rate)}"</td>
+            <td class="number tax">{money(line.tax)}</td>
+          </tr>
+        }
+      </tbody>
+      <tfoot>
+        <tr>
+          <th scope="row">"Total"</th>
+          <td class="number dollars">{dollars(working.income)}</td>
+          <td class="number tax" colspan="2">{money(working.tax)}</td>
+        </tr>
+      </tfoot>
+    </table>
+  </div>
+}
