@@ -78,7 +78,22 @@ pub fn Purpose.is_met(self, scale: Scale, income: Income) -> Bool {
   @incomes(scale) is some(range) and range.has(income)
 }
 
-fn Incomes.has(self, income: Int) -> Bool { @low <= income <= @high }
+// Explains what's wrong with an income for which the purpose isn't met.
+pub fn Purpose.why_missed(self, scale: Scale, income: Income) -> Text {
+  band = @band_in(scale) else return "This year has no {@target.name} band."
+  landing = scale.band_of(income)
+  if @aim is :fills and band == scale.top_band() {
+    "This year's {@target.name} band has no limit, so it can't be filled."
+  } else if landing != band {
+    "{dollars(income)} lands in the {ordinal(landing)} band."
+  } else if @aim is :fills {
+    "{dollars(income)} is {dollars(scale.last_dollar(band) - income)} short of filling it."
+  } else {
+    "{dollars(income)} goes {dollars(income - scale.first_dollar(band) + 1)} into it."
+  }
+}
+
+pub fn Incomes.has(self, income: Int) -> Bool { @low <= income <= @high }
 
 pub fn Incomes.phrase(self) -> Text {
   if @low == @high {

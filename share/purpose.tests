@@ -38,3 +38,12 @@ test "the suggestion is a round income near the present one" {
 }
 
 expect ordinal(0) == "first" and ordinal(max_bands - 1) == "twelfth"
+
+test "a miss is explained in terms of the purpose" {
+  expect Purpose { aim: :just_enters, target: :third }.why_missed(new_scale(), 54_501)
+    == "$54,501 goes $1,001 into it."
+  expect Purpose { aim: :reaches, target: :first }.why_missed(new_scale(), 80_000)
+    == "$80,000 lands in the fourth band."
+  expect Purpose { aim: :fills, target: :fifth }.why_missed(new_scale(), 70_000)
+    .contains("has no limit")
+}

@@ -13,6 +13,8 @@ pub type Prose = Text where it.char_count() <= 2_000, "Keep this to 2,000 charac
 // The `story` goes above the arithmetic, and the `lesson` below it.
 pub data Wording { title: Title, purpose: Purpose, story: Prose, lesson: Prose }
 
+pub fn Wording.all_text(self) -> Text { "{@title}\n{@story}\n{@lesson}" }
+
 pub table Placeholder | tag: Str {
   income              | "[income]"
   year                | "[year]"

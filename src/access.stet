@@ -73,3 +73,9 @@ pub fn example(db: State, user: User, number: Int, right: Right) -> Example {
   db.examples.get(number)
     else fail calls.not_found("There's no such example. It may have been deleted.")
 }
+
+// Every example with its number, whether or not it's published.
+pub fn examples(db: State, user: User) -> List<(Int, Example)> {
+  permit(user, :see_drafts)
+  db.examples.all().to_list()
+}

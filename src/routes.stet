@@ -9,6 +9,7 @@ import ./history
 import ./incomes
 import ./people
 import ./reset
+import ./review
 import ./state { database }
 import ./years
 
@@ -28,6 +29,7 @@ pub fn add(edit router: backend.Router) {
   incomes.add_routes(edit router)
   people.add_routes(edit router)
   reset.add_routes(edit router)
+  review.add_routes(edit router)
   years.add_routes(edit router)
   backend.add_sign_out(edit router, database)
   router.background(() => account_mail.send_codes(database))

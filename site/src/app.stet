@@ -8,6 +8,7 @@ import ./calculator_screen
 import ./guide_screen
 import ./people_screen
 import ./reset_screens
+import ./review_screen
 import ./sign_in { SignInForm }
 import ./year_screen
 import ./years_screens

@@ -1,0 +1,73 @@
+// The incomes that would make an example's point in one year, and the form for choosing one.
+import calls
+import widgets/toasts
+import ../../share/figures { dollars }
+import ../../share/purpose { Incomes }
+import ../../share/tax_year
+import ../../src/incomes { Placement }
+
+pub view Remedy(placement: Placement, may_mend: Bool) {
+  live found = placement.purpose.incomes(placement.scale)
+
+  <div class="stack">
+    <div>
+      <small class="muted">"Incomes that work in {tax_year.label(placement.year)}"</small>
+      <p class="incomes">{@found?.phrase() else "None"}</p>
+    </div>
+    if @found is some(range) {
+      if may_mend {
+        <IncomeForm key={placement.year} placement={placement} range={range}/>
+      }
+    } else {
+      <p>"It needs another purpose, or it can stay out of this year."</p>
+    }
+  </div>
+}
+
+view IncomeForm(placement: Placement, range: Incomes) {
+  live decision = calls.deciding_on(placement)
+  live label = tax_year.label(placement.year)
+  live offered = if range.has(placement.income) {
+    placement.income
+  } else {
+    range.suggest(placement.income)
+  }
+
+  fn announce() {
+    toasts.show("Example {placement.number} makes its point in {@label}.", kind: :success)
+  }
+
+  <form
+    class="row"
+    on.submit={
+      await Server.incomes.set(@decision.seen, form)
+      form.reset()
+      announce()
+    }
+  >
+    <fieldset name="income">
+      <span class="input">
+        <span>"$"</span>
+        <input
+          name="income"
+          aria-label="Income for example {placement.number}"
+          inputmode="numeric"
+          value="{@offered}"
+        />
+      </span>
+      <button aria-label="Use in {@label} for example {placement.number}">"Use in {@label}"</button>
+      if placement.income != placement.usual_income and range.has(placement.usual_income) {
+        <button
+          type="button"
+          class="link"
+          on.click={
+            await Server.incomes.set(@decision.seen, placement.usual_income)
+            announce()
+          }
+        >
+          "Go back to the usual {dollars(placement.usual_income)}"
+        </button>
+      }
+    </fieldset>
+  </form>
+}
