@@ -63,6 +63,7 @@ fn pry_at(outsider: TestClient, year: Int) {
 const changing_rates = "/_calls/years/* except /_calls/years/list /_calls/years/one"
 const changing_examples = """
   /_calls/examples/* /_calls/incomes/* except /_calls/examples/one /_calls/incomes/by_year
+  /_calls/examples/list
   """
 
 const for_staff = """

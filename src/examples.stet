@@ -1,20 +1,57 @@
 // Writers keep the worked examples, and decide which are ready for visitors.
 import calls { Edit, Seen }
+import fields
 import server/backend { User }
 import ../share/figures { Income }
 import ../share/wording { Wording }
 import ./access
 import ./incomes
-import ./state { State }
+import ./state { Edition, State }
 
 // What a writer enters. `income` is the usual one, for years that haven't been given their own.
 pub data Details { wording: Wording, income: Income }
 
 pub data Example { number: Int, details: Details, is_published: Bool }
 
+// `missed_years` are those in which it misses its point.
+pub data Summary {
+  number: Int,
+  title: Text,
+  purpose: Text,
+  usual_income: Int,
+  is_published: Bool,
+  missed_years: List<Int>,
+}
+
+pub Summary is fields.Fields
+
 fn shown(number: Int, saved: state.Example) -> Example {
   details = Details { wording: saved.wording, income: saved.usual_income }
   Example { number, details, is_published: saved.is_published }
+}
+
+export query list(user: User, db: State) -> List<Summary> {
+  examples = access.examples(db, user)
+  editions = access.years(db, user).map(year => (year, access.edition(db, user, year)))
+  examples.map(((number, example)) => summarize(number, example, editions))
+}
+
+fn summarize(number: Int, example: state.Example, editions: [(Int, Edition)]) -> Summary {
+  purpose = example.wording.purpose
+  var missed_years = List<Int>()
+  for (year, edition) in editions {
+    income = edition.income_of(number, example)
+    if not purpose.is_met(edition.rates.scale, income) { missed_years.push(year) }
+  }
+
+  Summary {
+    number,
+    title: example.wording.title,
+    purpose: purpose.phrase(),
+    usual_income: example.usual_income,
+    is_published: example.is_published,
+    missed_years,
+  }
 }
 
 export query one(user: User, db: State, number: Int) -> Example {

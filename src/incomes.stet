@@ -1,7 +1,6 @@
 // An example's income in each year. Giving a year an income of its own mends the example there,
 // without breaking it in other years or hinting to visitors at where a draft's limits are.
 import calls { Seen }
-import fields
 import server/backend { User }
 import server/private_rows { Private }
 import ../share/bands { Rates, Scale }
@@ -21,8 +20,6 @@ pub data Placement {
   income: Income,
   usual_income: Income,
 }
-
-pub Placement is fields.Fields
 
 pub fn place(db: State, number: Int, example: Example, year: Int, edition: Edition) -> Placement {
   Placement {

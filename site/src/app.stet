@@ -5,6 +5,8 @@ import site
 import ./layout { Layout }
 import ./account_screen
 import ./calculator_screen
+import ./example_screen
+import ./examples_screen
 import ./guide_screen
 import ./people_screen
 import ./reset_screens

@@ -1,0 +1,102 @@
+// One example, worked out for a chosen year, with how it fares in all the others.
+import calls
+import router
+import widgets/dialog
+import ../../share/figures { dollars }
+import ../../share/tax_year
+import ../../src/account
+import ../../src/examples { Example }
+import ../../src/incomes { Placement }
+import ./examples_screen { PublishedBadge }
+import ./layout { Shell, may }
+import ./remedy { Remedy }
+import ./worked_example { WorkedExample }
+
+view ExampleScreen(number: Int, year: Int? = none) at "/examples/{number}" in Shell {
+  live me = await Server.account.me()
+  live example = await Server.examples.one(number)
+  live placements = await Server.incomes.by_year(number)
+  live chosen = @placements.first_where(it => it.year == year) else @placements.first()
+  live wording = @example.details.wording
+
+  <title>{@wording.title}</title>
+  <main class="flow">
+    <header>
+      <h1>"Example {number} " <PublishedBadge is_published={@example.is_published}/></h1>
+      if may(@me, :write_examples) { <Decisions example={@example}/> }
+    </header>
+    if @chosen is some(placement) {
+      <div class="with-aside">
+        <div class="stack">
+          <MissWarning placement={placement}/>
+          <WorkedExample
+            wording={@wording}
+            income={placement.income}
+            scale={placement.scale}
+            year={placement.year}
+          >
+            "Worked out for {tax_year.label(placement.year)}"
+            if placement.is_draft { <span class="badge warning">"Draft rates"</span> }
+          </WorkedExample>
+        </div>
+        <aside class="stack">
+          <div class="card">
+            <Remedy placement={placement} may_mend={may(@me, :write_examples)}/>
+          </div>
+          <YearByYear placements={@placements} chosen={placement.year}/>
+        </aside>
+      </div>
+    } else {
+      <p class="empty">
+        "“{@wording.title}” will be worked out once a year's rates have been entered."
+      </p>
+    }
+  </main>
+}
+
+view MissWarning(placement: Placement) {
+  Placement { purpose, scale, income, year, .. } = placement
+
+  if purpose.is_met(scale, income) { return }
+  <p class="alert danger">
+    "This misses its point in {tax_year.label(year)}, so that year's guide leaves it out. {purpose.why_missed(scale, income)}"
+  </p>
+}
+
+view YearByYear(placements: List<Placement>, chosen: Int) {
+  <div class="years">
+    <h2>"Year by year"</h2>
+    for it in placements key it.year {
+      <a href="/examples/{it.number}?year={it.year}" aria-current={if it.year == chosen { "true" }}>
+        <strong>{tax_year.label(it.year)}</strong>
+        <span class="muted income">{dollars(it.income)}</span>
+        if it.purpose.is_met(it.scale, it.income) {
+          <span class="status success">"Makes its point"</span>
+        } else {
+          <span class="status danger">"Misses"</span>
+        }
+      </a>
+    }
+  </div>
+}
+
+view Decisions(example: Example) {
+  live decision = calls.deciding_on(example)
+
+  fn delete() {
+    question = "Delete “{example.details.wording.title}”?"
+    detail = "It will be gone from every year of the guide."
+    if await dialog.confirm(question, detail, accept: "Delete example", is_destructive: true) {
+      await Server.examples.delete(@decision.seen)
+      router.replace("/examples")
+    }
+  }
+
+  <button class="ghost" on.click={await delete()}>"Delete"</button>
+  <button
+    class.primary={not example.is_published}
+    on.click={await Server.examples.set_published(@decision.seen, not example.is_published)}
+  >
+    if example.is_published { "Unpublish" } else { "Publish" }
+  </button>
+}

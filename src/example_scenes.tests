@@ -1,0 +1,56 @@
+// Writers at work, through the page.
+import test_tabs { css, open_tab }
+import server/scenarios
+import ./examples { details_of }
+import ./incomes { open_office }
+import ./main { play }
+
+with scenarios, test_tabs
+
+test "the list says where each example misses its point, and can be searched" {
+  play(() => {
+    (_, wiri) = open_office()
+    _ = wiri.send(Server.examples.add(details_of("Hemi", :fills, :sixth, 70_500)))
+    tab = wiri.open_tab("/examples")
+    expect tab.texts(css("tbody .badge"))
+      == ["Published", "Misses its point in 2027–28", "Unpublished", "Misses its point in 2 years"]
+    tab.type(css("input[type=search]"), "sixth")
+    expect tab.texts(css(".row-link")) == ["Hemi"] and tab.is_visible("$70,500")
+  })
+}
+
+test "a writer changes one year's income, and then goes back to the usual one" {
+  play(() => {
+    tab = open_office().1.open_tab("/examples/1")
+    expect tab.texts(css(".years .status")) == ["Misses", "Makes its point"]
+    expect tab.texts(css("tfoot .tax")) == ["$7,658.00"] and tab.count(css(".alert")) == 1
+    tab.click(css(".years a:last-child"))
+    expect tab.texts(css("tfoot .tax")) == ["$8,020.00"] and tab.count(css(".alert")) == 0
+
+    tab.type("Income for example 1", "70000")
+    tab.click("Use in 2026–27 for example 1")
+    expect tab.texts(css(".years .income")) == ["$50,000", "$70,000"]
+    expect tab.texts(css("tfoot .tax")) == ["$14,020.00"]
+    tab.click("Go back to the usual $50,000")
+    expect tab.texts(css(".years .income")) == ["$50,000", "$50,000"]
+  })
+}
+
+test "a writer unpublishes an example, and then deletes it" {
+  play(() => {
+    tab = open_office().1.open_tab("/")
+    tab.click("Manage")
+    tab.double_click("Unpublish")
+    expect open_tab("/").is_visible("There are no examples for this year yet.")
+    tab.click("Delete")
+    tab.click("Delete example")
+    expect tab.is_visible("No example has been written yet.")
+  })
+}
+
+test "technical staff can open an example, but aren't offered any change" {
+  play(() => {
+    tab = open_office().0.open_tab("/examples/1")
+    expect tab.is_visible("Aroha's pay rise") and tab.count(css("main :is(button, .button)")) == 0
+  })
+}
