@@ -40,6 +40,19 @@ export query by_year(user: User, db: State, number: Int) -> List<Placement> {
     .map(year => place(db, number, example, year, access.edition(db, user, year)))
 }
 
+// What a year gives an example that's being written.
+pub data Setting { year: Int, is_draft: Bool, scale: Scale, own_income: Income? }
+
+// The newest year comes first. A new example has no number.
+export query settings(user: User, db: State, number: Int?) -> List<Setting> {
+  access.permit(user, :write_examples)
+  access.years(db, user).map(year => {
+    edition = access.edition(db, user, year)
+    own_income = if number is some(known) { copy edition.incomes.get(known) } else { none }
+    Setting { year, is_draft: not db.published.has(year), scale: edition.rates.scale, own_income }
+  })
+}
+
 // Setting the usual income makes the year follow that again.
 export mutation set(user: User, edit db: State, seen: Seen<Placement>, income: Income) {
   (number, year) = (seen.value.number, seen.value.year)

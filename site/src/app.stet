@@ -5,6 +5,7 @@ import site
 import ./layout { Layout }
 import ./account_screen
 import ./calculator_screen
+import ./editor_screens
 import ./example_screen
 import ./examples_screen
 import ./guide_screen

@@ -93,6 +93,7 @@ view Decisions(example: Example) {
   }
 
   <button class="ghost" on.click={await delete()}>"Delete"</button>
+  <a class="button" href="/examples/{example.number}/edit">"Edit"</a>
   <button
     class.primary={not example.is_published}
     on.click={await Server.examples.set_published(@decision.seen, not example.is_published)}

@@ -1,11 +1,14 @@
 // Every example, for staff to search and open.
+import icons { Icon }
 import extra/data_table
 import ../../share/figures { dollars }
 import ../../share/tax_year
+import ../../src/account
 import ../../src/examples { Summary }
-import ./layout { Shell }
+import ./layout { Shell, may }
 
 view ExamplesScreen() at "/examples" in Shell {
+  live me = await Server.account.me()
   live summaries = await Server.examples.list()
   live columns = [
     data_table.column("title", "Example", cell_class: "wrap"),
@@ -23,6 +26,11 @@ view ExamplesScreen() at "/examples" in Shell {
         <h1>"Examples"</h1>
         <p>"Each is written once, and worked out afresh for every tax year."</p>
       </hgroup>
+      if may(@me, :write_examples) {
+        <a class="button primary" href="/examples/new">
+          <Icon name={icons.plus}/>"Write an example"
+        </a>
+      }
     </header>
     <data_table.DataTable
       table={@table}

@@ -35,6 +35,7 @@ pub view Shell(children: view()) in Layout {
         <SectionLink section="calculator"><Icon name={icons.calculator}/>"Calculator"</SectionLink>
         if may(@me, :see_drafts) {
           <SectionLink section="review"><Icon name={icons.list_checks}/>"Review"</SectionLink>
+          <SectionLink section="examples"><Icon name={icons.pen_line}/>"Examples"</SectionLink>
           <SectionLink section="years"><Icon name={icons.percent}/>"Rates"</SectionLink>
         }
         if may(@me, :manage_people) {

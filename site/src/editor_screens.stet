@@ -1,0 +1,110 @@
+// Writing a new example, and editing one.
+import editing { Draft }
+import router
+import ../../share/purpose { Aim, Target }
+import ../../src/examples { Details }
+import ../../src/incomes
+import ./example_preview { Preview }
+import ./layout { Field, Shell }
+import ./prose_field { ProseField }
+
+view NewExampleScreen() at "/examples/new" in Shell {
+  live settings = await Server.incomes.settings(none)
+  var draft = Draft<Details>.blank()
+
+  <title>"Write an example"</title>
+  <main class="flow">
+    <h1>"Write an example"</h1>
+    <div class="editor">
+      <form
+        edits={edit @draft}
+        key={1}
+        on.submit={
+          number = await Server.examples.add(form)
+          router.replace("/examples/{number}")
+        }
+      >
+        <Fields details={edit @draft}/>
+        <footer>
+          <button class="primary">"Save"</button>
+          <button type="button" on.click={router.push("/examples")}>"Cancel"</button>
+        </footer>
+      </form>
+      <Preview details={@draft} settings={@settings}/>
+    </div>
+  </main>
+}
+
+view EditExampleScreen(number: Int) at "/examples/{number}/edit" in Shell {
+  live example = await Server.examples.one(number)
+  live settings = await Server.incomes.settings(number)
+  var draft = Draft.of(@example.details)
+
+  <title>"Edit example {number}"</title>
+  <main class="flow">
+    <hgroup>
+      <h1>"Edit example {number}"</h1>
+      if @example.is_published { <p>"It's published, so visitors will see what you save."</p> }
+    </hgroup>
+    <div class="editor">
+      <form
+        edits={edit @draft}
+        key={number}
+        on.submit={
+          await Server.examples.save(number, form)
+          router.push("/examples/{number}")
+        }
+      >
+        <Fields details={edit @draft}/>
+        <footer>
+          <button class="primary">"Save"</button>
+          <button type="button" on.click={router.push("/examples/{number}")}>"Cancel"</button>
+        </footer>
+      </form>
+      <Preview details={@draft} settings={@settings}/>
+    </div>
+  </main>
+}
+
+view Fields(edit details: Draft<Details>) {
+  <Field label="Title" value={edit @details.wording.title} required/>
+  <div class="pair">
+    <label>
+      "It shows an income that"
+      <select value={edit @details.wording.purpose.aim}>
+        for aim in Aim.all { <option value={aim.name}>{aim.verb}</option> }
+      </select>
+    </label>
+    <label>
+      "Band"
+      <select value={edit @details.wording.purpose.target}>
+        for target in Target.all {
+          <option value={target.name}>"the {target.name} band"</option>
+        }
+      </select>
+    </label>
+  </div>
+  <div>
+    <Field
+      label="Usual income, in dollars"
+      inputmode="numeric"
+      value={edit @details.income}
+      required
+    />
+    <small class="muted">
+      "It's used in every year that hasn't been given an income of its own."
+    </small>
+  </div>
+  <ProseField
+    id="story"
+    label="The situation"
+    sample="Aroha is a nurse who earns [income] in [year]."
+    prose={edit @details.wording.story}
+  />
+  <ProseField
+    id="lesson"
+    label="What to notice"
+    sample="Only [income in band] of it is taxed at [band rate]."
+    prose={edit @details.wording.lesson}
+  />
+}

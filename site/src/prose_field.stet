@@ -1,0 +1,71 @@
+// A field for an example's words, which offers the placeholders when "[" is typed.
+import editing { Draft }
+import widgets/combobox
+import ../../share/wording { Placeholder, Prose, typed_figures, unknown_tags }
+
+table meaning(placeholder: Placeholder) -> Str {
+  :income         => "The taxable income"
+  :year           => "The tax year"
+  :tax            => "The total tax"
+  :after_tax      => "The income less the tax"
+  :average_rate   => "The tax as a share of the income"
+  :band           => "The band that it lands in, such as third"
+  :band_rate      => "That band's rate"
+  :threshold      => "The limit below that band"
+  :income_in_band => "The part that's over that limit"
+}
+
+pub view ProseField(id: HtmlName, label: Str, sample: Str, edit prose: Draft<Prose>) {
+  var caret = 0
+  live begun = combobox.word_at(@prose.text(), @caret, "[")
+  live offered =
+    Placeholder.all.filter(it => @begun is some(typed) and it.tag.starts_with("[{typed.word}"))
+  live list = combobox.choices(@offered, mode: :in_text, on.pick: insert(value))
+
+  fn insert(placeholder: Placeholder) {
+    typed = copy (@begun else return)
+    start = "{typed.before}{placeholder.tag}"
+    editing.enter(edit @prose, "{start}{typed.after}")
+    Window.place_caret(id, start)
+  }
+
+  <div>
+    <label>
+      {label}
+      <textarea
+        id={id}
+        placeholder={sample}
+        value={edit @prose}
+        aria-autocomplete="list"
+        aria-controls={@list.id}
+        aria-activedescendant={@list.active_id}
+        on.input={
+          @caret = event.selection?.1 else 0
+          @list.start_over()
+        }
+        on.keydown={_ = @list.press(event)}
+        on.blur={@list.close()}
+      ></textarea>
+    </label>
+    <combobox.Listbox list={@list} popup_label="Figures">
+      view row(placeholder) {
+        <strong>{placeholder.tag}</strong> <small class="muted">" {meaning(placeholder)}"</small>
+      }
+    </combobox.Listbox>
+    <Advice prose={@prose.text()}/>
+  </div>
+}
+
+view Advice(prose: Str) {
+  (typed, unknown) = (typed_figures(prose), unknown_tags(prose))
+
+  <small>
+    if not typed.is_empty() {
+      <span class="warning">"{typed.join(" and ")} won't change with the rates. "</span>
+    }
+    if not unknown.is_empty() {
+      <span class="warning">"{unknown.join(" and ")} won't be filled in. "</span>
+    }
+    <span class="muted">"Type [ for a figure that's filled in each year."</span>
+  </small>
+}
