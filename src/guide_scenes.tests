@@ -84,7 +84,10 @@ test "whatever income a visitor tries, the amounts on the screen add up to its t
 
     tab.type("Taxable income for the year", "50,001")
     expect tab.texts(css("dd")) == ["$7,778.14", "$42,222.86", "15.56%"]
-    tab.type("Taxable income for the year", each("", "0", "500.50", "lots"))
-    expect tab.count(css("table")) == 0 and tab.has_text(css("main"), "Enter whole dollars")
+    for mistake in ["", "0", "500.50", "lots"] {
+      tab.type("Taxable income for the year", "1")
+      tab.type("Taxable income for the year", mistake)
+      expect tab.count(css("table")) == 0 and tab.has_text(css("main"), "Enter whole dollars")
+    }
   })
 }

@@ -72,3 +72,27 @@ test "technical staff can read the list but not mend it, and a visitor is asked 
     expect open_tab("/review").is_visible("Forgot your password?")
   })
 }
+
+test "technical staff see what their bands would break as they type, and before they publish" {
+  play(() => {
+    tab = busy_office().0.open_tab("/years/2028")
+    expect tab.texts(css(".impact a")) == ["Aroha's pay rise", "Sione", "Hemi"]
+    tab.type("Limit of band 1", "14000")
+    tab.type("Limit of band 4", "200000")
+    expect tab.texts(css(".impact a")) == ["Aroha's pay rise", "Priya", "Hemi"]
+    tab.click("Save draft")
+    tab.click("Publish 2027–28")
+
+    // Hemi's isn't published, so visitors won't miss it.
+    expect tab.has_text(css("dialog"), "2 examples will be left out")
+  })
+}
+
+test "the guide tells staff how many examples it has left out" {
+  play(() => {
+    tab = busy_office().1.open_tab("/?year=2028")
+    expect tab.texts(css("article h2")) == ["Priya"]
+    tab.click("2 examples that miss their point")
+    expect tab.address() == "/review?year=2028"
+  })
+}

@@ -4,6 +4,7 @@ import router
 import ../../share/tax_year
 import ../../src/account { Me }
 import ../../src/guide { Guide }
+import ../../src/review
 import ./band_views { BandList }
 import ./layout { Shell, may }
 import ./worked_example { WorkedExample }
@@ -28,6 +29,7 @@ view GuideScreen(year: Int? = none) at "/" in Shell {
         </button>
       </header>
       if book.is_draft { <DraftWarning year={book.year}/> }
+      if may(@me, :see_drafts) { <LeftOut year={book.year}/> }
       <div class="book">
         <Reference book={book}/>
         <Entries book={book} may_edit={may(@me, :write_examples)}/>
@@ -36,6 +38,23 @@ view GuideScreen(year: Int? = none) at "/" in Shell {
       <NoYear heading="No tax year has been published yet"><FirstStep me={@me}/></NoYear>
     }
   </main>
+}
+
+view LeftOut(year: Int) {
+  live found = Server.review.for_year(year)
+
+  some(some(report)) = @found else return
+  count = report.misses.count(item => item.is_published)
+
+  if count == 0 { return }
+  <p class="alert">
+    <span>
+      "Left out of this year: "
+      <a href="/review?year={year}">
+        {count.with_noun("example that misses its point", "examples that miss their point")}
+      </a>
+    </span>
+  </p>
 }
 
 view Reference(book: Guide) {

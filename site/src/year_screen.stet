@@ -5,8 +5,10 @@ import router
 import widgets/dialog
 import widgets/toasts
 import ../../share/tax_year
+import ../../src/review { Item, Report }
 import ../../src/years { Year }
 import ./band_views { BandList }
+import ./impact { Impact, misses_under }
 import ./layout { Shell, StatusBadge, may }
 import ./rates_fields { RatesFields }
 import ./year_history { History }
@@ -16,6 +18,7 @@ import ../../src/history
 view YearScreen(number: Int) at "/years/{number}" in Shell {
   live me = await Server.account.me()
   live year = await Server.years.one(number)
+  live report = await Server.review.for_year(number)
   live entries = await Server.history.of_year(number)
 
   <title>"Rates for {tax_year.label(number)}"</title>
@@ -25,11 +28,14 @@ view YearScreen(number: Int) at "/years/{number}" in Shell {
       <p>{tax_year.dates(number)}</p>
     </hgroup>
     <div class="with-aside">
-      if @year.is_draft and may(@me, :change_rates) {
-        <DraftEditor year={@year}/>
-      } else {
-        <FixedRates year={@year} may_withdraw={may(@me, :change_rates)}/>
-      }
+      <div class="stack" style.gap="1.5rem">
+        if @year.is_draft and may(@me, :change_rates) {
+          <DraftEditor year={@year} report={@report}/>
+        } else {
+          <FixedRates year={@year} may_withdraw={may(@me, :change_rates)}/>
+          <Impact scale={@year.rates.scale} report={@report} year={number}/>
+        }
+      </div>
       <History entries={@entries}/>
     </div>
   </main>
@@ -57,14 +63,21 @@ view FixedRates(year: Year, may_withdraw: Bool) {
   </div>
 }
 
-view DraftEditor(year: Year) {
+fn publishing_warning(misses: [Item]) -> Text {
+  held_back = misses.count(item => item.is_published)
+  warning: Text = "Visitors will see these rates straight away."
+  if held_back == 0 { return warning }
+  "{warning} {held_back.with_noun("example", "examples")} will be left out of this year until mended."
+}
+
+view DraftEditor(year: Year, report: Report?) {
   var draft = Draft.of(year.rates)
   live is_saved = @draft.value() == year.rates
   live decision = calls.deciding_on(year)
   live label = tax_year.label(year.year)
 
   fn publish() {
-    detail = "Visitors will see these rates straight away."
+    detail = publishing_warning(misses_under(year.rates.scale, report))
     if await dialog.confirm("Publish {@label}?", detail, accept: "Publish") {
       await Server.years.publish(@decision.seen)
     }
@@ -105,4 +118,7 @@ view DraftEditor(year: Year) {
       <button type="button" class="ghost end" on.click={await delete()}>"Delete draft"</button>
     </div>
   </form>
+  if @draft.scale.value() is some(scale) {
+    <Impact scale={scale} report={report} year={year.year}/>
+  }
 }
