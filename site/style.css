@@ -6,10 +6,11 @@
 :root {
   --font-heading: Charter, "Bitstream Charter", "Iowan Old Style", Georgia, serif;
   --kowhai: #dfa019;  /* Marks the band that an example is about. */
-  --tint: color-mix(in oklab, var(--primary) 13%, var(--background));
+  --tint: color-mix(in oklab, var(--primary-text) 17%, var(--card));
 }
 
-h1 .badge, h2 .badge { font-family: var(--font-sans); vertical-align: middle }
+h1 .badge { font-family: var(--font-sans); letter-spacing: normal; vertical-align: middle }
+.alert { max-width: none }
 
 /* A main column with a narrower one beside it, which goes underneath on a small screen. */
 .with-aside { display: grid; grid-template-columns: minmax(0, 1fr); gap: 2rem; align-items: start }

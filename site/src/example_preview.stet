@@ -24,10 +24,10 @@ pub view Preview(details: Draft<Details>, settings: List<Setting>) {
       choices = settings.map(it => YearChoice { year: it.year, is_draft: it.is_draft })
       <YearPicker years={choices} chosen={setting.year} on.choose={@year = value}/>
       if details.wording.purpose.value() is some(purpose) {
-        <InYear details={details} purpose={purpose} setting={setting}/>
         if details.income.value() is some(income) {
           <MissedYears purpose={purpose} usual_income={income} settings={settings}/>
         }
+        <InYear details={details} purpose={purpose} setting={setting}/>
       } else {
         <p class="empty">"The top band has no limit, so no income fills it."</p>
       }

@@ -9,6 +9,7 @@
 .out-of-order { grid-column: 2 / -1 }
 
 @media (width < 48rem) {
-  .band-row { grid-template-columns: 1.5rem minmax(0, 5fr) minmax(0, 4fr) 5.25rem }
+  .band-row { grid-template-columns: 1.5rem minmax(0, 8fr) minmax(0, 7fr) 4rem; column-gap: 0.4rem }
+  .buttons button { width: 2rem; min-width: 0 }
   .wide-only { display: none }
 }

@@ -33,16 +33,10 @@ view BandRow(edit scale: Draft<Scale>, band: Int) {
       if @limit_below is some(limit) { "{dollars(limit + 1)}" } else { "…" }
     </span>
     if band < @scale.lower.size {
-      <div>
-        <span class="input">
-          <span>"$"</span>
-          <input
-            aria-label="Limit of {@name}"
-            inputmode="numeric"
-            value={edit @scale.lower[band].up_to}
-          />
-        </span>
-      </div>
+      <WithUnit>
+        <span>"$"</span>
+        <input aria-label="Limit of {@name}" inputmode="numeric" value={edit @scale.lower[band].up_to}/>
+      </WithUnit>
       // allow(old-index): A row stands for a position, and its field never waits.
       <RateField name={@name} rate={edit @scale.lower[band].rate}/>
     } else {
@@ -84,10 +78,11 @@ view BandRow(edit scale: Draft<Scale>, band: Int) {
 }
 
 view RateField(name: Str, edit rate: Draft<Rate>) {
-  <div>
-    <span class="input">
-      <input aria-label="Rate of {name}" inputmode="decimal" value={edit @rate}/>
-      <span>"%"</span>
-    </span>
-  </div>
+  <WithUnit>
+    <input aria-label="Rate of {name}" inputmode="decimal" value={edit @rate}/>
+    <span>"%"</span>
+  </WithUnit>
 }
+
+// A field's error goes after its label, so having one keeps the error out of the box.
+view WithUnit(children: view()) {<div><label><span class="input">children()</span></label></div>}
