@@ -34,3 +34,4 @@
 - A new year takes over the incomes that were set for the latest published year before it, and never those of a draft.
 - A new example is unpublished. Any writer can change any example, and a change to a published one shows at once. An example's number is never used again.
 - Nobody joins without an admin's invitation.
+- Unsaved rates, and an unsaved income for one year, aren't kept on the device, so a reload loses them.

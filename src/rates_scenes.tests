@@ -103,3 +103,19 @@ test "a writer sees a draft's rates, but no way to change them" {
     expect tab.is_visible("Only technical staff can change rates.")
   })
 }
+
+test "draft figures that were typed aren't left on the device for the next person" {
+  play(() => {
+    (tama, _) = invited("tama", :technical)
+    publish_year(tama, 2027, new_scale())
+    draft_year(tama, 2028, new_scale())
+    tab = tama.open_tab(each("/years/2028", "/years/new"))
+    tab.type("Limit of band 1", "16789")
+    wait(5s)
+    tab.reload()
+    expect not tab.screen().contains("16789")
+    for area in test_tabs.TabStorageArea.all {
+      expect not tab.stored_keys(area).any(key => (tab.stored(area, key) else "").contains("16789"))
+    }
+  })
+}

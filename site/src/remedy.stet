@@ -39,6 +39,7 @@ view IncomeForm(placement: Placement, range: Incomes) {
 
   <form
     class="row"
+    data-never-store=""
     on.submit={
       await Server.incomes.set(@decision.seen, form)
       form.reset()

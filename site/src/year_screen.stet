@@ -96,6 +96,7 @@ view DraftEditor(year: Year, report: Report?) {
 
   <form
     class="card"
+    data-never-store=""
     edits={edit @draft}
     key={year.year}
     on.submit={

@@ -74,6 +74,7 @@ view NewYearScreen() at "/years/new" in Shell {
     </hgroup>
     <form
       class="card"
+      data-never-store=""
       edits={edit @draft}
       key={1}
       on.submit={
