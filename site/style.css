@@ -26,7 +26,6 @@ h1 .badge { font-family: var(--font-sans); letter-spacing: normal; vertical-alig
 }
 
 /* Signing in */
-.way-back { text-align: center }
 .sign-in { width: 100%; max-width: 24rem; margin-inline: auto }
 .signed-out { visibility: hidden }
 .sign-in-again { width: 26rem; border: 0; background: none; box-shadow: none }

@@ -13,7 +13,7 @@ test "the first year is entered by hand, and published" {
     tab = invited("tama", :technical).0.open_tab("/years")
     tab.click("Start a year")
     expect tab.is_visible("That's 2026–27, from 1 April 2026 to 31 March 2027.")
-    tab.click("Add a band before band 1")
+    tab.click("Add a band")
     tab.type("Limit of band 1", "15,600")
     tab.type("Rate of band 1", "10.5")
     tab.type("Rate of band 2", "30.99")
@@ -25,7 +25,8 @@ test "the first year is entered by hand, and published" {
     expect tab.texts(css(".bands strong")) == ["10.5%", "30.99%"]
     expect tab.texts(css(".history p")) == ["tama published the year", "tama started the draft"]
     tab.click("Rates")
-    expect tab.is_visible("10.5%, 30.99%") and tab.is_visible("Published")
+    expect tab.texts(css("tbody :is(th, td)"))[..4]
+      == ["2026–27", "Published", "$15,600", "10.5% · 30.99%"]
   })
 }
 
@@ -35,12 +36,15 @@ test "the next year starts from the last one's bands, and a lost reply doesn't m
     publish_year(tama, 2027, new_scale())
     tab = tama.open_tab("/years/new")
     tab.double_click("Remove band 2")
+    tab.click("Add a band before band 1")
+    tab.type("Limit of band 1", "5000")
+    tab.type("Rate of band 1", "0")
     tab.set_network(:lost_reply(1))
     tab.click("Save as a draft")
     wait(45s)
     expect tab.address() == "/years/2028"
     expect tama.send(Server.years.one(2028)).rates.scale
-      == scale_of([(15_600, 10.5), (78_100, 30), (180_000, 33)], 39)
+      == scale_of([(5_000, 0), (15_600, 10.5), (78_100, 30), (180_000, 33)], 39)
   })
 }
 

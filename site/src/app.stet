@@ -2,7 +2,7 @@
 // import that file here.
 import calls { CallError }
 import site
-import ./layout { Layout }
+import ./layout { Shell }
 import ./account_screen
 import ./calculator_screen
 import ./editor_screens
@@ -21,14 +21,14 @@ const config = site.Config {}
 
 // This takes a screen's place if there's no such address, or if a query that the screen awaits is
 // refused.
-view ErrorPage(error: CallError) at else in Layout {
+view ErrorPage(error: CallError) at else in Shell {
   <main class="flow narrow">
     // If a session has just ended, the layout is already offering a sign-in.
     if error.kind is :signed_out and not Server.session_ended {
       <SignInForm/>
     } else {
       <h1>{error.message}</h1>
+      <a href="/">"Back to the guide"</a>
     }
-    <a class="way-back" href="/">"Back to the guide"</a>
   </main>
 }

@@ -10,7 +10,7 @@ import ../../src/account { Me }
 import ./sign_in { SignInAgain }
 
 // Goes around every screen, including the sign-in form.
-pub view Layout(children: view()) {
+view Layout(children: view()) {
   <title>"Income tax by example"</title>
   if Server.session_ended { <SignInAgain/> }
 

@@ -3,9 +3,9 @@
   display: grid;
   grid-template-columns: 1.5rem 6rem minmax(0, 3fr) minmax(0, 2fr) 4.75rem;
   gap: 0.25rem 0.6rem;
-  align-items: center;
+  align-items: baseline;
 }
-.buttons { display: flex }
+.buttons { display: flex; align-self: start }
 .out-of-order { grid-column: 2 / -1 }
 
 @media (width < 48rem) {

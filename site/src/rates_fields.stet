@@ -14,6 +14,16 @@ pub view RatesFields(edit rates: Draft<Rates>) {
       <span>"Rate"</span>
     </div>
     for band in 0..=@rates.scale.lower.size { <BandRow scale={edit @rates.scale} band={band}/> }
+    <div>
+      <button
+        type="button"
+        class="ghost"
+        disabled={is_full(@rates.scale)}
+        on.click={_ = @rates.scale.lower.add()}
+      >
+        <Icon name={icons.plus}/>"Add a band"
+      </button>
+    </div>
   </div>
   <div>
     <label>
@@ -35,38 +45,19 @@ view BandRow(edit scale: Draft<Scale>, band: Int) {
     if band < @scale.lower.size {
       <WithUnit>
         <span>"$"</span>
-        <input aria-label="Limit of {@name}" inputmode="numeric" value={edit @scale.lower[band].up_to}/>
+        <input
+          aria-label="Limit of {@name}"
+          inputmode="numeric"
+          value={edit @scale.lower[band].up_to}
+        />
       </WithUnit>
       // allow(old-index): A row stands for a position, and its field never waits.
       <RateField name={@name} rate={edit @scale.lower[band].rate}/>
+      <RowButtons scale={edit @scale} band={band}/>
     } else {
       <span class="muted">"No limit"</span>
       <RateField name={@name} rate={edit @scale.top_rate}/>
     }
-    <div class="buttons">
-      <button
-        type="button"
-        class="ghost icon"
-        aria-label="Add a band before {@name}"
-        title="Add a band before this one"
-        disabled={@scale.lower.size + 1 >= max_bands}
-        on.click={@scale.lower.insert(band, Draft<Band>.blank())}
-      >
-        <Icon name={icons.plus}/>
-      </button>
-      if band < @scale.lower.size {
-        // The next band moves up under the pointer, so a double click would remove that too.
-        <button
-          type="button"
-          class="ghost icon"
-          aria-label="Remove {@name}"
-          title="Remove this band"
-          on.click={if event.click_count < 2 { _ = @scale.lower.remove(band) }}
-        >
-          <Icon name={icons.x}/>
-        </button>
-      }
-    </div>
     if @limit_below is some(below)
         and @scale.lower.get(band)?.up_to.value() is some(limit)
         and limit <= below {
@@ -74,6 +65,34 @@ view BandRow(edit scale: Draft<Scale>, band: Int) {
         "This has to be over {dollars(below)}, where band {band} ends."
       </small>
     }
+  </div>
+}
+
+fn is_full(scale: Draft<Scale>) -> Bool { scale.lower.size + 1 >= max_bands }
+
+view RowButtons(edit scale: Draft<Scale>, band: Int) {
+  <div class="buttons">
+    <button
+      type="button"
+      class="ghost icon"
+      aria-label="Add a band before band {band + 1}"
+      title="Add a band before this one"
+      disabled={is_full(@scale)}
+      on.click={@scale.lower.insert(band, Draft<Band>.blank())}
+    >
+      <Icon name={icons.plus}/>
+    </button>
+
+    // The next band moves up under the pointer, so a double click would remove that too.
+    <button
+      type="button"
+      class="ghost icon"
+      aria-label="Remove band {band + 1}"
+      title="Remove this band"
+      on.click={if event.click_count < 2 { _ = @scale.lower.remove(band) }}
+    >
+      <Icon name={icons.x}/>
+    </button>
   </div>
 }
 
@@ -85,4 +104,6 @@ view RateField(name: Str, edit rate: Draft<Rate>) {
 }
 
 // A field's error goes after its label, so having one keeps the error out of the box.
-view WithUnit(children: view()) {<div><label><span class="input">children()</span></label></div>}
+view WithUnit(children: view()) {
+  <div><label><span class="input">children()</span></label></div>
+}

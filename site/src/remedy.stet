@@ -56,7 +56,12 @@ view IncomeForm(placement: Placement, range: Incomes) {
           value="{@offered}"
         />
       </span>
-      <button class.primary={not range.has(placement.income)} aria-label="Use in {@label} for example {placement.number}">"Use in {@label}"</button>
+      <button
+        class.primary={not range.has(placement.income)}
+        aria-label="Use in {@label} for example {placement.number}"
+      >
+        "Use in {@label}"
+      </button>
       if placement.income != placement.usual_income and range.has(placement.usual_income) {
         <button
           type="button"

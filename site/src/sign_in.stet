@@ -3,15 +3,15 @@ import calls
 import router
 import ../../share/joining { anyone_may_join }
 import ../../src/account
-import ./layout { Field, Narrow }
+import ./layout { Field, Shell }
 
 // A visitor's query is refused, which shows the form. Once they've signed in, this sends them on.
-view SignInScreen() at "/sign-in" in Narrow {
+view SignInScreen() at "/sign-in" in Shell {
   live name = await Server.account.my_name()
 
   task go_on { router.replace("/") }
 
-  <p>"Kia ora, {@name}."</p>
+  <main class="flow">"Kia ora, {@name}."</main>
 }
 
 pub view SignInForm() {

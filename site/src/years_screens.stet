@@ -4,7 +4,7 @@ import icons { Icon }
 import router
 import extra/data_table
 import ../../share/bands { Rates }
-import ../../share/figures { percent }
+import ../../share/figures { dollars, percent }
 import ../../share/tax_year
 import ../../src/years { Year }
 import ./layout { Shell, StatusBadge, may }
@@ -17,6 +17,7 @@ view YearsScreen() at "/years" in Shell {
   live columns = [
     data_table.column("year", "Tax year"),
     data_table.column("is_draft", "Status"),
+    data_table.column("limits", "Bands end at", cell_class: "wrap", has_data: false),
     data_table.column("percents", "Rates", cell_class: "wrap", has_data: false),
     data_table.column("rates.source", "Source", sortable: false, cell_class: "wrap"),
   ]
@@ -47,7 +48,8 @@ view YearCell(year: Year, field: Str) {
   match field {
     "year" => <a class="row-link" href="/years/{year.year}">{tax_year.label(year.year)}</a>
     "is_draft" => <StatusBadge is_draft={year.is_draft}/>
-    "percents" => "{rates.join(", ")}"
+    "limits" => "{scale.lower.map(band => dollars(band.up_to)).join(" · ")}"
+    "percents" => "{rates.join(" · ")}"
     else => "{year.rates.source}"
   }
 }
@@ -74,6 +76,7 @@ view NewYearScreen() at "/years/new" in Shell {
     </hgroup>
     <form
       class="card"
+      style.max-width="none"
       data-never-store=""
       edits={edit @draft}
       key={1}
