@@ -61,6 +61,11 @@ pub fn edition(db: State, user: User?, year: Int) -> Edition {
   fail calls.not_found("That tax year isn't in the guide.")
 }
 
+// Each year that the user may see, with the newest first.
+pub fn editions(db: State, user: User) -> List<(Int, Edition)> {
+  years(db, user).map(year => (year, edition(db, user, year)))
+}
+
 pub fn history(db: State, user: User, year: Int) -> List<Event> {
   permit(user, :see_drafts)
   db.history.all().under(year).values().filter_map(stored => copy open(user, stored))

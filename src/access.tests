@@ -1,9 +1,10 @@
+import calls { Edit }
 import server/access_test { Customer }
 import server/scenarios { TestClient, anonymous }
 import server/two_worlds
 import ../share/bands { Rates, new_scale, old_scale }
 import ./account { joined, signed_in }
-import ./examples { aroha, publish_example }
+import ./examples { aroha, details_of, publish_example, seen_example }
 import ./incomes { open_office, seen_placement, set_income }
 import ./main { play }
 import ./people { invited }
@@ -81,7 +82,7 @@ fn set_up_users(name: Str) -> Customer {
   (technical, _) = invited("technical-{name}", :technical)
   first_year = if name == access_test.names[0] { 2020 } else { 2030 }
   use_years(technical, first_year)
-  set_income(writer, publish_example(writer, aroha()), first_year + 2, 60_000)
+  use_examples(writer, first_year + 2)
   Customer {
     people: [user],
     staff: [copy admin, copy writer, copy technical],  // They may see every user's data.
@@ -107,4 +108,14 @@ fn use_years(technical: TestClient, first: Int) {
   publish_year(technical, first + 1, old_scale())
   draft_year(technical, first + 2, old_scale())
   _ = technical.send(Server.years.save(first + 2, change_of(old_scale(), new_scale())))
+}
+
+fn use_examples(writer: TestClient, year: Int) {
+  set_income(writer, publish_example(writer, aroha()), year, 60_000)
+  number = publish_example(writer, aroha())
+  writer.send(Server.examples.set_published(seen_example(writer, number), false))
+  (sione, hemi) =
+    (details_of("Sione", :fills, :first, 14_000), details_of("Hemi", :just_enters, :top, 180_500))
+  _ = writer.send(Server.examples.save(number, Edit.of(aroha(), sione)))
+  _ = writer.send(Server.examples.save(number, Edit.of(sione, hemi)))
 }

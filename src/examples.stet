@@ -32,22 +32,20 @@ fn shown(number: Int, saved: state.Example) -> Example {
 
 export query list(user: User, db: State) -> List<Summary> {
   examples = access.examples(db, user)
-  editions = access.years(db, user).map(year => (year, access.edition(db, user, year)))
+  editions = access.editions(db, user)
   examples.map(((number, example)) => summarize(number, example, editions))
 }
 
 fn summarize(number: Int, example: state.Example, editions: [(Int, Edition)]) -> Summary {
-  purpose = example.wording.purpose
   var missed_years = List<Int>()
   for (year, edition) in editions {
-    income = edition.income_of(number, example)
-    if not purpose.is_met(edition.rates.scale, income) { missed_years.push(year) }
+    if not edition.suits(number, example) { missed_years.push(year) }
   }
 
   Summary {
     number,
     title: example.wording.title,
-    purpose: purpose.phrase(),
+    purpose: example.wording.purpose.phrase(),
     usual_income: example.usual_income,
     is_published: example.is_published,
     missed_years,

@@ -40,8 +40,8 @@ export query for_year(user: User?, db: State, now: Now, wanted: Int?) -> Guide? 
 fn entries_for(examples: [(Int, state.Example)], edition: Edition) -> List<Entry> {
   var entries = List<Entry>()
   for (number, example) in examples {
-    income = edition.income_of(number, example)
-    if example.is_published and example.wording.purpose.is_met(edition.rates.scale, income) {
+    if example.is_published and edition.suits(number, example) {
+      income = edition.income_of(number, example)
       entries.push(Entry { number, wording: example.wording, income })
     }
   }

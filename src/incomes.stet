@@ -36,8 +36,7 @@ pub fn place(db: State, number: Int, example: Example, year: Int, edition: Editi
 // The newest year comes first.
 export query by_year(user: User, db: State, number: Int) -> List<Placement> {
   example = access.example(db, user, number, :see_drafts)
-  access.years(db, user)
-    .map(year => place(db, number, example, year, access.edition(db, user, year)))
+  access.editions(db, user).map(((year, edition)) => place(db, number, example, year, edition))
 }
 
 // What a year gives an example that's being written.
@@ -46,8 +45,7 @@ pub data Setting { year: Int, is_draft: Bool, scale: Scale, own_income: Income? 
 // The newest year comes first. A new example has no number.
 export query settings(user: User, db: State, number: Int?) -> List<Setting> {
   access.permit(user, :write_examples)
-  access.years(db, user).map(year => {
-    edition = access.edition(db, user, year)
+  access.editions(db, user).map(((year, edition)) => {
     own_income = if number is some(known) { copy edition.incomes.get(known) } else { none }
     Setting { year, is_draft: not db.published.has(year), scale: edition.rates.scale, own_income }
   })

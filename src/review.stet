@@ -20,9 +20,12 @@ export query for_year(user: User, db: State, wanted: Int?) -> Report? {
 
 // The years in which any example misses its point, with the newest first.
 export query miss_counts(user: User, db: State) -> List<MissCount> {
-  access.permit(user, :see_drafts)
-  counts = access.years(db, user)
-    .map(year => MissCount { year, count: report(db, user, year).misses.size })
+  examples = access.examples(db, user)
+  counts = access.editions(db, user).map(((year, edition)) => MissCount {
+    year,
+    count: examples.count(((number, example)) => not edition.suits(number, example)),
+  })
+
   counts.filter(it => it.count > 0)
 }
 

@@ -24,6 +24,11 @@ pub fn Edition.income_of(self, number: Int, example: Example) -> Income {
   @incomes.get(number) else example.usual_income
 }
 
+// Whether the example makes its point in this year.
+pub fn Edition.suits(self, number: Int, example: Example) -> Bool {
+  example.wording.purpose.is_met(@rates.scale, @income_of(number, example))
+}
+
 pub type Action = started | changed | published | withdrew | deleted
 
 // Something that was done to a year, with the rates that it then had.

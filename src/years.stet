@@ -23,7 +23,7 @@ fn shown(db: State, year: Int, edition: Edition) -> Year {
 // The newest year comes first.
 export query list(user: User, db: State) -> List<Year> {
   access.permit(user, :see_drafts)
-  access.years(db, user).map(year => shown(db, year, access.edition(db, user, year)))
+  access.editions(db, user).map(((year, edition)) => shown(db, year, edition))
 }
 
 export query one(user: User, db: State, year: Int) -> Year {
