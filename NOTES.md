@@ -24,7 +24,7 @@
 7. What's published is exactly the draft. Its rates then can't change unless the year is withdrawn.
 8. Every change to a year's rates is recorded with who made it, and that record never changes.
 9. Only writers can change examples.
-10. Nobody overwrites, publishes or deletes a colleague's change that they haven't seen.
+10. Nobody overwrites, publishes or deletes rates or an example that a colleague has changed since they looked.
 
 ## Other rules
 - A tax year runs from 1 April to 31 March, New Zealand time. The guide opens at today's year if that's published, and otherwise at the nearest published one.
@@ -33,5 +33,6 @@
 - An example has a usual income, and a writer can give it another for one year. That income has to make the example's point when it's saved.
 - A new year takes over the incomes that were set for the latest published year before it, and never those of a draft.
 - A new example is unpublished. Any writer can change any example, and a change to a published one shows at once. An example's number is never used again.
+- The review opens at the newest year, and lists unpublished examples too.
 - Nobody joins without an admin's invitation.
 - Unsaved rates, and an unsaved income for one year, aren't kept on the device, so a reload loses them.
