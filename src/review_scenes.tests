@@ -28,6 +28,7 @@ test "each example that misses its point is listed, with the incomes that would 
       "$14,000 is $1,600 short of filling it.",
       "This year has no sixth band.",
     ]
+    expect tab.texts(css(".intended .rate")) == ["30%", "10.5%"]
     expect tab.texts(css(".incomes")) == ["$53,501 to $78,100", "exactly $15,600", "None"]
     expect tab.texts(css("tbody :is(th, td)"))
       == ["Priya", "3", "$180,001 or more", "$200,000", "$57,077.50"]
@@ -94,5 +95,16 @@ test "the guide tells staff how many examples it has left out" {
     expect tab.texts(css("article h2")) == ["Priya"]
     tab.click("2 examples that miss their point")
     expect tab.address() == "/review?year=2028"
+  })
+}
+
+test "an example that still fits is marked if its wording has a figure that was typed by hand" {
+  play(() => {
+    (_, wiri) = busy_office()
+    var details = details_of("Lee", :reaches, :first, 9_000)
+    details.wording.lesson = "It's all taxed at 10.5%."
+    _ = publish_example(wiri, details)
+    tab = wiri.open_tab("/review")
+    expect tab.texts(css("tbody tr:has(.badge) .row-link")) == ["Lee"]
   })
 }

@@ -1,6 +1,7 @@
 import tasks
 import server/scenarios { TestClient, anonymous, kill }
 import ../share/bands { Scale, blended_scale, new_scale, old_scale }
+import ./account { signed_in }
 import ./main { play }
 import ./people { invited }
 
@@ -124,5 +125,16 @@ test "a crash while publishing leaves the year whole, and it's there after a res
     scenarios.start([])
     expect tama.send(Server.years.list())
       == [Year { year: 2028, is_draft: false, rates: Rates { scale: blended_scale() } }]
+  })
+}
+
+test "someone who has been moved out of the technical staff can't finish a change" {
+  play(() => {
+    (tama, tama_id) = invited("tama", :technical)
+    draft_year(tama, 2028, old_scale())
+    publishing = Server.years.publish(seen_year(tama, 2028))
+    signed_in("admin").send(Server.people.set_role(tama_id, :reader))
+    expect tama.send(publishing) fails e and e.kind is :forbidden
+    expect tama.send(Server.years.one(2028)) fails e and e.kind is :forbidden
   })
 }
