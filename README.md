@@ -9,7 +9,7 @@ A New Zealand tax office's guidance book, whose worked examples keep up with the
 ## Starting it
     ADMIN_EMAIL=you@example.com ADMIN_PASSWORD=… stet run --watch    # then open http://127.0.0.1:8081
 
-That needs Node 22.15 or later. Sign in, and under People invite one of the technical staff and a writer, since an admin can't do their jobs. With no mail settings, the server prints each invitation's link. Any admin can demote or disable another.
+That needs Node 22.15 or later. Sign in, and under People invite one of the technical staff and a writer, since an admin can't do their jobs. With no mail settings, `stet run` prints each invitation, and a release does so if you set SMTP=log. Any admin can demote or disable another.
 
 NOTES.md has the rules and the open questions. The arithmetic is in share/, the server in src/ and the page in site/. Start reading at share/bands.stet, src/state.stet and src/access.stet.
 

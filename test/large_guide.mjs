@@ -6,10 +6,11 @@ import { spawn } from "node:child_process";
 import { setTimeout as sleep } from "node:timers/promises";
 
 const [yearCount, exampleCount, password] = [40, 200, "a-long-password"];
-const env = { ...process.env, ADMIN_EMAIL: "admin@example.com", ADMIN_PASSWORD: password };
+const settings = { ADMIN_EMAIL: "admin@example.com", ADMIN_PASSWORD: password, SMTP: "log" };
+const env = { ...process.env, ...settings };
 const server = spawn(env.PROGRAM, { env, timeout: 120_000 });
 
-// With no mail settings, the server prints each invitation.
+// With SMTP=log, the server prints each invitation.
 let printed = "";
 for (const stream of [server.stdout, server.stderr]) stream.on("data", text => (printed += text));
 
