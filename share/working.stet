@@ -1,6 +1,6 @@
 // The arithmetic of a worked example, band by band.
 import ./bands { Scale }
-import ./figures { Income, Money, Percent, Rate }
+import ./figures { Income, Money, Percent, Rate, money, read_cents, read_dollars }
 
 // The part of an income that falls in one band, from its `first` dollar to its `last`.
 pub data Line { first: Int, last: Int, dollars: Int, rate: Rate, tax: Money }
@@ -14,6 +14,9 @@ pub type Working {
   // Both columns add up to the totals under them.
   claim @lines.sum(line => line.dollars) == @income
   claim @lines.sum(line => line.tax.units) == @tax.units
+  // Nothing in them is negative, and nobody pays more than they earned.
+  claim every line in @lines { line.dollars >= 1 and line.tax >= 0 }
+  claim 0 <= @tax.units <= @income * 100
 
 pub fn work_out(scale: Scale, income: Income) -> Working {
   claim result.income == income
@@ -75,5 +78,17 @@ pub fn Working.after_tax(self) -> Money {
 
 // The tax as a share of the whole income, to the nearest hundredth of a percent.
 pub fn Working.average_rate(self) -> Percent {
+  // The exact share is 100 * cents / dollars, in hundredths of a percent. A half goes up.
+  claim -@income < 2 * (result.units * @income - 100 * @tax.units) <= @income
+  claim 0 <= result <= 100
+
   Percent.units((@tax.units * 200 + @income) / (@income * 2))
+}
+
+// Someone who adds up the figures as they're written gets the totals as they're written.
+pub proof fn adds_up_as_written(working: Working) {
+  claim read_cents(money(working.tax))
+    == working.lines.sum(line => read_cents(money(line.tax)) else 0)
+  claim read_dollars(figures.dollars(working.income))
+    == working.lines.sum(line => read_dollars(figures.dollars(line.dollars)) else 0)
 }

@@ -28,6 +28,11 @@ test "the least and the greatest incomes" {
   expect work_out(scale_of([], 100), max_income).after_tax() == 0
 }
 
+test "an average rate that's exactly between two hundredths goes up" {
+  // One cent in $8 is 0.125%.
+  expect work_out(scale_of([(7, 0)], 1), 8).average_rate() == 0.13
+}
+
 test "the working matches taxing one dollar at a time" (
   steps: List<(u8, Rate)>,
   top_rate: Rate,
