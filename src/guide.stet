@@ -6,6 +6,7 @@ import ../share/figures { Income }
 import ../share/tax_year
 import ../share/wording { Wording }
 import ./access
+import ./facts
 import ./roles { Role }
 import ./state { Edition, State }
 
@@ -24,6 +25,23 @@ export query years(user: User?, db: State) -> List<YearChoice> by anyone {
 
 // With no year, this gives the published one that's nearest to today, or none if there isn't one.
 export query for_year(user: User?, db: State, now: Now, wanted: Int?) -> Guide? by anyone {
+  // It gives the year that was asked for, unless the user may not see that.
+  claim if wanted is some(asked) {
+    succeeds == facts.may_see(db, user, asked) and (fails or result?.year == asked)
+  }
+
+  claim if wanted is none {
+    succeeds and is_nearest_published(db, result?.year, tax_year.containing(now))
+  }
+
+  // It has that year's rates and incomes, and just the published examples that make their point.
+  claim if succeeds and result is some(guide) {
+    facts.edition(db, guide.year) is some(saved)
+      and guide.is_draft == not facts.is_published(db, guide.year)
+      and guide.rates == saved.rates
+      and guide.entries == entries_due(db.examples.entries(), saved)
+  }
+
   // No example is shown in a year where it misses its point.
   claim if succeeds and result is some(guide) {
     every entry in guide.entries {
@@ -38,6 +56,8 @@ export query for_year(user: User?, db: State, now: Now, wanted: Int?) -> Guide? 
 }
 
 fn entries_for(examples: [(Int, state.Example)], edition: Edition) -> List<Entry> {
+  claim result == entries_due(examples, edition)
+
   var entries = List<Entry>()
   for (number, example) in examples {
     if example.is_published and edition.suits(number, example) {
@@ -47,6 +67,29 @@ fn entries_for(examples: [(Int, state.Example)], edition: Edition) -> List<Entry
   }
 
   entries
+}
+
+spec fn entries_due(examples: [(Int, state.Example)], edition: Edition) -> List<Entry> {
+  examples
+    .filter(((number, example)) => {
+      example.is_published and facts.makes_its_point(edition, number, example)
+    })
+    .map(((number, example)) => Entry {
+      number,
+      wording: example.wording,
+      income: facts.income_in(edition, number, example),
+    })
+}
+
+// Of two that are as near, it's the earlier. It's none only if no year is published.
+spec fn is_nearest_published(db: State, chosen: Int?, today: Int) -> Bool {
+  year = chosen else return every other: Int { not facts.is_published(db, other) }
+  facts.is_published(db, year) and every other: Int {
+    if facts.is_published(db, other) {
+      (year - today).abs() < (other - today).abs()
+        or ((year - today).abs() == (other - today).abs() and year <= other)
+    }
+  }
 }
 
 // ## Proof that drafts stay hidden

@@ -1,0 +1,36 @@
+// What the saved rows mean. Claims use these and the code doesn't, and they call none of the code's
+// helpers, so that one slip can't change both.
+import server/backend { User }
+import server/private_rows
+import ../share/figures { Income }
+import ./roles { Role }
+import ./state { Edition, Example, State, office }
+
+// A visitor is none.
+pub spec fn has_role(user: User?, role: Role) -> Bool {
+  user is some(known) and known.role == role.rank()
+}
+
+pub spec fn is_staff(user: User?) -> Bool {
+  has_role(user, :writer) or has_role(user, :technical) or has_role(user, :admin)
+}
+
+pub spec fn is_published(db: State, year: Int) -> Bool { db.published.row(year) is not none }
+
+// A year's rates and incomes, whether it's published or a draft.
+pub spec fn edition(db: State, year: Int) -> Edition? {
+  if db.published.row(year) is some(published) { return published }
+  (try db.drafts.row(year)).read(private_rows.read_as(office))
+}
+
+pub spec fn may_see(db: State, user: User?, year: Int) -> Bool {
+  is_published(db, year) or (is_staff(user) and edition(db, year) is not none)
+}
+
+pub spec fn income_in(in_year: Edition, number: Int, example: Example) -> Income {
+  if in_year.incomes.get(number) is some(own) { own } else { example.usual_income }
+}
+
+pub spec fn makes_its_point(in_year: Edition, number: Int, example: Example) -> Bool {
+  example.wording.purpose.is_shown_by(in_year.rates.scale, income_in(in_year, number, example))
+}
