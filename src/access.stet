@@ -3,6 +3,7 @@
 import calls
 import server/backend { User }
 import server/private_rows { Private }
+import ./facts
 import ./roles
 import ./roles { Role }
 import ./state { Edition, Event, Example, State, office }
@@ -49,6 +50,13 @@ pub fn open<T>(user: User?, stored: Private<T>) -> read T? {
 
 // The years that the user may know of, with the newest first.
 pub fn years(db: State, user: User?) -> List<Int> {
+  claim every year: Int {
+    result.has(year)
+      == (facts.is_published(db, year) or (facts.is_staff(user) and db.drafts.row(year) is not none))
+  }
+
+  claim every b in 0..result.size { every a in 0..b { result[a] >= result[b] } }
+
   var known = db.published.all().keys()
   if may(user, :see_drafts) { known.append(db.drafts.all().keys()) }
   known.sorted().reversed()
@@ -63,6 +71,15 @@ pub fn edition(db: State, user: User?, year: Int) -> Edition {
 
 // Each year that the user may see, with the newest first.
 pub fn editions(db: State, user: User) -> List<(Int, Edition)> {
+  claim if facts.office_owns_drafts(db) { succeeds }
+  claim if succeeds {
+    every (year, found) in result { identical(facts.edition(db, year), some(found)) }
+  }
+
+  claim if succeeds {
+    every year: Int { if facts.may_see(db, user, year) { any (listed, _) in result { listed == year } } }
+  }
+
   years(db, user).map(year => (year, edition(db, user, year)))
 }
 

@@ -5,6 +5,7 @@ import server/backend { User }
 import ../share/figures { Income }
 import ../share/wording { Wording }
 import ./access
+import ./facts
 import ./incomes
 import ./state { Edition, State }
 
@@ -31,12 +32,31 @@ fn shown(number: Int, saved: state.Example) -> Example {
 }
 
 export query list(user: User, db: State) -> List<Summary> {
+  claim if facts.office_owns_drafts(db) { succeeds == facts.is_staff(user) }
+
+  // Every example is listed, with just the years in which it misses its point.
+  claim if succeeds {
+    result.size == db.examples.entries().size and every at, (number, example) in db.examples.entries() {
+      result[at].number == number and every year: Int {
+        result[at].missed_years.has(year)
+          == (facts.edition(db, year) is some(saved) and not facts.makes_its_point(saved, number, example))
+      }
+    }
+  }
+
   examples = access.examples(db, user)
   editions = access.editions(db, user)
   examples.map(((number, example)) => summarize(number, example, editions))
 }
 
 fn summarize(number: Int, example: state.Example, editions: [(Int, Edition)]) -> Summary {
+  claim result.number == number
+  claim every year: Int {
+    result.missed_years.has(year) == any (listed, edition) in editions {
+      listed == year and not facts.makes_its_point(edition, number, example)
+    }
+  }
+
   var missed_years = List<Int>()
   for (year, edition) in editions {
     if not edition.suits(number, example) { missed_years.push(year) }

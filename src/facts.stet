@@ -23,6 +23,11 @@ pub spec fn edition(db: State, year: Int) -> Edition? {
   (try db.drafts.row(year)).read(private_rows.read_as(office))
 }
 
+// A draft with another owner couldn't be opened. `State.invariants` rules that out.
+pub spec fn office_owns_drafts(db: State) -> Bool {
+  every year: Int { if db.drafts.row(year) is some(stored) { stored.owner == office } }
+}
+
 pub spec fn may_see(db: State, user: User?, year: Int) -> Bool {
   is_published(db, year) or (is_staff(user) and edition(db, year) is not none)
 }

@@ -8,6 +8,7 @@ import ../share/figures { Income, dollars }
 import ../share/purpose { Purpose }
 import ../share/tax_year
 import ./access
+import ./facts
 import ./state { Edition, Example, State, office }
 
 // All that decides whether an example makes its point in one year.
@@ -33,8 +34,32 @@ pub fn place(db: State, number: Int, example: Example, year: Int, edition: Editi
   }
 }
 
+// What `place` should give, for claims to use.
+pub spec fn placement_due(db: State, number: Int, example: Example, year: Int, edition: Edition) -> Placement {
+  Placement {
+    number,
+    year,
+    is_draft: not facts.is_published(db, year),
+    scale: edition.rates.scale,
+    purpose: example.wording.purpose,
+    income: facts.income_in(edition, number, example),
+    usual_income: example.usual_income,
+  }
+}
+
 // The newest year comes first.
 export query by_year(user: User, db: State, number: Int) -> List<Placement> {
+  // It has every year, each with its own bands and income.
+  claim if succeeds {
+    db.examples.row(number) is some(saved) and every it in result {
+      facts.edition(db, it.year) is some(in_year) and it == placement_due(db, number, saved, it.year, in_year)
+    }
+  }
+
+  claim if succeeds {
+    every year: Int { if facts.edition(db, year) is not none { any it in result { it.year == year } } }
+  }
+
   example = access.example(db, user, number, :see_drafts)
   access.editions(db, user).map(((year, edition)) => place(db, number, example, year, edition))
 }

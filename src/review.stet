@@ -2,8 +2,9 @@
 import server/backend { User }
 import ../share/wording { Wording }
 import ./access
-import ./incomes { Placement, place }
-import ./state { State }
+import ./facts
+import ./incomes { Placement, place, placement_due }
+import ./state { Edition, Example, State }
 
 // One example in one year.
 pub data Item { key number: Int, wording: Wording, is_published: Bool, placement: Placement }
@@ -14,19 +15,59 @@ pub data MissCount { key year: Int, count: Int }
 
 // With no year, this reports on the newest, or gives none if there isn't one.
 export query for_year(user: User, db: State, wanted: Int?) -> Report? {
+  claim if wanted is some(asked) {
+    succeeds == (facts.is_staff(user) and facts.edition(db, asked) is not none)
+      and (fails or result?.year == asked)
+  }
+
+  claim if wanted is none and facts.office_owns_drafts(db) { succeeds == facts.is_staff(user) }
+  claim if wanted is none and succeeds {
+    every other: Int {
+      if facts.edition(db, other) is not none { result is some(found) and found.year >= other }
+    }
+  }
+
+  // Every example is in one list or the other, by whether it makes its point in that year.
+  claim if succeeds and result is some(found) {
+    facts.edition(db, found.year) is some(saved)
+      and found.is_draft == not facts.is_published(db, found.year)
+      and found.misses
+        == items_due(db, found.year, saved).filter(item => not makes_its_point(item.placement))
+      and found.fits
+        == items_due(db, found.year, saved).filter(item => makes_its_point(item.placement))
+  }
+
   access.permit(user, :see_drafts)
   report(db, user, wanted else try access.years(db, user).first())
 }
 
 // The years in which any example misses its point, with the newest first.
 export query miss_counts(user: User, db: State) -> List<MissCount> {
+  claim if facts.office_owns_drafts(db) { succeeds == facts.is_staff(user) }
+  claim if succeeds {
+    every it in result { it.count == misses_in(db, it.year) and it.count > 0 }
+  }
+
+  claim if succeeds {
+    every year: Int {
+      if misses_in(db, year) > 0 {
+        any it in result { it.year == year }
+      }
+    }
+  }
+
   examples = access.examples(db, user)
-  counts = access.editions(db, user).map(((year, edition)) => MissCount {
-    year,
-    count: examples.count(((number, example)) => not edition.suits(number, example)),
-  })
+  counts = access.editions(db, user)
+    .map(((year, edition)) => MissCount { year, count: count_misses(examples, edition) })
 
   counts.filter(it => it.count > 0)
+}
+
+fn count_misses(examples: [(Int, Example)], edition: Edition) -> Int {
+  claim result
+    == examples.count(((number, example)) => not facts.makes_its_point(edition, number, example))
+
+  examples.count(((number, example)) => not edition.suits(number, example))
 }
 
 fn report(db: State, user: User, year: Int) -> Report {
@@ -54,6 +95,21 @@ fn sort_out(items: [Item]) -> (List<Item>, List<Item>) {
   }
 
   (misses, fits)
+}
+
+spec fn items_due(db: State, year: Int, edition: Edition) -> List<Item> {
+  db.examples.entries().map(((number, example)) => Item {
+    number,
+    wording: example.wording,
+    is_published: example.is_published,
+    placement: placement_due(db, number, example, year, edition),
+  })
+}
+
+spec fn misses_in(db: State, year: Int) -> Int {
+  edition = facts.edition(db, year) else return 0
+  db.examples.entries()
+    .count(((number, example)) => not facts.makes_its_point(edition, number, example))
 }
 
 spec fn makes_its_point(placement: Placement) -> Bool {

@@ -109,5 +109,11 @@ pub State is saved_state.Stored {
     one_status = rules.years_have_one_status(before, after)
     kept_one_status = checks.keeps_rule("no year is both a draft and published", one_status)
     proved require kept_one_status
+
+    // Neither the staff nor the rules above could look inside any other draft.
+    is_owned =
+      after.drafts.all_new_values(before.drafts, row => row.owner, owner => owner == office)
+    kept_owned = checks.keeps_rule("the office owns every draft", is_owned)
+    proved require kept_owned
   }
 }

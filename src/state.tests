@@ -76,6 +76,11 @@ test "no year is both a draft and published" {
   expect broken.contains("both") and also_broken.contains("both")
 }
 
+test "the office owns every draft" {
+  expect broken_rule(:writer, db => db.drafts.put(2029, Private("ann", flat(25))))
+    .contains("owns every draft")
+}
+
 test "every change of rates is recorded, and the history never changes" {
   expect broken_rule(:technical, db => change_2028(edit db, recorded_under: 2027))
     .contains("is recorded")
