@@ -1,6 +1,8 @@
 // The questions that `State.rules` asks about a change, given the State before and after it.
 import server/private_rows { Private, Reader }
-import ./state { Edition, State }
+import server/saved_state { Tx }
+import ../share/bands { Rates }
+import ./state { Action, Edition, Event, State }
 
 // Starting, publishing, withdrawing or deleting a year counts as changing its rates.
 pub fn rates_are_unchanged(before: State, after: State, reader: Reader) -> Bool {
@@ -11,6 +13,30 @@ pub fn rate_changes_are_recorded(before: State, after: State, reader: Reader) ->
   all_edition_changes(before, after, reader, (year, was, now) => {
     was?.rates == now?.rates or after.history.count_under(year) > before.history.count_under(year)
   })
+}
+
+// A new entry says who did what and when, and is the only one that the change adds to its year.
+pub fn new_entries_are_true(before: State, after: State, reader: Reader, tx: Tx) -> Bool {
+  after.history.all_changes(before.history, ((year, _), was, now) => {
+    (none, some(entry)) = (was, now) else return true
+    (action, rates) = what_happened(before, after, reader, year) else return false
+    entry.read(reader) == Event { at: tx.now, user_id: tx.user_id, action, rates }
+      and after.history.count_under(year) == before.history.count_under(year) + 1
+  })
+}
+
+// Returns none if the year's rates and status are as they were, or no action would explain them.
+fn what_happened(before: State, after: State, reader: Reader, year: Int) -> (Action, Rates)? {
+  published = (before.published.get(year), after.published.get(year))
+  drafts = (opened(before.drafts.get(year), reader), opened(after.drafts.get(year), reader))
+  match (published, drafts) {
+    ((none, some(now)), _) => (:published, now.rates)
+    ((some(_), none), (_, some(now))) => (:withdrew, now.rates)
+    (_, (none, some(now))) => (:started, now.rates)
+    (_, (some(was), some(now))) if was.rates != now.rates => (:changed, now.rates)
+    (_, (some(was), none)) => (:deleted, was.rates)
+    else => none
+  }
 }
 
 pub fn years_are_published_as_drafted(before: State, after: State, reader: Reader) -> Bool {

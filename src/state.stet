@@ -96,6 +96,10 @@ pub State is saved_state.Stored {
     kept_recorded = tx.keeps_rule("every change of rates is recorded", is_recorded)
     proved require kept_recorded
 
+    is_true = rules.new_entries_are_true(before, after, reader, tx)
+    kept_true = tx.keeps_rule("a history entry says just what happened", is_true)
+    proved require kept_true
+
     is_fixed = history.all_old_rows(before.history, _ => false)
     kept_fixed = tx.keeps_rule("the history never changes", is_fixed)
     proved require kept_fixed
