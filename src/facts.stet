@@ -17,10 +17,14 @@ pub spec fn is_staff(user: User?) -> Bool {
 
 pub spec fn is_published(db: State, year: Int) -> Bool { db.published.row(year) is not none }
 
+pub spec fn draft(db: State, year: Int) -> Edition? {
+  (try db.drafts.row(year)).read(private_rows.read_as(office))
+}
+
 // A year's rates and incomes, whether it's published or a draft.
 pub spec fn edition(db: State, year: Int) -> Edition? {
   if db.published.row(year) is some(published) { return published }
-  (try db.drafts.row(year)).read(private_rows.read_as(office))
+  draft(db, year)
 }
 
 // A draft with another owner couldn't be opened. `State.invariants` rules that out.

@@ -3,7 +3,7 @@
 import calls { Seen }
 import server/backend { User }
 import server/private_rows { Private }
-import ../share/bands { Rates, Scale }
+import ../share/bands { Scale }
 import ../share/figures { Income, dollars }
 import ../share/purpose { Purpose }
 import ../share/tax_year
@@ -35,7 +35,13 @@ pub fn place(db: State, number: Int, example: Example, year: Int, edition: Editi
 }
 
 // What `place` should give, for claims to use.
-pub spec fn placement_due(db: State, number: Int, example: Example, year: Int, edition: Edition) -> Placement {
+pub spec fn placement_due(
+  db: State,
+  number: Int,
+  example: Example,
+  year: Int,
+  edition: Edition,
+) -> Placement {
   Placement {
     number,
     year,
@@ -52,12 +58,17 @@ export query by_year(user: User, db: State, number: Int) -> List<Placement> {
   // It has every year, each with its own bands and income.
   claim if succeeds {
     db.examples.row(number) is some(saved) and every it in result {
-      facts.edition(db, it.year) is some(in_year) and it == placement_due(db, number, saved, it.year, in_year)
+      facts.edition(db, it.year) is some(in_year)
+        and it == placement_due(db, number, saved, it.year, in_year)
     }
   }
 
   claim if succeeds {
-    every year: Int { if facts.edition(db, year) is not none { any it in result { it.year == year } } }
+    every year: Int {
+      if facts.edition(db, year) is not none {
+        any it in result { it.year == year }
+      }
+    }
   }
 
   example = access.example(db, user, number, :see_drafts)
@@ -108,14 +119,28 @@ fn check_would_work(placement: Placement, income: Income) {
 // For an example that's being deleted.
 pub fn forget(edit db: State, user: User, number: Int) {
   for year in access.years(db, user) {
-    invariant every other: Int { draft_rates(db, other) == draft_rates(old db, other) }
+    invariant every other: Int {
+      loses_at_most(number, (old db).published.row(other), db.published.row(other))
+        and loses_at_most(number, facts.draft(old db, other), facts.draft(db, other))
+    }
+
+    invariant every other: Int {
+      if facts.draft(old db, other) is none {
+        identical(db.drafts.row(other), (old db).drafts.row(other))
+      }
+    }
 
     save_own_income(edit db, user, year, number, none)
   }
 }
 
-spec fn draft_rates(db: State, year: Int) -> Rates? {
-  (try db.drafts.row(year)).read(private_rows.read_as(office))?.rates
+// Whether a year is as it was, except that it may have lost this example's income.
+spec fn loses_at_most(number: Int, was: Edition?, now: Edition?) -> Bool {
+  (some(earlier), some(later)) = (was, now) else return was is none and now is none
+  later.rates == earlier.rates and every other: Int {
+    later.incomes.get(other) == earlier.incomes.get(other)
+      or (other == number and not later.incomes.has(other))
+  }
 }
 
 fn save_own_income(edit db: State, user: User, year: Int, number: Int, income: Income?) {

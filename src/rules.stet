@@ -56,6 +56,47 @@ pub fn examples_are_unchanged(before: State, after: State, reader: Reader) -> Bo
   same_incomes and after.examples.all_changes(before.examples, (_, _, _) => false)
 }
 
+// A withdrawn year keeps all that it had. A new one has the incomes of the latest published year
+// before it, and so none of a draft's.
+pub fn drafts_begin_from_published(before: State, after: State, reader: Reader) -> Bool {
+  after.drafts.all_changes(before.drafts, (year, was, now) => {
+    (none, some(draft)) = (was, opened(now, reader)) else return true
+    if before.published.get(year) is some(withdrawn) { return draft == withdrawn }
+    previous = before.published.all().before(year).keys().max() else return draft.incomes.is_empty()
+    draft.incomes == before.published.get(previous)?.incomes
+  })
+}
+
+// So a year can't be given another's incomes in bulk.
+pub fn incomes_are_set_singly(before: State, after: State, reader: Reader) -> Bool {
+  all_edition_changes(before, after, reader, (_, was, now) => {
+    (some(earlier), some(later)) = (was, now) else return true
+    later.incomes.all((number, income) => {
+      if earlier.incomes.get(number) == income { return true }
+      example = after.examples.get(number) else return false
+      later.suits(number, example)
+        and later.incomes.all((other, own) => other == number or earlier.incomes.get(other) == own)
+    })
+  })
+}
+
+// A change to a year leaves the other years and the examples alone, so it can't carry a draft's
+// figures there. Clearing a deleted example's incomes doesn't count, since that writes no figure.
+pub fn years_change_alone(before: State, after: State, reader: Reader) -> Bool {
+  all_edition_changes(before, after, reader, (year, was, now) => {
+    only_forgets(after, was, now)
+      or (after.examples.all_changes(before.examples, (_, _, _) => false)
+        and all_edition_changes(before, after, reader, (other, _, _) => other == year))
+  })
+}
+
+fn only_forgets(after: State, was: Edition?, now: Edition?) -> Bool {
+  (some(earlier), some(later)) = (was, now) else return false
+  earlier.rates == later.rates
+    and later.incomes.all((number, income) => earlier.incomes.get(number) == income)
+    and earlier.incomes.all((number, _) => later.incomes.has(number) or not after.examples.has(number))
+}
+
 // Only a row that's added can break this.
 pub fn years_have_one_status(before: State, after: State) -> Bool {
   State { published, drafts, .. } = after

@@ -107,6 +107,18 @@ pub State is saved_state.Stored {
     may_write = tx.role == Role.writer.rank() or rules.examples_are_unchanged(before, after, reader)
     kept_examples = tx.keeps_rule("only writers can change examples", may_write)
     proved require kept_examples
+
+    from_published = rules.drafts_begin_from_published(before, after, reader)
+    kept_from_published = tx.keeps_rule("a draft begins with what was published", from_published)
+    proved require kept_from_published
+
+    set_singly = rules.incomes_are_set_singly(before, after, reader)
+    kept_singly = tx.keeps_rule("incomes are set one at a time, and make their point", set_singly)
+    proved require kept_singly
+
+    is_alone = rules.years_change_alone(before, after, reader)
+    kept_alone = tx.keeps_rule("a change to one year leaves the rest alone", is_alone)
+    proved require kept_alone
   }
 
   fn invariants(before: State, after: State, edit checks: saved_state.Checks) {

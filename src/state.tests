@@ -2,13 +2,19 @@
 // would notice if a rule were weakened or removed.
 import ../share/bands { Scale }
 import ../share/figures { Rate }
-import ./examples { aroha }
+import ../share/purpose { Target }
+import ./examples { aroha, details_of }
 
 fn flat(rate: Rate) -> Edition {
   Edition { rates: Rates { scale: Scale { lower: [], top_rate: rate } } }
 }
 
 fn draft(rate: Rate) -> Private<Edition> { Private(office, flat(rate)) }
+
+fn reaching(target: Target) -> Example {
+  details = details_of("Aroha", :reaches, target, 50_000)
+  Example { wording: details.wording, usual_income: details.income, is_published: true }
+}
 
 fn by_ann(action: Action, rate: Rate) -> Event {
   Event { at: Moment.epoch(), user_id: "ann", action, rates: flat(rate).rates }
@@ -23,7 +29,12 @@ fn broken_rule(role: Role, make_edit: fn(edit State)) -> Text {
   var before = State {}
   before.published.insert(2027, flat(20))
   before.drafts.insert(2028, draft(21))
+  before.examples.insert(7, reaching(:first))
   record(edit before, 2028, "first", by_ann(:started, 21))
+  broken_rule_in(before, role, make_edit)
+}
+
+fn broken_rule_in(before: State, role: Role, make_edit: fn(edit State)) -> Text {
   var after = copy before, tx = saved_state.fake_tx("ann", Moment.epoch(), role.rank())
   make_edit(edit after)
   saved_state.run_rules(before, after, edit tx)
@@ -163,10 +174,93 @@ test "only writers can change examples" {
 
 test "only writers can change a year's incomes" {
   var published = flat(20), drafted = flat(21)
-  published.incomes[1] = 60_000
-  drafted.incomes[1] = 60_000
+  published.incomes[7] = 60_000
+  drafted.incomes[7] = 60_000
   expect broken_rule(:writer, db => db.published.put(2027, published)) == ""
   expect broken_rule(:technical, db => db.published.put(2027, published)).contains("only writers")
   expect broken_rule(:technical, db => db.drafts.put(2028, Private(office, drafted)))
     .contains("only writers")
+}
+
+fn with_income(take edition: Edition, income: Income) -> Edition {
+  edition.incomes[1] = income
+  edition
+}
+
+fn put_draft(edit db: State, year: Int, edition: Edition) {
+  db.drafts.put(year, Private(office, edition))
+}
+
+// Example 1 has an income of its own in two published years and a draft.
+fn mended_book() -> State {
+  var db = State { last_example_number: 3 }
+  for number in [1, 2] { db.examples.put(number, reaching(:first)) }
+  db.examples.put(3, reaching(:third))
+  db.published.put(2025, with_income(flat(19), 55_000))
+  db.published.put(2027, with_income(flat(20), 60_000))
+  put_draft(edit db, 2028, with_income(flat(21), 75_000))
+  db
+}
+
+fn broken_by_starting(year: Int, edition: Edition) -> Text {
+  broken_rule_in(mended_book(), :technical, db => {
+    put_draft(edit db, year, edition)
+    record(edit db, year, "first", by_ann(:started, 25))
+  })
+}
+
+test "a new year has the incomes of the latest published year before it, and no others" {
+  expect broken_by_starting(2029, with_income(flat(25), 60_000)) == ""
+  expect broken_by_starting(2026, with_income(flat(25), 55_000)) == ""
+  expect broken_by_starting(2024, flat(25)) == ""
+  expect broken_by_starting(2029, flat(25)).contains("a draft begins")
+  expect broken_by_starting(each(2024, 2029), with_income(flat(25), each(55_000, 75_000)))
+    .contains("a draft begins")
+}
+
+fn broken_by_withdrawing(rate: Rate, income: Income) -> Text {
+  broken_rule_in(mended_book(), :technical, db => {
+    db.published.remove(2027)
+    put_draft(edit db, 2027, with_income(flat(rate), income))
+    record(edit db, 2027, "first", by_ann(:withdrew, rate))
+  })
+}
+
+test "a withdrawn year keeps its rates and its incomes" {
+  expect broken_by_withdrawing(20, 60_000) == ""
+  expect broken_by_withdrawing(21, 60_000).contains("a draft begins")
+  expect broken_by_withdrawing(20, 75_000).contains("a draft begins")
+}
+
+fn broken_by_mending(also: fn(edit State)) -> Text {
+  broken_rule_in(mended_book(), :writer, db => {
+    put_draft(edit db, 2028, with_income(flat(21), 70_000))
+    also(edit db)
+  })
+}
+
+test "mending one year can't change another, or the example" {
+  expect broken_by_mending(_ => {}) == ""
+  expect broken_by_mending(db => db.published.put(2027, with_income(flat(20), 70_000)))
+    .contains("rest alone")
+  expect broken_by_mending(db => db.published.put(2027, flat(20))).contains("rest alone")
+  expect broken_by_mending(db => {
+    _ = db.examples.update(1, it => { it.usual_income = 70_000 })
+  }).contains("rest alone")
+}
+
+fn broken_by_setting(numbers: [Int]) -> Text {
+  broken_rule_in(mended_book(), :writer, db => {
+    _ = db.published.update(2027, edition => {
+      for number in numbers { edition.incomes[number] = 75_000 }
+    })
+  })
+}
+
+test "incomes are set one at a time, for an example that they suit" {
+  expect broken_by_setting([each(1, 2)]) == ""
+  expect broken_by_setting([1, 2]).contains("one at a time")
+
+  // A flat tax has no third band for example 3 to reach, and there's no example 4.
+  expect broken_by_setting([each(3, 4)]).contains("make their point")
 }

@@ -54,11 +54,14 @@ export mutation start(
 
   // Examples that were mended stay mended. A draft's incomes aren't copied, since this year might
   // be published before that one.
-  previous = db.published.all().before(year).reversed().limit(1).values()
-  incomes = previous.first()?.incomes else Map()
+  incomes = latest_published_before(db, year)?.incomes else Map()
   db.drafts.insert(year, Private(office, Edition { rates, incomes }))
   history.record(edit db, edit tx, year, :started, rates)
   year
+}
+
+fn latest_published_before(db: State, year: Int) -> Edition? {
+  db.published.get(try db.published.all().before(year).keys().max())
 }
 
 export mutation save(
