@@ -52,10 +52,13 @@ pub fn open<T>(user: User?, stored: Private<T>) -> read T? {
 pub fn years(db: State, user: User?) -> List<Int> {
   claim every year: Int {
     result.has(year)
-      == (facts.is_published(db, year) or (facts.is_staff(user) and db.drafts.row(year) is not none))
+      == (facts.is_published(db, year)
+        or (facts.is_staff(user) and db.drafts.row(year) is not none))
   }
 
-  claim every b in 0..result.size { every a in 0..b { result[a] >= result[b] } }
+  claim every b in 0..result.size {
+    every a in 0..b { result[a] >= result[b] }
+  }
 
   var known = db.published.all().keys()
   if may(user, :see_drafts) { known.append(db.drafts.all().keys()) }
@@ -77,7 +80,11 @@ pub fn editions(db: State, user: User) -> List<(Int, Edition)> {
   }
 
   claim if succeeds {
-    every year: Int { if facts.may_see(db, user, year) { any (listed, _) in result { listed == year } } }
+    every year: Int {
+      if facts.may_see(db, user, year) {
+        any (listed, _) in result { listed == year }
+      }
+    }
   }
 
   years(db, user).map(year => (year, edition(db, user, year)))

@@ -36,12 +36,14 @@ export query list(user: User, db: State) -> List<Summary> {
 
   // Every example is listed, with just the years in which it misses its point.
   claim if succeeds {
-    result.size == db.examples.entries().size and every at, (number, example) in db.examples.entries() {
-      result[at].number == number and every year: Int {
-        result[at].missed_years.has(year)
-          == (facts.edition(db, year) is some(saved) and not facts.makes_its_point(saved, number, example))
+    result.size == db.examples.entries().size
+      and every at, (number, example) in db.examples.entries() {
+        result[at].number == number and every year: Int {
+          result[at].missed_years.has(year)
+            == (facts.edition(db, year) is some(saved)
+              and not facts.makes_its_point(saved, number, example))
+        }
       }
-    }
   }
 
   examples = access.examples(db, user)

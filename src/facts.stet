@@ -29,11 +29,17 @@ pub spec fn edition(db: State, year: Int) -> Edition? {
 
 // A draft with another owner couldn't be opened. `State.invariants` rules that out.
 pub spec fn office_owns_drafts(db: State) -> Bool {
-  every year: Int { if db.drafts.row(year) is some(stored) { stored.owner == office } }
+  every year: Int {
+    if db.drafts.row(year) is some(stored) { stored.owner == office }
+  }
 }
 
 pub spec fn may_see(db: State, user: User?, year: Int) -> Bool {
   is_published(db, year) or (is_staff(user) and edition(db, year) is not none)
+}
+
+pub spec fn has_own_income(db: State, year: Int, number: Int) -> Bool {
+  edition(db, year) is some(in_year) and in_year.incomes.has(number)
 }
 
 pub spec fn income_in(in_year: Edition, number: Int, example: Example) -> Income {

@@ -118,7 +118,17 @@ fn check_would_work(placement: Placement, income: Income) {
 
 // For an example that's being deleted.
 pub fn forget(edit db: State, user: User, number: Int) {
-  for year in access.years(db, user) {
+  proved require facts.is_staff(user)
+  claim if succeeds {
+    every year: Int { not facts.has_own_income(db, year, number) }
+  }
+
+  years = access.years(db, user)
+  for done, year in years {
+    invariant every other: Int {
+      if facts.has_own_income(db, other, number) { years[done..].has(other) }
+    }
+
     invariant every other: Int {
       loses_at_most(number, (old db).published.row(other), db.published.row(other))
         and loses_at_most(number, facts.draft(old db, other), facts.draft(db, other))

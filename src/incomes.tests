@@ -86,3 +86,25 @@ test "an income can't be set by anyone but a writer, or from a screen that's out
     expect wiri.send(setting) fails e and e.message.contains("deleted")
   })
 }
+
+// This query doesn't ask whether the example exists, so it would show an income that was left over.
+fn own_incomes(writer: TestClient, number: Int) -> List<Income?> {
+  writer.send(Server.incomes.settings(number)).map(setting => setting.own_income)
+}
+
+test "deleting an example clears its income from each year, and no other example's" {
+  play(() => {
+    (tama, wiri) = open_office()
+    publish_year(tama, 2025, old_scale())
+    _ = publish_example(wiri, aroha())
+    for year in [2025, 2027, 2028] {
+      set_income(wiri, 1, year, 61_000)
+      set_income(wiri, 2, year, 62_000)
+    }
+
+    expect own_incomes(wiri, 1) == [61_000, 61_000, 61_000]
+    wiri.send(Server.examples.delete(seen_example(wiri, 1)))
+    expect own_incomes(wiri, 1) == [none, none, none]
+    expect own_incomes(wiri, 2) == [62_000, 62_000, 62_000]
+  })
+}

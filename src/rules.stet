@@ -94,7 +94,32 @@ fn only_forgets(after: State, was: Edition?, now: Edition?) -> Bool {
   (some(earlier), some(later)) = (was, now) else return false
   earlier.rates == later.rates
     and later.incomes.all((number, income) => earlier.incomes.get(number) == income)
-    and earlier.incomes.all((number, _) => later.incomes.has(number) or not after.examples.has(number))
+    and earlier.incomes.all(
+      (number, _) => later.incomes.has(number) or not after.examples.has(number)
+    )
+}
+
+pub fn deleted_examples_leave_no_income(before: State, after: State, reader: Reader) -> Bool {
+  after.examples.all_changes(before.examples, (number, _, now) => {
+    now is not none or no_year_has_income(after, reader, number)
+  })
+}
+
+fn no_year_has_income(db: State, reader: Reader, number: Int) -> Bool {
+  not db.published.all().keys().any(year => has_income(db, reader, year, number))
+    and not db.drafts.all().keys().any(year => has_income(db, reader, year, number))
+}
+
+fn has_income(db: State, reader: Reader, year: Int, number: Int) -> Bool {
+  edition = db.published.get(year) else opened(db.drafts.get(year), reader) else return false
+  edition.incomes.has(number)
+}
+
+pub fn numbers_are_never_reused(before: State, after: State) -> Bool {
+  (last_before, last_after) = (before.last_example_number, after.last_example_number)
+  last_before <= last_after and after.examples.all_changes(before.examples, (number, was, _) => {
+    was is not none or last_before < number <= last_after
+  })
 }
 
 // Only a row that's added can break this.

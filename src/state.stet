@@ -119,6 +119,14 @@ pub State is saved_state.Stored {
     is_alone = rules.years_change_alone(before, after, reader)
     kept_alone = tx.keeps_rule("a change to one year leaves the rest alone", is_alone)
     proved require kept_alone
+
+    is_cleared = rules.deleted_examples_leave_no_income(before, after, reader)
+    kept_cleared = tx.keeps_rule("a deleted example leaves no income behind", is_cleared)
+    proved require kept_cleared
+
+    is_unused = rules.numbers_are_never_reused(before, after)
+    kept_unused = tx.keeps_rule("an example's number is never used again", is_unused)
+    proved require kept_unused
   }
 
   fn invariants(before: State, after: State, edit checks: saved_state.Checks) {

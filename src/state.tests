@@ -3,7 +3,7 @@
 import ../share/bands { Scale }
 import ../share/figures { Rate }
 import ../share/purpose { Target }
-import ./examples { aroha, details_of }
+import ./examples { details_of }
 
 fn flat(rate: Rate) -> Edition {
   Edition { rates: Rates { scale: Scale { lower: [], top_rate: rate } } }
@@ -26,7 +26,7 @@ fn record(edit db: State, year: Int, id: Str, event: Event) {
 
 // Returns the rule that stops Ann from making this edit in the given role, or "" if none does.
 fn broken_rule(role: Role, make_edit: fn(edit State)) -> Text {
-  var before = State {}
+  var before = State { last_example_number: 7 }
   before.published.insert(2027, flat(20))
   before.drafts.insert(2028, draft(21))
   before.examples.insert(7, reaching(:first))
@@ -166,10 +166,9 @@ test "nothing is recorded twice, or without having happened" {
 }
 
 test "only writers can change examples" {
-  example = Example { wording: aroha().wording, usual_income: 50_000, is_published: true }
-  expect broken_rule(:writer, db => db.examples.put(1, example)) == ""
+  expect broken_rule(:writer, db => add_as(edit db, 8, last: 8)) == ""
   role: Role = each(:reader, :technical, :admin)
-  expect broken_rule(role, db => db.examples.put(1, example)).contains("only writers")
+  expect broken_rule(role, db => add_as(edit db, 8, last: 8)).contains("only writers")
 }
 
 test "only writers can change a year's incomes" {
@@ -263,4 +262,33 @@ test "incomes are set one at a time, for an example that they suit" {
 
   // A flat tax has no third band for example 3 to reach, and there's no example 4.
   expect broken_by_setting([each(3, 4)]).contains("make their point")
+}
+
+// Deletes example 1, and clears its income from these years.
+fn broken_by_deleting(cleared: [Int]) -> Text {
+  broken_rule_in(mended_book(), :writer, db => {
+    db.examples.remove(1)
+    if cleared.has(2025) { db.published.put(2025, flat(19)) }
+    if cleared.has(2027) { db.published.put(2027, flat(20)) }
+    if cleared.has(2028) { db.drafts.put(2028, draft(21)) }
+  })
+}
+
+test "a deleted example leaves no income behind" {
+  years = [2025, 2027, 2028]
+  expect broken_by_deleting(years) == ""
+  for missed in years {
+    expect broken_by_deleting(years.filter(year => year != missed)).contains("no income behind")
+  }
+}
+
+fn add_as(edit db: State, number: Int, last: Int) {
+  db.examples.put(number, reaching(:first))
+  db.last_example_number = last
+}
+
+test "an example's number is never used again" {
+  expect broken_rule(:writer, db => add_as(edit db, 8, last: 8)) == ""
+  expect broken_rule(:writer, db => add_as(edit db, each(6, 9), last: 8)).contains("used again")
+  expect broken_rule(:writer, db => { db.last_example_number = 6 }).contains("used again")
 }
