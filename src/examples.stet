@@ -80,6 +80,12 @@ export query one(user: User, db: State, number: Int) -> Example {
 
 // Returns the new example's number.
 export mutation add(user: User, edit db: State, details: Details) -> Int {
+  claim succeeds == facts.has_role(user, :writer)
+  claim if succeeds {
+    is_saved(db, Example { number: result, details, is_published: false })
+      and facts.only_example_changed(old db, db, result)
+  }
+
   access.permit(user, :write_examples)
   db.last_example_number += 1
   example = state.Example {
@@ -93,6 +99,14 @@ export mutation add(user: User, edit db: State, details: Details) -> Int {
 }
 
 export mutation save(user: User, edit db: State, number: Int, change: Edit<Details>) -> Details {
+  spec sent = change.stand_in()
+  spec is_published = (old db).examples.row(number)?.is_published == true
+  claim succeeds == is_up_to_date(old db, user, Example { number, details: sent.was, is_published })
+  claim if succeeds {
+    is_saved(db, Example { number, details: sent.now, is_published })
+      and facts.only_example_changed(old db, db, number)
+  }
+
   saved = access.example(db, user, number, :write_examples)
   details = change.over(shown(number, saved).details)
   db.examples.put(number, state.Example {
@@ -105,6 +119,12 @@ export mutation save(user: User, edit db: State, number: Int, change: Edit<Detai
 }
 
 export mutation set_published(user: User, edit db: State, seen: Seen<Example>, is_published: Bool) {
+  claim succeeds == is_up_to_date(old db, user, seen.value)
+  claim if succeeds {
+    is_saved(db, Example { ..seen.value, is_published })
+      and facts.only_example_changed(old db, db, seen.value.number)
+  }
+
   number = seen.value.number
   saved = access.example(db, user, number, :write_examples)
   seen.check_unchanged(shown(number, saved))
@@ -112,8 +132,28 @@ export mutation set_published(user: User, edit db: State, seen: Seen<Example>, i
 }
 
 export mutation delete(user: User, edit db: State, seen: Seen<Example>) {
+  spec chosen = seen.value.number
+  claim if succeeds { is_up_to_date(old db, user, seen.value) }
+  claim if is_up_to_date(old db, user, seen.value) and facts.office_owns_drafts(old db) { succeeds }
+  claim if succeeds {
+    db.examples.row(chosen) is none and db.examples.differs_only_at((old db).examples, chosen)
+  }
+
   number = seen.value.number
   seen.check_unchanged(shown(number, access.example(db, user, number, :write_examples)))
   db.examples.remove(number)
   incomes.forget(edit db, user, number)
+}
+
+// Whether the user is a writer, and the example is still as they saw it.
+spec fn is_up_to_date(db: State, user: User, saw: Example) -> Bool {
+  facts.has_role(user, :writer) and is_saved(db, saw)
+}
+
+spec fn is_saved(db: State, example: Example) -> Bool {
+  db.examples.row(example.number) == state.Example {
+    wording: example.details.wording,
+    usual_income: example.details.income,
+    is_published: example.is_published,
+  }
 }

@@ -49,3 +49,20 @@ pub spec fn income_in(in_year: Edition, number: Int, example: Example) -> Income
 pub spec fn makes_its_point(in_year: Edition, number: Int, example: Example) -> Bool {
   example.wording.purpose.is_shown_by(in_year.rates.scale, income_in(in_year, number, example))
 }
+
+// ## What a change leaves alone
+
+pub spec fn only_year_changed(before: State, after: State, year: Int) -> Bool {
+  identical(after.examples, before.examples) and every other: Int {
+    if other != year {
+      identical(after.published.row(other), before.published.row(other))
+        and identical(after.drafts.row(other), before.drafts.row(other))
+    }
+  }
+}
+
+pub spec fn only_example_changed(before: State, after: State, number: Int) -> Bool {
+  identical(after.published, before.published)
+    and identical(after.drafts, before.drafts)
+    and after.examples.differs_only_at(before.examples, number)
+}

@@ -89,6 +89,12 @@ export query settings(user: User, db: State, number: Int?) -> List<Setting> {
 
 // Setting the usual income makes the year follow that again.
 export mutation set(user: User, edit db: State, seen: Seen<Placement>, income: Income) {
+  spec saw = seen.value
+  claim succeeds
+    == (is_up_to_date(old db, user, saw) and saw.purpose.is_shown_by(saw.scale, income))
+  claim if succeeds { is_mended(old db, db, saw, income) }
+  claim facts.only_year_changed(old db, db, saw.year)
+
   (number, year) = (seen.value.number, seen.value.year)
   example = access.example(db, user, number, :write_examples)
   placement = place(db, number, example, year, access.edition(db, user, year))
@@ -101,6 +107,27 @@ export mutation set(user: User, edit db: State, seen: Seen<Placement>, income: I
     number,
     if income == example.usual_income { none } else { income },
   )
+}
+
+// Whether the user is a writer, and the example still stands in that year as they saw it.
+spec fn is_up_to_date(db: State, user: User, saw: Placement) -> Bool {
+  facts.has_role(user, :writer)
+    and db.examples.row(saw.number) is some(example)
+    and facts.edition(db, saw.year) is some(edition)
+    and saw == placement_due(db, saw.number, example, saw.year, edition)
+}
+
+// Whether the year has taken the income that was asked for, and is otherwise as it was.
+spec fn is_mended(before: State, after: State, saw: Placement, income: Income) -> Bool {
+  was = facts.edition(before, saw.year) else return false
+  now = facts.edition(after, saw.year) else return false
+  now.rates == was.rates
+    and facts.is_published(after, saw.year) == facts.is_published(before, saw.year)
+    and now.incomes.get(saw.number)
+      == (if income == saw.usual_income { none } else { some(income) })
+    and every other: Int {
+      other == saw.number or now.incomes.get(other) == was.incomes.get(other)
+    }
 }
 
 fn check_would_work(placement: Placement, income: Income) {
@@ -119,6 +146,7 @@ fn check_would_work(placement: Placement, income: Income) {
 // For an example that's being deleted.
 pub fn forget(edit db: State, user: User, number: Int) {
   proved require facts.is_staff(user)
+  claim if facts.office_owns_drafts(old db) { succeeds }
   claim if succeeds {
     every year: Int { not facts.has_own_income(db, year, number) }
   }

@@ -6,6 +6,7 @@ import server/private_rows { Private }
 import ../share/bands { Rates }
 import ../share/tax_year { TaxYear }
 import ./access
+import ./facts
 import ./history
 import ./state { Edition, State, office }
 
@@ -47,6 +48,11 @@ export mutation start(
   year: TaxYear,
   rates: Rates,
 ) -> TaxYear {
+  spec is_new = not facts.is_published(old db, year) and (old db).drafts.row(year) is none
+  claim succeeds == (facts.has_role(user, :technical) and is_new)
+  claim if succeeds { facts.draft(db, year)?.rates == rates }
+  claim facts.only_year_changed(old db, db, year) and identical(db.published, (old db).published)
+
   access.permit(user, :change_rates)
   if db.published.has(year) or db.drafts.has(year) {
     fail calls.invalid("{tax_year.label(year)} has already been started.", field: "year")
@@ -71,6 +77,15 @@ export mutation save(
   year: Int,
   change: Edit<Rates>,
 ) -> Rates {
+  spec sent = change.stand_in()
+  claim succeeds == is_up_to_date(old db, user, Year { year, is_draft: true, rates: sent.was })
+  claim if succeeds {
+    facts.draft(old db, year) is some(was)
+      and facts.draft(db, year) == Edition { ..was, rates: sent.now }
+  }
+
+  claim facts.only_year_changed(old db, db, year) and identical(db.published, (old db).published)
+
   access.permit(user, :change_rates)
   if db.published.has(year) {
     fail calls.invalid("This year has been published. Withdraw it to change its rates.")
@@ -85,6 +100,11 @@ export mutation save(
 }
 
 export mutation publish(user: User, edit db: State, edit tx: Tx, seen: Seen<Year>) {
+  spec chosen = seen.value.year
+  claim succeeds == (is_up_to_date(old db, user, seen.value) and seen.value.is_draft)
+  claim if succeeds { db.published.row(chosen) == facts.draft(old db, chosen) }
+  claim facts.only_year_changed(old db, db, chosen)
+
   (year, edition) = to_decide_on(db, user, seen)
   if db.published.has(year) { fail calls.invalid("This year is already published.") }
   db.drafts.remove(year)
@@ -94,6 +114,14 @@ export mutation publish(user: User, edit db: State, edit tx: Tx, seen: Seen<Year
 
 // Makes a published year a draft again, so that a mistake in it can be put right.
 export mutation withdraw(user: User, edit db: State, edit tx: Tx, seen: Seen<Year>) {
+  spec chosen = seen.value.year
+  claim succeeds == (is_up_to_date(old db, user, seen.value) and not seen.value.is_draft)
+  claim if succeeds {
+    not facts.is_published(db, chosen) and facts.draft(db, chosen) == (old db).published.row(chosen)
+  }
+
+  claim facts.only_year_changed(old db, db, chosen)
+
   (year, edition) = to_decide_on(db, user, seen)
   if not db.published.has(year) { fail calls.invalid("This year is already a draft.") }
   db.published.remove(year)
@@ -102,6 +130,10 @@ export mutation withdraw(user: User, edit db: State, edit tx: Tx, seen: Seen<Yea
 }
 
 export mutation delete(user: User, edit db: State, edit tx: Tx, seen: Seen<Year>) {
+  claim succeeds == (is_up_to_date(old db, user, seen.value) and seen.value.is_draft)
+  claim if succeeds { facts.edition(db, seen.value.year) is none }
+  claim facts.only_year_changed(old db, db, seen.value.year)
+
   (year, edition) = to_decide_on(db, user, seen)
   if db.published.has(year) {
     fail calls.invalid("Withdraw this year before you delete it.")
@@ -118,4 +150,11 @@ fn to_decide_on(db: State, user: User, seen: Seen<Year>) -> (Int, Edition) {
   edition = access.edition(db, user, year)
   seen.check_unchanged(shown(db, year, edition))
   (year, edition)
+}
+
+// Whether the user is one of the technical staff, and the year has the rates and status they saw.
+spec fn is_up_to_date(db: State, user: User, saw: Year) -> Bool {
+  facts.has_role(user, :technical)
+    and facts.edition(db, saw.year)?.rates == saw.rates
+    and saw.is_draft == not facts.is_published(db, saw.year)
 }
