@@ -83,6 +83,7 @@ fn set_up_users(name: Str) -> Customer {
   first_year = if name == access_test.names[0] { 2020 } else { 2030 }
   use_years(technical, first_year)
   use_examples(writer, first_year + 2)
+  remove_year(technical, first_year)
   Customer {
     people: [user],
     staff: [copy admin, copy writer, copy technical],  // They may see every user's data.
@@ -100,14 +101,17 @@ fn set_up_users(name: Str) -> Customer {
   }
 }
 
-// Leaves a published year and a draft, and shows the test a call of each kind that works.
+// These leave a published year and a draft, and show the test a call of each kind that works.
 fn use_years(technical: TestClient, first: Int) {
   publish_year(technical, first, old_scale())
-  technical.send(Server.years.withdraw(seen_year(technical, first)))
-  technical.send(Server.years.delete(seen_year(technical, first)))
   publish_year(technical, first + 1, old_scale())
   draft_year(technical, first + 2, old_scale())
   _ = technical.send(Server.years.save(first + 2, change_of(old_scale(), new_scale())))
+}
+
+fn remove_year(technical: TestClient, year: Int) {
+  technical.send(Server.years.withdraw(seen_year(technical, year)))
+  technical.send(Server.years.delete(seen_year(technical, year)))
 }
 
 fn use_examples(writer: TestClient, year: Int) {
