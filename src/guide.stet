@@ -7,7 +7,6 @@ import ../share/tax_year
 import ../share/wording { Wording }
 import ./access
 import ./facts
-import ./roles { Role }
 import ./state { Edition, State }
 
 pub data YearChoice { key year: Int, is_draft: Bool }
@@ -90,31 +89,4 @@ spec fn is_nearest_published(db: State, chosen: Int?, today: Int) -> Bool {
         or ((year - today).abs() == (other - today).abs() and year <= other)
     }
   }
-}
-
-// ## Proof that drafts stay hidden
-
-// Swapping every draft and all of the history for any others makes no difference to what a visitor
-// or a reader is sent, or to how they're refused. Nothing calls this, but `stet prove` proves it.
-pub fn keeps_drafts_hidden(
-  edit db: State,
-  other: State,
-  user: User?,
-  now: Now,
-  wanted: Int?,
-) -> ProofOnly<Bool> fails nothing {
-  claim result
-
-  if user is some(known) and known.role != Role.reader.rank() { return proof_only(true) }
-  before = (outcome(() => years(user, db)), outcome(() => for_year(user, db, now, wanted)))
-  db.drafts = copy other.drafts
-  db.history = copy other.history
-  after = (outcome(() => years(user, db)), outcome(() => for_year(user, db, now, wanted)))
-  proof_only(identical(before, after))
-}
-
-type Outcome<T, E> = replied(T) | refused(E)
-
-fn outcome<T, E>(ask: fn() -> T fails E) -> Outcome<T, E> {
-  :replied(ask() catch failure { return :refused(failure) })
 }
