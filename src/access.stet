@@ -91,8 +91,19 @@ pub fn editions(db: State, user: User) -> List<(Int, Edition)> {
 }
 
 pub fn history(db: State, user: User, year: Int) -> List<Event> {
+  claim if succeeds {
+    every event in result {
+      any key: (Int, Text) { key.0 == year and facts.event(db, key) == event }
+    }
+  }
+
   permit(user, :see_drafts)
-  db.history.all().under(year).values().filter_map(stored => copy open(user, stored))
+  rows = db.history.all().under(year).values()
+  prove every row in rows {
+    any key: (Int, Text) { key.0 == year and identical(db.history.row(key), some(row)) }
+  }
+
+  rows.filter_map(stored => copy open(user, stored))
 }
 
 // ## Examples

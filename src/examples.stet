@@ -75,6 +75,9 @@ fn summarize(number: Int, example: state.Example, editions: [(Int, Edition)]) ->
 }
 
 export query one(user: User, db: State, number: Int) -> Example {
+  claim succeeds == (facts.is_staff(user) and db.examples.row(number) is not none)
+  claim if succeeds { result.number == number and is_saved(db, result) }
+
   shown(number, access.example(db, user, number, :see_drafts))
 }
 

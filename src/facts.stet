@@ -4,7 +4,7 @@ import server/backend { User }
 import server/private_rows
 import ../share/figures { Income }
 import ./roles { Role }
-import ./state { Edition, Example, State, office }
+import ./state { Edition, Event, Example, State, office }
 
 // A visitor is none.
 pub spec fn has_role(user: User?, role: Role) -> Bool {
@@ -48,6 +48,10 @@ pub spec fn income_in(in_year: Edition, number: Int, example: Example) -> Income
 
 pub spec fn makes_its_point(in_year: Edition, number: Int, example: Example) -> Bool {
   example.wording.purpose.is_shown_by(in_year.rates.scale, income_in(in_year, number, example))
+}
+
+pub spec fn event(db: State, key: (Int, Text)) -> Event? {
+  (try db.history.row(key)).read(private_rows.read_as(office))
 }
 
 // ## What a change leaves alone

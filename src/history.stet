@@ -4,6 +4,7 @@ import server/private_rows { Private }
 import ../share/bands { Rates }
 import ./access
 import ./account
+import ./facts
 import ./state { Event, State, office }
 
 pub type Action = state.Action
@@ -18,10 +19,33 @@ pub fn record(edit db: State, edit tx: Tx, year: Int, action: Action, rates: Rat
 
 // The oldest entry comes first.
 export query of_year(user: User, db: State, year: Int) -> List<Entry> {
+  claim succeeds == facts.is_staff(user)
+  claim if succeeds {
+    every entry in result {
+      any key: (Int, Text) { key.0 == year and entry_due(db, key) == entry }
+    }
+  }
+
+  claim if succeeds {
+    every id: Text {
+      if entry_due(db, (year, id)) is some(due) { result.has(due) }
+    }
+  }
+
   access.history(db, user, year).map(event => Entry {
     at: event.at,
     name: account.name_of(db, event.user_id),
     action: event.action,
     rates: event.rates,
   })
+}
+
+spec fn entry_due(db: State, key: (Int, Text)) -> Entry? {
+  event = try facts.event(db, key)
+  Entry {
+    at: event.at,
+    name: db.names.row(event.user_id) else "",
+    action: event.action,
+    rates: event.rates,
+  }
 }

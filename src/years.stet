@@ -28,6 +28,9 @@ export query list(user: User, db: State) -> List<Year> {
 }
 
 export query one(user: User, db: State, year: Int) -> Year {
+  claim succeeds == (facts.is_staff(user) and facts.edition(db, year) is not none)
+  claim if succeeds { result.year == year and is_saved(db, result) }
+
   access.permit(user, :see_drafts)
   shown(db, year, access.edition(db, user, year))
 }
@@ -154,7 +157,10 @@ fn to_decide_on(db: State, user: User, seen: Seen<Year>) -> (Int, Edition) {
 
 // Whether the user is one of the technical staff, and the year has the rates and status they saw.
 spec fn is_up_to_date(db: State, user: User, saw: Year) -> Bool {
-  facts.has_role(user, :technical)
-    and facts.edition(db, saw.year)?.rates == saw.rates
-    and saw.is_draft == not facts.is_published(db, saw.year)
+  facts.has_role(user, :technical) and is_saved(db, saw)
+}
+
+spec fn is_saved(db: State, it: Year) -> Bool {
+  facts.edition(db, it.year)?.rates == it.rates
+    and it.is_draft == not facts.is_published(db, it.year)
 }
