@@ -1,6 +1,7 @@
 #!/usr/bin/env node
 // Fills the built server with a guide far larger than a real one, and reads it back. Every year has
-// the most bands, and every example the longest wording and the greatest income.
+// the most bands, and every example the longest wording, the greatest income, and another income
+// in each year.
 import assert from "node:assert/strict";
 import { spawn } from "node:child_process";
 import { setTimeout as sleep } from "node:timers/promises";
@@ -49,10 +50,10 @@ async function invite(admin, role) {
   return signIn(email);
 }
 
-async function publishYears(technical) {
+async function publishYears(technical, first, count) {
   const lower = Array.from({ length: 11 }, (_, band) => ({ up_to: (band + 1) * 1001, rate: 12.82 }));
   const rates = { scale: { lower, top_rate: 39 }, source: "ā".repeat(200) };
-  for (let year = 2000; year < 2000 + yearCount; year++) {
+  for (let year = first; year < first + count; year++) {
     await call(technical, "years/start", { year, rates });
     await call(technical, "years/publish", { seen: { year, is_draft: true, rates } });
   }
@@ -66,21 +67,34 @@ async function publishExamples(writer) {
     const number = await call(writer, "examples/add", { details });
     const seen = { number, details, is_published: false };
     await call(writer, "examples/set_published", { seen, is_published: true });
+    const [placement] = await call(writer, "incomes/by_year", { number });
+    await call(writer, "incomes/set", { seen: placement, income: 999_999_999 });
   }
+}
+
+async function ownIncomes(writer, number) {
+  return (await call(writer, "incomes/settings", { number })).map(year => year.own_income);
 }
 
 try {
   await until(() => fetch(`${env.URL}/healthz`).then(reply => reply.ok, () => false));
   const admin = await signIn(env.ADMIN_EMAIL);
   const writer = await invite(admin, "writer");
-  await publishYears(await invite(admin, "technical"));
+  const technical = await invite(admin, "technical");
+  await publishYears(technical, 2000, 1);
   await publishExamples(writer);
+  await publishYears(technical, 2001, yearCount - 1); // These take over the first year's incomes.
 
   assert.equal((await call("", "guide/years")).length, yearCount);
   assert.equal((await call("", "guide/for_year", { wanted: 2027 })).entries.length, exampleCount);
   assert.equal((await call(writer, "review/for_year", { wanted: 2027 })).fits.length, exampleCount);
   assert.equal((await call(writer, "examples/list")).length, exampleCount);
   assert.deepEqual(await call(writer, "review/miss_counts"), []);
+
+  // This changes every year at once, so it gives the store's rules the most to check.
+  await call(writer, "examples/delete", { seen: await call(writer, "examples/one", { number: 1 }) });
+  assert.deepEqual(await ownIncomes(writer, 1), Array(yearCount).fill(undefined));
+  assert.deepEqual(await ownIncomes(writer, 2), Array(yearCount).fill(999_999_999));
 } finally {
   server.kill();
 }
