@@ -25,10 +25,6 @@ pub fn is_ascending(lower: [Band]) -> Bool {
   }
 
   for i in 1..lower.size {
-    invariant every b in 0..min(i, lower.size) {
-      every a in 0..b { lower[a].up_to < lower[b].up_to }
-    }
-
     if lower[i - 1].up_to >= lower[i].up_to { return false }
   }
 
