@@ -6,6 +6,7 @@
 - **Can an income have cents?** No. Incomes and band limits are whole dollars.
 - **Is an admin one of the technical staff?** No. An admin gives out roles, and can't change rates or examples.
 - **Should an example that misses its point stop a year from being published?** No, since rates may have to go out on the day. That example is kept from visitors in that year until a writer mends it.
+- **Does a colleague's new income for one year count as a change under rule 10?** Only for someone who is setting that same income. It doesn't stop anyone from publishing or deleting that year or that example, so the income can go out, or be deleted, without their having seen it.
 
 ## Rules that must always hold
 | Who | Sees | Changes |
@@ -31,8 +32,9 @@
 - A year has 1 to 12 bands. A limit belongs to the band below it. A rate is from 0% to 100%, with up to two decimals, and an income is from $1 to $1,000,000,000.
 - A purpose names a band, by number or as the top one, and says that the income reaches it, only just enters it (by up to $1,000) or exactly fills it.
 - An example has a usual income, and a writer can give it another for one year. That income has to make the example's point when it's saved.
-- A new year takes over the incomes that were set for the latest published year before it, and never those of a draft.
+- A new year takes over the incomes that were set for the latest published year before it, and never those of a draft. It keeps them if that year is later withdrawn.
 - A new example is unpublished. Any writer can change any example, and a change to a published one shows at once. An example's number is never used again.
+- Rule 10 compares values, so something that was changed and then changed back counts as unchanged. Saving a form compares only what the form edits, so it isn't refused because the year was withdrawn meanwhile, or the example was published or unpublished.
 - The review opens at the newest year, and lists unpublished examples too.
 - Nobody joins without an admin's invitation.
 - Unsaved rates, and an unsaved income for one year, aren't kept on the device, so a reload loses them.
