@@ -1,6 +1,6 @@
 // A screen stays with its tax year, whatever colleagues do to the list of years meanwhile.
 import test_tabs { css }
-import server/scenarios { wait }
+import server/scenarios { TestClient, wait }
 import ../share/bands { new_scale }
 import ./incomes { open_office }
 import ./main { play }
@@ -41,5 +41,56 @@ test "a deleted draft's form isn't replaced by a published year's" {
     tama.send(Server.years.delete(seen_year(tama, 2028)))
     wait(15s)
     expect tab.count(css("form")) == 0 and tab.is_visible("That tax year isn't in the guide.")
+  })
+}
+
+table Meanwhile | year: Int {
+  start_later   | 2029
+  start_earlier | 2026
+  publish       | 2028
+  delete        | 2028
+  withdraw      | 2027
+}
+
+fn carry_out(technical: TestClient, meanwhile: Meanwhile) {
+  year = meanwhile.year
+  match meanwhile {
+    :start_later | :start_earlier => draft_year(technical, year, new_scale())
+    :publish => technical.send(Server.years.publish(seen_year(technical, year)))
+    :delete => technical.send(Server.years.delete(seen_year(technical, year)))
+    :withdraw => technical.send(Server.years.withdraw(seen_year(technical, year)))
+  }
+}
+
+// Each screen that saves something for one year, and the year that it opens at.
+table YearForm   | address: Str            | year: Int | is_for_rates: Bool {
+  new_year       | "/years/new"            | 2029      | true
+  draft          | "/years/2028"           | 2028      | true
+  review         | "/review"               | 2028      | false
+  chosen_review  | "/review?year=2028"     | 2028      | false
+  example        | "/examples/1"           | 2028      | false
+  chosen_example | "/examples/1?year=2028" | 2028      | false
+}
+
+test "someone who doesn't notice a colleague's change never saves to another year" {
+  set_time_limit(2m)
+  play(() => {
+    (tama, wiri) = open_office()
+    form = YearForm.all[each(0..YearForm.all.size)]
+    tab = (if form.is_for_rates { tama } else { wiri }).open_tab(form.address)
+    meanwhile = Meanwhile.all[each(0..Meanwhile.all.size)]
+    carry_out(tama, meanwhile)
+    wait(15s)
+
+    // Only a change to their own year may take their form away, or have it refused.
+    is_same_year = meanwhile.year == form.year
+    if is_same_year and tab.count(css("form")) == 0 { return }
+
+    before = wiri.send(Server.incomes.settings(1))
+    field = if form.is_for_rates { "Limit of band 2" } else { "Income for example 1" }
+    tab.type(field, "61234")
+    tab.press_in(field, "enter")
+    changed = wiri.send(Server.incomes.settings(1)).filter(it => not before.has(it))
+    expect changed.map(it => it.year) == [form.year] or (is_same_year and changed.is_empty())
   })
 }
