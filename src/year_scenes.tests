@@ -94,3 +94,13 @@ test "someone who doesn't notice a colleague's change never saves to another yea
     expect changed.map(it => it.year) == [form.year] or (is_same_year and changed.is_empty())
   })
 }
+
+test "pressing Review again goes to the newest year, and Back leaves it" {
+  play(() => {
+    tab = open_office().1.open_tab("/review?year=2027")
+    tab.click("Review")
+    expect tab.address() == "/review?year=2028"
+    tab.back()
+    expect tab.address() == "/review?year=2027"
+  })
+}

@@ -16,8 +16,15 @@ view ExampleScreen(number: Int, year: Int? = none) at "/examples/{number}" in Sh
   live me = await Server.account.me()
   live example = await Server.examples.one(number)
   live placements = await Server.incomes.by_year(number)
-  live chosen = @placements.first_where(it => it.year == year) else @placements.first()
+  live chosen = @placements.first_where(it => year is none or it.year == year)
   live wording = @example.details.wording
+
+  // Another year may become the newest while a writer is mending this one.
+  task stay_with_year {
+    run while year is none and @chosen is not none
+
+    if @chosen is some(placement) { router.replace("/examples/{number}?year={placement.year}") }
+  }
 
   <title>{@wording.title}</title>
   <main class="flow">
@@ -45,6 +52,11 @@ view ExampleScreen(number: Int, year: Int? = none) at "/examples/{number}" in Sh
           </div>
           <YearByYear placements={@placements} chosen={placement.year}/>
         </aside>
+      </div>
+    } else if year is not none {
+      <div class="empty">
+        <p>"That tax year isn't in the guide."</p>
+        <a href="/examples/{number}">"Go to the newest year"</a>
       </div>
     } else {
       <p class="empty">

@@ -21,6 +21,13 @@ view ReviewScreen(year: Int? = none) at "/review" in Shell {
   live found = await Server.review.for_year(year)
   live counts = await Server.review.miss_counts()
 
+  // Another year may become the newest while a writer is mending this one.
+  task stay_with_year {
+    run while year is none and @found is not none
+
+    if @found is some(report) { router.replace("/review?year={report.year}") }
+  }
+
   <title>"Review"</title>
   <main class="flow">
     if @found is some(report) {

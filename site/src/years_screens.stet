@@ -55,7 +55,9 @@ view YearCell(year: Year, field: Str) {
 }
 
 view NewYearScreen() at "/years/new" in Shell {
-  live proposal = await Server.years.propose()
+  live proposed = await Server.years.propose()
+  // The form keeps the year that it began with, even if a colleague starts that one meanwhile.
+  var proposal = @proposed
   var draft = Draft<Rates>.blank().preset((edit new) => {
     if @proposal.latest is some(latest) { new.scale.set(latest.rates.scale) }
   })
