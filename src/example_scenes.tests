@@ -1,9 +1,10 @@
 // Writers at work, through the page.
 import test_tabs { css, open_tab }
-import server/scenarios
+import server/scenarios { wait }
 import ./examples { details_of }
-import ./incomes { open_office }
+import ./incomes { open_office, set_income }
 import ./main { play }
+import ./people { invited }
 
 with scenarios, test_tabs
 
@@ -52,5 +53,31 @@ test "technical staff can open an example, but aren't offered any change" {
   play(() => {
     tab = open_office().0.open_tab("/examples/1")
     expect tab.is_visible("Aroha's pay rise") and tab.count(css("main :is(button, .button)")) == 0
+  })
+}
+
+test "a colleague's new income stops an example from being deleted, until they try again" {
+  play(() => {
+    ((_, wiri), (sina, _)) = (open_office(), invited("sina", :writer))
+    tab = wiri.open_tab("/examples/1")
+    tab.click("Delete")
+    set_income(sina, 1, 2028, 60_000)
+    wait(15s)
+    tab.click("Delete example")
+    expect wiri.send(Server.examples.list()).size == 1
+    expect tab.has_text(css("body"), "has changed since")
+
+    tab.click("Delete")
+    tab.click("Delete example")
+    expect tab.is_visible("No example has been written yet.")
+  })
+}
+
+test "a writer's own new income doesn't stop their next decision" {
+  play(() => {
+    tab = open_office().1.open_tab("/examples/1")
+    tab.click("Use in 2027–28 for example 1")
+    tab.click("Unpublish")
+    expect tab.is_visible("Unpublished")
   })
 }
