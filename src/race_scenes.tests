@@ -33,13 +33,14 @@ data Model { year: ModelYear?, example: ModelExample?, history: List<Text> = [] 
 // Returns whether the move is accepted from someone whose screen still shows `saw`.
 fn Model.accepts(edit self, saw: Model, who: Int, move: Move) -> Bool {
   same_year = @year?.version == saw.year?.version and @year?.is_draft == saw.year?.is_draft
+  same_income = @year?.mended_by == saw.year?.mended_by
   is_accepted = match move {
     :save_rates => @year?.version == saw.year?.version and @year?.is_draft == true
     :publish | :delete_year => same_year and @year?.is_draft == true
     :withdraw => same_year and @year?.is_draft == false
     :save_example => @example?.version == saw.example?.version
-    :unpublish_example | :delete_example => @example == saw.example
-    :mend => same_year and @year == saw.year and @example?.version == saw.example?.version
+    :unpublish_example | :delete_example => @example == saw.example and same_income
+    :mend => same_year and same_income and @example?.version == saw.example?.version
   }
 
   if is_accepted { @apply(who, move) }
