@@ -12,7 +12,13 @@ import ./state { Edition, State }
 // What a writer enters. `income` is the usual one, for years that haven't been given their own.
 pub data Details { wording: Wording, income: Income }
 
-pub data Example { number: Int, details: Details, is_published: Bool }
+// `own_incomes` has those that were chosen for one year, by year.
+pub data Example {
+  number: Int,
+  details: Details,
+  is_published: Bool,
+  own_incomes: Map<Int, Income>,
+}
 
 // `missed_years` are those in which it misses its point.
 pub data Summary {
@@ -26,9 +32,13 @@ pub data Summary {
 
 pub Summary is fields.Fields
 
-fn shown(number: Int, saved: state.Example) -> Example {
-  details = Details { wording: saved.wording, income: saved.usual_income }
-  Example { number, details, is_published: saved.is_published }
+fn Details.new(saved: state.Example) -> Details {
+  Details { wording: saved.wording, income: saved.usual_income }
+}
+
+fn shown(db: State, user: User, number: Int, saved: state.Example) -> Example {
+  own_incomes = incomes.own_by_year(db, user, number)
+  Example { number, details: Details(saved), is_published: saved.is_published, own_incomes }
 }
 
 export query list(user: User, db: State) -> List<Summary> {
@@ -75,18 +85,19 @@ fn summarize(number: Int, example: state.Example, editions: [(Int, Edition)]) ->
 }
 
 export query one(user: User, db: State, number: Int) -> Example {
-  claim succeeds == (facts.is_staff(user) and db.examples.row(number) is not none)
+  spec is_due = facts.is_staff(user) and db.examples.row(number) is not none
+  claim if succeeds { is_due }
+  claim if is_due and facts.office_owns_drafts(db) { succeeds }
   claim if succeeds { result.number == number and is_saved(db, result) }
 
-  shown(number, access.example(db, user, number, :see_drafts))
+  shown(db, user, number, access.example(db, user, number, :see_drafts))
 }
 
 // Returns the new example's number.
 export mutation add(user: User, edit db: State, details: Details) -> Int {
   claim succeeds == facts.has_role(user, :writer)
   claim if succeeds {
-    is_saved(db, Example { number: result, details, is_published: false })
-      and facts.only_example_changed(old db, db, result)
+    has_row(db, result, details, false) and facts.only_example_changed(old db, db, result)
   }
 
   access.permit(user, :write_examples)
@@ -104,14 +115,14 @@ export mutation add(user: User, edit db: State, details: Details) -> Int {
 export mutation save(user: User, edit db: State, number: Int, change: Edit<Details>) -> Details {
   spec sent = change.stand_in()
   spec is_published = (old db).examples.row(number)?.is_published == true
-  claim succeeds == is_up_to_date(old db, user, Example { number, details: sent.was, is_published })
+  claim succeeds
+    == (facts.has_role(user, :writer) and has_row(old db, number, sent.was, is_published))
   claim if succeeds {
-    is_saved(db, Example { number, details: sent.now, is_published })
-      and facts.only_example_changed(old db, db, number)
+    has_row(db, number, sent.now, is_published) and facts.only_example_changed(old db, db, number)
   }
 
   saved = access.example(db, user, number, :write_examples)
-  details = change.over(shown(number, saved).details)
+  details = change.over(Details(saved))
   db.examples.put(number, state.Example {
     ..saved,
     wording: details.wording,
@@ -122,7 +133,8 @@ export mutation save(user: User, edit db: State, number: Int, change: Edit<Detai
 }
 
 export mutation set_published(user: User, edit db: State, seen: Seen<Example>, is_published: Bool) {
-  claim succeeds == is_up_to_date(old db, user, seen.value)
+  claim if succeeds { is_up_to_date(old db, user, seen.value) }
+  claim if is_up_to_date(old db, user, seen.value) and facts.office_owns_drafts(old db) { succeeds }
   claim if succeeds {
     is_saved(db, Example { ..seen.value, is_published })
       and facts.only_example_changed(old db, db, seen.value.number)
@@ -130,7 +142,7 @@ export mutation set_published(user: User, edit db: State, seen: Seen<Example>, i
 
   number = seen.value.number
   saved = access.example(db, user, number, :write_examples)
-  seen.check_unchanged(shown(number, saved))
+  seen.check_unchanged(shown(db, user, number, saved))
   db.examples.put(number, state.Example { ..saved, is_published })
 }
 
@@ -143,7 +155,7 @@ export mutation delete(user: User, edit db: State, seen: Seen<Example>) {
   }
 
   number = seen.value.number
-  seen.check_unchanged(shown(number, access.example(db, user, number, :write_examples)))
+  seen.check_unchanged(shown(db, user, number, access.example(db, user, number, :write_examples)))
   db.examples.remove(number)
   incomes.forget(edit db, user, number)
 }
@@ -154,9 +166,12 @@ spec fn is_up_to_date(db: State, user: User, saw: Example) -> Bool {
 }
 
 spec fn is_saved(db: State, example: Example) -> Bool {
-  db.examples.row(example.number) == state.Example {
-    wording: example.details.wording,
-    usual_income: example.details.income,
-    is_published: example.is_published,
+  has_row(db, example.number, example.details, example.is_published) and every year: Int {
+    example.own_incomes.get(year) == facts.own_income(db, year, example.number)
   }
+}
+
+spec fn has_row(db: State, number: Int, details: Details, is_published: Bool) -> Bool {
+  db.examples.row(number)
+    == state.Example { wording: details.wording, usual_income: details.income, is_published }
 }

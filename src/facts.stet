@@ -42,6 +42,10 @@ pub spec fn has_own_income(db: State, year: Int, number: Int) -> Bool {
   edition(db, year) is some(in_year) and in_year.incomes.has(number)
 }
 
+pub spec fn own_income(db: State, year: Int, number: Int) -> Income? {
+  (try edition(db, year)).incomes.get(number)
+}
+
 pub spec fn income_in(in_year: Edition, number: Int, example: Example) -> Income {
   if in_year.incomes.get(number) is some(own) { own } else { example.usual_income }
 }

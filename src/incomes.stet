@@ -75,6 +75,21 @@ export query by_year(user: User, db: State, number: Int) -> List<Placement> {
   access.editions(db, user).map(((year, edition)) => place(db, number, example, year, edition))
 }
 
+// The incomes that were chosen for an example, by year.
+pub fn own_by_year(db: State, user: User, number: Int) -> Map<Int, Income> {
+  claim if facts.office_owns_drafts(db) { succeeds }
+  claim if succeeds and facts.is_staff(user) {
+    every year: Int { result.get(year) == facts.own_income(db, year, number) }
+  }
+
+  var found = Map<Int, Income>()
+  for (year, edition) in access.editions(db, user) {
+    if edition.incomes.get(number) is some(own) { found[year] = own }
+  }
+
+  found
+}
+
 // What a year gives an example that's being written.
 pub data Setting { year: Int, is_draft: Bool, scale: Scale, own_income: Income? }
 
