@@ -1,5 +1,5 @@
 // What becomes of work that hasn't been saved yet.
-import test_tabs
+import test_tabs { css }
 import server/scenarios { wait }
 import ./incomes { open_office }
 import ./main { play }
@@ -23,5 +23,56 @@ test "looking at an example that the bands break doesn't throw the bands away" {
     tab.click("Remove band 4")
     tab.click("Aroha's pay rise")
     expect tab.browser_messages() == ["Leave without saving?"] and tab.address() == "/years/2028"
+  })
+}
+
+// A field of each form that holds the office's work.
+table Form    | address: Str            | field: Str             | is_for_rates: Bool {
+  new_year    | "/years/new"            | "Limit of band 2"      | true
+  draft       | "/years/2028"           | "Limit of band 2"      | true
+  new_example | "/examples/new"         | "The situation"        | false
+  example     | "/examples/1/edit"      | "The situation"        | false
+  income      | "/examples/1?year=2028" | "Income for example 1" | false
+  review      | "/review?year=2028"     | "Income for example 1" | false
+}
+
+type Exit = reload | link | back
+
+test "whoever leaves a form is asked first, or finds their work there when they return" {
+  set_time_limit(2m)
+  play(() => {
+    ((tama, wiri), form) = (open_office(), Form.all[each(0..Form.all.size)])
+    tab = (if form.is_for_rates { tama } else { wiri }).open_tab("/")
+    tab.visit(form.address)
+    tab.type(form.field, "61234")
+    wait(5s)
+    match Exit.all[each(0..Exit.all.size)] {
+      :reload => tab.reload()
+      :link => tab.click("Calculator")
+      :back => tab.back()
+    }
+
+    if tab.browser_messages().any(message => message.starts_with("Leave")) { return }
+    tab.visit(form.address)
+    expect tab.value(form.field) == "61234"
+  })
+}
+
+test "nobody is asked about a form that's untouched or saved" {
+  play(() => {
+    ((tama, wiri), form) = (open_office(), Form.all[each(0..Form.all.size)])
+    tab = (if form.is_for_rates { tama } else { wiri }).open_tab(form.address)
+    if each(true, false) {
+      if form is :new_example {
+        tab.type("Title", "Hemi")
+        tab.type("Usual income, in dollars", "60000")
+      }
+
+      tab.type(form.field, "61234")
+      tab.click(css("form button.primary"))
+    }
+
+    tab.click("Calculator")
+    expect tab.address() == "/calculator" and tab.browser_messages().is_empty()
   })
 }
