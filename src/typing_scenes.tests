@@ -1,6 +1,7 @@
 // What becomes of work that hasn't been saved yet.
-import test_tabs { css }
+import test_tabs { BrowserTab, css }
 import server/scenarios { wait }
+import ./examples { seen_example }
 import ./incomes { open_office }
 import ./main { play }
 
@@ -74,5 +75,42 @@ test "nobody is asked about a form that's untouched or saved" {
 
     tab.click("Calculator")
     expect tab.address() == "/calculator" and tab.browser_messages().is_empty()
+    expect not is_on_device(tab, "61234")
+  })
+}
+
+fn is_on_device(tab: BrowserTab, text: Str) -> Bool {
+  test_tabs.TabStorageArea.all.any(area => {
+    tab.stored_keys(area).any(key => (tab.stored(area, key) else "").contains(text))
+  })
+}
+
+test "an unsaved example is erased from the device by Cancel, and by signing out" {
+  play(() => {
+    tab = open_office().1.open_tab(each("/examples/new", "/examples/1/edit"))
+    tab.set_allowed(:dialogs, true)
+    tab.type("The situation", "Hemi shears sheep.")
+    wait(5s)
+    expect is_on_device(tab, "shears")
+    if each(true, false) {
+      tab.click("Cancel")
+    } else {
+      tab.click("Your account")
+      tab.click("Sign out")
+    }
+
+    wait(5s)
+    expect not is_on_device(tab, "shears")
+  })
+}
+
+test "a writer can still read their words if the example is deleted under them" {
+  play(() => {
+    (_, wiri) = open_office()
+    tab = wiri.open_tab("/examples/1/edit")
+    tab.type("The situation", "Hemi shears sheep.")
+    wiri.send(Server.examples.delete(seen_example(wiri, 1)))
+    wait(15s)
+    expect tab.count(css("form")) == 0 and tab.is_visible("Hemi shears sheep.")
   })
 }

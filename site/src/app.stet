@@ -1,6 +1,7 @@
 // The page. Each screen is a view with an address. To add one, write it in a file of its own and
 // import that file here.
 import calls { CallError }
+import drafts
 import site
 import ./layout { Shell }
 import ./account_screen
@@ -16,8 +17,8 @@ import ./sign_in { SignInForm }
 import ./year_screen
 import ./years_screens
 
-// The page's settings, which an ordinary app leaves as they are.
-const config = site.Config {}
+// Staff may share a computer, so an unsaved example doesn't stay on it once they've signed out.
+const config = site.Config { erase_unsent_at_sign_out: true }
 
 // This takes a screen's place if there's no such address, or if a query that the screen awaits is
 // refused.
@@ -29,6 +30,9 @@ view ErrorPage(error: CallError) at else in Shell {
     } else {
       <h1>{error.message}</h1>
       <a href="/">"Back to the guide"</a>
+
+      // If an example is deleted under a writer, they can still copy what they had written.
+      <drafts.UnsavedDrafts/>
     }
   </main>
 }

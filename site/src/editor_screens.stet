@@ -1,4 +1,5 @@
 // Writing a new example, and editing one.
+import drafts
 import editing { Draft }
 import router
 import ../../share/purpose { Aim, Target }
@@ -25,9 +26,10 @@ view NewExampleScreen() at "/examples/new" in Shell {
         }
       >
         <Fields details={edit @draft}/>
+        <drafts.Autosave name="new example"/>
         <footer>
           <button class="primary">"Save"</button>
-          <button type="button" on.click={router.push("/examples")}>"Cancel"</button>
+          <button type="button" on.click={form.reset(); router.push("/examples")}>"Cancel"</button>
         </footer>
       </form>
       <Preview details={@draft} settings={@settings}/>
@@ -56,9 +58,10 @@ view EditExampleScreen(number: Int) at "/examples/{number}/edit" in Shell {
         }
       >
         <Fields details={edit @draft}/>
+        <drafts.Autosave name="example {number}"/>
         <footer>
           <button class="primary">"Save"</button>
-          <button type="button" on.click={router.push("/examples/{number}")}>"Cancel"</button>
+          <button type="button" on.click={form.reset(); router.push("/examples/{number}")}>"Cancel"</button>
         </footer>
       </form>
       <Preview details={@draft} settings={@settings}/>

@@ -1,5 +1,6 @@
 // What the screens share.
 import avatar { Avatar }
+import form_state
 import icons { Icon }
 import router
 import widgets/dialog
@@ -87,6 +88,15 @@ pub fn may(me: Me?, right: Right) -> Bool { me is some(known) and known.rights.h
 // An input and its label. If what's typed is refused, Stet puts the reason after the label, inside
 // the div.
 pub view Field(label: Str, ...input) {<div><label>{label} <input .../></label></div>}
+
+// For a form that may hold a draft year's figures, which are never kept on the device.
+pub view AskBeforeLeaving(form_id: Str) {
+  task ask {
+    run while form_state.is_dirty(form_id)
+
+    await router.ask_before_leaving("Leave without saving?")
+  }
+}
 
 pub view StatusBadge(is_draft: Bool) {
   if is_draft {

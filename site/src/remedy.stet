@@ -5,6 +5,7 @@ import ../../share/figures { dollars }
 import ../../share/purpose { Incomes }
 import ../../share/tax_year
 import ../../src/incomes { Placement }
+import ./layout { AskBeforeLeaving }
 
 pub view Remedy(placement: Placement, may_mend: Bool) {
   live found = placement.purpose.incomes(placement.scale)
@@ -37,7 +38,9 @@ view IncomeForm(placement: Placement, range: Incomes) {
     toasts.show("Example {placement.number} makes its point in {@label}.", kind: :success)
   }
 
+  <AskBeforeLeaving form_id="income-{placement.number}"/>
   <form
+    id="income-{placement.number}"
     class="row"
     data-never-store=""
     on.submit={
@@ -68,6 +71,7 @@ view IncomeForm(placement: Placement, range: Incomes) {
           class="link"
           on.click={
             await Server.incomes.set(@decision.seen, placement.usual_income)
+            form.reset()
             announce()
           }
         >

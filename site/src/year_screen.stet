@@ -9,7 +9,7 @@ import ../../src/review { Item, Report }
 import ../../src/years { Year }
 import ./band_views { BandList }
 import ./impact { Impact, misses_under }
-import ./layout { Shell, StatusBadge, may }
+import ./layout { AskBeforeLeaving, Shell, StatusBadge, may }
 import ./rates_fields { RatesFields }
 import ./year_history { History }
 import ../../src/account
@@ -94,7 +94,9 @@ view DraftEditor(year: Year, report: Report?) {
     }
   }
 
+  <AskBeforeLeaving form_id="rates"/>
   <form
+    id="rates"
     class="card"
     data-never-store=""
     edits={edit @draft}

@@ -7,7 +7,7 @@ import ../../share/bands { Rates }
 import ../../share/figures { dollars, percent }
 import ../../share/tax_year
 import ../../src/years { Year }
-import ./layout { Shell, StatusBadge, may }
+import ./layout { AskBeforeLeaving, Shell, StatusBadge, may }
 import ./rates_fields { RatesFields }
 import ../../src/account
 
@@ -76,7 +76,9 @@ view NewYearScreen() at "/years/new" in Shell {
         "The year stays a draft until you publish it."
       </p>
     </hgroup>
+    <AskBeforeLeaving form_id="new-year"/>
     <form
+      id="new-year"
       class="card"
       style.max-width="none"
       data-never-store=""
