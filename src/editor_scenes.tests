@@ -61,6 +61,19 @@ test "mistakes are pointed out" {
   })
 }
 
+test "a figure in the title is pointed out, and so is a rate that's spelled out" {
+  play(() => {
+    tab = open_office().1.open_tab("/examples/1/edit")
+    tab.type("Title", "Earning [income], over $48,000")
+    tab.type("What to notice", "She pays 30 cents in the dollar.")
+    expect tab.texts(css("form .warning")) == [
+      "$48,000 won't change with the rates.",
+      "[income] won't be filled in.",
+      "30 cents won't change with the rates.",
+    ]
+  })
+}
+
 test "the preview uses a year's own income where it has one" {
   play(() => {
     (_, wiri) = open_office()
