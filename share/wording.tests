@@ -1,4 +1,5 @@
 import ./bands { new_scale }
+import ./figures { Income, Rate }
 import ./working { work_out }
 
 test "every placeholder is filled in, as often as it's used" {
@@ -11,6 +12,28 @@ test "figures that were typed by hand are found, and other numbers aren't" {
   expect typed_figures("At 19 she earns $48,000, taxed at\n17.5%. That's [tax] in $.")
     == ["$48,000", "17.5%"]
   expect typed_figures("").is_empty()
+}
+
+fn is_found_in_any_sentence(figure: Str) -> Bool {
+  [("", ""), ("At 19 it's ", "."), ("In 2027 (", ") it rose"), ("Is it “", "”?")].all(
+    ((before, after)) => typed_figures("{before}{figure}{after}").size == 1
+  )
+}
+
+test "an amount is found however it's spelled" (amount: Income) {
+  for number in [amount.with_commas(), "{amount}"] {
+    for sign in ["$", "$ ", "NZ$"] { expect is_found_in_any_sentence("{sign}{number}") }
+    for unit in [" dollars", " Dollars"] { expect is_found_in_any_sentence("{number}{unit}") }
+
+    // A smaller one that has no unit may be a year or an age.
+    if amount >= 10_000 { expect is_found_in_any_sentence(number) }
+  }
+}
+
+test "a rate is found however it's spelled" (rate: Rate) {
+  for unit in ["%", " %", "\u{a0}%", " percent", " per cent", " cents in the dollar", "c"] {
+    expect is_found_in_any_sentence(percent(rate).replace("%", unit))
+  }
 }
 
 test "a misspelled placeholder is found" {

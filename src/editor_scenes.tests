@@ -1,6 +1,7 @@
 // Writing and editing examples, through the page.
 import test_tabs { css, open_tab }
 import server/scenarios { wait }
+import ../share/wording { Placeholder }
 import ./incomes { open_office, set_income }
 import ./main { play }
 import ./people { invited }
@@ -71,6 +72,20 @@ test "a figure in the title is pointed out, and so is a rate that's spelled out"
       "[income] won't be filled in.",
       "30 cents won't change with the rates.",
     ]
+  })
+}
+
+test "in every field of the wording, what won't follow the rates is pointed out" {
+  play(() => {
+    tab = open_office().1.open_tab("/examples/1/edit")
+    fields = ["Title", "The situation", "What to notice"]
+    expect tab.count(css("form :is(textarea, input:not([inputmode]))")) == fields.size
+    field = fields[each(0..fields.size)]
+    for typed in Placeholder.all.map(it => it.tag) + ["[incme]", "$61,234", "12.34%"] {
+      tab.type(field, "It's {typed} now.")
+      is_printed_as_typed = tab.has_text(css(".example"), typed)
+      expect tab.has_text(css("form"), "{typed} won't") == is_printed_as_typed
+    }
   })
 }
 
