@@ -52,27 +52,47 @@ pub fn fill_in(prose: Str, working: Working, year: Int) -> Text {
   filled
 }
 
-// The amounts and rates that were typed by hand, and so won't follow a change of rates.
+const digits = ascii_set("0123456789")
+const separators = ascii_set(",.")
+const in_number = ascii_set("0123456789,.")
+
+const units: List<Text> = [
+  "%", " %", " percent", " per cent", " dollar", " dollars", "k", " cent", " cents", "c",
+]
+
+// The amounts and rates that were typed by hand, and so won't follow a change of rates. Those are
+// the numbers that have a dollar sign or a unit, or are too long to be a year or an age.
 pub fn typed_figures(prose: Str) -> List<Text> {
-  var found = List<Text>()
-  for word in prose.words() {
-    has_digit = word.bytes.any(byte => byte.is_digit())
-    if has_digit and (word.has('$') or word.has('%')) {
-      found.push(word.strip_suffix(".") else word.strip_suffix(",") else word)
-    }
+  text = prose.replace("\u{a0}", " ")  // Pasted text often has a no-break space before a unit.
+  var found = List<Text>(), end = 0
+  while text[end..].bytes.find_in(digits) is some(gap) {
+    start = end + gap
+    number = text[start..text.bytes.skip(start, in_number)].trim_end_chars(separators)
+    end = start + number.size
+    sign = if text[..start].trim_end().ends_with("$") { "$" } else { "" }
+    unit = units.first_where(it => begins_with_word(text[end..], it)) else ""
+    if sign != "" or unit != "" or number.size > 4 { found.push("{sign}{number}{unit}") }
   }
 
   found
 }
 
-// Whatever is in square brackets but isn't a placeholder, and so may be a misspelled one.
-pub fn unknown_tags(prose: Str) -> List<Text> {
+fn begins_with_word(text: Str, word: Str) -> Bool {
+  start = text.first_bytes(word.size + 1).lower_ascii()
+  start.starts_with(word) and start.bytes.get(word.size) is not some('a'..='z')
+}
+
+// Whatever is in square brackets.
+pub fn tags(prose: Str) -> List<Text> {
   var found = List<Text>()
   for piece in prose.split('[').list()[1..] {
-    (name, some(_)) = piece.cut(']') else continue
-    tag: Text = "[{name}]"
-    if not Placeholder.all.any(placeholder => placeholder.tag == tag) { found.push(tag) }
+    if piece.cut(']') is (name, some(_)) { found.push("[{name}]") }
   }
 
   found
+}
+
+// The tags that aren't placeholders, and so may be misspelled ones.
+pub fn unknown_tags(prose: Str) -> List<Text> {
+  tags(prose).filter(tag => not Placeholder.all.any(placeholder => placeholder.tag == tag))
 }

@@ -3,11 +3,12 @@ import drafts
 import editing { Draft }
 import router
 import ../../share/purpose { Aim, Target }
+import ../../share/wording { tags }
 import ../../src/examples { Details }
 import ../../src/incomes
 import ./example_preview { Preview }
 import ./layout { Field, Shell }
-import ./prose_field { ProseField }
+import ./prose_field { ProseField, Warnings }
 
 view NewExampleScreen() at "/examples/new" in Shell {
   live settings = await Server.incomes.settings(none)
@@ -70,7 +71,13 @@ view EditExampleScreen(number: Int) at "/examples/{number}/edit" in Shell {
 }
 
 view Fields(edit details: Draft<Details>) {
-  <Field label="Title" value={edit @details.wording.title} required/>
+  live title = @details.wording.title.text()
+
+  <div>
+    <Field label="Title" value={edit @details.wording.title} required/>
+    // A title is also listed where there's no year, so none of its tags is filled in.
+    <small><Warnings text={@title} unfilled={tags(@title)}/></small>
+  </div>
   <div class="pair">
     <label>
       "It shows an income that"

@@ -52,20 +52,21 @@ pub view ProseField(id: HtmlName, label: Str, sample: Str, edit prose: Draft<Pro
         <strong>{placeholder.tag}</strong> <small class="muted">" {meaning(placeholder)}"</small>
       }
     </combobox.Listbox>
-    <Advice prose={@prose.text()}/>
+    <small>
+      <Warnings text={@prose.text()} unfilled={unknown_tags(@prose.text())}/>
+      <span class="muted">"Type [ for a figure that's filled in each year."</span>
+    </small>
   </div>
 }
 
-view Advice(prose: Str) {
-  (typed, unknown) = (typed_figures(prose), unknown_tags(prose))
+// Points out what will be printed just as it's typed, whatever the year.
+pub view Warnings(text: Str, unfilled: List<Text>) {
+  typed = typed_figures(text)
 
-  <small>
-    if not typed.is_empty() {
-      <span class="warning">"{typed.join(" and ")} won't change with the rates. "</span>
-    }
-    if not unknown.is_empty() {
-      <span class="warning">"{unknown.join(" and ")} won't be filled in. "</span>
-    }
-    <span class="muted">"Type [ for a figure that's filled in each year."</span>
-  </small>
+  if not typed.is_empty() {
+    <span class="warning">"{typed.join(" and ")} won't change with the rates. "</span>
+  }
+  if not unfilled.is_empty() {
+    <span class="warning">"{unfilled.join(" and ")} won't be filled in. "</span>
+  }
 }
