@@ -4,7 +4,7 @@ import server/scenarios { wait }
 import ../share/bands { new_scale, old_scale, scale_of }
 import ./main { play }
 import ./people { invited }
-import ./years { change_of, draft_year, publish_year }
+import ./years { change_of, draft_year, publish_year, seen_year }
 
 with scenarios, test_tabs
 
@@ -121,5 +121,19 @@ test "draft figures that were typed aren't left on the device for the next perso
     for area in test_tabs.TabStorageArea.all {
       expect not tab.stored_keys(area).any(key => (tab.stored(area, key) else "").contains("16789"))
     }
+  })
+}
+
+test "staff can find out who deleted a published year, and what its rates were" {
+  play(() => {
+    (tama, _) = invited("tama", :technical)
+    publish_year(tama, 2027, scale_of([(15_600, 10.5)], 30))
+    tama.send(Server.years.withdraw(seen_year(tama, 2027)))
+    tama.send(Server.years.delete(seen_year(tama, 2027)))
+    tab = invited("ann", each(:writer, :technical, :admin)).0.open_tab("/years")
+    expect tab.is_visible("2026–27")
+    tab.click("2026–27")
+    expect tab.texts(css(".history p"))[0] == "tama deleted the draft"
+    expect tab.texts(css("del")) == ["$1 to $15,600 at 10.5%", "$15,601 and over at 30%"]
   })
 }
