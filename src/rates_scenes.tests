@@ -137,3 +137,30 @@ test "staff can find out who deleted a published year, and what its rates were" 
     expect tab.texts(css("del")) == ["$1 to $15,600 at 10.5%", "$15,601 and over at 30%"]
   })
 }
+
+test "whatever is done to a year, its whole history is one link from the list of rates" {
+  set_time_limit(2m)
+  play(() => {
+    (tama, _) = invited("tama", :technical)
+    tab = tama.open_tab("/years")
+    for step in 1..=5 {
+      match tama.send(Server.years.list()).first() {
+        none => draft_year(tama, 2027, old_scale())
+        some(year) if not year.is_draft => tama.send(Server.years.withdraw(seen_year(tama, 2027)))
+        some(year) => match each(0..3) {
+          0 => tama.send(Server.years.publish(seen_year(tama, 2027)))
+          1 => tama.send(Server.years.delete(seen_year(tama, 2027)))
+          else => {
+            change = change_of(year.rates.scale, scale_of([(step, 10)], 30))
+            _ = tama.send(Server.years.save(2027, change))
+          }
+        }
+      }
+
+      tab.visit("/years")
+      expect tab.is_visible("2026–27")
+      tab.click("2026–27")
+      expect tab.count(css(".history li")) == step
+    }
+  })
+}
