@@ -53,6 +53,7 @@ pub type Question =
   | one_year(Int)
   | propose_year(Now)
   | history_of(Int)
+  | deleted_years
   | list_examples
   | one_example(Int)
   | incomes_of(Int)
@@ -66,6 +67,7 @@ fn ask_staff_query(db: State, user: User, asked: Question) {
     :one_year(year) => _ = years.one(user, db, year)
     :propose_year(now) => _ = years.propose(user, db, now)
     :history_of(year) => _ = history.of_year(user, db, year)
+    :deleted_years => _ = history.deleted_years(user, db)
     :list_examples => _ = examples.list(user, db)
     :one_example(number) => _ = examples.one(user, db, number)
     :incomes_of(number) => _ = incomes.by_year(user, db, number)

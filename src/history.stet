@@ -40,6 +40,32 @@ export query of_year(user: User, db: State, year: Int) -> List<Entry> {
   })
 }
 
+// The years of which only the history is left, with the newest first.
+export query deleted_years(user: User, db: State) -> List<Int> {
+  claim succeeds == facts.is_staff(user)
+  claim if succeeds {
+    every year: Int {
+      result.has(year)
+        == (not facts.is_published(db, year)
+          and db.drafts.row(year) is none
+          and any key: (Int, Text) { key.0 == year and db.history.row(key) is not none })
+    }
+  }
+
+  access.permit(user, :see_drafts)
+  keys = db.history.all().keys()
+  var years = List<Int>()
+  for done, (year, _) in keys {
+    invariant every listed: Int {
+      years.has(listed) == any key in keys[..done] { key.0 == listed }
+    }
+
+    if not years.has(year) { years.push(year) }
+  }
+
+  years.filter(year => not db.published.has(year) and not db.drafts.has(year)).reversed()
+}
+
 spec fn entry_due(db: State, key: (Int, Text)) -> Entry? {
   event = try facts.event(db, key)
   Entry {

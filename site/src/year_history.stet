@@ -23,6 +23,8 @@ pub view History(entries: List<Entry>) {
           <small class="muted"><RelativeTime at={entry.at} is_past={true}/></small>
           if entry.action is :changed and entries.get(at - 1) is some(previous) {
             <Changes before={described(previous.rates)} after={described(entry.rates)}/>
+          } else if entry.action is :deleted {
+            <Changes before={described(entry.rates)} after={[]}/>
           }
         </li>
       }

@@ -4,7 +4,7 @@ import editing { Draft }
 import router
 import widgets/dialog
 import widgets/toasts
-import ../../share/tax_year
+import ../../share/tax_year { TaxYear }
 import ../../src/review { Item, Report }
 import ../../src/years { Year }
 import ./band_views { BandList }
@@ -38,6 +38,17 @@ view YearScreen(number: Int) at "/years/{number}" in Shell {
       </div>
       <History entries={@entries}/>
     </div>
+  </main>
+}
+
+// For a year that has been deleted.
+view HistoryScreen(number: TaxYear) at "/years/{number}/history" in Shell {
+  live entries = await Server.history.of_year(number)
+
+  <title>"Past rates for {tax_year.label(number)}"</title>
+  <main class="flow narrow">
+    <h1>"Past rates for {tax_year.label(number)}"</h1>
+    <History entries={@entries}/>
   </main>
 }
 

@@ -10,10 +10,12 @@ import ../../src/years { Year }
 import ./layout { AskBeforeLeaving, Shell, StatusBadge, may }
 import ./rates_fields { RatesFields }
 import ../../src/account
+import ../../src/history
 
 view YearsScreen() at "/years" in Shell {
   live me = await Server.account.me()
   live all_years = await Server.years.list()
+  live deleted = await Server.history.deleted_years()
   live columns = [
     data_table.column("year", "Tax year"),
     data_table.column("is_draft", "Status"),
@@ -38,6 +40,12 @@ view YearsScreen() at "/years" in Shell {
       view cell(year, field) { <YearCell year={year} field={field}/> }
     </data_table.Table>
     if @table.page_count > 1 { <data_table.Footer table={@table}/> }
+    if not @deleted.is_empty() {
+      <p class="row">
+        <span class="muted">"Deleted years:"</span>
+        for year in @deleted { <a href="/years/{year}/history">{tax_year.label(year)}</a> }
+      </p>
+    }
   </main>
 }
 
@@ -56,6 +64,7 @@ view YearCell(year: Year, field: Str) {
 
 view NewYearScreen() at "/years/new" in Shell {
   live proposed = await Server.years.propose()
+
   // The form keeps the year that it began with, even if a colleague starts that one meanwhile.
   var proposal = @proposed
   var draft = Draft<Rates>.blank().preset((edit new) => {
