@@ -30,7 +30,15 @@ view NewExampleScreen() at "/examples/new" in Shell {
         <drafts.Autosave name="new example"/>
         <footer>
           <button class="primary">"Save"</button>
-          <button type="button" on.click={form.reset(); router.push("/examples")}>"Cancel"</button>
+          <button
+            type="button"
+            on.click={
+              form.reset()
+              router.push("/examples")
+            }
+          >
+            "Cancel"
+          </button>
         </footer>
       </form>
       <Preview details={@draft} settings={@settings}/>
@@ -62,7 +70,15 @@ view EditExampleScreen(number: Int) at "/examples/{number}/edit" in Shell {
         <drafts.Autosave name="example {number}"/>
         <footer>
           <button class="primary">"Save"</button>
-          <button type="button" on.click={form.reset(); router.push("/examples/{number}")}>"Cancel"</button>
+          <button
+            type="button"
+            on.click={
+              form.reset()
+              router.push("/examples/{number}")
+            }
+          >
+            "Cancel"
+          </button>
         </footer>
       </form>
       <Preview details={@draft} settings={@settings}/>

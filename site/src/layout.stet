@@ -60,6 +60,7 @@ pub view Narrow(children: view()) in Shell { <main class="flow narrow">children(
 
 view SectionLink(section: Str, children: view()) {
   live is_current = (router.segments().first() else "") == section
+
   // A link can't have an empty hole in its path.
   live address: Href = if section.is_empty() { "/" } else { "/{section}" }
 
