@@ -48,11 +48,30 @@ pub fn Purpose.band_in(self, scale: Scale) -> Int? {
 
 // What it means for an income to illustrate a purpose. Claims use this, and the code doesn't.
 pub spec fn Purpose.is_shown_by(self, scale: Scale, income: Int) -> Bool {
-  band = if @target is :top { scale.lower.size } else { Int(@target) }
+  band = position_of(@target, scale) - 1
   scale.holds(band, income) and match @aim {
     :reaches => true
-    :just_enters => not scale.holds(band, income - just_entered)
+    :just_enters => not scale.holds(band, income - 1_000)
     :fills => not scale.holds(band, income + 1)
+  }
+}
+
+// Counted from 1. This is spelled out, since the code relies on the order of Target's cases.
+spec fn position_of(target: Target, scale: Scale) -> Int {
+  match target {
+    :first => 1
+    :second => 2
+    :third => 3
+    :fourth => 4
+    :fifth => 5
+    :sixth => 6
+    :seventh => 7
+    :eighth => 8
+    :ninth => 9
+    :tenth => 10
+    :eleventh => 11
+    :twelfth => 12
+    :top => scale.lower.size + 1
   }
 }
 
