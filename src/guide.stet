@@ -18,6 +18,13 @@ pub data Guide { year: Int, is_draft: Bool, rates: Rates, entries: List<Entry> }
 
 // The newest year comes first.
 export query years(user: User?, db: State) -> List<YearChoice> by anyone {
+  claim succeeds and every it in result { it.is_draft == not facts.is_published(db, it.year) }
+  claim succeeds and every year: Int {
+    if facts.may_see(db, user, year) {
+      any it in result { it.year == year }
+    }
+  }
+
   published = db.published.all().keys()
   access.years(db, user).map(year => YearChoice { year, is_draft: not published.has(year) })
 }

@@ -95,6 +95,23 @@ pub data Setting { year: Int, is_draft: Bool, scale: Scale, own_income: Income? 
 
 // The newest year comes first. A new example has no number.
 export query settings(user: User, db: State, number: Int?) -> List<Setting> {
+  claim if succeeds {
+    every it in result {
+      facts.edition(db, it.year)?.rates.scale == it.scale
+        and it.is_draft == not facts.is_published(db, it.year)
+        and it.own_income
+          == (if number is some(known) { facts.own_income(db, it.year, known) } else { none })
+    }
+  }
+
+  claim if succeeds {
+    every year: Int {
+      if facts.edition(db, year) is not none {
+        any it in result { it.year == year }
+      }
+    }
+  }
+
   access.permit(user, :write_examples)
   access.editions(db, user).map(((year, edition)) => {
     own_income = if number is some(known) { copy edition.incomes.get(known) } else { none }

@@ -23,6 +23,18 @@ fn shown(db: State, year: Int, edition: Edition) -> Year {
 
 // The newest year comes first.
 export query list(user: User, db: State) -> List<Year> {
+  claim if succeeds {
+    every it in result { is_saved(db, it) }
+  }
+
+  claim if succeeds {
+    every year: Int {
+      if facts.edition(db, year) is not none {
+        any it in result { it.year == year }
+      }
+    }
+  }
+
   access.permit(user, :see_drafts)
   access.editions(db, user).map(((year, edition)) => shown(db, year, edition))
 }
