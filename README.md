@@ -22,14 +22,14 @@ NOTES.md has the rules and the open questions. The arithmetic is in share/, the 
 | 2 | The lines add up to the income and to the total tax, both as numbers and as they're written. The tax is never negative, or more than the income. Any amount or rate that isn't negative reads back from its text exactly. The average rate is right to the nearest hundredth of a percent. | Where the commas go, and which figure is put in each cell or placeholder, are only tested. |
 | 3 | The review of a year lists every saved example, as a miss exactly when its income for that year misses its point. The count of misses for each year, and each example's missed years, are right by the same test. The range for a purpose has every income that would work and no other, and the suggested income is in it. | The wording of a range or a reason, and the list of misses for bands that are still being typed, are only tested. |
 | 4, 9 | No change lets anyone but technical staff alter a year's rates or status, or anyone but a writer alter an example or its incomes. | Incomes come and go with a whole year, which technical staff start and delete. |
-| 5, reading | The guide's two queries give a visitor or a reader the same answers and refusals, whatever the drafts and the history hold. The staff's ten queries about years and examples refuse a reader in the same way whatever those hold. | A new query has to be added to src/hidden_drafts.stet. Other routes, and the refusals of mutations, are only tested. Timing isn't checked. |
+| 5, reading | The guide's two queries give a visitor or a reader the same answers and refusals, whatever the drafts and the history hold. The staff's eleven queries about years and examples refuse a reader in the same way whatever those hold. | A new query has to be added to src/hidden_drafts.stet. Other routes, and the refusals of mutations, are only tested. Timing isn't checked. |
 | 5, writing | A new year begins with the incomes of the latest published year before it, or with none. A change to one year leaves the other years and the examples alone, and sets at most one income in a year that's already there. Mending saves just the income that was sent. Deleting an example clears its income from every year, and changes nothing else in them. | A new mutation could still copy one draft income at a time, so it needs a claim like that of `incomes.set`. |
 | 6 | The guide gives the year that was asked for, or the published one nearest to today's. It has that year's rates, and exactly the published examples that make their point in it, each with its income for that year. | Which tax year today is in is only tested. |
 | 7 | A year is published exactly as drafted, its rates don't change while it's published, and withdrawing it keeps its rates and incomes. | |
-| 8 | Each change to a year's rates or status adds exactly one entry to its history, with the right person, time, action and rates. Nothing else adds one, and none is edited or removed. Staff are sent all of a year's entries, and no others. | Their order, and that none is sent twice, are only tested. |
+| 8 | Each change to a year's rates or status adds exactly one entry to its history, with the right person, time, action and rates. Nothing else adds one, and none is edited or removed. Staff are sent all of a year's entries, and no others, and a list of just the years that have a history and are gone. | Their order, and that none is sent twice, are only tested. |
 | 10 | Saving, publishing, withdrawing, deleting and mending are refused unless what the person saw is still what's saved. If it is, and their role, the year's status and the income allow the step, it's accepted and does what they asked. | NOTES.md says what counts as a change. That the page sends what it showed is only tested. |
 
-It's also proved that an example's number is never used again.
+It's also proved that an example's number is never used again, and that the lists of years in the guide, the rates and the editor have each year that the person may see, as it's saved.
 
 The proofs take Stet's store at its word, including that changes happen one at a time and that a refused one saves nothing. They trust sign-in to say who is calling, and say nothing of a call that panics. The claims read the saved rows through src/facts.stet, which the code doesn't use.
 
@@ -39,11 +39,12 @@ Each rule in src/state.stet is checked on every change, and a change that breaks
 ## What's only tested
 `stet test --scripts` covers what the table leaves to tests, and also:
 - All that the page shows, and accounts and signing in.
+- That each role's links lead somewhere, that a form saves to the year that it opened at, and that unsaved work isn't dropped without a question. A new form has to be added to the tables in src/year_scenes.tests and src/typing_scenes.tests.
 - That each rule in src/state.stet refuses a change that breaks it.
 - People acting at once. src/race_scenes.tests makes any three of the eight changes to an existing year and example, in every order, and compares the server with a plain model. It also sends each three at once, where the server's own scheduling is only sampled, in about eight runs each.
 - Lost replies, crashes, and a guide of 40 years and 200 examples.
 
-Nothing stops a writer from typing a draft's figure into a published example's wording or incomes. The editor warns of amounts and rates that are typed into the wording.
+Nothing stops a writer from typing a draft's figure into a published example's wording or incomes. The editor warns of amounts and rates that are typed into the wording as digits, and says nothing of an income.
 
 ## Ready-made parts
 The lists of examples, years and people use extra/data_table. A working is a plain table, since it has a fixed order and a row of totals, and has to stay in columns on a phone. The rates form doesn't use data_table's grid, since a year's bands are checked and saved together. The history doesn't use extra/diff_view, which is made for files and documents, where this has a few lines in a narrow column.
