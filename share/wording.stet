@@ -56,6 +56,8 @@ const digits = ascii_set("0123456789")
 const separators = ascii_set(",.")
 const in_number = ascii_set("0123456789,.")
 
+const signs: List<Text> = ["$", "$ ", "$."]
+
 const units: List<Text> = [
   "%", " %", " percent", " per cent", " dollar", " dollars", "k", " cent", " cents", "c",
 ]
@@ -69,7 +71,7 @@ pub fn typed_figures(prose: Str) -> List<Text> {
     start = end + gap
     number = text[start..text.bytes.skip(start, in_number)].trim_end_chars(separators)
     end = start + number.size
-    sign = if text[..start].trim_end().ends_with("$") { "$" } else { "" }
+    sign = signs.first_where(it => text[..start].ends_with(it)) else ""
     unit = units.first_where(it => begins_with_word(text[end..], it)) else ""
     if sign != "" or unit != "" or number.size > 4 { found.push("{sign}{number}{unit}") }
   }

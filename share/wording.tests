@@ -11,6 +11,7 @@ test "every placeholder is filled in, as often as it's used" {
 test "figures that were typed by hand are found, and other numbers aren't" {
   expect typed_figures("At 19 she earns $48,000, taxed at\n17.5%. That's [tax] in $.")
     == ["$48,000", "17.5%"]
+  expect typed_figures("She pays $.30 of each dollar.") == ["$.30"]
   expect typed_figures(each("", "In 2026–27, Tāne, 45, drove 2 children 12km.")).is_empty()
 }
 
