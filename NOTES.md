@@ -6,7 +6,6 @@
 - **Can an income have cents?** No. Incomes and band limits are whole dollars.
 - **Is an admin one of the technical staff?** No. An admin gives out roles, and can't change rates or examples.
 - **Should an example that misses its point stop a year from being published?** No, since rates may have to go out on the day. That example is kept from visitors in that year until a writer mends it.
-- **Should a change to a published example need a second look while there's a draft?** It doesn't, so a writer can give a draft away. When the editor says that an example misses its point in the draft, they can set its usual income to $53,501, the first dollar of a draft band, and visitors see that at once in the published years. The alternative is to fix each year's incomes when it's published, so that the usual income only reaches drafts. Wording would still need a second reader.
 - **Is an income still public once its year is withdrawn?** We say yes. A later year that took it over keeps it, and shows it once that year is published. The alternative is to clear such copies at a withdrawal, which could break examples in other published years.
 - **Should technical staff be stopped by a writer's new income?** They aren't, since their screen doesn't show a year's incomes. Publishing a year sends those out, and deleting a draft deletes them for good, without saying so. The alternative is to list them there, and refuse a decision if they've changed.
 - **Should a Publish be refused if a colleague has published and withdrawn the same rates meanwhile?** The server accepts it, so a request that's delayed by some seconds can publish a year that has just been withdrawn. The alternative is to refuse a decision if the year's history has grown.
@@ -30,14 +29,17 @@
 8. Every change to a year's rates is recorded with who made it, and that record never changes.
 9. Only writers can change examples.
 10. Nobody overwrites, publishes or deletes rates or an example that a colleague has changed since they looked.
+11. Once a year and an example are both published, the example's income in that year changes only when a writer chooses one for that year.
 
 ## Other rules
 - A tax year runs from 1 April to 31 March, New Zealand time. The guide opens at today's year if that's published, and otherwise at the nearest published one.
 - A year has 1 to 12 bands. A limit belongs to the band below it. A rate is from 0% to 100%, with up to two decimals, and an income is from $1 to $1,000,000,000.
 - A purpose names a band, by number or as the top one, and says that the income reaches it, only just enters it (by up to $1,000) or exactly fills it.
-- An example has a usual income, and a writer can give it another for one year. That income has to make the example's point when it's saved. Choosing the usual income makes the year follow that again.
-- A new year takes over the incomes that were set for the latest published year before it, and never those of a draft. It keeps them if that year is later withdrawn.
-- A new example is unpublished. Any writer can change any example, and a change to a published one shows at once. An example's number is never used again.
+- An example has a usual income, and a writer can give it another for one year. That income has to make the example's point when it's saved. A new usual income reaches only the years where the income is neither fixed nor chosen.
+- An income is fixed once its year and its example are both published, even if it misses its point there. It stays fixed if the year is withdrawn or the example is unpublished, and goes only when one of them is deleted.
+- Choosing the usual income for a fixed year fixes it at that amount. Any other year then follows the usual income again.
+- A new year takes over the incomes that were chosen in place of the usual one for the latest published year before it. It never takes those that are merely fixed, or those of a draft. It keeps them if that year is later withdrawn.
+- A new example is unpublished. Any writer can change any example, and a change to a published one's wording shows at once. An example's number is never used again.
 - Rule 10 compares values, so something that was changed and then changed back counts as unchanged. An example's incomes for each year count when it's published, unpublished or deleted. Saving a form compares only what the form edits, so it isn't refused because the year was withdrawn meanwhile, or the example was published or unpublished.
 - The review opens at the newest year, and lists unpublished examples too.
 - A form stays with the tax year that it opened at, even if a colleague starts or deletes a year.

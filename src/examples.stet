@@ -6,13 +6,15 @@ import ../share/figures { Income }
 import ../share/wording { Wording }
 import ./access
 import ./facts
+import ./fixing
 import ./incomes
+import ./rules
 import ./state { Edition, State }
 
 // What a writer enters. `income` is the usual one, for years that haven't been given their own.
 pub data Details { wording: Wording, income: Income }
 
-// `own_incomes` has those that were chosen for one year, by year.
+// `own_incomes` has those that were chosen for a year, or fixed at another than the usual one.
 pub data Example {
   number: Int,
   details: Details,
@@ -37,7 +39,7 @@ fn Details.new(saved: state.Example) -> Details {
 }
 
 fn shown(db: State, user: User, number: Int, saved: state.Example) -> Example {
-  own_incomes = incomes.own_by_year(db, user, number)
+  own_incomes = incomes.special_by_year(db, user, number, saved.usual_income)
   Example { number, details: Details(saved), is_published: saved.is_published, own_incomes }
 }
 
@@ -135,15 +137,36 @@ export mutation save(user: User, edit db: State, number: Int, change: Edit<Detai
 export mutation set_published(user: User, edit db: State, seen: Seen<Example>, is_published: Bool) {
   claim if succeeds { is_up_to_date(old db, user, seen.value) }
   claim if is_up_to_date(old db, user, seen.value) and facts.office_owns_drafts(old db) { succeeds }
-  claim if succeeds {
-    is_saved(db, Example { ..seen.value, is_published })
-      and facts.only_example_changed(old db, db, seen.value.number)
+  claim if succeeds { is_saved(db, Example { ..seen.value, is_published }) }
+  claim if succeeds and not is_published {
+    facts.only_example_changed(old db, db, seen.value.number)
+  }
+
+  claim if succeeds and is_published { was_fixed(old db, db, seen.value.number) }
+
+  // This follows from the last one, and is in the form that the proof of `State.rules` needs.
+  claim if succeeds and is_published {
+    every year: Int {
+      db.published.row(year) is none
+        or rules.only_fixes(old db, (old db).published.row(year), db.published.row(year))
+    }
   }
 
   number = seen.value.number
   saved = access.example(db, user, number, :write_examples)
   seen.check_unchanged(shown(db, user, number, saved))
   db.examples.put(number, state.Example { ..saved, is_published })
+  if is_published { fixing.fix_in_published_years(edit db, number, saved) }
+}
+
+// Whether the example's income was fixed in each published year, and the rest was left alone.
+spec fn was_fixed(before: State, after: State, number: Int) -> Bool {
+  example = before.examples.row(number) else return false
+  after.examples.differs_only_at(before.examples, number)
+    and identical(after.drafts, before.drafts)
+    and every year: Int {
+      facts.fixes_one(number, example, before.published.row(year), after.published.row(year))
+    }
 }
 
 export mutation delete(user: User, edit db: State, seen: Seen<Example>) {
@@ -167,7 +190,8 @@ spec fn is_up_to_date(db: State, user: User, saw: Example) -> Bool {
 
 spec fn is_saved(db: State, example: Example) -> Bool {
   has_row(db, example.number, example.details, example.is_published) and every year: Int {
-    example.own_incomes.get(year) == facts.own_income(db, year, example.number)
+    example.own_incomes.get(year)
+      == facts.special_income(db, year, example.number, example.details.income)
   }
 }
 

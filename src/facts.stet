@@ -38,16 +38,25 @@ pub spec fn may_see(db: State, user: User?, year: Int) -> Bool {
   is_published(db, year) or (is_staff(user) and edition(db, year) is not none)
 }
 
-pub spec fn has_own_income(db: State, year: Int, number: Int) -> Bool {
-  edition(db, year) is some(in_year) and in_year.incomes.has(number)
+// The income that was chosen or fixed for this year, if any.
+pub spec fn own_income(db: State, year: Int, number: Int) -> Income? {
+  in_year = try edition(db, year)
+  if in_year.incomes.has(number) { in_year.incomes.get(number) } else { in_year.fixed.get(number) }
 }
 
-pub spec fn own_income(db: State, year: Int, number: Int) -> Income? {
-  (try edition(db, year)).incomes.get(number)
+// The same, but not if it was merely fixed at what's still the usual income.
+pub spec fn special_income(db: State, year: Int, number: Int, usual: Income) -> Income? {
+  is_chosen = (try edition(db, year)).incomes.has(number)
+  if is_chosen or own_income(db, year, number) != usual {
+    own_income(db, year, number)
+  } else {
+    none
+  }
 }
 
 pub spec fn income_in(in_year: Edition, number: Int, example: Example) -> Income {
-  if in_year.incomes.get(number) is some(own) { own } else { example.usual_income }
+  if in_year.incomes.get(number) is some(chosen) { return chosen }
+  if in_year.fixed.get(number) is some(fixed) { fixed } else { example.usual_income }
 }
 
 pub spec fn makes_its_point(in_year: Edition, number: Int, example: Example) -> Bool {
@@ -73,4 +82,27 @@ pub spec fn only_example_changed(before: State, after: State, number: Int) -> Bo
   identical(after.published, before.published)
     and identical(after.drafts, before.drafts)
     and after.examples.differs_only_at(before.examples, number)
+}
+
+// Whether a year is as it was, except that every published example's income is now fixed.
+pub spec fn fixes_all(db: State, was: Edition?, now: Edition?) -> Bool {
+  (some(earlier), some(later)) = (was, now) else return was is none and now is none
+  later.rates == earlier.rates and later.incomes == earlier.incomes and every number: Int {
+    if db.examples.row(number) is some(example) and example.is_published {
+      later.fixed.get(number) == income_in(earlier, number, example)
+    } else {
+      later.fixed.get(number) == earlier.fixed.get(number)
+    }
+  }
+}
+
+// The same for just one example.
+pub spec fn fixes_one(number: Int, example: Example, was: Edition?, now: Edition?) -> Bool {
+  (some(earlier), some(later)) = (was, now) else return was is none and now is none
+  later.rates == earlier.rates
+    and later.incomes == earlier.incomes
+    and later.fixed.get(number) == income_in(earlier, number, example)
+    and every other: Int {
+      other == number or later.fixed.get(other) == earlier.fixed.get(other)
+    }
 }

@@ -6,6 +6,7 @@ import server/scenarios { TestClient }
 import ../share/bands { Scale, new_scale, scale_of }
 import ../share/figures { Income }
 import ./examples { Details, details_of, publish_example, seen_example }
+import ./incomes { set_income }
 import ./main { play }
 import ./people { invited }
 import ./years { draft_year, publish_year, seen_year }
@@ -46,5 +47,65 @@ test "mending the usual income for a draft doesn't change what visitors read" {
     wiri.send(Server.examples.set_published(seen_example(wiri, 1), false))
     wiri.send(Server.examples.set_published(seen_example(wiri, 1), true))
     expect totals(open_tab("/?year=2027")) == ["$55,000", "$8,720.50"]
+  })
+}
+
+// The newest year comes first.
+fn arohas_incomes(staff: TestClient) -> List<Int> {
+  staff.send(Server.incomes.by_year(1)).map(it => Int(it.income))
+}
+
+test "a withdrawn year stays fixed, and a draft is fixed when it's published" {
+  play(() => {
+    (tama, wiri) = budget_office()
+    tama.send(Server.years.withdraw(seen_year(tama, 2027)))
+    set_usual(wiri, 1, 58_001)
+    tama.send(Server.years.publish(seen_year(tama, 2027)))
+    expect arohas_incomes(wiri) == [58_001, 55_000]
+    tama.send(Server.years.publish(seen_year(tama, 2028)))
+    set_usual(wiri, 1, 62_000)
+    expect arohas_incomes(wiri) == [58_001, 55_000]
+  })
+}
+
+test "an income is fixed even where it misses its point" {
+  play(() => {
+    (tama, wiri) = budget_office()
+    tama.send(Server.years.publish(seen_year(tama, 2028)))
+    set_usual(wiri, 1, 62_000)
+    expect arohas_incomes(wiri) == [55_000, 55_000] and totals(open_tab("/?year=2028")).is_empty()
+  })
+}
+
+test "choosing the usual income for a fixed year fixes it, and a new year doesn't take it over" {
+  play(() => {
+    (tama, wiri) = budget_office()
+    set_usual(wiri, 1, 60_000)
+    set_income(wiri, 1, 2027, 60_000)
+    expect totals(open_tab("/?year=2027")) == ["$60,000", "$10,220.50"]
+    set_usual(wiri, 1, 62_000)
+    draft_year(tama, 2029, budget_scale())
+    expect arohas_incomes(wiri) == [62_000, 62_000, 60_000]
+  })
+}
+
+test "a new year takes over an income that was chosen for a fixed year" {
+  play(() => {
+    (tama, wiri) = budget_office()
+    set_income(wiri, 1, 2027, 56_000)
+    expect totals(open_tab("/?year=2027")) == ["$56,000", "$9,020.50"]
+    set_usual(wiri, 1, 62_000)
+    draft_year(tama, 2029, budget_scale())
+    expect arohas_incomes(wiri) == [56_000, 62_000, 56_000]
+  })
+}
+
+test "a colleague's choice of the usual income for a fixed year counts as a change to the example" {
+  play(() => {
+    (_, wiri) = budget_office()
+    set_usual(wiri, 1, 60_000)
+    seen = seen_example(wiri, 1)
+    set_income(invited("sina", :writer).0, 1, 2027, 60_000)
+    expect wiri.send(Server.examples.delete(seen)) fails e and e.code == "changed_elsewhere"
   })
 }

@@ -173,10 +173,14 @@ fn choose(wiri: TestClient, model: Model, year: Year, person: Person, income: In
   expect (reply.status() == 200) == (year.low <= income <= year.high)
 }
 
-// What the example's screen shows, and what visitors read.
+// What the example's screen shows, what its editor goes by, and what visitors read.
 fn compare(wiri: TestClient, model: Model, cell: Cell) {
   (example, year) = (model.examples[cell.person], cell.year)
   expect seen_placement(wiri, example.number, year.number).value.income == cell.income
+
+  settings = wiri.send(Server.incomes.settings(example.number))
+  expect settings.first_where(it => it.year == year.number)?.own_income
+    == (if cell.is_chosen or cell.is_fixed { some(cell.income) } else { none })
 
   if not model.years[year] { return }
   guide = anonymous().send(Server.guide.for_year(year.number)) else panic("a year was asked for")

@@ -75,22 +75,30 @@ export query by_year(user: User, db: State, number: Int) -> List<Placement> {
   access.editions(db, user).map(((year, edition)) => place(db, number, example, year, edition))
 }
 
-// The incomes that were chosen for an example, by year.
-pub fn own_by_year(db: State, user: User, number: Int) -> Map<Int, Income> {
+// The incomes that were chosen for an example, or fixed at another than its usual one, by year.
+// Publishing a year doesn't add to these, so it doesn't count as a change to the example.
+pub fn special_by_year(db: State, user: User, number: Int, usual: Income) -> Map<Int, Income> {
   claim if facts.office_owns_drafts(db) { succeeds }
   claim if succeeds and facts.is_staff(user) {
-    every year: Int { result.get(year) == facts.own_income(db, year, number) }
+    every year: Int {
+      result.get(year) == facts.special_income(db, year, number, usual)
+    }
   }
 
   var found = Map<Int, Income>()
   for (year, edition) in access.editions(db, user) {
-    if edition.incomes.get(number) is some(own) { found[year] = own }
+    if special_in(edition, number, usual) is some(special) { found[year] = special }
   }
 
   found
 }
 
-// What a year gives an example that's being written.
+fn special_in(edition: Edition, number: Int, usual: Income) -> Income? {
+  own = try edition.own_income(number)
+  if own != usual or edition.incomes.has(number) { own } else { none }
+}
+
+// What a year gives an example that's being written. `own_income` is one that's chosen or fixed.
 pub data Setting { year: Int, is_draft: Bool, scale: Scale, own_income: Income? }
 
 // The newest year comes first. A new example has no number.
@@ -114,12 +122,12 @@ export query settings(user: User, db: State, number: Int?) -> List<Setting> {
 
   access.permit(user, :write_examples)
   access.editions(db, user).map(((year, edition)) => {
-    own_income = if number is some(known) { copy edition.incomes.get(known) } else { none }
+    own_income = if number is some(known) { edition.own_income(known) } else { none }
     Setting { year, is_draft: not db.published.has(year), scale: edition.rates.scale, own_income }
   })
 }
 
-// Setting the usual income makes the year follow that again.
+// Setting the usual income makes the year follow that again, unless its income is fixed.
 export mutation set(user: User, edit db: State, seen: Seen<Placement>, income: Income) {
   spec saw = seen.value
   claim succeeds
@@ -129,16 +137,18 @@ export mutation set(user: User, edit db: State, seen: Seen<Placement>, income: I
 
   (number, year) = (seen.value.number, seen.value.year)
   example = access.example(db, user, number, :write_examples)
-  placement = place(db, number, example, year, access.edition(db, user, year))
+  var edition = access.edition(db, user, year)
+  placement = place(db, number, example, year, edition)
   seen.check_unchanged(placement)
   check_would_work(placement, income)
-  save_own_income(
-    edit db,
-    user,
-    year,
-    number,
-    if income == example.usual_income { none } else { income },
-  )
+  if income == example.usual_income {
+    _ = edition.incomes.swap_remove(number)
+  } else {
+    edition.incomes[number] = income
+  }
+
+  if edition.fixed.has(number) { edition.fixed[number] = income }
+  save_edition(edit db, year, edition)
 }
 
 // Whether the user is a writer, and the example still stands in that year as they saw it.
@@ -157,9 +167,13 @@ spec fn is_mended(before: State, after: State, saw: Placement, income: Income) -
     and facts.is_published(after, saw.year) == facts.is_published(before, saw.year)
     and now.incomes.get(saw.number)
       == (if income == saw.usual_income { none } else { some(income) })
-    and every other: Int {
-      other == saw.number or now.incomes.get(other) == was.incomes.get(other)
-    }
+    and now.fixed.get(saw.number) == (if was.fixed.has(saw.number) { some(income) } else { none })
+    and every other: Int { other == saw.number or is_same_for(other, was, now) }
+}
+
+spec fn is_same_for(number: Int, was: Edition, now: Edition) -> Bool {
+  now.incomes.get(number) == was.incomes.get(number)
+    and now.fixed.get(number) == was.fixed.get(number)
 }
 
 fn check_would_work(placement: Placement, income: Income) {
@@ -180,48 +194,52 @@ pub fn forget(edit db: State, user: User, number: Int) {
   proved require facts.is_staff(user)
   claim if facts.office_owns_drafts(old db) { succeeds }
   claim if succeeds {
-    every year: Int { not facts.has_own_income(db, year, number) }
+    every year: Int { facts.own_income(db, year, number) is none }
   }
+
+  claim every year: Int { loses_at_most_in(old db, db, year, number) }
 
   years = access.years(db, user)
   for done, year in years {
     invariant every other: Int {
-      if facts.has_own_income(db, other, number) { years[done..].has(other) }
+      if facts.own_income(db, other, number) is not none { years[done..].has(other) }
     }
 
-    invariant every other: Int {
-      loses_at_most(number, (old db).published.row(other), db.published.row(other))
-        and loses_at_most(number, facts.draft(old db, other), facts.draft(db, other))
-    }
+    invariant every other: Int { loses_at_most_in(old db, db, other, number) }
 
-    invariant every other: Int {
-      if facts.draft(old db, other) is none {
-        identical(db.drafts.row(other), (old db).drafts.row(other))
-      }
-    }
-
-    save_own_income(edit db, user, year, number, none)
+    forget_in(edit db, user, year, number)
   }
+}
+
+fn forget_in(edit db: State, user: User, year: Int, number: Int) {
+  claim succeeds == facts.may_see(old db, user, year)
+  claim if succeeds { facts.own_income(db, year, number) is none }
+  claim loses_at_most_in(old db, db, year, number) and facts.only_year_changed(old db, db, year)
+
+  var edition = access.edition(db, user, year)
+  if edition.own_income(number) is none { return }
+  _ = edition.incomes.swap_remove(number)
+  _ = edition.fixed.swap_remove(number)
+  save_edition(edit db, year, edition)
 }
 
 // Whether a year is as it was, except that it may have lost this example's income.
+spec fn loses_at_most_in(before: State, after: State, year: Int, number: Int) -> Bool {
+  loses_at_most(number, before.published.row(year), after.published.row(year))
+    and loses_at_most(number, facts.draft(before, year), facts.draft(after, year))
+    and (facts.draft(before, year) is not none
+      or identical(after.drafts.row(year), before.drafts.row(year)))
+}
+
 spec fn loses_at_most(number: Int, was: Edition?, now: Edition?) -> Bool {
   (some(earlier), some(later)) = (was, now) else return was is none and now is none
   later.rates == earlier.rates and every other: Int {
-    later.incomes.get(other) == earlier.incomes.get(other)
-      or (other == number and not later.incomes.has(other))
+    is_same_for(other, earlier, later)
+      or (other == number and not later.incomes.has(other) and not later.fixed.has(other))
   }
 }
 
-fn save_own_income(edit db: State, user: User, year: Int, number: Int, income: Income?) {
-  var edition = access.edition(db, user, year)
-  if edition.incomes.get(number) == income { return }
-  if income is some(own) {
-    edition.incomes[number] = own
-  } else {
-    _ = edition.incomes.swap_remove(number)
-  }
-
+fn save_edition(edit db: State, year: Int, take edition: Edition) {
   if db.published.has(year) {
     db.published.put(year, edition)
   } else {

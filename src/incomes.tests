@@ -42,14 +42,20 @@ test "a year's own income lasts through changes to that year, and leaves the oth
   })
 }
 
-test "a year that's set back to the usual income follows that again" {
+test "a year that's set back to the usual income follows that again, unless it's fixed" {
   play(() => {
     (_, wiri) = open_office()
-    set_income(wiri, 1, 2028, 75_000)
-    set_income(wiri, 1, 2027, 60_000)
-    set_income(wiri, 1, 2027, 50_000)
-    _ = wiri.send(Server.examples.save(1, Edit.of(aroha(), Details { ..aroha(), income: 51_000 })))
-    expect arohas_incomes(wiri) == ["2028: 75000", "2027: 51000"]
+    hemi = wiri.send(Server.examples.add(aroha()))
+    for number in [1, hemi] {
+      set_income(wiri, number, 2028, 75_000)
+      set_income(wiri, number, 2027, 60_000)
+      set_income(wiri, number, 2027, 50_000)
+      raise = Edit.of(aroha(), Details { ..aroha(), income: 51_000 })
+      _ = wiri.send(Server.examples.save(number, raise))
+    }
+
+    expect wiri.send(Server.incomes.by_year(hemi)).map(it => it.income) == [75_000, 51_000]
+    expect arohas_incomes(wiri) == ["2028: 75000", "2027: 50000"]
   })
 }
 

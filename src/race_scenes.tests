@@ -4,6 +4,7 @@ import calls { Edit }
 import tasks
 import server/scenarios { TestClient, wait }
 import ../share/bands { Scale, scale_of }
+import ../share/figures { Income }
 import ./examples { Details, aroha, publish_example, seen_example }
 import ./incomes { seen_placement }
 import ./main { play }
@@ -26,7 +27,8 @@ type Move =
 // ## The model
 
 // Each colleague saves figures of their own, so a version says whose were kept. 0 is the original.
-data ModelYear { version: Int = 0, is_draft: Bool, mended_by: Int? = none }
+// `fixed_by` says whose usual income a year was fixed at, until it's mended.
+data ModelYear { version: Int = 0, is_draft: Bool, mended_by: Int? = none, fixed_by: Int? = none }
 data ModelExample { version: Int = 0, is_published: Bool = true }
 data Model { year: ModelYear?, example: ModelExample?, history: List<Text> = [] }
 
@@ -56,9 +58,14 @@ fn Model.apply(edit self, who: Int, move: Move) {
     :unpublish_example => @example = @example.map(it => ModelExample { ..it, is_published: false })
     :delete_example => {
       @example = none
-      @year = @year.map(it => ModelYear { ..it, mended_by: none })
+      @year = @year.map(it => ModelYear { ..it, mended_by: none, fixed_by: none })
     }
-    :mend => @year = @year.map(it => ModelYear { ..it, mended_by: who })
+    :mend => @year = @year.map(it => ModelYear { ..it, mended_by: who, fixed_by: none })
+  }
+
+  if edit @year is some(year) and @example is some(example) {
+    is_free = year.mended_by is none and year.fixed_by is none
+    if is_free and not year.is_draft and example.is_published { year.fixed_by = example.version }
   }
 
   if recorded_as(move) is some(action) { @history.push("tama{who} {action}") }
@@ -76,7 +83,8 @@ table recorded_as(move: Move) -> Str? {
 data Outcome { accepted: List<Bool>, left: Model }
 
 fn outcome_in_order(is_draft: Bool, moves: [Move], order: [Int]) -> Outcome {
-  saw = Model { year: ModelYear { is_draft }, example: ModelExample {} }
+  year = ModelYear { is_draft, fixed_by: if is_draft { none } else { 0 } }
+  saw = Model { year, example: ModelExample {} }
   var left = copy saw, accepted = List.filled(moves.size, false)
   for at in order { accepted[at] = left.accepts(saw, at + 1, moves[at]) }
   Outcome { accepted, left }
@@ -123,6 +131,11 @@ fn race(desks: [Desk], year: Int, is_draft: Bool, moves: [Move], gap: Duration) 
   Outcome { accepted, left: read_back(writer, year, number, set_up: if is_draft { 1 } else { 2 }) }
 }
 
+fn saved_by(income: Income?, base: Int) -> Int? {
+  who = (try income) - base
+  if 0 <= who <= 3 { who } else { none }
+}
+
 // `set_up` is how many history entries came before the race.
 fn read_back(writer: TestClient, year: Int, number: Int, set_up: Int) -> Model {
   settings = writer.send(Server.incomes.settings(number))
@@ -132,7 +145,8 @@ fn read_back(writer: TestClient, year: Int, number: Int, set_up: Int) -> Model {
     year: years.first_where(it => it.year == year).map(it => ModelYear {
       version: it.rates.scale.lower[0].up_to - 14_000,
       is_draft: it.is_draft,
-      mended_by: own_income.map(income => income - 60_000),
+      mended_by: saved_by(own_income, 60_000),
+      fixed_by: saved_by(own_income, 50_000),
     }),
     example: examples
       .first_where(it => it.number == number)

@@ -2,6 +2,7 @@
 import server/private_rows { Private, Reader }
 import server/saved_state { Tx }
 import ../share/bands { Rates }
+import ../share/figures { Income }
 import ./state { Action, Edition, Event, State }
 
 // Starting, publishing, withdrawing or deleting a year counts as changing its rates.
@@ -41,7 +42,7 @@ fn what_happened(before: State, after: State, reader: Reader, year: Int) -> (Act
 
 pub fn years_are_published_as_drafted(before: State, after: State, reader: Reader) -> Bool {
   after.published.all_changes(before.published, (year, was, now) => match (was, now) {
-    (none, some(_)) => now == opened(before.drafts.get(year), reader)
+    (none, some(_)) => only_fixes(before, opened(before.drafts.get(year), reader), now)
     (some(earlier), some(later)) => earlier.rates == later.rates
     (_, none) => true
   })
@@ -50,18 +51,20 @@ pub fn years_are_published_as_drafted(before: State, after: State, reader: Reade
 // This includes their incomes for each year, though those may come and go with a whole year.
 pub fn examples_are_unchanged(before: State, after: State, reader: Reader) -> Bool {
   same_incomes = all_edition_changes(before, after, reader, (_, was, now) => {
-    was is none or now is none or was?.incomes == now?.incomes
+    (some(earlier), some(later)) = (was, now) else return true
+    has_same_incomes(before, earlier, later)
   })
 
   same_incomes and after.examples.all_changes(before.examples, (_, _, _) => false)
 }
 
 // A withdrawn year keeps all that it had. A new one has the incomes of the latest published year
-// before it, and so none of a draft's.
+// before it, and so none of a draft's. None of them is fixed yet.
 pub fn drafts_begin_from_published(before: State, after: State, reader: Reader) -> Bool {
   after.drafts.all_changes(before.drafts, (year, was, now) => {
     (none, some(draft)) = (was, opened(now, reader)) else return true
     if before.published.get(year) is some(withdrawn) { return draft == withdrawn }
+    if not draft.fixed.is_empty() { return false }
     previous = before.published.all().before(year).keys().max() else return draft.incomes.is_empty()
     draft.incomes == before.published.get(previous)?.incomes
   })
@@ -80,11 +83,70 @@ pub fn incomes_are_set_singly(before: State, after: State, reader: Reader) -> Bo
   })
 }
 
+// Whichever of a year and an example is published second fixes the example's income in that year.
+pub fn publishing_fixes_incomes(before: State, after: State) -> Bool {
+  by_year = after.published.all_changes(before.published, (_, was, now) => {
+    (none, some(edition)) = (was, now) else return true
+    after.examples.all()
+      .to_list()
+      .all(((number, example)) => not example.is_published or edition.fixed.has(number))
+  })
+
+  by_example = after.examples.all_changes(before.examples, (number, was, now) => {
+    if was?.is_published == true or now?.is_published != true { return true }
+    after.published.all().keys().all(year => is_fixed_in(after, year, number))
+  })
+
+  by_year and by_example
+}
+
+fn is_fixed_in(db: State, year: Int, number: Int) -> Bool {
+  db.published.get(year) is some(edition) and edition.fixed.has(number)
+}
+
+// An income is fixed at what it was, and stays fixed while its example exists. Only a choice of
+// that one income can change it. The rules above cover a year that's being published or withdrawn.
+pub fn fixed_incomes_stay(before: State, after: State, reader: Reader) -> Bool {
+  all_edition_changes(before, after, reader, (_, was, now) => {
+    (some(earlier), some(later)) = (was, now) else return true
+    earlier.fixed.all((number, _) => later.fixed.has(number) or not after.examples.has(number))
+      and later.fixed.all((number, _) => {
+        keeps_income(before, earlier, later, number) or is_one_choice(after, earlier, later, number)
+      })
+  })
+}
+
+fn keeps_income(before: State, earlier: Edition, later: Edition, number: Int) -> Bool {
+  if earlier.own_income(number) is some(own) { return later.own_income(number) == own }
+  later.own_income(number) == before.examples.get(number)?.usual_income
+}
+
+fn is_one_choice(after: State, earlier: Edition, later: Edition, number: Int) -> Bool {
+  example = after.examples.get(number) else return false
+  later.suits(number, example) and later.fixed.all((other, _) => {
+    other == number or later.own_income(other) == earlier.own_income(other)
+  })
+}
+
+// More of them may have been fixed.
+fn has_same_incomes(before: State, earlier: Edition, later: Edition) -> Bool {
+  earlier.incomes == later.incomes
+    and earlier.fixed.all((number, _) => later.fixed.has(number))
+    and later.fixed.all((number, _) => keeps_income(before, earlier, later, number))
+}
+
+pub fn only_fixes(before: State, was: Edition?, now: Edition?) -> Bool {
+  (some(earlier), some(later)) = (was, now) else return false
+  earlier.rates == later.rates and has_same_incomes(before, earlier, later)
+}
+
 // A change to a year leaves the other years and the examples alone, so it can't carry a draft's
-// figures there. Clearing a deleted example's incomes doesn't count, since that writes no figure.
+// figures there. Fixing incomes, or clearing a deleted example's, doesn't count, since that gives
+// no example a new figure.
 pub fn years_change_alone(before: State, after: State, reader: Reader) -> Bool {
   all_edition_changes(before, after, reader, (year, was, now) => {
-    only_forgets(after, was, now)
+    only_fixes(before, was, now)
+      or only_forgets(after, was, now)
       or (after.examples.all_changes(before.examples, (_, _, _) => false)
         and all_edition_changes(before, after, reader, (other, _, _) => other == year))
   })
@@ -93,10 +155,13 @@ pub fn years_change_alone(before: State, after: State, reader: Reader) -> Bool {
 fn only_forgets(after: State, was: Edition?, now: Edition?) -> Bool {
   (some(earlier), some(later)) = (was, now) else return false
   earlier.rates == later.rates
-    and later.incomes.all((number, income) => earlier.incomes.get(number) == income)
-    and earlier.incomes.all(
-      (number, _) => later.incomes.has(number) or not after.examples.has(number)
-    )
+    and only_loses_deleted(after, earlier.incomes, later.incomes)
+    and only_loses_deleted(after, earlier.fixed, later.fixed)
+}
+
+fn only_loses_deleted(after: State, earlier: Map<Int, Income>, later: Map<Int, Income>) -> Bool {
+  later.all((number, income) => earlier.get(number) == income)
+    and earlier.all((number, _) => later.has(number) or not after.examples.has(number))
 }
 
 pub fn deleted_examples_leave_no_income(before: State, after: State, reader: Reader) -> Bool {
@@ -112,7 +177,7 @@ fn no_year_has_income(db: State, reader: Reader, number: Int) -> Bool {
 
 fn has_income(db: State, reader: Reader, year: Int, number: Int) -> Bool {
   edition = db.published.get(year) else opened(db.drafts.get(year), reader) else return false
-  edition.incomes.has(number)
+  edition.own_income(number) is not none
 }
 
 pub fn numbers_are_never_reused(before: State, after: State) -> Bool {

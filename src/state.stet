@@ -16,12 +16,30 @@ pub type UserName = Text
 
 pub data Example { wording: Wording, usual_income: Income, is_published: Bool }
 
-// The guide for one tax year. `incomes` has those that were chosen for this year, by example
-// number. They're kept here because they can give a draft's limits away.
-pub data Edition { rates: Rates, incomes: Map<Int, Income> = Map() }
+// The guide for one tax year. Its incomes are by example number, and are kept here because they can
+// give a draft's limits away.
+pub data Edition {
+  rates: Rates,
+
+  // Those that were chosen in place of the usual income. A new year takes these over.
+  incomes: Map<Int, Income> = Map(),
+
+  // Those of the examples that have been published at the same time as this year.
+  fixed: Map<Int, Income> = Map(),
+}
+
+// This is none if the example follows its usual income in this year.
+pub fn Edition.own_income(self, number: Int) -> Income? {
+  if @incomes.get(number) is some(chosen) { return chosen }
+  @fixed.get(number)
+}
 
 pub fn Edition.income_of(self, number: Int, example: Example) -> Income {
-  @incomes.get(number) else example.usual_income
+  @own_income(number) else example.usual_income
+}
+
+pub fn Edition.fix(edit self, number: Int, example: Example) {
+  @fixed[number] = @income_of(number, example)
 }
 
 // Whether the example makes its point in this year.
@@ -115,6 +133,14 @@ pub State is saved_state.Stored {
     set_singly = rules.incomes_are_set_singly(before, after, reader)
     kept_singly = tx.keeps_rule("incomes are set one at a time, and make their point", set_singly)
     proved require kept_singly
+
+    is_fixing = rules.publishing_fixes_incomes(before, after)
+    kept_fixing = tx.keeps_rule("publishing fixes the incomes that go out", is_fixing)
+    proved require kept_fixing
+
+    stay_fixed = rules.fixed_incomes_stay(before, after, reader)
+    kept_staying = tx.keeps_rule("a fixed income stays until another is chosen", stay_fixed)
+    proved require kept_staying
 
     is_alone = rules.years_change_alone(before, after, reader)
     kept_alone = tx.keeps_rule("a change to one year leaves the rest alone", is_alone)

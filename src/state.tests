@@ -16,6 +16,8 @@ fn reaching(target: Target) -> Example {
   Example { wording: details.wording, usual_income: details.income, is_published: true }
 }
 
+fn unpublished() -> Example { Example { ..reaching(:first), is_published: false } }
+
 fn by_ann(action: Action, rate: Rate) -> Event {
   Event { at: Moment.epoch(), user_id: "ann", action, rates: flat(rate).rates }
 }
@@ -29,7 +31,7 @@ fn broken_rule(role: Role, make_edit: fn(edit State)) -> Text {
   var before = State { last_example_number: 7 }
   before.published.insert(2027, flat(20))
   before.drafts.insert(2028, draft(21))
-  before.examples.insert(7, reaching(:first))
+  before.examples.insert(7, unpublished())
   record(edit before, 2028, "first", by_ann(:started, 21))
   broken_rule_in(before, role, make_edit)
 }
@@ -283,7 +285,7 @@ test "a deleted example leaves no income behind" {
 }
 
 fn add_as(edit db: State, number: Int, last: Int) {
-  db.examples.put(number, reaching(:first))
+  db.examples.put(number, unpublished())
   db.last_example_number = last
 }
 
@@ -291,4 +293,79 @@ test "an example's number is never used again" {
   expect broken_rule(:writer, db => add_as(edit db, 8, last: 8)) == ""
   expect broken_rule(:writer, db => add_as(edit db, each(6, 9), last: 8)).contains("used again")
   expect broken_rule(:writer, db => { db.last_example_number = 6 }).contains("used again")
+}
+
+// ## Fixed incomes
+
+fn fixed_at(take edition: Edition, incomes: [(Int, Income)]) -> Edition {
+  for (number, income) in incomes { edition.fixed[number] = income }
+  edition
+}
+
+// Examples 1 and 2 are published, and so are fixed in 2027. Example 3 isn't, and 2028 is a draft.
+// Each has a usual income of $50,000.
+fn fixed_book() -> State {
+  var db = State { last_example_number: 3 }
+  for number in [1, 2] { db.examples.put(number, reaching(:first)) }
+  db.examples.put(3, unpublished())
+  db.published.put(2027, fixed_at(flat(20), [(1, 45_000), (2, 50_000)]))
+  put_draft(edit db, 2028, flat(21))
+  db
+}
+
+fn broken_by_publishing_year(fixed: [(Int, Income)]) -> Text {
+  broken_rule_in(fixed_book(), :technical, db => {
+    publish_2028(edit db, 21)
+    db.published.put(2028, fixed_at(flat(21), fixed))
+  })
+}
+
+test "publishing a year fixes each published example's income, at what the draft had" {
+  expect broken_by_publishing_year([(1, 50_000), (2, 50_000)]) == ""
+  expect broken_by_publishing_year([(1, 50_000)]).contains("publishing fixes")
+  expect broken_by_publishing_year([(1, 45_000), (2, 50_000)]).contains("of its draft")
+}
+
+fn broken_by_fixing(role: Role, fixed: [(Int, Income)], also: fn(edit State)) -> Text {
+  broken_rule_in(fixed_book(), role, db => {
+    db.published.put(2027, fixed_at(flat(20), fixed))
+    also(edit db)
+  })
+}
+
+fn publish_third(edit db: State) { db.examples.put(3, reaching(:first)) }
+
+test "publishing an example fixes its income in each published year, at what it was" {
+  earlier: List<(Int, Income)> = [(1, 45_000), (2, 50_000)]
+  expect broken_by_fixing(:writer, earlier + [(3, 50_000)], publish_third) == ""
+  expect broken_by_fixing(:writer, earlier, publish_third).contains("publishing fixes")
+  expect broken_by_fixing(:writer, earlier + [(3, 51_000)], publish_third).contains("rest alone")
+}
+
+test "a fixed income changes only when a writer chooses that one, and does nothing else" {
+  chosen: List<(Int, Income)> = [(1, 60_000), (2, 50_000)]
+  expect broken_by_fixing(:writer, chosen, _ => {}) == ""
+  expect broken_by_fixing(:technical, chosen, _ => {}).contains("only writers")
+  expect broken_by_fixing(:writer, [(1, 60_000), (2, 60_000)], _ => {}).contains("stays until")
+  expect broken_by_fixing(:writer, [(1, 45_000)], _ => {}).contains("stays until")
+  expect broken_by_fixing(:writer, chosen, db => {
+    _ = db.examples.update(1, it => { it.usual_income = 60_000 })
+  }).contains("rest alone")
+}
+
+test "a fixed income isn't lost at a withdrawal, given to a new year, or left by its example" {
+  withdrawn = broken_rule_in(fixed_book(), :technical, db => {
+    (year, due) = carry_out(edit db, :withdrew)
+    record(edit db, year, "first", due)
+  })
+
+  started = broken_rule_in(fixed_book(), :technical, db => {
+    put_draft(edit db, 2029, fixed_at(flat(25), [(1, 45_000)]))
+    record(edit db, 2029, "first", by_ann(:started, 25))
+  })
+
+  expect withdrawn.contains("a draft begins") and started.contains("a draft begins")
+  expect broken_by_fixing(:writer, [(2, 50_000)], db => db.examples.remove(1)) == ""
+  expect broken_rule_in(fixed_book(), :writer, db => db.examples.remove(1))
+    .contains("no income behind")
 }

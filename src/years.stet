@@ -7,6 +7,7 @@ import ../share/bands { Rates }
 import ../share/tax_year { TaxYear }
 import ./access
 import ./facts
+import ./fixing
 import ./history
 import ./state { Edition, State, office }
 
@@ -73,8 +74,8 @@ export mutation start(
     fail calls.invalid("{tax_year.label(year)} has already been started.", field: "year")
   }
 
-  // Examples that were mended stay mended. A draft's incomes aren't copied, since this year might
-  // be published before that one.
+  // Examples that were mended stay mended, but an income that was merely fixed isn't copied. Nor
+  // are a draft's, since this year might be published before that one.
   incomes = latest_published_before(db, year)?.incomes else Map()
   db.drafts.insert(year, Private(office, Edition { rates, incomes }))
   history.record(edit db, edit tx, year, :started, rates)
@@ -117,13 +118,16 @@ export mutation save(
 export mutation publish(user: User, edit db: State, edit tx: Tx, seen: Seen<Year>) {
   spec chosen = seen.value.year
   claim succeeds == (is_up_to_date(old db, user, seen.value) and seen.value.is_draft)
-  claim if succeeds { db.published.row(chosen) == facts.draft(old db, chosen) }
+  claim if succeeds {
+    facts.fixes_all(db, facts.draft(old db, chosen), db.published.row(chosen))
+  }
+
   claim facts.only_year_changed(old db, db, chosen)
 
   (year, edition) = to_decide_on(db, user, seen)
   if db.published.has(year) { fail calls.invalid("This year is already published.") }
   db.drafts.remove(year)
-  db.published.insert(year, edition)
+  db.published.insert(year, fixing.with_incomes_fixed(db, edition))
   history.record(edit db, edit tx, year, :published, edition.rates)
 }
 

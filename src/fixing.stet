@@ -1,0 +1,52 @@
+// Once a year and an example are both published, the example's income in that year is fixed. So a
+// usual income that was chosen with a draft in mind never reaches a year that has gone out.
+import ./facts
+import ./state { Edition, Example, State }
+
+// For a year that's being published.
+pub fn with_incomes_fixed(db: State, edition: Edition) -> Edition {
+  claim facts.fixes_all(db, edition, result)
+
+  var going_out = copy edition
+  examples = db.examples.all().to_list()
+  for done, (number, example) in examples {
+    invariant going_out.rates == edition.rates and going_out.incomes == edition.incomes
+    invariant every other: Int {
+      if db.examples.row(other) is some(it)
+          and it.is_published
+          and has_number(examples[..done], other) {
+        going_out.fixed.get(other) == facts.income_in(edition, other, it)
+      } else {
+        going_out.fixed.get(other) == edition.fixed.get(other)
+      }
+    }
+
+    if example.is_published { going_out.fix(number, example) }
+  }
+
+  going_out
+}
+
+spec fn has_number(examples: [(Int, Example)], wanted: Int) -> Bool {
+  any (number, _) in examples { number == wanted }
+}
+
+// For an example that's being published.
+pub fn fix_in_published_years(edit db: State, number: Int, example: Example) {
+  claim every year: Int {
+    facts.fixes_one(number, example, (old db).published.row(year), db.published.row(year))
+  }
+
+  years = db.published.all().keys()
+  for done, year in years {
+    invariant every other: Int {
+      if years[..done].has(other) {
+        facts.fixes_one(number, example, (old db).published.row(other), db.published.row(other))
+      } else {
+        identical(db.published.row(other), (old db).published.row(other))
+      }
+    }
+
+    _ = db.published.update(year, edition => edition.fix(number, example))
+  }
+}
