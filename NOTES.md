@@ -6,6 +6,7 @@
 - **Can an income have cents?** No. Incomes and band limits are whole dollars.
 - **Is an admin one of the technical staff?** No. An admin gives out roles, and can't change rates or examples.
 - **Should an example that misses its point stop a year from being published?** No, since rates may have to go out on the day. That example is kept from visitors in that year until a writer mends it.
+- **Which incomes are fixed in a guide that was saved before rule 11?** It doesn't say when each example was published. So we fix each example that's published at the upgrade, in each year that's then published or withdrawn. One that had already been unpublished follows its usual income until it's published again.
 - **Is an income still public once its year is withdrawn?** We say yes. A later year that took it over keeps it, and shows it once that year is published. The alternative is to clear such copies at a withdrawal, which could break examples in other published years.
 - **Should technical staff be stopped by a writer's new income?** They aren't, since their screen doesn't show a year's incomes. Publishing a year sends those out, and deleting a draft deletes them for good, without saying so. The alternative is to list them there, and refuse a decision if they've changed.
 - **Should a Publish be refused if a colleague has published and withdrawn the same rates meanwhile?** The server accepts it, so a request that's delayed by some seconds can publish a year that has just been withdrawn. The alternative is to refuse a decision if the year's history has grown.

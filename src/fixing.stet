@@ -1,11 +1,13 @@
 // Once a year and an example are both published, the example's income in that year is fixed. So a
 // usual income that was chosen with a draft in mind never reaches a year that has gone out.
 import ./facts
+import ./rules
 import ./state { Edition, Example, State }
 
 // For a year that's being published.
 pub fn with_incomes_fixed(db: State, edition: Edition) -> Edition {
   claim facts.fixes_all(db, edition, result)
+  claim rules.only_fixes(db, edition, result)  // for the proof of `State.rules`
 
   var going_out = copy edition
   examples = db.examples.all().to_list()

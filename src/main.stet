@@ -13,13 +13,19 @@ import server/http
 import server/private_rows
 import server/saved_state
 import ./access
+import ./earlier_guides
 import ./hidden_drafts  // so that it's proved
 import ./people
 import ./routes
 import ./state { database }
 
-// Only access.open and the rules can look inside a private row, such as a draft year.
-claim never uses private_rows.read_as except [access.open, state.State.rules]
+// Only access.open, the rules and the upgrade of an earlier guide, which returns nothing, can look
+// inside a private row, such as a draft year.
+claim never uses private_rows.read_as except [
+  access.open,
+  state.State.rules,
+  earlier_guides.fix_incomes,
+]
 
 fn main() {
   system.private_file_modes()  // so that this machine's other users can't read what it saves
@@ -31,6 +37,7 @@ fn main() {
     // After a deploy, a returning visitor then downloads only what has changed in the scripts.
     earlier_pages.remember(edit page, database.upload_folder().path)
     people.add_first_admin()
+    earlier_guides.fix_incomes()
 
     // Up to four cores serve requests. They share what's provided above, and each has its own
     // copy of anything that's created inside this call (stet doc SERVICE.cores).

@@ -68,6 +68,9 @@ pub type State {
 
   pub examples: store.Table<Int, Example> = store.Table(),  // by number
   pub last_example_number: Int = 0,
+
+  // This is false until earlier_guides.stet has been through the rows.
+  pub has_fixed_incomes: Bool = false,
 }
 
 pub State is store.Tables
@@ -94,7 +97,16 @@ pub State is saved_state.Stored {
   // nothing is saved. To add a rule, copy one of these, and test it in state.tests.
   fn rules(before: State, after: State, edit tx: saved_state.Tx) {
     // A new table won't compile until it's listed here. Give it a rule, or write `name: _`.
-    State { names, history, published: _, drafts: _, examples: _, last_example_number: _ } = after
+    State {
+      names,
+      history,
+      published: _,
+      drafts: _,
+      examples: _,
+      last_example_number: _,
+      has_fixed_incomes: _,
+    } = after
+
     reader = private_rows.read_as(office)
 
     may_set_names = tx.role == Role.admin.rank()

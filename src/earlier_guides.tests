@@ -1,0 +1,51 @@
+// test/earlier_guide/ is the data folder of a build from before incomes were fixed. 2025 and 2027
+// are published, 2026 was withdrawn and then edited, and 2028 is a draft. 2024 was published,
+// withdrawn, deleted and started again. Examples 1 and 2 have a usual income of $55,000, only 1 is
+// published, and $56,000 was chosen for it in 2025.
+import server/scenarios { TestClient, kill, start }
+import ../share/bands { new_scale }
+import ./examples { seen_example }
+import ./fixing_scenes { set_usual }
+import ./main { play_on }
+import ./people { invited }
+import ./years { draft_year }
+import ./incomes
+
+with scenarios
+
+const head: [u8] = embed "../test/earlier_guide/state.0"
+const log: [u8] = embed "../test/earlier_guide/state.1"
+const end: [u8] = embed "../test/earlier_guide/state.end"
+
+fn play_earlier_guide(scene: fn()) {
+  play_on([("data/state.0", head), ("data/state.1", log), ("data/state.end", end)], scene)
+}
+
+// From 2028 back to 2024.
+fn incomes_of(staff: TestClient, number: Int) -> List<Int> {
+  staff.send(Server.incomes.by_year(number)).map(it => Int(it.income))
+}
+
+test "an earlier guide opens with the same figures, and those that have gone out are fixed" {
+  play_earlier_guide(() => {
+    (wiri, _) = invited("wiri", :writer)
+    expect incomes_of(wiri, 1) == [55_000, 55_000, 55_000, 56_000, 55_000]
+    for number in [1, 2] { set_usual(wiri, number, 58_001) }
+    expect incomes_of(wiri, 1) == [58_001, 55_000, 55_000, 56_000, 58_001]
+    expect incomes_of(wiri, 2) == [58_001, 58_001, 58_001, 58_001, 58_001]
+
+    draft_year(invited("tama", :technical).0, 2029, new_scale())
+    expect incomes_of(wiri, 1)[0] == 58_001
+  })
+}
+
+test "a later start doesn't fix an example that was published while a year was withdrawn" {
+  play_earlier_guide(() => {
+    (wiri, _) = invited("wiri", :writer)
+    wiri.send(Server.examples.set_published(seen_example(wiri, 2), true))
+    kill()
+    start([])
+    set_usual(wiri, 2, 58_001)
+    expect incomes_of(wiri, 2) == [58_001, 55_000, 58_001, 55_000, 58_001]
+  })
+}

@@ -1,0 +1,2 @@
+
+3304588156 14607 35 2 5257
