@@ -11,7 +11,7 @@ import ./incomes
 import ./rules
 import ./state { Edition, State }
 
-// What a writer enters. `income` is the usual one, for years that haven't been given their own.
+// What a writer enters. `income` is the usual one, for years where none is fixed or chosen.
 pub data Details { wording: Wording, income: Income }
 
 // `own_incomes` has those that were chosen for a year, or fixed at another than the usual one.

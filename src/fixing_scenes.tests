@@ -109,3 +109,29 @@ test "a colleague's choice of the usual income for a fixed year counts as a chan
     expect wiri.send(Server.examples.delete(seen)) fails e and e.code == "changed_elsewhere"
   })
 }
+
+test "the editor judges each year by the income that it will really have" {
+  play(() => {
+    tab = budget_office().1.open_tab("/examples/1/edit")
+    expect tab.is_visible("It misses its point in 2027–28.")
+    tab.type("Usual income, in dollars", "80,000")  // This is past 2026–27's third band.
+    expect tab.is_visible("It makes its point in every year.")
+    expect totals(tab) == ["$55,000", "$8,720.50"]
+    tab.type("Tax year", "2027–28 (draft)")
+    expect totals(tab) == ["$80,000", "$15,560.00"]
+  })
+}
+
+test "the editor says which years a usual income reaches" {
+  play(() => {
+    (_, wiri) = budget_office()
+    tab = wiri.open_tab("/examples/new")
+    expect tab.texts(css(".reach")) == ["It's used in 2027–28, 2026–27."]
+    tab.visit("/examples/1/edit")
+    expect tab.texts(css(".reach"))
+      == ["It's used only in 2027–28. Every other year's income is fixed or chosen."]
+    set_income(wiri, 1, 2028, 60_000)
+    tab.reload()
+    expect tab.has_text(css(".reach"), "only a year that's started later can use it.")
+  })
+}

@@ -3,9 +3,10 @@ import drafts
 import editing { Draft }
 import router
 import ../../share/purpose { Aim, Target }
+import ../../share/tax_year
 import ../../share/wording { tags }
 import ../../src/examples { Details }
-import ../../src/incomes
+import ../../src/incomes { Setting }
 import ./example_preview { Preview }
 import ./layout { Field, Shell }
 import ./prose_field { ProseField, Warnings }
@@ -26,7 +27,7 @@ view NewExampleScreen() at "/examples/new" in Shell {
           router.replace("/examples/{number}")
         }
       >
-        <Fields details={edit @draft}/>
+        <Fields details={edit @draft} settings={@settings}/>
         <drafts.Autosave name="new example"/>
         <footer>
           <button class="primary">"Save"</button>
@@ -55,7 +56,9 @@ view EditExampleScreen(number: Int) at "/examples/{number}/edit" in Shell {
   <main class="flow">
     <hgroup>
       <h1>"Edit example {number}"</h1>
-      if @example.is_published { <p>"It's published, so visitors will see what you save."</p> }
+      if @example.is_published {
+        <p>"It's published, so visitors will see the wording that you save."</p>
+      }
     </hgroup>
     <div class="editor">
       <form
@@ -66,7 +69,7 @@ view EditExampleScreen(number: Int) at "/examples/{number}/edit" in Shell {
           router.push("/examples/{number}")
         }
       >
-        <Fields details={edit @draft}/>
+        <Fields details={edit @draft} settings={@settings}/>
         <drafts.Autosave name="example {number}"/>
         <footer>
           <button class="primary">"Save"</button>
@@ -86,7 +89,21 @@ view EditExampleScreen(number: Int) at "/examples/{number}/edit" in Shell {
   </main>
 }
 
-view Fields(edit details: Draft<Details>) {
+fn reach_of_usual_income(settings: [Setting]) -> Text {
+  reached = settings.filter(it => it.own_income is none).map(it => tax_year.label(it.year))
+  if settings.is_empty() {
+    return "It will be used once a year's rates have been entered."
+  }
+
+  if reached.size == settings.size { return "It's used in {reached.join(", ")}." }
+  if reached.is_empty() {
+    return "Every year's income is fixed or chosen, so only a year that's started later can use it."
+  }
+
+  "It's used only in {reached.join(", ")}. Every other year's income is fixed or chosen."
+}
+
+view Fields(edit details: Draft<Details>, settings: List<Setting>) {
   live title = @details.wording.title.text()
 
   <div>
@@ -117,9 +134,7 @@ view Fields(edit details: Draft<Details>) {
       value={edit @details.income}
       required
     />
-    <small class="muted">
-      "It's used in every year that hasn't been given an income of its own."
-    </small>
+    <small class="muted reach">{reach_of_usual_income(settings)}</small>
   </div>
   <ProseField
     id="story"

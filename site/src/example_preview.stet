@@ -13,8 +13,8 @@ import ./year_picker { YearPicker }
 pub view Preview(details: Draft<Details>, settings: List<Setting>) {
   var year: Int? = none
 
-  // A published year comes first, so that a draft's limits don't find their way into the usual
-  // income, which visitors see.
+  // A published year comes first, so that a draft's limits don't find their way into a new
+  // example's income, which visitors will see.
   live chosen = settings.first_where(it => it.year == @year)
     else settings.first_where(it => not it.is_draft)
     else settings.first()
