@@ -41,6 +41,7 @@
 - Choosing the usual income for a fixed year fixes it at that amount. Any other year then follows the usual income again.
 - A new year takes over the incomes that were chosen in place of the usual one for the latest published year before it. It never takes those that are merely fixed, or those of a draft. It keeps them if that year is later withdrawn.
 - A new example is unpublished. Any writer can change any example, and a change to a published one's wording shows at once. An example's number is never used again.
+- Publishing an example asks first if there's a published year in which it makes its point, and names each such year and its income there. It's refused if that list has changed since.
 - Rule 10 compares values, so something that was changed and then changed back counts as unchanged. An example's incomes for each year count when it's published, unpublished or deleted. Saving a form compares only what the form edits, so it isn't refused because the year was withdrawn meanwhile, or the example was published or unpublished.
 - The review opens at the newest year, and lists unpublished examples too.
 - A form stays with the tax year that it opened at, even if a colleague starts or deletes a year.

@@ -4,7 +4,7 @@ import server/scenarios { TestClient, anonymous }
 import server/two_worlds
 import ../share/bands { Rates, new_scale, old_scale }
 import ./account { joined, signed_in }
-import ./examples { aroha, details_of, publish_example, seen_example }
+import ./examples { details_of, publish_example, set_published }
 import ./incomes { open_office, seen_placement, set_income }
 import ./main { play }
 import ./people { invited }
@@ -115,11 +115,14 @@ fn remove_year(technical: TestClient, year: Int) {
 }
 
 fn use_examples(writer: TestClient, year: Int) {
-  set_income(writer, publish_example(writer, aroha()), year, 60_000)
-  number = publish_example(writer, aroha())
-  writer.send(Server.examples.set_published(seen_example(writer, number), false))
+  // Publishing an example names the years that will show it, and the two users' requests have to be
+  // alike. So this misses its point in every year until it's mended.
+  details = details_of("Aroha", :reaches, :third, 45_000)
+  set_income(writer, publish_example(writer, details), year, 60_000)
+  number = publish_example(writer, details)
+  set_published(writer, number, false)
   (sione, hemi) =
     (details_of("Sione", :fills, :first, 14_000), details_of("Hemi", :just_enters, :top, 180_500))
-  _ = writer.send(Server.examples.save(number, Edit.of(aroha(), sione)))
+  _ = writer.send(Server.examples.save(number, Edit.of(details, sione)))
   _ = writer.send(Server.examples.save(number, Edit.of(sione, hemi)))
 }

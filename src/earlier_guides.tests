@@ -4,7 +4,7 @@
 // published, and $56,000 was chosen for it in 2025.
 import server/scenarios { TestClient, kill, start }
 import ../share/bands { new_scale }
-import ./examples { seen_example }
+import ./examples { set_published }
 import ./fixing_scenes { set_usual }
 import ./main { play_on }
 import ./people { invited }
@@ -42,7 +42,7 @@ test "an earlier guide opens with the same figures, and those that have gone out
 test "a later start doesn't fix an example that was published while a year was withdrawn" {
   play_earlier_guide(() => {
     (wiri, _) = invited("wiri", :writer)
-    wiri.send(Server.examples.set_published(seen_example(wiri, 2), true))
+    set_published(wiri, 2, true)
     kill()
     start([])
     set_usual(wiri, 2, 58_001)

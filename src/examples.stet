@@ -134,29 +134,36 @@ export mutation save(user: User, edit db: State, number: Int, change: Edit<Detai
   details
 }
 
-export mutation set_published(user: User, edit db: State, seen: Seen<Example>, is_published: Bool) {
-  claim if succeeds { is_up_to_date(old db, user, seen.value) }
-  claim if is_up_to_date(old db, user, seen.value) and facts.office_owns_drafts(old db) { succeeds }
-  claim if succeeds { is_saved(db, Example { ..seen.value, is_published }) }
-  claim if succeeds and not is_published {
-    facts.only_example_changed(old db, db, seen.value.number)
+// `told` has each year in which the writer expects visitors to see it, with its income there.
+export mutation publish(
+  user: User,
+  edit db: State,
+  seen: Seen<Example>,
+  told: Seen<Map<Int, Income>>,
+) {
+  spec is_due = is_up_to_date(old db, user, seen.value) and every year: Int {
+    told.value.get(year) == facts.public_income(old db, year, seen.value.number)
   }
 
-  claim if succeeds and is_published { was_fixed(old db, db, seen.value.number) }
+  claim if succeeds { is_due }
+  claim if is_due and facts.office_owns_drafts(old db) { succeeds }
+  claim if succeeds {
+    is_saved(db, Example { ..seen.value, is_published: true })
+      and was_fixed(old db, db, seen.value.number)
+  }
 
   // This follows from the last one, and is in the form that the proof of `State.rules` needs.
-  claim if succeeds and is_published {
+  claim if succeeds {
     every year: Int {
       db.published.row(year) is none
         or rules.only_fixes(old db, (old db).published.row(year), db.published.row(year))
     }
   }
 
-  number = seen.value.number
-  saved = access.example(db, user, number, :write_examples)
-  seen.check_unchanged(shown(db, user, number, saved))
-  db.examples.put(number, state.Example { ..saved, is_published })
-  if is_published { fixing.fix_in_published_years(edit db, number, saved) }
+  (number, saved) = to_decide_on(db, user, seen)
+  told.check_unchanged(incomes.public_by_year(db, number, saved))
+  db.examples.put(number, state.Example { ..saved, is_published: true })
+  fixing.fix_in_published_years(edit db, number, saved)
 }
 
 // Whether the example's income was fixed in each published year, and the rest was left alone.
@@ -169,6 +176,18 @@ spec fn was_fixed(before: State, after: State, number: Int) -> Bool {
     }
 }
 
+export mutation unpublish(user: User, edit db: State, seen: Seen<Example>) {
+  claim if succeeds { is_up_to_date(old db, user, seen.value) }
+  claim if is_up_to_date(old db, user, seen.value) and facts.office_owns_drafts(old db) { succeeds }
+  claim if succeeds {
+    is_saved(db, Example { ..seen.value, is_published: false })
+      and facts.only_example_changed(old db, db, seen.value.number)
+  }
+
+  (number, saved) = to_decide_on(db, user, seen)
+  db.examples.put(number, state.Example { ..saved, is_published: false })
+}
+
 export mutation delete(user: User, edit db: State, seen: Seen<Example>) {
   spec chosen = seen.value.number
   claim if succeeds { is_up_to_date(old db, user, seen.value) }
@@ -177,10 +196,23 @@ export mutation delete(user: User, edit db: State, seen: Seen<Example>) {
     db.examples.row(chosen) is none and db.examples.differs_only_at((old db).examples, chosen)
   }
 
-  number = seen.value.number
-  seen.check_unchanged(shown(db, user, number, access.example(db, user, number, :write_examples)))
+  (number, _) = to_decide_on(db, user, seen)
   db.examples.remove(number)
   incomes.forget(edit db, user, number)
+}
+
+// Refuses if the example or its incomes have changed since the user saw them.
+fn to_decide_on(db: State, user: User, seen: Seen<Example>) -> (Int, state.Example) {
+  claim if succeeds { is_up_to_date(db, user, seen.value) }
+  claim if is_up_to_date(db, user, seen.value) and facts.office_owns_drafts(db) { succeeds }
+  claim if succeeds {
+    result.0 == seen.value.number and db.examples.row(result.0) == result.1
+  }
+
+  number = seen.value.number
+  saved = access.example(db, user, number, :write_examples)
+  seen.check_unchanged(shown(db, user, number, saved))
+  (number, saved)
 }
 
 // Whether the user is a writer, and the example is still as they saw it.

@@ -25,10 +25,26 @@ pub fn seen_example(staff: TestClient, number: Int) -> Seen<Example> {
   Seen.of(staff.send(Server.examples.one(number)))
 }
 
+// What the page would tell a writer before they publish it.
+pub fn told_of(staff: TestClient, number: Int) -> Seen<Map<Int, Income>> {
+  public = staff.send(Server.incomes.by_year(number))
+    .filter(it => not it.is_draft and it.purpose.is_met(it.scale, it.income))
+  Seen.of(Map.of(public, it => (it.year, it.income)))
+}
+
+pub fn set_published(writer: TestClient, number: Int, is_published: Bool) {
+  seen = seen_example(writer, number)
+  if is_published {
+    writer.send(Server.examples.publish(seen, told_of(writer, number)))
+  } else {
+    writer.send(Server.examples.unpublish(seen))
+  }
+}
+
 // Returns its number.
 pub fn publish_example(writer: TestClient, details: Details) -> Int {
   number = writer.send(Server.examples.add(details))
-  writer.send(Server.examples.set_published(seen_example(writer, number), true))
+  set_published(writer, number, true)
   number
 }
 
@@ -57,7 +73,8 @@ test "nobody but a writer can change an example, and they're told so" {
     replies = [
       other.post_call(Server.examples.add(aroha())),
       other.post_call(Server.examples.save(1, Edit.of(aroha(), Details { ..aroha(), income: 5 }))),
-      other.post_call(Server.examples.set_published(seen, false)),
+      other.post_call(Server.examples.publish(seen, told_of(wiri, 1))),
+      other.post_call(Server.examples.unpublish(seen)),
       other.post_call(Server.examples.delete(seen)),
     ]
     expect replies.all(reply => reply.contains("Only writers can change examples."))
@@ -80,7 +97,7 @@ test "of three writers who save at once, one succeeds, and nobody acts on the ol
       expect replies.count(reply => reply.status() == 200) == 1
     })
 
-    expect writers[0].send(Server.examples.set_published(seen, true)) fails e
+    expect writers[0].send(Server.examples.publish(seen, told_of(writers[0], 1))) fails e
       and e.code == "changed_elsewhere"
     expect writers[0].send(Server.examples.delete(seen)) fails e and e.code == "changed_elsewhere"
   })

@@ -63,6 +63,13 @@ pub spec fn makes_its_point(in_year: Edition, number: Int, example: Example) -> 
   example.wording.purpose.is_shown_by(in_year.rates.scale, income_in(in_year, number, example))
 }
 
+// The income that visitors read in this year while the example is published, if they see it at all.
+pub spec fn public_income(db: State, year: Int, number: Int) -> Income? {
+  (some(in_year), some(example)) =
+    (db.published.row(year), db.examples.row(number)) else return none
+  if makes_its_point(in_year, number, example) { income_in(in_year, number, example) } else { none }
+}
+
 pub spec fn event(db: State, key: (Int, Text)) -> Event? {
   (try db.history.row(key)).read(private_rows.read_as(office))
 }

@@ -2,10 +2,10 @@
 // taxes here were worked out by hand.
 import calls { Edit }
 import test_tabs { BrowserTab, css, open_tab }
-import server/scenarios { TestClient }
+import server/scenarios { TestClient, wait }
 import ../share/bands { Scale, new_scale, scale_of }
 import ../share/figures { Income }
-import ./examples { Details, details_of, publish_example, seen_example }
+import ./examples { Details, details_of, publish_example, seen_example, set_published }
 import ./incomes { set_income }
 import ./main { play }
 import ./people { invited }
@@ -44,8 +44,8 @@ test "mending the usual income for a draft doesn't change what visitors read" {
 
     tama.send(Server.years.withdraw(seen_year(tama, 2027)))
     tama.send(Server.years.publish(seen_year(tama, 2027)))
-    wiri.send(Server.examples.set_published(seen_example(wiri, 1), false))
-    wiri.send(Server.examples.set_published(seen_example(wiri, 1), true))
+    set_published(wiri, 1, false)
+    set_published(wiri, 1, true)
     expect totals(open_tab("/?year=2027")) == ["$55,000", "$8,720.50"]
   })
 }
@@ -133,5 +133,67 @@ test "the editor says which years a usual income reaches" {
     set_income(wiri, 1, 2028, 60_000)
     tab.reload()
     expect tab.has_text(css(".reach"), "only a year that's started later can use it.")
+  })
+}
+
+// Returns a writer's tab at an unpublished example, whose usual income has become $60,000.
+fn open_hemi(writer: TestClient) -> BrowserTab {
+  set_usual(
+    writer,
+    writer.send(Server.examples.add(details_of("Hemi", :reaches, :third, 50_000))),
+    60_000,
+  )
+  writer.open_tab("/examples/2")
+}
+
+test "publishing an example asks first, and says what visitors will read" {
+  play(() => {
+    tab = open_hemi(budget_office().1)
+    tab.click("Publish")
+    expect tab.is_visible(
+      "Visitors will see it straight away, with an income of $60,000 in 2026–27."
+    )
+    tab.click("Cancel")
+    expect tab.is_visible("Unpublished") and totals(open_tab("/")) == ["$55,000", "$8,720.50"]
+
+    tab.click("Publish")
+    tab.click("Publish example")
+    expect totals(open_tab("/")) == ["$55,000", "$8,720.50", "$60,000", "$10,220.50"]
+  })
+}
+
+test "the question names each year that will show the example, and isn't asked if none will" {
+  play(() => {
+    (tama, wiri) = budget_office()
+    publish_year(tama, 2026, scale_of([], 20))
+    publish_year(tama, 2025, new_scale())
+    tab = open_hemi(wiri)
+    set_income(wiri, 2, 2025, 54_000)
+    tab.reload()
+    tab.click("Publish")
+    expect tab.has_text(css("dialog"), "an income of $60,000 in 2026–27, $54,000 in 2024–25.")
+    tab.click("Cancel")
+
+    _ = wiri.send(Server.examples.add(details_of("Sione", :reaches, :third, 80_000)))
+    tab.visit("/examples/3")
+    tab.click("Publish")
+    expect tab.is_visible("Published") and tab.count(css("dialog")) == 0
+  })
+}
+
+test "an example isn't published into a year that the question didn't name" {
+  play(() => {
+    (tama, wiri) = budget_office()
+    tab = open_hemi(wiri)
+    tab.click("Publish")
+    tama.send(Server.years.publish(seen_year(tama, 2028)))
+    wait(15s)
+    tab.click("Publish example")
+    expect tab.has_text(css("body"), "has changed since") and tab.is_visible("Unpublished")
+
+    tab.click("Publish")
+    expect tab.has_text(css("dialog"), "$60,000 in 2027–28, $60,000 in 2026–27.")
+    tab.click("Publish example")
+    expect tab.is_visible("Published")
   })
 }

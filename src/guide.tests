@@ -1,6 +1,6 @@
 import test_tabs { open_tab }
 import server/scenarios { TestClient, anonymous, kill, start, wait }
-import ./examples { aroha, seen_example }
+import ./examples { aroha, set_published }
 import ./incomes { open_office, set_income }
 import ./main { play }
 import ./people { invited }
@@ -41,7 +41,7 @@ test "an example is left out while it's unpublished, or misses its point" {
     _ = wiri.send(Server.examples.add(aroha()))
     tama.send(Server.years.publish(seen_year(tama, 2028)))
     expect incomes_in(anonymous(), 2027) == [50_000] and incomes_in(anonymous(), 2028).is_empty()
-    wiri.send(Server.examples.set_published(seen_example(wiri, 1), false))
+    set_published(wiri, 1, false)
     expect incomes_in(anonymous(), 2027).is_empty()
   })
 }

@@ -4,7 +4,7 @@ import random
 import server/scenarios { TestClient, anonymous, kill, start }
 import ../share/bands { new_scale }
 import ../share/figures { Income }
-import ./examples { details_of, seen_example }
+import ./examples { details_of, seen_example, set_published }
 import ./fixing_scenes { budget_office, budget_scale, set_usual }
 import ./incomes { seen_placement }
 import ./main { play }
@@ -144,7 +144,7 @@ fn carry_out(tama: TestClient, wiri: TestClient, model: Model, step: Step) {
       tama.send(Server.years.delete(seen_year(tama, year.number)))
     }
     :toggle(person) => if model.examples.get(person) is some(it) {
-      wiri.send(Server.examples.set_published(seen_example(wiri, it.number), not it.is_published))
+      set_published(wiri, it.number, not it.is_published)
     } else {
       _ = wiri.send(Server.examples.add(details_of("Hemi", :reaches, :third, 55_000)))
     }

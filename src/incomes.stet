@@ -98,6 +98,26 @@ fn special_in(edition: Edition, number: Int, usual: Income) -> Income? {
   if own != usual or edition.incomes.has(number) { own } else { none }
 }
 
+// The published years in which an example makes its point, with its income in each.
+pub fn public_by_year(db: State, number: Int, example: Example) -> Map<Int, Income> {
+  proved require db.examples.row(number) == example
+  claim every year: Int { result.get(year) == facts.public_income(db, year, number) }
+
+  var found = Map<Int, Income>()
+  years = db.published.all().keys()
+  for done, year in years {
+    invariant every other: Int {
+      found.get(other)
+        == (if years[..done].has(other) { facts.public_income(db, other, number) } else { none })
+    }
+
+    edition = db.published.get(year) else panic("its key was just listed")
+    if edition.suits(number, example) { found[year] = edition.income_of(number, example) }
+  }
+
+  found
+}
+
 // What a year gives an example that's being written. `own_income` is one that's chosen or fixed.
 pub data Setting { year: Int, is_draft: Bool, scale: Scale, own_income: Income? }
 

@@ -120,7 +120,7 @@ fn race(desks: [Desk], year: Int, is_draft: Bool, moves: [Move], gap: Duration) 
       :delete_year => tama.post_call(Server.years.delete(rates))
       :save_example =>
         wiri.post_call(Server.examples.save(number, Edit.of(details_by(0), details_by(who))))
-      :unpublish_example => wiri.post_call(Server.examples.set_published(example, false))
+      :unpublish_example => wiri.post_call(Server.examples.unpublish(example))
       :delete_example => wiri.post_call(Server.examples.delete(example))
       :mend => wiri.post_call(Server.incomes.set(placement, 60_000 + who))
     }

@@ -66,8 +66,8 @@ async function publishExamples(writer) {
   for (let count = 0; count < exampleCount; count++) {
     const number = await call(writer, "examples/add", { details });
     const seen = { number, details, is_published: false, own_incomes: [] };
-    await call(writer, "examples/set_published", { seen, is_published: true });
     const [placement] = await call(writer, "incomes/by_year", { number });
+    await call(writer, "examples/publish", { seen, told: [[placement.year, details.income]] });
     await call(writer, "incomes/set", { seen: placement, income: 999_999_999 });
   }
 }

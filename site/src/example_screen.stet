@@ -30,7 +30,7 @@ view ExampleScreen(number: Int, year: Int? = none) at "/examples/{number}" in Sh
   <main class="flow">
     <header>
       <h1>"Example {number} " <PublishedBadge is_published={@example.is_published}/></h1>
-      if may(@me, :write_examples) { <Decisions example={@example}/> }
+      if may(@me, :write_examples) { <Decisions example={@example} placements={@placements}/> }
     </header>
     if @chosen is some(placement) {
       <div class="with-aside">
@@ -92,8 +92,21 @@ view YearByYear(placements: List<Placement>, chosen: Int) {
   </div>
 }
 
-view Decisions(example: Example) {
+view Decisions(example: Example, placements: List<Placement>) {
   live decision = calls.deciding_on(example)
+
+  fn publish() {
+    public = placements.filter(it => not it.is_draft and it.purpose.is_met(it.scale, it.income))
+    listed = public.map(it => "{dollars(it.income)} in {tax_year.label(it.year)}").join(", ")
+
+    // allow(unchecked-edit): This is taken before the question, which spells it out.
+    told = calls.Seen.of(Map.of(public, it => (it.year, it.income)))
+    question = "Publish “{example.details.wording.title}”?"
+    detail = "Visitors will see it straight away, with an income of {listed}."
+    if public.is_empty() or await dialog.confirm(question, detail, accept: "Publish example") {
+      await Server.examples.publish(@decision.seen, told)
+    }
+  }
 
   fn delete() {
     question = "Delete “{example.details.wording.title}”?"
@@ -108,7 +121,13 @@ view Decisions(example: Example) {
   <a class="button" href="/examples/{example.number}/edit">"Edit"</a>
   <button
     class.primary={not example.is_published}
-    on.click={await Server.examples.set_published(@decision.seen, not example.is_published)}
+    on.click={
+      if example.is_published {
+        await Server.examples.unpublish(@decision.seen)
+      } else {
+        await publish()
+      }
+    }
   >
     if example.is_published { "Unpublish" } else { "Publish" }
   </button>
