@@ -1,0 +1,105 @@
+// Nobody publishes, withdraws or deletes a year without having seen the latest thing done to it.
+import test_tabs { css }
+import server/scenarios { TestClient, wait }
+import ../share/bands { new_scale }
+import ./fixing_scenes { budget_office, budget_scale }
+import ./incomes { set_income }
+import ./main { play }
+import ./people { invited }
+import ./years { change_of, draft_year, seen_year }
+import ./history
+
+with scenarios, test_tabs
+
+table Decision | year: Int | button: Str           | answer: Str {
+  publish      | 2028      | "Publish 2027–28"     | "Publish"
+  delete       | 2028      | "Delete draft"        | "Delete"
+  withdraw     | 2027      | "Withdraw to correct" | "Withdraw"
+}
+
+// Each of these undoes itself when it's done twice.
+type Flip = status | rates | existence
+
+// Does nothing if the year's status doesn't allow it.
+fn flip(technical: TestClient, year: Int, what: Flip) {
+  scale = if year == 2027 { new_scale() } else { budget_scale() }
+  saved = technical.send(Server.years.list()).first_where(it => it.year == year) else {
+    if what is :existence { draft_year(technical, year, scale) }
+    return
+  }
+
+  seen = seen_year(technical, year)
+  match (what, saved.is_draft) {
+    (:status, true) => technical.send(Server.years.publish(seen))
+    (:status, false) => technical.send(Server.years.withdraw(seen))
+    (:existence, true) => technical.send(Server.years.delete(seen))
+    (:rates, true) => {
+      other = if saved.rates.scale == new_scale() { budget_scale() } else { new_scale() }
+      _ = technical.send(Server.years.save(year, change_of(saved.rates.scale, other)))
+    }
+    else => {}
+  }
+}
+
+fn history_size(staff: TestClient, year: Int) -> Int {
+  staff.send(Server.history.of_year(year)).size
+}
+
+test "after any run of up to four actions, a decision is accepted just if none was recorded" {
+  set_time_limit(3m)
+  play(() => {
+    ((tama, wiri), (mei, _)) = (budget_office(), invited("mei", :technical))
+    decision = Decision.all[each(0..Decision.all.size)]
+    (seen, size_seen) = (seen_year(tama, decision.year), history_size(tama, decision.year))
+    set_income(wiri, 1, decision.year, 60_000)
+    for _ in 0..each(0..=4) { flip(mei, decision.year, Flip.all[each(0..Flip.all.size)]) }
+
+    size = history_size(tama, decision.year)
+    reply = match decision {
+      :publish => tama.post_call(Server.years.publish(seen))
+      :delete => tama.post_call(Server.years.delete(seen))
+      :withdraw => tama.post_call(Server.years.withdraw(seen))
+    }
+
+    expect (reply.status() == 200) == (size == size_seen)
+    expect history_size(tama, decision.year) == (if size == size_seen { size + 1 } else { size })
+  })
+}
+
+type Timing = before_the_press | during_the_question | on_the_way
+
+test "whenever a colleague does and undoes something, the page says so, and then lets them go on" {
+  set_time_limit(3m)
+  play(() => {
+    ((tama, _), (mei, _)) = (budget_office(), invited("mei", :technical))
+    (decision, timing) =
+      (Decision.all[each(0..Decision.all.size)], Timing.all[each(0..Timing.all.size)])
+    what: Flip = if decision is :withdraw { :status } else { each(:status, :rates) }
+    tab = tama.open_tab("/years/{decision.year}")
+    if timing is not :before_the_press { tab.click(decision.button) }
+    if timing is :on_the_way {
+      tab.set_network(:late_request(8s), only: decision.name)
+      tab.click(decision.answer)
+    }
+
+    // With a gap, the page draws the year as it is in between.
+    gap = each(0s, 3s)
+    for _ in 0..2 {
+      flip(mei, decision.year, what)
+      wait(gap)
+    }
+
+    size = history_size(mei, decision.year)
+    wait(3s)
+    if timing is :before_the_press { tab.click(decision.button) }
+    if timing is not :on_the_way { tab.click(decision.answer) }
+    wait(6s)
+    expect history_size(mei, decision.year) == size
+    expect tab.has_text(css("body"), "has changed")
+
+    tab.set_network(:ok)
+    tab.click(decision.button)
+    tab.click(decision.answer)
+    expect history_size(mei, decision.year) == size + 1
+  })
+}
