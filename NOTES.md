@@ -9,7 +9,6 @@
 - **Which incomes are fixed in a guide that was saved before rule 11?** It doesn't say when each example was published. So we fix each example that's published at the upgrade, in each year that's then published or withdrawn. One that had already been unpublished follows its usual income until it's published again.
 - **Is an income still public once its year is withdrawn?** We say yes. A later year that took it over keeps it, and shows it once that year is published. The alternative is to clear such copies at a withdrawal, which could break examples in other published years.
 - **Should technical staff be stopped by a writer's new income?** They aren't, since their screen doesn't show a year's incomes. Publishing a year sends those out, and deleting a draft deletes them for good, without saying so. The alternative is to list them there, and refuse a decision if they've changed.
-- **Should a Publish be refused if a colleague has published and withdrawn the same rates meanwhile?** The server accepts it, so a request that's delayed by some seconds can publish a year that has just been withdrawn. The alternative is to refuse a decision if the year's history has grown.
 - **May an admin invite a second address of their own as technical staff?** Nothing stops that, so an admin can get round rule 4, under any name that they choose. The alternative is to have a second admin approve each role.
 
 ## Rules that must always hold
@@ -31,6 +30,7 @@
 9. Only writers can change examples.
 10. Nobody overwrites, publishes or deletes rates or an example that a colleague has changed since they looked.
 11. Once a year and an example are both published, the example's income in that year changes only when a writer chooses one for that year.
+12. A year is never published, withdrawn or deleted by someone who hasn't seen the latest thing that was done to its rates or status.
 
 ## Other rules
 - A tax year runs from 1 April to 31 March, New Zealand time. The guide opens at today's year if that's published, and otherwise at the nearest published one.
@@ -42,7 +42,7 @@
 - A new year takes over the incomes that were chosen in place of the usual one for the latest published year before it. It never takes those that are merely fixed, or those of a draft. It keeps them if that year is later withdrawn.
 - A new example is unpublished. Any writer can change any example, and a change to a published one's wording shows at once. An example's number is never used again.
 - Publishing an example asks first if there's a published year in which it makes its point, and names each such year and its income there. It's refused if that list has changed since.
-- Rule 10 compares values, so something that was changed and then changed back counts as unchanged. An example's incomes for each year count when it's published, unpublished or deleted. Saving a form compares only what the form edits, so it isn't refused because the year was withdrawn meanwhile, or the example was published or unpublished.
+- Rule 10 compares values, so something that was changed and then changed back counts as unchanged. Rule 12 doesn't: any entry that was added to a year's history since the person looked stops them, until they've looked again. An example's incomes for each year count when it's published, unpublished or deleted. Saving a form compares only what the form edits, so it isn't refused because the year was withdrawn meanwhile, or the example was published or unpublished.
 - The review opens at the newest year, and lists unpublished examples too.
 - A form stays with the tax year that it opened at, even if a colleague starts or deletes a year.
 - A deleted year's history is linked from the list of rates.

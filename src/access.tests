@@ -80,19 +80,23 @@ fn set_up_users(name: Str) -> Customer {
   ((writer, _), (leaver, leaver_id)) =
     (invited("writer-{name}", :writer), invited("left-{name}", :technical))
   (technical, _) = invited("technical-{name}", :technical)
+
+  // A decision on a year only works once, so it's tried by a writer who has no part in the set-up.
+  (idle_writer, _) = invited("idle-{name}", :writer)
   first_year = if name == access_test.names[0] { 2020 } else { 2030 }
   use_years(technical, first_year)
   use_examples(writer, first_year + 2)
   remove_year(technical, first_year)
   Customer {
     people: [user],
-    staff: [copy admin, copy writer, copy technical],  // They may see every user's data.
+    // They may see every user's data.
+    staff: [copy admin, copy writer, copy idle_writer, copy technical],
     staff_only: [for_staff],
     refused: [
       (signed_out, "/_calls/account/my_name"),
       (copy writer, "/_calls/people/*"),
       (copy technical, "/_calls/people/*"),
-      (copy writer, changing_rates),
+      (copy idle_writer, changing_rates),
       (copy admin, changing_rates),
       (copy technical, changing_examples),
       (copy admin, changing_examples),

@@ -91,13 +91,19 @@ test "whenever a colleague does and undoes something, the page says so, and then
 
     size = history_size(mei, decision.year)
     wait(3s)
-    if timing is :before_the_press { tab.click(decision.button) }
+
+    // A question goes when its button does.
+    is_dropped = timing is :during_the_question and what is :status and gap > 0s
+    expect tab.has_text(css("body"), "changed before you could answer") == is_dropped
+    if timing is :before_the_press or is_dropped { tab.click(decision.button) }
     if timing is not :on_the_way { tab.click(decision.answer) }
     wait(6s)
     expect history_size(mei, decision.year) == size
     expect tab.has_text(css("body"), "has changed")
 
+    // The first change stops a request that's on its way, so they haven't been told of the second.
     tab.set_network(:ok)
+    if timing is :on_the_way and gap > 0s { tab.reload() }
     tab.click(decision.button)
     tab.click(decision.answer)
     expect history_size(mei, decision.year) == size + 1

@@ -38,8 +38,8 @@ fn Model.accepts(edit self, saw: Model, who: Int, move: Move) -> Bool {
   same_income = @year?.mended_by == saw.year?.mended_by
   is_accepted = match move {
     :save_rates => @year?.version == saw.year?.version and @year?.is_draft == true
-    :publish | :delete_year => same_year and @year?.is_draft == true
-    :withdraw => same_year and @year?.is_draft == false
+    :publish | :delete_year => @history == saw.history and @year?.is_draft == true
+    :withdraw => @history == saw.history and @year?.is_draft == false
     :save_example => @example?.version == saw.example?.version
     :unpublish_example | :delete_example => @example == saw.example and same_income
     :mend => same_year and same_income and @example?.version == saw.example?.version

@@ -11,7 +11,8 @@ import ./fixing
 import ./history
 import ./state { Edition, State, office }
 
-pub data Year { key year: Int, is_draft: Bool, rates: Rates }
+// `revision` is the number of entries in its history, so it shows a change that has been undone.
+pub data Year { key year: Int, is_draft: Bool, rates: Rates, revision: Int }
 
 pub Year is fields.Fields
 
@@ -19,7 +20,12 @@ pub Year is fields.Fields
 pub data Proposal { year: Int, latest: Year? }
 
 fn shown(db: State, year: Int, edition: Edition) -> Year {
-  Year { year, is_draft: not db.published.has(year), rates: edition.rates }
+  Year {
+    year,
+    is_draft: not db.published.has(year),
+    rates: edition.rates,
+    revision: db.history.count_under(year),
+  }
 }
 
 // The newest year comes first.
@@ -94,7 +100,7 @@ export mutation save(
   change: Edit<Rates>,
 ) -> Rates {
   spec sent = change.stand_in()
-  claim succeeds == is_up_to_date(old db, user, Year { year, is_draft: true, rates: sent.was })
+  claim succeeds == (facts.has_role(user, :technical) and has_row(old db, year, true, sent.was))
   claim if succeeds {
     facts.draft(old db, year) is some(was)
       and facts.draft(db, year) == Edition { ..was, rates: sent.now }
@@ -162,7 +168,7 @@ export mutation delete(user: User, edit db: State, edit tx: Tx, seen: Seen<Year>
   history.record(edit db, edit tx, year, :deleted, edition.rates)
 }
 
-// Refuses if the year's rates or its status have changed since the user saw them.
+// Refuses if anything has been done to the year's rates or its status since the user saw them.
 fn to_decide_on(db: State, user: User, seen: Seen<Year>) -> (Int, Edition) {
   access.permit(user, :change_rates)
   year = seen.value.year
@@ -171,12 +177,16 @@ fn to_decide_on(db: State, user: User, seen: Seen<Year>) -> (Int, Edition) {
   (year, edition)
 }
 
-// Whether the user is one of the technical staff, and the year has the rates and status they saw.
+// Whether the user is one of the technical staff, and has seen the latest that was done to the
+// year.
 spec fn is_up_to_date(db: State, user: User, saw: Year) -> Bool {
   facts.has_role(user, :technical) and is_saved(db, saw)
 }
 
 spec fn is_saved(db: State, it: Year) -> Bool {
-  facts.edition(db, it.year)?.rates == it.rates
-    and it.is_draft == not facts.is_published(db, it.year)
+  has_row(db, it.year, it.is_draft, it.rates) and it.revision == db.history.count_under(it.year)
+}
+
+spec fn has_row(db: State, year: Int, is_draft: Bool, rates: Rates) -> Bool {
+  facts.edition(db, year)?.rates == rates and is_draft == not facts.is_published(db, year)
 }

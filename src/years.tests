@@ -39,7 +39,7 @@ test "a year is drafted, published, withdrawn, corrected and deleted" {
     tama.send(Server.years.withdraw(seen_year(tama, 2027)))
     _ = tama.send(correction)
     expect tama.send(Server.years.list())
-      == [Year { year: 2027, is_draft: true, rates: Rates { scale: new_scale() } }]
+      == [Year { year: 2027, is_draft: true, rates: Rates { scale: new_scale() }, revision: 4 }]
     tama.send(Server.years.delete(seen_year(tama, 2027)))
     expect tama.send(Server.years.list()).is_empty()
   })
@@ -126,8 +126,9 @@ test "a crash while publishing leaves the year whole, and it's there after a res
     same_call.send(publishing)
     kill()
     scenarios.start([])
-    expect tama.send(Server.years.list())
-      == [Year { year: 2028, is_draft: false, rates: Rates { scale: blended_scale() } }]
+    expect tama.send(Server.years.list()) == [
+      Year { year: 2028, is_draft: false, rates: Rates { scale: blended_scale() }, revision: 2 },
+    ]
   })
 }
 

@@ -55,7 +55,7 @@ async function publishYears(technical, first, count) {
   const rates = { scale: { lower, top_rate: 39 }, source: "ā".repeat(200) };
   for (let year = first; year < first + count; year++) {
     await call(technical, "years/start", { year, rates });
-    await call(technical, "years/publish", { seen: { year, is_draft: true, rates } });
+    await call(technical, "years/publish", { seen: { year, is_draft: true, rates, revision: 1 } });
   }
 }
 

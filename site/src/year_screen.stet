@@ -29,12 +29,7 @@ view YearScreen(number: Int) at "/years/{number}" in Shell {
     </hgroup>
     <div class="with-aside">
       <div class="stack" style.gap="1.5rem">
-        if @year.is_draft and may(@me, :change_rates) {
-          <DraftEditor year={@year} report={@report}/>
-        } else {
-          <FixedRates year={@year} may_withdraw={may(@me, :change_rates)}/>
-          <Impact scale={@year.rates.scale} report={@report} year={number}/>
-        }
+        <YearRates year={@year} report={@report} may_change={may(@me, :change_rates)}/>
       </div>
       <History entries={@entries}/>
     </div>
@@ -52,38 +47,9 @@ view HistoryScreen(number: TaxYear) at "/years/{number}/history" in Shell {
   </main>
 }
 
-view FixedRates(year: Year, may_withdraw: Bool) {
-  live decision = calls.deciding_on(year)
-
-  fn withdraw() {
-    question = "Withdraw {tax_year.label(year.year)}?"
-    detail = "It becomes a draft, and visitors won't see it until it's published again."
-    if await dialog.confirm(question, detail, accept: "Withdraw") {
-      await Server.years.withdraw(@decision.seen)
-    }
-  }
-
-  <div class="card stack">
-    <BandList scale={year.rates.scale}/>
-    if not year.rates.source.is_blank() { <p class="muted">"Source: {year.rates.source}"</p> }
-    if may_withdraw {
-      <div><button on.click={await withdraw()}>"Withdraw to correct"</button></div>
-    } else {
-      <p class="muted">"Only technical staff can change rates."</p>
-    }
-  </div>
-}
-
-fn publishing_warning(misses: [Item]) -> Text {
-  held_back = misses.count(item => item.is_published)
-  warning: Text = "Visitors will see these rates straight away."
-  if held_back == 0 { return warning }
-  "{warning} {held_back.with_noun("example", "examples")} will be left out of this year until mended."
-}
-
-view DraftEditor(year: Year, report: Report?) {
-  var draft = Draft.of(year.rates)
-  live is_saved = @draft.value() == year.rates
+// The decisions are made here, since the views below come and go with the year's status, and so
+// would miss a colleague's publishing and then withdrawing it.
+view YearRates(year: Year, report: Report?, may_change: Bool) {
   live decision = calls.deciding_on(year)
   live label = tax_year.label(year.year)
 
@@ -91,6 +57,13 @@ view DraftEditor(year: Year, report: Report?) {
     detail = publishing_warning(misses_under(year.rates.scale, report))
     if await dialog.confirm("Publish {@label}?", detail, accept: "Publish") {
       await Server.years.publish(@decision.seen)
+    }
+  }
+
+  fn withdraw() {
+    detail = "It becomes a draft, and visitors won't see it until it's published again."
+    if await dialog.confirm("Withdraw {@label}?", detail, accept: "Withdraw") {
+      await Server.years.withdraw(@decision.seen)
     }
   }
 
@@ -104,6 +77,42 @@ view DraftEditor(year: Year, report: Report?) {
       router.replace("/years")
     }
   }
+
+  if year.is_draft and may_change {
+    <DraftEditor
+      year={year}
+      report={report}
+      on.publish={await publish()}
+      on.delete={await delete()}
+    />
+  } else {
+    <FixedRates year={year} may_withdraw={may_change} on.withdraw={await withdraw()}/>
+    <Impact scale={year.rates.scale} report={report} year={year.year}/>
+  }
+}
+
+view FixedRates(year: Year, may_withdraw: Bool, on.withdraw) {
+  <div class="card stack">
+    <BandList scale={year.rates.scale}/>
+    if not year.rates.source.is_blank() { <p class="muted">"Source: {year.rates.source}"</p> }
+    if may_withdraw {
+      <div><button on.click={await on.withdraw()}>"Withdraw to correct"</button></div>
+    } else {
+      <p class="muted">"Only technical staff can change rates."</p>
+    }
+  </div>
+}
+
+fn publishing_warning(misses: [Item]) -> Text {
+  held_back = misses.count(item => item.is_published)
+  warning: Text = "Visitors will see these rates straight away."
+  if held_back == 0 { return warning }
+  "{warning} {held_back.with_noun("example", "examples")} will be left out of this year until mended."
+}
+
+view DraftEditor(year: Year, report: Report?, on.publish, on.delete) {
+  var draft = Draft.of(year.rates)
+  live is_saved = @draft.value() == year.rates
 
   <AskBeforeLeaving form_id="rates"/>
   <form
@@ -125,11 +134,11 @@ view DraftEditor(year: Year, report: Report?) {
         type="button"
         class.primary={@is_saved}
         disabled={not @is_saved}
-        on.click={await publish()}
+        on.click={await on.publish()}
       >
-        "Publish {@label}"
+        "Publish {tax_year.label(year.year)}"
       </button>
-      <button type="button" class="ghost end" on.click={await delete()}>"Delete draft"</button>
+      <button type="button" class="ghost end" on.click={await on.delete()}>"Delete draft"</button>
     </div>
   </form>
   if @draft.scale.value() is some(scale) {
