@@ -1,7 +1,9 @@
 // Technical staff at work, through the page.
 import test_tabs { css }
-import server/scenarios { wait }
+import server/scenarios { TestClient, wait }
 import ../share/bands { new_scale, old_scale, scale_of }
+import ./fixing_scenes { budget_office }
+import ./incomes { set_income }
 import ./main { play }
 import ./people { invited }
 import ./years { change_of, draft_year, publish_year, seen_year }
@@ -162,5 +164,20 @@ test "whatever is done to a year, its whole history is one link from the list of
       tab.click("2026–27")
       expect tab.count(css(".history li")) == step
     }
+  })
+}
+
+fn question_on_deleting(technical: TestClient, year: Int) -> Text {
+  tab = technical.open_tab("/years/{year}")
+  tab.click("Delete draft")
+  tab.texts(css("dialog")).join(" ")
+}
+
+test "the question on deleting a draft says if a writer's income will be lost" {
+  play(() => {
+    (tama, wiri) = budget_office()
+    expect not question_on_deleting(tama, 2028).contains("income")
+    set_income(wiri, 1, 2028, 60_000)
+    expect question_on_deleting(tama, 2028).contains("1 example's income will be lost")
   })
 }
