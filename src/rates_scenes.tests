@@ -2,7 +2,9 @@
 import test_tabs { css }
 import server/scenarios { TestClient, wait }
 import ../share/bands { new_scale, old_scale, scale_of }
-import ./fixing_scenes { budget_office }
+import ../share/figures { Income }
+import ./examples { details_of, set_published }
+import ./fixing_scenes { budget_office, set_usual }
 import ./incomes { set_income }
 import ./main { play }
 import ./people { invited }
@@ -179,5 +181,54 @@ test "the question on deleting a draft says if a writer's income will be lost" {
     expect not question_on_deleting(tama, 2028).contains("income")
     set_income(wiri, 1, 2028, 60_000)
     expect question_on_deleting(tama, 2028).contains("1 example's income will be lost")
+  })
+}
+
+// How an example may come by its income in 2026–27, whose third band is $53,501 to $78,100.
+table Origin            | differs: Bool {
+  usual                 | false
+  fixed_at_usual        | false
+  chosen_and_then_usual | false
+  chosen                | true
+  chosen_unpublished    | true
+  taken_over            | true
+  fixed_and_left_behind | true
+  fixed_where_it_misses | true
+}
+
+// Adds an example in a guide where 2025–26 is published, and 2026–27 is about to be.
+fn add_with_origin(writer: TestClient, origin: Origin) -> Int {
+  income: Income = if origin is :fixed_where_it_misses { 50_000 } else { 55_000 }
+  number = writer.send(Server.examples.add(details_of("Aroha", :reaches, :third, income)))
+  if origin is not (:usual | :chosen_unpublished) { set_published(writer, number, true) }
+  if origin is :taken_over { set_income(writer, number, 2026, 60_000) }
+  number
+}
+
+test "the question counts each example whose income there isn't its usual one, for any reason" {
+  set_time_limit(2m)
+  play(() => {
+    ((tama, _), (wiri, _)) = (invited("tama", :technical), invited("wiri", :writer))
+    publish_year(tama, 2026, new_scale())
+    origins: List<Origin> = [Origin.all[each(0..Origin.all.size)], each(:usual, :chosen)]
+    numbers = origins.map(origin => add_with_origin(wiri, origin))
+    publish_year(tama, 2027, new_scale())
+    tama.send(Server.years.withdraw(seen_year(tama, 2027)))
+    for at, origin in origins {
+      if origin is :chosen | :chosen_unpublished | :chosen_and_then_usual {
+        set_income(wiri, numbers[at], 2027, 60_000)
+      }
+
+      if origin is :fixed_and_left_behind | :fixed_where_it_misses | :chosen_and_then_usual {
+        set_usual(wiri, numbers[at], 60_000)
+      }
+    }
+
+    question = question_on_deleting(tama, 2027)
+    expect match origins.count(origin => origin.differs) {
+      0 => not question.contains("income")
+      1 => question.contains("1 example's income will be lost")
+      else => question.contains("2 examples' incomes will be lost")
+    }
   })
 }
