@@ -45,6 +45,7 @@
 - Rule 10 compares values, so something that was changed and then changed back counts as unchanged. Rule 12 doesn't: any entry that was added to a year's history since the person looked stops them, until they've looked again. An example's incomes for each year count when it's published, unpublished or deleted. Saving a form compares only what the form edits, so it isn't refused because the year was withdrawn meanwhile, or the example was published or unpublished.
 - The review opens at the newest year, and lists unpublished examples too.
 - A form stays with the tax year that it opened at, even if a colleague starts or deletes a year.
+- Deleting a draft says how many examples have an income there that differs from their usual one, and that those will be lost. If the year is started again, it's a new one, with nothing fixed.
 - A deleted year's history is linked from the list of rates.
 - The editor warns of a number in the wording that has a dollar sign or a unit, or is over four characters long. Placeholders aren't filled in a title.
 - Nobody joins without an admin's invitation.

@@ -70,6 +70,7 @@ view YearRates(year: Year, report: Report?, may_change: Bool) {
   fn delete() {
     if await dialog.confirm(
       "Delete the draft for {@label}?",
+      deleting_warning(report),
       accept: "Delete",
       is_destructive: true,
     ) {
@@ -108,6 +109,16 @@ fn publishing_warning(misses: [Item]) -> Text {
   warning: Text = "Visitors will see these rates straight away."
   if held_back == 0 { return warning }
   "{warning} {held_back.with_noun("example", "examples")} will be left out of this year until mended."
+}
+
+fn deleting_warning(found: Report?) -> Text {
+  report = found else return ""
+  items = report.misses + report.fits
+  match items.count(item => item.placement.income != item.placement.usual_income) {
+    0 => ""
+    1 => "1 example's income will be lost, since it differs from the usual one in this year."
+    count => "{count} examples' incomes will be lost, since they differ from the usual ones in this year."
+  }
 }
 
 view DraftEditor(year: Year, report: Report?, on.publish, on.delete) {
