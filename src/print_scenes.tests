@@ -1,9 +1,10 @@
 // The guide on paper.
-import test_tabs
+import test_tabs { BrowserTab, css }
 import server/scenarios { TestClient, anonymous }
 import ./examples { details_of, publish_example }
 import ./fixing_scenes { budget_office }
 import ./main { play }
+import ./people { invited }
 
 with scenarios, test_tabs
 
@@ -14,19 +15,44 @@ fn office_with_a_miss() -> TestClient {
   wiri
 }
 
-fn printed(person: TestClient, address: Str) -> Text {
+fn printed(person: TestClient, address: Str) -> BrowserTab {
   tab = person.open_tab(address)
   tab.set_printing(true)
-  tab.screen()
+  tab
 }
 
 test "a printed year has no name, and nothing that's meant for staff" {
   play(() => {
     wiri = office_with_a_miss()
-    sheet = printed(if each(true, false) { wiri } else { anonymous() }, "/")
+    sheet = printed(if each(true, false) { wiri } else { anonymous() }, "/").screen()
     expect sheet.contains("$8,720.50")
     for unfit in ["wiri", "Left out of this year", "Staff sign-in"] {
       expect not sheet.contains(unfit)
+    }
+  })
+}
+
+test "a published year prints the same for everyone, with each part in the same place" {
+  set_time_limit(2m)
+  play(() => {
+    _ = office_with_a_miss()
+    (ann, _) = invited("ann", each(:reader, :writer, :technical, :admin))
+    for address in ["/", "/calculator"] {
+      (theirs, visitors) = (printed(ann, address), printed(anonymous(), address))
+      expect theirs.screen() == visitors.screen()
+      parts = css(".brand, h1, .card")
+      expect theirs.bounding_boxes(parts) == visitors.bounding_boxes(parts)
+    }
+  })
+}
+
+test "a printed draft keeps its warnings" {
+  play(() => {
+    wiri = office_with_a_miss()
+    _ = publish_example(wiri, details_of("Sione", :reaches, :third, 60_000))
+    sheet = printed(wiri, "/?year=2028").screen()
+    for warning in ["2027–28 is a draft.", "Draft rates", "Left out of this year"] {
+      expect sheet.contains(warning)
     }
   })
 }
