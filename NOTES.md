@@ -43,6 +43,7 @@
 - A new example is unpublished. Any writer can change any example, and a change to a published one's wording shows at once. An example's number is never used again.
 - Publishing an example asks first if there's a published year in which it makes its point, and names each such year and its income there. It's refused if that list has changed since.
 - Rule 10 compares values, so something that was changed and then changed back counts as unchanged. Rule 12 doesn't: any entry that was added to a year's history since the person looked stops them, until they've looked again. An example's incomes for each year count when it's published, unpublished or deleted. Saving a form compares only what the form edits, so it isn't refused because the year was withdrawn meanwhile, or the example was published or unpublished.
+- A published year prints the same for everyone, with no name, sign-in link or note of what was left out. A printed draft keeps its warnings.
 - The review opens at the newest year, and lists unpublished examples too.
 - A form stays with the tax year that it opened at, even if a colleague starts or deletes a year.
 - Deleting a draft says how many examples have an income there that differs from their usual one, and that those will be lost. If the year is started again, it's a new one, with nothing fixed.

@@ -29,7 +29,7 @@ view GuideScreen(year: Int? = none) at "/" in Shell {
         </button>
       </header>
       if book.is_draft { <DraftWarning year={book.year}/> }
-      if may(@me, :see_drafts) { <LeftOut year={book.year}/> }
+      if may(@me, :see_drafts) { <LeftOut year={book.year} is_draft={book.is_draft}/> }
       <div class="book">
         <Reference book={book}/>
         <Entries book={book} may_edit={may(@me, :write_examples)}/>
@@ -40,14 +40,15 @@ view GuideScreen(year: Int? = none) at "/" in Shell {
   </main>
 }
 
-view LeftOut(year: Int) {
+// A published year prints the same for everyone, but a draft keeps its warnings.
+view LeftOut(year: Int, is_draft: Bool) {
   live found = Server.review.for_year(year)
 
   some(some(report)) = @found else return
   count = report.misses.count(item => item.is_published)
 
   if count == 0 { return }
-  <p class="alert">
+  <p class="alert" class.screen-only={not is_draft}>
     <span>
       "Left out of this year: "
       <a href="/review?year={year}">

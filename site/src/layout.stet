@@ -43,7 +43,7 @@ pub view Shell(children: view()) in Layout {
           <SectionLink section="people"><Icon name={icons.users}/>"People"</SectionLink>
         }
       </nav>
-      <div class="row">
+      <div class="row screen-only">
         if @me is some(me) {
           <AccountMenu me={me}/>
         } else {
