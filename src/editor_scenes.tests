@@ -126,3 +126,12 @@ test "technical staff who open the editor are told at once that it's for writers
     expect tab.is_visible("Only writers can change examples.")
   })
 }
+
+test "one Enter after a whole placeholder begins a new line" {
+  play(() => {
+    tab = open_office().1.open_tab("/examples/1/edit")
+    tab.type("The situation", "She earns [income]")
+    tab.press("enter")
+    expect tab.value("The situation") == "She earns [income]\n"
+  })
+}
