@@ -15,11 +15,15 @@ table meaning(placeholder: Placeholder) -> Str {
   :income_in_band => "The part that's over that limit"
 }
 
+// A whole placeholder has none, so that Enter is left to begin a new line.
+fn completions(typed: Str) -> List<Placeholder> {
+  Placeholder.all.filter(it => it.tag.starts_with(typed) and it.tag != typed)
+}
+
 pub view ProseField(id: HtmlName, label: Str, sample: Str, edit prose: Draft<Prose>) {
   var caret = 0
   live begun = combobox.word_at(@prose.text(), @caret, "[")
-  live offered =
-    Placeholder.all.filter(it => @begun is some(typed) and it.tag.starts_with("[{typed.word}"))
+  live offered = if @begun is some(typed) { completions("[{typed.word}") } else { [] }
   live list = combobox.choices(@offered, mode: :in_text, on.pick: insert(value))
 
   fn insert(placeholder: Placeholder) {
