@@ -1,11 +1,12 @@
 // Once a year and an example are both published, the example's income in that year is fixed. The
 // taxes here were worked out by hand.
 import calls { Edit }
+import tasks
 import test_tabs { BrowserTab, css, open_tab }
 import server/scenarios { TestClient, wait }
 import ../share/bands { Scale, new_scale, scale_of }
 import ../share/figures { Income }
-import ./examples { Details, details_of, publish_example, seen_example, set_published }
+import ./examples { Details, details_of, publish_example, seen_example, set_published, told_of }
 import ./incomes { set_income }
 import ./main { play }
 import ./people { invited }
@@ -195,5 +196,34 @@ test "an example isn't published into a year that the question didn't name" {
     expect tab.has_text(css("dialog"), "$60,000 in 2027–28, $60,000 in 2026–27.")
     tab.click("Publish example")
     expect tab.is_visible("Published")
+  })
+}
+
+test "if a year and an example are published while its income is saved, what goes out is fixed" {
+  play(() => {
+    ((tama, wiri), (sina, _)) = (budget_office(), invited("sina", :writer))
+    hemi = details_of("Hemi", :reaches, :third, 60_000)
+    _ = wiri.send(Server.examples.add(hemi))
+    (year, example, told) = (seen_year(tama, 2028), seen_example(wiri, 2), told_of(wiri, 2))
+    simulate(only: [], () => {
+      replies = tasks.map_index(3, at => match at {
+        0 => tama.post_call(Server.years.publish(year))
+        1 => wiri.post_call(Server.examples.publish(example, told))
+        else =>
+          sina.post_call(Server.examples.save(2, Edit.of(hemi, Details { ..hemi, income: 61_000 })))
+      })
+
+      // Neither of a writer's changes stops the year, and the example only goes out if it came
+      // first.
+      expect replies[0].status() == 200 and replies[2].status() == 200
+      before = wiri.send(Server.incomes.by_year(2)).map(it => it.income)
+      set_usual(wiri, 2, 62_000)
+      after = wiri.send(Server.incomes.by_year(2)).map(it => it.income)
+      if replies[1].status() == 200 {
+        expect after == before and after[1] == 60_000
+      } else {
+        expect after == [62_000, 62_000]
+      }
+    })
   })
 }

@@ -91,7 +91,14 @@ try {
   assert.equal((await call(writer, "examples/list")).length, exampleCount);
   assert.deepEqual(await call(writer, "review/miss_counts"), []);
 
-  // This changes every year at once, so it gives the store's rules the most to check.
+  // Publishing an example and deleting one change every year at once, so they give the store's rules
+  // the most to check.
+  const { details } = await call(writer, "examples/one", { number: 1 });
+  const number = await call(writer, "examples/add", { details });
+  const told = (await call("", "guide/years")).map(({ year }) => [year, details.income]);
+  await call(writer, "examples/publish", { seen: await call(writer, "examples/one", { number }), told });
+  assert.deepEqual(await ownIncomes(writer, number), Array(yearCount).fill(details.income));
+
   await call(writer, "examples/delete", { seen: await call(writer, "examples/one", { number: 1 }) });
   assert.deepEqual(await ownIncomes(writer, 1), Array(yearCount).fill(undefined));
   assert.deepEqual(await ownIncomes(writer, 2), Array(yearCount).fill(999_999_999));
