@@ -1,15 +1,7 @@
 # Notes
 
 ## Open questions
-- **Does an income that goes past the third band still "reach the third band"?** We say no. The brief speaks of landing in the intended band, so an example makes its point only while its last dollar is in that band.
-- **How are fractions of a cent rounded?** Each band's tax is rounded to the nearest cent, with half a cent going up, and the total is the sum of those amounts. So a total can differ by a few cents from one that's rounded only once.
-- **Can an income have cents?** No. Incomes and band limits are whole dollars.
-- **Is an admin one of the technical staff?** No. An admin gives out roles, and can't change rates or examples.
-- **Should an example that misses its point stop a year from being published?** No, since rates may have to go out on the day. That example is kept from visitors in that year until a writer mends it.
 - **Which incomes are fixed in a guide that was saved before rule 11?** It doesn't say when each example was published. So we fix each example that's published at the upgrade, in each year that's then published or withdrawn. One that had already been unpublished follows its usual income until it's published again.
-- **Is an income still public once its year is withdrawn?** We say yes. A later year that took it over keeps it, and shows it once that year is published. The alternative is to clear such copies at a withdrawal, which could break examples in other published years.
-- **Should technical staff be stopped by a writer's new income?** They aren't, since their screen doesn't show a year's incomes. Publishing a year sends those out, and deleting a draft deletes them for good, without saying so. The alternative is to list them there, and refuse a decision if they've changed.
-- **May an admin invite a second address of their own as technical staff?** Nothing stops that, so an admin can get round rule 4, under any name that they choose. The alternative is to have a second admin approve each role.
 
 ## Rules that must always hold
 | Who | Sees | Changes |
@@ -35,11 +27,13 @@
 ## Other rules
 - A tax year runs from 1 April to 31 March, New Zealand time. The guide opens at today's year if that's published, and otherwise at the nearest published one.
 - A year has 1 to 12 bands. A limit belongs to the band below it. A rate is from 0% to 100%, with up to two decimals, and an income is from $1 to $1,000,000,000.
-- A purpose names a band, by number or as the top one, and says that the income reaches it, only just enters it (by up to $1,000) or exactly fills it.
+- Incomes and band limits are whole dollars. Each band's tax is rounded to the nearest cent, with half a cent going up, and the total is the sum of those amounts.
+- A purpose names a band, by number or as the top one, and says that the income reaches it, only just enters it (by up to $1,000) or exactly fills it. The income's last dollar has to be in that band, so one that goes past a band doesn't reach it.
 - An example has a usual income, and a writer can give it another for one year. That income has to make the example's point when it's saved. A new usual income reaches only the years where the income is neither fixed nor chosen.
 - An income is fixed once its year and its example are both published, even if it misses its point there. It stays fixed if the year is withdrawn or the example is unpublished, and goes only when one of them is deleted.
 - Choosing the usual income for a fixed year fixes it at that amount. Any other year then follows the usual income again.
-- A new year takes over the incomes that were chosen in place of the usual one for the latest published year before it. It never takes those that are merely fixed, or those of a draft. It keeps them if that year is later withdrawn.
+- A new year takes over the incomes that were chosen in place of the usual one for the latest published year before it. It never takes those that are merely fixed, or those of a draft. It keeps them if that year is later withdrawn, since they have already been public.
+- Rates have to go out on the day, so neither a writer's new income nor an example that misses its point ever stops technical staff.
 - A new example is unpublished. Any writer can change any example, and a change to a published one's wording shows at once. An example's number is never used again.
 - Publishing an example asks first if there's a published year in which it makes its point, and names each such year and its income there. It's refused if that list has changed since.
 - Rule 10 compares values, so something that was changed and then changed back counts as unchanged. Rule 12 doesn't: any entry that was added to a year's history since the person looked stops them, until they've looked again. An example's incomes for each year count when it's published, unpublished or deleted. Saving a form compares only what the form edits, so it isn't refused because the year was withdrawn meanwhile, or the example was published or unpublished.
@@ -49,5 +43,5 @@
 - Deleting a draft says how many examples have an income there that differs from their usual one, and that those will be lost. If the year is started again, it's a new one, with nothing fixed.
 - A deleted year's history is linked from the list of rates.
 - The editor warns of a number in the wording that has a dollar sign or a unit, or is over four characters long. Placeholders aren't filled in a title.
-- Nobody joins without an admin's invitation.
+- Nobody joins without an admin's invitation, and admins are trusted with those. An admin isn't one of the technical staff or a writer.
 - Unsaved rates, and an unsaved income for one year, aren't kept on the device, so the page asks before a link, Back or a reload drops them. An unsaved example is kept there until it's saved or cancelled, or the writer signs out.

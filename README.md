@@ -3,13 +3,15 @@
 A New Zealand tax office's guidance book, whose worked examples keep up with the rates.
 
 - **Technical staff** enter each year's bands as a draft, see which examples those would break, and publish it.
-- **Writers** give each example an income, a purpose, and wording with placeholders such as `[tax]`. The Review screen lists the examples that miss their point in a year, and the incomes that would work. A writer can mend one for just that year.
+- **Writers** give each example an income, a purpose, and wording with placeholders such as `[tax]`. The Review screen lists the examples that miss their point in a year, and the incomes that would work. A writer can mend one for just that year. Once a year and an example are both published, that's the only way to change its income there.
 - **Visitors** read or print the guide for any published year, and can try an income of their own.
 
 ## Starting it
     ADMIN_EMAIL=you@example.com ADMIN_PASSWORD=… stet run --watch    # then open http://127.0.0.1:8081
 
 That needs Node 22.15 or later. Sign in, and under People invite one of the technical staff and a writer, since an admin can't do their jobs. With no mail settings, `stet run` prints each invitation, and a release does so if you set SMTP=log. Any admin can demote or disable another.
+
+Admins are trusted with invitations. One can invite a second address of their own, under any name, as technical staff or a writer, and so change rates and examples. The history then shows that name, and not theirs.
 
 NOTES.md has the rules and the open questions. The arithmetic is in share/, the server in src/ and the page in site/. Start reading at share/bands.stet, src/state.stet and src/access.stet.
 
@@ -23,11 +25,13 @@ NOTES.md has the rules and the open questions. The arithmetic is in share/, the 
 | 3 | The review of a year lists every saved example, as a miss exactly when its income for that year misses its point. The count of misses for each year, and each example's missed years, are right by the same test. The range for a purpose has every income that would work and no other, and the suggested income is in it. | The wording of a range or a reason, and the list of misses for bands that are still being typed, are only tested. |
 | 4, 9 | No change lets anyone but technical staff alter a year's rates or status, or anyone but a writer alter an example or its incomes. | Incomes come and go with a whole year, which technical staff start and delete. |
 | 5, reading | The guide's two queries give a visitor or a reader the same answers and refusals, whatever the drafts and the history hold. The staff's eleven queries about years and examples refuse a reader in the same way whatever those hold. | A new query has to be added to src/hidden_drafts.stet. Other routes, and the refusals of mutations, are only tested. Timing isn't checked. |
-| 5, writing | A new year begins with the incomes of the latest published year before it, or with none. A change to one year leaves the other years and the examples alone, and sets at most one income in a year that's already there. Mending saves just the income that was sent. Deleting an example clears its income from every year, and changes nothing else in them. | A new mutation could still copy one draft income at a time, so it needs a claim like that of `incomes.set`. |
+| 5, writing | A new year begins with the chosen incomes of the latest published year before it, or with none, and with none fixed. Apart from fixing incomes at what they were, a change to one year leaves the other years and the examples alone, and sets at most one income in a year that's already there. Mending saves just the income that was sent. Deleting an example clears its income from every year, and changes nothing else in them. | A new mutation could still copy one draft income at a time, so it needs a claim like that of `incomes.set`. |
 | 6 | The guide gives the year that was asked for, or the published one nearest to today's. It has that year's rates, and exactly the published examples that make their point in it, each with its income for that year. | Which tax year today is in is only tested. |
-| 7 | A year is published exactly as drafted, its rates don't change while it's published, and withdrawing it keeps its rates and incomes. | |
+| 7 | A year is published with exactly the draft's rates and incomes, its rates don't change while it's published, and withdrawing it keeps its rates and incomes. | |
 | 8 | Each change to a year's rates or status adds exactly one entry to its history, with the right person, time, action and rates. Nothing else adds one, and none is edited or removed. Staff are sent all of a year's entries, and no others, and a list of just the years that have a history and are gone. | Their order, and that none is sent twice, are only tested. |
 | 10 | Saving, publishing, withdrawing, deleting and mending are refused unless what the person saw is still what's saved. If it is, and their role, the year's status and the income allow the step, it's accepted and does what they asked. | NOTES.md says what counts as a change. That the page sends what it showed is only tested. |
+| 11 | Publishing a year or an example fixes the income of each pair that's then both published, at what it was. It stays fixed while both exist. It changes only when a writer sets that one income and nothing else, and saving an example changes no year. An example is published only if the writer's list of the years and incomes that visitors will see is right. | That the question shows that list is only tested. So is finding the years to fix in a guide that was saved before this rule. |
+| 12 | A year is published, withdrawn or deleted only if its history has as many entries as the person saw. By rule 8, nothing has then been done to its rates or status since. | That the page sends what it showed is only tested. |
 
 It's also proved that an example's number is never used again, and that the lists of years in the guide, the rates and the editor have each year that the person may see, as it's saved.
 
@@ -42,9 +46,16 @@ Each rule in src/state.stet is checked on every change, and a change that breaks
 - That each role's links lead somewhere, that a form saves to the year that it opened at, and that unsaved work isn't dropped without a question. A new form has to be added to the tables in src/year_scenes.tests and src/typing_scenes.tests.
 - That each rule in src/state.stet refuses a change that breaks it.
 - People acting at once. src/race_scenes.tests makes any three of the eight changes to an existing year and example, in every order, and compares the server with a plain model. It also sends each three at once, where the server's own scheduling is only sampled, in about eight runs each.
+- Each year's incomes, against a plain model over long runs of random steps, in src/income_model.tests.
+- That a published year prints the same for everyone. Those tests need Chromium.
 - Lost replies, crashes, and a guide of 40 years and 200 examples.
 
-Nothing stops a writer from typing a draft's figure into a published example's wording or incomes. The editor warns of amounts and rates that are typed into the wording as digits, and says nothing of an income.
+## What can still hint at a draft
+- **Wording,** which shows at once in every published year. The editor warns of amounts and rates that are typed into it as digits.
+- **A new example's income,** which goes to the years that are already published. Publish asks first, and names each year and income.
+- **A usual income that two drafts share.** If it was chosen for one, it goes out when the other is published.
+
+Nor does anything stop a writer from choosing a draft's figure for a published year.
 
 ## Ready-made parts
 The lists of examples, years and people use extra/data_table. A working is a plain table, since it has a fixed order and a row of totals, and has to stay in columns on a phone. The rates form doesn't use data_table's grid, since a year's bands are checked and saved together. The history doesn't use extra/diff_view, which is made for files and documents, where this has a few lines in a narrow column.
@@ -55,6 +66,6 @@ Stet's pages are experimental, and `stet doc KNOWN.pages` lists their known bugs
 For a hosting service, run `stet release --verify --target x86_64-linux-gnu` and then `stet deploy docker`, which adds a Dockerfile and out/backup. Ship everything in out/, and give it these settings. `stet doc DEPLOY BACKUPS` has the rest.
 - HOST=0.0.0.0 serves other machines, and PORT is 8080 by default. HOSTS lists the names that people call it by, separated by commas, such as notes.example.com or a router's nas.lan or nas.fritz.box. The server refuses any other, apart from an address or a local name such as localhost.
 - STET_BEHIND_PROXY=https says that a proxy in front of it handles TLS. With no proxy, as on a local network, set it to `none`. Passwords and cookies then travel unencrypted.
-- DATA is the folder that it saves in, which has to be on a disk that lasts. After the first start, set DATA_THERE=1, so that it won't start empty if that disk is missing. Back it up with `out/backup --from FOLDER --to NEW_FOLDER`, and never with cp.
+- DATA is the folder that it saves in, which has to be on a disk that lasts. After the first start, set DATA_THERE=1, so that it won't start empty if that disk is missing. Back it up with `out/backup --from FOLDER --to NEW_FOLDER`, and never with cp. Do that before upgrading a guide from before rule 11, since the first start fixes its incomes, and the older build then can't open it.
 - ADMIN_EMAIL and ADMIN_PASSWORD add an admin. Use an address that's yours, since its mail can reset the password. If no admin can sign in, a new address adds another.
 - SMTP is the mail relay's HOST:PORT, and SMTP_LOGIN is user:password@HOST if it needs a login. MAIL_FROM is the sender's address, and SITE_URL is where a mail's links lead.
