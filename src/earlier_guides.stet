@@ -15,7 +15,7 @@ pub fn fix_incomes() {
 }
 
 // Such a guide doesn't say when each example was published. So a withdrawn year is taken to have
-// had all that are published now, which can't give a draft away.
+// had all that are published now, since leaving one free could give a draft away.
 fn years_to_fix(db: State) -> List<Int> {
   if db.has_fixed_incomes { return [] }
   db.published.all().keys() + db.drafts.all().keys().filter(year => was_withdrawn(db, year))

@@ -117,7 +117,8 @@ fn deleting_warning(found: Report?) -> Text {
   match items.count(item => item.placement.income != item.placement.usual_income) {
     0 => ""
     1 => "1 example's income will be lost, since it differs from the usual one in this year."
-    count => "{count} examples' incomes will be lost, since they differ from the usual ones in this year."
+    count =>
+      "{count} examples' incomes will be lost, since they differ from the usual ones in this year."
   }
 }
 
