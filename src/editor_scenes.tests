@@ -142,23 +142,22 @@ test "however much of a placeholder is typed, Enter completes it or begins a new
     tab = open_office().1.open_tab("/examples/1/edit")
     field = each("The situation", "What to notice")
     tags = Placeholder.all.map(it => Text(it.tag))
-    for tag in tags {
-      for size in 1..=tag.size {
-        typed = tag[..size]
-        tab.type(field, "It's {typed}")
-        tab.press("enter")
+    tag = tags[each(0..tags.size)]
+    for size in 1..=tag.size {
+      typed = tag[..size]
+      tab.type(field, "It's {typed}")
+      tab.press("enter")
 
-        // The list follows one word, so it's gone after a space.
-        if typed == tag or typed.has(' ') {
-          expect tab.value(field) == "It's {typed}\n"
-          continue
-        }
-
-        completed = tags.first_where(it => it.starts_with(typed)) else panic("its own tag does")
-        expect tab.value(field) == "It's {completed}"
-        tab.press("enter")
-        expect tab.value(field) == "It's {completed}\n"
+      // The list follows one word, so it's gone after a space.
+      if typed == tag or typed.has(' ') {
+        expect tab.value(field) == "It's {typed}\n"
+        continue
       }
+
+      completed = tags.first_where(it => it.starts_with(typed)) else panic("its own tag does")
+      expect tab.value(field) == "It's {completed}"
+      tab.press("enter")
+      expect tab.value(field) == "It's {completed}\n"
     }
   })
 }
