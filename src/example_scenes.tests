@@ -32,7 +32,7 @@ test "a writer changes one year's income, and then goes back to the usual one" {
     tab.click("Use in 2026–27 for example 1")
     expect tab.texts(css(".years .income")) == ["$50,000", "$70,000"]
     expect tab.texts(css("tfoot .tax")) == ["$14,020.00"]
-    tab.click("Go back to the usual $50,000")
+    tab.click("Use the usual $50,000")
     expect tab.texts(css(".years .income")) == ["$50,000", "$50,000"]
   })
 }

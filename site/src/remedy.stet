@@ -75,7 +75,7 @@ view IncomeForm(placement: Placement, range: Incomes) {
             announce()
           }
         >
-          "Go back to the usual {dollars(placement.usual_income)}"
+          "Use the usual {dollars(placement.usual_income)}"
         </button>
       }
     </fieldset>
