@@ -3,6 +3,12 @@ import time
 
 pub type TaxYear = Int where 1900 <= it <= 2999, "Enter the year in which it ends, such as 2028."
 
+// The years that an example is in the guide for. Either end may be left open.
+pub data Span { first: TaxYear? = none, last: TaxYear? = none }
+  where (first else 1900) <= (last else 2999), "The first year can't be after the last."
+
+pub fn Span.has(self, year: Int) -> Bool { (@first else year) <= year <= (@last else year) }
+
 // As in "2026–27".
 pub fn label(year: Int) -> Text { "{year - 1}–{(year % 100).zero_pad(2)}" }
 
@@ -22,6 +28,8 @@ pub fn nearest(years: [Int], wanted: Int) -> Int? {
 expect label(2027) == "2026–27" and label(2000) == "1999–00"
 expect nearest([2029, 2027, 2025], 2027) == 2027 and nearest([2029, 2025], 2027) == 2025
 expect nearest([], 2027) is none
+expect [2026, 2027, 2028].filter(year => Span { first: 2027 }.has(year)) == [2027, 2028]
+expect [2026, 2027, 2028].filter(year => Span { last: 2027 }.has(year)) == [2026, 2027]
 
 test "the year turns at midnight in New Zealand, and not in UTC" {
   midnight = time.parse("2027-04-01T00:00:00+13:00") else panic("that's a time")

@@ -3,6 +3,7 @@ import server/access_test { Customer }
 import server/scenarios { TestClient, anonymous }
 import server/two_worlds
 import ../share/bands { Rates, new_scale, old_scale }
+import ../share/tax_year { Span }
 import ./account { joined, signed_in }
 import ./examples { details_of, publish_example, set_published }
 import ./incomes { open_office, seen_placement, set_income }
@@ -121,7 +122,8 @@ fn remove_year(technical: TestClient, year: Int) {
 fn use_examples(writer: TestClient, year: Int) {
   // Publishing an example names the years that will show it, and the two users' requests have to be
   // alike. So this misses its point in every year until it's mended.
-  details = details_of("Aroha", :reaches, :third, 45_000)
+  var details = details_of("Aroha", :reaches, :third, 45_000)
+  details.span = Span { first: 2000, last: 2100 }
   set_income(writer, publish_example(writer, details), year, 60_000)
   number = publish_example(writer, details)
   set_published(writer, number, false)

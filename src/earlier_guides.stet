@@ -29,9 +29,9 @@ fn was_withdrawn(db: State, year: Int) -> Bool {
 
 fn fix_year(edit db: State, year: Int) {
   if db.published.get(year) is some(edition) {
-    db.published.put(year, fixing.with_incomes_fixed(db, edition))
+    db.published.put(year, fixing.with_incomes_fixed(db, year, edition))
   } else if db.drafts.get(year) is some(row)
       and row.read(private_rows.read_as(office)) is some(draft) {
-    db.drafts.put(year, Private(office, fixing.with_incomes_fixed(db, draft)))
+    db.drafts.put(year, Private(office, fixing.with_incomes_fixed(db, year, draft)))
   }
 }

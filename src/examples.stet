@@ -3,6 +3,7 @@ import calls { Edit, Seen }
 import fields
 import server/backend { User }
 import ../share/figures { Income }
+import ../share/tax_year { Span }
 import ../share/wording { Wording }
 import ./access
 import ./facts
@@ -12,7 +13,7 @@ import ./rules
 import ./state { Edition, State }
 
 // What a writer enters. `income` is the usual one, for years where none is fixed or chosen.
-pub data Details { wording: Wording, income: Income }
+pub data Details { wording: Wording, income: Income, span: Span = Span {} }
 
 // `own_incomes` has those that were chosen for a year, or fixed at another than the usual one.
 pub data Example {
@@ -35,7 +36,7 @@ pub data Summary {
 pub Summary is fields.Fields
 
 fn Details.new(saved: state.Example) -> Details {
-  Details { wording: saved.wording, income: saved.usual_income }
+  Details { wording: saved.wording, income: saved.usual_income, span: saved.span }
 }
 
 fn shown(db: State, user: User, number: Int, saved: state.Example) -> Example {
@@ -53,7 +54,7 @@ export query list(user: User, db: State) -> List<Summary> {
         result[at].number == number and every year: Int {
           result[at].missed_years.has(year)
             == (facts.edition(db, year) is some(saved)
-              and not facts.makes_its_point(saved, number, example))
+              and facts.is_a_miss(year, saved, number, example))
         }
       }
   }
@@ -67,13 +68,13 @@ fn summarize(number: Int, example: state.Example, editions: [(Int, Edition)]) ->
   claim result.number == number
   claim every year: Int {
     result.missed_years.has(year) == any (listed, edition) in editions {
-      listed == year and not facts.makes_its_point(edition, number, example)
+      listed == year and facts.is_a_miss(year, edition, number, example)
     }
   }
 
   var missed_years = List<Int>()
   for (year, edition) in editions {
-    if not edition.suits(number, example) { missed_years.push(year) }
+    if example.span.has(year) and not edition.suits(number, example) { missed_years.push(year) }
   }
 
   Summary {
@@ -108,6 +109,7 @@ export mutation add(user: User, edit db: State, details: Details) -> Int {
     wording: details.wording,
     usual_income: details.income,
     is_published: false,
+    span: details.span,
   }
 
   db.examples.insert(db.last_example_number, example)
@@ -120,17 +122,20 @@ export mutation save(user: User, edit db: State, number: Int, change: Edit<Detai
   claim succeeds
     == (facts.has_role(user, :writer) and has_row(old db, number, sent.was, is_published))
   claim if succeeds {
-    has_row(db, number, sent.now, is_published) and facts.only_example_changed(old db, db, number)
+    has_row(db, number, sent.now, is_published) and was_fixed(old db, db, number)
   }
 
   saved = access.example(db, user, number, :write_examples)
   details = change.over(Details(saved))
-  db.examples.put(number, state.Example {
+  updated = state.Example {
     ..saved,
     wording: details.wording,
     usual_income: details.income,
-  })
+    span: details.span,
+  }
 
+  db.examples.put(number, updated)
+  fixing.fix_in_published_years(edit db, number, updated)
   details
 }
 
@@ -156,23 +161,25 @@ export mutation publish(
   claim if succeeds {
     every year: Int {
       db.published.row(year) is none
-        or rules.only_fixes(old db, (old db).published.row(year), db.published.row(year))
+        or rules.only_fixes(db, (old db).published.row(year), db.published.row(year))
     }
   }
 
   (number, saved) = to_decide_on(db, user, seen)
   told.check_unchanged(incomes.public_by_year(db, number, saved))
-  db.examples.put(number, state.Example { ..saved, is_published: true })
-  fixing.fix_in_published_years(edit db, number, saved)
+  published = state.Example { ..saved, is_published: true }
+  db.examples.put(number, published)
+  fixing.fix_in_published_years(edit db, number, published)
 }
 
-// Whether the example's income was fixed in each published year, and the rest was left alone.
+// Whether the example was fixed in each published year that it's now published in, and the rest was
+// left alone.
 spec fn was_fixed(before: State, after: State, number: Int) -> Bool {
-  example = before.examples.row(number) else return false
+  example = after.examples.row(number) else return false
   after.examples.differs_only_at(before.examples, number)
     and identical(after.drafts, before.drafts)
     and every year: Int {
-      facts.fixes_one(number, example, before.published.row(year), after.published.row(year))
+      facts.fixes_one(number, example, year, before.published.row(year), after.published.row(year))
     }
 }
 
@@ -228,6 +235,10 @@ spec fn is_saved(db: State, example: Example) -> Bool {
 }
 
 spec fn has_row(db: State, number: Int, details: Details, is_published: Bool) -> Bool {
-  db.examples.row(number)
-    == state.Example { wording: details.wording, usual_income: details.income, is_published }
+  db.examples.row(number) == state.Example {
+    wording: details.wording,
+    usual_income: details.income,
+    is_published,
+    span: details.span,
+  }
 }

@@ -28,7 +28,7 @@ pub fn seen_example(staff: TestClient, number: Int) -> Seen<Example> {
 // What the page would tell a writer before they publish it.
 pub fn told_of(staff: TestClient, number: Int) -> Seen<Map<Int, Income>> {
   public = staff.send(Server.incomes.by_year(number))
-    .filter(it => not it.is_draft and it.purpose.is_met(it.scale, it.income))
+    .filter(it => not it.is_draft and it.is_in_span and it.purpose.is_met(it.scale, it.income))
   Seen.of(Map.of(public, it => (it.year, it.income)))
 }
 

@@ -63,10 +63,21 @@ pub spec fn makes_its_point(in_year: Edition, number: Int, example: Example) -> 
   example.wording.purpose.is_shown_by(in_year.rates.scale, income_in(in_year, number, example))
 }
 
+// Whether the year is neither before the example's first nor after its last.
+pub spec fn is_in_span(example: Example, year: Int) -> Bool {
+  (if example.span.first is some(first) { year >= first })
+    and (if example.span.last is some(last) { year <= last })
+}
+
+pub spec fn is_a_miss(year: Int, in_year: Edition, number: Int, example: Example) -> Bool {
+  is_in_span(example, year) and not makes_its_point(in_year, number, example)
+}
+
 // The income that visitors read in this year while the example is published, if they see it at all.
 pub spec fn public_income(db: State, year: Int, number: Int) -> Income? {
   (some(in_year), some(example)) =
     (db.published.row(year), db.examples.row(number)) else return none
+  if not is_in_span(example, year) { return none }
   if makes_its_point(in_year, number, example) { income_in(in_year, number, example) } else { none }
 }
 
@@ -91,11 +102,13 @@ pub spec fn only_example_changed(before: State, after: State, number: Int) -> Bo
     and after.examples.differs_only_at(before.examples, number)
 }
 
-// Whether a year is as it was, except that every published example's income is now fixed.
-pub spec fn fixes_all(db: State, was: Edition?, now: Edition?) -> Bool {
+// Whether a year is as it was, except that each example that's published in it is now fixed.
+pub spec fn fixes_all(db: State, year: Int, was: Edition?, now: Edition?) -> Bool {
   (some(earlier), some(later)) = (was, now) else return was is none and now is none
   later.rates == earlier.rates and later.incomes == earlier.incomes and every number: Int {
-    if db.examples.row(number) is some(example) and example.is_published {
+    if db.examples.row(number) is some(example)
+        and example.is_published
+        and is_in_span(example, year) {
       later.fixed.get(number) == income_in(earlier, number, example)
     } else {
       later.fixed.get(number) == earlier.fixed.get(number)
@@ -104,11 +117,21 @@ pub spec fn fixes_all(db: State, was: Edition?, now: Edition?) -> Bool {
 }
 
 // The same for just one example.
-pub spec fn fixes_one(number: Int, example: Example, was: Edition?, now: Edition?) -> Bool {
+pub spec fn fixes_one(
+  number: Int,
+  example: Example,
+  year: Int,
+  was: Edition?,
+  now: Edition?,
+) -> Bool {
   (some(earlier), some(later)) = (was, now) else return was is none and now is none
   later.rates == earlier.rates
     and later.incomes == earlier.incomes
-    and later.fixed.get(number) == income_in(earlier, number, example)
+    and (if example.is_published and is_in_span(example, year) {
+      later.fixed.get(number) == income_in(earlier, number, example)
+    } else {
+      later.fixed.get(number) == earlier.fixed.get(number)
+    })
     and every other: Int {
       other == number or later.fixed.get(other) == earlier.fixed.get(other)
     }

@@ -1,12 +1,12 @@
-// Once a year and an example are both published, the example's income in that year is fixed. So a
-// usual income that was chosen with a draft in mind never reaches a year that has gone out.
+// Once an example is published in a published year, its income there is fixed. So a usual income
+// that was chosen with a draft in mind never reaches a year that has gone out.
 import ./facts
 import ./rules
 import ./state { Edition, Example, State }
 
 // For a year that's being published.
-pub fn with_incomes_fixed(db: State, edition: Edition) -> Edition {
-  claim facts.fixes_all(db, edition, result)
+pub fn with_incomes_fixed(db: State, year: Int, edition: Edition) -> Edition {
+  claim facts.fixes_all(db, year, edition, result)
   claim rules.only_fixes(db, edition, result)  // for the proof of `State.rules`
 
   var going_out = copy edition
@@ -16,6 +16,7 @@ pub fn with_incomes_fixed(db: State, edition: Edition) -> Edition {
     invariant every other: Int {
       if db.examples.row(other) is some(it)
           and it.is_published
+          and facts.is_in_span(it, year)
           and has_number(examples[..done], other) {
         going_out.fixed.get(other) == facts.income_in(edition, other, it)
       } else {
@@ -23,7 +24,7 @@ pub fn with_incomes_fixed(db: State, edition: Edition) -> Edition {
       }
     }
 
-    if example.is_published { going_out.fix(number, example) }
+    if example.is_published_in(year) { going_out.fix(number, example) }
   }
 
   going_out
@@ -33,22 +34,32 @@ spec fn has_number(examples: [(Int, Example)], wanted: Int) -> Bool {
   any (number, _) in examples { number == wanted }
 }
 
-// For an example that's being published.
+// For an example that has just been published or saved.
 pub fn fix_in_published_years(edit db: State, number: Int, example: Example) {
   claim every year: Int {
-    facts.fixes_one(number, example, (old db).published.row(year), db.published.row(year))
+    facts.fixes_one(number, example, year, (old db).published.row(year), db.published.row(year))
   }
 
   years = db.published.all().keys()
   for done, year in years {
     invariant every other: Int {
       if years[..done].has(other) {
-        facts.fixes_one(number, example, (old db).published.row(other), db.published.row(other))
+        facts.fixes_one(
+          number,
+          example,
+          other,
+          (old db).published.row(other),
+          db.published.row(other),
+        )
       } else {
         identical(db.published.row(other), (old db).published.row(other))
       }
     }
 
-    _ = db.published.update(year, edition => edition.fix(number, example))
+    if not example.is_published_in(year) { continue }
+    var edition = db.published.get(year) else panic("its key was just listed")
+    if edition.fixed.get(number) == edition.income_of(number, example) { continue }
+    edition.fix(number, example)
+    db.published.put(year, edition)
   }
 }

@@ -40,12 +40,13 @@ export query for_year(user: User?, db: State, now: Now, wanted: Int?) -> Guide? 
     succeeds and is_nearest_published(db, result?.year, tax_year.containing(now))
   }
 
-  // It has that year's rates and incomes, and just the published examples that make their point.
+  // It has that year's rates and incomes, and just the published examples that are in it and make
+  // their point.
   claim if succeeds and result is some(guide) {
     facts.edition(db, guide.year) is some(saved)
       and guide.is_draft == not facts.is_published(db, guide.year)
       and guide.rates == saved.rates
-      and guide.entries == entries_due(db.examples.entries(), saved)
+      and guide.entries == entries_due(db.examples.entries(), guide.year, saved)
   }
 
   // No example is shown in a year where it misses its point.
@@ -57,16 +58,16 @@ export query for_year(user: User?, db: State, now: Now, wanted: Int?) -> Guide? 
 
   year = wanted else try tax_year.nearest(db.published.all().keys(), tax_year.containing(now))
   edition = access.edition(db, user, year)
-  entries = entries_for(db.examples.all().to_list(), edition)
+  entries = entries_for(db.examples.all().to_list(), year, edition)
   Guide { year, is_draft: not db.published.has(year), rates: edition.rates, entries }
 }
 
-fn entries_for(examples: [(Int, state.Example)], edition: Edition) -> List<Entry> {
-  claim result == entries_due(examples, edition)
+fn entries_for(examples: [(Int, state.Example)], year: Int, edition: Edition) -> List<Entry> {
+  claim result == entries_due(examples, year, edition)
 
   var entries = List<Entry>()
   for (number, example) in examples {
-    if example.is_published and edition.suits(number, example) {
+    if example.is_published_in(year) and edition.suits(number, example) {
       income = edition.income_of(number, example)
       entries.push(Entry { number, wording: example.wording, income })
     }
@@ -75,10 +76,12 @@ fn entries_for(examples: [(Int, state.Example)], edition: Edition) -> List<Entry
   entries
 }
 
-spec fn entries_due(examples: [(Int, state.Example)], edition: Edition) -> List<Entry> {
+spec fn entries_due(examples: [(Int, state.Example)], year: Int, edition: Edition) -> List<Entry> {
   examples
     .filter(((number, example)) => {
-      example.is_published and facts.makes_its_point(edition, number, example)
+      example.is_published
+        and facts.is_in_span(example, year)
+        and facts.makes_its_point(edition, number, example)
     })
     .map(((number, example)) => Entry {
       number,

@@ -16,6 +16,7 @@ pub data Placement {
   number: Int,
   year: Int,
   is_draft: Bool,
+  is_in_span: Bool,
   scale: Scale,
   purpose: Purpose,
   income: Income,
@@ -27,6 +28,7 @@ pub fn place(db: State, number: Int, example: Example, year: Int, edition: Editi
     number,
     year,
     is_draft: not db.published.has(year),
+    is_in_span: example.span.has(year),
     scale: edition.rates.scale,
     purpose: example.wording.purpose,
     income: edition.income_of(number, example),
@@ -46,6 +48,7 @@ pub spec fn placement_due(
     number,
     year,
     is_draft: not facts.is_published(db, year),
+    is_in_span: facts.is_in_span(example, year),
     scale: edition.rates.scale,
     purpose: example.wording.purpose,
     income: facts.income_in(edition, number, example),
@@ -98,7 +101,7 @@ fn special_in(edition: Edition, number: Int, usual: Income) -> Income? {
   if own != usual or edition.incomes.has(number) { own } else { none }
 }
 
-// The published years in which an example makes its point, with its income in each.
+// The published years that an example is in and makes its point in, with its income in each.
 pub fn public_by_year(db: State, number: Int, example: Example) -> Map<Int, Income> {
   proved require db.examples.row(number) == example
   claim every year: Int { result.get(year) == facts.public_income(db, year, number) }
@@ -112,7 +115,9 @@ pub fn public_by_year(db: State, number: Int, example: Example) -> Map<Int, Inco
     }
 
     edition = db.published.get(year) else panic("its key was just listed")
-    if edition.suits(number, example) { found[year] = edition.income_of(number, example) }
+    if example.span.has(year) and edition.suits(number, example) {
+      found[year] = edition.income_of(number, example)
+    }
   }
 
   found

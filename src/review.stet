@@ -9,7 +9,14 @@ import ./state { Edition, Example, State }
 // One example in one year.
 pub data Item { key number: Int, wording: Wording, is_published: Bool, placement: Placement }
 
-pub data Report { year: Int, is_draft: Bool, misses: List<Item>, fits: List<Item> }
+// `absent` has the examples whose first and last years leave this one out.
+pub data Report {
+  year: Int,
+  is_draft: Bool,
+  misses: List<Item>,
+  fits: List<Item>,
+  absent: List<Item>,
+}
 
 pub data MissCount { key year: Int, count: Int }
 
@@ -27,14 +34,14 @@ export query for_year(user: User, db: State, wanted: Int?) -> Report? {
     }
   }
 
-  // Every example is in one list or the other, by whether it makes its point in that year.
+  // Every example is in one of the lists, by whether it's in that year and makes its point there.
   claim if succeeds and result is some(found) {
     facts.edition(db, found.year) is some(saved)
       and found.is_draft == not facts.is_published(db, found.year)
-      and found.misses
-        == items_due(db, found.year, saved).filter(item => not makes_its_point(item.placement))
-      and found.fits
-        == items_due(db, found.year, saved).filter(item => makes_its_point(item.placement))
+      and found.misses == items_due(db, found.year, saved).filter(item => is_a_miss(item.placement))
+      and found.fits == items_due(db, found.year, saved).filter(item => is_a_fit(item.placement))
+      and found.absent
+        == items_due(db, found.year, saved).filter(item => not item.placement.is_in_span)
   }
 
   access.permit(user, :see_drafts)
@@ -58,16 +65,18 @@ export query miss_counts(user: User, db: State) -> List<MissCount> {
 
   examples = access.examples(db, user)
   counts = access.editions(db, user)
-    .map(((year, edition)) => MissCount { year, count: count_misses(examples, edition) })
+    .map(((year, edition)) => MissCount { year, count: count_misses(examples, year, edition) })
 
   counts.filter(it => it.count > 0)
 }
 
-fn count_misses(examples: [(Int, Example)], edition: Edition) -> Int {
+fn count_misses(examples: [(Int, Example)], year: Int, edition: Edition) -> Int {
   claim result
-    == examples.count(((number, example)) => not facts.makes_its_point(edition, number, example))
+    == examples.count(((number, example)) => facts.is_a_miss(year, edition, number, example))
 
-  examples.count(((number, example)) => not edition.suits(number, example))
+  examples.count(
+    ((number, example)) => example.span.has(year) and not edition.suits(number, example)
+  )
 }
 
 fn report(db: State, user: User, year: Int) -> Report {
@@ -79,22 +88,29 @@ fn report(db: State, user: User, year: Int) -> Report {
     placement: place(db, number, example, year, edition),
   })
 
-  (misses, fits) = sort_out(items)
-  Report { year, is_draft: not db.published.has(year), misses, fits }
+  (misses, fits, absent) = sort_out(items)
+  Report { year, is_draft: not db.published.has(year), misses, fits, absent }
 }
 
-// Returns the items that miss their point, and then the rest.
-fn sort_out(items: [Item]) -> (List<Item>, List<Item>) {
-  claim result.0 == items.filter(item => not makes_its_point(item.placement))
-  claim result.1 == items.filter(item => makes_its_point(item.placement))
+// Returns the items that miss their point, those that make it, and those that aren't in the year.
+fn sort_out(items: [Item]) -> (List<Item>, List<Item>, List<Item>) {
+  claim result.0 == items.filter(item => is_a_miss(item.placement))
+  claim result.1 == items.filter(item => is_a_fit(item.placement))
+  claim result.2 == items.filter(item => not item.placement.is_in_span)
 
-  var misses = List<Item>(), fits = List<Item>()
+  var misses = List<Item>(), fits = List<Item>(), absent = List<Item>()
   for item in items {
-    Placement { purpose, scale, income, .. } = item.placement
-    if purpose.is_met(scale, income) { fits.push(item) } else { misses.push(item) }
+    Placement { purpose, scale, income, is_in_span, .. } = item.placement
+    if not is_in_span {
+      absent.push(item)
+    } else if purpose.is_met(scale, income) {
+      fits.push(item)
+    } else {
+      misses.push(item)
+    }
   }
 
-  (misses, fits)
+  (misses, fits, absent)
 }
 
 spec fn items_due(db: State, year: Int, edition: Edition) -> List<Item> {
@@ -109,9 +125,13 @@ spec fn items_due(db: State, year: Int, edition: Edition) -> List<Item> {
 spec fn misses_in(db: State, year: Int) -> Int {
   edition = facts.edition(db, year) else return 0
   db.examples.entries()
-    .count(((number, example)) => not facts.makes_its_point(edition, number, example))
+    .count(((number, example)) => facts.is_a_miss(year, edition, number, example))
 }
 
-spec fn makes_its_point(placement: Placement) -> Bool {
-  placement.purpose.is_shown_by(placement.scale, placement.income)
+spec fn is_a_miss(placement: Placement) -> Bool {
+  placement.is_in_span and not placement.purpose.is_shown_by(placement.scale, placement.income)
+}
+
+spec fn is_a_fit(placement: Placement) -> Bool {
+  placement.is_in_span and placement.purpose.is_shown_by(placement.scale, placement.income)
 }

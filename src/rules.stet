@@ -3,7 +3,7 @@ import server/private_rows { Private, Reader }
 import server/saved_state { Tx }
 import ../share/bands { Rates }
 import ../share/figures { Income }
-import ./state { Action, Edition, Event, State }
+import ./state { Action, Edition, Event, Example, State }
 
 // Starting, publishing, withdrawing or deleting a year counts as changing its rates.
 pub fn rates_are_unchanged(before: State, after: State, reader: Reader) -> Bool {
@@ -84,20 +84,26 @@ pub fn incomes_are_set_singly(before: State, after: State, reader: Reader) -> Bo
 }
 
 // Whichever of a year and an example is published second fixes the example's income in that year.
+// So does moving a published example's first or last year to take it in.
 pub fn publishing_fixes_incomes(before: State, after: State) -> Bool {
-  by_year = after.published.all_changes(before.published, (_, was, now) => {
+  by_year = after.published.all_changes(before.published, (year, was, now) => {
     (none, some(edition)) = (was, now) else return true
     after.examples.all()
       .to_list()
-      .all(((number, example)) => not example.is_published or edition.fixed.has(number))
+      .all(((number, example)) => not example.is_published_in(year) or edition.fixed.has(number))
   })
 
   by_example = after.examples.all_changes(before.examples, (number, was, now) => {
-    if was?.is_published == true or now?.is_published != true { return true }
-    after.published.all().keys().all(year => is_fixed_in(after, year, number))
+    after.published.all().keys().all(year => {
+      goes_out(was, year) or not goes_out(now, year) or is_fixed_in(after, year, number)
+    })
   })
 
   by_year and by_example
+}
+
+fn goes_out(example: Example?, year: Int) -> Bool {
+  example is some(it) and it.is_published_in(year)
 }
 
 fn is_fixed_in(db: State, year: Int, number: Int) -> Bool {
@@ -111,14 +117,15 @@ pub fn fixed_incomes_stay(before: State, after: State, reader: Reader) -> Bool {
     (some(earlier), some(later)) = (was, now) else return true
     earlier.fixed.all((number, _) => later.fixed.has(number) or not after.examples.has(number))
       and later.fixed.all((number, _) => {
-        keeps_income(before, earlier, later, number) or is_one_choice(after, earlier, later, number)
+        keeps_income(after, earlier, later, number) or is_one_choice(after, earlier, later, number)
       })
   })
 }
 
-fn keeps_income(before: State, earlier: Edition, later: Edition, number: Int) -> Bool {
+// A year that has no income of its own has the usual one in `db`.
+fn keeps_income(db: State, earlier: Edition, later: Edition, number: Int) -> Bool {
   if earlier.own_income(number) is some(own) { return later.own_income(number) == own }
-  later.own_income(number) == before.examples.get(number)?.usual_income
+  later.own_income(number) == db.examples.get(number)?.usual_income
 }
 
 fn is_one_choice(after: State, earlier: Edition, later: Edition, number: Int) -> Bool {
@@ -129,15 +136,15 @@ fn is_one_choice(after: State, earlier: Edition, later: Edition, number: Int) ->
 }
 
 // More of them may have been fixed.
-fn has_same_incomes(before: State, earlier: Edition, later: Edition) -> Bool {
+fn has_same_incomes(db: State, earlier: Edition, later: Edition) -> Bool {
   earlier.incomes == later.incomes
     and earlier.fixed.all((number, _) => later.fixed.has(number))
-    and later.fixed.all((number, _) => keeps_income(before, earlier, later, number))
+    and later.fixed.all((number, _) => keeps_income(db, earlier, later, number))
 }
 
-pub fn only_fixes(before: State, was: Edition?, now: Edition?) -> Bool {
+pub fn only_fixes(db: State, was: Edition?, now: Edition?) -> Bool {
   (some(earlier), some(later)) = (was, now) else return false
-  earlier.rates == later.rates and has_same_incomes(before, earlier, later)
+  earlier.rates == later.rates and has_same_incomes(db, earlier, later)
 }
 
 // A change to a year leaves the other years and the examples alone, so it can't carry a draft's
@@ -145,7 +152,7 @@ pub fn only_fixes(before: State, was: Edition?, now: Edition?) -> Bool {
 // no example a new figure.
 pub fn years_change_alone(before: State, after: State, reader: Reader) -> Bool {
   all_edition_changes(before, after, reader, (year, was, now) => {
-    only_fixes(before, was, now)
+    only_fixes(after, was, now)
       or only_forgets(after, was, now)
       or (after.examples.all_changes(before.examples, (_, _, _) => false)
         and all_edition_changes(before, after, reader, (other, _, _) => other == year))

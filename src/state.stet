@@ -6,6 +6,7 @@ import server/saved_state
 import server/store
 import ../share/bands { Rates }
 import ../share/figures { Income }
+import ../share/tax_year { Span }
 import ../share/wording { Wording }
 import ./roles { Role }
 import ./rules
@@ -14,7 +15,15 @@ import ./rules
 pub type UserName = Text
   where not it.is_blank() and it.char_count() <= 100, "Enter a name of up to 100 characters."
 
-pub data Example { wording: Wording, usual_income: Income, is_published: Bool }
+pub data Example {
+  wording: Wording,
+  usual_income: Income,
+  is_published: Bool,
+  span: Span = Span {},
+}
+
+// Whether it goes out with this year, which then fixes it, even if it misses its point there.
+pub fn Example.is_published_in(self, year: Int) -> Bool { @is_published and @span.has(year) }
 
 // The guide for one tax year. Its incomes are by example number, and are kept here because they can
 // give a draft's limits away.
@@ -24,7 +33,7 @@ pub data Edition {
   // Those that were chosen in place of the usual income. A new year takes these over.
   incomes: Map<Int, Income> = Map(),
 
-  // Those of the examples that have been published at the same time as this year.
+  // Those of the examples that have been published in this year.
   fixed: Map<Int, Income> = Map(),
 }
 

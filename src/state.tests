@@ -3,6 +3,7 @@
 import ../share/bands { Scale }
 import ../share/figures { Rate }
 import ../share/purpose { Target }
+import ../share/tax_year { TaxYear }
 import ./examples { details_of }
 
 fn flat(rate: Rate) -> Edition {
@@ -368,4 +369,18 @@ test "a fixed income isn't lost at a withdrawal, given to a new year, or left by
   expect broken_by_fixing(:writer, [(2, 50_000)], db => db.examples.remove(1)) == ""
   expect broken_rule_in(fixed_book(), :writer, db => db.examples.remove(1))
     .contains("no income behind")
+}
+
+fn third_from(edit db: State, first: TaxYear) {
+  db.examples.put(3, Example { ..reaching(:first), span: Span { first } })
+}
+
+test "an example has to be fixed in just the published years that it enters" {
+  earlier: List<(Int, Income)> = [(1, 45_000), (2, 50_000)]
+  expect broken_by_fixing(:writer, earlier, db => third_from(edit db, 2028)) == ""
+
+  var before = fixed_book()
+  third_from(edit before, 2028)
+  expect broken_rule_in(before, :writer, db => third_from(edit db, 2027))
+    .contains("publishing fixes")
 }

@@ -125,7 +125,7 @@ export mutation publish(user: User, edit db: State, edit tx: Tx, seen: Seen<Year
   spec chosen = seen.value.year
   claim succeeds == (is_up_to_date(old db, user, seen.value) and seen.value.is_draft)
   claim if succeeds {
-    facts.fixes_all(db, facts.draft(old db, chosen), db.published.row(chosen))
+    facts.fixes_all(db, chosen, facts.draft(old db, chosen), db.published.row(chosen))
   }
 
   claim facts.only_year_changed(old db, db, chosen)
@@ -133,7 +133,7 @@ export mutation publish(user: User, edit db: State, edit tx: Tx, seen: Seen<Year
   (year, edition) = to_decide_on(db, user, seen)
   if db.published.has(year) { fail calls.invalid("This year is already published.") }
   db.drafts.remove(year)
-  db.published.insert(year, fixing.with_incomes_fixed(db, edition))
+  db.published.insert(year, fixing.with_incomes_fixed(db, year, edition))
   history.record(edit db, edit tx, year, :published, edition.rates)
 }
 

@@ -3,7 +3,7 @@ import drafts
 import editing { Draft }
 import router
 import ../../share/purpose { Aim, Target }
-import ../../share/tax_year
+import ../../share/tax_year { Span, TaxYear }
 import ../../share/wording { tags }
 import ../../src/examples { Details }
 import ../../src/incomes { Setting }
@@ -89,10 +89,11 @@ view EditExampleScreen(number: Int) at "/examples/{number}/edit" in Shell {
   </main>
 }
 
+// `settings` has the years from the example's first to its last.
 fn reach_of_usual_income(settings: [Setting]) -> Text {
   reached = settings.filter(it => it.own_income is none).map(it => tax_year.label(it.year))
   if settings.is_empty() {
-    return "It will be used once a year's rates have been entered."
+    return "It will be used once rates have been entered for one of its years."
   }
 
   if reached.size == settings.size { return "It's used in {reached.join(", ")}." }
@@ -105,6 +106,7 @@ fn reach_of_usual_income(settings: [Setting]) -> Text {
 
 view Fields(edit details: Draft<Details>, settings: List<Setting>) {
   live title = @details.wording.title.text()
+  live its_years = settings.filter(it => (@details.span.value() else Span {}).has(it.year))
 
   <div>
     <Field label="Title" value={edit @details.wording.title} required/>
@@ -134,7 +136,7 @@ view Fields(edit details: Draft<Details>, settings: List<Setting>) {
       value={edit @details.income}
       required
     />
-    <small class="muted reach">{reach_of_usual_income(settings)}</small>
+    <small class="muted reach">{reach_of_usual_income(@its_years)}</small>
   </div>
   <ProseField
     id="story"
@@ -148,4 +150,28 @@ view Fields(edit details: Draft<Details>, settings: List<Setting>) {
     sample="Only [income in band] of it is taxed at [band rate]."
     prose={edit @details.wording.lesson}
   />
+  <div class="pair span">
+    <div>
+      <Field
+        label="First year, ending 31 March"
+        inputmode="numeric"
+        value={edit @details.span.first}
+      />
+      <YearHint year={@details.span.first.value() else none}/>
+    </div>
+    <div>
+      <Field
+        label="Last year, ending 31 March"
+        inputmode="numeric"
+        value={edit @details.span.last}
+      />
+      <YearHint year={@details.span.last.value() else none}/>
+    </div>
+  </div>
+}
+
+view YearHint(year: TaxYear?) {
+  <small class="muted">
+    if year is some(known) { "That's {tax_year.label(known)}." } else { "Optional, as in 2028." }
+  </small>
 }

@@ -2,21 +2,24 @@
 import editing { Draft }
 import ../../share/figures { Income }
 import ../../share/purpose { Purpose }
-import ../../share/tax_year
+import ../../share/tax_year { Span }
 import ../../share/wording { Wording }
 import ../../src/examples { Details }
 import ../../src/guide { YearChoice }
 import ../../src/incomes { Setting }
 import ./worked_example { WorkedExample }
-import ./year_picker { YearPicker }
+import ./year_picker { OutsideSpan, YearPicker }
 
 pub view Preview(details: Draft<Details>, settings: List<Setting>) {
   var year: Int? = none
+  live span = details.span.value() else Span {}
+  live its_years = settings.filter(it => @span.has(it.year))
 
   // A published year comes first, so that a draft's limits don't find their way into a new
   // example's income, which visitors will see.
   live chosen = settings.first_where(it => it.year == @year)
-    else settings.first_where(it => not it.is_draft)
+    else @its_years.first_where(it => not it.is_draft)
+    else @its_years.first()
     else settings.first()
 
   <div class="stack">
@@ -24,9 +27,10 @@ pub view Preview(details: Draft<Details>, settings: List<Setting>) {
       choices = settings.map(it => YearChoice { year: it.year, is_draft: it.is_draft })
       <YearPicker years={choices} chosen={setting.year} on.choose={@year = value}/>
       if details.wording.purpose.value() is some(purpose) {
-        if details.income.value() is some(income) {
-          <MissedYears purpose={purpose} usual_income={income} settings={settings}/>
+        if details.income.value() is some(income) and not @its_years.is_empty() {
+          <MissedYears purpose={purpose} usual_income={income} settings={@its_years}/>
         }
+        if not @span.has(setting.year) { <OutsideSpan year={setting.year}/> }
         <InYear details={details} purpose={purpose} setting={setting}/>
       } else {
         <p class="empty">"The top band has no limit, so no income fills it."</p>

@@ -11,6 +11,7 @@ import ./examples_screen { PublishedBadge }
 import ./layout { Shell, may }
 import ./remedy { Remedy }
 import ./worked_example { WorkedExample }
+import ./year_picker { OutsideSpan }
 
 view ExampleScreen(number: Int, year: Int? = none) at "/examples/{number}" in Shell {
   live me = await Server.account.me()
@@ -35,7 +36,11 @@ view ExampleScreen(number: Int, year: Int? = none) at "/examples/{number}" in Sh
     if @chosen is some(placement) {
       <div class="with-aside">
         <div class="stack">
-          <MissWarning placement={placement}/>
+          if placement.is_in_span {
+            <MissWarning placement={placement}/>
+          } else {
+            <OutsideSpan year={placement.year}/>
+          }
           <WorkedExample
             wording={@wording}
             income={placement.income}
@@ -82,7 +87,9 @@ view YearByYear(placements: List<Placement>, chosen: Int) {
       <a href="/examples/{it.number}?year={it.year}" aria-current={if it.year == chosen { "true" }}>
         <strong>{tax_year.label(it.year)}</strong>
         <span class="muted income">{dollars(it.income)}</span>
-        if it.purpose.is_met(it.scale, it.income) {
+        if not it.is_in_span {
+          <span class="status">"Not in this year"</span>
+        } else if it.purpose.is_met(it.scale, it.income) {
           <span class="status success">"Makes its point"</span>
         } else {
           <span class="status danger">"Misses"</span>
@@ -96,7 +103,9 @@ view Decisions(example: Example, placements: List<Placement>) {
   live decision = calls.deciding_on(example)
 
   fn publish() {
-    public = placements.filter(it => not it.is_draft and it.purpose.is_met(it.scale, it.income))
+    public = placements.filter(
+      it => not it.is_draft and it.is_in_span and it.purpose.is_met(it.scale, it.income)
+    )
     listed = public.map(it => "{dollars(it.income)} in {tax_year.label(it.year)}").join(", ")
 
     // allow(unchecked-edit): This is taken before the question, which spells it out.

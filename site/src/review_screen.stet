@@ -57,7 +57,8 @@ view ReviewScreen(year: Int? = none) at "/review" in Shell {
 fn headline(report: Report) -> Text {
   label = tax_year.label(report.year)
   match report.misses.size {
-    0 if report.fits.is_empty() => "There are no examples to check yet"
+    0 if report.fits.is_empty() and report.absent.is_empty() => "There are no examples to check yet"
+    0 if report.fits.is_empty() => "There are no examples to check in {label}"
     0 => "Every example makes its point in {label}"
     1 => "1 example misses its point in {label}"
     else => "{report.misses.size} examples miss their point in {label}"

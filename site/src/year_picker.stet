@@ -22,6 +22,12 @@ pub view DraftWarning(year: Int) {
   </p>
 }
 
+pub view OutsideSpan(year: Int) {
+  <p class="alert">
+    "{tax_year.label(year)} is outside this example's first and last years, so that year's guide leaves it out."
+  </p>
+}
+
 // Takes the place of a screen that has no year to show.
 pub view NoYear(heading: Str, children: view()) {
   <div class="empty">

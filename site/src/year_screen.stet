@@ -113,7 +113,7 @@ fn publishing_warning(misses: [Item]) -> Text {
 
 fn deleting_warning(found: Report?) -> Text {
   report = found else return ""
-  items = report.misses + report.fits
+  items = report.misses + report.fits + report.absent
   match items.count(item => item.placement.income != item.placement.usual_income) {
     0 => ""
     1 => "1 example's income will be lost, since it differs from the usual one in this year."

@@ -1,0 +1,145 @@
+// An example's first and last years. The taxes here were worked out by hand.
+import calls { Edit }
+import test_tabs { css, open_tab }
+import server/scenarios { TestClient }
+import ../share/bands { Scale, new_scale, scale_of }
+import ../share/tax_year { Span }
+import ./examples { Details, details_of, publish_example }
+import ./fixing_scenes { set_usual }
+import ./incomes { set_income }
+import ./main { play }
+import ./people { invited }
+import ./years { draft_year, publish_year, seen_year }
+
+with scenarios, test_tabs
+
+// The new scale, with another second band.
+pub fn six_bands() -> Scale {
+  scale_of([(15_600, 10.5), (30_000, 15), (53_500, 17.5), (78_100, 30), (180_000, 33)], 39)
+}
+
+// Aroha's $55,000 reaches the third band in 2025–26 and 2026–27, which are published, but not in
+// the draft for 2027–28, which adds a band. Returns one of the technical staff and a writer.
+pub fn new_band_office() -> (TestClient, TestClient) {
+  ((tama, _), (wiri, _)) = (invited("tama", :technical), invited("wiri", :writer))
+  var aroha = details_of("Aroha", :reaches, :third, 55_000)
+  aroha.wording.story = "She erns [income]."
+  aroha.wording.lesson = ""
+  _ = publish_example(wiri, aroha)
+  for year in [2026, 2027] { publish_year(tama, year, new_scale()) }
+  draft_year(tama, 2028, six_bands())
+  (tama, wiri)
+}
+
+pub fn set_span(writer: TestClient, number: Int, span: Span) {
+  was = writer.send(Server.examples.one(number)).details
+  _ = writer.send(Server.examples.save(number, Edit.of(was, Details { ..was, span })))
+}
+
+// The income and the tax of each example that a visitor reads.
+pub fn totals_in(year: Int) -> List<Text> { open_tab("/?year={year}").texts(css("tfoot td")) }
+
+const first_year = "First year, ending 31 March"
+const last_year = "Last year, ending 31 March"
+
+test "an example that starts in a draft is hidden from visitors until its first year is moved" {
+  play(() => {
+    (_, wiri) = new_band_office()
+    tab = wiri.open_tab("/examples/new")
+    tab.type("Title", "Hemi")
+    tab.type("Band", "the second band")
+    tab.type("Usual income, in dollars", "20,000")
+    tab.type(first_year, "2028")
+    expect tab.is_visible("That's 2027–28.") and tab.is_visible("It's used in 2027–28.")
+    tab.click("Save")
+    tab.click("Publish")
+    expect tab.is_visible("Published") and tab.texts(css("tfoot td")) == ["$20,000", "$2,298.00"]
+    expect tab.texts(css(".years .status"))
+      == ["Makes its point", "Not in this year", "Not in this year"]
+
+    visitor = open_tab("/?year=2026")
+    visitor.visit("/?year=2027")
+    for secret in ["Hemi", "20000"] { expect not visitor.received_text().contains(secret) }
+
+    tab.click("Edit")
+    tab.type(first_year, "2027")
+    tab.click("Save")
+    expect totals_in(2027) == ["$55,000", "$8,720.50", "$20,000", "$2,408.00"]
+    expect totals_in(2026) == ["$55,000", "$8,720.50"]
+
+    tab.click("Edit")
+    expect tab.has_text(css("form"), "It's used only in 2027–28. Every other year's income")
+    tab.type("Usual income, in dollars", "21,000")
+    tab.click("Save")
+    expect wiri.send(Server.incomes.by_year(2))[..2].map(it => it.income) == [21_000, 20_000]
+  })
+}
+
+test "a first year can't be after the last, however it's sent" {
+  play(() => {
+    (_, wiri) = new_band_office()
+    tab = wiri.open_tab("/examples/1/edit")
+    tab.type(first_year, "2027")
+    tab.type(last_year, "2026")
+    tab.click("Save")
+    expect tab.has_text(css("form"), "The first year can't be after the last.")
+    expect wiri.send(Server.examples.one(1)).details.span == Span {}
+
+    body = `{"details":{"wording":{"title":"Hemi","purpose":{},"story":"","lesson":""},"income":5,"span":{"first":2027,"last":2027}}}`
+    expect wiri.post("/_calls/examples/add", body.replace("2027}", "2026}")).status() == 400
+    expect wiri.post("/_calls/examples/add", body).status() == 200
+  })
+}
+
+test "outside its years, an example isn't listed or counted as a miss anywhere" {
+  play(() => {
+    (tama, wiri) = new_band_office()
+    tab = wiri.open_tab("/examples/1/edit")
+    expect tab.is_visible("It misses its point in 2027–28.")
+    tab.type(last_year, "2027")
+    expect tab.is_visible("It makes its point in every year.")
+    tab.click("Save")
+    expect tab.has_text(css(".alert"), "2027–28 is outside this example's first and last years")
+
+    tab.visit("/review")
+    expect tab.is_visible("There are no examples to check in 2027–28")
+    tab.visit("/review?year=2027")
+    expect tab.count(css(".other-years")) == 0
+    tab.visit("/examples")
+    expect tab.texts(css("tbody .badge")) == ["Published"]
+    tab.visit("/?year=2028")
+    expect not tab.screen().contains("Left out")
+
+    rates = tama.open_tab("/years/2028")
+    expect rates.is_visible("No example misses its point with these bands.")
+    rates.click("Publish 2027–28")
+    expect not rates.has_text(css("dialog"), "left out")
+  })
+}
+
+test "nothing new is fixed outside its years, and what it had there is kept for its return" {
+  play(() => {
+    (tama, wiri) = new_band_office()
+    draft_year(tama, 2029, new_scale())
+    set_income(wiri, 1, 2028, 40_000)
+    set_span(wiri, 1, Span { last: 2026 })
+    expect totals_in(2027).is_empty()
+    for year in [2028, 2029] { tama.send(Server.years.publish(seen_year(tama, year))) }
+    set_usual(wiri, 1, 60_000)
+
+    set_span(wiri, 1, Span {})
+    set_usual(wiri, 1, 70_000)
+    expect [2027, 2028, 2029].map(year => totals_in(year)[0]) == ["$55,000", "$40,000", "$60,000"]
+  })
+}
+
+test "deleting a draft warns of an income that's kept there for an example's return" {
+  play(() => {
+    (tama, wiri) = new_band_office()
+    set_income(wiri, 1, 2028, 40_000)
+    set_span(wiri, 1, Span { last: 2027 })
+    tab = tama.open_tab("/years/2028")
+    tab.click("Delete draft")
+    expect tab.has_text(css("dialog"), "1 example's income will be lost")
+  })
+}
