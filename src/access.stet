@@ -3,6 +3,7 @@
 import calls
 import server/backend { User }
 import server/private_rows { Private }
+import ../share/wording { Wording }
 import ./facts
 import ./roles
 import ./roles { Role }
@@ -36,7 +37,7 @@ pub fn permit(user: User, right: Right) {
   if not may(user, right) { fail calls.forbidden(right.refusal) }
 }
 
-// This is the only way for a query or a mutation to look inside a private row.
+// This and `own_wording` are the only ways for a query or a mutation to look inside a private row.
 pub fn open<T>(user: User?, stored: Private<T>) -> read T? {
   from stored
 
@@ -118,4 +119,14 @@ pub fn example(db: State, user: User, number: Int, right: Right) -> Example {
 pub fn examples(db: State, user: User) -> List<(Int, Example)> {
   permit(user, :see_drafts)
   db.examples.all().to_list()
+}
+
+// What a year has in place of an example's usual wording. Only staff get a draft's.
+pub fn own_wording(db: State, user: User?, year: Int, number: Int) -> Wording? {
+  spec may_see = facts.is_published(db, year) or facts.is_staff(user)
+  claim result == (if may_see { facts.own_wording(db, year, number) } else { none })
+
+  stored = try db.wordings.get((year, number))
+  if not db.published.has(year) and not may(user, :see_drafts) { return none }
+  stored.read(private_rows.read_as(office))?.wording
 }

@@ -96,6 +96,7 @@ test "the preview uses a year's own income where it has one" {
     set_income(wiri, 1, 2028, 60_000)
     tab = wiri.open_tab("/examples/1")
     tab.click("Edit")
+    tab.type("Tax year", "2026–27")
     expect tab.texts(css("tfoot td")) == ["$50,000", "$8,020.00"]
     tab.type("Tax year", "2027–28 (draft)")
     expect tab.texts(css("tfoot td")) == ["$60,000", "$10,220.50"]

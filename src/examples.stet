@@ -11,16 +11,20 @@ import ./fixing
 import ./incomes
 import ./rules
 import ./state { Edition, State }
+import ./wordings
 
-// What a writer enters. `income` is the usual one, for years where none is fixed or chosen.
+// What a writer enters. The wording and the income are the usual ones, for years where none is
+// fixed or chosen.
 pub data Details { wording: Wording, income: Income, span: Span = Span {} }
 
 // `own_incomes` has those that were chosen for a year, or fixed at another than the usual one.
+// `own_wordings` has those that differ from the usual wording.
 pub data Example {
   number: Int,
   details: Details,
   is_published: Bool,
   own_incomes: Map<Int, Income>,
+  own_wordings: Map<Int, Wording>,
 }
 
 // `missed_years` are those in which it misses its point.
@@ -40,8 +44,15 @@ fn Details.new(saved: state.Example) -> Details {
 }
 
 fn shown(db: State, user: User, number: Int, saved: state.Example) -> Example {
-  own_incomes = incomes.special_by_year(db, user, number, saved.usual_income)
-  Example { number, details: Details(saved), is_published: saved.is_published, own_incomes }
+  proved require facts.is_staff(user)
+
+  Example {
+    number,
+    details: Details(saved),
+    is_published: saved.is_published,
+    own_incomes: incomes.special_by_year(db, user, number, saved.usual_income),
+    own_wordings: wordings.special_by_year(db, user, number, saved.wording),
+  }
 }
 
 export query list(user: User, db: State) -> List<Summary> {
@@ -54,27 +65,34 @@ export query list(user: User, db: State) -> List<Summary> {
         result[at].number == number and every year: Int {
           result[at].missed_years.has(year)
             == (facts.edition(db, year) is some(saved)
-              and facts.is_a_miss(year, saved, number, example))
+              and facts.is_a_miss(db, year, saved, number, example))
         }
       }
   }
 
   examples = access.examples(db, user)
   editions = access.editions(db, user)
-  examples.map(((number, example)) => summarize(number, example, editions))
+  examples.map(((number, example)) => summarize(db, user, number, example, editions))
 }
 
-fn summarize(number: Int, example: state.Example, editions: [(Int, Edition)]) -> Summary {
+fn summarize(
+  db: State,
+  user: User,
+  number: Int,
+  example: state.Example,
+  editions: [(Int, Edition)],
+) -> Summary {
+  proved require facts.is_staff(user)
   claim result.number == number
   claim every year: Int {
     result.missed_years.has(year) == any (listed, edition) in editions {
-      listed == year and facts.is_a_miss(year, edition, number, example)
+      listed == year and facts.is_a_miss(db, year, edition, number, example)
     }
   }
 
   var missed_years = List<Int>()
   for (year, edition) in editions {
-    if example.span.has(year) and not edition.suits(number, example) { missed_years.push(year) }
+    if wordings.misses(db, user, year, edition, number, example) { missed_years.push(year) }
   }
 
   Summary {
@@ -132,6 +150,10 @@ export mutation save(user: User, edit db: State, number: Int, change: Edit<Detai
     wording: details.wording,
     usual_income: details.income,
     span: details.span,
+  }
+
+  if details.wording != saved.wording {
+    wordings.keep_in_fixed_years(edit db, user, number, saved.wording)
   }
 
   db.examples.put(number, updated)
@@ -206,9 +228,11 @@ export mutation delete(user: User, edit db: State, seen: Seen<Example>) {
   (number, _) = to_decide_on(db, user, seen)
   db.examples.remove(number)
   incomes.forget(edit db, user, number)
+  wordings.forget(edit db, user, number)
 }
 
-// Refuses if the example or its incomes have changed since the user saw them.
+// Refuses if the example, or its wording or income for any year, has changed since the user saw
+// them.
 fn to_decide_on(db: State, user: User, seen: Seen<Example>) -> (Int, state.Example) {
   claim if succeeds { is_up_to_date(db, user, seen.value) }
   claim if is_up_to_date(db, user, seen.value) and facts.office_owns_drafts(db) { succeeds }
@@ -230,7 +254,9 @@ spec fn is_up_to_date(db: State, user: User, saw: Example) -> Bool {
 spec fn is_saved(db: State, example: Example) -> Bool {
   has_row(db, example.number, example.details, example.is_published) and every year: Int {
     example.own_incomes.get(year)
-      == facts.special_income(db, year, example.number, example.details.income)
+        == facts.special_income(db, year, example.number, example.details.income)
+      and example.own_wordings.get(year)
+        == facts.special_wording(db, year, example.number, example.details.wording)
   }
 }
 

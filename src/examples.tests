@@ -56,8 +56,13 @@ test "an example starts unpublished, and its number is never used again" {
     kill()
     start([])
     expect same_call.send(Server.examples.add(aroha())) == 1
-    expect wiri.send(Server.examples.one(1))
-      == Example { number: 1, details: aroha(), is_published: false, own_incomes: Map() }
+    expect wiri.send(Server.examples.one(1)) == Example {
+      number: 1,
+      details: aroha(),
+      is_published: false,
+      own_incomes: Map(),
+      own_wordings: Map(),
+    }
 
     wiri.send(Server.examples.delete(seen_example(wiri, 1)))
     expect wiri.send(Server.examples.add(aroha())) == 2

@@ -3,6 +3,7 @@
 import server/backend { User }
 import server/private_rows
 import ../share/figures { Income }
+import ../share/wording { Wording }
 import ./roles { Role }
 import ./state { Edition, Event, Example, State, office }
 
@@ -59,8 +60,33 @@ pub spec fn income_in(in_year: Edition, number: Int, example: Example) -> Income
   if in_year.fixed.get(number) is some(fixed) { fixed } else { example.usual_income }
 }
 
-pub spec fn makes_its_point(in_year: Edition, number: Int, example: Example) -> Bool {
-  example.wording.purpose.is_shown_by(in_year.rates.scale, income_in(in_year, number, example))
+pub spec fn own_wording(db: State, year: Int, number: Int) -> Wording? {
+  (try db.wordings.row((year, number))).read(private_rows.read_as(office))?.wording
+}
+
+pub spec fn wording_in(db: State, year: Int, number: Int, example: Example) -> Wording {
+  if own_wording(db, year, number) is some(own) { own } else { example.wording }
+}
+
+// The same, but only if it isn't the usual wording.
+pub spec fn special_wording(db: State, year: Int, number: Int, usual: Wording) -> Wording? {
+  if edition(db, year) is none or own_wording(db, year, number) == usual { return none }
+  own_wording(db, year, number)
+}
+
+pub spec fn is_fixed(db: State, year: Int, number: Int) -> Bool {
+  edition(db, year) is some(in_year) and in_year.fixed.has(number)
+}
+
+pub spec fn makes_its_point(
+  db: State,
+  year: Int,
+  in_year: Edition,
+  number: Int,
+  example: Example,
+) -> Bool {
+  wording_in(db, year, number, example).purpose
+    .is_shown_by(in_year.rates.scale, income_in(in_year, number, example))
 }
 
 // Whether the year is neither before the example's first nor after its last.
@@ -69,8 +95,14 @@ pub spec fn is_in_span(example: Example, year: Int) -> Bool {
     and (if example.span.last is some(last) { year <= last })
 }
 
-pub spec fn is_a_miss(year: Int, in_year: Edition, number: Int, example: Example) -> Bool {
-  is_in_span(example, year) and not makes_its_point(in_year, number, example)
+pub spec fn is_a_miss(
+  db: State,
+  year: Int,
+  in_year: Edition,
+  number: Int,
+  example: Example,
+) -> Bool {
+  is_in_span(example, year) and not makes_its_point(db, year, in_year, number, example)
 }
 
 // The income that visitors read in this year while the example is published, if they see it at all.
@@ -78,7 +110,11 @@ pub spec fn public_income(db: State, year: Int, number: Int) -> Income? {
   (some(in_year), some(example)) =
     (db.published.row(year), db.examples.row(number)) else return none
   if not is_in_span(example, year) { return none }
-  if makes_its_point(in_year, number, example) { income_in(in_year, number, example) } else { none }
+  if makes_its_point(db, year, in_year, number, example) {
+    income_in(in_year, number, example)
+  } else {
+    none
+  }
 }
 
 pub spec fn event(db: State, key: (Int, Text)) -> Event? {
@@ -88,18 +124,29 @@ pub spec fn event(db: State, key: (Int, Text)) -> Event? {
 // ## What a change leaves alone
 
 pub spec fn only_year_changed(before: State, after: State, year: Int) -> Bool {
-  identical(after.examples, before.examples) and every other: Int {
-    if other != year {
-      identical(after.published.row(other), before.published.row(other))
-        and identical(after.drafts.row(other), before.drafts.row(other))
+  identical(after.examples, before.examples)
+    and (every key: (Int, Int) {
+      key.0 == year or identical(after.wordings.row(key), before.wordings.row(key))
+    })
+    and every other: Int {
+      if other != year {
+        identical(after.published.row(other), before.published.row(other))
+          and identical(after.drafts.row(other), before.drafts.row(other))
+      }
     }
-  }
 }
 
 pub spec fn only_example_changed(before: State, after: State, number: Int) -> Bool {
   identical(after.published, before.published)
     and identical(after.drafts, before.drafts)
+    and identical(after.wordings, before.wordings)
     and after.examples.differs_only_at(before.examples, number)
+}
+
+pub spec fn keeps_others_wordings(before: State, after: State, number: Int) -> Bool {
+  every key: (Int, Int) {
+    key.1 == number or identical(after.wordings.row(key), before.wordings.row(key))
+  }
 }
 
 // Whether a year is as it was, except that each example that's published in it is now fixed.

@@ -117,6 +117,7 @@ test "the editor judges each year by the income that it will really have" {
     expect tab.is_visible("It misses its point in 2027–28.")
     tab.type("Usual income, in dollars", "80,000")  // This is past 2026–27's third band.
     expect tab.is_visible("It makes its point in every year.")
+    tab.type("Tax year", "2026–27")
     expect totals(tab) == ["$55,000", "$8,720.50"]
     tab.type("Tax year", "2027–28 (draft)")
     expect totals(tab) == ["$80,000", "$15,560.00"]

@@ -8,10 +8,11 @@ import ../share/wording { Wording }
 import ./access
 import ./facts
 import ./state { Edition, State }
+import ./wordings
 
 pub data YearChoice { key year: Int, is_draft: Bool }
 
-// This leaves out the usual income, which may have been chosen with a draft in mind.
+// This leaves out the usual income and wording, which may have been chosen with a draft in mind.
 pub data Entry { key number: Int, wording: Wording, income: Income }
 
 pub data Guide { year: Int, is_draft: Bool, rates: Rates, entries: List<Entry> }
@@ -46,7 +47,7 @@ export query for_year(user: User?, db: State, now: Now, wanted: Int?) -> Guide? 
     facts.edition(db, guide.year) is some(saved)
       and guide.is_draft == not facts.is_published(db, guide.year)
       and guide.rates == saved.rates
-      and guide.entries == entries_due(db.examples.entries(), guide.year, saved)
+      and guide.entries == entries_due(db, db.examples.entries(), guide.year, saved)
   }
 
   // No example is shown in a year where it misses its point.
@@ -58,34 +59,47 @@ export query for_year(user: User?, db: State, now: Now, wanted: Int?) -> Guide? 
 
   year = wanted else try tax_year.nearest(db.published.all().keys(), tax_year.containing(now))
   edition = access.edition(db, user, year)
-  entries = entries_for(db.examples.all().to_list(), year, edition)
+  entries = entries_for(db, user, db.examples.all().to_list(), year, edition)
   Guide { year, is_draft: not db.published.has(year), rates: edition.rates, entries }
 }
 
-fn entries_for(examples: [(Int, state.Example)], year: Int, edition: Edition) -> List<Entry> {
-  claim result == entries_due(examples, year, edition)
+fn entries_for(
+  db: State,
+  user: User?,
+  examples: [(Int, state.Example)],
+  year: Int,
+  edition: Edition,
+) -> List<Entry> {
+  proved require facts.is_published(db, year) or facts.is_staff(user)
+  claim result == entries_due(db, examples, year, edition)
 
   var entries = List<Entry>()
   for (number, example) in examples {
-    if example.is_published_in(year) and edition.suits(number, example) {
-      income = edition.income_of(number, example)
-      entries.push(Entry { number, wording: example.wording, income })
+    if not example.is_published_in(year) { continue }
+    wording = wordings.in_year(db, user, year, number, example)
+    if edition.suits(number, example, wording.purpose) {
+      entries.push(Entry { number, wording, income: edition.income_of(number, example) })
     }
   }
 
   entries
 }
 
-spec fn entries_due(examples: [(Int, state.Example)], year: Int, edition: Edition) -> List<Entry> {
+spec fn entries_due(
+  db: State,
+  examples: [(Int, state.Example)],
+  year: Int,
+  edition: Edition,
+) -> List<Entry> {
   examples
     .filter(((number, example)) => {
       example.is_published
         and facts.is_in_span(example, year)
-        and facts.makes_its_point(edition, number, example)
+        and facts.makes_its_point(db, year, edition, number, example)
     })
     .map(((number, example)) => Entry {
       number,
-      wording: example.wording,
+      wording: facts.wording_in(db, year, number, example),
       income: facts.income_in(edition, number, example),
     })
 }

@@ -7,9 +7,11 @@ import ../share/bands { Scale }
 import ../share/figures { Income, dollars }
 import ../share/purpose { Purpose }
 import ../share/tax_year
+import ../share/wording { Wording }
 import ./access
 import ./facts
 import ./state { Edition, Example, State, office }
+import ./wordings
 
 // All that decides whether an example makes its point in one year.
 pub data Placement {
@@ -23,14 +25,21 @@ pub data Placement {
   usual_income: Income,
 }
 
-pub fn place(db: State, number: Int, example: Example, year: Int, edition: Edition) -> Placement {
+pub fn place(
+  db: State,
+  user: User,
+  number: Int,
+  example: Example,
+  year: Int,
+  edition: Edition,
+) -> Placement {
   Placement {
     number,
     year,
     is_draft: not db.published.has(year),
     is_in_span: example.span.has(year),
     scale: edition.rates.scale,
-    purpose: example.wording.purpose,
+    purpose: wordings.in_year(db, user, year, number, example).purpose,
     income: edition.income_of(number, example),
     usual_income: example.usual_income,
   }
@@ -50,7 +59,7 @@ pub spec fn placement_due(
     is_draft: not facts.is_published(db, year),
     is_in_span: facts.is_in_span(example, year),
     scale: edition.rates.scale,
-    purpose: example.wording.purpose,
+    purpose: facts.wording_in(db, year, number, example).purpose,
     income: facts.income_in(edition, number, example),
     usual_income: example.usual_income,
   }
@@ -75,7 +84,8 @@ export query by_year(user: User, db: State, number: Int) -> List<Placement> {
   }
 
   example = access.example(db, user, number, :see_drafts)
-  access.editions(db, user).map(((year, edition)) => place(db, number, example, year, edition))
+  access.editions(db, user)
+    .map(((year, edition)) => place(db, user, number, example, year, edition))
 }
 
 // The incomes that were chosen for an example, or fixed at another than its usual one, by year.
@@ -115,7 +125,8 @@ pub fn public_by_year(db: State, number: Int, example: Example) -> Map<Int, Inco
     }
 
     edition = db.published.get(year) else panic("its key was just listed")
-    if example.span.has(year) and edition.suits(number, example) {
+    purpose = wordings.in_year(db, none, year, number, example).purpose
+    if example.span.has(year) and edition.suits(number, example, purpose) {
       found[year] = edition.income_of(number, example)
     }
   }
@@ -123,8 +134,15 @@ pub fn public_by_year(db: State, number: Int, example: Example) -> Map<Int, Inco
   found
 }
 
-// What a year gives an example that's being written. `own_income` is one that's chosen or fixed.
-pub data Setting { year: Int, is_draft: Bool, scale: Scale, own_income: Income? }
+// What a year gives an example that's being written. Its own income and wording are those that are
+// chosen or fixed.
+pub data Setting {
+  year: Int,
+  is_draft: Bool,
+  scale: Scale,
+  own_income: Income? = none,
+  own_wording: Wording? = none,
+}
 
 // The newest year comes first. A new example has no number.
 export query settings(user: User, db: State, number: Int?) -> List<Setting> {
@@ -147,8 +165,15 @@ export query settings(user: User, db: State, number: Int?) -> List<Setting> {
 
   access.permit(user, :write_examples)
   access.editions(db, user).map(((year, edition)) => {
-    own_income = if number is some(known) { edition.own_income(known) } else { none }
-    Setting { year, is_draft: not db.published.has(year), scale: edition.rates.scale, own_income }
+    setting = Setting { year, is_draft: not db.published.has(year), scale: edition.rates.scale }
+    known = number else return setting
+    fixed_wording = if edition.fixed.has(known) { db.examples.get(known)?.wording } else { none }
+    own = access.own_wording(db, user, year, known)
+    Setting {
+      ..setting,
+      own_income: edition.own_income(known),
+      own_wording: if own is none { fixed_wording } else { own },
+    }
   })
 }
 
@@ -163,7 +188,7 @@ export mutation set(user: User, edit db: State, seen: Seen<Placement>, income: I
   (number, year) = (seen.value.number, seen.value.year)
   example = access.example(db, user, number, :write_examples)
   var edition = access.edition(db, user, year)
-  placement = place(db, number, example, year, edition)
+  placement = place(db, user, number, example, year, edition)
   seen.check_unchanged(placement)
   check_would_work(placement, income)
   if income == example.usual_income {

@@ -19,10 +19,11 @@ import ./people
 import ./routes
 import ./state { database }
 
-// Only access.open, the rules and the upgrade of an earlier guide, which returns nothing, can look
-// inside a private row, such as a draft year.
+// Only two functions in access.stet, the rules and the upgrade of an earlier guide, which returns
+// nothing, can look inside a private row, such as a draft year.
 claim never uses private_rows.read_as except [
   access.open,
+  access.own_wording,
   state.State.rules,
   earlier_guides.fix_incomes,
 ]

@@ -5,9 +5,16 @@ import ./access
 import ./facts
 import ./incomes { Placement, place, placement_due }
 import ./state { Edition, Example, State }
+import ./wordings
 
-// One example in one year.
-pub data Item { key number: Int, wording: Wording, is_published: Bool, placement: Placement }
+// One example in one year, with that year's wording.
+pub data Item {
+  key number: Int,
+  wording: Wording,
+  is_usual_wording: Bool,
+  is_published: Bool,
+  placement: Placement,
+}
 
 // `absent` has the examples whose first and last years leave this one out.
 pub data Report {
@@ -64,28 +71,39 @@ export query miss_counts(user: User, db: State) -> List<MissCount> {
   }
 
   examples = access.examples(db, user)
-  counts = access.editions(db, user)
-    .map(((year, edition)) => MissCount { year, count: count_misses(examples, year, edition) })
+  counts = access.editions(db, user).map(((year, edition)) => MissCount {
+    year,
+    count: count_misses(db, user, examples, year, edition),
+  })
 
   counts.filter(it => it.count > 0)
 }
 
-fn count_misses(examples: [(Int, Example)], year: Int, edition: Edition) -> Int {
+fn count_misses(
+  db: State,
+  user: User,
+  examples: [(Int, Example)],
+  year: Int,
+  edition: Edition,
+) -> Int {
+  proved require facts.is_staff(user)
   claim result
-    == examples.count(((number, example)) => facts.is_a_miss(year, edition, number, example))
+    == examples.count(((number, example)) => facts.is_a_miss(db, year, edition, number, example))
 
-  examples.count(
-    ((number, example)) => example.span.has(year) and not edition.suits(number, example)
-  )
+  examples.count(((number, example)) => wordings.misses(db, user, year, edition, number, example))
 }
 
 fn report(db: State, user: User, year: Int) -> Report {
   edition = access.edition(db, user, year)
-  items = access.examples(db, user).map(((number, example)) => Item {
-    number,
-    wording: example.wording,
-    is_published: example.is_published,
-    placement: place(db, number, example, year, edition),
+  items = access.examples(db, user).map(((number, example)) => {
+    wording = wordings.in_year(db, user, year, number, example)
+    Item {
+      number,
+      wording,
+      is_usual_wording: wording == example.wording,
+      is_published: example.is_published,
+      placement: place(db, user, number, example, year, edition),
+    }
   })
 
   (misses, fits, absent) = sort_out(items)
@@ -116,7 +134,8 @@ fn sort_out(items: [Item]) -> (List<Item>, List<Item>, List<Item>) {
 spec fn items_due(db: State, year: Int, edition: Edition) -> List<Item> {
   db.examples.entries().map(((number, example)) => Item {
     number,
-    wording: example.wording,
+    wording: facts.wording_in(db, year, number, example),
+    is_usual_wording: facts.wording_in(db, year, number, example) == example.wording,
     is_published: example.is_published,
     placement: placement_due(db, number, example, year, edition),
   })
@@ -125,7 +144,7 @@ spec fn items_due(db: State, year: Int, edition: Edition) -> List<Item> {
 spec fn misses_in(db: State, year: Int) -> Int {
   edition = facts.edition(db, year) else return 0
   db.examples.entries()
-    .count(((number, example)) => facts.is_a_miss(year, edition, number, example))
+    .count(((number, example)) => facts.is_a_miss(db, year, edition, number, example))
 }
 
 spec fn is_a_miss(placement: Placement) -> Bool {

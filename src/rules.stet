@@ -48,14 +48,19 @@ pub fn years_are_published_as_drafted(before: State, after: State, reader: Reade
   })
 }
 
-// This includes their incomes for each year, though those may come and go with a whole year.
+// This includes their incomes and wording for each year, though incomes may come and go with a
+// whole year, and wording may go with one.
 pub fn examples_are_unchanged(before: State, after: State, reader: Reader) -> Bool {
   same_incomes = all_edition_changes(before, after, reader, (_, was, now) => {
     (some(earlier), some(later)) = (was, now) else return true
     has_same_incomes(before, earlier, later)
   })
 
-  same_incomes and after.examples.all_changes(before.examples, (_, _, _) => false)
+  same_wordings = after.wordings.all_changes(before.wordings, ((year, _), _, now) => {
+    now is none and not has_year(after, year)
+  })
+
+  same_incomes and same_wordings and after.examples.all_changes(before.examples, (_, _, _) => false)
 }
 
 // A withdrawn year keeps all that it had. A new one has the incomes of the latest published year
@@ -72,12 +77,11 @@ pub fn drafts_begin_from_published(before: State, after: State, reader: Reader) 
 
 // So a year can't be given another's incomes in bulk.
 pub fn incomes_are_set_singly(before: State, after: State, reader: Reader) -> Bool {
-  all_edition_changes(before, after, reader, (_, was, now) => {
+  all_edition_changes(before, after, reader, (year, was, now) => {
     (some(earlier), some(later)) = (was, now) else return true
     later.incomes.all((number, income) => {
       if earlier.incomes.get(number) == income { return true }
-      example = after.examples.get(number) else return false
-      later.suits(number, example)
+      makes_its_point(after, reader, year, later, number)
         and later.incomes.all((other, own) => other == number or earlier.incomes.get(other) == own)
     })
   })
@@ -113,11 +117,13 @@ fn is_fixed_in(db: State, year: Int, number: Int) -> Bool {
 // An income is fixed at what it was, and stays fixed while its example exists. Only a choice of
 // that one income can change it. The rules above cover a year that's being published or withdrawn.
 pub fn fixed_incomes_stay(before: State, after: State, reader: Reader) -> Bool {
-  all_edition_changes(before, after, reader, (_, was, now) => {
+  all_edition_changes(before, after, reader, (year, was, now) => {
     (some(earlier), some(later)) = (was, now) else return true
     earlier.fixed.all((number, _) => later.fixed.has(number) or not after.examples.has(number))
       and later.fixed.all((number, _) => {
-        keeps_income(after, earlier, later, number) or is_one_choice(after, earlier, later, number)
+        keeps_income(after, earlier, later, number)
+          or (makes_its_point(after, reader, year, later, number)
+            and is_one_choice(earlier, later, number))
       })
   })
 }
@@ -128,9 +134,14 @@ fn keeps_income(db: State, earlier: Edition, later: Edition, number: Int) -> Boo
   later.own_income(number) == db.examples.get(number)?.usual_income
 }
 
-fn is_one_choice(after: State, earlier: Edition, later: Edition, number: Int) -> Bool {
-  example = after.examples.get(number) else return false
-  later.suits(number, example) and later.fixed.all((other, _) => {
+fn makes_its_point(db: State, reader: Reader, year: Int, edition: Edition, number: Int) -> Bool {
+  example = db.examples.get(number) else return false
+  wording = opened(db.wordings.get((year, number)), reader)?.wording else example.wording
+  edition.suits(number, example, wording.purpose)
+}
+
+fn is_one_choice(earlier: Edition, later: Edition, number: Int) -> Bool {
+  later.fixed.all((other, _) => {
     other == number or later.own_income(other) == earlier.own_income(other)
   })
 }
@@ -187,6 +198,31 @@ fn has_income(db: State, reader: Reader, year: Int, number: Int) -> Bool {
   edition.own_income(number) is not none
 }
 
+// So a year that's started again has no wording of its own, and nothing is left of a deleted
+// example.
+pub fn wordings_have_a_year_and_an_example(before: State, after: State) -> Bool {
+  by_wording = after.wordings.all_changes(before.wordings, ((year, number), _, now) => {
+    now is none or (has_year(after, year) and after.examples.has(number))
+  })
+
+  by_year = after.drafts.all_changes(before.drafts, (year, _, _) => {
+    has_year(after, year) or after.wordings.count_under(year) == 0
+  })
+
+  by_example = after.examples.all_changes(before.examples, (number, _, now) => {
+    now is not none or no_year_has_wording(after, number)
+  })
+
+  by_wording and by_year and by_example
+}
+
+fn no_year_has_wording(db: State, number: Int) -> Bool {
+  not db.published.all().keys().any(year => db.wordings.has((year, number)))
+    and not db.drafts.all().keys().any(year => db.wordings.has((year, number)))
+}
+
+fn has_year(db: State, year: Int) -> Bool { db.published.has(year) or db.drafts.has(year) }
+
 pub fn numbers_are_never_reused(before: State, after: State) -> Bool {
   (last_before, last_after) = (before.last_example_number, after.last_example_number)
   last_before <= last_after and after.examples.all_changes(before.examples, (number, was, _) => {
@@ -221,4 +257,4 @@ fn all_edition_changes(
     })
 }
 
-fn opened(draft: Private<Edition>?, reader: Reader) -> Edition? { (try draft).read(reader) }
+fn opened<T: Copy + Owned>(row: Private<T>?, reader: Reader) -> T? { (try row).read(reader) }

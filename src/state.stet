@@ -6,6 +6,7 @@ import server/saved_state
 import server/store
 import ../share/bands { Rates }
 import ../share/figures { Income }
+import ../share/purpose { Purpose }
 import ../share/tax_year { Span }
 import ../share/wording { Wording }
 import ./roles { Role }
@@ -33,7 +34,7 @@ pub data Edition {
   // Those that were chosen in place of the usual income. A new year takes these over.
   incomes: Map<Int, Income> = Map(),
 
-  // Those of the examples that have been published in this year.
+  // Those of the examples that have been published in this year. Their wording is fixed too.
   fixed: Map<Int, Income> = Map(),
 }
 
@@ -51,10 +52,13 @@ pub fn Edition.fix(edit self, number: Int, example: Example) {
   @fixed[number] = @income_of(number, example)
 }
 
-// Whether the example makes its point in this year.
-pub fn Edition.suits(self, number: Int, example: Example) -> Bool {
-  example.wording.purpose.is_met(@rates.scale, @income_of(number, example))
+// Whether the example's income in this year does what this purpose says.
+pub fn Edition.suits(self, number: Int, example: Example, purpose: Purpose) -> Bool {
+  purpose.is_met(@rates.scale, @income_of(number, example))
 }
+
+// What one year has in place of an example's usual wording.
+pub data OwnWording { wording: Wording }
 
 pub type Action = started | changed | published | withdrew | deleted
 
@@ -77,6 +81,10 @@ pub type State {
 
   pub examples: store.Table<Int, Example> = store.Table(),  // by number
   pub last_example_number: Int = 0,
+
+  // By tax year and example number, for the years that don't have the usual wording. These are kept
+  // out of the Edition, which is copied whole whenever it's read or saved.
+  pub wordings: store.Table<(Int, Int), Private<OwnWording>> = store.Table(),
 
   // This is false until earlier_guides.stet has been through the rows.
   pub has_fixed_incomes: Bool = false,
@@ -113,6 +121,7 @@ pub State is saved_state.Stored {
       drafts: _,
       examples: _,
       last_example_number: _,
+      wordings: _,
       has_fixed_incomes: _,
     } = after
 
@@ -170,6 +179,10 @@ pub State is saved_state.Stored {
     is_cleared = rules.deleted_examples_leave_no_income(before, after, reader)
     kept_cleared = tx.keeps_rule("a deleted example leaves no income behind", is_cleared)
     proved require kept_cleared
+
+    are_placed = rules.wordings_have_a_year_and_an_example(before, after)
+    kept_placed = tx.keeps_rule("a wording goes with its year or its example", are_placed)
+    proved require kept_placed
 
     is_unused = rules.numbers_are_never_reused(before, after)
     kept_unused = tx.keeps_rule("an example's number is never used again", is_unused)

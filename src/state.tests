@@ -384,3 +384,47 @@ test "an example has to be fixed in just the published years that it enters" {
   expect broken_rule_in(before, :writer, db => third_from(edit db, 2027))
     .contains("publishing fixes")
 }
+
+// ## Each year's wording
+
+fn word(edit db: State, year: Int, number: Int) {
+  db.wordings.put((year, number), Private(office, OwnWording { wording: reaching(:top).wording }))
+}
+
+// Example 3 has its own wording in the draft.
+fn worded_book() -> State {
+  var db = fixed_book()
+  word(edit db, 2028, 3)
+  db
+}
+
+test "only writers can change a year's wording" {
+  expect broken_rule_in(fixed_book(), :writer, db => word(edit db, 2028, 3)) == ""
+  role: Role = each(:reader, :technical, :admin)
+  expect broken_rule_in(fixed_book(), role, db => word(edit db, 2028, 3)).contains("only writers")
+  expect broken_rule_in(worded_book(), role, db => db.wordings.remove((2028, 3)))
+    .contains("only writers")
+}
+
+test "a wording needs its year and its example, and goes with either" {
+  for (year, number) in [(2029, 3), (2028, 4)] {
+    expect broken_rule_in(fixed_book(), :writer, db => word(edit db, year, number))
+      .contains("goes with")
+  }
+
+  is_cleared = each(true, false)
+  by_year = broken_rule_in(worded_book(), :technical, db => {
+    (year, due) = carry_out(edit db, :deleted)
+    record(edit db, year, "first", due)
+    if is_cleared { db.wordings.remove((2028, 3)) }
+  })
+
+  by_example = broken_rule_in(worded_book(), :writer, db => {
+    db.examples.remove(3)
+    if is_cleared { db.wordings.remove((2028, 3)) }
+  })
+
+  for broken in [by_year, by_example] {
+    expect if is_cleared { broken == "" } else { broken.contains("goes with") }
+  }
+}

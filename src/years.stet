@@ -165,6 +165,7 @@ export mutation delete(user: User, edit db: State, edit tx: Tx, seen: Seen<Year>
   }
 
   db.drafts.remove(year)
+  _ = db.wordings.remove_range(:under(year))
   history.record(edit db, edit tx, year, :deleted, edition.rates)
 }
 

@@ -65,7 +65,7 @@ async function publishExamples(writer) {
   const details = { wording, income: 1_000_000_000 };
   for (let count = 0; count < exampleCount; count++) {
     const number = await call(writer, "examples/add", { details });
-    const seen = { number, details, is_published: false, own_incomes: [] };
+    const seen = { number, details, is_published: false, own_incomes: [], own_wordings: [] };
     const [placement] = await call(writer, "incomes/by_year", { number });
     await call(writer, "examples/publish", { seen, told: [[placement.year, details.income]] });
     await call(writer, "incomes/set", { seen: placement, income: 999_999_999 });

@@ -57,7 +57,9 @@ view EditExampleScreen(number: Int) at "/examples/{number}/edit" in Shell {
     <hgroup>
       <h1>"Edit example {number}"</h1>
       if @example.is_published {
-        <p>"It's published, so visitors will see the wording that you save."</p>
+        <p>
+          "It's published, so its wording and income are fixed in the years that have gone out."
+        </p>
       }
     </hgroup>
     <div class="editor">
@@ -89,19 +91,19 @@ view EditExampleScreen(number: Int) at "/examples/{number}/edit" in Shell {
   </main>
 }
 
-// `settings` has the years from the example's first to its last.
-fn reach_of_usual_income(settings: [Setting]) -> Text {
-  reached = settings.filter(it => it.own_income is none).map(it => tax_year.label(it.year))
-  if settings.is_empty() {
+// Which of an example's years its usual income or wording reaches.
+fn reach_of(what: Str, its_years: [Setting], is_reached: fn(Setting) -> Bool) -> Text {
+  reached = its_years.filter(is_reached).map(it => tax_year.label(it.year))
+  if its_years.is_empty() {
     return "It will be used once rates have been entered for one of its years."
   }
 
-  if reached.size == settings.size { return "It's used in {reached.join(", ")}." }
+  if reached.size == its_years.size { return "It's used in {reached.join(", ")}." }
   if reached.is_empty() {
-    return "Every year's income is fixed or chosen, so only a year that's started later can use it."
+    return "Every year's {what} is fixed or chosen, so only a year that's started later can use it."
   }
 
-  "It's used only in {reached.join(", ")}. Every other year's income is fixed or chosen."
+  "It's used only in {reached.join(", ")}. Every other year's {what} is fixed or chosen."
 }
 
 view Fields(edit details: Draft<Details>, settings: List<Setting>) {
@@ -136,7 +138,7 @@ view Fields(edit details: Draft<Details>, settings: List<Setting>) {
       value={edit @details.income}
       required
     />
-    <small class="muted reach">{reach_of_usual_income(@its_years)}</small>
+    <small class="muted reach">{reach_of("income", @its_years, it => it.own_income is none)}</small>
   </div>
   <ProseField
     id="story"
@@ -150,6 +152,12 @@ view Fields(edit details: Draft<Details>, settings: List<Setting>) {
     sample="Only [income in band] of it is taxed at [band rate]."
     prose={edit @details.wording.lesson}
   />
+  <fieldset>
+    <legend>"The usual wording"</legend>
+    <small class="muted wording-reach">
+      {reach_of("wording", @its_years, it => it.own_wording is none)}
+    </small>
+  </fieldset>
   <div class="pair span">
     <div>
       <Field

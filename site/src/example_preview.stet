@@ -15,10 +15,13 @@ pub view Preview(details: Draft<Details>, settings: List<Setting>) {
   live span = details.span.value() else Span {}
   live its_years = settings.filter(it => @span.has(it.year))
 
-  // A published year comes first, so that a draft's limits don't find their way into a new
-  // example's income, which visitors will see.
+  live reached = @its_years.filter(it => it.own_wording is none)
+
+  // It opens where what's typed will show. A published year comes first, so that a draft's limits
+  // don't find their way into a new example's income, which visitors will see.
   live chosen = settings.first_where(it => it.year == @year)
-    else @its_years.first_where(it => not it.is_draft)
+    else @reached.first_where(it => not it.is_draft)
+    else @reached.first()
     else @its_years.first()
     else settings.first()
 
@@ -26,12 +29,20 @@ pub view Preview(details: Draft<Details>, settings: List<Setting>) {
     if @chosen is some(setting) {
       choices = settings.map(it => YearChoice { year: it.year, is_draft: it.is_draft })
       <YearPicker years={choices} chosen={setting.year} on.choose={@year = value}/>
-      if details.wording.purpose.value() is some(purpose) {
+      if as_typed(details.wording) is some(usual) {
         if details.income.value() is some(income) and not @its_years.is_empty() {
-          <MissedYears purpose={purpose} usual_income={income} settings={@its_years}/>
+          <MissedYears usual={usual.purpose} usual_income={income} settings={@its_years}/>
         }
         if not @span.has(setting.year) { <OutsideSpan year={setting.year}/> }
-        <InYear details={details} purpose={purpose} setting={setting}/>
+        <InYear
+          setting={setting}
+          wording={setting.own_wording else usual}
+          income={
+            if setting.own_income is none { details.income.value() } else { setting.own_income }
+          }
+        >
+          {caption(setting)}
+        </InYear>
       } else {
         <p class="empty">"The top band has no limit, so no income fills it."</p>
       }
@@ -41,20 +52,33 @@ pub view Preview(details: Draft<Details>, settings: List<Setting>) {
   </div>
 }
 
-view InYear(details: Draft<Details>, purpose: Purpose, setting: Setting) {
+// This is none if its purpose can't be.
+fn as_typed(wording: Draft<Wording>) -> Wording? {
+  Wording {
+    title: wording.title.value() else "Untitled",
+    purpose: try wording.purpose.value(),
+    story: wording.story.value() else "",
+    lesson: wording.lesson.value() else "",
+  }
+}
+
+fn caption(setting: Setting) -> Str {
+  match (setting.own_wording, setting.own_income) {
+    (none, none) => "Preview"
+    (none, some(_)) => "Preview, with this year's own income"
+    (some(_), none) => "Preview, with this year's own wording"
+    (some(_), some(_)) => "Preview, with this year's own wording and income"
+  }
+}
+
+view InYear(setting: Setting, wording: Wording, income: Income?, children: view()) {
   <p class="working-range">
     "Incomes that work in {tax_year.label(setting.year)}: "
-    <strong>{purpose.incomes(setting.scale)?.phrase() else "none"}</strong>
+    <strong>{wording.purpose.incomes(setting.scale)?.phrase() else "none"}</strong>
   </p>
-  if (setting.own_income else details.income.value()) is some(income) {
-    wording = Wording {
-      title: details.wording.title.value() else "Untitled",
-      purpose,
-      story: details.wording.story.value() else "",
-      lesson: details.wording.lesson.value() else "",
-    }
-    <WorkedExample wording={wording} income={income} scale={setting.scale} year={setting.year}>
-      if setting.own_income is none { "Preview" } else { "Preview, with this year's own income" }
+  if income is some(known) {
+    <WorkedExample wording={wording} income={known} scale={setting.scale} year={setting.year}>
+      children()
       if setting.is_draft { <span class="badge warning">"Draft rates"</span> }
     </WorkedExample>
   } else {
@@ -62,8 +86,11 @@ view InYear(details: Draft<Details>, purpose: Purpose, setting: Setting) {
   }
 }
 
-view MissedYears(purpose: Purpose, usual_income: Income, settings: List<Setting>) {
-  missed = settings.filter(it => not purpose.is_met(it.scale, it.own_income else usual_income))
+view MissedYears(usual: Purpose, usual_income: Income, settings: List<Setting>) {
+  missed = settings.filter(it => {
+    purpose = it.own_wording?.purpose else usual
+    not purpose.is_met(it.scale, it.own_income else usual_income)
+  })
 
   if missed.is_empty() {
     <p class="alert success">"It makes its point in every year."</p>

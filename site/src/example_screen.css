@@ -12,3 +12,4 @@
 .years a:hover { background: var(--muted) }
 .years a[aria-current] { background: var(--tint) }
 .years .status { margin-inline-start: auto }
+.own-wording { flex-basis: 100% }

@@ -4,6 +4,7 @@ import router
 import widgets/dialog
 import ../../share/figures { dollars }
 import ../../share/tax_year
+import ../../share/wording { Wording }
 import ../../src/account
 import ../../src/examples { Example }
 import ../../src/incomes { Placement }
@@ -18,7 +19,11 @@ view ExampleScreen(number: Int, year: Int? = none) at "/examples/{number}" in Sh
   live example = await Server.examples.one(number)
   live placements = await Server.incomes.by_year(number)
   live chosen = @placements.first_where(it => year is none or it.year == year)
-  live wording = @example.details.wording
+  live wording = if @chosen is some(it) {
+    wording_in(@example, it.year)
+  } else {
+    @example.details.wording
+  }
 
   // Another year may become the newest while a writer is mending this one.
   task stay_with_year {
@@ -55,7 +60,7 @@ view ExampleScreen(number: Int, year: Int? = none) at "/examples/{number}" in Sh
           <div class="card">
             <Remedy placement={placement} may_mend={may(@me, :write_examples)}/>
           </div>
-          <YearByYear placements={@placements} chosen={placement.year}/>
+          <YearByYear example={@example} placements={@placements} chosen={placement.year}/>
         </aside>
       </div>
     } else if year is not none {
@@ -71,6 +76,10 @@ view ExampleScreen(number: Int, year: Int? = none) at "/examples/{number}" in Sh
   </main>
 }
 
+fn wording_in(example: Example, year: Int) -> Wording {
+  example.own_wordings.get(year) else example.details.wording
+}
+
 view MissWarning(placement: Placement) {
   Placement { purpose, scale, income, year, .. } = placement
 
@@ -80,7 +89,7 @@ view MissWarning(placement: Placement) {
   </p>
 }
 
-view YearByYear(placements: List<Placement>, chosen: Int) {
+view YearByYear(example: Example, placements: List<Placement>, chosen: Int) {
   <div class="years">
     <h2>"Year by year"</h2>
     for it in placements key it.year {
@@ -93,6 +102,9 @@ view YearByYear(placements: List<Placement>, chosen: Int) {
           <span class="status success">"Makes its point"</span>
         } else {
           <span class="status danger">"Misses"</span>
+        }
+        if example.own_wordings.has(it.year) {
+          <small class="muted own-wording">"Wording differs from the usual"</small>
         }
       </a>
     }

@@ -114,11 +114,17 @@ fn publishing_warning(misses: [Item]) -> Text {
 fn deleting_warning(found: Report?) -> Text {
   report = found else return ""
   items = report.misses + report.fits + report.absent
-  match items.count(item => item.placement.income != item.placement.usual_income) {
+  incomes = items.count(item => item.placement.income != item.placement.usual_income)
+  wordings = items.count(item => not item.is_usual_wording)
+  "{loss_of(incomes, "income")} {loss_of(wordings, "wording")}".trim()
+}
+
+fn loss_of(count: Int, what: Str) -> Text {
+  match count {
     0 => ""
-    1 => "1 example's income will be lost, since it differs from the usual one in this year."
-    count =>
-      "{count} examples' incomes will be lost, since they differ from the usual ones in this year."
+    1 => "1 example's {what} will be lost, since it differs from the usual one in this year."
+    else =>
+      "{count} examples' {what}s will be lost, since they differ from the usual ones in this year."
   }
 }
 
