@@ -12,6 +12,8 @@ pub fn Span.has(self, year: Int) -> Bool { (@first else year) <= year <= (@last 
 // As in "2026–27".
 pub fn label(year: Int) -> Text { "{year - 1}–{(year % 100).zero_pad(2)}" }
 
+pub fn labels(years: [Int]) -> Text { years.map(label).join(", ") }
+
 pub fn dates(year: Int) -> Text { "1 April {year - 1} to 31 March {year}" }
 
 pub fn containing(moment: Moment) -> Int {

@@ -5,7 +5,7 @@ import server/two_worlds
 import ../share/bands { Rates, new_scale, old_scale }
 import ../share/tax_year { Span }
 import ./account { joined, signed_in }
-import ./examples { details_of, publish_example, set_published }
+import ./examples { Details, details_of, publish_example, set_published }
 import ./incomes { open_office, seen_placement, set_income }
 import ./main { play }
 import ./people { invited }
@@ -127,8 +127,8 @@ fn use_examples(writer: TestClient, year: Int) {
   set_income(writer, publish_example(writer, details), year, 60_000)
   number = publish_example(writer, details)
   set_published(writer, number, false)
-  (sione, hemi) =
-    (details_of("Sione", :fills, :first, 14_000), details_of("Hemi", :just_enters, :top, 180_500))
+  sione = Details { ..details_of("Sione", :fills, :first, 14_000), span: details.span }
+  hemi = Details { ..details_of("Hemi", :just_enters, :top, 180_500), span: details.span }
   _ = writer.send(Server.examples.save(number, Edit.of(details, sione)))
   _ = writer.send(Server.examples.save(number, Edit.of(sione, hemi)))
 }

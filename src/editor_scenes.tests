@@ -80,7 +80,8 @@ test "in every field of the wording, what won't follow the rates is pointed out"
   play(() => {
     tab = open_office().1.open_tab("/examples/1/edit")
     fields = ["Title", "The situation", "What to notice"]
-    expect tab.count(css("form :is(textarea, input:not([inputmode]))")) == fields.size
+    expect tab.count(css("form :is(textarea, input:not([inputmode], [type=checkbox]))"))
+      == fields.size
     field = fields[each(0..fields.size)]
     for typed in Placeholder.all.map(it => it.tag) + ["[incme]", "$61,234", "12.34%"] {
       tab.type(field, "It's {typed} now.")

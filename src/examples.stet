@@ -134,7 +134,9 @@ export mutation add(user: User, edit db: State, details: Details) -> Int {
   db.last_example_number
 }
 
-export mutation save(user: User, edit db: State, number: Int, change: Edit<Details>) -> Details {
+// `ticked` has the fixed years that are to take the usual wording too, each with the wording that
+// the writer saw there.
+export mutation save(user: User, edit db: State, number: Int, change: Edit<Details>, ticked: Map<Int, Wording> = Map()) -> Details {
   spec sent = change.stand_in()
   spec is_published = (old db).examples.row(number)?.is_published == true
   claim succeeds
@@ -152,10 +154,8 @@ export mutation save(user: User, edit db: State, number: Int, change: Edit<Detai
     span: details.span,
   }
 
-  if details.wording != saved.wording {
-    wordings.keep_in_fixed_years(edit db, user, number, saved.wording)
-  }
-
+  wordings.check_ticked(db, user, number, saved, details.wording, ticked)
+  wordings.change_usual(edit db, user, number, saved.wording, details.wording, ticked)
   db.examples.put(number, updated)
   fixing.fix_in_published_years(edit db, number, updated)
   details

@@ -142,6 +142,7 @@ pub data Setting {
   scale: Scale,
   own_income: Income? = none,
   own_wording: Wording? = none,
+  is_fixed: Bool = false,
 }
 
 // The newest year comes first. A new example has no number.
@@ -173,6 +174,7 @@ export query settings(user: User, db: State, number: Int?) -> List<Setting> {
       ..setting,
       own_income: edition.own_income(known),
       own_wording: if own is none { fixed_wording } else { own },
+      is_fixed: edition.fixed.has(known),
     }
   })
 }

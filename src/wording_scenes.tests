@@ -1,11 +1,12 @@
 // Each year's wording. The taxes here were worked out by hand.
 import calls { Edit }
 import test_tabs { css, open_tab }
-import server/scenarios { TestClient }
+import server/scenarios { TestClient, wait }
 import ../share/bands { new_scale }
 import ../share/wording { Title }
 import ./examples { details_of, set_published }
 import ./main { play }
+import ./people { invited }
 import ./span_scenes { new_band_office, totals_in }
 import ./years { draft_year, seen_year }
 import ./review
@@ -88,5 +89,78 @@ test "wording is fixed by whichever of a year and an example is published second
 
     // It misses its point in 2027–28, and is fixed there all the same.
     expect [2027, 2028, 2029].map(year => title_in(wiri, 2, year)) == ["Second", "Third", "Fourth"]
+  })
+}
+
+// ## Ticking fixed years
+
+test "a typo is mended once, in the usual wording and in the years that are ticked" {
+  play(() => {
+    (_, wiri) = new_band_office()
+    tab = wiri.open_tab("/examples/1/edit")
+    expect tab.count(css("input[type=checkbox]")) == 2
+    tab.type("The situation", "She earns [income].")
+    tab.type("Usual income, in dollars", "40,000")
+    tab.click("Use it in 2026–27 too")
+    expect tab.has_text(css(".wording-reach"), "It's used only in 2027–28, 2026–27.")
+    expect tab.texts(css(".story")) == ["She earns $55,000."]
+    tab.click("Save")
+    expect open_tab("/?year=2027").is_visible("She earns $55,000.")
+    expect open_tab("/?year=2026").is_visible("She erns $55,000.")
+
+    // The year that took it is still fixed.
+    set_title(wiri, 1, "Later")
+    expect title_in(wiri, 1, 2027) == "Aroha"
+  })
+}
+
+test "if it would miss its point in a ticked year, nothing is saved, and that year is named" {
+  play(() => {
+    (_, wiri) = new_band_office()
+    before = wiri.send(Server.examples.one(1))
+    tab = wiri.open_tab("/examples/1/edit")
+    tab.type("Band", "the fourth band")
+    tab.type("Title", "Aroha's new band")
+    tab.click("Use it in 2026–27 too")
+    expect tab.is_visible("It misses its point in 2026–27.")
+    tab.click("Save")
+    expect tab.is_visible("This wording would miss its point in 2026–27, so nothing was saved.")
+    expect wiri.send(Server.examples.one(1)) == before
+
+    tab.click("Use it in 2026–27 too")
+    tab.click("Save")
+    expect [2027, 2028].map(year => title_in(wiri, 1, year)) == ["Aroha", "Aroha's new band"]
+  })
+}
+
+test "only a fixed year can be ticked" {
+  play(() => {
+    (_, wiri) = new_band_office()
+    was = wiri.send(Server.examples.one(1)).details
+    ticked = Map.of([each(2028, 2029)], year => (year, was.wording))
+    expect wiri.send(Server.examples.save(1, Edit.of(was, was), ticked)) fails e
+      and e.code == "ticked_year_changed"
+  })
+}
+
+test "a tick doesn't overwrite a colleague's newer wording until the writer has been told" {
+  play(() => {
+    ((tama, wiri), (sina, _)) = (new_band_office(), invited("sina", :writer))
+    tama.send(Server.years.withdraw(seen_year(tama, 2027)))
+    set_title(wiri, 1, "Second")
+    tab = wiri.open_tab("/examples/1/edit")
+    tab.type("Title", "Third")
+    tab.click("Use it in 2026–27 too")
+    expect tab.has_text(css("form"), "in place of its different wording")
+
+    usual = sina.send(Server.examples.one(1))
+    ticked = Map.of([2027], year => (year, usual.own_wordings[year]))
+    _ = sina.send(Server.examples.save(1, Edit.of(usual.details, usual.details), ticked))
+    wait(15s)
+    tab.click("Save")
+    expect tab.has_text(css("form"), "The wording for 2026–27 has changed since you ticked it.")
+    expect title_in(wiri, 1, 2027) == "Second" and tab.value("Title") == "Third"
+    tab.click("Save")
+    expect title_in(wiri, 1, 2027) == "Third"
   })
 }

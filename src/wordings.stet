@@ -1,7 +1,9 @@
 // An example's wording in each year. A year has the usual wording unless `State.wordings` has
 // another for it. A fixed year is only given its own copy when the usual wording changes.
+import calls
 import server/backend { User }
 import server/private_rows { Private }
+import ../share/tax_year
 import ../share/wording { Wording }
 import ./access
 import ./facts
@@ -49,11 +51,35 @@ pub fn special_by_year(db: State, user: User, number: Int, usual: Wording) -> Ma
   found
 }
 
-// For an example whose usual wording is about to stop being `usual`.
-pub fn keep_in_fixed_years(edit db: State, user: User, number: Int, usual: Wording) {
+// Refuses unless each ticked year is fixed with the wording that the writer saw there, and could
+// take `wording` in its place.
+pub fn check_ticked(db: State, user: User, number: Int, example: Example, wording: Wording, ticked: Map<Int, Wording>) {
+  changed = ticked.keys().filter(year => fixed_in(db, user, year, number, example) != ticked.get(year))
+  if not changed.is_empty() {
+    message = "The wording for {tax_year.labels(changed)} has changed since you ticked it. Check it, and save again."
+    fail calls.invalid(message).with_code("ticked_year_changed")
+  }
+
+  missed = ticked.keys().filter(year => not access.edition(db, user, year).suits(number, example, wording.purpose))
+  if not missed.is_empty() {
+    fail calls.invalid("This wording would miss its point in {tax_year.labels(missed)}, so nothing was saved.")
+  }
+}
+
+// This is none if the year is gone, or the example isn't fixed in it.
+fn fixed_in(db: State, user: User, year: Int, number: Int, example: Example) -> Wording? {
+  edition = access.edition(db, user, year) catch _ { return none }
+  if edition.fixed.has(number) { in_year(db, user, year, number, example) } else { none }
+}
+
+// For an example whose usual wording is going from `was` to `now`. Each fixed year keeps what it
+// had, unless it's ticked.
+pub fn change_usual(edit db: State, user: User, number: Int, was: Wording, now: Wording, ticked: Map<Int, Wording>) {
   for (year, edition) in access.editions(db, user) {
-    if edition.fixed.has(number) and access.own_wording(db, user, year, number) is none {
-      db.wordings.put((year, number), Private(office, OwnWording { wording: usual }))
+    if ticked.has(year) {
+      db.wordings.remove((year, number))
+    } else if was != now and edition.fixed.has(number) and access.own_wording(db, user, year, number) is none {
+      db.wordings.put((year, number), Private(office, OwnWording { wording: was }))
     }
   }
 }

@@ -1,10 +1,11 @@
 // Writing a new example, and editing one.
+import calls { Edit }
 import drafts
 import editing { Draft }
 import router
 import ../../share/purpose { Aim, Target }
 import ../../share/tax_year { Span, TaxYear }
-import ../../share/wording { tags }
+import ../../share/wording { Wording, tags }
 import ../../src/examples { Details }
 import ../../src/incomes { Setting }
 import ./example_preview { Preview }
@@ -52,6 +53,19 @@ view EditExampleScreen(number: Int) at "/examples/{number}/edit" in Shell {
   live settings = await Server.incomes.settings(number)
   var draft = Draft.of(@example.details)
 
+  // The fixed years that are to take the usual wording, each with what it had when it was ticked.
+  var ticked = Map<Int, Wording>()
+  live after_ticks = @settings.map(it => if @ticked.has(it.year) { Setting { ..it, own_wording: none } } else { it })
+
+  fn save(change: Edit<Details>) {
+    await Server.examples.save(number, change, @ticked) catch refusal {
+      if refusal.code == "ticked_year_changed" { @ticked = ticked_afresh(@ticked, @settings) }
+      fail refusal
+    }
+
+    router.push("/examples/{number}")
+  }
+
   <title>"Edit example {number}"</title>
   <main class="flow">
     <hgroup>
@@ -66,12 +80,11 @@ view EditExampleScreen(number: Int) at "/examples/{number}/edit" in Shell {
       <form
         edits={edit @draft}
         key={number}
-        on.submit={
-          await Server.examples.save(number, form)
-          router.push("/examples/{number}")
-        }
+        on.submit={await save(form)}
       >
-        <Fields details={edit @draft} settings={@settings}/>
+        <Fields details={edit @draft} settings={@after_ticks}>
+          <Ticks ticked={edit @ticked} settings={@settings} usual={@example.details.wording}/>
+        </Fields>
         <drafts.Autosave name="example {number}"/>
         <footer>
           <button class="primary">"Save"</button>
@@ -86,9 +99,39 @@ view EditExampleScreen(number: Int) at "/examples/{number}/edit" in Shell {
           </button>
         </footer>
       </form>
-      <Preview details={@draft} settings={@settings}/>
+      <Preview details={@draft} settings={@after_ticks}/>
     </div>
   </main>
+}
+
+// For a writer who has now been told of a colleague's change to a ticked year.
+fn ticked_afresh(ticked: Map<Int, Wording>, settings: [Setting]) -> Map<Int, Wording> {
+  var fresh = Map<Int, Wording>()
+  for it in settings {
+    if ticked.has(it.year) and it.is_fixed and it.own_wording is some(own) { fresh[it.year] = own }
+  }
+
+  fresh
+}
+
+view Ticks(edit ticked: Map<Int, Wording>, settings: List<Setting>, usual: Wording) {
+  for it in settings key it.year {
+    own = it.own_wording else continue
+    if not it.is_fixed { continue }
+    <label>
+      <input
+        type="checkbox"
+        aria-label="Use it in {tax_year.label(it.year)} too"
+        data-never-store=""
+        checked={@ticked.has(it.year)}
+        on.change={if checked { @ticked[it.year] = own } else { _ = @ticked.swap_remove(it.year) }}
+      />
+      <span>
+        "Use it in {tax_year.label(it.year)} too"
+        if own != usual { <small class="warning">", in place of its different wording"</small> }
+      </span>
+    </label>
+  }
 }
 
 // Which of an example's years its usual income or wording reaches.
@@ -106,7 +149,8 @@ fn reach_of(what: Str, its_years: [Setting], is_reached: fn(Setting) -> Bool) ->
   "It's used only in {reached.join(", ")}. Every other year's {what} is fixed or chosen."
 }
 
-view Fields(edit details: Draft<Details>, settings: List<Setting>) {
+// `children` goes below the years that the wording reaches.
+view Fields(edit details: Draft<Details>, settings: List<Setting>, children: view()) {
   live title = @details.wording.title.text()
   live its_years = settings.filter(it => (@details.span.value() else Span {}).has(it.year))
 
@@ -157,6 +201,7 @@ view Fields(edit details: Draft<Details>, settings: List<Setting>) {
     <small class="muted wording-reach">
       {reach_of("wording", @its_years, it => it.own_wording is none)}
     </small>
+    children()
   </fieldset>
   <div class="pair span">
     <div>
