@@ -1,6 +1,6 @@
 // What a writer says about an example. Its figures are placeholders such as [income], so that the
 // words keep up with the arithmetic.
-import ./figures { dollars, money, percent }
+import ./figures { Income, dollars, money, percent }
 import ./purpose { Purpose, ordinal }
 import ./tax_year
 import ./working { Working }
@@ -12,6 +12,9 @@ pub type Prose = Text where it.char_count() <= 2_000, "Keep this to 2,000 charac
 
 // The `story` goes above the arithmetic, and the `lesson` below it.
 pub data Wording { title: Title, purpose: Purpose, story: Prose, lesson: Prose }
+
+// What an example is in one year.
+pub data Version { wording: Wording, income: Income }
 
 pub fn Wording.all_text(self) -> Text { "{@title}\n{@story}\n{@lesson}" }
 

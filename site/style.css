@@ -18,6 +18,12 @@ h1 .badge { font-family: var(--font-sans); letter-spacing: normal; vertical-alig
   .with-aside { grid-template-columns: minmax(0, 1fr) 20rem }
 }
 
+/* A form with its preview beside it. */
+.editor { display: grid; grid-template-columns: minmax(0, 1fr); gap: 2.5rem; align-items: start }
+@media (width >= 60rem) {
+  .editor { grid-template-columns: 26rem minmax(0, 1fr) }
+}
+
 .year-picker { display: flex; align-items: center; gap: 0.6rem; white-space: nowrap }
 .year-picker select { width: auto }
 

@@ -4,11 +4,13 @@ import server/scenarios { TestClient, anonymous }
 import server/two_worlds
 import ../share/bands { Rates, new_scale, old_scale }
 import ../share/tax_year { Span }
+import ../share/wording { Version }
 import ./account { joined, signed_in }
 import ./examples { Details, details_of, publish_example, set_published }
 import ./incomes { open_office, seen_placement, set_income }
 import ./main { play }
 import ./people { invited }
+import ./wording_scenes { set_title_in, set_version }
 import ./years { change_of, draft_year, publish_year, seen_year }
 import ./guide
 
@@ -47,7 +49,9 @@ test "no route tells a visitor or a reader anything about a draft year" with sce
     ((tama, wiri), (rua, _)) = (open_office(), invited("rua"))
     _ = worlds.secretly(owner: tama, outsiders: [rua, anonymous()], () => {
       draft_year(tama, 2029, new_scale())
-      wiri.post_call(Server.incomes.set(seen_placement(wiri, 1, 2029), 53_501))
+      set_income(wiri, 1, 2029, 53_501)
+      set_title_in(wiri, 1, 2029, "Aroha's tax cut")
+      wiri.post_call(Server.incomes.set(seen_placement(wiri, 1, 2029), 53_502))
     })
 
     for outsider in [copy rua, anonymous()] { pry_at(outsider, 2029) }
@@ -64,8 +68,8 @@ fn pry_at(outsider: TestClient, year: Int) {
 // These list what others may use after `except`, so that a route that's added later is refused too.
 const changing_rates = "/_calls/years/* except /_calls/years/list /_calls/years/one"
 const changing_examples = """
-  /_calls/examples/* /_calls/incomes/* except /_calls/examples/one /_calls/incomes/by_year
-  /_calls/examples/list
+  /_calls/examples/* /_calls/incomes/* /_calls/wordings/* except /_calls/examples/one
+  /_calls/incomes/by_year /_calls/examples/list
   """
 
 const for_staff = """
@@ -126,6 +130,7 @@ fn use_examples(writer: TestClient, year: Int) {
   details.span = Span { first: 2000, last: 2100 }
   set_income(writer, publish_example(writer, details), year, 60_000)
   number = publish_example(writer, details)
+  set_version(writer, number, year, Version { wording: details.wording, income: 61_000 })
   set_published(writer, number, false)
   sione = Details { ..details_of("Sione", :fills, :first, 14_000), span: details.span }
   hemi = Details { ..details_of("Hemi", :just_enters, :top, 180_500), span: details.span }

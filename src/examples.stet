@@ -136,7 +136,13 @@ export mutation add(user: User, edit db: State, details: Details) -> Int {
 
 // `ticked` has the fixed years that are to take the usual wording too, each with the wording that
 // the writer saw there.
-export mutation save(user: User, edit db: State, number: Int, change: Edit<Details>, ticked: Map<Int, Wording> = Map()) -> Details {
+export mutation save(
+  user: User,
+  edit db: State,
+  number: Int,
+  change: Edit<Details>,
+  ticked: Map<Int, Wording> = Map(),
+) -> Details {
   spec sent = change.stand_in()
   spec is_published = (old db).examples.row(number)?.is_published == true
   claim succeeds

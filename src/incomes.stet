@@ -189,10 +189,21 @@ export mutation set(user: User, edit db: State, seen: Seen<Placement>, income: I
 
   (number, year) = (seen.value.number, seen.value.year)
   example = access.example(db, user, number, :write_examples)
-  var edition = access.edition(db, user, year)
+  edition = access.edition(db, user, year)
   placement = place(db, user, number, example, year, edition)
   seen.check_unchanged(placement)
-  check_would_work(placement, income)
+  check_would_work(placement.purpose, year, placement.scale, income)
+  choose(edit db, year, edition, number, example, income)
+}
+
+pub fn choose(
+  edit db: State,
+  year: Int,
+  take edition: Edition,
+  number: Int,
+  example: Example,
+  income: Income,
+) {
   if income == example.usual_income {
     _ = edition.incomes.swap_remove(number)
   } else {
@@ -228,12 +239,12 @@ spec fn is_same_for(number: Int, was: Edition, now: Edition) -> Bool {
     and now.fixed.get(number) == was.fixed.get(number)
 }
 
-fn check_would_work(placement: Placement, income: Income) {
-  claim succeeds == placement.purpose.is_shown_by(placement.scale, income)
+pub fn check_would_work(purpose: Purpose, year: Int, scale: Scale, income: Income) {
+  claim succeeds == purpose.is_shown_by(scale, income)
 
-  if placement.purpose.is_met(placement.scale, income) { return }
-  label = tax_year.label(placement.year)
-  range = placement.purpose.incomes(placement.scale)
+  if purpose.is_met(scale, income) { return }
+  label = tax_year.label(year)
+  range = purpose.incomes(scale)
     else fail calls.invalid("No income would make this point in {label}.", field: "income")
   fail calls.invalid(
     "{dollars(income)} wouldn't make the point. In {label} it takes {range.phrase()}.",

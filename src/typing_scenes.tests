@@ -28,13 +28,14 @@ test "looking at an example that the bands break doesn't throw the bands away" {
 }
 
 // A field of each form that holds the office's work.
-table Form    | address: Str            | field: Str             | is_for_rates: Bool {
-  new_year    | "/years/new"            | "Limit of band 2"      | true
-  draft       | "/years/2028"           | "Limit of band 2"      | true
-  new_example | "/examples/new"         | "The situation"        | false
-  example     | "/examples/1/edit"      | "The situation"        | false
-  income      | "/examples/1?year=2028" | "Income for example 1" | false
-  review      | "/review?year=2028"     | "Income for example 1" | false
+table Form    | address: Str             | field: Str             | is_for_rates: Bool {
+  new_year    | "/years/new"             | "Limit of band 2"      | true
+  draft       | "/years/2028"            | "Limit of band 2"      | true
+  new_example | "/examples/new"          | "The situation"        | false
+  example     | "/examples/1/edit"       | "The situation"        | false
+  income      | "/examples/1?year=2028"  | "Income for example 1" | false
+  wording     | "/examples/1/years/2028" | "The situation"        | false
+  review      | "/review?year=2028"      | "Income for example 1" | false
 }
 
 type Exit = reload | link | back
@@ -69,6 +70,7 @@ test "nobody is asked about a form that's untouched or saved" {
         tab.type("Usual income, in dollars", "60000")
       }
 
+      if form is :wording { tab.type("Income, in dollars", "60000") }
       tab.type(form.field, "61234")
       tab.click(css("form button.primary"))
     }

@@ -1,15 +1,18 @@
 // Each year's wording. The taxes here were worked out by hand.
 import calls { Edit }
 import test_tabs { css, open_tab }
-import server/scenarios { TestClient, wait }
+import server/scenarios { TestClient, anonymous, wait }
 import ../share/bands { new_scale }
-import ../share/wording { Title }
-import ./examples { details_of, set_published }
+import ../share/wording { Title, Version }
+import ./examples { details_of, seen_example, set_published }
+import ./fixing_scenes { set_usual }
 import ./main { play }
 import ./people { invited }
-import ./span_scenes { new_band_office, totals_in }
+import ./span_scenes { new_band_office, six_bands, totals_in }
 import ./years { draft_year, seen_year }
 import ./review
+import ./wordings
+import ./guide
 
 with scenarios, test_tabs
 
@@ -18,6 +21,24 @@ pub fn set_title(writer: TestClient, number: Int, title: Title) {
   var now = copy was
   now.wording.title = title
   _ = writer.send(Server.examples.save(number, Edit.of(was, now)))
+}
+
+pub fn version_in(writer: TestClient, number: Int, year: Int) -> Version {
+  example = writer.send(Server.examples.one(number))
+  Version {
+    wording: example.own_wordings.get(year) else example.details.wording,
+    income: example.own_incomes.get(year) else example.details.income,
+  }
+}
+
+pub fn set_version(writer: TestClient, number: Int, year: Int, now: Version) {
+  _ = writer.send(Server.wordings.set(number, year, Edit.of(version_in(writer, number, year), now)))
+}
+
+pub fn set_title_in(writer: TestClient, number: Int, year: Int, title: Title) {
+  var now = version_in(writer, number, year)
+  now.wording.title = title
+  set_version(writer, number, year, now)
 }
 
 pub fn title_in(staff: TestClient, number: Int, year: Int) -> Text? {
@@ -162,5 +183,107 @@ test "a tick doesn't overwrite a colleague's newer wording until the writer has 
     expect title_in(wiri, 1, 2027) == "Second" and tab.value("Title") == "Third"
     tab.click("Save")
     expect title_in(wiri, 1, 2027) == "Third"
+  })
+}
+
+// ## Wording for one year
+
+// Everything that a visitor can ask for.
+pub fn sent_to_visitors() -> List<Text> {
+  years: List<Int?> = [none, 2026, 2027, 2028, 2029]
+  years.map(year => anonymous().post_call(Server.guide.for_year(year)).body)
+    + [anonymous().post_call(Server.guide.years()).body]
+}
+
+test "a draft gets its own wording from the Review, which visitors only read once it's published" {
+  play(() => {
+    (tama, wiri) = new_band_office()
+    before = sent_to_visitors()
+    tab = wiri.open_tab("/review")
+    tab.click("Change its wording for 2027–28")
+    tab.type("Band", "the fifth band")
+    tab.click("Save for 2027–28")
+    expect tab.is_visible(
+      "$55,000 wouldn't make the point. In 2027–28 it takes $78,101 to $180,000."
+    )
+
+    tab.type("Band", "the fourth band")
+    tab.type("What to notice", "The new band saves her tax.")
+    tab.click("Save for 2027–28")
+    expect tab.is_visible("Every example makes its point in 2027–28")
+      and tab.is_visible("$8,360.50")
+    expect sent_to_visitors() == before
+
+    rates = tama.open_tab("/years/2028")
+    rates.click("Delete draft")
+    expect rates.has_text(css("dialog"), "1 example's wording will be lost")
+    rates.click("Cancel")
+    rates.click("Publish 2027–28")
+    rates.click("Publish")
+    expect open_tab("/?year=2028").texts(css(".lesson")) == ["The new band saves her tax."]
+
+    draft_year(tama, 2029, six_bands())
+    expect version_in(wiri, 1, 2029).wording == wiri.send(Server.examples.one(1)).details.wording
+    expect wiri.open_tab("/review").is_visible("1 example misses its point in 2028–29")
+  })
+}
+
+test "a draft keeps its chosen wording, until it's given the usual one and so follows that again" {
+  play(() => {
+    (_, wiri) = new_band_office()
+    tab = wiri.open_tab("/examples/1")
+    tab.click("Change its wording for 2027–28")
+    tab.type("Title", "Own")
+    tab.type("Income, in dollars", "40,000")
+    tab.click("Save for 2027–28")
+    expect tab.address() == "/examples/1?year=2028" and tab.texts(css(".example h2")) == ["Own"]
+    expect tab.texts(css(".years a:has(.own-wording) strong")) == ["2027–28"]
+    set_title(wiri, 1, "Second")
+    expect title_in(wiri, 1, 2028) == "Own"
+
+    tab.click("Change its wording for 2027–28")
+    tab.click("Use the usual wording")
+    tab.click("Save for 2027–28")
+    set_title(wiri, 1, "Third")
+    expect title_in(wiri, 1, 2028) == "Third" and version_in(wiri, 1, 2028).income == 40_000
+  })
+}
+
+test "mending a fixed year's wording leaves it fixed, and gives a new year nothing" {
+  play(() => {
+    (tama, wiri) = new_band_office()
+    set_title(wiri, 1, "Second")
+    set_usual(wiri, 1, 60_000)
+    set_title_in(wiri, 1, 2027, "Second")
+    set_title(wiri, 1, "Third")
+    draft_year(tama, 2029, new_scale())
+    expect [2027, 2029].map(year => title_in(wiri, 1, year)) == ["Second", "Third"]
+    expect [2027, 2029].map(year => version_in(wiri, 1, year).income) == [55_000, 60_000]
+  })
+}
+
+test "of two writers who word one year, the second is shown the first's change" {
+  play(() => {
+    ((_, wiri), (sina, _)) = (new_band_office(), invited("sina", :writer))
+    (first, second) =
+      (wiri.open_tab("/examples/1/years/2028"), sina.open_tab("/examples/1/years/2028"))
+    for (tab, title) in [(first, "Wiri's"), (second, "Sina's")] {
+      tab.type("Band", "the fourth band")
+      tab.type("Title", title)
+    }
+
+    first.click("Save for 2027–28")
+    second.click("Save for 2027–28")
+    expect second.has_text(css("form"), "This changed to “Wiri's” while you were editing")
+    expect title_in(wiri, 1, 2028) == "Wiri's"
+  })
+}
+
+test "a colleague's wording for one year stops the example from being deleted unseen" {
+  play(() => {
+    (_, wiri) = new_band_office()
+    seen = seen_example(wiri, 1)
+    set_title_in(wiri, 1, 2027, "Newer")
+    expect wiri.send(Server.examples.delete(seen)) fails e and e.code == "changed_elsewhere"
   })
 }

@@ -1,12 +1,13 @@
 // An example's wording in each year. A year has the usual wording unless `State.wordings` has
 // another for it. A fixed year is only given its own copy when the usual wording changes.
-import calls
+import calls { Edit }
 import server/backend { User }
 import server/private_rows { Private }
 import ../share/tax_year
-import ../share/wording { Wording }
+import ../share/wording { Version, Wording }
 import ./access
 import ./facts
+import ./incomes
 import ./state { Edition, Example, OwnWording, State, office }
 
 pub fn in_year(db: State, user: User?, year: Int, number: Int, example: Example) -> Wording {
@@ -51,18 +52,60 @@ pub fn special_by_year(db: State, user: User, number: Int, usual: Wording) -> Ma
   found
 }
 
+// Sets one year's wording and income together.
+export mutation set(
+  user: User,
+  edit db: State,
+  number: Int,
+  year: Int,
+  change: Edit<Version>,
+) -> Version {
+  example = access.example(db, user, number, :write_examples)
+  edition = access.edition(db, user, year)
+  was = Version {
+    wording: in_year(db, user, year, number, example),
+    income: edition.income_of(number, example),
+  }
+
+  now = change.over(was)
+  incomes.check_would_work(now.wording.purpose, year, edition.rates.scale, now.income)
+  if now.wording == example.wording {
+    db.wordings.remove((year, number))
+  } else {
+    db.wordings.put((year, number), Private(office, OwnWording { wording: now.wording }))
+  }
+
+  // Otherwise mending a word would turn a fixed income into one that new years take over.
+  if now.income != was.income {
+    incomes.choose(edit db, year, edition, number, example, now.income)
+  }
+
+  now
+}
+
 // Refuses unless each ticked year is fixed with the wording that the writer saw there, and could
 // take `wording` in its place.
-pub fn check_ticked(db: State, user: User, number: Int, example: Example, wording: Wording, ticked: Map<Int, Wording>) {
-  changed = ticked.keys().filter(year => fixed_in(db, user, year, number, example) != ticked.get(year))
+pub fn check_ticked(
+  db: State,
+  user: User,
+  number: Int,
+  example: Example,
+  wording: Wording,
+  ticked: Map<Int, Wording>,
+) {
+  changed =
+    ticked.keys().filter(year => fixed_in(db, user, year, number, example) != ticked.get(year))
   if not changed.is_empty() {
     message = "The wording for {tax_year.labels(changed)} has changed since you ticked it. Check it, and save again."
     fail calls.invalid(message).with_code("ticked_year_changed")
   }
 
-  missed = ticked.keys().filter(year => not access.edition(db, user, year).suits(number, example, wording.purpose))
+  missed = ticked.keys()
+    .filter(year => not access.edition(db, user, year).suits(number, example, wording.purpose))
   if not missed.is_empty() {
-    fail calls.invalid("This wording would miss its point in {tax_year.labels(missed)}, so nothing was saved.")
+    fail calls.invalid(
+      "This wording would miss its point in {tax_year.labels(missed)}, so nothing was saved."
+    )
   }
 }
 
@@ -74,11 +117,20 @@ fn fixed_in(db: State, user: User, year: Int, number: Int, example: Example) -> 
 
 // For an example whose usual wording is going from `was` to `now`. Each fixed year keeps what it
 // had, unless it's ticked.
-pub fn change_usual(edit db: State, user: User, number: Int, was: Wording, now: Wording, ticked: Map<Int, Wording>) {
+pub fn change_usual(
+  edit db: State,
+  user: User,
+  number: Int,
+  was: Wording,
+  now: Wording,
+  ticked: Map<Int, Wording>,
+) {
   for (year, edition) in access.editions(db, user) {
     if ticked.has(year) {
       db.wordings.remove((year, number))
-    } else if was != now and edition.fixed.has(number) and access.own_wording(db, user, year, number) is none {
+    } else if was != now
+        and edition.fixed.has(number)
+        and access.own_wording(db, user, year, number) is none {
       db.wordings.put((year, number), Private(office, OwnWording { wording: was }))
     }
   }

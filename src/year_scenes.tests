@@ -63,13 +63,14 @@ fn carry_out(technical: TestClient, meanwhile: Meanwhile) {
 }
 
 // Each screen that saves something for one year, and the year that it opens at.
-table YearForm   | address: Str            | year: Int | is_for_rates: Bool {
-  new_year       | "/years/new"            | 2029      | true
-  draft          | "/years/2028"           | 2028      | true
-  review         | "/review"               | 2028      | false
-  chosen_review  | "/review?year=2028"     | 2028      | false
-  example        | "/examples/1"           | 2028      | false
-  chosen_example | "/examples/1?year=2028" | 2028      | false
+table YearForm   | address: Str             | year: Int | is_for_rates: Bool {
+  new_year       | "/years/new"             | 2029      | true
+  draft          | "/years/2028"            | 2028      | true
+  review         | "/review"                | 2028      | false
+  chosen_review  | "/review?year=2028"      | 2028      | false
+  example        | "/examples/1"            | 2028      | false
+  chosen_example | "/examples/1?year=2028"  | 2028      | false
+  wording        | "/examples/1/years/2028" | 2028      | false
 }
 
 test "someone who doesn't notice a colleague's change never saves to another year" {
@@ -87,7 +88,14 @@ test "someone who doesn't notice a colleague's change never saves to another yea
     if is_same_year and tab.count(css("form")) == 0 { return }
 
     before = wiri.send(Server.incomes.settings(1))
-    field = if form.is_for_rates { "Limit of band 2" } else { "Income for example 1" }
+    field = if form.is_for_rates {
+      "Limit of band 2"
+    } else if form is :wording {
+      "Income, in dollars"
+    } else {
+      "Income for example 1"
+    }
+
     tab.type(field, "61234")
     tab.press_in(field, "enter")
     changed = wiri.send(Server.incomes.settings(1)).filter(it => not before.has(it))

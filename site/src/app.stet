@@ -14,6 +14,7 @@ import ./people_screen
 import ./reset_screens
 import ./review_screen
 import ./sign_in { SignInForm }
+import ./year_editor_screen
 import ./year_screen
 import ./years_screens
 

@@ -55,7 +55,8 @@ view EditExampleScreen(number: Int) at "/examples/{number}/edit" in Shell {
 
   // The fixed years that are to take the usual wording, each with what it had when it was ticked.
   var ticked = Map<Int, Wording>()
-  live after_ticks = @settings.map(it => if @ticked.has(it.year) { Setting { ..it, own_wording: none } } else { it })
+  live after_ticks =
+    @settings.map(it => if @ticked.has(it.year) { Setting { ..it, own_wording: none } } else { it })
 
   fn save(change: Edit<Details>) {
     await Server.examples.save(number, change, @ticked) catch refusal {
@@ -77,11 +78,7 @@ view EditExampleScreen(number: Int) at "/examples/{number}/edit" in Shell {
       }
     </hgroup>
     <div class="editor">
-      <form
-        edits={edit @draft}
-        key={number}
-        on.submit={await save(form)}
-      >
+      <form edits={edit @draft} key={number} on.submit={await save(form)}>
         <Fields details={edit @draft} settings={@after_ticks}>
           <Ticks ticked={edit @ticked} settings={@settings} usual={@example.details.wording}/>
         </Fields>
@@ -128,7 +125,9 @@ view Ticks(edit ticked: Map<Int, Wording>, settings: List<Setting>, usual: Wordi
       />
       <span>
         "Use it in {tax_year.label(it.year)} too"
-        if own != usual { <small class="warning">", in place of its different wording"</small> }
+        if own != usual {
+          <small class="warning">", in place of its different wording"</small>
+        }
       </span>
     </label>
   }
@@ -151,51 +150,21 @@ fn reach_of(what: Str, its_years: [Setting], is_reached: fn(Setting) -> Bool) ->
 
 // `children` goes below the years that the wording reaches.
 view Fields(edit details: Draft<Details>, settings: List<Setting>, children: view()) {
-  live title = @details.wording.title.text()
   live its_years = settings.filter(it => (@details.span.value() else Span {}).has(it.year))
 
-  <div>
-    <Field label="Title" value={edit @details.wording.title} required/>
-    // A title is also listed where there's no year, so none of its tags is filled in.
-    <small><Warnings text={@title} unfilled={tags(@title)}/></small>
-  </div>
-  <div class="pair">
-    <label>
-      "It shows an income that"
-      <select value={edit @details.wording.purpose.aim}>
-        for aim in Aim.all { <option value={aim.name}>{aim.verb}</option> }
-      </select>
-    </label>
-    <label>
-      "Band"
-      <select value={edit @details.wording.purpose.target}>
-        for target in Target.all {
-          <option value={target.name}>"the {target.name} band"</option>
-        }
-      </select>
-    </label>
-  </div>
-  <div>
-    <Field
-      label="Usual income, in dollars"
-      inputmode="numeric"
-      value={edit @details.income}
-      required
-    />
-    <small class="muted reach">{reach_of("income", @its_years, it => it.own_income is none)}</small>
-  </div>
-  <ProseField
-    id="story"
-    label="The situation"
-    sample="Aroha is a nurse who earns [income] in [year]."
-    prose={edit @details.wording.story}
-  />
-  <ProseField
-    id="lesson"
-    label="What to notice"
-    sample="Only [income in band] of it is taxed at [band rate]."
-    prose={edit @details.wording.lesson}
-  />
+  <WordingFields wording={edit @details.wording}>
+    <div>
+      <Field
+        label="Usual income, in dollars"
+        inputmode="numeric"
+        value={edit @details.income}
+        required
+      />
+      <small class="muted reach">
+        {reach_of("income", @its_years, it => it.own_income is none)}
+      </small>
+    </div>
+  </WordingFields>
   <fieldset>
     <legend>"The usual wording"</legend>
     <small class="muted wording-reach">
@@ -227,4 +196,44 @@ view YearHint(year: TaxYear?) {
   <small class="muted">
     if year is some(known) { "That's {tax_year.label(known)}." } else { "Optional, as in 2028." }
   </small>
+}
+
+// `children` is the field for the income, which goes below the purpose.
+pub view WordingFields(edit wording: Draft<Wording>, children: view()) {
+  live title = @wording.title.text()
+
+  <div>
+    <Field label="Title" value={edit @wording.title} required/>
+    // A title is also listed where there's no year, so none of its tags is filled in.
+    <small><Warnings text={@title} unfilled={tags(@title)}/></small>
+  </div>
+  <div class="pair">
+    <label>
+      "It shows an income that"
+      <select value={edit @wording.purpose.aim}>
+        for aim in Aim.all { <option value={aim.name}>{aim.verb}</option> }
+      </select>
+    </label>
+    <label>
+      "Band"
+      <select value={edit @wording.purpose.target}>
+        for target in Target.all {
+          <option value={target.name}>"the {target.name} band"</option>
+        }
+      </select>
+    </label>
+  </div>
+  children()
+  <ProseField
+    id="story"
+    label="The situation"
+    sample="Aroha is a nurse who earns [income] in [year]."
+    prose={edit @wording.story}
+  />
+  <ProseField
+    id="lesson"
+    label="What to notice"
+    sample="Only [income in band] of it is taxed at [band rate]."
+    prose={edit @wording.lesson}
+  />
 }

@@ -44,7 +44,7 @@ pub view Preview(details: Draft<Details>, settings: List<Setting>) {
           {caption(setting)}
         </InYear>
       } else {
-        <p class="empty">"The top band has no limit, so no income fills it."</p>
+        <Unfillable/>
       }
     } else {
       <p class="empty">"There will be a preview here once a year's rates have been entered."</p>
@@ -52,8 +52,12 @@ pub view Preview(details: Draft<Details>, settings: List<Setting>) {
   </div>
 }
 
+pub view Unfillable() {
+  <p class="empty">"The top band has no limit, so no income fills it."</p>
+}
+
 // This is none if its purpose can't be.
-fn as_typed(wording: Draft<Wording>) -> Wording? {
+pub fn as_typed(wording: Draft<Wording>) -> Wording? {
   Wording {
     title: wording.title.value() else "Untitled",
     purpose: try wording.purpose.value(),
@@ -71,7 +75,7 @@ fn caption(setting: Setting) -> Str {
   }
 }
 
-view InYear(setting: Setting, wording: Wording, income: Income?, children: view()) {
+pub view InYear(setting: Setting, wording: Wording, income: Income?, children: view()) {
   <p class="working-range">
     "Incomes that work in {tax_year.label(setting.year)}: "
     <strong>{wording.purpose.incomes(setting.scale)?.phrase() else "none"}</strong>

@@ -1,4 +1,4 @@
-// The incomes that would make an example's point in one year, and the form for choosing one.
+// The incomes that would make an example's point in one year, and the ways to mend it there.
 import calls
 import widgets/toasts
 import ../../share/figures { dollars }
@@ -6,8 +6,9 @@ import ../../share/purpose { Incomes }
 import ../../share/tax_year
 import ../../src/incomes { Placement }
 import ./layout { AskBeforeLeaving }
+import ./year_editor_screen { Origin }
 
-pub view Remedy(placement: Placement, may_mend: Bool) {
+pub view Remedy(placement: Placement, may_mend: Bool, from: Origin) {
   live found = placement.purpose.incomes(placement.scale)
 
   <div class="stack">
@@ -21,6 +22,11 @@ pub view Remedy(placement: Placement, may_mend: Bool) {
       }
     } else {
       <p>"It needs another purpose, or it can stay out of this year."</p>
+    }
+    if may_mend {
+      <a href="/examples/{placement.number}/years/{placement.year}?from={from.name}">
+        "Change its wording for {tax_year.label(placement.year)}"
+      </a>
     }
   </div>
 }

@@ -92,7 +92,9 @@ view Miss(item: Item, may_mend: Bool) {
       <p class="reason">{purpose.why_missed(scale, income)}</p>
       <BandBar scale={scale} income={income} intended={purpose.band_in(scale)}/>
     </div>
-    <div class="remedy"><Remedy placement={item.placement} may_mend={may_mend}/></div>
+    <div class="remedy">
+      <Remedy placement={item.placement} may_mend={may_mend} from={:review}/>
+    </div>
   </article>
 }
 

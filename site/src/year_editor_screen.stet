@@ -1,0 +1,105 @@
+// Setting an example's wording and income for one year.
+import editing { Draft }
+import router
+import ../../share/tax_year
+import ../../share/wording { Version }
+import ../../src/examples { Example }
+import ../../src/incomes { Setting }
+import ../../src/wordings
+import ./editor_screens { WordingFields }
+import ./example_preview { InYear, Unfillable, as_typed }
+import ./layout { AskBeforeLeaving, Field, Shell, StatusBadge }
+import ./year_picker { OutsideSpan }
+
+// The screen that the writer came from, and goes back to.
+pub type Origin = example | review
+
+view YearEditorScreen(
+  number: Int,
+  year: Int,
+  from: Origin = :example,
+) at "/examples/{number}/years/{year}" in Shell {
+  live example = await Server.examples.one(number)
+  live settings = await Server.incomes.settings(number)
+
+  fn leave() {
+    match from {
+      :example => router.push("/examples/{number}?year={year}")
+      :review => router.push("/review?year={year}")
+    }
+  }
+
+  <title>"Edit example {number} for {tax_year.label(year)}"</title>
+  <main class="flow">
+    if @settings.first_where(it => it.year == year) is some(setting) {
+      <hgroup>
+        <h1>
+          "Edit example {number} for {tax_year.label(year)} "
+          <StatusBadge is_draft={setting.is_draft}/>
+        </h1>
+        <p>"Its usual wording and income stay as they are."</p>
+      </hgroup>
+      <YearEditor example={@example} setting={setting} on.done={leave()}/>
+    } else {
+      <div class="empty">
+        <p>"That tax year isn't in the guide."</p>
+        <a href="/examples/{number}">"Go to the newest year"</a>
+      </div>
+    }
+  </main>
+}
+
+view YearEditor(example: Example, setting: Setting, on.done) {
+  live usual = example.details.wording
+  live saved = Version {
+    wording: setting.own_wording else @usual,
+    income: setting.own_income else example.details.income,
+  }
+
+  var draft = Draft.of(@saved)
+
+  <div class="editor">
+    <AskBeforeLeaving form_id="year-wording"/>
+    <form
+      id="year-wording"
+      data-never-store=""
+      edits={edit @draft}
+      key={setting.year}
+      on.submit={
+        await Server.wordings.set(example.number, setting.year, form)
+        await on.done()
+      }
+    >
+      <WordingFields wording={edit @draft.wording}>
+        <Field label="Income, in dollars" inputmode="numeric" value={edit @draft.income} required/>
+      </WordingFields>
+      <footer>
+        <button class="primary">"Save for {tax_year.label(setting.year)}"</button>
+        <button
+          type="button"
+          on.click={
+            form.reset()
+            on.done()
+          }
+        >
+          "Cancel"
+        </button>
+        if @draft.wording.value() != @usual {
+          <button type="button" class="link" on.click={@draft.wording.set(@usual)}>
+            "Use the usual wording"
+          </button>
+        }
+      </footer>
+    </form>
+    <div class="stack">
+      if not example.details.span.has(setting.year) { <OutsideSpan year={setting.year}/> }
+      if as_typed(@draft.wording) is some(wording) {
+        <InYear setting={setting} wording={wording} income={@draft.income.value()}>
+          "Preview"
+        </InYear>
+      } else {
+        <Unfillable/>
+      }
+    </div>
+  </div>
+}
