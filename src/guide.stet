@@ -2,10 +2,12 @@
 // too, as visitors will once it's published.
 import server/backend { Now, User }
 import ../share/bands { Rates }
+import ../share/correction { Note }
 import ../share/figures { Income }
 import ../share/tax_year
 import ../share/wording { Wording }
 import ./access
+import ./corrections
 import ./facts
 import ./state { Edition, State }
 import ./wordings
@@ -15,7 +17,7 @@ pub data YearChoice { key year: Int, is_draft: Bool }
 // This leaves out the usual income and wording, which may have been chosen with a draft in mind.
 pub data Entry { key number: Int, wording: Wording, income: Income }
 
-pub data Guide { year: Int, is_draft: Bool, rates: Rates, entries: List<Entry> }
+pub data Guide { year: Int, is_draft: Bool, rates: Rates, entries: List<Entry>, corrections: List<Note> }
 
 // The newest year comes first.
 export query years(user: User?, db: State) -> List<YearChoice> by anyone {
@@ -60,7 +62,7 @@ export query for_year(user: User?, db: State, now: Now, wanted: Int?) -> Guide? 
   year = wanted else try tax_year.nearest(db.published.all().keys(), tax_year.containing(now))
   edition = access.edition(db, user, year)
   entries = entries_for(db, user, db.examples.all().to_list(), year, edition)
-  Guide { year, is_draft: not db.published.has(year), rates: edition.rates, entries }
+  Guide { year, is_draft: not db.published.has(year), rates: edition.rates, entries, corrections: corrections.notes(db, year) }
 }
 
 fn entries_for(

@@ -1,5 +1,6 @@
 // Proofs that no query gives a draft away.
 import server/backend { Now, User }
+import ./corrections
 import ./examples
 import ./guide
 import ./history
@@ -54,6 +55,7 @@ pub type Question =
   | propose_year(Now)
   | history_of(Int)
   | deleted_years
+  | corrections_of(Int)
   | list_examples
   | one_example(Int)
   | incomes_of(Int)
@@ -68,6 +70,7 @@ fn ask_staff_query(db: State, user: User, asked: Question) {
     :propose_year(now) => _ = years.propose(user, db, now)
     :history_of(year) => _ = history.of_year(user, db, year)
     :deleted_years => _ = history.deleted_years(user, db)
+    :corrections_of(year) => _ = corrections.of_year(user, db, year)
     :list_examples => _ = examples.list(user, db)
     :one_example(number) => _ = examples.one(user, db, number)
     :incomes_of(number) => _ = incomes.by_year(user, db, number)

@@ -3,7 +3,7 @@ import server/private_rows { Private, Reader }
 import server/saved_state { Tx }
 import ../share/bands { Rates }
 import ../share/figures { Income }
-import ./state { Action, Edition, Event, Example, State }
+import ./state { Action, Edition, Event, Example, Particulars, State }
 
 // Starting, publishing, withdrawing or deleting a year counts as changing its rates.
 pub fn rates_are_unchanged(before: State, after: State, reader: Reader) -> Bool {
@@ -222,6 +222,31 @@ fn no_year_has_wording(db: State, number: Int) -> Bool {
 }
 
 fn has_year(db: State, year: Int) -> Bool { db.published.has(year) or db.drafts.has(year) }
+
+pub fn reissues_are_corrections(before: State, after: State, reader: Reader) -> Bool {
+  after.published.all_changes(before.published, (year, _, _) => {
+    key = (year, before.corrections.count_under(year))
+    not is_reissued(before, after, reader, year)
+      or (not before.corrections.has(key) and after.corrections.get(key)?.what is some(:reissued))
+  })
+}
+
+fn is_reissued(before: State, after: State, reader: Reader, year: Int) -> Bool {
+  not before.published.has(year)
+    and after.published.has(year)
+    and before.history.all().under(year).values().any(row => row.read(reader)?.action is some(:published))
+}
+
+// A new correction says who did what and when, and is the only one that the change adds to its year.
+pub fn new_corrections_are_true(before: State, after: State, reader: Reader, tx: Tx) -> Bool {
+  after.corrections.all_changes(before.corrections, ((year, position), was, now) => {
+    (none, some(correction)) = (was, now) else return true
+    position == before.corrections.count_under(year)
+      and correction.at == tx.now
+      and is_reissued(before, after, reader, year)
+      and correction.particulars.read(reader) == Particulars { user_id: tx.user_id }
+  })
+}
 
 pub fn numbers_are_never_reused(before: State, after: State) -> Bool {
   (last_before, last_after) = (before.last_example_number, after.last_example_number)

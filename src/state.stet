@@ -5,6 +5,7 @@ import server/private_rows { Private }
 import server/saved_state
 import server/store
 import ../share/bands { Rates }
+import ../share/correction { What }
 import ../share/figures { Income }
 import ../share/purpose { Purpose }
 import ../share/tax_year { Span }
@@ -65,6 +66,11 @@ pub type Action = started | changed | published | withdrew | deleted
 // Something that was done to a year, with the rates that it then had.
 pub data Event { at: Moment, user_id: Text, action: Action, rates: Rates }
 
+// A change to a year that visitors had already read. Only staff see the particulars.
+pub data Correction { at: Moment, what: What, particulars: Private<Particulars> }
+
+pub data Particulars { user_id: Text }
+
 // The owner of every private row. access.stet says who may read them.
 pub const office = "office"
 
@@ -78,6 +84,10 @@ pub type State {
 
   // By tax year, and then in the order that things happened.
   pub history: store.Table<(Int, Text), Private<Event>> = store.Table(),
+
+  // By tax year, and then by how many it already had. They're apart from the history, so that a
+  // writer's correction never stops technical staff.
+  pub corrections: store.Table<(Int, Int), Correction> = store.Table(),
 
   pub examples: store.Table<Int, Example> = store.Table(),  // by number
   pub last_example_number: Int = 0,
@@ -117,6 +127,7 @@ pub State is saved_state.Stored {
     State {
       names,
       history,
+      corrections,
       published: _,
       drafts: _,
       examples: _,
@@ -183,6 +194,18 @@ pub State is saved_state.Stored {
     are_placed = rules.wordings_have_a_year_and_an_example(before, after)
     kept_placed = tx.keeps_rule("a wording goes with its year or its example", are_placed)
     proved require kept_placed
+
+    is_announced = rules.reissues_are_corrections(before, after, reader)
+    kept_announced = tx.keeps_rule("a year that's published again says so", is_announced)
+    proved require kept_announced
+
+    are_true = rules.new_corrections_are_true(before, after, reader, tx)
+    kept_corrections_true = tx.keeps_rule("a correction says just what was done", are_true)
+    proved require kept_corrections_true
+
+    are_lasting = corrections.all_old_rows(before.corrections, _ => false)
+    kept_lasting = tx.keeps_rule("a correction is never altered or removed", are_lasting)
+    proved require kept_lasting
 
     is_unused = rules.numbers_are_never_reused(before, after)
     kept_unused = tx.keeps_rule("an example's number is never used again", is_unused)

@@ -428,3 +428,48 @@ test "a wording needs its year and its example, and goes with either" {
     expect if is_cleared { broken == "" } else { broken.contains("goes with") }
   }
 }
+
+// ## Corrections
+
+fn correction_by(user_id: Str, what: What) -> Correction {
+  Correction { at: Moment.epoch(), what, particulars: Private(office, Particulars { user_id }) }
+}
+
+// Publishes 2028, whose history ends with this action, and adds these corrections to it.
+fn broken_by_reissuing(last: Action, added: [Correction]) -> Text {
+  var before = State {}
+  put_draft(edit before, 2028, flat(21))
+  record(edit before, 2028, "first", by_ann(last, 21))
+  broken_rule_in(before, :technical, db => {
+    publish_2028(edit db, 21)
+    for position, correction in added { db.corrections.put((2028, position), correction) }
+  })
+}
+
+test "a year gets one true correction when it's published again, and none the first time" {
+  due = correction_by("ann", :reissued)
+  expect broken_by_reissuing(:published, [due]) == "" and broken_by_reissuing(:started, []) == ""
+  expect broken_by_reissuing(:published, []).contains("published again")
+  expect broken_by_reissuing(:started, [due]).contains("what was done")
+  untrue: List<List<Correction>> = [
+    [due, due],
+    [correction_by("bo", :reissued)],
+    [Correction { ..due, at: due.at + 1s }],
+  ]
+  for added in untrue {
+    expect broken_by_reissuing(:published, added).contains("what was done")
+  }
+}
+
+test "a correction is never altered or removed" {
+  var before = fixed_book()
+  before.corrections.put((2027, 0), correction_by("ann", :reissued))
+  role = Role.all[each(0..Role.all.size)]
+  expect broken_rule_in(before, role, db => db.corrections.remove((2027, 0)))
+    .contains("never altered")
+  expect broken_rule_in(
+    before,
+    role,
+    db => db.corrections.put((2027, 0), correction_by("bo", :reissued)),
+  ).contains("never altered")
+}

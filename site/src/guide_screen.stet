@@ -6,6 +6,7 @@ import ../../src/account { Me }
 import ../../src/guide { Guide }
 import ../../src/review
 import ./band_views { BandList }
+import ./correction_lists { CorrectionNotes }
 import ./layout { Shell, may }
 import ./worked_example { WorkedExample }
 import ./year_picker { DraftWarning, NoYear, YearPicker }
@@ -107,6 +108,7 @@ view Entries(book: Guide, may_edit: Bool) {
         "The people in these examples are invented. Each band's tax is rounded to the nearest cent before it's added up. Levies and tax credits aren't included."
       </small>
     }
+    <CorrectionNotes notes={book.corrections}/>
   </div>
 }
 

@@ -8,11 +8,13 @@ import ../../share/tax_year { TaxYear }
 import ../../src/review { Item, Report }
 import ../../src/years { Year }
 import ./band_views { BandList }
+import ./correction_lists { CorrectionEntries }
 import ./impact { Impact, misses_under }
 import ./layout { AskBeforeLeaving, Shell, StatusBadge, may }
 import ./rates_fields { RatesFields }
 import ./year_history { History }
 import ../../src/account
+import ../../src/corrections
 import ../../src/history
 
 view YearScreen(number: Int) at "/years/{number}" in Shell {
@@ -20,6 +22,7 @@ view YearScreen(number: Int) at "/years/{number}" in Shell {
   live year = await Server.years.one(number)
   live report = await Server.review.for_year(number)
   live entries = await Server.history.of_year(number)
+  live corrected = await Server.corrections.of_year(number)
 
   <title>"Rates for {tax_year.label(number)}"</title>
   <main class="flow">
@@ -30,6 +33,7 @@ view YearScreen(number: Int) at "/years/{number}" in Shell {
     <div class="with-aside">
       <div class="stack" style.gap="1.5rem">
         <YearRates year={@year} report={@report} may_change={may(@me, :change_rates)}/>
+        <CorrectionEntries entries={@corrected}/>
       </div>
       <History entries={@entries}/>
     </div>
@@ -39,11 +43,13 @@ view YearScreen(number: Int) at "/years/{number}" in Shell {
 // For a year that has been deleted.
 view HistoryScreen(number: TaxYear) at "/years/{number}/history" in Shell {
   live entries = await Server.history.of_year(number)
+  live corrected = await Server.corrections.of_year(number)
 
   <title>"Past rates for {tax_year.label(number)}"</title>
   <main class="flow narrow">
     <h1>"Past rates for {tax_year.label(number)}"</h1>
     <History entries={@entries}/>
+    <CorrectionEntries entries={@corrected}/>
   </main>
 }
 
