@@ -2,10 +2,12 @@
 import test_tabs { css, open_tab }
 import server/scenarios { TestClient, wait }
 import ../share/bands { new_scale }
+import ../share/correction { Effect, Notice }
 import ../share/tax_year { TaxYear }
+import ./examples { delete_example, seen_example }
 import ./main { play }
 import ./span_scenes { new_band_office, totals_in }
-import ./wording_scenes { sent_to_visitors }
+import ./wording_scenes { sent_to_visitors, set_title }
 import ./years { publish_year, seen_year }
 
 with scenarios, test_tabs
@@ -51,5 +53,82 @@ test "a draft that was deleted unpublished has no correction when it's first pub
     tama.send(Server.years.delete(seen_year(tama, 2028)))
     publish_year(tama, 2028, new_scale())
     expect corrections_in(2028).is_empty()
+  })
+}
+
+// ## Publishing, unpublishing and deleting
+
+test "unpublishing, publishing and deleting each ask why, and correct each published year" {
+  play(() => {
+    tab = new_band_office().1.open_tab("/examples/1")
+    tab.click("Unpublish")
+    expect tab.is_visible("It will be removed from 2026–27, 2025–26 straight away.")
+    tab.type("Reason", "Under review")
+    tab.click("Unpublish example")
+
+    tab.click("Publish")
+    expect tab.value("Reason") == ""
+    tab.type("Reason", "Reviewed")
+    tab.click("Publish example")
+
+    tab.click("Delete")
+    tab.type("Reason", "No longer needed")
+    tab.click("Delete example")
+    for year in [2026, 2027] {
+      expect corrections_in(year).chunks(3).map(lines => lines.join(" ")) == [
+        "1 March 2027 Example 1, “Aroha”, was removed. No longer needed",
+        "1 March 2027 Example 1, “Aroha”, was added. Reviewed",
+        "1 March 2027 Example 1, “Aroha”, was removed. Under review",
+      ]
+    }
+
+    tab.visit("/years/2028")
+    expect not tab.is_visible("Corrections")
+  })
+}
+
+test "a removal has the title that visitors read, and not a newer usual one" {
+  play(() => {
+    (_, wiri) = new_band_office()
+    set_title(wiri, 1, "Aroha's tax cut")
+    delete_example(wiri, 1)
+    expect corrections_in(2027)[1] == "Example 1, “Aroha”, was removed."
+    expect not sent_to_visitors().any(reply => reply.contains("tax cut"))
+  })
+}
+
+test "nothing changes if the question is cancelled, or the server is sent no reason or a wrong list" {
+  play(() => {
+    (_, wiri) = new_band_office()
+    before = sent_to_visitors()
+    tab = wiri.open_tab("/examples/1")
+    tab.click(each("Unpublish", "Delete"))
+    tab.type("Reason", "Not sure")
+    if each(true, false) { tab.click("Cancel") } else { tab.press("escape") }
+    expect tab.count(css("dialog")) == 0
+
+    seen = seen_example(wiri, 1)
+    expect wiri.send(Server.examples.unpublish(seen)) fails e
+      and e.message.contains("in 2026–27, 2025–26, so it needs a reason")
+    lists: List<List<Int>> = [[], [2027], [2026, 2027, 2028]]
+    for years in lists {
+      notice = Notice { told: Map.of(years, year => (year, Effect.removed)), reason: "Why not" }
+      expect wiri.send(Server.examples.delete(seen, notice)) fails e
+        and e.code == "correction_changed"
+    }
+
+    expect sent_to_visitors() == before and seen_example(wiri, 1).value == seen.value
+  })
+}
+
+test "a correction is made once, whatever the network does" {
+  play(() => {
+    tab = new_band_office().1.open_tab("/examples/1")
+    tab.click("Unpublish")
+    tab.type("Reason", "Under review")
+    tab.set_network(each(:lost_request(1), :lost_reply(1)))
+    tab.click("Unpublish example")
+    wait(45s)
+    expect tab.is_visible("Unpublished") and corrections_in(2027).size == 3
   })
 }

@@ -27,6 +27,7 @@ test "a writer writes an example, and visitors see it once it's published" {
     tab.click("Save")
     expect not open_tab("/").is_visible("Hemi pays $14,185.00")
     tab.click("Publish")
+    tab.type("Reason", "A new example")
     tab.click("Publish example")
     expect open_tab("/").is_visible("Hemi pays $14,185.00")
   })

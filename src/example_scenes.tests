@@ -41,7 +41,9 @@ test "a writer unpublishes an example, and then deletes it" {
   play(() => {
     tab = open_office().1.open_tab("/")
     tab.click("Manage")
-    tab.double_click("Unpublish")
+    tab.click("Unpublish")
+    tab.type("Reason", "Out of date")
+    tab.double_click("Unpublish example")
     expect open_tab("/").is_visible("There are no examples for this year yet.")
     tab.click("Delete")
     tab.click("Delete example")
@@ -61,6 +63,7 @@ test "a colleague's new income stops an example from being deleted, until they t
     ((_, wiri), (sina, _)) = (open_office(), invited("sina", :writer))
     tab = wiri.open_tab("/examples/1")
     tab.click("Delete")
+    tab.type("Reason", "Out of date")
     set_income(sina, 1, 2028, 60_000)
     wait(15s)
     tab.click("Delete example")
@@ -78,6 +81,8 @@ test "a writer's own new income doesn't stop their next decision" {
     tab = open_office().1.open_tab("/examples/1")
     tab.click("Use in 2027–28 for example 1")
     tab.click("Unpublish")
+    tab.type("Reason", "Out of date")
+    tab.click("Unpublish example")
     expect tab.is_visible("Unpublished")
   })
 }

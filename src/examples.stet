@@ -1,11 +1,13 @@
 // Writers keep the worked examples, and decide which are ready for visitors.
 import calls { Edit, Seen }
 import fields
-import server/backend { User }
+import server/backend { Tx, User }
+import ../share/correction { Notice }
 import ../share/figures { Income }
 import ../share/tax_year { Span }
 import ../share/wording { Wording }
 import ./access
+import ./corrections
 import ./facts
 import ./fixing
 import ./incomes
@@ -167,16 +169,15 @@ export mutation save(
   details
 }
 
-// `told` has each year in which the writer expects visitors to see it, with its income there.
+// Here and below, `notice` is needed if the change alters what visitors read.
 export mutation publish(
   user: User,
   edit db: State,
+  edit tx: Tx,
   seen: Seen<Example>,
-  told: Seen<Map<Int, Income>>,
+  notice: Notice? = none,
 ) {
-  spec is_due = is_up_to_date(old db, user, seen.value) and every year: Int {
-    told.value.get(year) == facts.public_income(old db, year, seen.value.number)
-  }
+  spec is_due = is_up_to_date(old db, user, seen.value)
 
   claim if succeeds { is_due }
   claim if is_due and facts.office_owns_drafts(old db) { succeeds }
@@ -194,10 +195,11 @@ export mutation publish(
   }
 
   (number, saved) = to_decide_on(db, user, seen)
-  told.check_unchanged(incomes.public_by_year(db, number, saved))
+  before = corrections.readings(db, number)
   published = state.Example { ..saved, is_published: true }
   db.examples.put(number, published)
   fixing.fix_in_published_years(edit db, number, published)
+  corrections.record(edit db, edit tx, number, before, notice)
 }
 
 // Whether the example was fixed in each published year that it's now published in, and the rest was
@@ -211,7 +213,13 @@ spec fn was_fixed(before: State, after: State, number: Int) -> Bool {
     }
 }
 
-export mutation unpublish(user: User, edit db: State, seen: Seen<Example>) {
+export mutation unpublish(
+  user: User,
+  edit db: State,
+  edit tx: Tx,
+  seen: Seen<Example>,
+  notice: Notice? = none,
+) {
   claim if succeeds { is_up_to_date(old db, user, seen.value) }
   claim if is_up_to_date(old db, user, seen.value) and facts.office_owns_drafts(old db) { succeeds }
   claim if succeeds {
@@ -220,10 +228,18 @@ export mutation unpublish(user: User, edit db: State, seen: Seen<Example>) {
   }
 
   (number, saved) = to_decide_on(db, user, seen)
+  before = corrections.readings(db, number)
   db.examples.put(number, state.Example { ..saved, is_published: false })
+  corrections.record(edit db, edit tx, number, before, notice)
 }
 
-export mutation delete(user: User, edit db: State, seen: Seen<Example>) {
+export mutation delete(
+  user: User,
+  edit db: State,
+  edit tx: Tx,
+  seen: Seen<Example>,
+  notice: Notice? = none,
+) {
   spec chosen = seen.value.number
   claim if succeeds { is_up_to_date(old db, user, seen.value) }
   claim if is_up_to_date(old db, user, seen.value) and facts.office_owns_drafts(old db) { succeeds }
@@ -232,9 +248,11 @@ export mutation delete(user: User, edit db: State, seen: Seen<Example>) {
   }
 
   (number, _) = to_decide_on(db, user, seen)
+  before = corrections.readings(db, number)
   db.examples.remove(number)
   incomes.forget(edit db, user, number)
   wordings.forget(edit db, user, number)
+  corrections.record(edit db, edit tx, number, before, notice)
 }
 
 // Refuses if the example, or its wording or income for any year, has changed since the user saw

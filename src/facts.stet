@@ -3,7 +3,7 @@
 import server/backend { User }
 import server/private_rows
 import ../share/figures { Income }
-import ../share/wording { Wording }
+import ../share/wording { Version, Wording }
 import ./roles { Role }
 import ./state { Edition, Event, Example, State, office }
 
@@ -105,13 +105,26 @@ pub spec fn is_a_miss(
   is_in_span(example, year) and not makes_its_point(db, year, in_year, number, example)
 }
 
-// The income that visitors read in this year while the example is published, if they see it at all.
-pub spec fn public_income(db: State, year: Int, number: Int) -> Income? {
-  (some(in_year), some(example)) =
-    (db.published.row(year), db.examples.row(number)) else return none
-  if not is_in_span(example, year) { return none }
-  if makes_its_point(db, year, in_year, number, example) {
-    income_in(in_year, number, example)
+// What visitors read of the example that's saved under this number, if anything.
+pub spec fn reading(db: State, year: Int, number: Int) -> Version? {
+  example = try db.examples.row(number)
+  if example.is_published { reading_if_published(db, year, number) } else { none }
+}
+
+pub spec fn reading_if_published(db: State, year: Int, number: Int) -> Version? {
+  example = try db.examples.row(number)
+  in_year = try db.published.row(year)
+  reading_of(db, year, example, Version {
+    wording: wording_in(db, year, number, example),
+    income: income_in(in_year, number, example),
+  })
+}
+
+// What visitors would read if a published example had this version in the year.
+pub spec fn reading_of(db: State, year: Int, example: Example, version: Version) -> Version? {
+  scale = (try db.published.row(year)).rates.scale
+  if is_in_span(example, year) and version.wording.purpose.is_shown_by(scale, version.income) {
+    version
   } else {
     none
   }

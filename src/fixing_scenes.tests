@@ -159,6 +159,7 @@ test "publishing an example asks first, and says what visitors will read" {
     expect tab.is_visible("Unpublished") and totals(open_tab("/")) == ["$55,000", "$8,720.50"]
 
     tab.click("Publish")
+    tab.type("Reason", "A new example")
     tab.click("Publish example")
     expect totals(open_tab("/")) == ["$55,000", "$8,720.50", "$60,000", "$10,220.50"]
   })
@@ -188,6 +189,7 @@ test "an example isn't published into a year that the question didn't name" {
     (tama, wiri) = budget_office()
     tab = open_hemi(wiri)
     tab.click("Publish")
+    tab.type("Reason", "A new example")
     tama.send(Server.years.publish(seen_year(tama, 2028)))
     wait(15s)
     tab.click("Publish example")

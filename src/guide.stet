@@ -17,7 +17,13 @@ pub data YearChoice { key year: Int, is_draft: Bool }
 // This leaves out the usual income and wording, which may have been chosen with a draft in mind.
 pub data Entry { key number: Int, wording: Wording, income: Income }
 
-pub data Guide { year: Int, is_draft: Bool, rates: Rates, entries: List<Entry>, corrections: List<Note> }
+pub data Guide {
+  year: Int,
+  is_draft: Bool,
+  rates: Rates,
+  entries: List<Entry>,
+  corrections: List<Note>,
+}
 
 // The newest year comes first.
 export query years(user: User?, db: State) -> List<YearChoice> by anyone {
@@ -62,7 +68,13 @@ export query for_year(user: User?, db: State, now: Now, wanted: Int?) -> Guide? 
   year = wanted else try tax_year.nearest(db.published.all().keys(), tax_year.containing(now))
   edition = access.edition(db, user, year)
   entries = entries_for(db, user, db.examples.all().to_list(), year, edition)
-  Guide { year, is_draft: not db.published.has(year), rates: edition.rates, entries, corrections: corrections.notes(db, year) }
+  Guide {
+    year,
+    is_draft: not db.published.has(year),
+    rates: edition.rates,
+    entries,
+    corrections: corrections.notes(db, year),
+  }
 }
 
 fn entries_for(

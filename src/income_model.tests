@@ -4,7 +4,7 @@ import random
 import server/scenarios { TestClient, anonymous, kill, start }
 import ../share/bands { new_scale }
 import ../share/figures { Income }
-import ./examples { details_of, seen_example, set_published }
+import ./examples { delete_example, details_of, set_published }
 import ./fixing_scenes { budget_office, budget_scale, set_usual }
 import ./incomes { seen_placement }
 import ./main { play }
@@ -148,9 +148,7 @@ fn carry_out(tama: TestClient, wiri: TestClient, model: Model, step: Step) {
     } else {
       _ = wiri.send(Server.examples.add(details_of("Hemi", :reaches, :third, 55_000)))
     }
-    :forget(person) => if model.examples.get(person) is some(it) {
-      wiri.send(Server.examples.delete(seen_example(wiri, it.number)))
-    }
+    :forget(person) => if model.examples.get(person) is some(it) { delete_example(wiri, it.number) }
     :set_usual(person, amount) => if model.examples.get(person) is some(it) {
       set_usual(wiri, it.number, amount.dollars)
     }

@@ -111,29 +111,6 @@ fn special_in(edition: Edition, number: Int, usual: Income) -> Income? {
   if own != usual or edition.incomes.has(number) { own } else { none }
 }
 
-// The published years that an example is in and makes its point in, with its income in each.
-pub fn public_by_year(db: State, number: Int, example: Example) -> Map<Int, Income> {
-  proved require db.examples.row(number) == example
-  claim every year: Int { result.get(year) == facts.public_income(db, year, number) }
-
-  var found = Map<Int, Income>()
-  years = db.published.all().keys()
-  for done, year in years {
-    invariant every other: Int {
-      found.get(other)
-        == (if years[..done].has(other) { facts.public_income(db, other, number) } else { none })
-    }
-
-    edition = db.published.get(year) else panic("its key was just listed")
-    purpose = wordings.in_year(db, none, year, number, example).purpose
-    if example.span.has(year) and edition.suits(number, example, purpose) {
-      found[year] = edition.income_of(number, example)
-    }
-  }
-
-  found
-}
-
 // What a year gives an example that's being written. Its own income and wording are those that are
 // chosen or fixed.
 pub data Setting {

@@ -1,7 +1,7 @@
 import calls { Edit }
 import server/scenarios { TestClient }
 import ../share/bands { blended_scale, new_scale, old_scale, scale_of }
-import ./examples { Details, aroha, publish_example, seen_example }
+import ./examples { Details, aroha, delete_example, publish_example }
 import ./main { play }
 import ./people { invited }
 import ./years { change_of, draft_year, publish_year, seen_year }
@@ -88,7 +88,7 @@ test "an income can't be set by anyone but a writer, or from a screen that's out
     expect tama.send(setting) fails e and e.message == "Only writers can change examples."
     set_income(wiri, 1, 2028, 75_000)
     expect wiri.send(setting) fails e and e.code == "changed_elsewhere"
-    wiri.send(Server.examples.delete(seen_example(wiri, 1)))
+    delete_example(wiri, 1)
     expect wiri.send(setting) fails e and e.message.contains("deleted")
   })
 }
@@ -109,7 +109,7 @@ test "deleting an example clears its income from each year, and no other example
     }
 
     expect own_incomes(wiri, 1) == [61_000, 61_000, 61_000]
-    wiri.send(Server.examples.delete(seen_example(wiri, 1)))
+    delete_example(wiri, 1)
     expect own_incomes(wiri, 1) == [none, none, none]
     expect own_incomes(wiri, 2) == [62_000, 62_000, 62_000]
   })

@@ -5,11 +5,12 @@ import tasks
 import server/scenarios { TestClient, wait }
 import ../share/bands { Scale, scale_of }
 import ../share/figures { Income }
-import ./examples { Details, aroha, publish_example, seen_example }
+import ./examples { Details, aroha, publish_example, seen_example, told_of }
 import ./incomes { seen_placement }
 import ./main { play }
 import ./people { invited }
 import ./years { change_of, draft_year, seen_year }
+import ./corrections
 import ./history
 
 with scenarios
@@ -30,7 +31,16 @@ type Move =
 // `fixed_by` says whose usual income a year was fixed at, until it's mended.
 data ModelYear { version: Int = 0, is_draft: Bool, mended_by: Int? = none, fixed_by: Int? = none }
 data ModelExample { version: Int = 0, is_published: Bool = true }
-data Model { year: ModelYear?, example: ModelExample?, history: List<Text> = [] }
+
+data Model {
+  year: ModelYear?,
+  example: ModelExample?,
+  history: List<Text> = [],
+  corrections: List<Text> = [],
+}
+
+// The example makes its point with anyone's figures.
+fn Model.is_shown(self) -> Bool { @year?.is_draft == false and @example?.is_published == true }
 
 // Returns whether the move is accepted from someone whose screen still shows `saw`.
 fn Model.accepts(edit self, saw: Model, who: Int, move: Move) -> Bool {
@@ -41,7 +51,8 @@ fn Model.accepts(edit self, saw: Model, who: Int, move: Move) -> Bool {
     :publish | :delete_year => @history == saw.history and @year?.is_draft == true
     :withdraw => @history == saw.history and @year?.is_draft == false
     :save_example => @example?.version == saw.example?.version
-    :unpublish_example | :delete_example => @example == saw.example and same_income
+    :unpublish_example | :delete_example =>
+      @example == saw.example and same_income and @is_shown() == saw.is_shown()
     :mend => same_year and same_income and @example?.version == saw.example?.version
   }
 
@@ -50,6 +61,7 @@ fn Model.accepts(edit self, saw: Model, who: Int, move: Move) -> Bool {
 }
 
 fn Model.apply(edit self, who: Int, move: Move) {
+  if @is_shown() and move is :unpublish_example | :delete_example { @corrections.push("wiri{who}") }
   match move {
     :save_rates => @year = @year.map(it => ModelYear { ..it, version: who })
     :publish | :withdraw => @year = @year.map(it => ModelYear { ..it, is_draft: move is :withdraw })
@@ -108,7 +120,7 @@ fn race(desks: [Desk], year: Int, is_draft: Bool, moves: [Move], gap: Duration) 
 
   number = publish_example(writer, details_by(0))
   (rates, example) = (seen_year(technical, year), seen_example(writer, number))
-  placement = seen_placement(writer, number, year)
+  (placement, removal) = (seen_placement(writer, number, year), told_of(writer, number, false))
 
   replies = tasks.map_index(3, at => {
     (who, tama, wiri) = (at + 1, desks[at].technical, desks[at].writer)
@@ -120,8 +132,8 @@ fn race(desks: [Desk], year: Int, is_draft: Bool, moves: [Move], gap: Duration) 
       :delete_year => tama.post_call(Server.years.delete(rates))
       :save_example =>
         wiri.post_call(Server.examples.save(number, Edit.of(details_by(0), details_by(who))))
-      :unpublish_example => wiri.post_call(Server.examples.unpublish(example))
-      :delete_example => wiri.post_call(Server.examples.delete(example))
+      :unpublish_example => wiri.post_call(Server.examples.unpublish(example, removal))
+      :delete_example => wiri.post_call(Server.examples.delete(example, removal))
       :mend => wiri.post_call(Server.incomes.set(placement, 60_000 + who))
     }
   })
@@ -153,6 +165,11 @@ fn read_back(writer: TestClient, year: Int, number: Int, set_up: Int) -> Model {
       .map(it => ModelExample { version: it.usual_income - 50_000, is_published: it.is_published }),
     history: writer.send(Server.history.of_year(year))[set_up..]
       .map(it => "{it.name} {it.action.name}"),
+
+    // The oldest is from publishing the example, if the year was published first.
+    corrections: writer.send(Server.corrections.of_year(year))
+      .reversed()[set_up - 1..]
+      .map(it => it.name),
   }
 }
 

@@ -2,7 +2,9 @@
 import server/private_rows { Private, Reader }
 import server/saved_state { Tx }
 import ../share/bands { Rates }
+import ../share/correction { Amendment, Change }
 import ../share/figures { Income }
+import ../share/wording { Version }
 import ./state { Action, Edition, Event, Example, Particulars, State }
 
 // Starting, publishing, withdrawing or deleting a year counts as changing its rates.
@@ -234,18 +236,51 @@ pub fn reissues_are_corrections(before: State, after: State, reader: Reader) -> 
 fn is_reissued(before: State, after: State, reader: Reader, year: Int) -> Bool {
   not before.published.has(year)
     and after.published.has(year)
-    and before.history.all().under(year).values().any(row => row.read(reader)?.action is some(:published))
+    and before.history.all()
+      .under(year)
+      .values()
+      .any(row => row.read(reader)?.action is some(:published))
 }
 
-// A new correction says who did what and when, and is the only one that the change adds to its year.
+// A new correction says who did what and when, and is the only one that the change adds to its
+// year.
 pub fn new_corrections_are_true(before: State, after: State, reader: Reader, tx: Tx) -> Bool {
   after.corrections.all_changes(before.corrections, ((year, position), was, now) => {
     (none, some(correction)) = (was, now) else return true
+    particulars = correction.particulars.read(reader) else return false
     position == before.corrections.count_under(year)
       and correction.at == tx.now
-      and is_reissued(before, after, reader, year)
-      and correction.particulars.read(reader) == Particulars { user_id: tx.user_id }
+      and particulars.user_id == tx.user_id
+      and match correction.what {
+        :reissued => is_reissued(before, after, reader, year)
+          and particulars.was is none
+          and particulars.now is none
+        :amended(it) => particulars.was == reading(before, reader, year, it.number)
+          and particulars.now == reading(after, reader, year, it.number)
+          and describes(it, particulars)
+      }
   })
+}
+
+fn describes(amendment: Amendment, particulars: Particulars) -> Bool {
+  Amendment { title, change, .. } = amendment
+  match (particulars.was, particulars.now) {
+    (none, some(now)) => change is :added and title == now.wording.title
+    (some(was), some(now)) => change is :changed and title == now.wording.title and was != now
+    (some(was), none) => change is :removed and title == was.wording.title
+    (none, none) => false
+  }
+}
+
+// What visitors read of an example in a year, if anything.
+fn reading(db: State, reader: Reader, year: Int, number: Int) -> Version? {
+  (edition, example) = (try db.published.get(year), try db.examples.get(number))
+  wording = opened(db.wordings.get((year, number)), reader)?.wording else example.wording
+  if not example.is_published_in(year) or not edition.suits(number, example, wording.purpose) {
+    return none
+  }
+
+  Version { wording, income: edition.income_of(number, example) }
 }
 
 pub fn numbers_are_never_reused(before: State, after: State) -> Bool {

@@ -9,7 +9,7 @@ import ../share/correction { What }
 import ../share/figures { Income }
 import ../share/purpose { Purpose }
 import ../share/tax_year { Span }
-import ../share/wording { Wording }
+import ../share/wording { Version, Wording }
 import ./roles { Role }
 import ./rules
 
@@ -69,7 +69,8 @@ pub data Event { at: Moment, user_id: Text, action: Action, rates: Rates }
 // A change to a year that visitors had already read. Only staff see the particulars.
 pub data Correction { at: Moment, what: What, particulars: Private<Particulars> }
 
-pub data Particulars { user_id: Text }
+// `was` and `now` are what visitors read of the example, if anything.
+pub data Particulars { user_id: Text, was: Version? = none, now: Version? = none }
 
 // The owner of every private row. access.stet says who may read them.
 pub const office = "office"

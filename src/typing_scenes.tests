@@ -1,7 +1,7 @@
 // What becomes of work that hasn't been saved yet.
 import test_tabs { BrowserTab, css }
 import server/scenarios { wait }
-import ./examples { seen_example }
+import ./examples { delete_example }
 import ./incomes { open_office }
 import ./main { play }
 
@@ -111,7 +111,7 @@ test "a writer can still read their words if the example is deleted under them" 
     (_, wiri) = open_office()
     tab = wiri.open_tab("/examples/1/edit")
     tab.type("The situation", "Hemi shears sheep.")
-    wiri.send(Server.examples.delete(seen_example(wiri, 1)))
+    delete_example(wiri, 1)
     wait(15s)
     expect tab.count(css("form")) == 0 and tab.is_visible("Hemi shears sheep.")
   })

@@ -59,6 +59,8 @@ async function publishYears(technical, first, count) {
   }
 }
 
+const noticeOf = (years, effect) => ({ told: years.map(year => [year, effect]), reason: "ā".repeat(300) });
+
 async function publishExamples(writer) {
   const [title, prose] = ["ā".repeat(100), "ā".repeat(2000)];
   const wording = { title, purpose: { aim: "reaches", target: "top" }, story: prose, lesson: prose };
@@ -67,7 +69,7 @@ async function publishExamples(writer) {
     const number = await call(writer, "examples/add", { details });
     const seen = { number, details, is_published: false, own_incomes: [], own_wordings: [] };
     const [placement] = await call(writer, "incomes/by_year", { number });
-    await call(writer, "examples/publish", { seen, told: [[placement.year, details.income]] });
+    await call(writer, "examples/publish", { seen, notice: noticeOf([placement.year], { shown: details.income }) });
     await call(writer, "incomes/set", { seen: placement, income: 999_999_999 });
   }
 }
@@ -95,11 +97,15 @@ try {
   // the most to check.
   const { details } = await call(writer, "examples/one", { number: 1 });
   const number = await call(writer, "examples/add", { details });
-  const told = (await call("", "guide/years")).map(({ year }) => [year, details.income]);
-  await call(writer, "examples/publish", { seen: await call(writer, "examples/one", { number }), told });
+  const years = (await call("", "guide/years")).map(({ year }) => year);
+  const notice = noticeOf(years, { shown: details.income });
+  await call(writer, "examples/publish", { seen: await call(writer, "examples/one", { number }), notice });
   assert.deepEqual(await ownIncomes(writer, number), Array(yearCount).fill(details.income));
 
-  await call(writer, "examples/delete", { seen: await call(writer, "examples/one", { number: 1 }) });
+  await call(writer, "examples/delete", {
+    seen: await call(writer, "examples/one", { number: 1 }),
+    notice: noticeOf(years, "removed"),
+  });
   assert.deepEqual(await ownIncomes(writer, 1), Array(yearCount).fill(undefined));
   assert.deepEqual(await ownIncomes(writer, 2), Array(yearCount).fill(999_999_999));
 } finally {

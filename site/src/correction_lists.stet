@@ -1,6 +1,8 @@
 // A year's corrections, with the newest first.
 import locale
 import ../../share/correction { Note }
+import ../../share/figures { dollars }
+import ../../share/wording { Version }
 import ../../src/corrections { Entry }
 
 // As they end the guide.
@@ -24,15 +26,40 @@ pub view CorrectionEntries(entries: List<Entry>) {
         <li>
           <NoteText note={entry.note}/>
           <small class="muted maker">"Made by {entry.name}"</small>
+          if entry.note.what is :amended(_) {
+            <div class="columns">
+              <Shown label="Before" version={entry.was}/>
+              <Shown label="After" version={entry.now}/>
+            </div>
+          }
         </li>
       }
     </ol>
   </section>
 }
 
+view Shown(label: Str, version: Version?) {
+  <div class="version">
+    <small class="muted">{label}</small>
+    if version is some(it) {
+      <div><strong>{it.wording.title}</strong></div>
+      <div>"{dollars(it.income)}, which {it.wording.purpose.phrase()}"</div>
+      for at, prose in [it.wording.story, it.wording.lesson] key at {
+        if not prose.is_blank() { <div class="prose">{prose}</div> }
+      }
+    } else {
+      <div>"Not in the guide"</div>
+    }
+  </div>
+}
+
 view NoteText(note: Note) {
   <p class="muted date">{locale.date(note.date, :long)}</p>
   match note.what {
     :reissued => <p class="what">"Withdrawn and reissued"</p>
+    :amended(it) => {
+      <p class="what">"Example {it.number}, “{it.title}”, was {it.change.name}."</p>
+      <p class="reason">{it.reason}</p>
+    }
   }
 }

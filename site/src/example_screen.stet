@@ -2,12 +2,14 @@
 import calls
 import router
 import widgets/dialog
+import ../../share/correction { Effect }
 import ../../share/figures { dollars }
 import ../../share/tax_year
 import ../../share/wording { Wording }
 import ../../src/account
 import ../../src/examples { Example }
 import ../../src/incomes { Placement }
+import ./correction_question { CorrectionDialog, Question, correction_question }
 import ./examples_screen { PublishedBadge }
 import ./layout { Shell, may }
 import ./remedy { Remedy }
@@ -113,42 +115,70 @@ view YearByYear(example: Example, placements: List<Placement>, chosen: Int) {
 
 view Decisions(example: Example, placements: List<Placement>) {
   live decision = calls.deciding_on(example)
+  live asking = correction_question()
+  live title = example.details.wording.title
+
+  // The years in which visitors read it while it's published.
+  live public = placements.filter(
+    it => not it.is_draft and it.is_in_span and it.purpose.is_met(it.scale, it.income)
+  )
+  live removals = Map.of(@public.filter(_ => example.is_published), it => (it.year, Effect.removed))
 
   fn publish() {
-    public = placements.filter(
-      it => not it.is_draft and it.is_in_span and it.purpose.is_met(it.scale, it.income)
+    told = Map.of(@public, it => (it.year, Effect.shown(it.income)))
+    question = Question { title: "Publish “{@title}”?", accept: "Publish example", told }
+    _ = await @asking.ask_then(
+      question,
+      notice => await Server.examples.publish(@decision.seen, notice),
     )
-    listed = public.map(it => "{dollars(it.income)} in {tax_year.label(it.year)}").join(", ")
+  }
 
-    // allow(unchecked-edit): This is taken before the question, which spells it out.
-    told = calls.Seen.of(Map.of(public, it => (it.year, it.income)))
-    question = "Publish “{example.details.wording.title}”?"
-    detail = "Visitors will see it straight away, with an income of {listed}."
-    if public.is_empty() or await dialog.confirm(question, detail, accept: "Publish example") {
-      await Server.examples.publish(@decision.seen, told)
+  fn unpublish() {
+    question = Question {
+      title: "Unpublish “{@title}”?",
+      accept: "Unpublish example",
+      told: @removals,
     }
+
+    _ = await @asking.ask_then(
+      question,
+      notice => await Server.examples.unpublish(@decision.seen, notice),
+    )
   }
 
   fn delete() {
-    question = "Delete “{example.details.wording.title}”?"
-    detail = "It will be gone from every year of the guide."
-    if await dialog.confirm(question, detail, accept: "Delete example", is_destructive: true) {
-      await Server.examples.delete(@decision.seen)
+    question = Question {
+      title: "Delete “{@title}”?",
+      accept: "Delete example",
+      told: @removals,
+      detail: "It will be gone from every year of the guide.",
+    }
+
+    // This asks even if it isn't a correction.
+    if question.told.is_empty()
+        and not await dialog.confirm(
+          question.title,
+          question.detail,
+          accept: question.accept,
+          is_destructive: true,
+        ) {
+      return
+    }
+
+    if await @asking.ask_then(
+      question,
+      notice => await Server.examples.delete(@decision.seen, notice),
+    ) {
       router.replace("/examples")
     }
   }
 
+  <CorrectionDialog asking={@asking}/>
   <button class="ghost" on.click={await delete()}>"Delete"</button>
   <a class="button" href="/examples/{example.number}/edit">"Edit"</a>
   <button
     class.primary={not example.is_published}
-    on.click={
-      if example.is_published {
-        await Server.examples.unpublish(@decision.seen)
-      } else {
-        await publish()
-      }
-    }
+    on.click={if example.is_published { await unpublish() } else { await publish() }}
   >
     if example.is_published { "Unpublish" } else { "Publish" }
   </button>
