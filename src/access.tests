@@ -3,10 +3,11 @@ import server/access_test { Customer }
 import server/scenarios { TestClient, anonymous }
 import server/two_worlds
 import ../share/bands { Rates, new_scale, old_scale }
-import ../share/tax_year { Span }
+import ../share/purpose { Aim }
+import ../share/tax_year { Span, TaxYear }
 import ../share/wording { Version }
 import ./account { joined, signed_in }
-import ./examples { Details, details_of, publish_example, set_published }
+import ./examples { Details, delete_example, details_of, notice_of, publish_example, set_published }
 import ./incomes { open_office, seen_placement, set_income }
 import ./main { play }
 import ./people { invited }
@@ -86,16 +87,19 @@ fn set_up_users(name: Str) -> Customer {
     (invited("writer-{name}", :writer), invited("left-{name}", :technical))
   (technical, _) = invited("technical-{name}", :technical)
 
-  // A decision on a year only works once, so it's tried by a writer who has no part in the set-up.
+  // A decision or a correction only works once, so it's tried by staff who have no part in the
+  // set-up.
+  (idle_technical, _) = invited("spare-{name}", :technical)
   (idle_writer, _) = invited("idle-{name}", :writer)
   first_year = if name == access_test.names[0] { 2020 } else { 2030 }
   use_years(technical, first_year)
   use_examples(writer, first_year + 2)
+  correct_example(writer, first_year)
   remove_year(technical, first_year)
   Customer {
     people: [user],
     // They may see every user's data.
-    staff: [copy admin, copy writer, copy idle_writer, copy technical],
+    staff: [copy admin, copy writer, copy idle_writer, copy technical, copy idle_technical],
     staff_only: [for_staff],
     refused: [
       (signed_out, "/_calls/account/my_name"),
@@ -103,7 +107,7 @@ fn set_up_users(name: Str) -> Customer {
       (copy technical, "/_calls/people/*"),
       (copy idle_writer, changing_rates),
       (copy admin, changing_rates),
-      (copy technical, changing_examples),
+      (copy idle_technical, changing_examples),
       (copy admin, changing_examples),
     ],
     leavers: [(leaver, admin.new_call(Server.people.set_disabled(leaver_id, true)))],
@@ -136,4 +140,30 @@ fn use_examples(writer: TestClient, year: Int) {
   hemi = Details { ..details_of("Hemi", :just_enters, :top, 180_500), span: details.span }
   _ = writer.send(Server.examples.save(number, Edit.of(details, sione)))
   _ = writer.send(Server.examples.save(number, Edit.of(sione, hemi)))
+}
+
+// Makes each kind of correction. Its span keeps it to this user's two published years.
+fn correct_example(writer: TestClient, first: TaxYear) {
+  was = Details {
+    ..details_of("Priya", :reaches, :third, 48_500),
+    span: Span { first, last: first + 1 },
+  }
+
+  number = publish_example(writer, was)
+  var now = copy was
+  now.wording.title = "Priya's bonus"
+  ticked = Map.of([first, first + 1], year => (Int(year), was.wording))
+  notice = notice_of(writer, number, it => { it.details = now })
+  _ = writer.send(Server.examples.save(number, Edit.of(was, now), ticked, notice))
+
+  set_income(writer, number, first, 49_000)
+  for (aim, income) in [(Aim.just_enters, 49_000), (Aim.fills, 70_000)] {
+    set_version(writer, number, first, Version {
+      wording: details_of("Priya", aim, :third, income).wording,
+      income,
+    })
+  }
+
+  for is_published in [false, true] { set_published(writer, number, is_published) }
+  delete_example(writer, number)
 }

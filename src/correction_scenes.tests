@@ -1,20 +1,28 @@
 // Correcting a published year in the open. A scene starts on 1 March 2027, in New Zealand too.
-import test_tabs { css, open_tab }
-import server/scenarios { TestClient, wait }
+import test_tabs { BrowserTab, css, open_tab }
+import server/scenarios { TestClient, kill, start, wait }
 import ../share/bands { new_scale }
 import ../share/correction { Effect, Notice }
 import ../share/tax_year { TaxYear }
 import ./examples { delete_example, seen_example }
+import ./incomes { set_income }
 import ./main { play }
-import ./span_scenes { new_band_office, totals_in }
+import ./people { invited }
+import ./span_scenes { last_year, new_band_office, totals_in }
 import ./wording_scenes { sent_to_visitors, set_title }
 import ./years { publish_year, seen_year }
+import ./corrections
 
 with scenarios, test_tabs
 
 // Each line of the corrections that a visitor reads.
 pub fn corrections_in(year: Int) -> List<Text> {
   open_tab("/?year={year}").texts(css(".corrections p"))
+}
+
+pub fn give_reason(tab: BrowserTab, reason: Str) {
+  tab.type("Reason", reason)
+  tab.click("Save correction")
 }
 
 fn withdraw(technical: TestClient, year: TaxYear) {
@@ -130,5 +138,160 @@ test "a correction is made once, whatever the network does" {
     tab.click("Unpublish example")
     wait(45s)
     expect tab.is_visible("Unpublished") and corrections_in(2027).size == 3
+  })
+}
+
+// ## Wording, incomes, and first and last years
+
+test "mending a typo needs a reason, and only staff can see who did it and what was there" {
+  play(() => {
+    (tama, wiri) = new_band_office()
+    before = sent_to_visitors()
+    tab = wiri.open_tab("/examples/1/edit")
+    tab.type("The situation", "She earns [income].")
+    for year in ["2026–27", "2025–26"] { tab.click("Use it in {year} too") }
+    tab.click("Save")
+    expect tab.has_text(css("dialog"), "an income of $55,000 in 2026–27, $55,000 in 2025–26.")
+    for unfit in [Text("   "), "x".repeat(301)] {
+      give_reason(tab, unfit)
+      expect tab.is_visible("Give a reason, of up to 300 characters.")
+        and sent_to_visitors() == before
+    }
+
+    give_reason(tab, "Spelling")
+    for year in [2026, 2027] {
+      expect open_tab("/?year={year}").is_visible("She earns $55,000.")
+      expect corrections_in(year)
+        == ["1 March 2027", "Example 1, “Aroha”, was changed.", "Spelling"]
+    }
+
+    rates = tama.open_tab("/years/2027")
+    expect rates.is_visible("Made by wiri")
+    expect rates.texts(css(".version div")) == [
+      "Aroha", "$55,000, which reaches the third band", "She erns [income].",
+      "Aroha", "$55,000, which reaches the third band", "She earns [income].",
+    ]
+    expect not sent_to_visitors().any(reply => reply.contains("wiri") or reply.contains("erns"))
+    expect invited("rua").0.send(Server.corrections.of_year(2027)) fails e and e.kind is :forbidden
+  })
+}
+
+test "the server refuses a reason that's blank or too long, however it's sent" {
+  play(() => {
+    (_, wiri) = new_band_office()
+    seen = wiri.post_call(Server.examples.one(1)).body
+    told = `[[2026,"removed"],[2027,"removed"]]`
+    for reason in [Text(""), "   ", "\u{a0}\u{200b}", "ā".repeat(301), "ā".repeat(300)] {
+      body = "\{\"seen\":{seen},\"notice\":\{\"told\":{told},\"reason\":\"{reason}\"}}"
+      expect wiri.post("/_calls/examples/unpublish", body).status()
+        == (if reason.char_count() == 300 { 200 } else { 400 })
+    }
+  })
+}
+
+test "a new income corrects its own year once, and choosing it again adds nothing" {
+  play(() => {
+    tab = new_band_office().1.open_tab("/examples/1?year=2027")
+    tab.type("Income for example 1", "60,000")
+    tab.click("Use in 2026–27 for example 1")
+    expect tab.texts(css("dialog p"))
+      == ["Visitors will see it straight away, with an income of $60,000 in 2026–27."]
+    give_reason(tab, "A rounder figure")
+    expect totals_in(2027) == ["$60,000", "$10,220.50"] and corrections_in(2026).is_empty()
+
+    wait(5s)
+    tab.click("Use in 2026–27 for example 1")
+    expect tab.count(css("dialog")) == 0 and corrections_in(2027).size == 3
+
+    tab.click("Unpublish")
+    tab.type("Reason", "Under review")
+    tab.click("Unpublish example")
+    removal: List<Text> = ["1 March 2027", "Example 1, “Aroha”, was removed.", "Under review"]
+    expect corrections_in(2026) == removal
+    expect corrections_in(2027)
+      == removal + ["1 March 2027", "Example 1, “Aroha”, was changed.", "A rounder figure"]
+  })
+}
+
+test "a last year corrects the years that it cuts off, and those corrections outlast the example" {
+  play(() => {
+    tab = new_band_office().1.open_tab("/examples/1/edit")
+    tab.type(last_year, "2026")
+    tab.click("Save")
+    expect tab.texts(css("dialog p")) == ["It will be removed from 2026–27 straight away."]
+    give_reason(tab, "It no longer applies")
+    expect totals_in(2027).is_empty() and corrections_in(2026).is_empty()
+
+    tab.click("Delete")
+    expect tab.is_visible("It will be removed from 2025–26 straight away.")
+    tab.type("Reason", "It never did")
+    tab.click("Delete example")
+    kill()
+    start([])
+    expect corrections_in(2026)[1..] == ["Example 1, “Aroha”, was removed.", "It never did"]
+    expect corrections_in(2027)[1..] == ["Example 1, “Aroha”, was removed.", "It no longer applies"]
+  })
+}
+
+// ## Colleagues at work meanwhile
+
+test "a save is refused if its year is published meanwhile, and is then made with a reason" {
+  play(() => {
+    (tama, wiri) = new_band_office()
+    tab = wiri.open_tab("/examples/1/years/2028")
+    tab.type("Band", "the fourth band")
+    tab.set_network(:late_request(5s), only: "set")
+    tab.click("Save for 2027–28")
+    tama.send(Server.years.publish(seen_year(tama, 2028)))
+    wait(15s)
+    expect tab.has_text(
+      css("form"),
+      "This now changes what visitors read in 2027–28, so it needs a reason.",
+    )
+    expect tab.value("Band") == "fourth" and totals_in(2028).is_empty()
+
+    rates = tama.open_tab("/years/2028")
+    rates.click("Withdraw to correct")
+    tab.set_network(:ok)
+    tab.click("Save for 2027–28")
+    give_reason(tab, "It was left out")
+    expect tab.address() == "/examples/1?year=2028" and totals_in(2028) == ["$55,000", "$8,360.50"]
+    expect corrections_in(2028)[1..] == ["Example 1, “Aroha”, was added.", "It was left out"]
+
+    wait(15s)
+    rates.click("Withdraw")
+    expect tama.send(Server.years.one(2028)).is_draft
+  })
+}
+
+type Meanwhile = withdrawal | new_income
+
+test "if the years or incomes change during the question, the form and the reason are both kept" {
+  play(() => {
+    ((tama, wiri), (sina, _)) = (new_band_office(), invited("sina", :writer))
+    tab = wiri.open_tab("/examples/1/edit")
+    tab.type("The situation", "She earns [income].")
+    for year in ["2026–27", "2025–26"] { tab.click("Use it in {year} too") }
+    tab.click("Save")
+    meanwhile: Meanwhile = each(:withdrawal, :new_income)
+    if meanwhile is :withdrawal { withdraw(tama, 2027) } else { set_income(sina, 1, 2027, 60_000) }
+    wait(each(0s, 15s))
+    give_reason(tab, "Spelling")
+    expect tab.has_text(css("form"), "has changed since you were asked.")
+      and corrections_in(2026).is_empty()
+    expect tab.value("The situation") == "She earns [income]."
+      and tab.is_checked("Use it in 2025–26 too")
+
+    wait(5s)
+    tab.click("Save")
+    named = if meanwhile is :withdrawal {
+      "of $55,000 in 2025–26."
+    } else {
+      "of $60,000 in 2026–27,"
+    }
+
+    expect tab.has_text(css("dialog"), named) and tab.value("Reason") == "Spelling"
+    tab.click("Save correction")
+    expect corrections_in(2026).size == 3
   })
 }

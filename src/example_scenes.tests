@@ -1,6 +1,7 @@
 // Writers at work, through the page.
 import test_tabs { css, open_tab }
 import server/scenarios { wait }
+import ./correction_scenes { give_reason }
 import ./examples { details_of }
 import ./incomes { open_office, set_income }
 import ./main { play }
@@ -30,9 +31,11 @@ test "a writer changes one year's income, and then goes back to the usual one" {
 
     tab.type("Income for example 1", "70000")
     tab.click("Use in 2026–27 for example 1")
+    give_reason(tab, "A rounder figure")
     expect tab.texts(css(".years .income")) == ["$50,000", "$70,000"]
     expect tab.texts(css("tfoot .tax")) == ["$14,020.00"]
     tab.click("Use the usual $50,000")
+    give_reason(tab, "It was better before")
     expect tab.texts(css(".years .income")) == ["$50,000", "$50,000"]
   })
 }

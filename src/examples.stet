@@ -137,13 +137,15 @@ export mutation add(user: User, edit db: State, details: Details) -> Int {
 }
 
 // `ticked` has the fixed years that are to take the usual wording too, each with the wording that
-// the writer saw there.
+// the writer saw there. Here and below, `notice` is needed if the change alters what visitors read.
 export mutation save(
   user: User,
   edit db: State,
+  edit tx: Tx,
   number: Int,
   change: Edit<Details>,
   ticked: Map<Int, Wording> = Map(),
+  notice: Notice? = none,
 ) -> Details {
   spec sent = change.stand_in()
   spec is_published = (old db).examples.row(number)?.is_published == true
@@ -163,13 +165,14 @@ export mutation save(
   }
 
   wordings.check_ticked(db, user, number, saved, details.wording, ticked)
+  before = corrections.readings(db, number)
   wordings.change_usual(edit db, user, number, saved.wording, details.wording, ticked)
   db.examples.put(number, updated)
   fixing.fix_in_published_years(edit db, number, updated)
+  corrections.record(edit db, edit tx, number, before, notice)
   details
 }
 
-// Here and below, `notice` is needed if the change alters what visitors read.
 export mutation publish(
   user: User,
   edit db: State,

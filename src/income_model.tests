@@ -4,7 +4,7 @@ import random
 import server/scenarios { TestClient, anonymous, kill, start }
 import ../share/bands { new_scale }
 import ../share/figures { Income }
-import ./examples { delete_example, details_of, set_published }
+import ./examples { delete_example, details_of, notice_of, set_published }
 import ./fixing_scenes { budget_office, budget_scale, set_usual }
 import ./incomes { seen_placement }
 import ./main { play }
@@ -167,7 +167,8 @@ fn choose(wiri: TestClient, model: Model, year: Year, person: Person, income: In
   example = model.examples.get(person) else return
   if not model.years.has(year) { return }
   seen = seen_placement(wiri, example.number, year.number)
-  reply = wiri.post_call(Server.incomes.set(seen, income))
+  notice = notice_of(wiri, example.number, it => { it.own_incomes[year.number] = income })
+  reply = wiri.post_call(Server.incomes.set(seen, income, notice))
   expect (reply.status() == 200) == (year.low <= income <= year.high)
 }
 

@@ -1,14 +1,16 @@
 // An example's income in each year. Giving a year an income of its own mends the example there,
 // without breaking it in other years or hinting to visitors at where a draft's limits are.
 import calls { Seen }
-import server/backend { User }
+import server/backend { Tx, User }
 import server/private_rows { Private }
 import ../share/bands { Scale }
+import ../share/correction { Notice }
 import ../share/figures { Income, dollars }
 import ../share/purpose { Purpose }
 import ../share/tax_year
 import ../share/wording { Wording }
 import ./access
+import ./corrections
 import ./facts
 import ./state { Edition, Example, State, office }
 import ./wordings
@@ -157,7 +159,14 @@ export query settings(user: User, db: State, number: Int?) -> List<Setting> {
 }
 
 // Setting the usual income makes the year follow that again, unless its income is fixed.
-export mutation set(user: User, edit db: State, seen: Seen<Placement>, income: Income) {
+export mutation set(
+  user: User,
+  edit db: State,
+  edit tx: Tx,
+  seen: Seen<Placement>,
+  income: Income,
+  notice: Notice? = none,
+) {
   spec saw = seen.value
   claim succeeds
     == (is_up_to_date(old db, user, saw) and saw.purpose.is_shown_by(saw.scale, income))
@@ -170,7 +179,9 @@ export mutation set(user: User, edit db: State, seen: Seen<Placement>, income: I
   placement = place(db, user, number, example, year, edition)
   seen.check_unchanged(placement)
   check_would_work(placement.purpose, year, placement.scale, income)
+  before = corrections.readings(db, number)
   choose(edit db, year, edition, number, example, income)
+  corrections.record(edit db, edit tx, number, before, notice)
 }
 
 pub fn choose(

@@ -1,7 +1,7 @@
 import calls { Edit }
 import server/scenarios { TestClient }
 import ../share/bands { blended_scale, new_scale, old_scale, scale_of }
-import ./examples { Details, aroha, delete_example, publish_example }
+import ./examples { Details, aroha, delete_example, notice_of, publish_example }
 import ./main { play }
 import ./people { invited }
 import ./years { change_of, draft_year, publish_year, seen_year }
@@ -14,7 +14,8 @@ pub fn seen_placement(staff: TestClient, number: Int, year: Int) -> Seen<Placeme
 }
 
 pub fn set_income(writer: TestClient, number: Int, year: Int, income: Income) {
-  writer.send(Server.incomes.set(seen_placement(writer, number, year), income))
+  notice = notice_of(writer, number, it => { it.own_incomes[year] = income })
+  writer.send(Server.incomes.set(seen_placement(writer, number, year), income, notice))
 }
 
 // Publishes 2026–27 with the old scale, drafts 2027–28 with the new one, and publishes Aroha as

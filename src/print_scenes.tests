@@ -3,6 +3,7 @@ import test_tabs { BrowserTab, css }
 import server/scenarios { TestClient, anonymous }
 import ./examples { details_of, publish_example }
 import ./fixing_scenes { budget_office }
+import ./incomes { set_income }
 import ./main { play }
 import ./people { invited }
 
@@ -54,5 +55,15 @@ test "a printed draft keeps its warnings" {
     for warning in ["2027–28 is a draft.", "Draft rates", "Left out of this year"] {
       expect sheet.contains(warning)
     }
+  })
+}
+
+test "a year prints with its corrections at the end, the same for a writer as for a visitor" {
+  play(() => {
+    wiri = office_with_a_miss()
+    set_income(wiri, 1, 2027, 60_000)
+    sheet = printed(anonymous(), "/").screen()
+    expect sheet == printed(wiri, "/").screen()
+    expect sheet.contains("Example 1, “Aroha”, was changed.") and sheet.trim().ends_with("A test")
   })
 }

@@ -4,6 +4,7 @@ import calls { Edit }
 import tasks
 import server/scenarios { TestClient, wait }
 import ../share/bands { Scale, scale_of }
+import ../share/correction { Effect, Notice }
 import ../share/figures { Income }
 import ./examples { Details, aroha, publish_example, seen_example, told_of }
 import ./incomes { seen_placement }
@@ -53,7 +54,10 @@ fn Model.accepts(edit self, saw: Model, who: Int, move: Move) -> Bool {
     :save_example => @example?.version == saw.example?.version
     :unpublish_example | :delete_example =>
       @example == saw.example and same_income and @is_shown() == saw.is_shown()
-    :mend => same_year and same_income and @example?.version == saw.example?.version
+    :mend => same_year
+      and same_income
+      and @example?.version == saw.example?.version
+      and @is_shown() == saw.is_shown()
   }
 
   if is_accepted { @apply(who, move) }
@@ -61,7 +65,10 @@ fn Model.accepts(edit self, saw: Model, who: Int, move: Move) -> Bool {
 }
 
 fn Model.apply(edit self, who: Int, move: Move) {
-  if @is_shown() and move is :unpublish_example | :delete_example { @corrections.push("wiri{who}") }
+  if @is_shown() and move is :unpublish_example | :delete_example | :mend {
+    @corrections.push("wiri{who}")
+  }
+
   match move {
     :save_rates => @year = @year.map(it => ModelYear { ..it, version: who })
     :publish | :withdraw => @year = @year.map(it => ModelYear { ..it, is_draft: move is :withdraw })
@@ -134,7 +141,16 @@ fn race(desks: [Desk], year: Int, is_draft: Bool, moves: [Move], gap: Duration) 
         wiri.post_call(Server.examples.save(number, Edit.of(details_by(0), details_by(who))))
       :unpublish_example => wiri.post_call(Server.examples.unpublish(example, removal))
       :delete_example => wiri.post_call(Server.examples.delete(example, removal))
-      :mend => wiri.post_call(Server.incomes.set(placement, 60_000 + who))
+      :mend => {
+        notice = Notice {
+          told: Map.of([year], it => (it, Effect.shown(60_000 + who))),
+          reason: "A race",
+        }
+
+        wiri.post_call(
+          Server.incomes.set(placement, 60_000 + who, if is_draft { none } else { notice })
+        )
+      }
     }
   })
 

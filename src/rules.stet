@@ -2,7 +2,7 @@
 import server/private_rows { Private, Reader }
 import server/saved_state { Tx }
 import ../share/bands { Rates }
-import ../share/correction { Amendment, Change }
+import ../share/correction { Amendment, What }
 import ../share/figures { Income }
 import ../share/wording { Version }
 import ./state { Action, Edition, Event, Example, Particulars, State }
@@ -225,11 +225,50 @@ fn no_year_has_wording(db: State, number: Int) -> Bool {
 
 fn has_year(db: State, year: Int) -> Bool { db.published.has(year) or db.drafts.has(year) }
 
+// Besides its rates, which can't change, a published year shows just what these three tables give.
+pub fn readings_change_with_a_correction(before: State, after: State, reader: Reader) -> Bool {
+  by_example = after.examples.all_changes(before.examples, (number, _, _) => {
+    after.published.all()
+      .keys()
+      .all(year => is_same_or_corrected(before, after, reader, year, number))
+  })
+
+  by_wording = after.wordings.all_changes(before.wordings, ((year, number), _, _) => {
+    is_same_or_corrected(before, after, reader, year, number)
+  })
+
+  by_income = after.published.all_changes(before.published, (year, was, now) => {
+    (some(earlier), some(later)) = (was, now) else return true
+    after.examples.all().keys().all(number => {
+      earlier.own_income(number) == later.own_income(number)
+        or is_same_or_corrected(before, after, reader, year, number)
+    })
+  })
+
+  by_example and by_wording and by_income
+}
+
+fn is_same_or_corrected(
+  before: State,
+  after: State,
+  reader: Reader,
+  year: Int,
+  number: Int,
+) -> Bool {
+  if not before.published.has(year) or not after.published.has(year) { return true }
+  reading(before, reader, year, number) == reading(after, reader, year, number)
+    or (added_to(before, after, year) is some(:amended(it)) and it.number == number)
+}
+
+// The correction that the change gave this year, if any.
+fn added_to(before: State, after: State, year: Int) -> What? {
+  key = (year, before.corrections.count_under(year))
+  if before.corrections.has(key) { none } else { after.corrections.get(key)?.what }
+}
+
 pub fn reissues_are_corrections(before: State, after: State, reader: Reader) -> Bool {
   after.published.all_changes(before.published, (year, _, _) => {
-    key = (year, before.corrections.count_under(year))
-    not is_reissued(before, after, reader, year)
-      or (not before.corrections.has(key) and after.corrections.get(key)?.what is some(:reissued))
+    not is_reissued(before, after, reader, year) or added_to(before, after, year) is some(:reissued)
   })
 }
 

@@ -4,7 +4,8 @@ import test_tabs { css, open_tab }
 import server/scenarios { TestClient }
 import ../share/bands { Scale, new_scale, scale_of }
 import ../share/tax_year { Span }
-import ./examples { Details, details_of, publish_example }
+import ./correction_scenes { corrections_in, give_reason }
+import ./examples { Details, details_of, notice_of, publish_example }
 import ./fixing_scenes { set_usual }
 import ./incomes { set_income }
 import ./main { play }
@@ -33,14 +34,17 @@ pub fn new_band_office() -> (TestClient, TestClient) {
 
 pub fn set_span(writer: TestClient, number: Int, span: Span) {
   was = writer.send(Server.examples.one(number)).details
-  _ = writer.send(Server.examples.save(number, Edit.of(was, Details { ..was, span })))
+  notice = notice_of(writer, number, it => { it.details.span = span })
+  _ = writer.send(
+    Server.examples.save(number, Edit.of(was, Details { ..was, span }), notice: notice)
+  )
 }
 
 // The income and the tax of each example that a visitor reads.
 pub fn totals_in(year: Int) -> List<Text> { open_tab("/?year={year}").texts(css("tfoot td")) }
 
 const first_year = "First year, ending 31 March"
-const last_year = "Last year, ending 31 March"
+pub const last_year = "Last year, ending 31 March"
 
 test "an example that starts in a draft is hidden from visitors until its first year is moved" {
   play(() => {
@@ -64,6 +68,11 @@ test "an example that starts in a draft is hidden from visitors until its first 
     tab.click("Edit")
     tab.type(first_year, "2027")
     tab.click("Save")
+    expect tab.texts(css("dialog p"))
+      == ["Visitors will see it straight away, with an income of $20,000 in 2026–27."]
+    give_reason(tab, "It applies already")
+    expect corrections_in(2027)[1..] == ["Example 2, “Hemi”, was added.", "It applies already"]
+    expect corrections_in(2026).is_empty()
     expect totals_in(2027) == ["$55,000", "$8,720.50", "$20,000", "$2,408.00"]
     expect totals_in(2026) == ["$55,000", "$8,720.50"]
 

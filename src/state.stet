@@ -196,6 +196,10 @@ pub State is saved_state.Stored {
     kept_placed = tx.keeps_rule("a wording goes with its year or its example", are_placed)
     proved require kept_placed
 
+    is_open = rules.readings_change_with_a_correction(before, after, reader)
+    kept_open = tx.keeps_rule("a published year only changes with a correction", is_open)
+    proved require kept_open
+
     is_announced = rules.reissues_are_corrections(before, after, reader)
     kept_announced = tx.keeps_rule("a year that's published again says so", is_announced)
     proved require kept_announced

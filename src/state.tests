@@ -4,6 +4,8 @@ import ../share/bands { Scale }
 import ../share/figures { Rate }
 import ../share/purpose { Target }
 import ../share/tax_year { TaxYear }
+import ../share/correction { Amendment, Change }
+import ./corrections
 import ./examples { details_of }
 
 fn flat(rate: Rate) -> Edition {
@@ -42,6 +44,31 @@ fn broken_rule_in(before: State, role: Role, make_edit: fn(edit State)) -> Text 
   make_edit(edit after)
   saved_state.run_rules(before, after, edit tx)
   if tx.broken_rule is some(rule) { "{rule.text()}" } else { "" }
+}
+
+// The same, but it adds the correction that's due wherever visitors then read something else.
+fn broken_when_corrected(before: State, role: Role, make_edit: fn(edit State)) -> Text {
+  broken_rule_in(before, role, db => {
+    make_edit(edit db)
+    for year in db.published.all().keys() {
+      for number in 1..=3 {
+        if due_for(before, db, year, number) is some(due) { db.corrections.put((year, 0), due) }
+      }
+    }
+  })
+}
+
+fn due_for(before: State, after: State, year: Int, number: Int) -> Correction? {
+  (was, now) =
+    (corrections.readings(before, number).get(year), corrections.readings(after, number).get(year))
+  if was == now { return none }
+  change: Change = if was is none { :added } else if now is none { :removed } else { :changed }
+  what = What.amended(Amendment { number, title: "Aroha", change, reason: "A test" })
+  Correction {
+    at: Moment.epoch(),
+    what,
+    particulars: Private(office, Particulars { user_id: "ann", was, now }),
+  }
 }
 
 test "only an admin can set someone else's name" {
@@ -252,7 +279,7 @@ test "mending one year can't change another, or the example" {
 }
 
 fn broken_by_setting(numbers: [Int]) -> Text {
-  broken_rule_in(mended_book(), :writer, db => {
+  broken_when_corrected(mended_book(), :writer, db => {
     _ = db.published.update(2027, edition => {
       for number in numbers { edition.incomes[number] = 75_000 }
     })
@@ -269,7 +296,7 @@ test "incomes are set one at a time, for an example that they suit" {
 
 // Deletes example 1, and clears its income from these years.
 fn broken_by_deleting(cleared: [Int]) -> Text {
-  broken_rule_in(mended_book(), :writer, db => {
+  broken_when_corrected(mended_book(), :writer, db => {
     db.examples.remove(1)
     if cleared.has(2025) { db.published.put(2025, flat(19)) }
     if cleared.has(2027) { db.published.put(2027, flat(20)) }
@@ -328,7 +355,7 @@ test "publishing a year fixes each published example's income, at what the draft
 }
 
 fn broken_by_fixing(role: Role, fixed: [(Int, Income)], also: fn(edit State)) -> Text {
-  broken_rule_in(fixed_book(), role, db => {
+  broken_when_corrected(fixed_book(), role, db => {
     db.published.put(2027, fixed_at(flat(20), fixed))
     also(edit db)
   })
@@ -472,4 +499,68 @@ test "a correction is never altered or removed" {
     role,
     db => db.corrections.put((2027, 0), correction_by("bo", :reissued)),
   ).contains("never altered")
+}
+
+// Each way in which a writer can change what visitors read of example 1 in 2027.
+type Alteration = income | own_wording | usual_wording | unpublish | last_year | delete
+
+fn alter(edit db: State, alteration: Alteration) {
+  match alteration {
+    :income => db.published.put(2027, fixed_at(flat(20), [(1, 60_000), (2, 50_000)]))
+    :own_wording => word(edit db, 2027, 1)
+    :usual_wording => db.examples.put(1, reaching(:top))
+    :unpublish => db.examples.put(1, unpublished())
+    :last_year => db.examples.put(1, Example { ..reaching(:first), span: Span { last: 2026 } })
+    :delete => {
+      db.examples.remove(1)
+      db.published.put(2027, fixed_at(flat(20), [(2, 50_000)]))
+    }
+  }
+}
+
+test "a published year only changes with a correction, for each example that changes" {
+  alteration = Alteration.all[each(0..Alteration.all.size)]
+  expect broken_when_corrected(fixed_book(), :writer, db => alter(edit db, alteration)) == ""
+  expect broken_rule_in(fixed_book(), :writer, db => alter(edit db, alteration))
+    .contains("with a correction")
+
+  // Only the second of these gets one.
+  both = broken_when_corrected(fixed_book(), :writer, db => {
+    for number in [1, 2] { word(edit db, 2027, number) }
+  })
+
+  expect both.contains("with a correction")
+}
+
+fn broken_by_misreporting(misreport: fn(edit Amendment, edit Particulars)) -> Text {
+  before = fixed_book()
+  broken_rule_in(before, :writer, db => {
+    alter(edit db, :income)
+    var amendment = Amendment { number: 1, title: "Aroha", change: :changed, reason: "A test" }
+    var particulars = Particulars {
+      user_id: "ann",
+      was: Version { wording: reaching(:first).wording, income: 45_000 },
+      now: Version { wording: reaching(:first).wording, income: 60_000 },
+    }
+
+    misreport(edit amendment, edit particulars)
+    db.corrections.put((2027, 0), Correction {
+      at: Moment.epoch(),
+      what: :amended(amendment),
+      particulars: Private(office, particulars),
+    })
+  })
+}
+
+test "a writer's correction needs the right title, kind, person, and versions" {
+  expect broken_by_misreporting((_, _) => {}) == ""
+  untrue = [
+    broken_by_misreporting((it, _) => { it.title = "Hemi" }),
+    broken_by_misreporting((it, _) => { it.change = :added }),
+    broken_by_misreporting((it, _) => { it.change = :removed }),
+    broken_by_misreporting((_, it) => { it.user_id = "bo" }),
+    broken_by_misreporting((_, it) => { it.was = it.now }),
+    broken_by_misreporting((_, it) => { it.now = it.now.map(now => Version { ..now, income: 5 }) }),
+  ]
+  expect untrue.all(broken => broken.contains("what was done"))
 }

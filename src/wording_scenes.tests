@@ -4,7 +4,8 @@ import test_tabs { css, open_tab }
 import server/scenarios { TestClient, anonymous, wait }
 import ../share/bands { new_scale }
 import ../share/wording { Title, Version }
-import ./examples { details_of, seen_example, set_published }
+import ./correction_scenes { corrections_in, give_reason }
+import ./examples { details_of, notice_of, seen_example, set_published }
 import ./fixing_scenes { set_usual }
 import ./main { play }
 import ./people { invited }
@@ -32,7 +33,14 @@ pub fn version_in(writer: TestClient, number: Int, year: Int) -> Version {
 }
 
 pub fn set_version(writer: TestClient, number: Int, year: Int, now: Version) {
-  _ = writer.send(Server.wordings.set(number, year, Edit.of(version_in(writer, number, year), now)))
+  notice = notice_of(writer, number, it => {
+    it.own_wordings[year] = now.wording
+    it.own_incomes[year] = now.income
+  })
+
+  _ = writer.send(
+    Server.wordings.set(number, year, Edit.of(version_in(writer, number, year), now), notice)
+  )
 }
 
 pub fn set_title_in(writer: TestClient, number: Int, year: Int, title: Title) {
@@ -126,6 +134,7 @@ test "a typo is mended once, in the usual wording and in the years that are tick
     expect tab.has_text(css(".wording-reach"), "It's used only in 2027–28, 2026–27.")
     expect tab.texts(css(".story")) == ["She earns $55,000."]
     tab.click("Save")
+    give_reason(tab, "Spelling")
     expect open_tab("/?year=2027").is_visible("She earns $55,000.")
     expect open_tab("/?year=2026").is_visible("She erns $55,000.")
 
@@ -221,6 +230,7 @@ test "a draft gets its own wording from the Review, which visitors only read onc
     rates.click("Publish 2027–28")
     rates.click("Publish")
     expect open_tab("/?year=2028").texts(css(".lesson")) == ["The new band saves her tax."]
+    expect corrections_in(2028).is_empty()
 
     draft_year(tama, 2029, six_bands())
     expect version_in(wiri, 1, 2029).wording == wiri.send(Server.examples.one(1)).details.wording

@@ -1,11 +1,13 @@
 // An example's wording in each year. A year has the usual wording unless `State.wordings` has
 // another for it. A fixed year is only given its own copy when the usual wording changes.
 import calls { Edit }
-import server/backend { User }
+import server/backend { Tx, User }
 import server/private_rows { Private }
+import ../share/correction { Notice }
 import ../share/tax_year
 import ../share/wording { Version, Wording }
 import ./access
+import ./corrections
 import ./facts
 import ./incomes
 import ./state { Edition, Example, OwnWording, State, office }
@@ -56,9 +58,11 @@ pub fn special_by_year(db: State, user: User, number: Int, usual: Wording) -> Ma
 export mutation set(
   user: User,
   edit db: State,
+  edit tx: Tx,
   number: Int,
   year: Int,
   change: Edit<Version>,
+  notice: Notice? = none,
 ) -> Version {
   example = access.example(db, user, number, :write_examples)
   edition = access.edition(db, user, year)
@@ -69,6 +73,7 @@ export mutation set(
 
   now = change.over(was)
   incomes.check_would_work(now.wording.purpose, year, edition.rates.scale, now.income)
+  before = corrections.readings(db, number)
   if now.wording == example.wording {
     db.wordings.remove((year, number))
   } else {
@@ -80,6 +85,7 @@ export mutation set(
     incomes.choose(edit db, year, edition, number, example, now.income)
   }
 
+  corrections.record(edit db, edit tx, number, before, notice)
   now
 }
 

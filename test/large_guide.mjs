@@ -64,13 +64,13 @@ const noticeOf = (years, effect) => ({ told: years.map(year => [year, effect]), 
 async function publishExamples(writer) {
   const [title, prose] = ["ā".repeat(100), "ā".repeat(2000)];
   const wording = { title, purpose: { aim: "reaches", target: "top" }, story: prose, lesson: prose };
-  const details = { wording, income: 1_000_000_000 };
+  const [details, income] = [{ wording, income: 1_000_000_000 }, 999_999_999];
   for (let count = 0; count < exampleCount; count++) {
     const number = await call(writer, "examples/add", { details });
     const seen = { number, details, is_published: false, own_incomes: [], own_wordings: [] };
     const [placement] = await call(writer, "incomes/by_year", { number });
     await call(writer, "examples/publish", { seen, notice: noticeOf([placement.year], { shown: details.income }) });
-    await call(writer, "incomes/set", { seen: placement, income: 999_999_999 });
+    await call(writer, "incomes/set", { seen: placement, income, notice: noticeOf([placement.year], { shown: income }) });
   }
 }
 

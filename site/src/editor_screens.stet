@@ -2,12 +2,17 @@
 import calls { Edit }
 import drafts
 import editing { Draft }
+import form_state
 import router
+import ../../share/correction { Effect, effect_of }
 import ../../share/purpose { Aim, Target }
 import ../../share/tax_year { Span, TaxYear }
 import ../../share/wording { Wording, tags }
-import ../../src/examples { Details }
+import ../../src/examples { Details, Example }
 import ../../src/incomes { Setting }
+import ./correction_question {
+  CorrectionDialog, correction_question, on_saving, reading, version_in,
+}
 import ./example_preview { Preview }
 import ./layout { Field, Shell }
 import ./prose_field { ProseField, Warnings }
@@ -55,16 +60,19 @@ view EditExampleScreen(number: Int) at "/examples/{number}/edit" in Shell {
 
   // The fixed years that are to take the usual wording, each with what it had when it was ticked.
   var ticked = Map<Int, Wording>()
-  live after_ticks =
-    @settings.map(it => if @ticked.has(it.year) { Setting { ..it, own_wording: none } } else { it })
+  live after_ticks = @settings.map(it => after_tick(it, @ticked))
+  live asking = correction_question()
 
   fn save(change: Edit<Details>) {
-    await Server.examples.save(number, change, @ticked) catch refusal {
+    question = on_saving(effects_of(form_state.typed(change), @ticked, @example, @settings))
+    is_saved = await @asking.ask_then(question, notice => {
+      _ = await Server.examples.save(number, change, @ticked, notice)
+    }) catch refusal {
       if refusal.code == "ticked_year_changed" { @ticked = ticked_afresh(@ticked, @settings) }
       fail refusal
     }
 
-    router.push("/examples/{number}")
+    if is_saved { router.push("/examples/{number}") }
   }
 
   <title>"Edit example {number}"</title>
@@ -98,7 +106,38 @@ view EditExampleScreen(number: Int) at "/examples/{number}/edit" in Shell {
       </form>
       <Preview details={@draft} settings={@after_ticks}/>
     </div>
+    <CorrectionDialog asking={@asking}/>
   </main>
+}
+
+// What saving would do to each published year.
+fn effects_of(
+  typed: Details,
+  ticked: Map<Int, Wording>,
+  saved: Example,
+  settings: [Setting],
+) -> Map<Int, Effect> {
+  var effects = Map<Int, Effect>()
+  if not saved.is_published { return effects }
+  for was in settings {
+    now = after_tick(was, ticked)
+
+    // The server will refuse this and say why, so there's no need for a reason.
+    if ticked.has(now.year)
+        and not typed.wording.purpose.is_met(now.scale, version_in(now, typed).income) {
+      return Map()
+    }
+
+    if effect_of(reading(was, saved.details), reading(now, typed)) is some(effect) {
+      effects[now.year] = effect
+    }
+  }
+
+  effects
+}
+
+fn after_tick(setting: Setting, ticked: Map<Int, Wording>) -> Setting {
+  if ticked.has(setting.year) { Setting { ..setting, own_wording: none } } else { setting }
 }
 
 // For a writer who has now been told of a colleague's change to a ticked year.

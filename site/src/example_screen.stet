@@ -60,7 +60,12 @@ view ExampleScreen(number: Int, year: Int? = none) at "/examples/{number}" in Sh
         </div>
         <aside class="stack">
           <div class="card">
-            <Remedy placement={placement} may_mend={may(@me, :write_examples)} from={:example}/>
+            <Remedy
+              placement={placement}
+              is_published={@example.is_published}
+              may_mend={may(@me, :write_examples)}
+              from={:example}
+            />
           </div>
           <YearByYear example={@example} placements={@placements} chosen={placement.year}/>
         </aside>

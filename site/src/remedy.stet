@@ -1,14 +1,16 @@
 // The incomes that would make an example's point in one year, and the ways to mend it there.
 import calls
 import widgets/toasts
-import ../../share/figures { dollars }
+import ../../share/correction { Effect }
+import ../../share/figures { Income, dollars }
 import ../../share/purpose { Incomes }
 import ../../share/tax_year
 import ../../src/incomes { Placement }
+import ./correction_question { CorrectionDialog, correction_question, on_saving }
 import ./layout { AskBeforeLeaving }
 import ./year_editor_screen { Origin }
 
-pub view Remedy(placement: Placement, may_mend: Bool, from: Origin) {
+pub view Remedy(placement: Placement, is_published: Bool, may_mend: Bool, from: Origin) {
   live found = placement.purpose.incomes(placement.scale)
 
   <div class="stack">
@@ -18,7 +20,12 @@ pub view Remedy(placement: Placement, may_mend: Bool, from: Origin) {
     </div>
     if @found is some(range) {
       if may_mend {
-        <IncomeForm key={placement.year} placement={placement} range={range}/>
+        <IncomeForm
+          key={placement.year}
+          placement={placement}
+          is_published={is_published}
+          range={range}
+        />
       }
     } else {
       <p>"It needs another purpose, or it can stay out of this year."</p>
@@ -31,7 +38,7 @@ pub view Remedy(placement: Placement, may_mend: Bool, from: Origin) {
   </div>
 }
 
-view IncomeForm(placement: Placement, range: Incomes) {
+view IncomeForm(placement: Placement, is_published: Bool, range: Incomes) {
   live decision = calls.deciding_on(placement)
   live label = tax_year.label(placement.year)
   live offered = if range.has(placement.income) {
@@ -39,21 +46,34 @@ view IncomeForm(placement: Placement, range: Incomes) {
   } else {
     range.suggest(placement.income)
   }
+  live asking = correction_question()
 
-  fn announce() {
-    toasts.show("Example {placement.number} makes its point in {@label}.", kind: :success)
+  // Returns false if the writer cancels.
+  fn choose(income: Income) -> Bool {
+    var told = Map<Int, Effect>()
+    is_public = is_published and placement.is_in_span and not placement.is_draft
+    if is_public and range.has(income) and income != placement.income {
+      told[placement.year] = :shown(income)
+    }
+
+    is_saved = await @asking.ask_then(
+      on_saving(told),
+      notice => await Server.incomes.set(@decision.seen, income, notice),
+    )
+    if is_saved {
+      toasts.show("Example {placement.number} makes its point in {@label}.", kind: :success)
+    }
+
+    is_saved
   }
 
   <AskBeforeLeaving form_id="income-{placement.number}"/>
+  // allow(unchecked-edit): `choose` sends the placement that was seen.
   <form
     id="income-{placement.number}"
     class="row"
     data-never-store=""
-    on.submit={
-      await Server.incomes.set(@decision.seen, form)
-      form.reset()
-      announce()
-    }
+    on.submit={if await choose(form) { form.reset() }}
   >
     <fieldset name="income">
       <span class="input">
@@ -75,15 +95,12 @@ view IncomeForm(placement: Placement, range: Incomes) {
         <button
           type="button"
           class="link"
-          on.click={
-            await Server.incomes.set(@decision.seen, placement.usual_income)
-            form.reset()
-            announce()
-          }
+          on.click={if await choose(placement.usual_income) { form.reset() }}
         >
           "Use the usual {dollars(placement.usual_income)}"
         </button>
       }
     </fieldset>
   </form>
+  <CorrectionDialog asking={@asking}/>
 }

@@ -93,7 +93,12 @@ view Miss(item: Item, may_mend: Bool) {
       <BandBar scale={scale} income={income} intended={purpose.band_in(scale)}/>
     </div>
     <div class="remedy">
-      <Remedy placement={item.placement} may_mend={may_mend} from={:review}/>
+      <Remedy
+        placement={item.placement}
+        is_published={item.is_published}
+        may_mend={may_mend}
+        from={:review}
+      />
     </div>
   </article>
 }

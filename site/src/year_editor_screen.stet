@@ -1,11 +1,17 @@
 // Setting an example's wording and income for one year.
+import calls { Edit }
 import editing { Draft }
+import form_state
 import router
+import ../../share/correction { Effect }
 import ../../share/tax_year
 import ../../share/wording { Version }
 import ../../src/examples { Example }
 import ../../src/incomes { Setting }
 import ../../src/wordings
+import ./correction_question {
+  CorrectionDialog, correction_question, on_saving, reading, version_in,
+}
 import ./editor_screens { WordingFields }
 import ./example_preview { InYear, Unfillable, as_typed }
 import ./layout { AskBeforeLeaving, Field, Shell, StatusBadge }
@@ -51,12 +57,17 @@ view YearEditorScreen(
 
 view YearEditor(example: Example, setting: Setting, on.done) {
   live usual = example.details.wording
-  live saved = Version {
-    wording: setting.own_wording else @usual,
-    income: setting.own_income else example.details.income,
-  }
+  live asking = correction_question()
+  var draft = Draft.of(version_in(setting, example.details))
 
-  var draft = Draft.of(@saved)
+  fn save(change: Edit<Version>) {
+    question = on_saving(effects_of(form_state.typed(change), example, setting))
+    is_saved = await @asking.ask_then(question, notice => {
+      _ = await Server.wordings.set(example.number, setting.year, change, notice)
+    })
+
+    if is_saved { await on.done() }
+  }
 
   <div class="editor">
     <AskBeforeLeaving form_id="year-wording"/>
@@ -65,10 +76,7 @@ view YearEditor(example: Example, setting: Setting, on.done) {
       data-never-store=""
       edits={edit @draft}
       key={setting.year}
-      on.submit={
-        await Server.wordings.set(example.number, setting.year, form)
-        await on.done()
-      }
+      on.submit={await save(form)}
     >
       <WordingFields wording={edit @draft.wording}>
         <Field label="Income, in dollars" inputmode="numeric" value={edit @draft.income} required/>
@@ -102,4 +110,18 @@ view YearEditor(example: Example, setting: Setting, on.done) {
       }
     </div>
   </div>
+  <CorrectionDialog asking={@asking}/>
+}
+
+// This is empty too if what's typed misses its point, which the server will refuse.
+fn effects_of(typed: Version, saved: Example, setting: Setting) -> Map<Int, Effect> {
+  now = reading(
+    Setting { ..setting, own_wording: typed.wording, own_income: typed.income },
+    saved.details,
+  )
+  if not saved.is_published or now is none or now == reading(setting, saved.details) {
+    return Map()
+  }
+
+  Map.of([setting.year], year => (year, Effect.shown(typed.income)))
 }
