@@ -43,7 +43,7 @@ pub fn set_span(writer: TestClient, number: Int, span: Span) {
 // The income and the tax of each example that a visitor reads.
 pub fn totals_in(year: Int) -> List<Text> { open_tab("/?year={year}").texts(css("tfoot td")) }
 
-const first_year = "First year, ending 31 March"
+pub const first_year = "First year, ending 31 March"
 pub const last_year = "Last year, ending 31 March"
 
 test "an example that starts in a draft is hidden from visitors until its first year is moved" {

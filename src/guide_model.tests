@@ -1,0 +1,467 @@
+// Staff take long runs of random steps. After each, every example has to have the income and the
+// wording in every year that a plain model gives it, and every year its corrections.
+import calls { Edit }
+import random
+import test_tabs { BrowserTab, css }
+import server/scenarios { TestClient, anonymous, kill, start, wait }
+import ../share/bands { new_scale }
+import ../share/correction { Effect, Notice }
+import ../share/figures { Income }
+import ../share/purpose { Target }
+import ../share/tax_year { Span, TaxYear }
+import ../share/wording { Title, Version, Wording }
+import ./examples { Details, details_of, seen_example }
+import ./fixing_scenes { budget_office, budget_scale }
+import ./incomes { seen_placement }
+import ./main { play }
+import ./span_scenes { first_year, last_year }
+import ./wording_scenes { version_in }
+import ./years { draft_year, seen_year }
+import ./guide
+import ./wordings
+
+with scenarios, test_tabs
+
+// `low` to `high` is the third band, and no amount here goes past the fourth.
+table Year | number: TaxYear | low: Int | high: Int {
+  first    | 2027            | 53_501   | 78_100
+  budget   | 2028            | 58_001   | 85_000
+  later    | 2029            | 53_501   | 78_100
+}
+
+table Amount | dollars: Income {
+  low        | 55_000
+  middle     | 60_000
+  high       | 80_000
+}
+
+table Words | title: Title | target: Target {
+  plain     | "Aroha"      | :third
+  mended    | "Aroha Rata" | :third
+  higher    | "Dr Rata"    | :fourth
+}
+
+fn Words.wording(self) -> Wording { details_of(@title, :reaches, @target, 1).wording }
+
+type Person = aroha | hemi
+
+// What a writer changes in the editor.
+data Rewrite {
+  words: Words? = none,
+  amount: Amount? = none,
+  span: Span? = none,
+  ticked: List<Year> = [],
+}
+
+type Step =
+  | advance(Year)  // Starts it, or else publishes it, or else withdraws it.
+  | delete(Year)
+  | toggle(Person)  // Adds their example, or else publishes it, or else unpublishes it.
+  | forget(Person)
+  | save(Person, Rewrite)
+  | choose(Year, Person, Amount?)  // With no amount, it chooses the usual income.
+  | word(Year, Person, Words, Amount)
+  | restart
+
+fn draw(edit rng: random.Rng, model: Model) -> Step {
+  (year, person) = (Year.all[rng.below(3)], Person.all[rng.below(2)])
+  (amount, words) = (Amount.all[rng.below(3)], Words.all[rng.below(3)])
+  spans = [
+    Span {},
+    Span { first: year.number },
+    Span { last: year.number },
+    Span { first: year.number, last: year.number },
+  ]
+  var ticked = List<Year>()
+  for cell in model.cells {
+    if cell.person == person and cell.is_fixed and rng.below(2) == 0 { ticked.push(cell.year) }
+  }
+
+  match rng.below(30) {
+    0..=4 => :advance(year)
+    5..=6 => :delete(year)
+    7..=11 => :toggle(person)
+    12 => :forget(person)
+    13..=15 => :save(person, Rewrite { amount })
+    16..=18 => :save(person, Rewrite { words, ticked })
+    19 => :save(person, Rewrite { span: spans[rng.below(4)] })
+    20..=21 => :save(person, Rewrite { words, amount, span: spans[rng.below(2)], ticked })
+    22..=23 => :choose(year, person, amount)
+    24..=25 => :choose(year, person, none)
+    26..=28 => :word(year, person, words, amount)
+    else => :restart
+  }
+}
+
+// ## The model
+
+data Cell {
+  year: Year,
+  person: Person,
+  income: Income,
+  words: Words,
+  is_chosen: Bool = false,
+  is_worded: Bool = false,
+  is_fixed: Bool = false,
+}
+
+fn Cell.makes_its_point(self) -> Bool {
+  if @words is :higher { @income > @year.high } else { @year.low <= @income <= @year.high }
+}
+
+data ModelExample {
+  number: Int,
+  usual: Income = 55_000,
+  words: Words = :plain,
+  span: Span = Span {},
+  is_published: Bool = false,
+}
+
+fn ModelExample.goes_out_in(self, year: Year) -> Bool {
+  @is_published and (@span.first else 0) <= year.number <= (@span.last else 9999)
+}
+
+// `years` says whether each is published. There's a cell for each year and example. `corrections`
+// has the newest first, for each year that has ever been published.
+data Model {
+  years: Map<Year, Bool> = Map(),
+  examples: Map<Person, ModelExample> = Map(),
+  cells: List<Cell> = [],
+  corrections: Map<Year, List<Text>> = Map(),
+  last_number: Int = 0,
+}
+
+fn Model.cell(self, year: Year, person: Person) -> Cell? {
+  @cells.first_where(it => it.year == year and it.person == person)
+}
+
+// What visitors read.
+fn Model.shown(self, year: Year, person: Person) -> (Words, Income)? {
+  cell = try @cell(year, person)
+  is_shown = @years[year] and @examples[person].goes_out_in(year) and cell.makes_its_point()
+  if is_shown { (cell.words, cell.income) } else { none }
+}
+
+// `told` is what the writer has to be asked about.
+data Outcome { is_accepted: Bool, told: Map<Int, Effect> = Map() }
+
+fn Model.apply(edit self, step: Step) -> Outcome {
+  before = copy self
+  @change(step)
+  for edit cell in @cells {
+    example = @examples[cell.person]
+    if not cell.is_chosen and not cell.is_fixed { cell.income = example.usual }
+    if not cell.is_worded and not cell.is_fixed { cell.words = example.words }
+    if @years[cell.year] and example.goes_out_in(cell.year) { cell.is_fixed = true }
+  }
+
+  if @cells.any(cell => is_aimed_at(step, cell) and not cell.makes_its_point()) {
+    self = before
+    return Outcome { is_accepted: false }
+  }
+
+  Outcome { is_accepted: true, told: @correct(before) }
+}
+
+fn is_aimed_at(step: Step, cell: Cell) -> Bool {
+  match step {
+    :save(person, rewrite) => cell.person == person and rewrite.ticked.has(cell.year)
+    :choose(year, person, _) | :word(year, person, _, _) =>
+      cell.person == person and cell.year == year
+    else => false
+  }
+}
+
+fn Model.correct(edit self, before: Model) -> Map<Int, Effect> {
+  var told = Map<Int, Effect>()
+  for year in Year.all {
+    if @years.get(year) != true { continue }
+    if before.years.get(year) != true {
+      if edit @corrections.get(year) is some(made) {
+        made.insert(0, "reissued")
+      } else {
+        @corrections[year] = []
+      }
+
+      continue
+    }
+
+    for person, example in before.examples {
+      (change, words, effect) = match (before.shown(year, person), @shown(year, person)) {
+        (none, some(now)) => ("added", now.0, Effect.shown(now.1))
+        (some(was), some(now)) if was != now => ("changed", now.0, Effect.shown(now.1))
+        (some(was), none) => ("removed", was.0, Effect.removed)
+        else => continue
+      }
+
+      @corrections[year].insert(0, "{example.number} {words.title} {change}")
+      told[year.number] = effect
+    }
+  }
+
+  told
+}
+
+fn Model.change(edit self, step: Step) {
+  match step {
+    :advance(year) => if @years.get(year) is some(is_published) {
+      @years[year] = not is_published
+    } else {
+      @start(year)
+    }
+    :delete(year) => if @years.get(year) == false {
+      _ = @years.swap_remove(year)
+      @cells.retain(it => it.year != year)
+    }
+    :toggle(person) => if edit @examples.get(person) is some(example) {
+      example.is_published = not example.is_published
+    } else {
+      @add(person)
+    }
+    :forget(person) => {
+      _ = @examples.swap_remove(person)
+      @cells.retain(it => it.person != person)
+    }
+    :save(person, rewrite) => if edit @examples.get(person) is some(example) {
+      example.usual = rewrite.amount?.dollars else example.usual
+      example.words = rewrite.words else example.words
+      example.span = rewrite.span else example.span
+    }
+    else => {}
+  }
+
+  for edit cell in @cells {
+    if not is_aimed_at(step, cell) { continue }
+    example = @examples[cell.person]
+    match step {
+      :choose(_, _, amount) => cell.choose(amount?.dollars else example.usual, example)
+      :word(_, _, words, amount) => {
+        if amount.dollars != cell.income { cell.choose(amount.dollars, example) }
+        cell.words = words
+        cell.is_worded = words != example.words
+      }
+      else => cell.words = example.words
+    }
+  }
+}
+
+fn Cell.choose(edit self, income: Income, example: ModelExample) {
+  @income = income
+  @is_chosen = income != example.usual
+}
+
+fn Model.start(edit self, year: Year) {
+  previous = Year.all.last_where(it => it.number < year.number and @years.get(it) == true)
+  @years[year] = false
+  for person, example in @examples {
+    chosen = @cells.first_where(it => it.year == previous and it.person == person and it.is_chosen)
+    income = chosen?.income else example.usual
+    @cells.push(Cell { year, person, income, words: example.words, is_chosen: chosen is not none })
+  }
+}
+
+fn Model.add(edit self, person: Person) {
+  @last_number += 1
+  @examples[person] = ModelExample { number: @last_number }
+  for year, _ in @years {
+    @cells.push(Cell { year, person, income: 55_000, words: :plain })
+  }
+}
+
+// ## The server
+
+// Does what technical staff do, or adds an example. Returns the number of the example that a writer
+// has to change instead, if any. `model` is as it was before the step.
+fn begin(tama: TestClient, wiri: TestClient, model: Model, step: Step) -> Int? {
+  match step {
+    :advance(year) => match model.years.get(year) {
+      none =>
+        draft_year(tama, year.number, if year is :budget { budget_scale() } else { new_scale() })
+      some(false) => tama.send(Server.years.publish(seen_year(tama, year.number)))
+      some(true) => tama.send(Server.years.withdraw(seen_year(tama, year.number)))
+    }
+    :delete(year) => if model.years.get(year) == false {
+      tama.send(Server.years.delete(seen_year(tama, year.number)))
+    }
+    :toggle(person) if not model.examples.has(person) =>
+      _ = wiri.send(Server.examples.add(details_of("Aroha", :reaches, :third, 55_000)))
+    :toggle(person) | :forget(person) | :save(person, _) =>
+      return model.examples.get(person)?.number
+    :choose(year, person, _) | :word(year, person, _, _) => if model.years.has(year) {
+      return model.examples.get(person)?.number
+    }
+    :restart => {
+      kill()
+      start([])
+    }
+  }
+
+  none
+}
+
+fn send(wiri: TestClient, number: Int, step: Step, notice: Notice?) -> Bool {
+  seen = seen_example(wiri, number)
+  was = seen.value.details
+  reply = match step {
+    :toggle(_) if seen.value.is_published => wiri.post_call(Server.examples.unpublish(seen, notice))
+    :toggle(_) => wiri.post_call(Server.examples.publish(seen, notice))
+    :save(_, it) => {
+      now = Details {
+        wording: it.words?.wording() else was.wording,
+        income: it.amount?.dollars else was.income,
+        span: it.span else was.span,
+      }
+
+      ticked =
+        Map.of(it.ticked, year => (Int(year.number), version_in(wiri, number, year.number).wording))
+      wiri.post_call(Server.examples.save(number, Edit.of(was, now), ticked, notice))
+    }
+    :choose(year, _, amount) => {
+      placement = seen_placement(wiri, number, year.number)
+      wiri.post_call(Server.incomes.set(placement, amount?.dollars else was.income, notice))
+    }
+    :word(year, _, words, amount) => {
+      change = Edit.of(version_in(wiri, number, year.number), Version {
+        wording: words.wording(),
+        income: amount.dollars,
+      })
+
+      wiri.post_call(Server.wordings.set(number, year.number, change, notice))
+    }
+    else => wiri.post_call(Server.examples.delete(seen, notice))
+  }
+
+  expect reply.status() < 500
+  reply.status() == 200
+}
+
+// What the example's screen shows, what its editor goes by, and what visitors read.
+fn compare(wiri: TestClient, model: Model) {
+  for cell in model.cells {
+    (number, year) = (model.examples[cell.person].number, cell.year.number)
+    expect seen_placement(wiri, number, year).value.income == cell.income
+    expect version_in(wiri, number, year).wording == cell.words.wording()
+
+    setting = wiri.send(Server.incomes.settings(number)).first_where(it => it.year == year)
+    expect setting?.own_income
+      == (if cell.is_chosen or cell.is_fixed { some(cell.income) } else { none })
+    expect setting?.own_wording
+      == (if cell.is_worded or cell.is_fixed { some(cell.words.wording()) } else { none })
+  }
+
+  for year, is_published in model.years {
+    if not is_published { continue }
+    book = anonymous().send(Server.guide.for_year(year.number)) else panic("a year was asked for")
+    due = Person.all.filter_map(person => {
+      (words, income) = try model.shown(year, person)
+      guide.Entry { number: model.examples[person].number, wording: words.wording(), income }
+    })
+
+    expect book.entries == due.sorted_by(it => it.number)
+    expect model.corrections[year] == book.corrections.map(note => match note.what {
+      :reissued => Text("reissued")
+      :amended(it) => "{it.number} {it.title} {it.change.name}"
+    })
+  }
+}
+
+// The model of `budget_office`.
+fn opening_model() -> Model {
+  var model = Model {}
+  set_up: List<Step> = [
+    :advance(:first), :advance(:first), :advance(:budget), :toggle(:aroha), :toggle(:aroha),
+  ]
+  for step in set_up { _ = model.apply(step) }
+  model
+}
+
+test "whatever staff do, each year has the examples and corrections that the model gives it" {
+  set_time_limit(5m)
+  play(() => {
+    (tama, wiri) = budget_office()
+    var model = opening_model(), rng = random.new(each(1..=12))
+    for _ in 0..200 {
+      step = draw(edit rng, model)
+      changed = begin(tama, wiri, model, step)
+      Outcome { is_accepted, told } = model.apply(step)
+      if changed is some(number) {
+        if not told.is_empty() { expect not send(wiri, number, step, none) }
+        notice = if told.is_empty() { none } else { some(Notice { told, reason: "A test" }) }
+        expect send(wiri, number, step, notice) == is_accepted
+      }
+
+      compare(wiri, model)
+    }
+  })
+}
+
+// ## The page
+
+fn type_words(tab: BrowserTab, words: Words) {
+  tab.type("Title", words.title)
+  tab.type("Band", "the {words.target.name} band")
+}
+
+// Goes as far as any question.
+fn press(tab: BrowserTab, was: Details, number: Int, step: Step) {
+  match step {
+    :save(_, it) => {
+      tab.visit("/examples/{number}/edit")
+      if it.words is some(words) { type_words(tab, words) }
+      if it.amount is some(amount) { tab.type("Usual income, in dollars", "{amount.dollars}") }
+      if it.span is some(span) {
+        for (field, year) in [(first_year, span.first), (last_year, span.last)] {
+          tab.type(field, if year is some(known) { "{known}" } else { "" })
+        }
+      }
+
+      for year in it.ticked { tab.click("Use it in {tax_year.label(year.number)} too") }
+      tab.click("Save")
+    }
+    :choose(year, _, amount) => {
+      tab.visit("/examples/{number}?year={year.number}")
+      tab.type("Income for example {number}", "{amount?.dollars else was.income}")
+      tab.click(css("form button:not(.link)"))
+    }
+    :word(year, _, words, amount) => {
+      tab.visit("/examples/{number}/years/{year.number}")
+      type_words(tab, words)
+      tab.type("Income, in dollars", "{amount.dollars}")
+      tab.click(css("form button.primary"))
+    }
+    else => {
+      tab.visit("/examples/{number}")
+      tab.click(
+        if step is :forget(_) {
+          css("main > header .ghost")
+        } else {
+          css("main > header > button:last-child")
+        }
+      )
+    }
+  }
+}
+
+// The page works out for itself which years to ask about, and the server refuses any other list.
+test "the page asks for a reason just when the model needs one, and the server accepts it" {
+  set_time_limit(5m)
+  play(() => {
+    (tama, wiri) = budget_office()
+    var model = opening_model(), rng = random.new(each(101..=106))
+    tab = wiri.open_tab("/")
+    tab.set_allowed(:dialogs, true)
+    for _ in 0..50 {
+      step = draw(edit rng, model)
+      changed = begin(tama, wiri, model, step)
+      Outcome { is_accepted, told } = model.apply(step)
+      number = changed else continue
+      press(tab, wiri.send(Server.examples.one(number)).details, number, step)
+      expect tab.is_visible("Reason") == not told.is_empty()
+      if not told.is_empty() { tab.type("Reason", "A test") }
+      if tab.count(css("dialog")) > 0 { tab.click(css("dialog button:last-child")) }
+      if not is_accepted and step is :save(_, _) { tab.click("Cancel") }
+      wait(2s)
+      compare(wiri, model)
+    }
+  })
+}
