@@ -1,19 +1,22 @@
 import calls { Edit }
 import server/access_test { Customer }
-import server/scenarios { TestClient, anonymous }
+import server/scenarios { Reply, TestClient, anonymous }
 import server/two_worlds
 import ../share/bands { Rates, new_scale, old_scale }
 import ../share/purpose { Aim }
 import ../share/tax_year { Span, TaxYear }
-import ../share/wording { Version }
+import ../share/wording { Prose, Version, Wording }
 import ./account { joined, signed_in }
-import ./examples { Details, delete_example, details_of, notice_of, publish_example, set_published }
+import ./examples {
+  Details, delete_example, details_of, notice_of, publish_example, seen_example, set_published,
+}
 import ./incomes { open_office, seen_placement, set_income }
 import ./main { play }
 import ./people { invited }
-import ./wording_scenes { set_title_in, set_version }
+import ./wording_scenes { set_title_in, set_version, version_in }
 import ./years { change_of, draft_year, publish_year, seen_year }
 import ./guide
+import ./corrections
 
 // This fails if a user can see or change what's another's, or use what's only for staff. It finds
 // each export by itself, so keep it when you replace the example. If the app is meant to share
@@ -57,6 +60,45 @@ test "no route tells a visitor or a reader anything about a draft year" with sce
 
     for outsider in [copy rua, anonymous()] { pry_at(outsider, 2029) }
   })
+}
+
+test "no route tells a visitor or a reader about an example that has only been in drafts"
+    with scenarios {
+  set_time_limit(5m)
+  two_worlds.run(play, worlds => {
+    ((_, wiri), (rua, _)) = (open_office(), invited("rua"))
+    _ = worlds.secretly(owner: wiri, outsiders: [rua, anonymous()], () => {
+      hemi = Details { ..details_of("Hemi", :reaches, :second, 20_000), span: Span { first: 2028 } }
+      for _ in 0..2 { _ = publish_example(wiri, hemi) }
+      wiri.post_call(Server.examples.delete(seen_example(wiri, 3)))
+    })
+
+    for outsider in [copy rua, anonymous()] { pry_at(outsider, 2028) }
+  })
+}
+
+test "no route tells a visitor or a reader who made a correction, or what it replaced"
+    with scenarios {
+  set_time_limit(5m)
+  two_worlds.run(play, worlds => {
+    ((_, wiri), (sina, _), (rua, _)) = (open_office(), invited("sina", :writer), invited("rua"))
+    _ = worlds.secretly_either(
+      owner: wiri,
+      outsiders: [rua, anonymous()],
+      () => reword_and_undo(wiri, "A slip"),
+      () => reword_and_undo(sina, "Another slip"),
+    )
+
+    for outsider in [copy rua, anonymous()] { pry_at(outsider, 2027) }
+  })
+}
+
+// Leaves 2026–27 as it was, but for two corrections.
+fn reword_and_undo(writer: TestClient, lesson: Prose) -> Reply {
+  was = version_in(writer, 1, 2027)
+  set_version(writer, 1, 2027, Version { ..was, wording: Wording { ..was.wording, lesson } })
+  set_version(writer, 1, 2027, was)
+  writer.post_call(Server.corrections.of_year(2027))
 }
 
 // These are the calls that the tests above can't make up for themselves.

@@ -2,13 +2,15 @@
 // are published, 2026 was withdrawn and then edited, and 2028 is a draft. 2024 was published,
 // withdrawn, deleted and started again. Examples 1 and 2 have a usual income of $55,000, only 1 is
 // published, and $56,000 was chosen for it in 2025.
-import server/scenarios { TestClient, kill, start }
+import server/scenarios { TestClient, anonymous, kill, start }
 import ../share/bands { new_scale }
 import ./examples { set_published }
 import ./fixing_scenes { set_usual }
 import ./main { play_on }
 import ./people { invited }
-import ./years { draft_year }
+import ./wording_scenes { set_title, title_in }
+import ./years { draft_year, seen_year }
+import ./guide
 import ./incomes
 
 with scenarios
@@ -47,5 +49,25 @@ test "a later start doesn't fix an example that was published while a year was w
     start([])
     set_usual(wiri, 2, 58_001)
     expect incomes_of(wiri, 2) == [58_001, 55_000, 58_001, 55_000, 58_001]
+  })
+}
+
+test "an earlier guide has no corrections, and its wording is fixed wherever an income is" {
+  play_earlier_guide(() => {
+    ((wiri, _), (tama, _)) = (invited("wiri", :writer), invited("tama", :technical))
+    before = [2025, 2027].map(year => anonymous().send(Server.guide.for_year(year)))
+    expect before.all(it => it?.entries.size == 1 and it?.corrections.size == 0)
+    for number in [1, 2] { set_title(wiri, number, "New") }
+    expect [2025, 2027].map(year => anonymous().send(Server.guide.for_year(year))) == before
+
+    years = [2028, 2027, 2026, 2025, 2024]
+    expect years.filter(year => title_in(wiri, 1, year) == "New") == [2028, 2024]
+    expect years.all(year => title_in(wiri, 2, year) == "New")
+
+    // Its history says which years have been published before.
+    for (year, count) in [(2028, 0), (2026, 1), (2024, 1)] {
+      tama.send(Server.years.publish(seen_year(tama, year)))
+      expect anonymous().send(Server.guide.for_year(year))?.corrections.size == count
+    }
   })
 }

@@ -1,7 +1,7 @@
 #!/usr/bin/env node
 // Fills the built server with a guide far larger than a real one, and reads it back. Every year has
 // the most bands, and every example the longest wording, the greatest income, and another income
-// in each year.
+// and wording in each year.
 import assert from "node:assert/strict";
 import { spawn } from "node:child_process";
 import { setTimeout as sleep } from "node:timers/promises";
@@ -74,6 +74,12 @@ async function publishExamples(writer) {
   }
 }
 
+async function reword(writer, number, letter, rest = {}) {
+  const { details: was } = await call(writer, "examples/one", { number });
+  const now = { ...was, wording: { ...was.wording, story: letter.repeat(2000) } };
+  await call(writer, "examples/save", { number, change: { was, now }, ...rest });
+}
+
 async function ownIncomes(writer, number) {
   return (await call(writer, "incomes/settings", { number })).map(year => year.own_income);
 }
@@ -93,11 +99,27 @@ try {
   assert.equal((await call(writer, "examples/list")).length, exampleCount);
   assert.deepEqual(await call(writer, "review/miss_counts"), []);
 
+  // A new usual wording gives every fixed year a copy of the old one, which is the most that's stored.
+  for (let number = 1; number <= exampleCount; number++) await reword(writer, number, "ē");
+  const [entry] = (await call("", "guide/for_year", { wanted: 2027 })).entries;
+  assert.equal(entry.wording.story, "ā".repeat(2000));
+  assert.equal((await call(writer, "examples/one", { number: 1 })).own_wordings.length, yearCount);
+  assert.equal((await call(writer, "examples/list")).length, exampleCount);
+  assert.deepEqual(await call(writer, "review/miss_counts"), []);
+
+  // Ticking every year sends back the wording of each, and corrects them all.
+  const years = (await call("", "guide/years")).map(({ year }) => year);
+  const ticked = years.map(year => [year, entry.wording]);
+  await reword(writer, 2, "ī", { ticked, notice: noticeOf(years, { shown: entry.income }) });
+  const guide = await call("", "guide/for_year", { wanted: 2000 });
+  assert.equal(guide.entries[1].wording.story, "ī".repeat(2000));
+  assert.equal(guide.corrections.length, 2 * exampleCount + 1);
+  assert.equal((await call(writer, "corrections/of_year", { year: 2000 })).length, 2 * exampleCount + 1);
+
   // Publishing an example and deleting one change every year at once, so they give the store's rules
   // the most to check.
   const { details } = await call(writer, "examples/one", { number: 1 });
   const number = await call(writer, "examples/add", { details });
-  const years = (await call("", "guide/years")).map(({ year }) => year);
   const notice = noticeOf(years, { shown: details.income });
   await call(writer, "examples/publish", { seen: await call(writer, "examples/one", { number }), notice });
   assert.deepEqual(await ownIncomes(writer, number), Array(yearCount).fill(details.income));
