@@ -8,7 +8,7 @@ import ../../src/examples { Details }
 import ../../src/incomes { Setting }
 
 // `told` has what the change would do to each published year that it alters.
-pub data Question { title: Text, accept: Text, told: Map<Int, Effect>, detail: Text = "" }
+pub data Question { title: Text, accept: Text, told: Map<Int, Effect>, detail: Text = "", is_destructive: Bool = false }
 
 // The question before saving a form or an income.
 pub fn on_saving(told: Map<Int, Effect>) -> Question {
@@ -72,10 +72,10 @@ pub view CorrectionDialog(asking: correction_question) {
         "Reason"
         <textarea name="reason" value={asking.reason else ""} autofocus></textarea>
       </label>
-      <small class="muted">"Visitors will read this among each of those years' corrections."</small>
+      <small class="muted">"Visitors will read this in the list of corrections."</small>
       <footer>
         <button type="button" on.click={asking.close(none)}>"Cancel"</button>
-        <button class="primary">{question.accept}</button>
+        <button class={if question.is_destructive { "danger" } else { "primary" }}>{question.accept}</button>
       </footer>
     </form>
   </dialog.AlertDialog>

@@ -157,6 +157,7 @@ view Decisions(example: Example, placements: List<Placement>) {
       accept: "Delete example",
       told: @removals,
       detail: "It will be gone from every year of the guide.",
+      is_destructive: true,
     }
 
     // This asks even if it isn't a correction.
