@@ -5,13 +5,12 @@ import server/backend { Tx, User }
 import ../share/correction { Notice }
 import ../share/figures { Income }
 import ../share/tax_year { Span }
-import ../share/wording { Wording }
+import ../share/wording { Version, Wording }
 import ./access
 import ./corrections
 import ./facts
 import ./fixing
 import ./incomes
-import ./rules
 import ./state { Edition, State }
 import ./wordings
 
@@ -149,11 +148,26 @@ export mutation save(
 ) -> Details {
   spec sent = change.stand_in()
   spec is_published = (old db).examples.row(number)?.is_published == true
-  claim succeeds
-    == (facts.has_role(user, :writer) and has_row(old db, number, sent.was, is_published))
+  spec is_due = facts.has_role(user, :writer)
+    and has_row(old db, number, sent.was, is_published)
+    and may_save(old db, number, sent.now, ticked, notice)
+  claim if succeeds { is_due }
+  claim if is_due and facts.office_owns_drafts(old db) { succeeds }
   claim if succeeds {
-    has_row(db, number, sent.now, is_published) and was_fixed(old db, db, number)
+    has_row(db, number, sent.now, is_published)
+      and was_fixed(old db, db, number)
+      and facts.keeps_others_wordings(old db, db, number)
+      and corrections.were_made(old db, db, tx, number, notice)
   }
+
+  // The usual wording and income reach no year where they're fixed or chosen, but for a tick.
+  claim if succeeds {
+    every year: Int {
+      facts.version_in(db, year, number) == version_due(old db, year, number, sent.now, ticked)
+    }
+  }
+
+  claim if succeeds { fixing.only_fixed(old db, db) }
 
   saved = access.example(db, user, number, :write_examples)
   details = change.over(Details(saved))
@@ -169,8 +183,48 @@ export mutation save(
   wordings.change_usual(edit db, user, number, saved.wording, details.wording, ticked)
   db.examples.put(number, updated)
   fixing.fix_in_published_years(edit db, number, updated)
-  corrections.record(edit db, edit tx, number, before, notice)
+  corrections.record(edit db, tx, number, before, notice)
   details
+}
+
+// Whether each ticked year could take the wording, and the notice is right.
+spec fn may_save(
+  db: State,
+  number: Int,
+  details: Details,
+  ticked: Map<Int, Wording>,
+  notice: Notice?,
+) -> Bool {
+  saved = db.examples.row(number) else return false
+  wordings.may_all_take(db, number, saved, details.wording, ticked) and every year: Int {
+    now = if saved.is_published
+        and version_due(db, year, number, details, ticked) is some(version) {
+      facts.reading_of(db, year, state.Example { ..saved, span: details.span }, version)
+    } else {
+      none
+    }
+
+    corrections.is_told(notice, year, facts.reading(db, year, number), now)
+  }
+}
+
+// What a year has once these details are saved.
+spec fn version_due(
+  db: State,
+  year: Int,
+  number: Int,
+  details: Details,
+  ticked: Map<Int, Wording>,
+) -> Version? {
+  (saved, _) = (try db.examples.row(number), try facts.edition(db, year))
+  Version {
+    wording: if ticked.has(year) {
+      details.wording
+    } else {
+      facts.kept_wording(db, year, number, saved) else details.wording
+    },
+    income: facts.own_income(db, year, number) else details.income,
+  }
 }
 
 export mutation publish(
@@ -180,29 +234,33 @@ export mutation publish(
   seen: Seen<Example>,
   notice: Notice? = none,
 ) {
-  spec is_due = is_up_to_date(old db, user, seen.value)
+  spec chosen = seen.value.number
+  spec is_due = is_up_to_date(old db, user, seen.value) and every year: Int {
+    corrections.is_told(
+      notice,
+      year,
+      facts.reading(old db, year, chosen),
+      facts.reading_if_published(old db, year, chosen),
+    )
+  }
 
   claim if succeeds { is_due }
   claim if is_due and facts.office_owns_drafts(old db) { succeeds }
   claim if succeeds {
     is_saved(db, Example { ..seen.value, is_published: true })
-      and was_fixed(old db, db, seen.value.number)
+      and was_fixed(old db, db, chosen)
+      and identical(db.wordings, (old db).wordings)
+      and corrections.were_made(old db, db, tx, chosen, notice)
   }
 
-  // This follows from the last one, and is in the form that the proof of `State.rules` needs.
-  claim if succeeds {
-    every year: Int {
-      db.published.row(year) is none
-        or rules.only_fixes(db, (old db).published.row(year), db.published.row(year))
-    }
-  }
+  claim if succeeds { fixing.only_fixed(old db, db) }
 
   (number, saved) = to_decide_on(db, user, seen)
   before = corrections.readings(db, number)
   published = state.Example { ..saved, is_published: true }
   db.examples.put(number, published)
   fixing.fix_in_published_years(edit db, number, published)
-  corrections.record(edit db, edit tx, number, before, notice)
+  corrections.record(edit db, tx, number, before, notice)
 }
 
 // Whether the example was fixed in each published year that it's now published in, and the rest was
@@ -223,17 +281,21 @@ export mutation unpublish(
   seen: Seen<Example>,
   notice: Notice? = none,
 ) {
-  claim if succeeds { is_up_to_date(old db, user, seen.value) }
-  claim if is_up_to_date(old db, user, seen.value) and facts.office_owns_drafts(old db) { succeeds }
+  spec chosen = seen.value.number
+  spec is_due =
+    is_up_to_date(old db, user, seen.value) and corrections.tells_of_removal(old db, notice, chosen)
+  claim if succeeds { is_due }
+  claim if is_due and facts.office_owns_drafts(old db) { succeeds }
   claim if succeeds {
     is_saved(db, Example { ..seen.value, is_published: false })
-      and facts.only_example_changed(old db, db, seen.value.number)
+      and facts.only_example_changed(old db, db, chosen)
+      and corrections.were_made(old db, db, tx, chosen, notice)
   }
 
   (number, saved) = to_decide_on(db, user, seen)
   before = corrections.readings(db, number)
   db.examples.put(number, state.Example { ..saved, is_published: false })
-  corrections.record(edit db, edit tx, number, before, notice)
+  corrections.record(edit db, tx, number, before, notice)
 }
 
 export mutation delete(
@@ -244,18 +306,25 @@ export mutation delete(
   notice: Notice? = none,
 ) {
   spec chosen = seen.value.number
-  claim if succeeds { is_up_to_date(old db, user, seen.value) }
-  claim if is_up_to_date(old db, user, seen.value) and facts.office_owns_drafts(old db) { succeeds }
+  spec is_due =
+    is_up_to_date(old db, user, seen.value) and corrections.tells_of_removal(old db, notice, chosen)
+  claim if succeeds { is_due }
+  claim if is_due and facts.office_owns_drafts(old db) { succeeds }
   claim if succeeds {
-    db.examples.row(chosen) is none and db.examples.differs_only_at((old db).examples, chosen)
+    db.examples.row(chosen) is none
+      and db.examples.differs_only_at((old db).examples, chosen)
+      and facts.keeps_others_wordings(old db, db, chosen)
+      and corrections.were_made(old db, db, tx, chosen, notice)
   }
+
+  claim every year: Int { incomes.loses_at_most_in(old db, db, year, chosen) }
 
   (number, _) = to_decide_on(db, user, seen)
   before = corrections.readings(db, number)
   db.examples.remove(number)
   incomes.forget(edit db, user, number)
   wordings.forget(edit db, user, number)
-  corrections.record(edit db, edit tx, number, before, notice)
+  corrections.record(edit db, tx, number, before, notice)
 }
 
 // Refuses if the example, or its wording or income for any year, has changed since the user saw

@@ -18,6 +18,10 @@ pub spec fn is_staff(user: User?) -> Bool {
 
 pub spec fn is_published(db: State, year: Int) -> Bool { db.published.row(year) is not none }
 
+pub spec fn has_year(db: State, year: Int) -> Bool {
+  is_published(db, year) or db.drafts.row(year) is not none
+}
+
 pub spec fn draft(db: State, year: Int) -> Edition? {
   (try db.drafts.row(year)).read(private_rows.read_as(office))
 }
@@ -70,12 +74,30 @@ pub spec fn wording_in(db: State, year: Int, number: Int, example: Example) -> W
 
 // The same, but only if it isn't the usual wording.
 pub spec fn special_wording(db: State, year: Int, number: Int, usual: Wording) -> Wording? {
-  if edition(db, year) is none or own_wording(db, year, number) == usual { return none }
+  if not has_year(db, year) or own_wording(db, year, number) == usual { return none }
   own_wording(db, year, number)
 }
 
 pub spec fn is_fixed(db: State, year: Int, number: Int) -> Bool {
   edition(db, year) is some(in_year) and in_year.fixed.has(number)
+}
+
+// The wording that was chosen or fixed for this year, if any.
+pub spec fn kept_wording(db: State, year: Int, number: Int, example: Example) -> Wording? {
+  if is_fixed(db, year, number) {
+    wording_in(db, year, number, example)
+  } else {
+    own_wording(db, year, number)
+  }
+}
+
+// What an example is in a year, whether or not it's shown there.
+pub spec fn version_in(db: State, year: Int, number: Int) -> Version? {
+  (example, in_year) = (try db.examples.row(number), try edition(db, year))
+  Version {
+    wording: wording_in(db, year, number, example),
+    income: income_in(in_year, number, example),
+  }
 }
 
 pub spec fn makes_its_point(
@@ -112,12 +134,7 @@ pub spec fn reading(db: State, year: Int, number: Int) -> Version? {
 }
 
 pub spec fn reading_if_published(db: State, year: Int, number: Int) -> Version? {
-  example = try db.examples.row(number)
-  in_year = try db.published.row(year)
-  reading_of(db, year, example, Version {
-    wording: wording_in(db, year, number, example),
-    income: income_in(in_year, number, example),
-  })
+  reading_of(db, year, try db.examples.row(number), try version_in(db, year, number))
 }
 
 // What visitors would read if a published example had this version in the year.
@@ -132,6 +149,27 @@ pub spec fn reading_of(db: State, year: Int, example: Example, version: Version)
 
 pub spec fn event(db: State, key: (Int, Text)) -> Event? {
   (try db.history.row(key)).read(private_rows.read_as(office))
+}
+
+pub spec fn has_been_published(db: State, year: Int) -> Bool {
+  any key: (Int, Text) { key.0 == year and event(db, key)?.action is some(:published) }
+}
+
+// Whether each example reads as it did in each year that stayed published, unless that year has a
+// new correction about it.
+pub spec fn nothing_changed_unseen(before: State, after: State) -> Bool {
+  every year: Int {
+    every number: Int {
+      if is_published(before, year) and is_published(after, year) {
+        reading(after, year, number) == reading(before, year, number) or any key: (Int, Int) {
+          key.0 == year
+            and before.corrections.row(key) is none
+            and after.corrections.row(key)?.what is some(:amended(it))
+            and it.number == number
+        }
+      }
+    }
+  }
 }
 
 // ## What a change leaves alone

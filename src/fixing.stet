@@ -7,7 +7,7 @@ import ./state { Edition, Example, State }
 // For a year that's being published.
 pub fn with_incomes_fixed(db: State, year: Int, edition: Edition) -> Edition {
   claim facts.fixes_all(db, year, edition, result)
-  claim rules.only_fixes(db, edition, result)  // for the proof of `State.rules`
+  claim rules.only_fixes(db.examples, edition, result)  // for the proof of `State.rules`
 
   var going_out = copy edition
   examples = db.examples.all().to_list()
@@ -36,6 +36,8 @@ spec fn has_number(examples: [(Int, Example)], wanted: Int) -> Bool {
 
 // For an example that has just been published or saved.
 pub fn fix_in_published_years(edit db: State, number: Int, example: Example) {
+  proved require db.examples.row(number) == example
+  claim only_fixed(old db, db)
   claim every year: Int {
     facts.fixes_one(number, example, year, (old db).published.row(year), db.published.row(year))
   }
@@ -61,5 +63,13 @@ pub fn fix_in_published_years(edit db: State, number: Int, example: Example) {
     if edition.fixed.get(number) == edition.income_of(number, example) { continue }
     edition.fix(number, example)
     db.published.put(year, edition)
+  }
+}
+
+// This follows from `facts.fixes_one`, and is in the form that the proof of `State.rules` needs.
+pub spec fn only_fixed(before: State, after: State) -> Bool {
+  every year: Int {
+    after.published.row(year) is none
+      or rules.only_fixes(after.examples, before.published.row(year), after.published.row(year))
   }
 }

@@ -49,13 +49,14 @@ export query for_year(user: User?, db: State, now: Now, wanted: Int?) -> Guide? 
     succeeds and is_nearest_published(db, result?.year, tax_year.containing(now))
   }
 
-  // It has that year's rates and incomes, and just the published examples that are in it and make
-  // their point.
+  // It has that year's rates and corrections, and just the published examples that are in it and
+  // make their point.
   claim if succeeds and result is some(guide) {
     facts.edition(db, guide.year) is some(saved)
       and guide.is_draft == not facts.is_published(db, guide.year)
       and guide.rates == saved.rates
       and guide.entries == entries_due(db, db.examples.entries(), guide.year, saved)
+      and corrections.are_notes_of(db, guide.year, guide.corrections)
   }
 
   // No example is shown in a year where it misses its point.
@@ -116,6 +117,25 @@ spec fn entries_due(
       wording: facts.wording_in(db, year, number, example),
       income: facts.income_in(edition, number, example),
     })
+}
+
+// A year's entries owe nothing to any other year's wording.
+pub proof fn entries_follow_own_wording(
+  one: State,
+  other: State,
+  examples: [(Int, state.Example)],
+  year: Int,
+  edition: Edition,
+) {
+  require every number: Int {
+    facts.own_wording(one, year, number) == facts.own_wording(other, year, number)
+  }
+
+  claim entries_due(one, examples, year, edition) == entries_due(other, examples, year, edition)
+
+  if examples.size > 0 {
+    entries_follow_own_wording(one, other, examples[..examples.size - 1], year, edition)
+  }
 }
 
 // Of two that are as near, it's the earlier. It's none only if no year is published.

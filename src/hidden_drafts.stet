@@ -31,6 +31,37 @@ pub fn keeps_drafts_hidden(
   proof_only(identical(before, after))
 }
 
+// Nor does any wording, or the lack of one, in a year that isn't published.
+pub fn keeps_draft_wording_hidden(
+  edit db: State,
+  other: State,
+  key: (Int, Int),
+  user: User?,
+  now: Now,
+  wanted: Int?,
+) -> ProofOnly<Bool> fails nothing {
+  claim result
+
+  if user is some(known) and known.role != Role.reader.rank() { return proof_only(true) }
+  if db.published.has(key.0) { return proof_only(true) }
+  before =
+    (outcome(() => guide.years(user, db)), outcome(() => guide.for_year(user, db, now, wanted)))
+  spec first = db
+  if other.wordings.get(key) is some(row) {
+    db.wordings.put(key, row)
+  } else {
+    db.wordings.remove(key)
+  }
+
+  if before.1 is :replied(some(book)) and db.published.get(book.year) is some(edition) {
+    proof guide.entries_follow_own_wording(first, db, db.examples.entries(), book.year, edition)
+  }
+
+  after =
+    (outcome(() => guide.years(user, db)), outcome(() => guide.for_year(user, db, now, wanted)))
+  proof_only(identical(before, after))
+}
+
 // A reader is signed in, so they can also call the staff's queries. Those tell them nothing either.
 pub fn staff_queries_keep_drafts_hidden(
   edit db: State,
@@ -44,6 +75,8 @@ pub fn staff_queries_keep_drafts_hidden(
   before = outcome(() => ask_staff_query(db, user, asked))
   db.drafts = copy other.drafts
   db.history = copy other.history
+  db.wordings = copy other.wordings
+  db.corrections = copy other.corrections
   after = outcome(() => ask_staff_query(db, user, asked))
   proof_only(before is :refused(_) and identical(before, after))
 }

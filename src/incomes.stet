@@ -8,7 +8,7 @@ import ../share/correction { Notice }
 import ../share/figures { Income, dollars }
 import ../share/purpose { Purpose }
 import ../share/tax_year
-import ../share/wording { Wording }
+import ../share/wording { Version, Wording }
 import ./access
 import ./corrections
 import ./facts
@@ -132,6 +132,10 @@ export query settings(user: User, db: State, number: Int?) -> List<Setting> {
         and it.is_draft == not facts.is_published(db, it.year)
         and it.own_income
           == (if number is some(known) { facts.own_income(db, it.year, known) } else { none })
+        and (if number is some(known) and db.examples.row(known) is some(example) {
+          it.is_fixed == facts.is_fixed(db, it.year, known)
+            and it.own_wording == facts.kept_wording(db, it.year, known, example)
+        })
     }
   }
 
@@ -169,9 +173,15 @@ export mutation set(
 ) {
   spec saw = seen.value
   claim succeeds
-    == (is_up_to_date(old db, user, saw) and saw.purpose.is_shown_by(saw.scale, income))
-  claim if succeeds { is_mended(old db, db, saw, income) }
-  claim facts.only_year_changed(old db, db, saw.year)
+    == (is_up_to_date(old db, user, saw)
+      and saw.purpose.is_shown_by(saw.scale, income)
+      and tells_of_income(old db, notice, saw, income))
+  claim if succeeds {
+    is_mended(old db, db, saw.year, saw.number, saw.usual_income, income)
+      and corrections.were_made(old db, db, tx, saw.number, notice)
+  }
+
+  claim facts.only_year_changed(old db, db, saw.year) and identical(db.wordings, (old db).wordings)
 
   (number, year) = (seen.value.number, seen.value.year)
   example = access.example(db, user, number, :write_examples)
@@ -181,7 +191,7 @@ export mutation set(
   check_would_work(placement.purpose, year, placement.scale, income)
   before = corrections.readings(db, number)
   choose(edit db, year, edition, number, example, income)
-  corrections.record(edit db, edit tx, number, before, notice)
+  corrections.record(edit db, tx, number, before, notice)
 }
 
 pub fn choose(
@@ -210,16 +220,28 @@ spec fn is_up_to_date(db: State, user: User, saw: Placement) -> Bool {
     and saw == placement_due(db, saw.number, example, saw.year, edition)
 }
 
+spec fn tells_of_income(db: State, notice: Notice?, saw: Placement, income: Income) -> Bool {
+  example = db.examples.row(saw.number) else return false
+  version = Version { wording: facts.wording_in(db, saw.year, saw.number, example), income }
+  corrections.tells_of_version(db, notice, saw.year, saw.number, version)
+}
+
 // Whether the year has taken the income that was asked for, and is otherwise as it was.
-spec fn is_mended(before: State, after: State, saw: Placement, income: Income) -> Bool {
-  was = facts.edition(before, saw.year) else return false
-  now = facts.edition(after, saw.year) else return false
+pub spec fn is_mended(
+  before: State,
+  after: State,
+  year: Int,
+  number: Int,
+  usual: Income,
+  income: Income,
+) -> Bool {
+  was = facts.edition(before, year) else return false
+  now = facts.edition(after, year) else return false
   now.rates == was.rates
-    and facts.is_published(after, saw.year) == facts.is_published(before, saw.year)
-    and now.incomes.get(saw.number)
-      == (if income == saw.usual_income { none } else { some(income) })
-    and now.fixed.get(saw.number) == (if was.fixed.has(saw.number) { some(income) } else { none })
-    and every other: Int { other == saw.number or is_same_for(other, was, now) }
+    and facts.is_published(after, year) == facts.is_published(before, year)
+    and now.incomes.get(number) == (if income == usual { none } else { some(income) })
+    and now.fixed.get(number) == (if was.fixed.has(number) { some(income) } else { none })
+    and every other: Int { other == number or is_same_for(other, was, now) }
 }
 
 spec fn is_same_for(number: Int, was: Edition, now: Edition) -> Bool {
@@ -275,7 +297,7 @@ fn forget_in(edit db: State, user: User, year: Int, number: Int) {
 }
 
 // Whether a year is as it was, except that it may have lost this example's income.
-spec fn loses_at_most_in(before: State, after: State, year: Int, number: Int) -> Bool {
+pub spec fn loses_at_most_in(before: State, after: State, year: Int, number: Int) -> Bool {
   loses_at_most(number, before.published.row(year), after.published.row(year))
     and loses_at_most(number, facts.draft(before, year), facts.draft(after, year))
     and (facts.draft(before, year) is not none

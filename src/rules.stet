@@ -1,11 +1,15 @@
 // The questions that `State.rules` asks about a change, given the State before and after it.
 import server/private_rows { Private, Reader }
 import server/saved_state { Tx }
+import server/store
 import ../share/bands { Rates }
 import ../share/correction { Amendment, What }
 import ../share/figures { Income }
 import ../share/wording { Version }
-import ./state { Action, Edition, Event, Example, Particulars, State }
+import ./facts
+import ./state { Action, Edition, Event, Example, Particulars, State, office }
+
+pub type Examples = store.Table<Int, Example>
 
 // Starting, publishing, withdrawing or deleting a year counts as changing its rates.
 pub fn rates_are_unchanged(before: State, after: State, reader: Reader) -> Bool {
@@ -44,7 +48,7 @@ fn what_happened(before: State, after: State, reader: Reader, year: Int) -> (Act
 
 pub fn years_are_published_as_drafted(before: State, after: State, reader: Reader) -> Bool {
   after.published.all_changes(before.published, (year, was, now) => match (was, now) {
-    (none, some(_)) => only_fixes(before, opened(before.drafts.get(year), reader), now)
+    (none, some(_)) => only_fixes(before.examples, opened(before.drafts.get(year), reader), now)
     (some(earlier), some(later)) => earlier.rates == later.rates
     (_, none) => true
   })
@@ -55,7 +59,7 @@ pub fn years_are_published_as_drafted(before: State, after: State, reader: Reade
 pub fn examples_are_unchanged(before: State, after: State, reader: Reader) -> Bool {
   same_incomes = all_edition_changes(before, after, reader, (_, was, now) => {
     (some(earlier), some(later)) = (was, now) else return true
-    has_same_incomes(before, earlier, later)
+    has_same_incomes(before.examples, earlier, later)
   })
 
   same_wordings = after.wordings.all_changes(before.wordings, ((year, _), _, now) => {
@@ -123,17 +127,17 @@ pub fn fixed_incomes_stay(before: State, after: State, reader: Reader) -> Bool {
     (some(earlier), some(later)) = (was, now) else return true
     earlier.fixed.all((number, _) => later.fixed.has(number) or not after.examples.has(number))
       and later.fixed.all((number, _) => {
-        keeps_income(after, earlier, later, number)
+        keeps_income(after.examples, earlier, later, number)
           or (makes_its_point(after, reader, year, later, number)
             and is_one_choice(earlier, later, number))
       })
   })
 }
 
-// A year that has no income of its own has the usual one in `db`.
-fn keeps_income(db: State, earlier: Edition, later: Edition, number: Int) -> Bool {
+// A year that has no income of its own has the usual one in `examples`.
+fn keeps_income(examples: Examples, earlier: Edition, later: Edition, number: Int) -> Bool {
   if earlier.own_income(number) is some(own) { return later.own_income(number) == own }
-  later.own_income(number) == db.examples.get(number)?.usual_income
+  later.own_income(number) == examples.get(number)?.usual_income
 }
 
 fn makes_its_point(db: State, reader: Reader, year: Int, edition: Edition, number: Int) -> Bool {
@@ -149,15 +153,15 @@ fn is_one_choice(earlier: Edition, later: Edition, number: Int) -> Bool {
 }
 
 // More of them may have been fixed.
-fn has_same_incomes(db: State, earlier: Edition, later: Edition) -> Bool {
+fn has_same_incomes(examples: Examples, earlier: Edition, later: Edition) -> Bool {
   earlier.incomes == later.incomes
     and earlier.fixed.all((number, _) => later.fixed.has(number))
-    and later.fixed.all((number, _) => keeps_income(db, earlier, later, number))
+    and later.fixed.all((number, _) => keeps_income(examples, earlier, later, number))
 }
 
-pub fn only_fixes(db: State, was: Edition?, now: Edition?) -> Bool {
+pub fn only_fixes(examples: Examples, was: Edition?, now: Edition?) -> Bool {
   (some(earlier), some(later)) = (was, now) else return false
-  earlier.rates == later.rates and has_same_incomes(db, earlier, later)
+  earlier.rates == later.rates and has_same_incomes(examples, earlier, later)
 }
 
 // A change to a year leaves the other years and the examples alone, so it can't carry a draft's
@@ -165,7 +169,7 @@ pub fn only_fixes(db: State, was: Edition?, now: Edition?) -> Bool {
 // no example a new figure.
 pub fn years_change_alone(before: State, after: State, reader: Reader) -> Bool {
   all_edition_changes(before, after, reader, (year, was, now) => {
-    only_fixes(after, was, now)
+    only_fixes(after.examples, was, now)
       or only_forgets(after, was, now)
       or (after.examples.all_changes(before.examples, (_, _, _) => false)
         and all_edition_changes(before, after, reader, (other, _, _) => other == year))
@@ -275,10 +279,18 @@ pub fn reissues_are_corrections(before: State, after: State, reader: Reader) -> 
 fn is_reissued(before: State, after: State, reader: Reader, year: Int) -> Bool {
   not before.published.has(year)
     and after.published.has(year)
-    and before.history.all()
-      .under(year)
-      .values()
-      .any(row => row.read(reader)?.action is some(:published))
+    and has_been_published(before, reader, year)
+}
+
+fn has_been_published(db: State, reader: Reader, year: Int) -> Bool {
+  claim if reader.owner == office { result == facts.has_been_published(db, year) }
+
+  rows = db.history.all().under(year).values()
+  prove every row in rows {
+    any key: (Int, Text) { key.0 == year and identical(db.history.row(key), some(row)) }
+  }
+
+  rows.any(row => row.read(reader)?.action is some(:published))
 }
 
 // A new correction says who did what and when, and is the only one that the change adds to its
@@ -313,6 +325,8 @@ fn describes(amendment: Amendment, particulars: Particulars) -> Bool {
 
 // What visitors read of an example in a year, if anything.
 fn reading(db: State, reader: Reader, year: Int, number: Int) -> Version? {
+  claim if reader.owner == office { result == facts.reading(db, year, number) }
+
   (edition, example) = (try db.published.get(year), try db.examples.get(number))
   wording = opened(db.wordings.get((year, number)), reader)?.wording else example.wording
   if not example.is_published_in(year) or not edition.suits(number, example, wording.purpose) {

@@ -10,6 +10,7 @@ import ../share/figures { Income }
 import ../share/purpose { Purpose }
 import ../share/tax_year { Span }
 import ../share/wording { Version, Wording }
+import ./facts
 import ./roles { Role }
 import ./rules
 
@@ -199,6 +200,11 @@ pub State is saved_state.Stored {
     is_open = rules.readings_change_with_a_correction(before, after, reader)
     kept_open = tx.keeps_rule("a published year only changes with a correction", is_open)
     proved require kept_open
+
+    // That only looks at the rows that changed. This says the same of every year and example.
+    if not tx.skips_proof {
+      proved require facts.nothing_changed_unseen(before, after)
+    }
 
     is_announced = rules.reissues_are_corrections(before, after, reader)
     kept_announced = tx.keeps_rule("a year that's published again says so", is_announced)

@@ -135,7 +135,7 @@ export mutation publish(user: User, edit db: State, edit tx: Tx, seen: Seen<Year
   if db.published.has(year) { fail calls.invalid("This year is already published.") }
   db.drafts.remove(year)
   db.published.insert(year, fixing.with_incomes_fixed(db, year, edition))
-  corrections.record_if_reissued(edit db, edit tx, user, year)
+  corrections.record_if_reissued(edit db, tx, user, year)
   history.record(edit db, edit tx, year, :published, edition.rates)
 }
 

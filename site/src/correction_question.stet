@@ -8,7 +8,13 @@ import ../../src/examples { Details }
 import ../../src/incomes { Setting }
 
 // `told` has what the change would do to each published year that it alters.
-pub data Question { title: Text, accept: Text, told: Map<Int, Effect>, detail: Text = "", is_destructive: Bool = false }
+pub data Question {
+  title: Text,
+  accept: Text,
+  told: Map<Int, Effect>,
+  detail: Text = "",
+  is_destructive: Bool = false,
+}
 
 // The question before saving a form or an income.
 pub fn on_saving(told: Map<Int, Effect>) -> Question {
@@ -75,7 +81,9 @@ pub view CorrectionDialog(asking: correction_question) {
       <small class="muted">"Visitors will read this in the list of corrections."</small>
       <footer>
         <button type="button" on.click={asking.close(none)}>"Cancel"</button>
-        <button class={if question.is_destructive { "danger" } else { "primary" }}>{question.accept}</button>
+        <button class={if question.is_destructive { "danger" } else { "primary" }}>
+          {question.accept}
+        </button>
       </footer>
     </form>
   </dialog.AlertDialog>

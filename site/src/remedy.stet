@@ -46,6 +46,7 @@ view IncomeForm(placement: Placement, is_published: Bool, range: Incomes) {
   } else {
     range.suggest(placement.income)
   }
+
   live asking = correction_question()
 
   // Returns false if the writer cancels.
@@ -68,6 +69,7 @@ view IncomeForm(placement: Placement, is_published: Bool, range: Incomes) {
   }
 
   <AskBeforeLeaving form_id="income-{placement.number}"/>
+
   // allow(unchecked-edit): `choose` sends the placement that was seen.
   <form
     id="income-{placement.number}"
