@@ -1,17 +1,22 @@
 // Correcting a published year in the open. A scene starts on 1 March 2027, in New Zealand too.
+import calls { Edit }
+import tasks
 import test_tabs { BrowserTab, css, open_tab }
-import server/scenarios { TestClient, kill, start, wait }
+import server/scenarios { TestClient, anonymous, kill, start, wait }
 import ../share/bands { new_scale }
 import ../share/correction { Effect, Notice }
 import ../share/tax_year { TaxYear }
-import ./examples { delete_example, seen_example }
+import ../share/wording { Version }
+import ./examples { delete_example, details_of, publish_example, seen_example, told_of }
 import ./incomes { set_income }
 import ./main { play }
 import ./people { invited }
 import ./span_scenes { last_year, new_band_office, totals_in }
-import ./wording_scenes { sent_to_visitors, set_title }
+import ./wording_scenes { sent_to_visitors, set_title, version_in }
 import ./years { publish_year, seen_year }
 import ./corrections
+import ./guide
+import ./wordings
 
 with scenarios, test_tabs
 
@@ -293,5 +298,52 @@ test "if the years or incomes change during the question, the form and the reaso
     expect tab.has_text(css("dialog"), named) and tab.value("Reason") == "Spelling"
     tab.click("Save correction")
     expect corrections_in(2026).size == 3
+  })
+}
+
+test "corrections that race with one another and with a withdrawal are each recorded, or not made" {
+  play(() => {
+    ((tama, wiri), (sina, _), (kate, _)) =
+      (new_band_office(), invited("sina", :writer), invited("kate", :writer))
+    _ = publish_example(wiri, details_of("Hemi", :reaches, :third, 55_000))
+    (year, was) = (seen_year(tama, 2027), [1, 2].map(number => version_in(wiri, number, 2027)))
+
+    // The first two are both for Aroha.
+    racers = [(wiri, 1, "wiri"), (sina, 1, "sina"), (kate, 2, "kate")]
+    simulate(only: [], () => {
+      replies = tasks.map_index(4, at => {
+        (writer, number, _) = racers.get(at) else return tama.post_call(Server.years.withdraw(year))
+        now = Version { ..was[number - 1], income: 60_000 + at }
+        notice = Notice {
+          told: Map.of([2027], it => (it, Effect.shown(now.income))),
+          reason: "A race",
+        }
+
+        writer.post_call(Server.wordings.set(number, 2027, Edit.of(was[number - 1], now), notice))
+      })
+
+      accepted = [0, 1, 2].filter(at => replies[at].status() == 200)
+      expect replies[3].status() == 200 and not (accepted.has(0) and accepted.has(1))
+      made = tama.send(Server.corrections.of_year(2027)).filter(it => it.was is not none)
+      expect made.map(it => it.name).sorted() == accepted.map(at => Text(racers[at].2)).sorted()
+      for number in [1, 2] {
+        winner = accepted.first_where(at => racers[at].1 == number)
+        expect version_in(sina, number, 2027).income == (winner.map(at => 60_000 + at) else 55_000)
+      }
+    })
+  })
+}
+
+test "a crash never parts a change from its corrections" {
+  play(() => {
+    (_, wiri) = new_band_office()
+    unpublishing = Server.examples.unpublish(seen_example(wiri, 1), told_of(wiri, 1, false))
+    _ = simulate(() => wiri.post_call(unpublishing))
+    is_published = wiri.send(Server.examples.one(1)).is_published
+    for year in [2026, 2027] {
+      book = anonymous().send(Server.guide.for_year(year)) else panic("a year was asked for")
+      expect (book.entries.size, book.corrections.size)
+        == (if is_published { (1, 0) } else { (0, 1) })
+    }
   })
 }
