@@ -34,7 +34,7 @@
 - An example has a usual income, and a writer can give it another for one year. That income has to make the example's point when it's saved. A new usual income reaches only the years where the income is neither fixed nor chosen.
 - An example's wording is its title, its purpose and both texts. It's usual, chosen or fixed by the same rules as an income, except that a new year never takes it over. Each year is judged and shown by its own wording.
 - A writer can set one year's wording and income together, from the example's page or the Review. An income that they leave as it was doesn't count as chosen.
-- The editor says which years the usual wording reaches. A fixed year that's ticked takes all of it, and stays fixed. If it would miss its point in a ticked year, or a colleague has changed that year's wording since it was ticked, nothing is saved, and the refusal names the year.
+- The editor says which years the usual wording reaches. A fixed year that's ticked takes all of it, in place of any that was chosen there, and stays fixed. If it would miss its point in a ticked year, or a colleague has changed that year's wording since it was ticked, nothing is saved, and the refusal names the year.
 - The editor's preview shows a year as it will be. It opens at a year that the wording reaches, and at a published one if it can.
 - The example's page marks the years whose wording differs from the usual. The list of examples has the usual wording.
 - An example may have a first year, a last year, both or neither, and the first can't be after the last. Outside them nothing new is fixed, and what was already chosen or fixed is kept for its return.
