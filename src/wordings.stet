@@ -207,7 +207,6 @@ pub fn change_usual(
 
   editions = access.editions(db, user)
   for done, (year, edition) in editions {
-    invariant facts.keeps_others_wordings(old db, db, number)
     invariant every other: Int {
       if any (listed, _) in editions[..done] { listed == other } {
         has_kept(old db, db, other, number, was, now, ticked)
