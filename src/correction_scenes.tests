@@ -12,7 +12,7 @@ import ./incomes { set_income }
 import ./main { play }
 import ./people { invited }
 import ./span_scenes { last_year, new_band_office, totals_in }
-import ./wording_scenes { sent_to_visitors, set_title, version_in }
+import ./wording_scenes { sent_to_visitors, set_title, set_title_in, version_in }
 import ./years { publish_year, seen_year }
 import ./corrections
 import ./guide
@@ -345,5 +345,44 @@ test "a crash never parts a change from its corrections" {
       expect (book.entries.size, book.corrections.size)
         == (if is_published { (1, 0) } else { (0, 1) })
     }
+  })
+}
+
+test "a writer who is mending in the Review when the year is published keeps their income and reason" {
+  play(() => {
+    (tama, wiri) = new_band_office()
+    tab = wiri.open_tab("/review")
+    tab.type("Income for example 1", "40,000")
+    tama.send(Server.years.publish(seen_year(tama, 2028)))
+    wait(15s)
+    tab.click("Use in 2027–28 for example 1")
+    give_reason(tab, "It was left out")
+    expect tab.has_text(css("body"), "has changed") and totals_in(2028).is_empty()
+
+    wait(5s)
+    tab.click("Use in 2027–28 for example 1")
+    tab.click("Save correction")
+    expect tab.is_visible("Every example makes its point in 2027–28")
+    expect totals_in(2028) == ["$40,000", "$5,548.00"]
+    expect corrections_in(2028)[1..] == ["Example 1, “Aroha”, was added.", "It was left out"]
+  })
+}
+
+test "a colleague's wording during the question isn't overwritten, and what was typed is kept" {
+  play(() => {
+    ((_, wiri), (sina, _)) = (new_band_office(), invited("sina", :writer))
+    tab = wiri.open_tab("/examples/1/years/2027")
+    tab.type("The situation", "She earns [income].")
+    tab.click("Save for 2026–27")
+    set_title_in(sina, 1, 2027, "Aroha Rata")
+    wait(each(0s, 15s))
+    give_reason(tab, "Spelling")
+    wait(5s)
+    expect corrections_in(2027).size == 3 and tab.value("The situation") == "She earns [income]."
+
+    tab.click("Save for 2026–27")
+    tab.click("Save correction")
+    expect corrections_in(2027)[1..3] == ["Example 1, “Aroha Rata”, was changed.", "Spelling"]
+    expect open_tab("/?year=2027").is_visible("She earns $55,000.")
   })
 }
