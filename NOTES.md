@@ -1,7 +1,9 @@
 # Notes
 
 ## Open questions
-- **Can a writer choose wording or an income for a year outside an example's first and last?** We allow it, so that a year can be made ready before the example enters it. It has to make the example's point there, as in any year, and so does the usual wording if such a year is ticked.
+- **Is it right that a published year has no comparison for visitors while the year before is a draft or withdrawn?** The ticket leaves the line out only if that year was never entered, but its tax would be a draft's figure, so we keep rule 5.
+- **Should a published year get a correction when its comparison comes or goes?** That happens when the year before is published late, or withdrawn. The ticket doesn't say, so we keep rule 13 and add one.
+- **Should the upgrade that first brings the comparison count as a correction?** We add none, since it's a new feature of every year, and the ticket's cases have the line with no correction.
 
 ## Rules that must always hold
 | Who | Sees | Changes |
@@ -25,11 +27,16 @@
 12. A year is never published, withdrawn or deleted by someone who hasn't seen the latest thing that was done to its rates or status.
 13. What visitors read of a published year never changes without a correction that they can see there.
 14. No correction is ever altered or removed.
+15. The difference from the year before is exactly the gap between the two taxes that are shown, to the cent, and "more" or "less" is the right way round.
+16. The comparison with the year before never alters a working, or whether an example makes its point.
 
 ## Other rules
 - A tax year runs from 1 April to 31 March, New Zealand time. The guide opens at today's year if that's published, and otherwise at the nearest published one.
 - A year has 1 to 12 bands. A limit belongs to the band below it. A rate is from 0% to 100%, with up to two decimals, and an income is from $1 to $1,000,000,000.
 - Incomes and band limits are whole dollars. Each band's tax is rounded to the nearest cent, with half a cent going up, and the total is the sum of those amounts.
+- Under a working's total, a line gives the tax on the same income at the rates of the year before, and how much more or less it is now. If the two taxes are equal it says just that, even if the rates differ. It's in the guide, the calculator, an example's page and the editors' previews, and not in the Review.
+- The year before is the one that ends the day before this one starts, and no older year stands in for it. If it hasn't been entered, or has been deleted, there's no line.
+- While the year before is a draft or withdrawn, only staff get the line, with a note that says so. It's then printed only if the working's own year is a draft too.
 - A purpose names a band, by number or as the top one, and says that the income reaches it, only just enters it (by up to $1,000) or exactly fills it. The income's last dollar has to be in that band, so one that goes past a band doesn't reach it.
 - An example has a usual income, and a writer can give it another for one year. That income has to make the example's point when it's saved. A new usual income reaches only the years where the income is neither fixed nor chosen.
 - An example's wording is its title, its purpose and both texts. It's usual, chosen or fixed by the same rules as an income, except that a new year never takes it over. Each year is judged and shown by its own wording.
@@ -38,6 +45,7 @@
 - The editor's preview shows a year as it will be. It opens at a year that the wording reaches, and at a published one if it can.
 - The example's page marks the years whose wording differs from the usual. The list of examples has the usual wording.
 - An example may have a first year, a last year, both or neither, and the first can't be after the last. Outside them nothing new is fixed, and what was already chosen or fixed is kept for its return.
+- A writer may choose wording or an income for a year outside an example's first and last. It has to make the example's point there, as in any year, and so does the usual wording if such a year is ticked.
 - An income and its wording are fixed once their year and their example are both published, even if it misses its point there. They stay fixed if the year is withdrawn or the example is unpublished, and go only when one of those is deleted.
 - In a guide that was saved before rule 11, the examples that are published at the upgrade are fixed, in each year that's then published or withdrawn. One that had already been unpublished follows its usual income and wording until it's published again. Any older guide opens with no corrections, and with wording fixed wherever an income is.
 - Choosing the usual income for a fixed year fixes it at that amount. Any other year then follows the usual income again.
@@ -47,7 +55,8 @@
 - A writer's change is a correction if it alters whether an example is shown in a year that's published now, or the wording or income that's shown there, even by a space. Each such year gets one correction. Any other change needs no reason and adds none, and a withdrawn year counts as a draft.
 - Before a correction the page names each year, and any income that will be shown there. It needs a reason that isn't blank, of up to 300 characters. It's refused if those years or incomes have changed since, and what was typed is kept.
 - Publishing a tax year for a second or later time adds the correction "Withdrawn and reissued", even if the year was deleted in between.
-- A year's guide ends with its corrections, newest first, on screen and in print. Each has its New Zealand date, the example's number and title, whether it was added, changed or removed, and the reason. The title is the one that visitors read after it, or before a removal.
+- Publishing or withdrawing a year adds a correction to the next one, if that's published then. It says that the comparison with the year before was added or removed, and why. It needs no reason from staff, and is added even if that year has no examples, since its calculator changes.
+- A year's guide ends with its corrections, newest first, on screen and in print. Each has its New Zealand date. A writer's has the example's number and title, whether it was added, changed or removed, and the reason. The title is the one that visitors read after it, or before a removal.
 - On the year's rates page, staff also see who made each correction, and the wording and income that visitors read before and after it. Visitors are never sent those.
 - Corrections outlast their example, and stay with their tax year if it's withdrawn, or deleted and started again. Visitors see them only while it's published.
 - Rule 10 compares values, so something that was changed and then changed back counts as unchanged. Rule 12 doesn't: any entry that was added to a year's history since the person looked stops them, until they've looked again. An example's wording and incomes for each year count when it's published, unpublished or deleted. Saving a form compares only what the form edits, so it isn't refused because the year was withdrawn meanwhile, or the example was published or unpublished.
