@@ -2,6 +2,7 @@
 // too, as visitors will once it's published.
 import server/backend { Now, User }
 import ../share/bands { Rates }
+import ../share/comparison { YearBefore }
 import ../share/correction { Note }
 import ../share/figures { Income }
 import ../share/tax_year
@@ -21,6 +22,7 @@ pub data Guide {
   year: Int,
   is_draft: Bool,
   rates: Rates,
+  year_before: YearBefore?,
   entries: List<Entry>,
   corrections: List<Note>,
 }
@@ -73,9 +75,16 @@ export query for_year(user: User?, db: State, now: Now, wanted: Int?) -> Guide? 
     year,
     is_draft: not db.published.has(year),
     rates: edition.rates,
+    year_before: year_before(db, user, year),
     entries,
     corrections: corrections.notes(db, year),
   }
+}
+
+// The page gets the bands and does the sum, so that a reader's own income needn't be sent.
+fn year_before(db: State, user: User?, year: Int) -> YearBefore? {
+  edition = try access.find_edition(db, user, year - 1)
+  YearBefore { scale: edition.rates.scale, is_draft: not db.published.has(year - 1) }
 }
 
 fn entries_for(

@@ -1,13 +1,12 @@
 // The same arithmetic for an income of the reader's own, which never leaves their device.
 import router
-import ../../share/bands { Scale }
 import ../../share/figures { Income, money, percent }
 import ../../share/tax_year
 import ../../share/working { work_out }
-import ../../src/guide
+import ../../src/guide { Guide }
 import ./band_views { BandBar }
 import ./layout { Shell }
-import ./worked_example { WorkingTable }
+import ./worked_example { Comparison, WorkingTable }
 import ./year_picker { DraftWarning, NoYear, YearPicker }
 
 view CalculatorScreen(year: Int? = none) at "/calculator" in Shell {
@@ -43,7 +42,7 @@ view CalculatorScreen(year: Int? = none) at "/calculator" in Shell {
         </span>
       </label>
       if @income is some(income) {
-        <Answer scale={book.rates.scale} income={income}/>
+        <Answer book={book} income={income}/>
       } else {
         <p class="empty">"Enter whole dollars, from $1 to $1,000,000,000."</p>
       }
@@ -53,8 +52,9 @@ view CalculatorScreen(year: Int? = none) at "/calculator" in Shell {
   </main>
 }
 
-view Answer(scale: Scale, income: Income) {
-  live working = work_out(scale, income)
+view Answer(book: Guide, income: Income) {
+  live scale = book.rates.scale
+  live working = work_out(@scale, income)
 
   <dl class="stats">
     <div><dt>"Income tax"</dt><dd>{money(@working.tax)}</dd></div>
@@ -62,7 +62,8 @@ view Answer(scale: Scale, income: Income) {
     <div><dt>"Average rate"</dt><dd>{percent(@working.average_rate())}</dd></div>
   </dl>
   <div class="card stack">
-    <BandBar scale={scale} income={income} intended={scale.band_of(income)}/>
+    <BandBar scale={@scale} income={income} intended={@scale.band_of(income)}/>
     <WorkingTable working={@working}/>
+    <Comparison working={@working} year={book.year} is_draft={book.is_draft} year_before={book.year_before}/>
   </div>
 }

@@ -1,5 +1,6 @@
 // An example as it's being written, checked against every year.
 import editing { Draft }
+import ../../share/comparison { YearBefore }
 import ../../share/figures { Income }
 import ../../share/purpose { Purpose }
 import ../../share/tax_year { Span }
@@ -36,6 +37,7 @@ pub view Preview(details: Draft<Details>, settings: List<Setting>) {
         if not @span.has(setting.year) { <OutsideSpan year={setting.year}/> }
         <InYear
           setting={setting}
+          settings={settings}
           wording={setting.own_wording else usual}
           income={
             if setting.own_income is none { details.income.value() } else { setting.own_income }
@@ -75,13 +77,19 @@ fn caption(setting: Setting) -> Str {
   }
 }
 
-pub view InYear(setting: Setting, wording: Wording, income: Income?, children: view()) {
+fn year_before(settings: [Setting], year: Int) -> YearBefore? {
+  earlier = try settings.first_where(it => it.year == year - 1)
+  YearBefore { scale: earlier.scale, is_draft: earlier.is_draft }
+}
+
+// `settings` has every year's.
+pub view InYear(setting: Setting, settings: List<Setting>, wording: Wording, income: Income?, children: view()) {
   <p class="working-range">
     "Incomes that work in {tax_year.label(setting.year)}: "
     <strong>{wording.purpose.incomes(setting.scale)?.phrase() else "none"}</strong>
   </p>
   if income is some(known) {
-    <WorkedExample wording={wording} income={known} scale={setting.scale} year={setting.year}>
+    <WorkedExample wording={wording} income={known} scale={setting.scale} year={setting.year} is_draft={setting.is_draft} year_before={year_before(settings, setting.year)}>
       children()
       if setting.is_draft { <span class="badge warning">"Draft rates"</span> }
     </WorkedExample>

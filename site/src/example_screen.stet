@@ -2,6 +2,7 @@
 import calls
 import router
 import widgets/dialog
+import ../../share/comparison { YearBefore }
 import ../../share/correction { Effect }
 import ../../share/figures { dollars }
 import ../../share/tax_year
@@ -53,6 +54,8 @@ view ExampleScreen(number: Int, year: Int? = none) at "/examples/{number}" in Sh
             income={placement.income}
             scale={placement.scale}
             year={placement.year}
+            is_draft={placement.is_draft}
+            year_before={year_before(@placements, placement.year)}
           >
             "Worked out for {tax_year.label(placement.year)}"
             if placement.is_draft { <span class="badge warning">"Draft rates"</span> }
@@ -85,6 +88,11 @@ view ExampleScreen(number: Int, year: Int? = none) at "/examples/{number}" in Sh
 
 fn wording_in(example: Example, year: Int) -> Wording {
   example.own_wordings.get(year) else example.details.wording
+}
+
+fn year_before(placements: [Placement], year: Int) -> YearBefore? {
+  earlier = try placements.first_where(it => it.year == year - 1)
+  YearBefore { scale: earlier.scale, is_draft: earlier.is_draft }
 }
 
 view MissWarning(placement: Placement) {

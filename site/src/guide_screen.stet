@@ -91,6 +91,8 @@ view Entries(book: Guide, may_edit: Bool) {
         income={entry.income}
         scale={book.rates.scale}
         year={book.year}
+        is_draft={book.is_draft}
+        year_before={book.year_before}
       >
         "Example {entry.number}"
 

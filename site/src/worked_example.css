@@ -26,6 +26,7 @@ tfoot th, tfoot td {
   font-size: 1em;
   font-weight: 700;
 }
+.comparison { margin-top: -0.6rem }
 
 @media (width < 34rem) {
   .part { display: none }

@@ -1,6 +1,8 @@
 // An example as it's printed in the guide, with its arithmetic filled in.
 import ../../share/bands { Scale }
+import ../../share/comparison { YearBefore }
 import ../../share/figures { Income, dollars, money, percent }
+import ../../share/tax_year
 import ../../share/wording { Wording, fill_in }
 import ../../share/working { Working, work_out }
 import ./band_views { BandBar, BandNumber }
@@ -11,6 +13,8 @@ pub view WorkedExample(
   income: Income,
   scale: Scale,
   year: Int,
+  is_draft: Bool,
+  year_before: YearBefore?,
   children: view(),
   ...article,
 ) {
@@ -27,6 +31,7 @@ pub view WorkedExample(
     }
     <BandBar scale={scale} income={income} intended={wording.purpose.band_in(scale)}/>
     <WorkingTable working={@working}/>
+    <Comparison working={@working} year={year} is_draft={is_draft} year_before={year_before}/>
     if not wording.lesson.is_blank() {
       <p class="lesson">{fill_in(wording.lesson, @working, year)}</p>
     }
@@ -65,5 +70,20 @@ pub view WorkingTable(working: Working) {
         </tr>
       </tfoot>
     </table>
+  </div>
+}
+
+// Goes under a working. Only staff get a year before that's a draft, and a published year prints the
+// same for everyone.
+pub view Comparison(working: Working, year: Int, is_draft: Bool, year_before: YearBefore?) {
+  earlier = year_before else return
+
+  <div class="comparison" class.screen-only={earlier.is_draft and not is_draft}>
+    <p>{comparison.line(working, year, earlier.scale)}</p>
+    if earlier.is_draft {
+      <small class="muted">
+        "{tax_year.label(year - 1)} is a draft, so only staff can see this comparison."
+      </small>
+    }
   </div>
 }

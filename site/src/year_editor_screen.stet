@@ -45,7 +45,7 @@ view YearEditorScreen(
         </h1>
         <p>"Its usual wording and income stay as they are."</p>
       </hgroup>
-      <YearEditor example={@example} setting={setting} on.done={leave()}/>
+      <YearEditor example={@example} setting={setting} settings={@settings} on.done={leave()}/>
     } else {
       <div class="empty">
         <p>"That tax year isn't in the guide."</p>
@@ -55,7 +55,7 @@ view YearEditorScreen(
   </main>
 }
 
-view YearEditor(example: Example, setting: Setting, on.done) {
+view YearEditor(example: Example, setting: Setting, settings: List<Setting>, on.done) {
   live usual = example.details.wording
   live asking = correction_question()
   var draft = Draft.of(version_in(setting, example.details))
@@ -102,7 +102,7 @@ view YearEditor(example: Example, setting: Setting, on.done) {
     <div class="stack">
       if not example.details.span.has(setting.year) { <OutsideSpan year={setting.year}/> }
       if as_typed(@draft.wording) is some(wording) {
-        <InYear setting={setting} wording={wording} income={@draft.income.value()}>
+        <InYear setting={setting} settings={settings} wording={wording} income={@draft.income.value()}>
           "Preview"
         </InYear>
       } else {

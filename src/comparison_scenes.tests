@@ -1,0 +1,245 @@
+// The line that compares a working with the year before. The taxes here were worked out by hand.
+import test_tabs { BrowserTab, css, open_tab }
+import server/scenarios { TestClient, anonymous }
+import ../share/bands { Scale, blended_scale, new_scale, scale_of }
+import ../share/tax_year { Span }
+import ./correction_scenes { corrections_in, give_reason }
+import ./examples { Details, details_of, publish_example }
+import ./main { play }
+import ./people { invited }
+import ./years { draft_year, publish_year, seen_year }
+import ./guide
+
+with scenarios, test_tabs
+
+fn dearer_scale() -> Scale {
+  scale_of([(15_600, 10.5), (53_500, 17.5), (78_100, 31), (180_000, 33)], 39)
+}
+
+// Priya is example 1 and Aroha is example 2. 2024–25 to 2026–27 are published, and 2027–28 is a
+// draft. Returns one of the technical staff and a writer.
+fn four_year_office() -> (TestClient, TestClient) {
+  ((tama, _), (wiri, _)) = (invited("tama", :technical), invited("wiri", :writer))
+  _ = publish_example(wiri, details_of("Priya", :reaches, :top, 185_000))
+  aroha = Details { ..details_of("Aroha", :reaches, :third, 55_000), span: Span { first: 2026 } }
+  _ = publish_example(wiri, aroha)
+  publish_year(tama, 2025, blended_scale())
+  for year in [2026, 2027] { publish_year(tama, year, new_scale()) }
+  draft_year(tama, 2028, dearer_scale())
+  (tama, wiri)
+}
+
+// Each total, and then any line that's straight under it.
+fn totals_and_lines(tab: BrowserTab) -> List<Text> {
+  tab.texts(css("tfoot .tax, .working + .comparison p"))
+}
+
+fn printed(person: TestClient, address: Str) -> Text {
+  tab = person.open_tab(address)
+  tab.set_printing(true)
+  tab.screen()
+}
+
+const income_field = "Taxable income for the year"
+
+const priyas_cut =
+  "At 2024–25 rates, the tax on this income would be $51,572.51. In 2025–26 it's $345.01 less."
+
+const arohas_cut =
+  "At 2024–25 rates, the tax on this income would be $8,985.32. In 2025–26 it's $264.82 less."
+
+const arohas_rise =
+  "At 2026–27 rates, the tax on this income would be $8,720.50. In 2027–28 it's $15.00 more."
+
+test "each example is compared with the year before, even if it wasn't in that year" {
+  play(() => {
+    _ = four_year_office()
+    expect totals_and_lines(open_tab("/?year=2026"))
+      == ["$51,227.50", priyas_cut, "$8,720.50", arohas_cut]
+  })
+}
+
+test "a year prints with its lines, the same for a writer as for a visitor" {
+  play(() => {
+    (_, wiri) = four_year_office()
+    sheet = printed(anonymous(), "/?year=2026")
+    expect sheet.contains(priyas_cut) and sheet.contains(arohas_cut)
+    expect sheet == printed(wiri, "/?year=2026")
+  })
+}
+
+test "a year with the same rates says so, and the first year has no line" {
+  play(() => {
+    _ = four_year_office()
+    same = "At 2025–26 rates, the tax on this income would be the same."
+    tab = open_tab("/?year=2027")
+    expect totals_and_lines(tab) == ["$51,227.50", same, "$8,720.50", same]
+    tab.type("Tax year", "2024–25")
+    expect totals_and_lines(tab) == ["$51,572.51"]
+    expect totals_and_lines(open_tab("/calculator?year=2025")) == ["$11,985.32"]
+  })
+}
+
+test "a draft has the line in its guide, on an example's page and in both editors" {
+  play(() => {
+    (_, wiri) = four_year_office()
+    tab = wiri.open_tab("/?year=2028")
+    expect totals_and_lines(tab)[2..] == ["$8,735.50", arohas_rise]
+    tab.visit("/examples/2?year=2028")
+    expect totals_and_lines(tab) == ["$8,735.50", arohas_rise]
+
+    (address, field) = each(
+      ("/examples/2/years/2028", "Income, in dollars"),
+      ("/examples/2/edit", "Usual income, in dollars"),
+    )
+
+    tab.visit(address)
+    tab.type(field, "60,000")
+    expect totals_and_lines(tab) == [
+      "$10,285.50",
+      "At 2026–27 rates, the tax on this income would be $10,220.50. In 2027–28 it's $65.00 more.",
+    ]
+  })
+}
+
+test "an example's page and its previews follow the year that's chosen" {
+  play(() => {
+    tab = four_year_office().1.open_tab("/examples/2?year=2026")
+    expect totals_and_lines(tab) == ["$8,720.50", arohas_cut]
+    tab.click(css(".years a:last-child"))
+    expect totals_and_lines(tab) == ["$8,985.32"]
+
+    tab.visit("/examples/2/edit")
+    tab.type("Tax year", "2025–26")
+    expect totals_and_lines(tab) == ["$8,720.50", arohas_cut]
+    tab.visit("/examples/new")
+    tab.type("Usual income, in dollars", "185,000")
+    tab.type("Tax year", "2025–26")
+    expect totals_and_lines(tab) == ["$51,227.50", priyas_cut]
+  })
+}
+
+test "the calculator compares an income without sending it anywhere" {
+  play(() => {
+    _ = four_year_office()
+    tab = open_tab("/calculator?year=2026")
+    received = tab.received_text()
+    tab.set_network(:offline, optional: true)
+    for (income, total, ending) in [
+      ("14,000", "$1,470.00", "the same."),
+      ("14,001", "$1,470.11", "$1,470.13. In 2025–26 it's $0.02 less."),
+      ("50,005", "$7,658.88", "$7,779.00. In 2025–26 it's $120.12 less."),
+      ("1,000,000,000", "$389,979,077.50", "$389,979,422.51. In 2025–26 it's $345.01 less."),
+    ] {
+      tab.type(income_field, income)
+      expect totals_and_lines(tab)
+        == [total, "At 2024–25 rates, the tax on this income would be {ending}"]
+    }
+
+    expect tab.received_text() == received and tab.address() == "/calculator?year=2026"
+  })
+}
+
+test "on a phone, all of the line for the greatest income is on the screen" {
+  play(() => {
+    _ = four_year_office()
+    tab = open_tab("/calculator?year=2026")
+    tab.resize(390, 800)
+    tab.type(income_field, "1,000,000,000")
+    line = css(".comparison p")
+    (box, total) = (tab.bounding_box(line), tab.bounding_box(css("tfoot")))
+    expect box.x >= 0 and box.x + box.width <= 390 and not tab.overflows_horizontally(line)
+    expect 0 <= box.y - (total.y + total.height) <= 20
+  })
+}
+
+test "a corrected income has its own line, and the next year reads as it did" {
+  play(() => {
+    tab = four_year_office().1.open_tab("/examples/2?year=2026")
+    next_year = open_tab("/?year=2027").screen()
+    tab.type("Income for example 2", "60,000")
+    tab.click("Use in 2025–26 for example 2")
+    give_reason(tab, "A rounder figure")
+    expect totals_and_lines(open_tab("/?year=2026"))[2..] == [
+      "$10,220.50",
+      "At 2024–25 rates, the tax on this income would be $10,485.32. In 2025–26 it's $264.82 less.",
+    ]
+    expect corrections_in(2026)
+      == ["1 March 2027", "Example 2, “Aroha”, was changed.", "A rounder figure"]
+    expect open_tab("/?year=2027").screen() == next_year and corrections_in(2027).is_empty()
+  })
+}
+
+// Every screen on which a writer sees Aroha's working for this year.
+fn screens_for(year: Int) -> List<Text> {
+  [
+    "/?year={year}",
+    "/calculator?year={year}",
+    "/examples/2?year={year}",
+    "/examples/2/years/{year}",
+  ]
+}
+
+test "no older year stands in for one that was never entered" {
+  play(() => {
+    (tama, wiri) = four_year_office()
+    draft_year(tama, 2030, new_scale())
+    for address in screens_for(2030) {
+      tab = wiri.open_tab(address)
+      expect tab.count(css("tfoot")) > 0 and tab.count(css(".comparison")) == 0
+    }
+  })
+}
+
+// ## When the year before is a draft
+
+const arohas_fall =
+  "At 2027–28 rates, the tax on this income would be $8,735.50. In 2028–29 it's $15.00 less."
+
+const draft_note = "2027–28 is a draft, so only staff can see this comparison."
+
+test "staff get a line from a draft's rates, with a note that says so" {
+  play(() => {
+    (tama, wiri) = four_year_office()
+    if each(true, false) {
+      publish_year(tama, 2029, new_scale())
+    } else {
+      draft_year(tama, 2029, new_scale())
+    }
+
+    for address in screens_for(2029) {
+      tab = wiri.open_tab(address)
+      if address.starts_with("/calculator") { tab.type(income_field, "55,000") }
+      expect tab.is_visible(arohas_fall) and tab.is_visible(draft_note)
+    }
+
+    for address in screens_for(2028) {
+      expect wiri.open_tab(address).count(css(".comparison small")) == 0
+    }
+  })
+}
+
+test "visitors and readers get no line from a draft's rates, and aren't sent them" {
+  play(() => {
+    publish_year(four_year_office().0, 2029, new_scale())
+    outsider = if each(true, false) { anonymous() } else { invited("rua").0 }
+    expect totals_and_lines(outsider.open_tab("/?year=2029")) == ["$51,227.50", "$8,720.50"]
+    expect totals_and_lines(outsider.open_tab("/calculator?year=2029")) == ["$11,720.50"]
+    book = outsider.send(Server.guide.for_year(2029)) else panic("a year was asked for")
+    expect book.year_before is none
+  })
+}
+
+test "a line from a draft's rates is printed in a draft, and not in a published year" {
+  play(() => {
+    (tama, wiri) = four_year_office()
+    draft_year(tama, 2029, new_scale())
+    sheet = printed(wiri, "/?year=2029")
+    expect sheet.contains(arohas_fall) and sheet.contains(draft_note)
+
+    tama.send(Server.years.publish(seen_year(tama, 2029)))
+    for address in ["/?year=2029", "/calculator?year=2029"] {
+      expect printed(wiri, address) == printed(anonymous(), address)
+    }
+  })
+}
