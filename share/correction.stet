@@ -11,7 +11,9 @@ pub type Change = added | changed | removed
 // The title is the one that visitors read after the change, or before a removal.
 pub data Amendment { number: Int, title: Title, change: Change, reason: Reason }
 
-pub type What = reissued | amended(Amendment)
+// A year gains its comparison when the year before is published, and loses it when that's
+// withdrawn.
+pub type What = reissued | amended(Amendment) | comparison_added | comparison_removed
 
 // A correction as it's printed. The date is New Zealand's.
 pub data Note { date: time.Date, what: What }

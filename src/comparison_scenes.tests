@@ -1,13 +1,16 @@
 // The line that compares a working with the year before. The taxes here were worked out by hand.
+import tasks
 import test_tabs { BrowserTab, css, open_tab }
-import server/scenarios { TestClient, anonymous }
+import server/scenarios { TestClient, anonymous, kill, start, wait }
 import ../share/bands { Scale, blended_scale, new_scale, scale_of }
 import ../share/tax_year { Span }
-import ./correction_scenes { corrections_in, give_reason }
-import ./examples { Details, details_of, publish_example }
+import ./correction_scenes { corrections_in, give_reason, withdraw }
+import ./examples { Details, details_of, notice_of, publish_example }
+import ./incomes { seen_placement }
 import ./main { play }
 import ./people { invited }
-import ./years { draft_year, publish_year, seen_year }
+import ./years { change_of, draft_year, publish_year, seen_year }
+import ./corrections
 import ./guide
 
 with scenarios, test_tabs
@@ -241,5 +244,110 @@ test "a line from a draft's rates is printed in a draft, and not in a published 
     for address in ["/?year=2029", "/calculator?year=2029"] {
       expect printed(wiri, address) == printed(anonymous(), address)
     }
+  })
+}
+
+// ## When the line comes or goes in a published year
+
+fn added(label: Str) -> List<Text> {
+  ["1 March 2027", "The comparison with {label} was added.", "That year's rates were published."]
+}
+
+fn removed(label: Str) -> List<Text> {
+  ["1 March 2027", "The comparison with {label} was removed.", "That year's rates were withdrawn."]
+}
+
+test "withdrawing a year and reissuing it are corrections in the next, whose workings stay" {
+  play(() => {
+    (tama, _) = four_year_office()
+    withdraw(tama, 2025)
+    _ = tama.send(Server.years.save(2025, change_of(blended_scale(), dearer_scale())))
+    expect totals_and_lines(open_tab("/?year=2026")) == ["$51,227.50", "$8,720.50"]
+    expect corrections_in(2026) == removed("2024–25")
+
+    tama.send(Server.years.publish(seen_year(tama, 2025)))
+    kill()
+    start([])
+    expect totals_and_lines(open_tab("/?year=2026")) == [
+      "$51,227.50",
+      "At 2024–25 rates, the tax on this income would be $51,473.50. In 2025–26 it's $246.00 less.",
+      "$8,720.50",
+      "At 2024–25 rates, the tax on this income would be $8,735.50. In 2025–26 it's $15.00 less.",
+    ]
+    expect corrections_in(2026) == added("2024–25") + removed("2024–25")
+    expect corrections_in(2027).is_empty()
+
+    rates = tama.open_tab("/years/2026")
+    expect rates.texts(css(".corrections p")) == corrections_in(2026)
+    expect rates.texts(css(".corrections .maker")) == ["Made by tama", "Made by tama"]
+  })
+}
+
+test "a year that's published late corrects the next, even one with only a calculator" {
+  play(() => {
+    (tama, _) = invited("tama", :technical)
+    publish_year(tama, 2026, new_scale())
+    draft_year(tama, 2025, blended_scale())
+    expect corrections_in(2026).is_empty()
+    tama.send(Server.years.publish(seen_year(tama, 2025)))
+    expect corrections_in(2026) == added("2024–25") and corrections_in(2025).is_empty()
+    expect open_tab("/calculator?year=2026").has_text(css(".comparison"), "$264.82 less.")
+  })
+}
+
+test "a draft's line follows the year before with no correction, and goes if that's deleted" {
+  play(() => {
+    (tama, wiri) = four_year_office()
+    tab = wiri.open_tab("/examples/2?year=2028")
+    withdraw(tama, 2027)
+    _ = tama.send(Server.years.save(2027, change_of(new_scale(), dearer_scale())))
+    wait(15s)
+    expect totals_and_lines(tab)
+      == ["$8,735.50", "At 2026–27 rates, the tax on this income would be the same."]
+
+    tama.send(Server.years.delete(seen_year(tama, 2027)))
+    wait(15s)
+    expect totals_and_lines(tab) == ["$8,735.50"]
+    tama.send(Server.years.publish(seen_year(tama, 2028)))
+    expect corrections_in(2028).is_empty()
+  })
+}
+
+test "withdrawing the year before stops nobody who is at work on this one" {
+  play(() => {
+    (tama, wiri) = four_year_office()
+    (year, placement) = (seen_year(tama, 2026), seen_placement(wiri, 2, 2026))
+    notice = notice_of(wiri, 2, it => { it.own_incomes[2026] = 60_000 })
+    withdraw(tama, 2025)
+    wiri.send(Server.incomes.set(placement, 60_000, notice))
+    tama.send(Server.years.withdraw(year))
+  })
+}
+
+test "a withdrawal and a writer's correction that race are both recorded in the same year" {
+  play(() => {
+    (tama, wiri) = four_year_office()
+    (year, placement) = (seen_year(tama, 2025), seen_placement(wiri, 2, 2026))
+    notice = notice_of(wiri, 2, it => { it.own_incomes[2026] = 60_000 })
+    simulate(only: [], () => {
+      replies = tasks.map_index(2, at => {
+        if at == 0 { return tama.post_call(Server.years.withdraw(year)) }
+        wiri.post_call(Server.incomes.set(placement, 60_000, notice))
+      })
+
+      expect replies.all(reply => reply.status() == 200)
+      expect tama.send(Server.corrections.of_year(2026)).map(it => it.name).sorted()
+        == ["tama", "wiri"]
+    })
+  })
+}
+
+test "a crash never parts a withdrawal from the next year's correction" {
+  play(() => {
+    (tama, _) = four_year_office()
+    withdrawal = Server.years.withdraw(seen_year(tama, 2025))
+    _ = simulate(() => tama.post_call(withdrawal))
+    book = anonymous().send(Server.guide.for_year(2026)) else panic("a year was asked for")
+    expect book.corrections.size == (if book.year_before is none { 1 } else { 0 })
   })
 }

@@ -30,7 +30,7 @@ pub fn give_reason(tab: BrowserTab, reason: Str) {
   tab.click("Save correction")
 }
 
-fn withdraw(technical: TestClient, year: TaxYear) {
+pub fn withdraw(technical: TestClient, year: TaxYear) {
   technical.send(Server.years.withdraw(seen_year(technical, year)))
 }
 

@@ -79,6 +79,14 @@ fn has_been_published(db: State, user: User, year: Int) -> Bool {
   access.history(db, user, year).any(event => event.action is :published)
 }
 
+// For a year that has just been published or withdrawn, which changes what visitors read in the
+// next.
+pub fn record_comparison(edit db: State, tx: Tx, year: Int) {
+  if not db.published.has(year + 1) { return }
+  what: What = if db.published.has(year) { :comparison_added } else { :comparison_removed }
+  add(edit db, tx.now, year + 1, what, Particulars { user_id: tx.user_id })
+}
+
 // What visitors read of an example, by year.
 pub fn readings(db: State, number: Int) -> Map<Int, Version> {
   claim every year: Int { result.get(year) == facts.reading(db, year, number) }

@@ -1,10 +1,10 @@
 // Staff take long runs of random steps. After each, every example has to have the income and the
-// wording in every year that a plain model gives it, and every year its corrections.
+// wording in every year that a plain model gives it, and every year its comparison and corrections.
 import calls { Edit }
 import random
 import test_tabs { BrowserTab, css }
 import server/scenarios { TestClient, anonymous, kill, start, wait }
-import ../share/bands { new_scale }
+import ../share/bands { Scale, new_scale }
 import ../share/correction { Effect, Notice }
 import ../share/figures { Income }
 import ../share/purpose { Target }
@@ -27,6 +27,10 @@ table Year | number: TaxYear | low: Int | high: Int {
   first    | 2027            | 53_501   | 78_100
   budget   | 2028            | 58_001   | 85_000
   later    | 2029            | 53_501   | 78_100
+}
+
+fn Year.scale(self) -> Scale {
+  if self is :budget { budget_scale() } else { new_scale() }
 }
 
 table Amount | dollars: Income {
@@ -131,6 +135,11 @@ data Model {
   last_number: Int = 0,
 }
 
+// The year that visitors see this one compared with, if any.
+fn Model.compared_with(self, year: Year) -> Year? {
+  Year.all.first_where(it => it.number + 1 == year.number and @years.get(it) == true)
+}
+
 fn Model.cell(self, year: Year, person: Person) -> Cell? {
   @cells.first_where(it => it.year == year and it.person == person)
 }
@@ -184,6 +193,11 @@ fn Model.correct(edit self, before: Model) -> Map<Int, Effect> {
       }
 
       continue
+    }
+
+    if @compared_with(year) != before.compared_with(year) {
+      change = if @compared_with(year) is none { "removed" } else { "added" }
+      @corrections[year].insert(0, "comparison {change}")
     }
 
     for person, example in before.examples {
@@ -275,8 +289,7 @@ fn Model.add(edit self, person: Person) {
 fn begin(tama: TestClient, wiri: TestClient, model: Model, step: Step) -> Int? {
   match step {
     :advance(year) => match model.years.get(year) {
-      none =>
-        draft_year(tama, year.number, if year is :budget { budget_scale() } else { new_scale() })
+      none => draft_year(tama, year.number, year.scale())
       some(false) => tama.send(Server.years.publish(seen_year(tama, year.number)))
       some(true) => tama.send(Server.years.withdraw(seen_year(tama, year.number)))
     }
@@ -358,9 +371,12 @@ fn compare(wiri: TestClient, model: Model) {
     })
 
     expect book.entries == due.sorted_by(it => it.number)
+    expect book.year_before?.scale == model.compared_with(year)?.scale()
     expect model.corrections[year] == book.corrections.map(note => match note.what {
       :reissued => Text("reissued")
       :amended(it) => "{it.number} {it.title} {it.change.name}"
+      :comparison_added => "comparison added"
+      :comparison_removed => "comparison removed"
     })
   }
 }

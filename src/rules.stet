@@ -229,7 +229,8 @@ fn no_year_has_wording(db: State, number: Int) -> Bool {
 
 fn has_year(db: State, year: Int) -> Bool { db.published.has(year) or db.drafts.has(year) }
 
-// Besides its rates, which can't change, a published year shows just what these three tables give.
+// Besides its rates, which can't change, a published year's examples are just what these three
+// tables give.
 pub fn readings_change_with_a_correction(before: State, after: State, reader: Reader) -> Bool {
   by_example = after.examples.all_changes(before.examples, (number, _, _) => {
     after.published.all()
@@ -268,6 +269,25 @@ fn is_same_or_corrected(
 fn added_to(before: State, after: State, year: Int) -> What? {
   key = (year, before.corrections.count_under(year))
   if before.corrections.has(key) { none } else { after.corrections.get(key)?.what }
+}
+
+// Visitors get the comparison just while the year before is published, and its rates can't change
+// then.
+pub fn comparisons_change_with_a_correction(before: State, after: State) -> Bool {
+  after.published.all_changes(before.published, (year, _, _) => {
+    due = comparison_change(before, after, year + 1) else return true
+    added_to(before, after, year + 1) == due
+  })
+}
+
+// What the change did to the comparison in a year that stayed published, if anything.
+fn comparison_change(before: State, after: State, year: Int) -> What? {
+  if not before.published.has(year) or not after.published.has(year) { return none }
+  match (before.published.has(year - 1), after.published.has(year - 1)) {
+    (false, true) => :comparison_added
+    (true, false) => :comparison_removed
+    else => none
+  }
 }
 
 pub fn reissues_are_corrections(before: State, after: State, reader: Reader) -> Bool {
@@ -309,6 +329,10 @@ pub fn new_corrections_are_true(before: State, after: State, reader: Reader, tx:
         :amended(it) => particulars.was == reading(before, reader, year, it.number)
           and particulars.now == reading(after, reader, year, it.number)
           and describes(it, particulars)
+        :comparison_added | :comparison_removed => comparison_change(before, after, year)
+            == correction.what
+          and particulars.was is none
+          and particulars.now is none
       }
   })
 }

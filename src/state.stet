@@ -206,6 +206,10 @@ pub State is saved_state.Stored {
       proved require facts.nothing_changed_unseen(before, after)
     }
 
+    is_noted = rules.comparisons_change_with_a_correction(before, after)
+    kept_noted = tx.keeps_rule("a comparison only comes or goes with a correction", is_noted)
+    proved require kept_noted
+
     is_announced = rules.reissues_are_corrections(before, after, reader)
     kept_announced = tx.keeps_rule("a year that's published again says so", is_announced)
     proved require kept_announced

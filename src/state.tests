@@ -488,6 +488,41 @@ test "a year gets one true correction when it's published again, and none the fi
   }
 }
 
+// Publishes 2028 or withdraws 2027 while `other` is published, and adds these corrections to that.
+fn broken_beside(other: Int, action: Action, added: [Correction]) -> Text {
+  var before = State {}
+  if action is :published {
+    put_draft(edit before, 2028, flat(21))
+  } else {
+    before.published.put(2027, flat(20))
+  }
+
+  before.published.put(other, flat(22))
+  broken_rule_in(before, :technical, db => {
+    (year, due) = carry_out(edit db, action)
+    record(edit db, year, "first", due)
+    for position, correction in added { db.corrections.put((other, position), correction) }
+  })
+}
+
+test "publishing or withdrawing a year gives the next one true correction, and no other year any" {
+  (action, next, right, wrong) = each(
+    (Action.published, 2029, What.comparison_added, What.comparison_removed),
+    (Action.withdrew, 2028, What.comparison_removed, What.comparison_added),
+  )
+
+  due = correction_by("ann", right)
+  expect broken_beside(next, action, [due]) == ""
+  expect broken_beside(next, action, []).contains("comes or goes")
+  expect broken_beside(next, action, [correction_by("ann", wrong)]).contains("comes or goes")
+  expect broken_beside(next, action, [due, due]).contains("what was done")
+  expect broken_beside(next, action, [correction_by("bo", right)]).contains("what was done")
+  for other in [next - 2, next + 1] {
+    expect broken_beside(other, action, []) == ""
+    expect broken_beside(other, action, [due]).contains("what was done")
+  }
+}
+
 test "a correction is never altered or removed" {
   var before = fixed_book()
   before.corrections.put((2027, 0), correction_by("ann", :reissued))

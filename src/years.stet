@@ -136,6 +136,7 @@ export mutation publish(user: User, edit db: State, edit tx: Tx, seen: Seen<Year
   db.drafts.remove(year)
   db.published.insert(year, fixing.with_incomes_fixed(db, year, edition))
   corrections.record_if_reissued(edit db, tx, user, year)
+  corrections.record_comparison(edit db, tx, year)
   history.record(edit db, edit tx, year, :published, edition.rates)
 }
 
@@ -153,6 +154,7 @@ export mutation withdraw(user: User, edit db: State, edit tx: Tx, seen: Seen<Yea
   if not db.published.has(year) { fail calls.invalid("This year is already a draft.") }
   db.published.remove(year)
   db.drafts.insert(year, Private(office, edition))
+  corrections.record_comparison(edit db, tx, year)
   history.record(edit db, edit tx, year, :withdrew, edition.rates)
 }
 

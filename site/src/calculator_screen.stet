@@ -64,6 +64,11 @@ view Answer(book: Guide, income: Income) {
   <div class="card stack">
     <BandBar scale={@scale} income={income} intended={@scale.band_of(income)}/>
     <WorkingTable working={@working}/>
-    <Comparison working={@working} year={book.year} is_draft={book.is_draft} year_before={book.year_before}/>
+    <Comparison
+      working={@working}
+      year={book.year}
+      is_draft={book.is_draft}
+      year_before={book.year_before}
+    />
   </div>
 }

@@ -2,29 +2,30 @@
 import locale
 import ../../share/correction { Note }
 import ../../share/figures { dollars }
+import ../../share/tax_year
 import ../../share/wording { Version }
 import ../../src/corrections { Entry }
 
 // As they end the guide.
-pub view CorrectionNotes(notes: List<Note>) {
+pub view CorrectionNotes(notes: List<Note>, year: Int) {
   if notes.is_empty() { return }
   <section class="corrections">
     <h2>"Corrections"</h2>
     <ol>
-      for at, note in notes key at { <li><NoteText note={note}/></li> }
+      for at, note in notes key at { <li><NoteText note={note} year={year}/></li> }
     </ol>
   </section>
 }
 
 // As staff see them.
-pub view CorrectionEntries(entries: List<Entry>) {
+pub view CorrectionEntries(entries: List<Entry>, year: Int) {
   if entries.is_empty() { return }
   <section class="corrections">
     <h2>"Corrections"</h2>
     <ol>
       for at, entry in entries key at {
         <li>
-          <NoteText note={entry.note}/>
+          <NoteText note={entry.note} year={year}/>
           <small class="muted maker">"Made by {entry.name}"</small>
           if entry.note.what is :amended(_) {
             <div class="columns">
@@ -53,13 +54,23 @@ view Shown(label: Str, version: Version?) {
   </div>
 }
 
-view NoteText(note: Note) {
+view NoteText(note: Note, year: Int) {
+  year_before = tax_year.label(year - 1)
+
   <p class="muted date">{locale.date(note.date, :long)}</p>
   match note.what {
     :reissued => <p class="what">"Withdrawn and reissued"</p>
     :amended(it) => {
       <p class="what">"Example {it.number}, “{it.title}”, was {it.change.name}."</p>
       <p class="reason">{it.reason}</p>
+    }
+    :comparison_added => {
+      <p class="what">"The comparison with {year_before} was added."</p>
+      <p class="reason">"That year's rates were published."</p>
+    }
+    :comparison_removed => {
+      <p class="what">"The comparison with {year_before} was removed."</p>
+      <p class="reason">"That year's rates were withdrawn."</p>
     }
   }
 }

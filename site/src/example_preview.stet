@@ -83,13 +83,26 @@ fn year_before(settings: [Setting], year: Int) -> YearBefore? {
 }
 
 // `settings` has every year's.
-pub view InYear(setting: Setting, settings: List<Setting>, wording: Wording, income: Income?, children: view()) {
+pub view InYear(
+  setting: Setting,
+  settings: List<Setting>,
+  wording: Wording,
+  income: Income?,
+  children: view(),
+) {
   <p class="working-range">
     "Incomes that work in {tax_year.label(setting.year)}: "
     <strong>{wording.purpose.incomes(setting.scale)?.phrase() else "none"}</strong>
   </p>
   if income is some(known) {
-    <WorkedExample wording={wording} income={known} scale={setting.scale} year={setting.year} is_draft={setting.is_draft} year_before={year_before(settings, setting.year)}>
+    <WorkedExample
+      wording={wording}
+      income={known}
+      scale={setting.scale}
+      year={setting.year}
+      is_draft={setting.is_draft}
+      year_before={year_before(settings, setting.year)}
+    >
       children()
       if setting.is_draft { <span class="badge warning">"Draft rates"</span> }
     </WorkedExample>

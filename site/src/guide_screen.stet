@@ -110,7 +110,7 @@ view Entries(book: Guide, may_edit: Bool) {
         "The people in these examples are invented. Each band's tax is rounded to the nearest cent before it's added up. Levies and tax credits aren't included."
       </small>
     }
-    <CorrectionNotes notes={book.corrections}/>
+    <CorrectionNotes notes={book.corrections} year={book.year}/>
   </div>
 }
 

@@ -73,8 +73,8 @@ pub view WorkingTable(working: Working) {
   </div>
 }
 
-// Goes under a working. Only staff get a year before that's a draft, and a published year prints the
-// same for everyone.
+// Goes under a working. Only staff get a year before that's a draft, and a published year prints
+// the same for everyone.
 pub view Comparison(working: Working, year: Int, is_draft: Bool, year_before: YearBefore?) {
   earlier = year_before else return
 

@@ -102,7 +102,12 @@ view YearEditor(example: Example, setting: Setting, settings: List<Setting>, on.
     <div class="stack">
       if not example.details.span.has(setting.year) { <OutsideSpan year={setting.year}/> }
       if as_typed(@draft.wording) is some(wording) {
-        <InYear setting={setting} settings={settings} wording={wording} income={@draft.income.value()}>
+        <InYear
+          setting={setting}
+          settings={settings}
+          wording={wording}
+          income={@draft.income.value()}
+        >
           "Preview"
         </InYear>
       } else {

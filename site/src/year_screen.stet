@@ -33,7 +33,7 @@ view YearScreen(number: Int) at "/years/{number}" in Shell {
     <div class="with-aside">
       <div class="stack" style.gap="1.5rem">
         <YearRates year={@year} report={@report} may_change={may(@me, :change_rates)}/>
-        <CorrectionEntries entries={@corrected}/>
+        <CorrectionEntries entries={@corrected} year={number}/>
       </div>
       <History entries={@entries}/>
     </div>
@@ -49,7 +49,7 @@ view HistoryScreen(number: TaxYear) at "/years/{number}/history" in Shell {
   <main class="flow narrow">
     <h1>"Past rates for {tax_year.label(number)}"</h1>
     <History entries={@entries}/>
-    <CorrectionEntries entries={@corrected}/>
+    <CorrectionEntries entries={@corrected} year={number}/>
   </main>
 }
 
