@@ -153,6 +153,11 @@ test "on a phone, all of the line for the greatest income is on the screen" {
     (box, total) = (tab.bounding_box(line), tab.bounding_box(css("tfoot")))
     expect box.x >= 0 and box.x + box.width <= 390 and not tab.overflows_horizontally(line)
     expect 0 <= box.y - (total.y + total.height) <= 20
+    for at in 1..=3 {
+      expect not tab.overflows_horizontally(css(".stats > :nth-child({at})"))
+    }
+
+    expect not tab.overflows_horizontally(css("main"))
   })
 }
 
