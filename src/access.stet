@@ -67,14 +67,10 @@ pub fn years(db: State, user: User?) -> List<Int> {
 }
 
 // To someone who may not see it, a draft is just like a year that doesn't exist.
-pub fn find_edition(db: State, user: User?, year: Int) -> Edition? {
-  if db.published.get(year) is some(published) { return published }
-  stored = try db.drafts.get(year)
-  copy open(user, stored)
-}
-
 pub fn edition(db: State, user: User?, year: Int) -> Edition {
-  find_edition(db, user, year) else fail calls.not_found("That tax year isn't in the guide.")
+  if db.published.get(year) is some(published) { return published }
+  if db.drafts.get(year) is some(stored) and open(user, stored) is some(draft) { return draft }
+  fail calls.not_found("That tax year isn't in the guide.")
 }
 
 // Each year that the user may see, with the newest first.

@@ -2,6 +2,7 @@
 // helpers, so that one slip can't change both.
 import server/backend { User }
 import server/private_rows
+import ../share/bands { Scale }
 import ../share/figures { Income }
 import ../share/wording { Version, Wording }
 import ./roles { Role }
@@ -167,6 +168,25 @@ pub spec fn nothing_changed_unseen(before: State, after: State) -> Bool {
             and after.corrections.row(key)?.what is some(:amended(it))
             and it.number == number
         }
+      }
+    }
+  }
+}
+
+// The bands that visitors see a year compared with, if any.
+pub spec fn compared_with(db: State, year: Int) -> Scale? {
+  db.published.row(try year.checked_sub(1))?.rates.scale
+}
+
+// Whether each year that stayed published is compared as it was, unless it has a new correction
+// about that.
+pub spec fn no_comparison_changed_unseen(before: State, after: State) -> Bool {
+  every year: Int {
+    if is_published(before, year) and is_published(after, year) {
+      compared_with(after, year) == compared_with(before, year) or any key: (Int, Int) {
+        key.0 == year
+          and before.corrections.row(key) is none
+          and after.corrections.row(key)?.what is some(:comparison_added | :comparison_removed)
       }
     }
   }

@@ -61,6 +61,15 @@ export query for_year(user: User?, db: State, now: Now, wanted: Int?) -> Guide? 
       and corrections.are_notes_of(db, guide.year, guide.corrections)
   }
 
+  // It has the bands of the year before, just if the user may see that year, and never another's.
+  claim if succeeds and result is some(guide) {
+    (guide.year_before is not none) == facts.may_see(db, user, guide.year - 1)
+      and if guide.year_before is some(earlier) {
+        earlier.scale == facts.edition(db, guide.year - 1)?.rates.scale
+          and earlier.is_draft == not facts.is_published(db, guide.year - 1)
+      }
+  }
+
   // No example is shown in a year where it misses its point.
   claim if succeeds and result is some(guide) {
     every entry in guide.entries {
@@ -83,7 +92,8 @@ export query for_year(user: User?, db: State, now: Now, wanted: Int?) -> Guide? 
 
 // The page gets the bands and does the sum, so that a reader's own income needn't be sent.
 fn year_before(db: State, user: User?, year: Int) -> YearBefore? {
-  edition = try access.find_edition(db, user, year - 1)
+  // Its only refusal is for a year that isn't there, or is a draft that the user may not see.
+  edition = access.edition(db, user, year - 1) catch _ { return none }
   YearBefore { scale: edition.rates.scale, is_draft: not db.published.has(year - 1) }
 }
 

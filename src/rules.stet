@@ -275,15 +275,17 @@ fn added_to(before: State, after: State, year: Int) -> What? {
 // then.
 pub fn comparisons_change_with_a_correction(before: State, after: State) -> Bool {
   after.published.all_changes(before.published, (year, _, _) => {
-    due = comparison_change(before, after, year + 1) else return true
-    added_to(before, after, year + 1) == due
+    next = year.checked_add(1) else return true
+    due = comparison_change(before, after, next) else return true
+    added_to(before, after, next) == due
   })
 }
 
 // What the change did to the comparison in a year that stayed published, if anything.
 fn comparison_change(before: State, after: State, year: Int) -> What? {
   if not before.published.has(year) or not after.published.has(year) { return none }
-  match (before.published.has(year - 1), after.published.has(year - 1)) {
+  previous = try year.checked_sub(1)
+  match (before.published.has(previous), after.published.has(previous)) {
     (false, true) => :comparison_added
     (true, false) => :comparison_removed
     else => none

@@ -210,6 +210,10 @@ pub State is saved_state.Stored {
     kept_noted = tx.keeps_rule("a comparison only comes or goes with a correction", is_noted)
     proved require kept_noted
 
+    if not tx.skips_proof {
+      proved require facts.no_comparison_changed_unseen(before, after)
+    }
+
     is_announced = rules.reissues_are_corrections(before, after, reader)
     kept_announced = tx.keeps_rule("a year that's published again says so", is_announced)
     proved require kept_announced
