@@ -62,6 +62,20 @@ test "no route tells a visitor or a reader anything about a draft year" with sce
   })
 }
 
+test "no route tells a visitor or a reader about a draft that comes before a published year"
+    with scenarios {
+  set_time_limit(5m)
+  two_worlds.run(play, worlds => {
+    ((tama, _), (rua, _)) = (open_office(), invited("rua"))
+    _ = worlds.secretly(owner: tama, outsiders: [rua, anonymous()], () => {
+      draft_year(tama, 2026, old_scale())
+      tama.post_call(Server.years.save(2026, change_of(old_scale(), new_scale())))
+    })
+
+    for outsider in [copy rua, anonymous()] { pry_at(outsider, 2027) }
+  })
+}
+
 test "no route tells a visitor or a reader about an example that has only been in drafts"
     with scenarios {
   set_time_limit(5m)

@@ -116,6 +116,16 @@ try {
   assert.equal(guide.corrections.length, 2 * exampleCount + 1);
   assert.equal((await call(writer, "corrections/of_year", { year: 2000 })).length, 2 * exampleCount + 1);
 
+  // Withdrawing a year takes the comparison from the next, and publishing it again brings that back.
+  const decide = async step => call(technical, `years/${step}`, { seen: await call(technical, "years/one", { year: 2000 }) });
+  const nextYear = () => call("", "guide/for_year", { wanted: 2001 });
+  await decide("withdraw");
+  assert.equal((await nextYear()).year_before, undefined);
+  await decide("publish");
+  const next = await nextYear();
+  assert.deepEqual(next.year_before, { scale: guide.rates.scale, is_draft: false });
+  assert.deepEqual(next.corrections.slice(0, 2).map(note => note.what), ["comparison_added", "comparison_removed"]);
+
   // Publishing an example and deleting one change every year at once, so they give the store's rules
   // the most to check.
   const { details } = await call(writer, "examples/one", { number: 1 });
