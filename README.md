@@ -4,7 +4,7 @@ A New Zealand tax office's guidance book, whose worked examples keep up with the
 
 - **Technical staff** enter each year's bands as a draft, see which examples those would break, and publish it.
 - **Writers** give each example an income, a purpose, and wording with placeholders such as `[tax]`. The Review screen lists the examples that miss their point in a year, and the incomes that would work. A writer can mend its wording and income for just that year, or give it a first or a last year. Once a year and an example are both published, its wording and income there are fixed, and changing what visitors read takes a correction with a reason.
-- **Visitors** read or print the guide for any published year, which ends with its corrections, and can try an income of their own.
+- **Visitors** read or print the guide for any published year, which ends with its corrections, and can try an income of their own. A line under each total says how the tax compares with the year before.
 
 ## Starting it
     ADMIN_EMAIL=you@example.com ADMIN_PASSWORD=… stet run --watch    # then open http://127.0.0.1:8081
@@ -26,14 +26,15 @@ NOTES.md has the rules and the open questions. The arithmetic is in share/, the 
 | 4, 9 | No change lets anyone but technical staff alter a year's rates or status, or anyone but a writer alter an example or its incomes or wording for any year. | Incomes come and go with a whole year, which technical staff start and delete, and wording goes with one. |
 | 5, reading | The guide's two queries give a visitor or a reader the same answers and refusals, whatever the drafts and the history hold, and whatever wording a draft has of its own. The staff's twelve queries about years and examples refuse a reader in the same way whatever those and the corrections hold. | A new query has to be added to src/hidden_drafts.stet. Other routes, and the refusals of mutations, are only tested. Timing isn't checked. |
 | 5, writing | A new year begins with the chosen incomes of the latest published year before it, or with none, and with none fixed. Starting it adds no wording, and deleting a year leaves none behind. Apart from fixing incomes at what they'd be anyway, a change to one year's rates or incomes leaves the other years' rates and incomes and the examples alone, and sets at most one income in a year that's already there. Mending saves just the income and wording that were sent, in just that year. Deleting an example clears its income and wording from every year, and changes nothing else in them. | A new mutation could still copy a draft's wording, or one income at a time, so it needs a claim like that of `wordings.set`. |
-| 6 | The guide gives the year that was asked for, or the published one nearest to today's. It has that year's rates, and exactly the published examples that are in it and make their point there, each with its wording and income for that year. It has all of that year's corrections, and no others. | Which tax year today is in is only tested. So are the corrections' order and dates, and that none is sent twice. |
+| 6, 16 | The guide gives the year that was asked for, or the published one nearest to today's. Whatever the year before holds, it has that year's own rates, and exactly the published examples that are in it and make their point there, each with its wording and income for that year. It has all of that year's corrections, and no others. | Which tax year today is in is only tested. So are the corrections' order and dates, that none is sent twice, and that the page draws the same working with or without a comparison. |
 | 7 | A year is published with exactly the draft's rates and incomes, its rates don't change while it's published, and withdrawing it keeps its rates and incomes. | |
 | 8 | Each change to a year's rates or status adds exactly one entry to its history, with the right person, time, action and rates. Nothing else adds one, and none is edited or removed. Staff are sent all of a year's entries, and no others, and a list of just the years that have a history and are gone. | Their order, and that none is sent twice, are only tested. |
 | 10 | Saving, publishing, withdrawing, deleting and mending are refused unless what the person saw is still what's saved. If it is, and their role, the year's status, the income, any ticks and any list of corrected years allow the step, it's accepted and does what they asked. | NOTES.md says what counts as a change. That the page sends what it showed is only tested. |
 | 11 | Publishing a year or an example, or moving its first or last year, fixes the example in each published year that it's then published in, and in no other. It stays fixed while both exist. Its income there changes only when a writer sets that one income. Saving an example changes no fixed or chosen wording, except in a ticked year, which has to be fixed, as the writer saw it, and one where the new wording makes its point. | Wording is covered by each mutation's own claims, so a new one needs them too. Finding the years to fix in a guide that was saved before this rule is only tested. |
 | 12 | A year is published, withdrawn or deleted only if its history has as many entries as the person saw. By rule 8, nothing has then been done to its rates or status since. A writer's wording or correction has no part in whether it's accepted. | That the page sends what it showed is only tested. |
-| 13 | No change alters whether an example is shown in a year that stays published, or its wording or income there, without adding a correction about it to that year. Publishing a year adds "Withdrawn and reissued" just if its history has an earlier publishing. A year gets at most one correction from a change, and only a true one, with the right person, time, title, kind and versions. A writer's change is accepted only if their list of years and incomes is right, and its corrections have their reason. | That the question shows that list is only tested, and so is all that staff see of a correction. A new build could change how the page words or works out an example. |
+| 13 | No change alters whether an example is shown in a year that stays published, or its wording or income there, without adding a correction about it to that year. The same goes for the bands that visitors see that year compared with. Publishing a year adds "Withdrawn and reissued" just if its history has an earlier publishing. A year gets at most one correction from a change, and only a true one, with the right person, time, title, kind and versions. A writer's change is accepted only if their list of years and incomes is right, and its corrections have their reason. | That the question shows that list is only tested, and so are a correction's words and all that staff see of one. A new build could change how the page words or works out an example, as the one that brought the comparison did. |
 | 14 | No change edits or removes a correction. | |
+| 15 | The line gives the tax on the working's own income at the earlier bands, worked out as in rules 1 and 2. It says "the same" just when the two taxes are equal. Otherwise "more" or "less" is the right way round, and the smaller tax and the difference add up to the greater, as they're written. The guide and the calculator are sent the bands of the year before, and no other's, just if the person may see that year. | How a year's name is written is only tested. So is that the page gives the line the right working and bands, which an example's page and the editors pick from their list of years. |
 
 It's also proved that an example's number is never used again, and that the lists of years in the guide, the rates and the editor have each year that the person may see, as it's saved.
 
@@ -48,9 +49,10 @@ Each rule in src/state.stet is checked on every change, and a change that breaks
 - That each role's links lead somewhere, that a form saves to the year that it opened at, and that unsaved work isn't dropped without a question. A new form has to be added to the tables in src/year_scenes.tests and src/typing_scenes.tests.
 - That each rule in src/state.stet refuses a change that breaks it.
 - People acting at once. src/race_scenes.tests makes any three of eight changes to an existing year and example, in every order, and compares the server with a plain model. It also sends each three at once, where the server's own scheduling is only sampled, in about eight runs each. A ninth, setting one year's wording, is raced in src/correction_scenes.tests.
-- Each year's incomes, wording and corrections, against a plain model over long runs of random steps, in src/guide_model.tests. Shorter runs go through the page, which works out for itself when to ask for a reason.
+- Each year's incomes, wording, corrections and the bands that it's compared with, against a plain model over long runs of random steps, in src/guide_model.tests. Shorter runs go through the page, which works out for itself when to ask for a reason.
 - That no route tells a visitor of an example that has only been in drafts, or who made a correction and what it replaced. Those are in src/access.tests.
-- That a published year prints the same for everyone. Those tests need Chromium.
+- That a published year prints the same for everyone, and that the comparison fits a phone. Those tests need Chromium.
+- That the calculator makes no call as an income is typed.
 - Lost replies, crashes, and a guide of 40 years and 200 examples, each with its own wording in every year.
 
 ## What can still hint at a draft
@@ -69,6 +71,6 @@ Stet's pages are experimental, and `stet doc KNOWN.pages` lists their known bugs
 For a hosting service, run `stet release --verify --target x86_64-linux-gnu` and then `stet deploy docker`, which adds a Dockerfile and out/backup. Ship everything in out/, and give it these settings. `stet doc DEPLOY BACKUPS` has the rest.
 - HOST=0.0.0.0 serves other machines, and PORT is 8080 by default. HOSTS lists the names that people call it by, separated by commas, such as notes.example.com or a router's nas.lan or nas.fritz.box. The server refuses any other, apart from an address or a local name such as localhost.
 - STET_BEHIND_PROXY=https says that a proxy in front of it handles TLS. With no proxy, as on a local network, set it to `none`. Passwords and cookies then travel unencrypted.
-- DATA is the folder that it saves in, which has to be on a disk that lasts. After the first start, set DATA_THERE=1, so that it won't start empty if that disk is missing. Back it up with `out/backup --from FOLDER --to NEW_FOLDER`, and never with cp. Do that before upgrading a guide from before rule 11, since the first start fixes its incomes, and the older build then can't open it. A build from before corrections can't open a guide that has one, or a year's own wording, or a first or last year.
+- DATA is the folder that it saves in, which has to be on a disk that lasts. After the first start, set DATA_THERE=1, so that it won't start empty if that disk is missing. Back it up with `out/backup --from FOLDER --to NEW_FOLDER`, and never with cp. Do that before upgrading a guide from before rule 11, since the first start fixes its incomes, and the older build then can't open it. A build from before corrections can't open a guide that has one, or a year's own wording, or a first or last year. Nor can one from before the comparison, once a year has a correction about that.
 - ADMIN_EMAIL and ADMIN_PASSWORD add an admin. Use an address that's yours, since its mail can reset the password. If no admin can sign in, a new address adds another.
 - SMTP is the mail relay's HOST:PORT, and SMTP_LOGIN is user:password@HOST if it needs a login. MAIL_FROM is the sender's address, and SITE_URL is where a mail's links lead.
