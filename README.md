@@ -16,35 +16,50 @@ Admins are trusted with invitations. One can invite a second address of their ow
 NOTES.md has the rules and the open questions. The arithmetic is in share/, the server in src/ and the page in site/. Start reading at share/bands.stet, src/state.stet and src/access.stet.
 
 ## What's proved
-`stet prove` shows the following. The numbers are those of the rules in NOTES.md.
+`stet prove` shows the following about the arithmetic and the server. The numbers are those of the rules in NOTES.md.
 
-| Rule | What's proved | Where the proof stops |
-|-|-|-|
-| 1 | Every dollar of an income falls in exactly one band. Each line of a working has just its band's dollars, taxed at its rate to the nearest cent. | That the page works out the right income with the right bands is only tested. |
-| 2 | The lines add up to the income and to the total tax, both as numbers and as they're written. The tax is never negative, or more than the income. Any amount or rate that isn't negative reads back from its text exactly. The average rate is right to the nearest hundredth of a percent. | Where the commas go, and which figure is put in each cell or placeholder, are only tested. |
-| 3 | The review of a year has every saved example, as a miss exactly when the year is within its first and last, and its income there misses the point of its wording there. The count of misses for each year, and each example's missed years, are right by the same test. The range for a purpose has every income that would work and no other, and the suggested income is in it. | The words for a range or a miss, and the misses for bands or an example that are still being typed, are only tested. |
-| 4, 9 | No change lets anyone but technical staff alter a year's rates or status, or anyone but a writer alter an example or its incomes or wording for any year. | Incomes come and go with a whole year, which technical staff start and delete, and wording goes with one. |
-| 5, reading | The guide's two queries give a visitor or a reader the same answers and refusals, whatever the drafts and the history hold, and whatever wording a draft has of its own. The staff's twelve queries about years and examples refuse a reader in the same way whatever those and the corrections hold. | A new query has to be added to src/hidden_drafts.stet. Other routes, and the refusals of mutations, are only tested. Timing isn't checked. |
-| 5, writing | A new year begins with the chosen incomes of the latest published year before it, or with none, and with none fixed. Starting it adds no wording, and deleting a year leaves none behind. Apart from fixing incomes at what they'd be anyway, a change to one year's rates or incomes leaves the other years' rates and incomes and the examples alone, and sets at most one income in a year that's already there. Mending saves just the income and wording that were sent, in just that year. Deleting an example clears its income and wording from every year, and changes nothing else in them. | A new mutation could still copy a draft's wording, or one income at a time, so it needs a claim like that of `wordings.set`. |
-| 6, 16 | The guide gives the year that was asked for, or the published one nearest to today's. Whatever the year before holds, it has that year's own rates, and exactly the published examples that are in it and make their point there, each with its wording and income for that year. It has all of that year's corrections, and no others. | Which tax year today is in is only tested. So are the corrections' order and dates, that none is sent twice, and that the page draws the same working with or without a comparison. |
-| 7 | A year is published with exactly the draft's rates and incomes, its rates don't change while it's published, and withdrawing it keeps its rates and incomes. | |
-| 8 | Each change to a year's rates or status adds exactly one entry to its history, with the right person, time, action and rates. Nothing else adds one, and none is edited or removed. Staff are sent all of a year's entries, and no others, and a list of just the years that have a history and are gone. | Their order, and that none is sent twice, are only tested. |
-| 10 | Saving, publishing, withdrawing, deleting and mending are refused unless what the person saw is still what's saved. If it is, and their role, the year's status, the income, any ticks and any list of corrected years allow the step, it's accepted and does what they asked. | NOTES.md says what counts as a change. That the page sends what it showed is only tested. |
-| 11 | Publishing a year or an example, or moving its first or last year, fixes the example in each published year that it's then published in, and in no other. It stays fixed while both exist. Its income there changes only when a writer sets that one income. Saving an example changes no fixed or chosen wording, except in a ticked year, which has to be fixed, as the writer saw it, and one where the new wording makes its point. | Wording is covered by each mutation's own claims, so a new one needs them too. Finding the years to fix in a guide that was saved before this rule is only tested. |
-| 12 | A year is published, withdrawn or deleted only if its history has as many entries as the person saw. By rule 8, nothing has then been done to its rates or status since. A writer's wording or correction has no part in whether it's accepted. | That the page sends what it showed is only tested. |
-| 13 | No change alters whether an example is shown in a year that stays published, or its wording or income there, without adding a correction about it to that year. The same goes for the bands that visitors see that year compared with. Publishing a year adds "Withdrawn and reissued" just if its history has an earlier publishing. A year gets at most one correction from a change, and only a true one, with the right person, time, title, kind and versions. A writer's change is accepted only if their list of years and incomes is right, and its corrections have their reason. | That the question shows that list is only tested, and so are a correction's words and all that staff see of one. A new build could change how the page words or works out an example, as the one that brought the comparison did. |
-| 14 | No change edits or removes a correction. | |
-| 15 | The line gives the tax on the working's own income at the earlier bands, worked out as in rules 1 and 2. It says "the same" just when the two taxes are equal. Otherwise "more" or "less" is the right way round, and the smaller tax and the difference add up to the greater, as they're written. The guide and the calculator are sent the bands of the year before, and no other's, just if the person may see that year. | How a year's name is written is only tested. So is that the page gives the line the right working and bands, which an example's page and the editors pick from their list of years. |
+An example has a *usual* income and wording, and a writer can *choose* others for one year. They're *fixed* in a year once it and the example are both published, so that later changes to the usual ones don't reach it.
 
-It's also proved that an example's number is never used again, and that the lists of years in the guide, the rates and the editor have each year that the person may see, as it's saved.
+**The arithmetic**
+- **Bands (1).** Every dollar of an income falls in exactly one band, and is taxed at that band's rate. Each band's tax is right to the nearest cent.
+- **Totals (2).** A working's lines add up to its income and its total tax, and no figure loses anything when it's written out. The tax is never negative, or more than the income. The average rate is right to the nearest hundredth of a percent.
+- **The comparison (15).** The earlier tax is on the same income, and is worked out in the same way. The line says "the same" just when the two taxes are equal. Otherwise the difference is exact, and "more" or "less" is the right way round.
+- **Misses (3).** A year's Review lists an example as a miss exactly when that year is from its first to its last, and its income there misses its point. The counts of misses, and each example's missed years, agree with that. The range that's offered has every income that would work and no other, and the suggested income is in it.
 
-The proofs take Stet's store at its word, including that changes happen one at a time and that a refused one saves nothing. They trust sign-in to say who is calling, and say nothing of a call that panics. The claims read the saved rows through src/facts.stet, which only claims use.
+**What visitors are sent**
+- **The guide (6, 16).** They get the published year that they ask for, or the one nearest to today's if they name none. It has its own rates and corrections, and exactly the published examples that are in it and make their point, each with that year's wording and income. The year before makes no difference to any of those.
+- **The year before (15).** Its bands are sent for the comparison just if the person may see that year. No other year stands in for it.
+- **Drafts (5).** Nothing in a draft year or in the history of the rates affects what the guide sends to a visitor, or to a reader, who has an account but isn't staff. The staff's queries about years and examples refuse a reader, and tell them nothing.
+- **A draft's figures stay in their year (5).** A new year starts with just the incomes that were chosen for the latest published year before it, and no wording of its own. Choosing an income or a wording saves just what was sent, in just that year. Changing one year's rates or incomes alters no other year's, and no example. The usual income and wording aren't covered: see "What can still hint at a draft".
+
+**Who can change what**
+- **Roles (4, 9).** Only technical staff can change a year's rates, or start, publish, withdraw or delete it. Only writers can change an example, or its income or wording for a year. The exception is a whole year: starting one copies incomes into it, and deleting one erases its incomes and wording.
+- **Publishing (7).** A year is published with exactly its draft's rates and incomes. Its rates can't change while it's published, and withdrawing it keeps both.
+- **Fixed examples (11).** Publishing a year or an example, or moving an example's first or last year, fixes it in just the published years that it's then published in. It stays fixed until the year or the example is deleted. Its income there changes only when a writer sets that one income.
+- **Fixed and chosen wording (11).** Saving an example leaves these alone, except in a fixed year that the writer ticks. The new wording has to make its point there.
+- **Colleagues (10, 12).** A save, a publishing, a withdrawal or a deletion is refused unless what it acts on is still as the person saw it. If it is, and the step is allowed, it does what they asked. Publishing, withdrawing or deleting a year is refused even after a change that was undone. But only the year's rates and status count, so a draft can be published or deleted with a writer's income or wording that technical staff haven't seen.
+- **Deleting.** A deleted example leaves no income or wording in any year, and its number is never used again. A deleted year leaves no wording.
+
+**The record**
+- **History (8).** Each change to a year's rates or status adds exactly one entry, with the right person, time, action and rates. Nothing else adds one, and none is ever edited or removed. Staff are sent all of a year's entries, and the list of deleted years.
+- **Corrections (13).** While a year stays published, it gets a correction whenever an example is added to it or removed, the wording or income that's shown changes, or its comparison comes or goes. A year that's published again gets "Withdrawn and reissued", which doesn't say what changed meanwhile.
+- **Corrections are true, and last (13, 14).** A change adds at most one to a year. It has the right person and time, and a writer's has their reason and what visitors read before and after. A writer's change is refused unless it lists just the years and incomes that it affects. No correction is ever edited or removed.
+
+It's also proved that the lists of years in the guide, the rates and the editor have each year that the person may see, as it's saved.
+
+### Where the proofs stop
+- **The page is only tested.** That includes which income and bands it works with, where it puts each figure, the misses that it shows while someone types, and that it sends the server what it showed. No test splits a printout into sheets, so a printed total isn't known to be under all of its lines (see REVIEWS.md).
+- **Words, dates and order are only tested.** That includes commas in amounts, a year's name, the words for a range, a miss or a correction, and which tax year today is in. It also includes a correction's date, what staff are sent about one, and that the history and the corrections come in order with no repeats.
+- **Some ways of learning about a draft aren't covered.** Other routes, and the refusals of changes, are only tested. Timing isn't checked.
+- **New code needs new claims.** A new query has to be added to src/hidden_drafts.stet. A new mutation could copy a draft's wording or one of its incomes, or alter a fixed wording, so it needs claims like those of `wordings.set`.
+- **Upgrades aren't covered.** A new build can change how a published year reads with no correction, as the one that brought the comparison did. Finding the years to fix in a guide from before rule 11 is only tested.
+- **Stet's store and sign-in are trusted,** to make changes one at a time, save nothing of a refused one, and say who is calling. The proofs say nothing of a call that panics.
 
 ## What's checked at run time
 Each rule in src/state.stet is checked on every change, and a change that breaks one isn't saved. "Only an admin can set someone else's name" is only checked, and the rest are proved too. They cover changes made by this build. Of rows that another build saved, a start checks only that no year is both a draft and published, and that the office owns every draft.
 
 ## What's only tested
-`stet test --scripts` covers what the table leaves to tests, and also:
+`stet test --scripts` covers what the proofs leave to tests, and also:
 - All that the page shows, and accounts and signing in.
 - That each role's links lead somewhere, that a form saves to the year that it opened at, and that unsaved work isn't dropped without a question. A new form has to be added to the tables in src/year_scenes.tests and src/typing_scenes.tests.
 - That each rule in src/state.stet refuses a change that breaks it.
