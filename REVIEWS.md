@@ -38,3 +38,36 @@ Each of these was seen. None is counted as a bug, since the notes allow it or an
 - **Unsaved work:** cancelling the question on a correction and then leaving, an old unsaved example over a colleague's change, and a year or an example that's deleted under its form.
 - **Restarts:** a year that's withdrawn, deleted and reissued reads the same after the server is killed. With its data file cut short, the server refuses to start if it had been stopped cleanly, and otherwise logs a warning and starts with what's left.
 - **Size:** with 200 long examples in 40 years of 12 bands, the guide opened in about 2 seconds, and the Review and the examples' screens in half a second or less.
+
+## 8 January 2027, a second review, at 9260f45
+This looked where the review above didn't, and found one more bug. The code hasn't changed since then, so the printing bug and those five questions are still open.
+
+### Bug: an unsaved example is erased when the writer's session ends
+**Input.** A writer signs in, opens "Write an example", types "Hemi shears sheep." as the situation, and closes the tab. They never press Cancel, Discard or Sign out. Their session then ends in one of these ways, and they sign in again in the same browser and open the form.
+- **It runs out,** which every session does 30 days after its sign-in, however much it's used. They typed 10 hours before that, and came back 16 hours later. After 5 hours the text was still there. This was in a scene, on its simulated clock.
+- **They change their password in another browser.** This and the rest were in Chromium, against the built server.
+- **They reset their password** by "Forgot your password?".
+- **An admin disables the account, and enables it again.**
+
+**The right answer.** Their text is in the form, under "You typed this earlier, and it hasn't been saved." NOTES.md says that an unsaved example is kept on the device "until it's saved or cancelled, or the writer signs out". The editor doesn't ask before it's left, so that's the only copy.
+
+**What it did.** The form was blank, and the text had been erased from the device. The most that the page said was "Your last change may not have been saved before you left. Please check.", with none of the text.
+
+An unsaved edit to an existing example was lost in the same way. So was one in a tab that was still open, if it was reloaded, or the writer followed "Forgot your password?" from "Your session has ended". Signing in on that open tab, with no reload, kept the text.
+
+### For the owner to decide
+Each of these was seen, and none is counted as a bug. README.md names the first two gaps.
+1. **Should a draft's wording go out with another year, unseen?** A published example had a first year of 2027–28, and a usual situation of "The third rate rises to 31% in the Budget." Technical staff published 2028–29 with a third rate of 30%, while 2027–28 was still a draft, and visitors read that sentence. The question said only "Visitors will see these rates straight away." This is question 2 above, but with a draft's rate in words.
+2. **Should two accounts be allowed the same name?** An admin invited a second address of their own as technical staff, under a colleague's name, and changed a draft's top rate to 45%. The history said "tama changed the draft", just as it does for the real Tama.
+3. **Should "Keep mine" undo a colleague's change to another band?** One person typed 11% for band 1, while a colleague saved $80,000 as band 3's limit. Save was stopped with "Scale lower: This changed while you were editing", which names no band or figure. Keep mine and Save then put the limit back to $78,100. The History beside the form did show the colleague's change.
+
+### What was tried, and held
+- **Accounts:** links that are withdrawn, disabled or older than a new password, odd addresses, a call from another site, two admins demoting each other at once, ADMIN_EMAIL set to an existing account, and a reader signing in over a colleague's ended session. A reader's open page made no call when a draft changed.
+- **Editing:** 120 random additions, removals and entries in the rows of bands, placeholders completed among macrons and emoji, pasted control characters, two new examples in two tabs, and two writers in the same field or different ones.
+- **Other unsaved work:** rates whose year is published under them, and incomes in the Review when another year is picked. The page doesn't ask there, but it quotes what was typed.
+- **The network:** saving rates and picking a year while offline, a slow link, and a correction that's sent while the server is down.
+- **Readers:** five other languages and time zones, links to one example, printing in dark mode, and the rates form on phones from 360 wide. At 320 its rates are cut short.
+- **Lists:** sorting, paging and searching 120 examples, and mending one of 106 misses, which took under a second.
+- **Running it:** an upgrade from the build before the comparison with forms open, going back to that build, a second server on the same data, and a data folder that's moved, missing or linked.
+
+Backups weren't tried, since `stet deploy docker` needs a tool that this copy of Stet doesn't have. The only browser was Chromium.
