@@ -1,9 +1,7 @@
 # Notes
 
 ## Open questions
-- **Is it right that a published year has no comparison for visitors while the year before is a draft or withdrawn?** The ticket leaves the line out only if that year was never entered, but its tax would be a draft's figure, so we keep rule 5.
-- **Should a published year get a correction when its comparison comes or goes?** That happens when the year before is published late, or withdrawn. The ticket doesn't say, so we keep rule 13 and add one.
-- **Should the upgrade that first brings the comparison count as a correction?** We add none, since it's a new feature of every year, and the ticket's cases have the line with no correction.
+None.
 
 ## Rules that must always hold
 | Who | Sees | Changes |
@@ -36,7 +34,7 @@
 - Incomes and band limits are whole dollars. Each band's tax is rounded to the nearest cent, with half a cent going up, and the total is the sum of those amounts.
 - Under a working's total, a line gives the tax on the same income at the rates of the year before, and how much more or less it is now. If the two taxes are equal it says just that, even if the rates differ. It's in the guide, the calculator, an example's page and the editors' previews, and not in the Review.
 - The year before is the one that ends the day before this one starts, and no older year stands in for it. If it hasn't been entered, or has been deleted, there's no line.
-- While the year before is a draft or withdrawn, only staff get the line, with a note that says so. It's then printed only if the working's own year is a draft too.
+- While the year before is a draft or withdrawn, visitors get no line. Staff do, with a note that says so. It's then printed only if the working's own year is a draft too.
 - A purpose names a band, by number or as the top one, and says that the income reaches it, only just enters it (by up to $1,000) or exactly fills it. The income's last dollar has to be in that band, so one that goes past a band doesn't reach it.
 - An example has a usual income, and a writer can give it another for one year. That income has to make the example's point when it's saved. A new usual income reaches only the years where the income is neither fixed nor chosen.
 - An example's wording is its title, its purpose and both texts. It's usual, chosen or fixed by the same rules as an income, except that a new year never takes it over. Each year is judged and shown by its own wording.
@@ -55,7 +53,7 @@
 - A writer's change is a correction if it alters whether an example is shown in a year that's published now, or the wording or income that's shown there, even by a space. Each such year gets one correction. Any other change needs no reason and adds none, and a withdrawn year counts as a draft.
 - Before a correction the page names each year, and any income that will be shown there. It needs a reason that isn't blank, of up to 300 characters. It's refused if those years or incomes have changed since, and what was typed is kept.
 - Publishing a tax year for a second or later time adds the correction "Withdrawn and reissued", even if the year was deleted in between.
-- Publishing or withdrawing a year adds a correction to the next one, if that's published then. It says that the comparison with the year before was added or removed, and why. It needs no reason from staff, and is added even if that year has no examples, since its calculator changes.
+- A comparison that comes or goes is a correction, so publishing or withdrawing a year adds one to the next, if that's published then. It says that the comparison with the year before was added or removed, and why. It needs no reason from staff, and is added even if that year has no examples, since its calculator changes. The upgrade that first brings the comparison adds none.
 - A year's guide ends with its corrections, newest first, on screen and in print. Each has its New Zealand date. A writer's has the example's number and title, whether it was added, changed or removed, and the reason. The title is the one that visitors read after it, or before a removal.
 - On the year's rates page, staff also see who made each correction, and the wording and income that visitors read before and after it. Visitors are never sent those.
 - Corrections outlast their example, and stay with their tax year if it's withdrawn, or deleted and started again. Visitors see them only while it's published.
