@@ -3,60 +3,14 @@
 // the most bands, and every example the longest wording, the greatest income, and another income
 // and wording in each year.
 import assert from "node:assert/strict";
-import { spawn } from "node:child_process";
-import { setTimeout as sleep } from "node:timers/promises";
+import { call, publishYear, withServer } from "./helpers/server.mjs";
 
-const [yearCount, exampleCount, password] = [40, 200, "a-long-password"];
-const settings = { ADMIN_EMAIL: "admin@example.com", ADMIN_PASSWORD: password, SMTP: "log" };
-const env = { ...process.env, ...settings };
-const server = spawn(env.PROGRAM, { env, timeout: 120_000 });
-
-// With SMTP=log, the server prints each invitation.
-let printed = "";
-for (const stream of [server.stdout, server.stderr]) stream.on("data", text => (printed += text));
-
-async function until(find) {
-  for (let tries = 0; tries < 300; tries++) {
-    const found = await find();
-    if (found) return found;
-    await sleep(100);
-  }
-  assert.fail(`gave up waiting. The server printed:\n${printed}`);
-}
-
-async function post(cookie, name, body) {
-  const headers = { "content-type": "application/json", origin: env.URL, cookie };
-  const request = { method: "POST", headers, body: JSON.stringify(body) };
-  const reply = await fetch(`${env.URL}/_calls/${name}`, request);
-  if (!reply.ok) assert.fail(`${name}: ${reply.status} ${await reply.text()}`);
-  return reply;
-}
-
-async function call(cookie, name, body = {}) {
-  return JSON.parse((await (await post(cookie, name, body)).text()) || "null");
-}
-
-async function signIn(email) {
-  const reply = await post("", "account/sign_in", { email, password });
-  return reply.headers.getSetCookie().map(line => line.split(";")[0]).join("; ");
-}
-
-async function invite(admin, role) {
-  const email = `${role}@example.com`;
-  printed = "";
-  await call(admin, "people/invite", { name: role, email, role });
-  const [, code] = await until(() => printed.match(/\/reset#([\w.~-]+)/));
-  await call("", "reset/set_password", { code, password });
-  return signIn(email);
-}
+const [yearCount, exampleCount] = [40, 200];
 
 async function publishYears(technical, first, count) {
   const lower = Array.from({ length: 11 }, (_, band) => ({ up_to: (band + 1) * 1001, rate: 12.82 }));
   const rates = { scale: { lower, top_rate: 39 }, source: "ā".repeat(200) };
-  for (let year = first; year < first + count; year++) {
-    await call(technical, "years/start", { year, rates });
-    await call(technical, "years/publish", { seen: { year, is_draft: true, rates, revision: 1 } });
-  }
+  for (let year = first; year < first + count; year++) await publishYear(technical, year, rates);
 }
 
 const noticeOf = (years, effect) => ({ told: years.map(year => [year, effect]), reason: "ā".repeat(300) });
@@ -84,11 +38,7 @@ async function ownIncomes(writer, number) {
   return (await call(writer, "incomes/settings", { number })).map(year => year.own_income);
 }
 
-try {
-  await until(() => fetch(`${env.URL}/healthz`).then(reply => reply.ok, () => false));
-  const admin = await signIn(env.ADMIN_EMAIL);
-  const writer = await invite(admin, "writer");
-  const technical = await invite(admin, "technical");
+await withServer(async ({ writer, technical }) => {
   await publishYears(technical, 2000, 1);
   await publishExamples(writer);
   await publishYears(technical, 2001, yearCount - 1); // These take over the first year's incomes.
@@ -140,6 +90,4 @@ try {
   });
   assert.deepEqual(await ownIncomes(writer, 1), Array(yearCount).fill(undefined));
   assert.deepEqual(await ownIncomes(writer, 2), Array(yearCount).fill(999_999_999));
-} finally {
-  server.kill();
-}
+});
