@@ -61,16 +61,24 @@ async function openTab(sendToBrowser) {
     run,
     shows: text => until(() => run(wanted => document.body.innerText.includes(wanted), text)),
 
+    async useCookies(cookies) {
+      for (const [name, value] of cookies.split("; ").map(cookie => cookie.split("="))) {
+        await send("Network.setCookie", { url: process.env.URL, name, value });
+      }
+    },
+
     async visit(address) {
       await run(() => (window.isLeft = true));
       await send("Page.navigate", { url: process.env.URL + address });
       await until(() => run(() => !window.isLeft && document.readyState == "complete"));
     },
 
-    // Replaces what's in a field.
-    async type(selector, text) {
-      await until(() => run(wanted => (document.querySelector(wanted).select(), document.querySelector(wanted).focus(), true), selector));
-      await send("Input.insertText", { text });
-    },
+    // Replaces what's in a field. It tries again if the page's script takes over meanwhile.
+    type: (selector, text) =>
+      until(async () => {
+        await run(wanted => ["focus", "select"].forEach(step => document.querySelector(wanted)[step]()), selector);
+        await send("Input.insertText", { text });
+        return (await run(wanted => document.querySelector(wanted).value, selector)) == text;
+      }),
   };
 }

@@ -18,7 +18,11 @@ export function readSheets(pdf) {
   });
 }
 
-const unpack = body => inflateSync(Buffer.from(body.slice(body.indexOf("stream\n") + 7), "latin1")).toString("latin1");
+function unpack(body) {
+  const stream = body.slice(body.indexOf("stream\n") + "stream\n".length);
+  return body.includes("/FlateDecode") ? inflateSync(Buffer.from(stream, "latin1")).toString("latin1") : stream;
+}
+
 const hex = digits => parseInt(digits, 16);
 
 // By glyph number.
