@@ -27,6 +27,7 @@ None.
 14. No correction is ever altered or removed.
 15. The difference from the year before is exactly the gap between the two taxes that are shown, to the cent, and "more" or "less" is the right way round.
 16. The comparison with the year before never alters a working, or whether an example makes its point.
+17. On paper as on screen, a Total comes once, after all the amounts that add up to it.
 
 ## Other rules
 - A tax year runs from 1 April to 31 March, New Zealand time. The guide opens at today's year if that's published, and otherwise at the nearest published one.
@@ -59,6 +60,7 @@ None.
 - Corrections outlast their example, and stay with their tax year if it's withdrawn, or deleted and started again. Visitors see them only while it's published.
 - Rule 10 compares values, so something that was changed and then changed back counts as unchanged. Rule 12 doesn't: any entry that was added to a year's history since the person looked stops them, until they've looked again. An example's wording and incomes for each year count when it's published, unpublished or deleted. Saving a form compares only what the form edits, so it isn't refused because the year was withdrawn meanwhile, or the example was published or unpublished.
 - A published year prints the same for everyone, with no name, sign-in link or note of what was left out. A printed draft keeps its warnings.
+- A working's bands, its Total and its comparison are printed on one sheet if they fit on one. Otherwise they run on, with the Total after the last band. Nothing overlaps or is cut off.
 - The review opens at the newest year, and lists unpublished examples too.
 - A form stays with the tax year that it opened at, even if a colleague starts or deletes a year.
 - Deleting a draft says how many examples have an income there that differs from their usual one, and how many have such a wording, and that those will be lost. That includes examples which the year is outside. If the year is started again, it's a new one, with nothing fixed.

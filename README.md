@@ -48,7 +48,7 @@ An example has a *usual* income and wording, and a writer can *choose* others fo
 It's also proved that the lists of years in the guide, the rates and the editor have each year that the person may see, as it's saved.
 
 ### Where the proofs stop
-- **The page is only tested.** That includes which income and bands it works with, where it puts each figure, the misses that it shows while someone types, and that it sends the server what it showed. No test splits a printout into sheets, so a printed total isn't known to be under all of its lines (see REVIEWS.md).
+- **The page is only tested.** That includes which income and bands it works with, where it puts each figure, the misses that it shows while someone types, and that it sends the server what it showed.
 - **Words, dates and order are only tested.** That includes commas in amounts, a year's name, the words for a range, a miss or a correction, and which tax year today is in. It also includes a correction's date, what staff are sent about one, and that the history and the corrections come in order with no repeats.
 - **Some ways of learning about a draft aren't covered.** Other routes, and the refusals of changes, are only tested. Timing isn't checked.
 - **New code needs new claims.** A new query has to be added to src/hidden_drafts.stet. A new mutation could copy a draft's wording or one of its incomes, or alter a fixed wording, so it needs claims like those of `wordings.set`.
@@ -67,6 +67,7 @@ Each rule in src/state.stet is checked on every change, and a change that breaks
 - Each year's incomes, wording, corrections and the bands that it's compared with, against a plain model over long runs of random steps, in src/guide_model.tests. Shorter runs go through the page, which works out for itself when to ask for a reason.
 - That no route tells a visitor of an example that has only been in drafts, or who made a correction and what it replaced. Those are in src/access.tests.
 - That a published year prints the same for everyone, and that the comparison fits a phone. Those tests need Chromium.
+- That a printed Total comes once, after all of its bands and on their sheet if they fit, and that no text overlaps or is lost (17). test/printed_sheets.mjs prints each screen that has a working on 60 sizes of paper, and reads the PDFs back. It only tries Chromium, and a new screen has to be added to it. An editor's own fields may still cut off a long text on paper, though its preview doesn't.
 - That the calculator makes no call as an income is typed.
 - Lost replies, crashes, and a guide of 40 years and 200 examples, each with its own wording in every year.
 

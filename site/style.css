@@ -29,6 +29,12 @@ h1 .badge { font-family: var(--font-sans); letter-spacing: normal; vertical-alig
 
 @media print {
   .screen-only { display: none }
+
+  /* Where a sheet ends inside a grid or a flex box, Chromium may print one part on top of another.
+     So whatever is around a working is a plain block on paper. */
+  :is(main, main *):has(.arithmetic) { display: block !important }
+  :is(main, main *):has(.arithmetic) > * + * { margin-top: 1.1rem !important }
+  main.flow { padding-bottom: 0 }  /* It could fill a blank sheet. */
 }
 
 /* Signing in */

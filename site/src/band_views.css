@@ -39,3 +39,11 @@
   .band { font-size: 0.65rem }
   .crowded .limit, .crowded .band:not(.intended) .rate { visibility: hidden; overflow: hidden }
 }
+
+@media print {
+  .band-bar, .bands li { break-inside: avoid }
+
+  /* The longest limit is about six ems wide, and mustn't run into the next. */
+  .band { container-type: inline-size }
+  .limit { font-size: min(1em, 15cqi) }
+}

@@ -6,7 +6,7 @@ import ../../share/working { work_out }
 import ../../src/guide { Guide }
 import ./band_views { BandBar }
 import ./layout { Shell }
-import ./worked_example { Comparison, WorkingTable }
+import ./worked_example { Arithmetic }
 import ./year_picker { DraftWarning, NoYear, YearPicker }
 
 view CalculatorScreen(year: Int? = none) at "/calculator" in Shell {
@@ -63,8 +63,7 @@ view Answer(book: Guide, income: Income) {
   </dl>
   <div class="card stack">
     <BandBar scale={@scale} income={income} intended={@scale.band_of(income)}/>
-    <WorkingTable working={@working}/>
-    <Comparison
+    <Arithmetic
       working={@working}
       year={book.year}
       is_draft={book.is_draft}

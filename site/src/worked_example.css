@@ -26,7 +26,16 @@ tfoot th, tfoot td {
   font-size: 1em;
   font-weight: 700;
 }
-.comparison { margin-top: -0.6rem }
+.comparison { margin-top: 0.5rem }
+
+@media print {
+  .arithmetic, tr, .comparison { break-inside: avoid }
+  .working { overflow-x: visible }
+
+  /* A browser would repeat a table's footer on each sheet, under just some of the bands. */
+  tfoot { display: table-row-group }
+  tfoot, .comparison { break-before: avoid }
+}
 
 @media (width < 34rem) {
   .part { display: none }

@@ -30,15 +30,22 @@ pub view WorkedExample(
       <p class="story">{fill_in(wording.story, @working, year)}</p>
     }
     <BandBar scale={scale} income={income} intended={wording.purpose.band_in(scale)}/>
-    <WorkingTable working={@working}/>
-    <Comparison working={@working} year={year} is_draft={is_draft} year_before={year_before}/>
+    <Arithmetic working={@working} year={year} is_draft={is_draft} year_before={year_before}/>
     if not wording.lesson.is_blank() {
       <p class="lesson">{fill_in(wording.lesson, @working, year)}</p>
     }
   </article>
 }
 
-pub view WorkingTable(working: Working) {
+// A working's bands, its Total and its comparison, which are printed together.
+pub view Arithmetic(working: Working, year: Int, is_draft: Bool, year_before: YearBefore?) {
+  <div class="arithmetic">
+    <WorkingTable working={working}/>
+    <Comparison working={working} year={year} is_draft={is_draft} year_before={year_before}/>
+  </div>
+}
+
+view WorkingTable(working: Working) {
   <div class="working">
     <table aria-label="The tax on {dollars(working.income)}, band by band">
       <thead>
@@ -73,9 +80,8 @@ pub view WorkingTable(working: Working) {
   </div>
 }
 
-// Goes under a working. Only staff get a year before that's a draft, and a published year prints
-// the same for everyone.
-pub view Comparison(working: Working, year: Int, is_draft: Bool, year_before: YearBefore?) {
+// Only staff get a year before that's a draft, and a published year prints the same for everyone.
+view Comparison(working: Working, year: Int, is_draft: Bool, year_before: YearBefore?) {
   earlier = year_before else return
 
   <div class="comparison" class.screen-only={earlier.is_draft and not is_draft}>
