@@ -15,13 +15,13 @@ import ./guide
 
 with scenarios, test_tabs
 
-fn dearer_scale() -> Scale {
+pub fn dearer_scale() -> Scale {
   scale_of([(15_600, 10.5), (53_500, 17.5), (78_100, 31), (180_000, 33)], 39)
 }
 
 // Priya is example 1 and Aroha is example 2. 2024–25 to 2026–27 are published, and 2027–28 is a
 // draft. Returns one of the technical staff and a writer.
-fn four_year_office() -> (TestClient, TestClient) {
+pub fn four_year_office() -> (TestClient, TestClient) {
   ((tama, _), (wiri, _)) = (invited("tama", :technical), invited("wiri", :writer))
   _ = publish_example(wiri, details_of("Priya", :reaches, :top, 185_000))
   aroha = Details { ..details_of("Aroha", :reaches, :third, 55_000), span: Span { first: 2026 } }

@@ -1,0 +1,66 @@
+// The question before a year is published lists what might give another year's draft away.
+import calls { Edit }
+import test_tabs { BrowserTab, css, open_tab }
+import server/scenarios { TestClient }
+import ../share/bands { blended_scale, new_scale }
+import ../share/tax_year { Span }
+import ./comparison_scenes { four_year_office }
+import ./examples { Details, details_of, publish_example }
+import ./fixing_scenes { set_usual }
+import ./main { play }
+import ./years { draft_year, seen_year }
+
+with scenarios, test_tabs
+
+const budget_news = "The third rate rises to 31% in the Budget."
+
+pub fn asked_to_publish(technical: TestClient, year: Int) -> BrowserTab {
+  tab = technical.open_tab("/years/{year}")
+  tab.click("Publish {tax_year.label(year)}")
+  tab
+}
+
+fn question(tab: BrowserTab) -> Text { tab.texts(css("dialog")).join(" ") }
+
+test "an example that was written for one draft is listed before it goes out with another" {
+  play(() => {
+    (tama, wiri) = four_year_office()
+    var hemi = Details { ..details_of("Hemi", :reaches, :top, 190_001), span: Span { first: 2028 } }
+    hemi.wording.story = budget_news
+    _ = publish_example(wiri, hemi)
+    draft_year(tama, 2029, new_scale())
+    tab = asked_to_publish(tama, 2029)
+    for text in ["2027–28", "Check that nothing", "Hemi", "$190,001", budget_news] {
+      expect question(tab).contains(text)
+    }
+
+    expect not question(tab).contains("Priya") and not question(tab).contains("Aroha")
+    tab.click("Cancel")
+    expect tab.count(css("dialog")) == 0 and tama.send(Server.years.one(2029)).is_draft
+
+    tama.send(Server.years.delete(seen_year(tama, 2029)))
+    expect asked_to_publish(tama, 2028).texts(css("dialog :is(h2, p, li, button)"))
+      == ["Publish 2027–28?", "Visitors will see these rates straight away.", "Cancel", "Publish"]
+  })
+}
+
+test "a usual income is listed too, and a writer's change shows in the question without stopping it" {
+  play(() => {
+    (tama, wiri) = four_year_office()
+    set_usual(wiri, 1, 190_001)
+    draft_year(tama, 2024, blended_scale())
+    tab = asked_to_publish(tama, 2024)
+    for text in ["2027–28", "Priya", "$190,001"] { expect question(tab).contains(text) }
+
+    was = wiri.send(Server.examples.one(1)).details
+    var now = copy was
+    now.wording.story = "Priya is a surgeon."
+    _ = wiri.send(Server.examples.save(1, Edit.of(was, now)))
+    if each(true, false) {
+      expect test_tabs.becomes_true(5s, () => question(tab).contains("Priya is a surgeon."))
+    }
+
+    tab.click("Publish")
+    expect open_tab("/?year=2024").texts(css(".story")) == ["Priya is a surgeon."]
+  })
+}
