@@ -6,7 +6,7 @@ import test_tabs { BrowserTab, css }
 import server/scenarios { TestClient, anonymous, kill, start, wait }
 import ../share/bands { Scale, new_scale }
 import ../share/correction { Effect, Notice }
-import ../share/figures { Income }
+import ../share/figures { Income, dollars }
 import ../share/purpose { Target }
 import ../share/tax_year { Span, TaxYear }
 import ../share/wording { Title, Version, Wording }
@@ -14,6 +14,7 @@ import ./examples { Details, details_of, seen_example }
 import ./fixing_scenes { budget_office, budget_scale }
 import ./incomes { seen_placement }
 import ./main { play }
+import ./publishing_scenes { asked_to_publish }
 import ./span_scenes { first_year, last_year }
 import ./wording_scenes { version_in }
 import ./years { draft_year, seen_year }
@@ -149,6 +150,25 @@ fn Model.shown(self, year: Year, person: Person) -> (Words, Income)? {
   cell = try @cell(year, person)
   is_shown = @years[year] and @examples[person].goes_out_in(year) and cell.makes_its_point()
   if is_shown { (cell.words, cell.income) } else { none }
+}
+
+fn Model.other_drafts(self, year: Year) -> List<Year> {
+  Year.all.filter(it => it != year and @years.get(it) == false)
+}
+
+// What the question before publishing a draft has to list.
+fn Model.to_check(self, year: Year) -> List<Cell> {
+  if @other_drafts(year).is_empty() { return [] }
+  @cells.sorted_by(cell => @examples[cell.person].number).filter(cell => {
+    example = @examples[cell.person]
+    public = Year.all.filter_map(other => @shown(other, cell.person))
+    is_new_income = cell.income == example.usual and not public.any(it => it.1 == cell.income)
+    is_new_wording = cell.words == example.words and not public.any(it => it.0 == cell.words)
+    cell.year == year
+      and example.goes_out_in(year)
+      and cell.makes_its_point()
+      and (is_new_income or is_new_wording)
+  })
 }
 
 // `told` is what the writer has to be asked about.
@@ -479,5 +499,43 @@ test "the page asks for a reason just when the model needs one, and the server a
       wait(2s)
       compare(wiri, model)
     }
+  })
+}
+
+// Takes a step without the page.
+fn take_step(tama: TestClient, wiri: TestClient, edit model: Model, step: Step) {
+  changed = begin(tama, wiri, model, step)
+  Outcome { is_accepted, told } = model.apply(step)
+  notice = if told.is_empty() { none } else { some(Notice { told, reason: "A test" }) }
+  if changed is some(number) { expect send(wiri, number, step, notice) == is_accepted }
+}
+
+test "whatever staff have done, the Publish question lists just the examples that the model does" {
+  set_time_limit(5m)
+  play(() => {
+    (tama, wiri) = budget_office()
+    var model = opening_model(), rng = random.new(each(201..=206)), listed = 0
+    for _ in 0..200 {
+      step = draw(edit rng, model)
+      take_step(tama, wiri, edit model, step)
+      year = Year.all[rng.below(Year.all.size)]
+      if model.years.get(year) != false or rng.below(2) == 0 { continue }
+
+      (tab, due) = (asked_to_publish(tama, year.number), model.to_check(year))
+      shown = tab.texts(css("dialog li"))
+      expect shown.size == due.size
+      for at, cell in due {
+        expect shown[at].starts_with(
+          "Example {model.examples[cell.person].number} {cell.words.title} {dollars(cell.income)},"
+        )
+      }
+
+      named = Year.all.filter(it => tab.has_text(css("dialog p"), tax_year.label(it.number)))
+      expect named == (if due.is_empty() { [] } else { model.other_drafts(year) })
+      listed += due.size
+      tab.close()
+    }
+
+    expect listed > 0
   })
 }
