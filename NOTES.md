@@ -49,6 +49,7 @@ None.
 - In a guide that was saved before rule 11, the examples that are published at the upgrade are fixed, in each year that's then published or withdrawn. One that had already been unpublished follows its usual income and wording until it's published again. Any older guide opens with no corrections, and with wording fixed wherever an income is.
 - Choosing the usual income for a fixed year fixes it at that amount. Any other year then follows the usual income again.
 - A new year takes over the incomes that were chosen in place of the usual one for the latest published year before it. It never takes those that are merely fixed, or those of a draft. It keeps them if that year is later withdrawn, since they have already been public.
+- While another year is a draft or withdrawn, the Publish question lists each example that will be shown with a usual income or wording that visitors can't read for it in any year that's published now. It gives the example's income and wording there, names those other years, and asks staff to check that nothing gives them away. It follows a writer's changes while it's open. An income or wording that equals the usual one counts, even if it's fixed or chosen.
 - Rates have to go out on the day, so technical staff are never stopped by a writer's income, wording or correction, or by an example that misses its point.
 - A new example is unpublished. Any writer can change any example. An example's number is never used again.
 - A writer's change is a correction if it alters whether an example is shown in a year that's published now, or the wording or income that's shown there, even by a space. Each such year gets one correction. Any other change needs no reason and adds none, and a withdrawn year counts as a draft.

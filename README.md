@@ -31,6 +31,7 @@ An example has a *usual* income and wording, and a writer can *choose* others fo
 - **The year before (15).** Its bands are sent for the comparison just if the person may see that year. No other year stands in for it.
 - **Drafts (5).** Nothing in a draft year or in the history of the rates affects what the guide sends to a visitor, or to a reader, who has an account but isn't staff. The staff's queries about years and examples refuse a reader, and tell them nothing.
 - **A draft's figures stay in their year (5).** A new year starts with just the incomes that were chosen for the latest published year before it, and no wording of its own. Choosing an income or a wording saves just what was sent, in just that year. Changing one year's rates or incomes alters no other year's, and no example. The usual income and wording aren't covered: see "What can still hint at a draft".
+- **What staff check before publishing.** While another year is a draft or withdrawn, they're sent those years, and exactly the examples that this one will show with a usual income or wording that visitors can't read for that example in any year. That the question shows them is only tested.
 
 **Who can change what**
 - **Roles (4, 9).** Only technical staff can change a year's rates, or start, publish, withdraw or delete it. Only writers can change an example, or its income or wording for a year. The exception is a whole year: starting one copies incomes into it, and deleting one erases its incomes and wording.
@@ -64,7 +65,7 @@ Each rule in src/state.stet is checked on every change, and a change that breaks
 - That each role's links lead somewhere, that a form saves to the year that it opened at, and that unsaved work isn't dropped without a question. A new form has to be added to the tables in src/year_scenes.tests and src/typing_scenes.tests.
 - That each rule in src/state.stet refuses a change that breaks it.
 - People acting at once. src/race_scenes.tests makes any three of eight changes to an existing year and example, in every order, and compares the server with a plain model. It also sends each three at once, where the server's own scheduling is only sampled, in about eight runs each. A ninth, setting one year's wording, is raced in src/correction_scenes.tests.
-- Each year's incomes, wording, corrections and the bands that it's compared with, against a plain model over long runs of random steps, in src/guide_model.tests. Shorter runs go through the page, which works out for itself when to ask for a reason.
+- Each year's incomes, wording, corrections and the bands that it's compared with, against a plain model over long runs of random steps, in src/guide_model.tests. Other runs go through the page, which works out for itself when to ask for a reason, and read the Publish question.
 - That no route tells a visitor of an example that has only been in drafts, or who made a correction and what it replaced. Those are in src/access.tests.
 - That a published year prints the same for everyone, and that the comparison fits a phone. Those tests need Chromium.
 - That a printed Total comes once, after all of its bands and on their sheet if they fit, and that no text overlaps or is lost (17). test/printed_sheets.mjs prints each screen that has a working on 60 sizes of paper, and reads the PDFs back. It only tries Chromium, and a new screen has to be added to it. An editor's own fields may still cut off a long text on paper, though its preview doesn't.
@@ -73,13 +74,13 @@ Each rule in src/state.stet is checked on every change, and a change that breaks
 
 ## What can still hint at a draft
 - **The usual wording and income,** which go to a published year when the example enters it, and the wording when that year is ticked. The page asks first, and names each year and income. The editor warns of amounts and rates that are typed into the wording as digits.
-- **A usual income or wording that two drafts share.** If it was written for one, it goes out when the other is published.
+- **A usual income or wording that two drafts share.** If it was written for one, it goes out when the other is published. The Publish question lists it, but the app can't tell which year it was written for, so staff have to judge, and can publish anyway. A writer's change never stops them, so one that's saved just as they answer goes out unseen. The question doesn't list an income or wording that differs from the usual one, or anything once the other draft has been deleted.
 - **A gap in the examples' numbers,** which shows that another was once written, and nothing about it.
 
 Nor does anything stop a writer from choosing a draft's figure for a published year, or giving one away in a reason.
 
 ## Ready-made parts
-The lists of examples, years and people use extra/data_table. A working is a plain table, since it has a fixed order and a row of totals, and has to stay in columns on a phone. The rates form doesn't use data_table's grid, since a year's bands are checked and saved together. The history doesn't use extra/diff_view, which is made for files and documents, where this has a few lines in a narrow column. Nor does a correction, whose two versions are short prose and are shown whole, side by side. The question before one is a widgets/dialog with a form, since `dialog.confirm` has no field for a reason.
+The lists of examples, years and people use extra/data_table. A working is a plain table, since it has a fixed order and a row of totals, and has to stay in columns on a phone. The rates form doesn't use data_table's grid, since a year's bands are checked and saved together. The history doesn't use extra/diff_view, which is made for files and documents, where this has a few lines in a narrow column. Nor does a correction, whose two versions are short prose and are shown whole, side by side. The question before one is a widgets/dialog with a form, since `dialog.confirm` has no field for a reason. The Publish question is one too, since `dialog.confirm` has no list, and can't change while it's open.
 
 ## Putting it online
 Stet's pages are experimental, and `stet doc KNOWN.pages` lists their known bugs.

@@ -97,7 +97,7 @@ fn year_before(db: State, user: User?, year: Int) -> YearBefore? {
   YearBefore { scale: edition.rates.scale, is_draft: not db.published.has(year - 1) }
 }
 
-fn entries_for(
+pub fn entries_for(
   db: State,
   user: User?,
   examples: [(Int, state.Example)],
@@ -119,7 +119,7 @@ fn entries_for(
   entries
 }
 
-spec fn entries_due(
+pub spec fn entries_due(
   db: State,
   examples: [(Int, state.Example)],
   year: Int,

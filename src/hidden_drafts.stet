@@ -8,6 +8,7 @@ import ./incomes
 import ./review
 import ./roles { Role }
 import ./state { State }
+import ./unread
 import ./years
 
 // Swapping every draft and all of the history for any others makes no difference to what a visitor
@@ -95,6 +96,7 @@ pub type Question =
   | settings_of(Int?)
   | review_of(Int?)
   | miss_counts
+  | unread_in(Int)
 
 fn ask_staff_query(db: State, user: User, asked: Question) {
   match asked {
@@ -110,6 +112,7 @@ fn ask_staff_query(db: State, user: User, asked: Question) {
     :settings_of(number) => _ = incomes.settings(user, db, number)
     :review_of(year) => _ = review.for_year(user, db, year)
     :miss_counts => _ = review.miss_counts(user, db)
+    :unread_in(year) => _ = unread.in_year(user, db, year)
   }
 }
 

@@ -12,6 +12,7 @@ import ./people
 import ./reset
 import ./review
 import ./state { database }
+import ./unread
 import ./wordings
 import ./years
 
@@ -33,6 +34,7 @@ pub fn add(edit router: backend.Router) {
   people.add_routes(edit router)
   reset.add_routes(edit router)
   review.add_routes(edit router)
+  unread.add_routes(edit router)
   wordings.add_routes(edit router)
   years.add_routes(edit router)
   backend.add_sign_out(edit router, database)

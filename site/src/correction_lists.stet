@@ -39,7 +39,8 @@ pub view CorrectionEntries(entries: List<Entry>, year: Int) {
   </section>
 }
 
-view Shown(label: Str, version: Version?) {
+// An example's income and wording, as a writer typed them.
+pub view Shown(label: Str, version: Version?) {
   <div class="version">
     <small class="muted">{label}</small>
     if version is some(it) {

@@ -5,12 +5,14 @@ import router
 import widgets/dialog
 import widgets/toasts
 import ../../share/tax_year { TaxYear }
-import ../../src/review { Item, Report }
+import ../../src/review { Report }
+import ../../src/unread { Unread }
 import ../../src/years { Year }
 import ./band_views { BandList }
 import ./correction_lists { CorrectionEntries }
 import ./impact { Impact, misses_under }
 import ./layout { AskBeforeLeaving, Shell, StatusBadge, may }
+import ./publishing_question { PublishingQuestion }
 import ./rates_fields { RatesFields }
 import ./year_history { History }
 import ../../src/account
@@ -21,6 +23,7 @@ view YearScreen(number: Int) at "/years/{number}" in Shell {
   live me = await Server.account.me()
   live year = await Server.years.one(number)
   live report = await Server.review.for_year(number)
+  live unread = await Server.unread.in_year(number)
   live entries = await Server.history.of_year(number)
   live corrected = await Server.corrections.of_year(number)
 
@@ -32,7 +35,13 @@ view YearScreen(number: Int) at "/years/{number}" in Shell {
     </hgroup>
     <div class="with-aside">
       <div class="stack" style.gap="1.5rem">
-        <YearRates year={@year} report={@report} may_change={may(@me, :change_rates)}/>
+        <YearRates
+          key={number}
+          year={@year}
+          report={@report}
+          unread={@unread}
+          may_change={may(@me, :change_rates)}
+        />
         <CorrectionEntries entries={@corrected} year={number}/>
       </div>
       <History entries={@entries}/>
@@ -55,15 +64,27 @@ view HistoryScreen(number: TaxYear) at "/years/{number}/history" in Shell {
 
 // The decisions are made here, since the views below come and go with the year's status, and so
 // would miss a colleague's publishing and then withdrawing it.
-view YearRates(year: Year, report: Report?, may_change: Bool) {
+view YearRates(year: Year, report: Report?, unread: Unread, may_change: Bool) {
   live decision = calls.deciding_on(year)
   live label = tax_year.label(year.year)
+  live may_publish = year.is_draft and may_change
+  var is_asking = false
+  var is_accepted = false
 
   fn publish() {
-    detail = publishing_warning(misses_under(year.rates.scale, report))
-    if await dialog.confirm("Publish {@label}?", detail, accept: "Publish") {
-      await Server.years.publish(@decision.seen)
-    }
+    @is_asking = true
+    @is_accepted = false
+    await until not @is_asking
+    if @is_accepted { await Server.years.publish(@decision.seen) }
+  }
+
+  // The question goes when its button does, as those of `dialog.confirm` do.
+  task drop_question {
+    run while @is_asking and not @may_publish
+
+    message = "This page changed before you could answer “Publish {@label}?”"
+    toasts.show(message, kind: :error, duration: 0s)
+    @is_asking = false
   }
 
   fn withdraw() {
@@ -85,7 +106,19 @@ view YearRates(year: Year, report: Report?, may_change: Bool) {
     }
   }
 
-  if year.is_draft and may_change {
+  if @is_asking {
+    <PublishingQuestion
+      year={year.year}
+      held_back={misses_under(year.rates.scale, report).count(item => item.is_published)}
+      unread={unread}
+      on.answer={
+        @is_accepted = value
+        @is_asking = false
+      }
+    />
+  }
+
+  if @may_publish {
     <DraftEditor
       year={year}
       report={report}
@@ -108,13 +141,6 @@ view FixedRates(year: Year, may_withdraw: Bool, on.withdraw) {
       <p class="muted">"Only technical staff can change rates."</p>
     }
   </div>
-}
-
-fn publishing_warning(misses: [Item]) -> Text {
-  held_back = misses.count(item => item.is_published)
-  warning: Text = "Visitors will see these rates straight away."
-  if held_back == 0 { return warning }
-  "{warning} {held_back.with_noun("example", "examples")} will be left out of this year until mended."
 }
 
 fn deleting_warning(found: Report?) -> Text {
