@@ -1,10 +1,12 @@
 // An unsaved example waits on the device for its writer, until they sign out there.
 import test_tabs { BrowserTab, open_tab }
-import server/scenarios { wait }
-import ./account { sign_in_by_form, signed_in }
+import server/scenarios { anonymous, checkpoint, wait }
+import ./account { mailed_code, sign_in_by_form, signed_in }
 import ./comparison_scenes { four_year_office }
 import ./main { play }
-import ./people { invited }
+import ./people { id_of, invited }
+import ./reset
+import ./roles { Role }
 
 with scenarios, test_tabs
 
@@ -62,5 +64,146 @@ test "a second writer who signs in on that browser isn't shown the first one's t
       tab.visit(address)
       expect not tab.screen().contains("shears")
     }
+  })
+}
+
+table Ending | password: Str {
+  runs_out   | "a-password"
+  changed    | "another-password"
+  reset      | "another-password"
+  disabled   | "a-password"
+}
+
+fn end_session(ending: Ending) {
+  match ending {
+    :runs_out => wait(31 * 24h)
+    :changed => change_password()
+    :reset => {
+      since = checkpoint()
+      anonymous().send(Server.reset.send_link("wiri@example.com"))
+      anonymous().send(Server.reset.set_password(mailed_code("wiri", since), ending.password))
+    }
+    :disabled => {
+      admin = signed_in("admin")
+      for is_disabled in [true, false] {
+        admin.send(Server.people.set_disabled(id_of(admin, "wiri"), is_disabled))
+      }
+    }
+  }
+}
+
+// What becomes of the tab that has the form.
+type Fate = closed | reloaded | goes_on_as_visitor | forgot_password
+
+test "however a session ends, the text waits for its writer, and a visitor isn't shown it" {
+  set_time_limit(3m)
+  play(() => {
+    _ = four_year_office()
+    ending = Ending.all[each(0..Ending.all.size)]
+
+    // A month of an open tab's calls would take minutes to simulate.
+    fate: Fate = if ending is :runs_out { :closed } else { Fate.all[each(0..Fate.all.size)] }
+    address = each("/examples/new", "/examples/2/edit")
+    tab = half_written(address)
+    tab.set_allowed(:dialogs, true)
+
+    if fate is :closed { tab.close() }
+    end_session(ending)
+    if fate is not :closed {
+      expect test_tabs.becomes_true(1m, () => tab.is_visible("Your session has ended."))
+      match fate {
+        :goes_on_as_visitor => tab.click("Continue as a visitor")
+        :forgot_password => tab.click("Forgot your password?")
+        else => tab.reload()
+      }
+
+      expect not tab.screen().contains("shears")
+      tab.close()
+    }
+
+    for place in [address, "/"] {
+      visitor = open_tab(place)
+      expect not visitor.screen().contains("shears")
+      visitor.close()
+    }
+
+    expect is_waiting(signed_in_at(address, "wiri", ending.password))
+  })
+}
+
+fn fill_in_and_save(tab: BrowserTab) {
+  tab.type("Title", "Hemi")
+  tab.type("Usual income, in dollars", "60000")
+  tab.click("Save")
+}
+
+fn set_role(role: Role) {
+  admin = signed_in("admin")
+  admin.send(Server.people.set_role(id_of(admin, "wiri"), role))
+}
+
+type SignOut =
+  | at_once
+  | from_another_screen
+  | beside_the_form
+  | after_closing_it
+  | after_a_session_ended
+  | offline
+  | while_saving
+  | while_saving_and_then_closing
+  | while_another_tab_saves
+  | before_a_save_is_refused
+  | with_two_copies
+
+test "however a writer signs out, the form has none of their text when they sign in again" {
+  set_time_limit(3m)
+  play(() => {
+    _ = four_year_office()
+    (address, how) =
+      (each("/examples/new", "/examples/2/edit"), SignOut.all[each(0..SignOut.all.size)])
+    var tab = half_written(address)
+    tab.set_allowed(:dialogs, true)
+    match how {
+      :at_once => {}
+      :from_another_screen => tab.click("Calculator")
+      :beside_the_form => tab = open_tab("/")
+      :after_closing_it => {
+        tab.close()
+        tab = open_tab("/")
+      }
+      :after_a_session_ended => {
+        tab.close()
+        end_session(:disabled)
+        tab = signed_in_at("/", "wiri")
+      }
+      :offline => tab.set_network(:offline)
+      :while_saving | :while_saving_and_then_closing | :while_another_tab_saves => {
+        other = if how is :while_another_tab_saves { open_tab("/") } else { tab }
+        tab.set_network(:offline)
+        fill_in_and_save(tab)
+        tab = other
+      }
+      :before_a_save_is_refused => {
+        tab.set_network(:late_request(5s))
+        fill_in_and_save(tab)
+        set_role(:reader)
+      }
+      :with_two_copies => {
+        tab = open_tab(address)
+        tab.type("What to notice", typed)
+      }
+    }
+
+    tab.set_allowed(:dialogs, true)
+    tab.click("Your account")
+    tab.click("Sign out")
+    if how is :while_saving_and_then_closing { tab.close() }
+    wait(45s)
+    test_tabs.open_blank_tab().set_network(:ok)
+    wait(45s)
+    set_role(:writer)
+    shown = signed_in_at(address, "wiri").screen()
+    expect shown.contains("The situation") and not shown.contains("shears")
+    expect not shown.contains("You typed")
   })
 }

@@ -3,7 +3,7 @@ import assert from "node:assert/strict";
 import { spawn } from "node:child_process";
 import { setTimeout as sleep } from "node:timers/promises";
 
-export const password = "a-long-password";
+const password = "a-long-password";
 const settings = { ADMIN_EMAIL: "admin@example.com", ADMIN_PASSWORD: password, SMTP: "log" };
 const env = { ...process.env, ...settings };
 
@@ -24,7 +24,7 @@ export async function withServer(work) {
 }
 
 export async function until(find) {
-  for (let tries = 0; tries < 600; tries++) {
+  for (let tries = 0; tries < 1800; tries++) {
     const found = await find();
     if (found) return found;
     await sleep(50);
@@ -44,7 +44,7 @@ export async function call(cookie, name, body = {}) {
   return JSON.parse((await (await post(cookie, name, body)).text()) || "null");
 }
 
-async function signIn(email) {
+export async function signIn(email) {
   const reply = await post("", "account/sign_in", { email, password });
   return reply.headers.getSetCookie().map(line => line.split(";")[0]).join("; ");
 }
