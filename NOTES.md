@@ -68,4 +68,5 @@ None.
 - A deleted year's history and corrections are linked from the list of rates.
 - The editor warns of a number in the wording that has a dollar sign or a unit, or is over four characters long. Placeholders aren't filled in a title.
 - Nobody joins without an admin's invitation, and admins are trusted with those. An admin isn't one of the technical staff or a writer.
-- Unsaved rates, and unsaved wording or an income for one year, aren't kept on the device, so the page asks before a link, Back or a reload drops them. An unsaved example is kept there until it's saved or cancelled, or the writer signs out, but its ticks aren't.
+- Unsaved rates, and unsaved wording or an income for one year, aren't kept on the device, so the page asks before a link, Back or a reload drops them.
+- An unsaved example or edit is kept on the device until it's saved or cancelled, its writer signs out there, or nobody has opened it for six months. Its ticks aren't. If their session ends in any other way, it waits for them, and nobody else is shown it.

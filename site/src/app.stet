@@ -2,7 +2,6 @@
 // import that file here.
 import calls { CallError }
 import drafts
-import site
 import ./layout { Shell }
 import ./account_screen
 import ./calculator_screen
@@ -17,9 +16,6 @@ import ./sign_in { SignInForm }
 import ./year_editor_screen
 import ./year_screen
 import ./years_screens
-
-// Staff may share a computer, so an unsaved example doesn't stay on it once they've signed out.
-const config = site.Config { erase_unsent_at_sign_out: true }
 
 // This takes a screen's place if there's no such address, or if a query that the screen awaits is
 // refused.

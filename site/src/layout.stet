@@ -8,7 +8,7 @@ import widgets/menus
 import widgets/toasts
 import ../../src/access { Right }
 import ../../src/account { Me }
-import ./sign_in { SignInAgain }
+import ./sign_in { SignInAgain, sign_out }
 
 // Goes around every screen, including the sign-in form.
 view Layout(children: view()) {
@@ -79,7 +79,7 @@ view AccountMenu(me: Me) {
       <span class="wide-only">{me.name}</span>
     }
     <menus.MenuLink href="/account">"Change password"</menus.MenuLink>
-    <menus.MenuItem on.click={Server.sign_out("/")}>"Sign out"</menus.MenuItem>
+    <menus.MenuItem on.click={sign_out()}>"Sign out"</menus.MenuItem>
   </menus.Menu>
 }
 

@@ -1,4 +1,4 @@
-// Signing in and joining. Either one loads the page afresh, at the same address.
+// Signing in, joining and signing out. The first two load the page afresh, at the same address.
 import calls
 import router
 import ../../share/joining { anyone_may_join }
@@ -96,4 +96,19 @@ pub view SignInAgain() {
       <button class="end" on.click={Nav.reload()}>"Continue as a visitor"</button>
     </div>
   </dialog>
+}
+
+// Staff may share a computer, so an unsaved example doesn't stay on it once they've signed out.
+// `erase_unsent_at_sign_out` won't do, since it also erases one when a session merely ends.
+pub fn sign_out() {
+  erase_drafts()
+  Server.sign_out("/")
+}
+
+// A sign-out waits for a save that's on its way, whose draft is stored again if that fails.
+task erase_drafts_again { await calls.at_sign_out(() => erase_drafts()) }
+
+// They're all that this page has in that area. `drafts.discard` would leave one that's being sent.
+fn erase_drafts() {
+  for key in Storage.keys(:unsent) { _ = Storage.set(:unsent, key, none) }
 }
