@@ -1,7 +1,7 @@
 # Notes
 
 ## Open questions
-None.
+- **Should Keep mine also put back the top rate, when a colleague has added a band and changed that rate?** Someone who hadn't touched the top rate gets the colleague's, as they always have. So their five bands may end at the rate that was meant for a sixth. The form and the set that's labelled "Mine" both show it before they choose.
 
 ## Rules that must always hold
 | Who | Sees | Changes |
@@ -28,6 +28,7 @@ None.
 15. The difference from the year before is exactly the gap between the two taxes that are shown, to the cent, and "more" or "less" is the right way round.
 16. The comparison with the year before never alters a working, or whether an example makes its point.
 17. On paper as on screen, a Total comes once, after all the amounts that add up to it.
+18. Keep mine never destroys a colleague's work without first saying so.
 
 ## Other rules
 - A tax year runs from 1 April to 31 March, New Zealand time. The guide opens at today's year if that's published, and otherwise at the nearest published one.
@@ -60,6 +61,7 @@ None.
 - On the year's rates page, staff also see who made each correction, and the wording and income that visitors read before and after it. Visitors are never sent those.
 - Corrections outlast their example, and stay with their tax year if it's withdrawn, or deleted and started again. Visitors see them only while it's published.
 - Rule 10 compares values, so something that was changed and then changed back counts as unchanged. Rule 12 doesn't: any entry that was added to a year's history since the person looked stops them, until they've looked again. An example's wording and incomes for each year count when it's published, unpublished or deleted. Saving a form compares only what the form edits, so it isn't refused because the year was withdrawn meanwhile, or the example was published or unpublished.
+- When two people change a draft's bands, the top rate is one choice and all the other figures are another. Each lists every limit and rate that Keep mine would replace, with both figures. With different numbers of bands it shows both sets whole, and with a mistake in the form just the colleague's. A part that only one of them changed is kept without a choice.
 - A published year prints the same for everyone, with no name, sign-in link or note of what was left out. A printed draft keeps its warnings.
 - A working's bands, its Total and its comparison are printed on one sheet if they fit on one. Otherwise they run on, with the Total after the last band. Nothing overlaps or is cut off.
 - The review opens at the newest year, and lists unpublished examples too.

@@ -64,6 +64,7 @@ Each rule in src/state.stet is checked on every change, and a change that breaks
 - All that the page shows, and accounts and signing in.
 - That each role's links lead somewhere, that a form saves to the year that it opened at, and that unsaved work isn't dropped without a question. A new form has to be added to the tables in src/year_scenes.tests and src/typing_scenes.tests.
 - That an unsaved example waits for its writer however their session ends, and that no other account is shown it. It isn't encrypted, so someone who looks in that browser's storage could read it meanwhile. test/device_storage.mjs looks there to see that signing out erases it.
+- That Keep mine first says what it would replace (18). src/clash_scenes.tests tries each pair of seven kinds of change to the bands, and the other forms' fields, which are in a table there.
 - That each rule in src/state.stet refuses a change that breaks it.
 - People acting at once. src/race_scenes.tests makes any three of eight changes to an existing year and example, in every order, and compares the server with a plain model. It also sends each three at once, where the server's own scheduling is only sampled, in about eight runs each. A ninth, setting one year's wording, is raced in src/correction_scenes.tests.
 - Each year's incomes, wording, corrections and the bands that it's compared with, against a plain model over long runs of random steps, in src/guide_model.tests. Other runs go through the page, which works out for itself when to ask for a reason, and read the Publish question.

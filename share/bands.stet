@@ -1,6 +1,6 @@
 // A year's income bands. Only the limits between them are entered, so there's no way to write down
 // a gap or an overlap. In code, bands are counted from 0.
-import ./figures { Income, Rate, dollars, max_income }
+import ./figures { Income, Rate, dollars, max_income, percent }
 
 pub const max_bands = 12
 
@@ -50,6 +50,8 @@ pub fn Scale.range_text(self, band: Int) -> Text {
   first = dollars(@first_dollar(band))
   if band == @top_band() { "{first} and over" } else { "{first} to {dollars(@last_dollar(band))}" }
 }
+
+pub fn Scale.band_text(self, band: Int) -> Text { "{@range_text(band)} at {percent(@rate(band))}" }
 
 // What it means for the nth dollar of an income to fall in a band: it's over the limit below, and
 // isn't over the band's own. Claims use this, and the code doesn't.

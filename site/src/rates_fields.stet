@@ -13,7 +13,10 @@ pub view RatesFields(edit rates: Draft<Rates>) {
       <span>"Up to"</span>
       <span>"Rate"</span>
     </div>
-    for band in 0..=@rates.scale.lower.size { <BandRow scale={edit @rates.scale} band={band}/> }
+    for band in 0..@rates.scale.lower.size { <BandRow scale={edit @rates.scale} band={band}/> }
+
+    // Outside the loop, its field stays when a band comes or goes, and so does a question about it.
+    <BandRow scale={edit @rates.scale} band={@rates.scale.lower.size}/>
     <div>
       <button
         type="button"

@@ -1,7 +1,6 @@
 // What has been done to a year, with the newest first.
 import widgets/relative_time { RelativeTime }
 import ../../share/bands { Rates }
-import ../../share/figures { percent }
 import ../../src/history { Action, Entry }
 
 table wording(action: Action) -> Str {
@@ -39,10 +38,7 @@ view Changes(before: List<Text>, after: List<Text>) {
 
 fn described(rates: Rates) -> List<Text> {
   scale = rates.scale
-  var lines = List.filled_by(
-    scale.band_count(),
-    band => "{scale.range_text(band)} at {percent(scale.rate(band))}",
-  )
+  var lines = List.filled_by(scale.band_count(), band => scale.band_text(band))
   if not rates.source.is_blank() { lines.push("Source: {rates.source}") }
   lines
 }

@@ -8,6 +8,7 @@ import ../../share/tax_year { TaxYear }
 import ../../src/review { Report }
 import ../../src/unread { Unread }
 import ../../src/years { Year }
+import ./band_clashes { BandClashes }
 import ./band_views { BandList }
 import ./correction_lists { CorrectionEntries }
 import ./impact { Impact, misses_under }
@@ -177,6 +178,7 @@ view DraftEditor(year: Year, report: Report?, on.publish, on.delete) {
     }
   >
     <RatesFields rates={edit @draft}/>
+    <BandClashes theirs={year.rates.scale} mine={@draft.scale.value()}/>
     <div class="row">
       <button class.primary={not @is_saved}>"Save draft"</button>
       // Publishing sends out what's saved, so it waits until that's what the form shows.
