@@ -171,6 +171,18 @@ fn Model.to_check(self, year: Year) -> List<Cell> {
   })
 }
 
+// The incomes and the wordings that deleting a draft would erase, by example number.
+fn Model.loss(self, year: Year) -> (Map<Int, Income>, Map<Int, Words>) {
+  var incomes = Map<Int, Income>(), words = Map<Int, Words>()
+  for cell in @cells.filter(it => it.year == year) {
+    example = @examples[cell.person]
+    if cell.income != example.usual { incomes[example.number] = cell.income }
+    if cell.words != example.words { words[example.number] = cell.words }
+  }
+
+  (incomes, words)
+}
+
 // `told` is what the writer has to be asked about.
 data Outcome { is_accepted: Bool, told: Map<Int, Effect> = Map() }
 
@@ -537,5 +549,44 @@ test "whatever staff have done, the Publish question lists just the examples tha
     }
 
     expect listed > 0
+  })
+}
+
+fn count_in(tab: BrowserTab, what: Str) -> Int {
+  if tab.has_text(css("dialog"), "2 examples' {what}s will be lost") { return 2 }
+  if tab.has_text(css("dialog"), "1 example's {what} will be lost") { 1 } else { 0 }
+}
+
+test "whatever writers do while the question is open, a draft is deleted just if it loses the same" {
+  set_time_limit(5m)
+  play(() => {
+    (tama, wiri) = budget_office()
+    var model = opening_model(), rng = random.new(each(301..=304)), outcomes = Set<Bool>()
+    for _ in 0..200 {
+      step = draw(edit rng, model)
+      take_step(tama, wiri, edit model, step)
+      year = Year.all[rng.below(Year.all.size)]
+      if model.years.get(year) != false or rng.below(3) > 0 { continue }
+
+      (tab, told) = (tama.open_tab("/years/{year.number}"), model.loss(year))
+      tab.click("Delete draft")
+      expect (count_in(tab, "income"), count_in(tab, "wording")) == (told.0.size, told.1.size)
+      for _ in 0..4 {
+        meanwhile = draw(edit rng, model)
+        if meanwhile is :advance(_) | :delete(_) | :restart { continue }
+        take_step(tama, wiri, edit model, meanwhile)
+      }
+
+      if rng.below(2) == 0 { wait(3s) }
+      tab.click("Delete")
+      is_deleted = not tama.send(Server.years.list()).any(it => it.year == year.number)
+      expect is_deleted == (model.loss(year) == told)
+      if is_deleted { _ = model.apply(:delete(year)) }
+      compare(wiri, model)
+      _ = outcomes.add(is_deleted)
+      tab.close()
+    }
+
+    expect outcomes.size == 2
   })
 }
