@@ -28,7 +28,7 @@
 15. The difference from the year before is exactly the gap between the two taxes that are shown, to the cent, and "more" or "less" is the right way round.
 16. The comparison with the year before never alters a working, or whether an example makes its point.
 17. On paper as on screen, a Total comes once, after all the amounts that add up to it.
-18. Keep mine never destroys a colleague's work without first saying so.
+18. Neither Keep mine nor deleting a draft destroys a colleague's work without first saying so.
 
 ## Other rules
 - A tax year runs from 1 April to 31 March, New Zealand time. The guide opens at today's year if that's published, and otherwise at the nearest published one.
@@ -51,7 +51,7 @@
 - Choosing the usual income for a fixed year fixes it at that amount. Any other year then follows the usual income again.
 - A new year takes over the incomes that were chosen in place of the usual one for the latest published year before it. It never takes those that are merely fixed, or those of a draft. It keeps them if that year is later withdrawn, since they have already been public.
 - While another year is a draft or withdrawn, the Publish question lists each example that will be shown with a usual income or wording that visitors can't read for it in any year that's published now. It gives the example's income and wording there, names those other years, and asks staff to check that nothing gives them away. It follows a writer's changes while it's open. An income or wording that equals the usual one counts, even if it's fixed or chosen.
-- Rates have to go out on the day, so technical staff are never stopped by a writer's income, wording or correction, or by an example that misses its point.
+- Rates have to go out on the day, so publishing or withdrawing a year is never stopped by a writer's income, wording or correction, or by an example that misses its point.
 - A new example is unpublished. Any writer can change any example. An example's number is never used again.
 - A writer's change is a correction if it alters whether an example is shown in a year that's published now, or the wording or income that's shown there, even by a space. Each such year gets one correction. Any other change needs no reason and adds none, and a withdrawn year counts as a draft.
 - Before a correction the page names each year, and any income that will be shown there. It needs a reason that isn't blank, of up to 300 characters. It's refused if those years or incomes have changed since, and what was typed is kept.
@@ -66,7 +66,7 @@
 - A working's bands, its Total and its comparison are printed on one sheet if they fit on one. Otherwise they run on, with the Total after the last band. Nothing overlaps or is cut off.
 - The review opens at the newest year, and lists unpublished examples too.
 - A form stays with the tax year that it opened at, even if a colleague starts or deletes a year.
-- Deleting a draft says how many examples have an income there that differs from their usual one, and how many have such a wording, and that those will be lost. That includes examples which the year is outside. If the year is started again, it's a new one, with nothing fixed.
+- Deleting a draft says how many examples have an income there that differs from their usual one, and how many have such a wording, and that those will be lost. That includes examples which the year is outside. If any of those incomes or wordings has come, gone or changed since the question opened, nothing is deleted, even if the counts are the same. The page says why, and asking again gives the new counts. If the year is started again, it's a new one, with nothing fixed.
 - A deleted year's history and corrections are linked from the list of rates.
 - The editor warns of a number in the wording that has a dollar sign or a unit, or is over four characters long. Placeholders aren't filled in a title.
 - Nobody joins without an admin's invitation, and admins are trusted with those. An admin isn't one of the technical staff or a writer.

@@ -38,7 +38,8 @@ An example has a *usual* income and wording, and a writer can *choose* others fo
 - **Publishing (7).** A year is published with exactly its draft's rates and incomes. Its rates can't change while it's published, and withdrawing it keeps both.
 - **Fixed examples (11).** Publishing a year or an example, or moving an example's first or last year, fixes it in just the published years that it's then published in. It stays fixed until the year or the example is deleted. Its income there changes only when a writer sets that one income.
 - **Fixed and chosen wording (11).** Saving an example leaves these alone, except in a fixed year that the writer ticks. The new wording has to make its point there.
-- **Colleagues (10, 12).** A save, a publishing, a withdrawal or a deletion is refused unless what it acts on is still as the person saw it. If it is, and the step is allowed, it does what they asked. Publishing, withdrawing or deleting a year is refused even after a change that was undone. But only the year's rates and status count, so a draft can be published or deleted with a writer's income or wording that technical staff haven't seen.
+- **Colleagues (10, 12).** A save, a publishing, a withdrawal or a deletion is refused unless what it acts on is still as the person saw it. If it is, and the step is allowed, it does what they asked. Publishing, withdrawing or deleting a year is refused even after a change that was undone. A writer's change never stops a year from being published or withdrawn, so a draft can go out with an income or wording that technical staff haven't seen.
+- **Deleting a draft (18).** It's refused unless the page sends back just what would be lost: each income there that differs from the usual one, and a hash of each such wording. That the question counts those, and that different wordings have different hashes, are only tested.
 - **Deleting.** A deleted example leaves no income or wording in any year, and its number is never used again. A deleted year leaves no wording.
 
 **The record**
@@ -67,7 +68,7 @@ Each rule in src/state.stet is checked on every change, and a change that breaks
 - That Keep mine first says what it would replace (18). src/clash_scenes.tests tries each pair of seven kinds of change to the bands, and the other forms' fields, which are in a table there.
 - That each rule in src/state.stet refuses a change that breaks it.
 - People acting at once. src/race_scenes.tests makes any three of eight changes to an existing year and example, in every order, and compares the server with a plain model. It also sends each three at once, where the server's own scheduling is only sampled, in about eight runs each. A ninth, setting one year's wording, is raced in src/correction_scenes.tests.
-- Each year's incomes, wording, corrections and the bands that it's compared with, against a plain model over long runs of random steps, in src/guide_model.tests. Other runs go through the page, which works out for itself when to ask for a reason, and read the Publish question.
+- Each year's incomes, wording, corrections and the bands that it's compared with, against a plain model over long runs of random steps, in src/guide_model.tests. Other runs go through the page, which works out for itself when to ask for a reason, and through the questions on publishing and deleting a year.
 - That no route tells a visitor of an example that has only been in drafts, or who made a correction and what it replaced. Those are in src/access.tests.
 - That a published year prints the same for everyone, and that the comparison fits a phone. Those tests need Chromium.
 - That a printed Total comes once, after all of its bands and on their sheet if they fit, and that no text overlaps or is lost (17). test/printed_sheets.mjs prints each screen that has a working on 60 sizes of paper, and reads the PDFs back. It only tries Chromium, and a new screen has to be added to it. An editor's own fields may still cut off a long text on paper, though its preview doesn't.

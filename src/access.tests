@@ -14,7 +14,7 @@ import ./incomes { open_office, seen_placement, set_income }
 import ./main { play }
 import ./people { invited }
 import ./wording_scenes { set_title_in, set_version, version_in }
-import ./years { change_of, draft_year, publish_year, seen_year }
+import ./years { change_of, delete_year, draft_year, publish_year, seen_year }
 import ./guide
 import ./corrections
 
@@ -180,7 +180,7 @@ fn use_years(technical: TestClient, first: Int) {
 
 fn remove_year(technical: TestClient, year: Int) {
   technical.send(Server.years.withdraw(seen_year(technical, year)))
-  technical.send(Server.years.delete(seen_year(technical, year)))
+  delete_year(technical, year)
 }
 
 fn use_examples(writer: TestClient, year: Int) {

@@ -9,7 +9,7 @@ import ./examples { Details, details_of, notice_of, publish_example }
 import ./incomes { seen_placement }
 import ./main { play }
 import ./people { invited }
-import ./years { change_of, draft_year, publish_year, seen_year }
+import ./years { change_of, delete_year, draft_year, publish_year, seen_year }
 import ./corrections
 import ./guide
 
@@ -310,7 +310,7 @@ test "a draft's line follows the year before with no correction, and goes if tha
     expect totals_and_lines(tab)
       == ["$8,735.50", "At 2026–27 rates, the tax on this income would be the same."]
 
-    tama.send(Server.years.delete(seen_year(tama, 2027)))
+    delete_year(tama, 2027)
     wait(15s)
     expect totals_and_lines(tab) == ["$8,735.50"]
     tama.send(Server.years.publish(seen_year(tama, 2028)))

@@ -13,7 +13,7 @@ import ./main { play }
 import ./people { invited }
 import ./span_scenes { last_year, new_band_office, totals_in }
 import ./wording_scenes { sent_to_visitors, set_title, set_title_in, version_in }
-import ./years { publish_year, seen_year }
+import ./years { delete_year, publish_year, seen_year }
 import ./corrections
 import ./guide
 import ./wordings
@@ -49,7 +49,7 @@ test "a year that's published again says so, even if it was deleted and started 
 
     withdraw(tama, 2027)
     expect not sent_to_visitors().any(reply => reply.contains("reissued"))
-    tama.send(Server.years.delete(seen_year(tama, 2027)))
+    delete_year(tama, 2027)
     tab.visit("/years/2027/history")
     expect tab.texts(css(".corrections .maker")) == ["Made by tama"]
 
@@ -63,7 +63,7 @@ test "a year that's published again says so, even if it was deleted and started 
 test "a draft that was deleted unpublished has no correction when it's first published" {
   play(() => {
     (tama, _) = new_band_office()
-    tama.send(Server.years.delete(seen_year(tama, 2028)))
+    delete_year(tama, 2028)
     publish_year(tama, 2028, new_scale())
     expect corrections_in(2028).is_empty()
   })

@@ -17,7 +17,7 @@ import ./main { play }
 import ./publishing_scenes { asked_to_publish }
 import ./span_scenes { first_year, last_year }
 import ./wording_scenes { version_in }
-import ./years { draft_year, seen_year }
+import ./years { delete_year, draft_year, seen_year }
 import ./guide
 import ./wordings
 
@@ -325,9 +325,7 @@ fn begin(tama: TestClient, wiri: TestClient, model: Model, step: Step) -> Int? {
       some(false) => tama.send(Server.years.publish(seen_year(tama, year.number)))
       some(true) => tama.send(Server.years.withdraw(seen_year(tama, year.number)))
     }
-    :delete(year) => if model.years.get(year) == false {
-      tama.send(Server.years.delete(seen_year(tama, year.number)))
-    }
+    :delete(year) => if model.years.get(year) == false { delete_year(tama, year.number) }
     :toggle(person) if not model.examples.has(person) =>
       _ = wiri.send(Server.examples.add(details_of("Aroha", :reaches, :third, 55_000)))
     :toggle(person) | :forget(person) | :save(person, _) =>
@@ -572,8 +570,14 @@ test "whatever writers do while the question is open, a draft is deleted just if
       tab.click("Delete draft")
       expect (count_in(tab, "income"), count_in(tab, "wording")) == (told.0.size, told.1.size)
       for _ in 0..4 {
-        meanwhile = draw(edit rng, model)
-        if meanwhile is :advance(_) | :delete(_) | :restart { continue }
+        // Aiming at this year makes a refusal likelier.
+        meanwhile: Step = match draw(edit rng, model) {
+          :advance(_) | :delete(_) | :restart => continue
+          :choose(_, person, amount) => :choose(year, person, amount)
+          :word(_, person, words, amount) => :word(year, person, words, amount)
+          other => other
+        }
+
         take_step(tama, wiri, edit model, meanwhile)
       }
 

@@ -5,6 +5,7 @@ import ./examples
 import ./guide
 import ./history
 import ./incomes
+import ./losses
 import ./review
 import ./roles { Role }
 import ./state { State }
@@ -97,6 +98,7 @@ pub type Question =
   | review_of(Int?)
   | miss_counts
   | unread_in(Int)
+  | loss_of(Int)
 
 fn ask_staff_query(db: State, user: User, asked: Question) {
   match asked {
@@ -113,6 +115,7 @@ fn ask_staff_query(db: State, user: User, asked: Question) {
     :review_of(year) => _ = review.for_year(user, db, year)
     :miss_counts => _ = review.miss_counts(user, db)
     :unread_in(year) => _ = unread.in_year(user, db, year)
+    :loss_of(year) => _ = losses.of_year(user, db, year)
   }
 }
 

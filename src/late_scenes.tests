@@ -6,8 +6,9 @@ import ./fixing_scenes { budget_office, budget_scale }
 import ./incomes { set_income }
 import ./main { play }
 import ./people { invited }
-import ./years { change_of, draft_year, seen_year }
+import ./years { change_of, delete_year, draft_year, seen_year }
 import ./history
+import ./losses
 
 with scenarios, test_tabs
 
@@ -32,7 +33,7 @@ fn flip(technical: TestClient, year: Int, what: Flip) {
   match (what, saved.is_draft) {
     (:status, true) => technical.send(Server.years.publish(seen))
     (:status, false) => technical.send(Server.years.withdraw(seen))
-    (:existence, true) => technical.send(Server.years.delete(seen))
+    (:existence, true) => delete_year(technical, year)
     (:rates, true) => {
       other = if saved.rates.scale == new_scale() { budget_scale() } else { new_scale() }
       _ = technical.send(Server.years.save(year, change_of(saved.rates.scale, other)))
@@ -52,12 +53,13 @@ test "after any run of up to four actions, a decision is accepted just if none w
     decision = Decision.all[each(0..Decision.all.size)]
     (seen, size_seen) = (seen_year(tama, decision.year), history_size(tama, decision.year))
     set_income(wiri, 1, decision.year, 60_000)
+    loss = tama.send(Server.losses.of_year(decision.year))
     for _ in 0..each(0..=4) { flip(mei, decision.year, Flip.all[each(0..Flip.all.size)]) }
 
     size = history_size(tama, decision.year)
     reply = match decision {
       :publish => tama.post_call(Server.years.publish(seen))
-      :delete => tama.post_call(Server.years.delete(seen))
+      :delete => tama.post_call(Server.years.delete(seen, loss))
       :withdraw => tama.post_call(Server.years.withdraw(seen))
     }
 

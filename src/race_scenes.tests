@@ -49,7 +49,8 @@ fn Model.accepts(edit self, saw: Model, who: Int, move: Move) -> Bool {
   same_income = @year?.mended_by == saw.year?.mended_by
   is_accepted = match move {
     :save_rates => @year?.version == saw.year?.version and @year?.is_draft == true
-    :publish | :delete_year => @history == saw.history and @year?.is_draft == true
+    :publish => @history == saw.history and @year?.is_draft == true
+    :delete_year => @history == saw.history and @year?.is_draft == true and same_income
     :withdraw => @history == saw.history and @year?.is_draft == false
     :save_example => @example?.version == saw.example?.version
     :unpublish_example | :delete_example =>

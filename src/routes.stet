@@ -8,6 +8,7 @@ import ./examples
 import ./guide
 import ./history
 import ./incomes
+import ./losses
 import ./people
 import ./reset
 import ./review
@@ -31,6 +32,7 @@ pub fn add(edit router: backend.Router) {
   guide.add_routes(edit router)
   history.add_routes(edit router)
   incomes.add_routes(edit router)
+  losses.add_routes(edit router)
   people.add_routes(edit router)
   reset.add_routes(edit router)
   review.add_routes(edit router)

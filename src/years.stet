@@ -10,6 +10,7 @@ import ./corrections
 import ./facts
 import ./fixing
 import ./history
+import ./losses { Loss }
 import ./state { Edition, State, office }
 
 // `revision` is the number of entries in its history, so it shows a change that has been undone.
@@ -158,14 +159,31 @@ export mutation withdraw(user: User, edit db: State, edit tx: Tx, seen: Seen<Yea
   history.record(edit db, edit tx, year, :withdrew, edition.rates)
 }
 
-export mutation delete(user: User, edit db: State, edit tx: Tx, seen: Seen<Year>) {
-  claim succeeds == (is_up_to_date(old db, user, seen.value) and seen.value.is_draft)
+// `told` is what the user was warned would be lost. Deleting is never urgent, so it's the one thing
+// here that a writer's change can stop.
+export mutation delete(
+  user: User,
+  edit db: State,
+  edit tx: Tx,
+  seen: Seen<Year>,
+  told: Loss = Loss {},
+) {
+  claim succeeds
+    == (is_up_to_date(old db, user, seen.value)
+      and seen.value.is_draft
+      and losses.is_loss_of(old db, seen.value.year, told))
   claim if succeeds { facts.edition(db, seen.value.year) is none }
   claim facts.only_year_changed(old db, db, seen.value.year)
 
   (year, edition) = to_decide_on(db, user, seen)
   if db.published.has(year) {
     fail calls.invalid("Withdraw this year before you delete it.")
+  }
+
+  if losses.of_year(user, db, year) != told {
+    fail calls.invalid(
+      "Nothing was deleted, because a writer has changed the incomes or wording that would be lost. Press Delete draft again to see what that is now."
+    )
   }
 
   db.drafts.remove(year)

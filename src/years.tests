@@ -23,6 +23,12 @@ pub fn publish_year(technical: TestClient, year: TaxYear, scale: Scale) {
   technical.send(Server.years.publish(seen_year(technical, year)))
 }
 
+// Whatever would be lost, they've been told.
+pub fn delete_year(technical: TestClient, year: TaxYear) {
+  loss = technical.send(Server.losses.of_year(year))
+  technical.send(Server.years.delete(seen_year(technical, year), loss))
+}
+
 pub fn change_of(was: Scale, now: Scale) -> Edit<Rates> {
   Edit.of(Rates { scale: was }, Rates { scale: now })
 }

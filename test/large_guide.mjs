@@ -90,4 +90,16 @@ await withServer(async ({ writer, technical }) => {
   });
   assert.deepEqual(await ownIncomes(writer, 1), Array(yearCount).fill(undefined));
   assert.deepEqual(await ownIncomes(writer, 2), Array(yearCount).fill(999_999_999));
+
+  // With two drafts, the Publish question lists every example whose usual wording no year has.
+  // Deleting a withdrawn year loses the income and wording of almost all of them.
+  await decide("withdraw");
+  await call(technical, "years/start", { year: 2000 + yearCount, rates: guide.rates });
+  const unread = await call(technical, "unread/in_year", { year: 2000 + yearCount });
+  assert.deepEqual([unread.other_drafts, unread.entries.length], [[2000], exampleCount - 2]);
+  for (const [year, wordings] of [[2000 + yearCount, 0], [2000, exampleCount - 2]]) {
+    const told = await call(technical, "losses/of_year", { year });
+    assert.deepEqual([told.incomes.length, told.wordings.length], [exampleCount - 1, wordings]);
+    await call(technical, "years/delete", { seen: await call(technical, "years/one", { year }), told });
+  }
 });

@@ -5,6 +5,7 @@ import router
 import widgets/dialog
 import widgets/toasts
 import ../../share/tax_year { TaxYear }
+import ../../src/losses { Loss }
 import ../../src/review { Report }
 import ../../src/unread { Unread }
 import ../../src/years { Year }
@@ -96,13 +97,14 @@ view YearRates(year: Year, report: Report?, unread: Unread, may_change: Bool) {
   }
 
   fn delete() {
+    loss = await Server.losses.of_year(year.year)
     if await dialog.confirm(
       "Delete the draft for {@label}?",
-      deleting_warning(report),
+      deleting_warning(loss),
       accept: "Delete",
       is_destructive: true,
     ) {
-      await Server.years.delete(@decision.seen)
+      await Server.years.delete(@decision.seen, loss)
       router.replace("/years")
     }
   }
@@ -144,12 +146,8 @@ view FixedRates(year: Year, may_withdraw: Bool, on.withdraw) {
   </div>
 }
 
-fn deleting_warning(found: Report?) -> Text {
-  report = found else return ""
-  items = report.misses + report.fits + report.absent
-  incomes = items.count(item => item.placement.income != item.placement.usual_income)
-  wordings = items.count(item => not item.is_usual_wording)
-  "{loss_of(incomes, "income")} {loss_of(wordings, "wording")}".trim()
+fn deleting_warning(loss: Loss) -> Text {
+  "{loss_of(loss.incomes.size, "income")} {loss_of(loss.wordings.size, "wording")}".trim()
 }
 
 fn loss_of(count: Int, what: Str) -> Text {
