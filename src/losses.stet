@@ -21,7 +21,16 @@ export query of_year(user: User, db: State, year: Int) -> Loss {
   examples = access.examples(db, user)
   edition = access.edition(db, user, year)
   var loss = Loss {}
-  for (number, example) in examples {
+  for done, (number, example) in examples {
+    invariant every other: Int {
+      if any (listed, _) in examples[..done] { listed == other } {
+        loss.incomes.get(other) == lost_income(db, year, other)
+          and loss.wordings.get(other) == lost_wording(db, year, other)
+      } else {
+        not loss.incomes.has(other) and not loss.wordings.has(other)
+      }
+    }
+
     if edition.own_income(number) is some(own) and own != example.usual_income {
       loss.incomes[number] = own
     }
