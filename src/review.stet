@@ -8,13 +8,7 @@ import ./state { Edition, Example, State }
 import ./wordings
 
 // One example in one year, with that year's wording.
-pub data Item {
-  key number: Int,
-  wording: Wording,
-  is_usual_wording: Bool,
-  is_published: Bool,
-  placement: Placement,
-}
+pub data Item { key number: Int, wording: Wording, is_published: Bool, placement: Placement }
 
 // `absent` has the examples whose first and last years leave this one out.
 pub data Report {
@@ -100,7 +94,6 @@ fn report(db: State, user: User, year: Int) -> Report {
     Item {
       number,
       wording,
-      is_usual_wording: wording == example.wording,
       is_published: example.is_published,
       placement: place(db, user, number, example, year, edition),
     }
@@ -135,7 +128,6 @@ spec fn items_due(db: State, year: Int, edition: Edition) -> List<Item> {
   db.examples.entries().map(((number, example)) => Item {
     number,
     wording: facts.wording_in(db, year, number, example),
-    is_usual_wording: facts.wording_in(db, year, number, example) == example.wording,
     is_published: example.is_published,
     placement: placement_due(db, number, example, year, edition),
   })
