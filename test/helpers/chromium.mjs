@@ -17,13 +17,13 @@ if (!program) {
 export async function withChromium(work) {
   const profile = mkdtempSync(join(tmpdir(), "chromium-"));
   const flags = ["--headless", "--remote-debugging-pipe", "--disable-background-networking", `--user-data-dir=${profile}`];
-  if (process.env.STET_NO_BROWSER_SANDBOX) flags.push("--no-sandbox");
+  if (process.env.STET_NO_BROWSER_SANDBOX) flags.push("--no-sandbox"); // as for Stet's own tests
   const browser = spawn(program, flags, { stdio: ["ignore", "ignore", "ignore", "pipe", "pipe"], timeout: 300_000 });
   const [send, ended] = [connect(browser.stdio[3], browser.stdio[4]), once(browser, "exit")];
   try {
     await work(() => openTab(send));
   } finally {
-    send("Browser.close");
+    send("Browser.close").catch(() => {}); // It may end before it replies.
     await ended;
     rmSync(profile, { recursive: true, maxRetries: 10 });
   }
@@ -38,6 +38,8 @@ function connect(requests, replies) {
     unread = messages.pop();
     for (const reply of messages.map(message => JSON.parse(message))) waiting.get(reply.id)?.(reply);
   });
+
+  replies.on("close", () => waiting.forEach(settle => settle({ error: { message: "Chromium has ended" } })));
 
   return (method, params = {}, sessionId) =>
     new Promise((resolve, reject) => {
