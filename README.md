@@ -83,7 +83,7 @@ Each rule in src/state.stet is checked on every change, and a change that breaks
 Nor does anything stop a writer from choosing a draft's figure for a published year, or giving one away in a reason.
 
 ## Ready-made parts
-The lists of examples, years and people use extra/data_table. A working is a plain table, since it has a fixed order and a row of totals, and has to stay in columns on a phone. The rates form doesn't use data_table's grid, since a year's bands are checked and saved together. The history doesn't use extra/diff_view, which is made for files and documents, where this has a few lines in a narrow column. Nor does a correction, whose two versions are short prose and are shown whole, side by side. The question before one is a widgets/dialog with a form, since `dialog.confirm` has no field for a reason. The Publish question is one too, since `dialog.confirm` has no list, and can't change while it's open.
+The lists of examples, years and people use extra/data_table. A working is a plain table, since it has a fixed order and a row of totals, and has to stay in columns on a phone. The rates form doesn't use data_table's grid, since a year's bands are checked and saved together. The history doesn't use extra/diff_view, which is made for files and documents, where this has a few lines in a narrow column. Nor does a correction, whose two versions are short prose and are shown whole, side by side, or the choice between two people's bands, which has to be in plain words. The question before a correction is a widgets/dialog with a form, since `dialog.confirm` has no field for a reason. The Publish question is one too, since `dialog.confirm` has no list, and can't change while it's open.
 
 ## Putting it online
 Stet's pages are experimental, and `stet doc KNOWN.pages` lists their known bugs.
