@@ -1,8 +1,5 @@
 # Notes
 
-## Open questions
-- **Should Keep mine also put back the top rate, when a colleague has added a band and changed that rate?** Someone who hadn't touched the top rate gets the colleague's, as they always have. So their five bands may end at the rate that was meant for a sixth. The form and the set that's labelled "Mine" both show it before they choose.
-
 ## Rules that must always hold
 | Who | Sees | Changes |
 |-|-|-|

@@ -13,7 +13,9 @@ That needs Node 22.15 or later. Sign in, and under People invite one of the tech
 
 Admins are trusted with invitations. One can invite a second address of their own, under any name, as technical staff or a writer, and so change rates and examples. The history then shows that name, and not theirs.
 
-NOTES.md has the rules and the open questions. The arithmetic is in share/, the server in src/ and the page in site/. Start reading at share/bands.stet, src/state.stet and src/access.stet.
+Keep mine doesn't put back a top rate that only a colleague changed. If they also added a band, your five bands may end at the rate that they meant for a sixth. The form marks the changed rate, and the set that's labelled "Mine" shows it before you choose.
+
+NOTES.md has the rules. The arithmetic is in share/, the server in src/ and the page in site/. Start reading at share/bands.stet, src/state.stet and src/access.stet.
 
 ## What's proved
 `stet prove` shows the following about the arithmetic and the server. The numbers are those of the rules in NOTES.md.
