@@ -1,4 +1,4 @@
-// New Zealand's own scales, for every test to use.
+// Scales for every test to use. The first three are New Zealand's own.
 
 pub fn scale_of(lower: [(Limit, Rate)], top_rate: Rate) -> Scale {
   Scale { lower: lower.map(((up_to, rate)) => Band { up_to, rate }), top_rate }
@@ -23,6 +23,21 @@ pub fn blended_scale() -> Scale {
 // In force from 1 April 2025.
 pub fn new_scale() -> Scale {
   scale_of([(15_600, 10.5), (53_500, 17.5), (78_100, 30), (180_000, 33)], 39)
+}
+
+// The new scale, with every limit raised.
+pub fn budget_scale() -> Scale {
+  scale_of([(17_000, 10.5), (58_000, 17.5), (85_000, 30), (190_000, 33)], 39)
+}
+
+// The new scale, with another second band.
+pub fn six_bands() -> Scale {
+  scale_of([(15_600, 10.5), (30_000, 15), (53_500, 17.5), (78_100, 30), (180_000, 33)], 39)
+}
+
+// The new scale, with a third rate of 31%.
+pub fn dearer_scale() -> Scale {
+  scale_of([(15_600, 10.5), (53_500, 17.5), (78_100, 31), (180_000, 33)], 39)
 }
 
 // Makes a scale from generated widths and rates.

@@ -6,17 +6,21 @@ import ../share/bands { Rates, new_scale, old_scale }
 import ../share/purpose { Aim }
 import ../share/tax_year { Span, TaxYear }
 import ../share/wording { Prose, Version, Wording }
-import ./account { joined, signed_in }
-import ./examples {
-  Details, delete_example, details_of, notice_of, publish_example, seen_example, set_published,
-}
-import ./incomes { open_office, seen_placement, set_income }
-import ./main { play }
-import ./people { invited }
-import ./wording_scenes { set_title_in, set_version, version_in }
-import ./years { change_of, delete_year, draft_year, publish_year, seen_year }
-import ./guide
+import ./account { joined }
 import ./corrections
+import ./examples { Details }
+import ./guide
+import ./incomes
+import ./main { play }
+import ./people
+import ./years
+import ./helpers/accounts { invited, signed_in }
+import ./helpers/example_calls {
+  delete_example, details_of, notice_of, publish_example, seen_example, seen_placement, set_income,
+  set_published, set_title_in, set_version, version_in,
+}
+import ./helpers/offices { open_office }
+import ./helpers/year_calls { change_of, delete_year, draft_year, publish_year, seen_year }
 
 // This fails if a user can see or change what's another's, or use what's only for staff. It finds
 // each export by itself, so keep it when you replace the example. If the app is meant to share

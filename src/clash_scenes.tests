@@ -2,12 +2,13 @@
 // replaces.
 import test_tabs { BrowserTab, css }
 import server/scenarios { TestClient, wait }
-import ../share/bands { Band, Scale, scale_of }
+import ../share/bands { Band, Scale, dearer_scale, scale_of }
 import ../share/figures { dollars, percent }
-import ./comparison_scenes { dearer_scale, four_year_office }
 import ./main { play }
-import ./people { invited }
-import ./years { change_of, draft_year }
+import ./years
+import ./helpers/accounts { invited }
+import ./helpers/offices { four_year_office }
+import ./helpers/year_calls { change_of, draft_year }
 
 with scenarios, test_tabs
 

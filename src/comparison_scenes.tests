@@ -2,35 +2,21 @@
 import tasks
 import test_tabs { BrowserTab, css, open_tab }
 import server/scenarios { TestClient, anonymous, kill, start, wait }
-import ../share/bands { Scale, blended_scale, new_scale, scale_of }
-import ../share/tax_year { Span }
-import ./correction_scenes { corrections_in, give_reason, withdraw }
-import ./examples { Details, details_of, notice_of, publish_example }
-import ./incomes { seen_placement }
-import ./main { play }
-import ./people { invited }
-import ./years { change_of, delete_year, draft_year, publish_year, seen_year }
+import ../share/bands { blended_scale, dearer_scale, new_scale }
 import ./corrections
 import ./guide
+import ./incomes
+import ./main { play }
+import ./years
+import ./helpers/accounts { invited }
+import ./helpers/example_calls { notice_of, seen_placement }
+import ./helpers/offices { four_year_office }
+import ./helpers/screens { corrections_in, give_reason }
+import ./helpers/year_calls {
+  change_of, delete_year, draft_year, publish_year, seen_year, withdraw,
+}
 
 with scenarios, test_tabs
-
-pub fn dearer_scale() -> Scale {
-  scale_of([(15_600, 10.5), (53_500, 17.5), (78_100, 31), (180_000, 33)], 39)
-}
-
-// Priya is example 1 and Aroha is example 2. 2024–25 to 2026–27 are published, and 2027–28 is a
-// draft. Returns one of the technical staff and a writer.
-pub fn four_year_office() -> (TestClient, TestClient) {
-  ((tama, _), (wiri, _)) = (invited("tama", :technical), invited("wiri", :writer))
-  _ = publish_example(wiri, details_of("Priya", :reaches, :top, 185_000))
-  aroha = Details { ..details_of("Aroha", :reaches, :third, 55_000), span: Span { first: 2026 } }
-  _ = publish_example(wiri, aroha)
-  publish_year(tama, 2025, blended_scale())
-  for year in [2026, 2027] { publish_year(tama, year, new_scale()) }
-  draft_year(tama, 2028, dearer_scale())
-  (tama, wiri)
-}
 
 // Each total, and then any line that's straight under it.
 fn totals_and_lines(tab: BrowserTab) -> List<Text> {

@@ -1,38 +1,27 @@
 // Correcting a published year in the open. A scene starts on 1 March 2027, in New Zealand too.
 import calls { Edit }
 import tasks
-import test_tabs { BrowserTab, css, open_tab }
-import server/scenarios { TestClient, anonymous, kill, start, wait }
+import test_tabs { css, open_tab }
+import server/scenarios { anonymous, kill, start, wait }
 import ../share/bands { new_scale }
 import ../share/correction { Effect, Notice }
-import ../share/tax_year { TaxYear }
 import ../share/wording { Version }
-import ./examples { delete_example, details_of, publish_example, seen_example, told_of }
-import ./incomes { set_income }
-import ./main { play }
-import ./people { invited }
-import ./span_scenes { last_year, new_band_office, totals_in }
-import ./wording_scenes { sent_to_visitors, set_title, set_title_in, version_in }
-import ./years { delete_year, publish_year, seen_year }
 import ./corrections
+import ./examples
 import ./guide
+import ./main { play }
 import ./wordings
+import ./years
+import ./helpers/accounts { invited }
+import ./helpers/example_calls {
+  delete_example, details_of, publish_example, seen_example, set_income, set_title, set_title_in,
+  told_of, version_in,
+}
+import ./helpers/offices { new_band_office }
+import ./helpers/screens { corrections_in, give_reason, last_year, sent_to_visitors, totals_in }
+import ./helpers/year_calls { delete_year, publish_year, seen_year, withdraw }
 
 with scenarios, test_tabs
-
-// Each line of the corrections that a visitor reads.
-pub fn corrections_in(year: Int) -> List<Text> {
-  open_tab("/?year={year}").texts(css(".corrections p"))
-}
-
-pub fn give_reason(tab: BrowserTab, reason: Str) {
-  tab.type("Reason", reason)
-  tab.click("Save correction")
-}
-
-pub fn withdraw(technical: TestClient, year: TaxYear) {
-  technical.send(Server.years.withdraw(seen_year(technical, year)))
-}
 
 test "a year that's published again says so, even if it was deleted and started afresh" {
   play(() => {

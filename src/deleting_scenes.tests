@@ -1,11 +1,11 @@
 // Deleting a draft erases no income or wording that its question didn't count.
 import test_tabs { BrowserTab, css }
 import server/scenarios { TestClient, wait }
-import ./comparison_scenes { four_year_office }
 import ./main { play }
-import ./publishing_scenes { asked_to_publish }
-import ./wording_scenes { set_version, version_in }
 import ./years
+import ./helpers/example_calls { set_version, version_in }
+import ./helpers/offices { four_year_office }
+import ./helpers/screens { asked_to_publish }
 
 with scenarios, test_tabs
 

@@ -4,14 +4,13 @@
 // published, and $56,000 was chosen for it in 2025.
 import server/scenarios { TestClient, anonymous, kill, start }
 import ../share/bands { new_scale }
-import ./examples { set_published }
-import ./fixing_scenes { set_usual }
-import ./main { play_on }
-import ./people { invited }
-import ./wording_scenes { set_title, title_in }
-import ./years { draft_year, seen_year }
 import ./guide
 import ./incomes
+import ./main { play_on }
+import ./years
+import ./helpers/accounts { invited }
+import ./helpers/example_calls { set_published, set_title, set_usual, title_in }
+import ./helpers/year_calls { draft_year, seen_year }
 
 with scenarios
 

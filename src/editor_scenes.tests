@@ -2,10 +2,11 @@
 import test_tabs { css, open_tab }
 import server/scenarios { wait }
 import ../share/wording { Placeholder }
-import ./incomes { open_office, set_income }
-import ./main { play }
-import ./people { invited }
 import ./examples
+import ./main { play }
+import ./helpers/accounts { invited }
+import ./helpers/example_calls { set_income }
+import ./helpers/offices { open_office }
 
 with scenarios, test_tabs
 

@@ -1,11 +1,12 @@
 // Writers at work, through the page.
 import test_tabs { css, open_tab }
 import server/scenarios { wait }
-import ./correction_scenes { give_reason }
-import ./examples { details_of }
-import ./incomes { open_office, set_income }
+import ./examples
 import ./main { play }
-import ./people { invited }
+import ./helpers/accounts { invited }
+import ./helpers/example_calls { details_of, set_income }
+import ./helpers/offices { open_office }
+import ./helpers/screens { give_reason }
 
 with scenarios, test_tabs
 

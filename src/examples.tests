@@ -1,79 +1,10 @@
 import tasks
-import server/scenarios { TestClient, anonymous, kill, start }
-import ../share/correction { Effect }
-import ../share/purpose { Aim, Purpose, Target }
-import ../share/wording { Title, Version }
+import server/scenarios { anonymous, kill, start }
 import ./main { play }
-import ./people { invited }
-import ./years { Year }
+import ./helpers/accounts { invited }
+import ./helpers/example_calls { aroha, publish_example, seen_example, told_of }
 
 with scenarios
-
-pub fn details_of(title: Title, aim: Aim, target: Target, income: Income) -> Details {
-  wording = Wording {
-    title,
-    purpose: Purpose { aim, target },
-    story: "In the [year] tax year, their taxable income is [income].",
-    lesson: "Only the [income in band] above [threshold] is taxed at [band rate].",
-  }
-
-  Details { wording, income }
-}
-
-// $50,000 is in the third band of the old scale, and the second of the new one.
-pub fn aroha() -> Details { details_of("Aroha's pay rise", :reaches, :third, 50_000) }
-
-pub fn seen_example(staff: TestClient, number: Int) -> Seen<Example> {
-  Seen.of(staff.send(Server.examples.one(number)))
-}
-
-// What a writer would send with a change that makes this of the example. It's none if no published
-// year would read differently.
-pub fn notice_of(staff: TestClient, number: Int, change: fn(edit Example)) -> Notice? {
-  was = staff.send(Server.examples.one(number))
-  var now = copy was, told = Map<Int, Effect>()
-  change(edit now)
-  for year in staff.send(Server.years.list()).filter(it => not it.is_draft) {
-    (before, after) = (read_in(was, year), read_in(now, year))
-    if before == after { continue }
-    told[year.year] = if after is some(version) { :shown(version.income) } else { :removed }
-  }
-
-  if told.is_empty() { none } else { Notice { told, reason: "A test" } }
-}
-
-fn read_in(example: Example, year: Year) -> Version? {
-  wording = example.own_wordings.get(year.year) else example.details.wording
-  income = example.own_incomes.get(year.year) else example.details.income
-  is_shown = example.is_published
-    and example.details.span.has(year.year)
-    and wording.purpose.is_met(year.rates.scale, income)
-  if is_shown { Version { wording, income } } else { none }
-}
-
-pub fn told_of(staff: TestClient, number: Int, is_published: Bool = true) -> Notice? {
-  notice_of(staff, number, it => { it.is_published = is_published })
-}
-
-pub fn set_published(writer: TestClient, number: Int, is_published: Bool) {
-  (seen, notice) = (seen_example(writer, number), told_of(writer, number, is_published))
-  if is_published {
-    writer.send(Server.examples.publish(seen, notice))
-  } else {
-    writer.send(Server.examples.unpublish(seen, notice))
-  }
-}
-
-pub fn delete_example(writer: TestClient, number: Int) {
-  writer.send(Server.examples.delete(seen_example(writer, number), told_of(writer, number, false)))
-}
-
-// Returns its number.
-pub fn publish_example(writer: TestClient, details: Details) -> Int {
-  number = writer.send(Server.examples.add(details))
-  set_published(writer, number, true)
-  number
-}
 
 test "an example starts unpublished, and its number is never used again" {
   play(() => {

@@ -4,34 +4,19 @@ import calls { Edit }
 import tasks
 import test_tabs { BrowserTab, css, open_tab }
 import server/scenarios { TestClient, wait }
-import ../share/bands { Scale, new_scale, scale_of }
-import ../share/figures { Income }
-import ./examples { Details, details_of, publish_example, seen_example, set_published, told_of }
-import ./incomes { set_income }
+import ../share/bands { budget_scale, new_scale, scale_of }
+import ./examples { Details }
+import ./incomes
 import ./main { play }
-import ./people { invited }
-import ./years { draft_year, publish_year, seen_year }
+import ./years
+import ./helpers/accounts { invited }
+import ./helpers/example_calls {
+  details_of, seen_example, set_income, set_published, set_usual, told_of,
+}
+import ./helpers/offices { budget_office }
+import ./helpers/year_calls { draft_year, publish_year, seen_year }
 
 with scenarios, test_tabs
-
-pub fn budget_scale() -> Scale {
-  scale_of([(17_000, 10.5), (58_000, 17.5), (85_000, 30), (190_000, 33)], 39)
-}
-
-// Aroha's $55,000 reaches the third band in 2026–27, which is published, but not in the draft for
-// 2027–28. Returns one of the technical staff and a writer.
-pub fn budget_office() -> (TestClient, TestClient) {
-  ((tama, _), (wiri, _)) = (invited("tama", :technical), invited("wiri", :writer))
-  publish_year(tama, 2027, new_scale())
-  draft_year(tama, 2028, budget_scale())
-  _ = publish_example(wiri, details_of("Aroha", :reaches, :third, 55_000))
-  (tama, wiri)
-}
-
-pub fn set_usual(writer: TestClient, number: Int, income: Income) {
-  was = writer.send(Server.examples.one(number)).details
-  _ = writer.send(Server.examples.save(number, Edit.of(was, Details { ..was, income })))
-}
 
 // The income and the tax of each example in the guide.
 fn totals(tab: BrowserTab) -> List<Text> { tab.texts(css("tfoot td")) }

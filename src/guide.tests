@@ -1,10 +1,12 @@
 import test_tabs { open_tab }
 import server/scenarios { TestClient, anonymous, kill, start, wait }
-import ./examples { aroha, set_published }
-import ./incomes { open_office, set_income }
+import ./examples
 import ./main { play }
-import ./people { invited }
-import ./years { seen_year }
+import ./years
+import ./helpers/accounts { invited }
+import ./helpers/example_calls { aroha, set_income, set_published }
+import ./helpers/offices { open_office }
+import ./helpers/year_calls { seen_year }
 
 with scenarios
 

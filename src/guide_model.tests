@@ -4,22 +4,22 @@ import calls { Edit }
 import random
 import test_tabs { BrowserTab, css }
 import server/scenarios { TestClient, anonymous, kill, start, wait }
-import ../share/bands { Scale, new_scale }
+import ../share/bands { Scale, budget_scale, new_scale }
 import ../share/correction { Effect, Notice }
 import ../share/figures { Income, dollars }
 import ../share/purpose { Target }
 import ../share/tax_year { Span, TaxYear }
 import ../share/wording { Title, Version, Wording }
-import ./examples { Details, details_of, seen_example }
-import ./fixing_scenes { budget_office, budget_scale }
-import ./incomes { seen_placement }
-import ./main { play }
-import ./publishing_scenes { asked_to_publish }
-import ./span_scenes { first_year, last_year }
-import ./wording_scenes { version_in }
-import ./years { delete_year, draft_year, seen_year }
+import ./examples { Details }
 import ./guide
+import ./incomes
+import ./main { play }
 import ./wordings
+import ./years
+import ./helpers/example_calls { details_of, seen_example, seen_placement, version_in }
+import ./helpers/offices { budget_office }
+import ./helpers/screens { asked_to_publish, first_year, last_year }
+import ./helpers/year_calls { delete_year, draft_year, seen_year }
 
 with scenarios, test_tabs
 

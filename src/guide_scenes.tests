@@ -2,9 +2,10 @@
 import test_tabs { BrowserTab, css, open_tab }
 import server/scenarios
 import ../share/bands { blended_scale }
-import ./incomes { open_office, set_income }
 import ./main { play }
-import ./years { publish_year }
+import ./helpers/example_calls { set_income }
+import ./helpers/offices { open_office }
+import ./helpers/year_calls { publish_year }
 
 with scenarios, test_tabs
 

@@ -1,8 +1,9 @@
 import server/scenarios
 import ../share/bands { new_scale, old_scale }
 import ./main { play }
-import ./people { invited }
-import ./years { change_of, publish_year, seen_year }
+import ./years
+import ./helpers/accounts { invited }
+import ./helpers/year_calls { change_of, publish_year, seen_year }
 
 test "each change is recorded under its year, and a save that changes nothing isn't"
     with scenarios {

@@ -1,32 +1,16 @@
 import calls { Edit }
 import server/scenarios { TestClient }
 import ../share/bands { blended_scale, new_scale, old_scale, scale_of }
-import ./examples { Details, aroha, delete_example, notice_of, publish_example }
+import ./examples { Details }
 import ./main { play }
-import ./people { invited }
-import ./years { change_of, draft_year, publish_year, seen_year }
+import ./years
+import ./helpers/example_calls {
+  aroha, delete_example, publish_example, seen_placement, set_income,
+}
+import ./helpers/offices { open_office }
+import ./helpers/year_calls { change_of, draft_year, publish_year, seen_year }
 
 with scenarios
-
-pub fn seen_placement(staff: TestClient, number: Int, year: Int) -> Seen<Placement> {
-  placements = staff.send(Server.incomes.by_year(number))
-  Seen.of(placements.first_where(it => it.year == year) else panic("there's no such year"))
-}
-
-pub fn set_income(writer: TestClient, number: Int, year: Int, income: Income) {
-  notice = notice_of(writer, number, it => { it.own_incomes[year] = income })
-  writer.send(Server.incomes.set(seen_placement(writer, number, year), income, notice))
-}
-
-// Publishes 2026–27 with the old scale, drafts 2027–28 with the new one, and publishes Aroha as
-// example 1. Returns one of the technical staff and a writer.
-pub fn open_office() -> (TestClient, TestClient) {
-  ((tama, _), (wiri, _)) = (invited("tama", :technical), invited("wiri", :writer))
-  publish_year(tama, 2027, old_scale())
-  draft_year(tama, 2028, new_scale())
-  _ = publish_example(wiri, aroha())
-  (tama, wiri)
-}
 
 fn arohas_incomes(staff: TestClient) -> List<Text> {
   staff.send(Server.incomes.by_year(1)).map(it => "{it.year}: {it.income}")

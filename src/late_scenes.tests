@@ -1,14 +1,15 @@
 // Nobody publishes, withdraws or deletes a year without having seen the latest thing done to it.
 import test_tabs { css }
 import server/scenarios { TestClient, wait }
-import ../share/bands { new_scale }
-import ./fixing_scenes { budget_office, budget_scale }
-import ./incomes { set_income }
-import ./main { play }
-import ./people { invited }
-import ./years { change_of, delete_year, draft_year, seen_year }
+import ../share/bands { budget_scale, new_scale }
 import ./history
 import ./losses
+import ./main { play }
+import ./years
+import ./helpers/accounts { invited }
+import ./helpers/example_calls { set_income }
+import ./helpers/offices { budget_office }
+import ./helpers/year_calls { change_of, delete_year, draft_year, seen_year }
 
 with scenarios, test_tabs
 

@@ -1,10 +1,10 @@
 // Getting from one screen to another.
 import test_tabs { css, open_tab }
 import server/scenarios { anonymous }
-import ./incomes { open_office }
 import ./main { play }
-import ./people { invited }
 import ./roles { Role }
+import ./helpers/accounts { invited }
+import ./helpers/offices { open_office }
 
 with scenarios, test_tabs
 

@@ -1,4 +1,4 @@
-import ./examples { aroha }
+import ./helpers/example_calls { aroha }
 
 test "a change to any part of a wording changes its hash, even if text only moves between parts" {
   was = Wording { ..aroha().wording, title: "ab", story: "cd", lesson: "ef" }

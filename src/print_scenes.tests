@@ -1,11 +1,10 @@
 // The guide on paper.
 import test_tabs { BrowserTab, css }
 import server/scenarios { TestClient, anonymous }
-import ./examples { details_of, publish_example }
-import ./fixing_scenes { budget_office }
-import ./incomes { set_income }
 import ./main { play }
-import ./people { invited }
+import ./helpers/accounts { invited }
+import ./helpers/example_calls { details_of, publish_example, set_income }
+import ./helpers/offices { budget_office }
 
 with scenarios, test_tabs
 

@@ -1,24 +1,20 @@
 // The question before a year is published lists what might give another year's draft away.
 import calls { Edit }
 import test_tabs { BrowserTab, css, open_tab }
-import server/scenarios { TestClient }
+import server/scenarios
 import ../share/bands { blended_scale, new_scale }
 import ../share/tax_year { Span }
-import ./comparison_scenes { four_year_office }
-import ./examples { Details, details_of, publish_example }
-import ./fixing_scenes { set_usual }
+import ./examples { Details }
 import ./main { play }
-import ./years { draft_year, seen_year }
+import ./years
+import ./helpers/example_calls { details_of, publish_example, set_usual }
+import ./helpers/offices { four_year_office }
+import ./helpers/screens { asked_to_publish }
+import ./helpers/year_calls { draft_year, seen_year }
 
 with scenarios, test_tabs
 
 const budget_news = "The third rate rises to 31% in the Budget."
-
-pub fn asked_to_publish(technical: TestClient, year: Int) -> BrowserTab {
-  tab = technical.open_tab("/years/{year}")
-  tab.click("Publish {tax_year.label(year)}")
-  tab
-}
 
 fn question(tab: BrowserTab) -> Text { tab.texts(css("dialog")).join(" ") }
 

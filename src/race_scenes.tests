@@ -6,13 +6,15 @@ import server/scenarios { TestClient, wait }
 import ../share/bands { Scale, scale_of }
 import ../share/correction { Effect, Notice }
 import ../share/figures { Income }
-import ./examples { Details, aroha, publish_example, seen_example, told_of }
-import ./incomes { seen_placement }
-import ./main { play }
-import ./people { invited }
-import ./years { change_of, draft_year, seen_year }
 import ./corrections
+import ./examples { Details }
 import ./history
+import ./incomes
+import ./main { play }
+import ./years
+import ./helpers/accounts { invited }
+import ./helpers/example_calls { aroha, publish_example, seen_example, seen_placement, told_of }
+import ./helpers/year_calls { change_of, draft_year, seen_year }
 
 with scenarios
 

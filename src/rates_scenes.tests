@@ -3,12 +3,13 @@ import test_tabs { css }
 import server/scenarios { TestClient, wait }
 import ../share/bands { new_scale, old_scale, scale_of }
 import ../share/figures { Income }
-import ./examples { details_of, set_published }
-import ./fixing_scenes { budget_office, set_usual }
-import ./incomes { set_income }
+import ./examples
 import ./main { play }
-import ./people { invited }
-import ./years { change_of, draft_year, publish_year, seen_year }
+import ./years
+import ./helpers/accounts { invited }
+import ./helpers/example_calls { details_of, set_income, set_published, set_usual }
+import ./helpers/offices { budget_office }
+import ./helpers/year_calls { change_of, draft_year, publish_year, seen_year }
 
 with scenarios, test_tabs
 

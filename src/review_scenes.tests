@@ -2,10 +2,12 @@
 import test_tabs { css, open_tab }
 import server/scenarios { TestClient, becomes_true }
 import ../share/bands { new_scale, old_scale }
-import ./examples { details_of, publish_example }
-import ./incomes { open_office, seen_placement }
+import ./examples
 import ./main { play }
-import ./years { change_of }
+import ./years
+import ./helpers/example_calls { details_of, publish_example, seen_placement }
+import ./helpers/offices { open_office }
+import ./helpers/year_calls { change_of }
 
 with scenarios, test_tabs
 

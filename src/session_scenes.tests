@@ -1,12 +1,13 @@
 // An unsaved example waits on the device for its writer, until they sign out there.
 import test_tabs { BrowserTab, open_tab }
 import server/scenarios { anonymous, checkpoint, wait }
-import ./account { mailed_code, sign_in_by_form, signed_in }
-import ./comparison_scenes { four_year_office }
+import ./account
 import ./main { play }
-import ./people { id_of, invited }
+import ./people
 import ./reset
 import ./roles { Role }
+import ./helpers/accounts { id_of, invited, mailed_code, sign_in_by_form, signed_in }
+import ./helpers/offices { four_year_office }
 
 with scenarios, test_tabs
 

@@ -1,50 +1,19 @@
 // An example's first and last years. The taxes here were worked out by hand.
-import calls { Edit }
+import calls
 import test_tabs { css, open_tab }
-import server/scenarios { TestClient }
-import ../share/bands { Scale, new_scale, scale_of }
+import server/scenarios
+import ../share/bands { new_scale }
 import ../share/tax_year { Span }
-import ./correction_scenes { corrections_in, give_reason }
-import ./examples { Details, details_of, notice_of, publish_example }
-import ./fixing_scenes { set_usual }
-import ./incomes { set_income }
+import ./examples
+import ./incomes
 import ./main { play }
-import ./people { invited }
-import ./years { draft_year, publish_year, seen_year }
+import ./years
+import ./helpers/example_calls { set_income, set_span, set_usual }
+import ./helpers/offices { new_band_office }
+import ./helpers/screens { corrections_in, first_year, give_reason, last_year, totals_in }
+import ./helpers/year_calls { draft_year, seen_year }
 
 with scenarios, test_tabs
-
-// The new scale, with another second band.
-pub fn six_bands() -> Scale {
-  scale_of([(15_600, 10.5), (30_000, 15), (53_500, 17.5), (78_100, 30), (180_000, 33)], 39)
-}
-
-// Aroha's $55,000 reaches the third band in 2025–26 and 2026–27, which are published, but not in
-// the draft for 2027–28, which adds a band. Returns one of the technical staff and a writer.
-pub fn new_band_office() -> (TestClient, TestClient) {
-  ((tama, _), (wiri, _)) = (invited("tama", :technical), invited("wiri", :writer))
-  var aroha = details_of("Aroha", :reaches, :third, 55_000)
-  aroha.wording.story = "She erns [income]."
-  aroha.wording.lesson = ""
-  _ = publish_example(wiri, aroha)
-  for year in [2026, 2027] { publish_year(tama, year, new_scale()) }
-  draft_year(tama, 2028, six_bands())
-  (tama, wiri)
-}
-
-pub fn set_span(writer: TestClient, number: Int, span: Span) {
-  was = writer.send(Server.examples.one(number)).details
-  notice = notice_of(writer, number, it => { it.details.span = span })
-  _ = writer.send(
-    Server.examples.save(number, Edit.of(was, Details { ..was, span }), notice: notice)
-  )
-}
-
-// The income and the tax of each example that a visitor reads.
-pub fn totals_in(year: Int) -> List<Text> { open_tab("/?year={year}").texts(css("tfoot td")) }
-
-pub const first_year = "First year, ending 31 March"
-pub const last_year = "Last year, ending 31 March"
 
 test "an example that starts in a draft is hidden from visitors until its first year is moved" {
   play(() => {

@@ -1,12 +1,12 @@
 // These tests break each rule in `State.rules` on purpose. The mutations never do, so nothing else
 // would notice if a rule were weakened or removed.
 import ../share/bands { Scale }
+import ../share/correction { Amendment, Change }
 import ../share/figures { Rate }
 import ../share/purpose { Target }
 import ../share/tax_year { TaxYear }
-import ../share/correction { Amendment, Change }
 import ./corrections
-import ./examples { details_of }
+import ./helpers/example_calls { details_of }
 
 fn flat(rate: Rate) -> Edition {
   Edition { rates: Rates { scale: Scale { lower: [], top_rate: rate } } }

@@ -1,9 +1,9 @@
 // What becomes of work that hasn't been saved yet.
 import test_tabs { BrowserTab, css }
 import server/scenarios { wait }
-import ./examples { delete_example }
-import ./incomes { open_office }
 import ./main { play }
+import ./helpers/example_calls { delete_example }
+import ./helpers/offices { open_office }
 
 with scenarios, test_tabs
 

@@ -1,60 +1,21 @@
 // Each year's wording. The taxes here were worked out by hand.
 import calls { Edit }
 import test_tabs { css, open_tab }
-import server/scenarios { TestClient, anonymous, wait }
-import ../share/bands { new_scale }
-import ../share/wording { Title, Version }
-import ./correction_scenes { corrections_in, give_reason }
-import ./examples { details_of, notice_of, seen_example, set_published }
-import ./fixing_scenes { set_usual }
+import server/scenarios { wait }
+import ../share/bands { new_scale, six_bands }
+import ./examples
 import ./main { play }
-import ./people { invited }
-import ./span_scenes { new_band_office, six_bands, totals_in }
-import ./years { draft_year, seen_year }
 import ./review
-import ./wordings
-import ./guide
+import ./years
+import ./helpers/accounts { invited }
+import ./helpers/example_calls {
+  details_of, seen_example, set_published, set_title, set_title_in, set_usual, title_in, version_in,
+}
+import ./helpers/offices { new_band_office }
+import ./helpers/screens { corrections_in, give_reason, sent_to_visitors, totals_in }
+import ./helpers/year_calls { draft_year, seen_year }
 
 with scenarios, test_tabs
-
-pub fn set_title(writer: TestClient, number: Int, title: Title) {
-  was = writer.send(Server.examples.one(number)).details
-  var now = copy was
-  now.wording.title = title
-  _ = writer.send(Server.examples.save(number, Edit.of(was, now)))
-}
-
-pub fn version_in(writer: TestClient, number: Int, year: Int) -> Version {
-  example = writer.send(Server.examples.one(number))
-  Version {
-    wording: example.own_wordings.get(year) else example.details.wording,
-    income: example.own_incomes.get(year) else example.details.income,
-  }
-}
-
-pub fn set_version(writer: TestClient, number: Int, year: Int, now: Version) {
-  notice = notice_of(writer, number, it => {
-    it.own_wordings[year] = now.wording
-    it.own_incomes[year] = now.income
-  })
-
-  _ = writer.send(
-    Server.wordings.set(number, year, Edit.of(version_in(writer, number, year), now), notice)
-  )
-}
-
-pub fn set_title_in(writer: TestClient, number: Int, year: Int, title: Title) {
-  var now = version_in(writer, number, year)
-  now.wording.title = title
-  set_version(writer, number, year, now)
-}
-
-pub fn title_in(staff: TestClient, number: Int, year: Int) -> Text? {
-  report = try staff.send(Server.review.for_year(year))
-  (report.misses + report.fits + report.absent).first_where(
-    it => it.number == number
-  )?.wording.title
-}
 
 test "a new usual purpose and title reach the draft, and the published years read as before" {
   play(() => {
@@ -196,13 +157,6 @@ test "a tick doesn't overwrite a colleague's newer wording until the writer has 
 }
 
 // ## Wording for one year
-
-// Everything that a visitor can ask for.
-pub fn sent_to_visitors() -> List<Text> {
-  years: List<Int?> = [none, 2026, 2027, 2028, 2029]
-  years.map(year => anonymous().post_call(Server.guide.for_year(year)).body)
-    + [anonymous().post_call(Server.guide.years()).body]
-}
 
 test "a draft gets its own wording from the Review, which visitors only read once it's published" {
   play(() => {

@@ -2,9 +2,11 @@
 import test_tabs { css }
 import server/scenarios { TestClient, wait }
 import ../share/bands { new_scale }
-import ./incomes { open_office }
+import ./incomes
 import ./main { play }
-import ./years { draft_year, seen_year }
+import ./years
+import ./helpers/offices { open_office }
+import ./helpers/year_calls { draft_year, seen_year }
 
 with scenarios, test_tabs
 

@@ -1,37 +1,15 @@
 import tasks
-import server/scenarios { TestClient, anonymous, kill }
-import ../share/bands { Scale, blended_scale, new_scale, old_scale }
-import ./account { signed_in }
-import ./fixing_scenes { budget_office }
-import ./incomes { set_income }
-import ./main { play }
-import ./people { invited }
+import server/scenarios { anonymous, kill }
+import ../share/bands { blended_scale, new_scale, old_scale }
 import ./guide
+import ./main { play }
+import ./people
+import ./helpers/accounts { invited, signed_in }
+import ./helpers/example_calls { set_income }
+import ./helpers/offices { budget_office }
+import ./helpers/year_calls { change_of, draft_year, publish_year, seen_year }
 
 with scenarios
-
-pub fn draft_year(technical: TestClient, year: TaxYear, scale: Scale) {
-  _ = technical.send(Server.years.start(year, Rates { scale }))
-}
-
-pub fn seen_year(staff: TestClient, year: TaxYear) -> Seen<Year> {
-  Seen.of(staff.send(Server.years.one(year)))
-}
-
-pub fn publish_year(technical: TestClient, year: TaxYear, scale: Scale) {
-  draft_year(technical, year, scale)
-  technical.send(Server.years.publish(seen_year(technical, year)))
-}
-
-// Whatever would be lost, they've been told.
-pub fn delete_year(technical: TestClient, year: TaxYear) {
-  loss = technical.send(Server.losses.of_year(year))
-  technical.send(Server.years.delete(seen_year(technical, year), loss))
-}
-
-pub fn change_of(was: Scale, now: Scale) -> Edit<Rates> {
-  Edit.of(Rates { scale: was }, Rates { scale: now })
-}
 
 test "a year is drafted, published, withdrawn, corrected and deleted" {
   play(() => {

@@ -1,0 +1,151 @@
+// What writers read of an example and do to it, without the page.
+import calls { Edit, Seen }
+import server/scenarios { TestClient }
+import ../../share/correction { Effect, Notice }
+import ../../share/figures { Income }
+import ../../share/purpose { Aim, Purpose, Target }
+import ../../share/tax_year { Span }
+import ../../share/wording { Title, Version, Wording }
+import ../examples { Details, Example }
+import ../incomes { Placement }
+import ../review
+import ../wordings
+import ../years { Year }
+
+pub fn details_of(title: Title, aim: Aim, target: Target, income: Income) -> Details {
+  wording = Wording {
+    title,
+    purpose: Purpose { aim, target },
+    story: "In the [year] tax year, their taxable income is [income].",
+    lesson: "Only the [income in band] above [threshold] is taxed at [band rate].",
+  }
+
+  Details { wording, income }
+}
+
+// $50,000 is in the third band of the old scale, and the second of the new one.
+pub fn aroha() -> Details { details_of("Aroha's pay rise", :reaches, :third, 50_000) }
+
+// ## Reading it
+
+pub fn seen_example(staff: TestClient, number: Int) -> Seen<Example> {
+  Seen.of(staff.send(Server.examples.one(number)))
+}
+
+pub fn seen_placement(staff: TestClient, number: Int, year: Int) -> Seen<Placement> {
+  placements = staff.send(Server.incomes.by_year(number))
+  Seen.of(placements.first_where(it => it.year == year) else panic("there's no such year"))
+}
+
+pub fn version_in(writer: TestClient, number: Int, year: Int) -> Version {
+  example = writer.send(Server.examples.one(number))
+  Version {
+    wording: example.own_wordings.get(year) else example.details.wording,
+    income: example.own_incomes.get(year) else example.details.income,
+  }
+}
+
+pub fn title_in(staff: TestClient, number: Int, year: Int) -> Text? {
+  report = try staff.send(Server.review.for_year(year))
+  (report.misses + report.fits + report.absent).first_where(
+    it => it.number == number
+  )?.wording.title
+}
+
+// ## The notice that a correction needs
+
+// What a writer would send with a change that makes this of the example. It's none if no published
+// year would read differently.
+pub fn notice_of(staff: TestClient, number: Int, change: fn(edit Example)) -> Notice? {
+  was = staff.send(Server.examples.one(number))
+  var now = copy was, told = Map<Int, Effect>()
+  change(edit now)
+  for year in staff.send(Server.years.list()).filter(it => not it.is_draft) {
+    (before, after) = (read_in(was, year), read_in(now, year))
+    if before == after { continue }
+    told[year.year] = if after is some(version) { :shown(version.income) } else { :removed }
+  }
+
+  if told.is_empty() { none } else { Notice { told, reason: "A test" } }
+}
+
+fn read_in(example: Example, year: Year) -> Version? {
+  wording = example.own_wordings.get(year.year) else example.details.wording
+  income = example.own_incomes.get(year.year) else example.details.income
+  is_shown = example.is_published
+    and example.details.span.has(year.year)
+    and wording.purpose.is_met(year.rates.scale, income)
+  if is_shown { Version { wording, income } } else { none }
+}
+
+pub fn told_of(staff: TestClient, number: Int, is_published: Bool = true) -> Notice? {
+  notice_of(staff, number, it => { it.is_published = is_published })
+}
+
+// ## Publishing and deleting it
+
+// Returns its number.
+pub fn publish_example(writer: TestClient, details: Details) -> Int {
+  number = writer.send(Server.examples.add(details))
+  set_published(writer, number, true)
+  number
+}
+
+pub fn set_published(writer: TestClient, number: Int, is_published: Bool) {
+  (seen, notice) = (seen_example(writer, number), told_of(writer, number, is_published))
+  if is_published {
+    writer.send(Server.examples.publish(seen, notice))
+  } else {
+    writer.send(Server.examples.unpublish(seen, notice))
+  }
+}
+
+pub fn delete_example(writer: TestClient, number: Int) {
+  writer.send(Server.examples.delete(seen_example(writer, number), told_of(writer, number, false)))
+}
+
+// ## Changing what the editor has
+
+pub fn set_usual(writer: TestClient, number: Int, income: Income) {
+  was = writer.send(Server.examples.one(number)).details
+  _ = writer.send(Server.examples.save(number, Edit.of(was, Details { ..was, income })))
+}
+
+pub fn set_title(writer: TestClient, number: Int, title: Title) {
+  was = writer.send(Server.examples.one(number)).details
+  var now = copy was
+  now.wording.title = title
+  _ = writer.send(Server.examples.save(number, Edit.of(was, now)))
+}
+
+pub fn set_span(writer: TestClient, number: Int, span: Span) {
+  was = writer.send(Server.examples.one(number)).details
+  notice = notice_of(writer, number, it => { it.details.span = span })
+  _ = writer.send(
+    Server.examples.save(number, Edit.of(was, Details { ..was, span }), notice: notice)
+  )
+}
+
+// ## Changing one year
+
+pub fn set_income(writer: TestClient, number: Int, year: Int, income: Income) {
+  notice = notice_of(writer, number, it => { it.own_incomes[year] = income })
+  writer.send(Server.incomes.set(seen_placement(writer, number, year), income, notice))
+}
+
+pub fn set_version(writer: TestClient, number: Int, year: Int, now: Version) {
+  notice = notice_of(writer, number, it => {
+    it.own_wordings[year] = now.wording
+    it.own_incomes[year] = now.income
+  })
+
+  _ = writer.send(
+    Server.wordings.set(number, year, Edit.of(version_in(writer, number, year), now), notice)
+  )
+}
+
+pub fn set_title_in(writer: TestClient, number: Int, year: Int, title: Title) {
+  var now = version_in(writer, number, year)
+  now.wording.title = title
+  set_version(writer, number, year, now)
+}
