@@ -1,7 +1,7 @@
 // The line that compares a working with the year before. The taxes here were worked out by hand.
 import tasks
 import test_tabs { BrowserTab, css, open_tab }
-import server/scenarios { TestClient, anonymous, kill, start, wait }
+import server/scenarios { anonymous, kill, start, wait }
 import ../share/bands { blended_scale, dearer_scale, new_scale }
 import ./corrections
 import ./guide
@@ -11,7 +11,7 @@ import ./years
 import ./helpers/accounts { invited }
 import ./helpers/example_calls { notice_of, seen_placement }
 import ./helpers/offices { four_year_office }
-import ./helpers/screens { corrections_in, give_reason }
+import ./helpers/screens { corrections_in, give_reason, printed }
 import ./helpers/year_calls {
   change_of, delete_year, draft_year, publish_year, seen_year, withdraw,
 }
@@ -21,12 +21,6 @@ with scenarios, test_tabs
 // Each total, and then any line that's straight under it.
 fn totals_and_lines(tab: BrowserTab) -> List<Text> {
   tab.texts(css("tfoot .tax, .working + .comparison p"))
-}
-
-fn printed(person: TestClient, address: Str) -> Text {
-  tab = person.open_tab(address)
-  tab.set_printing(true)
-  tab.screen()
 }
 
 const income_field = "Taxable income for the year"
@@ -51,9 +45,9 @@ test "each example is compared with the year before, even if it wasn't in that y
 test "a year prints with its lines, the same for a writer as for a visitor" {
   play(() => {
     (_, wiri) = four_year_office()
-    sheet = printed(anonymous(), "/?year=2026")
+    sheet = printed(anonymous(), "/?year=2026").screen()
     expect sheet.contains(priyas_cut) and sheet.contains(arohas_cut)
-    expect sheet == printed(wiri, "/?year=2026")
+    expect sheet == printed(wiri, "/?year=2026").screen()
   })
 }
 
@@ -228,12 +222,12 @@ test "a line from a draft's rates is printed in a draft, and not in a published 
   play(() => {
     (tama, wiri) = four_year_office()
     draft_year(tama, 2029, new_scale())
-    sheet = printed(wiri, "/?year=2029")
+    sheet = printed(wiri, "/?year=2029").screen()
     expect sheet.contains(arohas_fall) and sheet.contains(draft_note)
 
     tama.send(Server.years.publish(seen_year(tama, 2029)))
     for address in ["/?year=2029", "/calculator?year=2029"] {
-      expect printed(wiri, address) == printed(anonymous(), address)
+      expect printed(wiri, address).screen() == printed(anonymous(), address).screen()
     }
   })
 }

@@ -14,8 +14,8 @@ import ./wordings
 import ./years
 import ./helpers/accounts { invited }
 import ./helpers/example_calls {
-  delete_example, details_of, publish_example, seen_example, set_income, set_title, set_title_in,
-  told_of, version_in,
+  delete_example, details_of, publish_example, seen_example, set_income, set_title_in,
+  set_usual_title, told_of, version_in,
 }
 import ./helpers/offices { new_band_office }
 import ./helpers/screens { corrections_in, give_reason, last_year, sent_to_visitors, totals_in }
@@ -92,7 +92,7 @@ test "unpublishing, publishing and deleting each ask why, and correct each publi
 test "a removal has the title that visitors read, and not a newer usual one" {
   play(() => {
     (_, wiri) = new_band_office()
-    set_title(wiri, 1, "Aroha's tax cut")
+    set_usual_title(wiri, 1, "Aroha's tax cut")
     delete_example(wiri, 1)
     expect corrections_in(2027)[1] == "Example 1, “Aroha”, was removed."
     expect not sent_to_visitors().any(reply => reply.contains("tax cut"))

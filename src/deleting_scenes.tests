@@ -1,15 +1,13 @@
 // Deleting a draft erases no income or wording that its question didn't count.
-import test_tabs { BrowserTab, css }
+import test_tabs
 import server/scenarios { TestClient, wait }
 import ./main { play }
 import ./years
 import ./helpers/example_calls { set_version, version_in }
 import ./helpers/offices { four_year_office }
-import ./helpers/screens { asked_to_publish }
+import ./helpers/screens { asked_to_delete, asked_to_publish, question }
 
 with scenarios, test_tabs
-
-fn question(tab: BrowserTab) -> Text { tab.texts(css("dialog p")).join(" ") }
 
 // Gives Aroha her own income and situation in 2027–28.
 fn mend_aroha(writer: TestClient) {
@@ -22,9 +20,8 @@ fn mend_aroha(writer: TestClient) {
 test "a writer's change while the question is open stops a draft from being deleted" {
   play(() => {
     (tama, wiri) = four_year_office()
-    tab = tama.open_tab("/years/2028")
-    tab.click("Delete draft")
-    expect question(tab) == ""
+    tab = asked_to_delete(tama, 2028)
+    expect question(tab) == "Delete the draft for 2027–28? Cancel Delete"
     mend_aroha(wiri)
     wait(each(0s, 5s))
     tab.click("Delete")

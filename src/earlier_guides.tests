@@ -2,14 +2,15 @@
 // are published, 2026 was withdrawn and then edited, and 2028 is a draft. 2024 was published,
 // withdrawn, deleted and started again. Examples 1 and 2 have a usual income of $55,000, only 1 is
 // published, and $56,000 was chosen for it in 2025.
-import server/scenarios { TestClient, anonymous, kill, start }
+import server/scenarios { anonymous, kill, start }
 import ../share/bands { new_scale }
 import ./guide
-import ./incomes
 import ./main { play_on }
 import ./years
 import ./helpers/accounts { invited }
-import ./helpers/example_calls { set_published, set_title, set_usual, title_in }
+import ./helpers/example_calls {
+  incomes_of, set_published, set_usual_income, set_usual_title, title_in,
+}
 import ./helpers/year_calls { draft_year, seen_year }
 
 with scenarios
@@ -22,21 +23,19 @@ fn play_earlier_guide(scene: fn()) {
   play_on([("data/state.0", head), ("data/state.1", log), ("data/state.end", end)], scene)
 }
 
-// From 2028 back to 2024.
-fn incomes_of(staff: TestClient, number: Int) -> List<Int> {
-  staff.send(Server.incomes.by_year(number)).map(it => Int(it.income))
-}
-
 test "an earlier guide opens with the same figures, and those that have gone out are fixed" {
   play_earlier_guide(() => {
     (wiri, _) = invited("wiri", :writer)
-    expect incomes_of(wiri, 1) == [55_000, 55_000, 55_000, 56_000, 55_000]
-    for number in [1, 2] { set_usual(wiri, number, 58_001) }
-    expect incomes_of(wiri, 1) == [58_001, 55_000, 55_000, 56_000, 58_001]
-    expect incomes_of(wiri, 2) == [58_001, 58_001, 58_001, 58_001, 58_001]
+    expect incomes_of(wiri, 1)
+      == [(2028, 55_000), (2027, 55_000), (2026, 55_000), (2025, 56_000), (2024, 55_000)]
+    for number in [1, 2] { set_usual_income(wiri, number, 58_001) }
+    expect incomes_of(wiri, 1)
+      == [(2028, 58_001), (2027, 55_000), (2026, 55_000), (2025, 56_000), (2024, 58_001)]
+    expect incomes_of(wiri, 2)
+      == [(2028, 58_001), (2027, 58_001), (2026, 58_001), (2025, 58_001), (2024, 58_001)]
 
     draft_year(invited("tama", :technical).0, 2029, new_scale())
-    expect incomes_of(wiri, 1)[0] == 58_001
+    expect incomes_of(wiri, 1)[0] == (2029, 58_001)
   })
 }
 
@@ -46,8 +45,9 @@ test "a later start doesn't fix an example that was published while a year was w
     set_published(wiri, 2, true)
     kill()
     start([])
-    set_usual(wiri, 2, 58_001)
-    expect incomes_of(wiri, 2) == [58_001, 55_000, 58_001, 55_000, 58_001]
+    set_usual_income(wiri, 2, 58_001)
+    expect incomes_of(wiri, 2)
+      == [(2028, 58_001), (2027, 55_000), (2026, 58_001), (2025, 55_000), (2024, 58_001)]
   })
 }
 
@@ -56,7 +56,7 @@ test "an earlier guide has no corrections, and its wording is fixed wherever an 
     ((wiri, _), (tama, _)) = (invited("wiri", :writer), invited("tama", :technical))
     before = [2025, 2027].map(year => anonymous().send(Server.guide.for_year(year)))
     expect before.all(it => it?.entries.size == 1 and it?.corrections.size == 0)
-    for number in [1, 2] { set_title(wiri, number, "New") }
+    for number in [1, 2] { set_usual_title(wiri, number, "New") }
     expect [2025, 2027].map(year => anonymous().send(Server.guide.for_year(year))) == before
 
     years = [2028, 2027, 2026, 2025, 2024]

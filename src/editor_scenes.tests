@@ -7,6 +7,7 @@ import ./main { play }
 import ./helpers/accounts { invited }
 import ./helpers/example_calls { set_income }
 import ./helpers/offices { open_office }
+import ./helpers/screens { totals }
 
 with scenarios, test_tabs
 
@@ -100,9 +101,9 @@ test "the preview uses a year's own income where it has one" {
     tab = wiri.open_tab("/examples/1")
     tab.click("Edit")
     tab.type("Tax year", "2026–27")
-    expect tab.texts(css("tfoot td")) == ["$50,000", "$8,020.00"]
+    expect totals(tab) == ["$50,000", "$8,020.00"]
     tab.type("Tax year", "2027–28 (draft)")
-    expect tab.texts(css("tfoot td")) == ["$60,000", "$10,220.50"]
+    expect totals(tab) == ["$60,000", "$10,220.50"]
     expect tab.is_visible("It makes its point in every year.")
   })
 }

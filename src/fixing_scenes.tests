@@ -6,51 +6,43 @@ import test_tabs { BrowserTab, css, open_tab }
 import server/scenarios { TestClient, wait }
 import ../share/bands { budget_scale, new_scale, scale_of }
 import ./examples { Details }
-import ./incomes
 import ./main { play }
 import ./years
 import ./helpers/accounts { invited }
 import ./helpers/example_calls {
-  details_of, seen_example, set_income, set_published, set_usual, told_of,
+  details_of, incomes_of, seen_example, set_income, set_published, set_usual_income, told_of,
 }
 import ./helpers/offices { budget_office }
+import ./helpers/screens { totals, totals_in }
 import ./helpers/year_calls { draft_year, publish_year, seen_year }
 
 with scenarios, test_tabs
 
-// The income and the tax of each example in the guide.
-fn totals(tab: BrowserTab) -> List<Text> { tab.texts(css("tfoot td")) }
-
 test "mending the usual income for a draft doesn't change what visitors read" {
   play(() => {
     (tama, wiri) = budget_office()
-    set_usual(wiri, 1, 58_001)
-    expect totals(open_tab("/?year=2027")) == ["$55,000", "$8,720.50"]
+    set_usual_income(wiri, 1, 58_001)
+    expect totals_in(2027) == ["$55,000", "$8,720.50"]
     expect totals(wiri.open_tab("/?year=2028")) == ["$58,001", "$8,960.30"]
 
     tama.send(Server.years.withdraw(seen_year(tama, 2027)))
     tama.send(Server.years.publish(seen_year(tama, 2027)))
     set_published(wiri, 1, false)
     set_published(wiri, 1, true)
-    expect totals(open_tab("/?year=2027")) == ["$55,000", "$8,720.50"]
+    expect totals_in(2027) == ["$55,000", "$8,720.50"]
   })
-}
-
-// The newest year comes first.
-fn arohas_incomes(staff: TestClient) -> List<Int> {
-  staff.send(Server.incomes.by_year(1)).map(it => Int(it.income))
 }
 
 test "a withdrawn year stays fixed, and a draft is fixed when it's published" {
   play(() => {
     (tama, wiri) = budget_office()
     tama.send(Server.years.withdraw(seen_year(tama, 2027)))
-    set_usual(wiri, 1, 58_001)
+    set_usual_income(wiri, 1, 58_001)
     tama.send(Server.years.publish(seen_year(tama, 2027)))
-    expect arohas_incomes(wiri) == [58_001, 55_000]
+    expect incomes_of(wiri, 1) == [(2028, 58_001), (2027, 55_000)]
     tama.send(Server.years.publish(seen_year(tama, 2028)))
-    set_usual(wiri, 1, 62_000)
-    expect arohas_incomes(wiri) == [58_001, 55_000]
+    set_usual_income(wiri, 1, 62_000)
+    expect incomes_of(wiri, 1) == [(2028, 58_001), (2027, 55_000)]
   })
 }
 
@@ -58,20 +50,20 @@ test "an income is fixed even where it misses its point" {
   play(() => {
     (tama, wiri) = budget_office()
     tama.send(Server.years.publish(seen_year(tama, 2028)))
-    set_usual(wiri, 1, 62_000)
-    expect arohas_incomes(wiri) == [55_000, 55_000] and totals(open_tab("/?year=2028")).is_empty()
+    set_usual_income(wiri, 1, 62_000)
+    expect incomes_of(wiri, 1) == [(2028, 55_000), (2027, 55_000)] and totals_in(2028).is_empty()
   })
 }
 
 test "choosing the usual income for a fixed year fixes it, and a new year doesn't take it over" {
   play(() => {
     (tama, wiri) = budget_office()
-    set_usual(wiri, 1, 60_000)
+    set_usual_income(wiri, 1, 60_000)
     set_income(wiri, 1, 2027, 60_000)
-    expect totals(open_tab("/?year=2027")) == ["$60,000", "$10,220.50"]
-    set_usual(wiri, 1, 62_000)
+    expect totals_in(2027) == ["$60,000", "$10,220.50"]
+    set_usual_income(wiri, 1, 62_000)
     draft_year(tama, 2029, budget_scale())
-    expect arohas_incomes(wiri) == [62_000, 62_000, 60_000]
+    expect incomes_of(wiri, 1) == [(2029, 62_000), (2028, 62_000), (2027, 60_000)]
   })
 }
 
@@ -79,17 +71,17 @@ test "a new year takes over an income that was chosen for a fixed year" {
   play(() => {
     (tama, wiri) = budget_office()
     set_income(wiri, 1, 2027, 56_000)
-    expect totals(open_tab("/?year=2027")) == ["$56,000", "$9,020.50"]
-    set_usual(wiri, 1, 62_000)
+    expect totals_in(2027) == ["$56,000", "$9,020.50"]
+    set_usual_income(wiri, 1, 62_000)
     draft_year(tama, 2029, budget_scale())
-    expect arohas_incomes(wiri) == [56_000, 62_000, 56_000]
+    expect incomes_of(wiri, 1) == [(2029, 56_000), (2028, 62_000), (2027, 56_000)]
   })
 }
 
 test "a colleague's choice of the usual income for a fixed year counts as a change to the example" {
   play(() => {
     (_, wiri) = budget_office()
-    set_usual(wiri, 1, 60_000)
+    set_usual_income(wiri, 1, 60_000)
     seen = seen_example(wiri, 1)
     set_income(invited("sina", :writer).0, 1, 2027, 60_000)
     expect wiri.send(Server.examples.delete(seen)) fails e and e.code == "changed_elsewhere"
@@ -125,7 +117,7 @@ test "the editor says which years a usual income reaches" {
 
 // Returns a writer's tab at an unpublished example, whose usual income has become $60,000.
 fn open_hemi(writer: TestClient) -> BrowserTab {
-  set_usual(
+  set_usual_income(
     writer,
     writer.send(Server.examples.add(details_of("Hemi", :reaches, :third, 50_000))),
     60_000,
@@ -204,13 +196,13 @@ test "if a year and an example are published while its income is saved, what goe
       // Neither of a writer's changes stops the year, and the example only goes out if it came
       // first.
       expect replies[0].status() == 200 and replies[2].status() == 200
-      before = wiri.send(Server.incomes.by_year(2)).map(it => it.income)
-      set_usual(wiri, 2, 62_000)
-      after = wiri.send(Server.incomes.by_year(2)).map(it => it.income)
+      before = incomes_of(wiri, 2)
+      set_usual_income(wiri, 2, 62_000)
+      after = incomes_of(wiri, 2)
       if replies[1].status() == 200 {
-        expect after == before and after[1] == 60_000
+        expect after == before and after[1] == (2027, 60_000)
       } else {
-        expect after == [62_000, 62_000]
+        expect after == [(2028, 62_000), (2027, 62_000)]
       }
     })
   })

@@ -18,7 +18,7 @@ import ./wordings
 import ./years
 import ./helpers/example_calls { details_of, seen_example, seen_placement, version_in }
 import ./helpers/offices { budget_office }
-import ./helpers/screens { asked_to_publish, first_year, last_year }
+import ./helpers/screens { asked_to_delete, asked_to_publish, first_year, last_year }
 import ./helpers/year_calls { delete_year, draft_year, seen_year }
 
 with scenarios, test_tabs
@@ -566,8 +566,7 @@ test "whatever writers do while the question is open, a draft is deleted just if
       year = Year.all[rng.below(Year.all.size)]
       if model.years.get(year) != false or rng.below(3) > 0 { continue }
 
-      (tab, told) = (tama.open_tab("/years/{year.number}"), model.loss(year))
-      tab.click("Delete draft")
+      (tab, told) = (asked_to_delete(tama, year.number), model.loss(year))
       expect (count_in(tab, "income"), count_in(tab, "wording")) == (told.0.size, told.1.size)
       for _ in 0..4 {
         // Aiming at this year makes a refusal likelier.

@@ -5,6 +5,7 @@ import ../share/bands { blended_scale }
 import ./main { play }
 import ./helpers/example_calls { set_income }
 import ./helpers/offices { open_office }
+import ./helpers/screens { totals }
 import ./helpers/year_calls { publish_year }
 
 with scenarios, test_tabs
@@ -20,7 +21,7 @@ test "an example has its arithmetic filled in, band by band" {
     expect tab.texts(css(".part")) == ["$1 to $14,000", "$14,001 to $48,000", "$48,001 to $50,000"]
     expect tab.texts(css("tbody td")).chunks(3).map(cells => cells.join(" "))
       == ["$14,000 × 10.5% $1,470.00", "$34,000 × 17.5% $5,950.00", "$2,000 × 30% $600.00"]
-    expect tab.texts(css("tfoot td")) == ["$50,000", "$8,020.00"]
+    expect totals(tab) == ["$50,000", "$8,020.00"]
   })
 }
 

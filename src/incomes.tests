@@ -5,16 +5,12 @@ import ./examples { Details }
 import ./main { play }
 import ./years
 import ./helpers/example_calls {
-  aroha, delete_example, publish_example, seen_placement, set_income,
+  aroha, delete_example, incomes_of, publish_example, seen_placement, set_income,
 }
 import ./helpers/offices { open_office }
 import ./helpers/year_calls { change_of, draft_year, publish_year, seen_year }
 
 with scenarios
-
-fn arohas_incomes(staff: TestClient) -> List<Text> {
-  staff.send(Server.incomes.by_year(1)).map(it => "{it.year}: {it.income}")
-}
 
 test "a year's own income lasts through changes to that year, and leaves the others alone" {
   play(() => {
@@ -23,7 +19,7 @@ test "a year's own income lasts through changes to that year, and leaves the oth
     _ = tama.send(Server.years.save(2028, change_of(new_scale(), blended_scale())))
     tama.send(Server.years.publish(seen_year(tama, 2028)))
     tama.send(Server.years.withdraw(seen_year(tama, 2028)))
-    expect arohas_incomes(wiri) == ["2028: 75000", "2027: 50000"]
+    expect incomes_of(wiri, 1) == [(2028, 75_000), (2027, 50_000)]
   })
 }
 
@@ -39,8 +35,8 @@ test "a year that's set back to the usual income follows that again, unless it's
       _ = wiri.send(Server.examples.save(number, raise))
     }
 
-    expect wiri.send(Server.incomes.by_year(hemi)).map(it => it.income) == [75_000, 51_000]
-    expect arohas_incomes(wiri) == ["2028: 75000", "2027: 50000"]
+    expect incomes_of(wiri, hemi) == [(2028, 75_000), (2027, 51_000)]
+    expect incomes_of(wiri, 1) == [(2028, 75_000), (2027, 50_000)]
   })
 }
 
@@ -51,8 +47,8 @@ test "a new year takes over the incomes of the published year before it, and not
     set_income(wiri, 1, 2027, 60_000)
     set_income(wiri, 1, 2028, 75_000)
     for year in [2026, 2029] { draft_year(tama, year, new_scale()) }
-    expect arohas_incomes(wiri)
-      == ["2029: 60000", "2028: 75000", "2027: 60000", "2026: 50000", "2025: 50000"]
+    expect incomes_of(wiri, 1)
+      == [(2029, 60_000), (2028, 75_000), (2027, 60_000), (2026, 50_000), (2025, 50_000)]
   })
 }
 

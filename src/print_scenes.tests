@@ -1,10 +1,11 @@
 // The guide on paper.
-import test_tabs { BrowserTab, css }
+import test_tabs { css }
 import server/scenarios { TestClient, anonymous }
 import ./main { play }
 import ./helpers/accounts { invited }
 import ./helpers/example_calls { details_of, publish_example, set_income }
 import ./helpers/offices { budget_office }
+import ./helpers/screens { printed }
 
 with scenarios, test_tabs
 
@@ -13,12 +14,6 @@ fn office_with_a_miss() -> TestClient {
   (_, wiri) = budget_office()
   _ = publish_example(wiri, details_of("Hemi", :reaches, :third, 50_000))
   wiri
-}
-
-fn printed(person: TestClient, address: Str) -> BrowserTab {
-  tab = person.open_tab(address)
-  tab.set_printing(true)
-  tab
 }
 
 test "a printed year has no name, and nothing that's meant for staff" {

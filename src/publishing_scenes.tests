@@ -1,22 +1,19 @@
 // The question before a year is published lists what might give another year's draft away.
-import calls { Edit }
-import test_tabs { BrowserTab, css, open_tab }
+import test_tabs { css, open_tab }
 import server/scenarios
 import ../share/bands { blended_scale, new_scale }
 import ../share/tax_year { Span }
 import ./examples { Details }
 import ./main { play }
 import ./years
-import ./helpers/example_calls { details_of, publish_example, set_usual }
+import ./helpers/example_calls { details_of, edit_details, publish_example, set_usual_income }
 import ./helpers/offices { four_year_office }
-import ./helpers/screens { asked_to_publish }
+import ./helpers/screens { asked_to_publish, question }
 import ./helpers/year_calls { draft_year, seen_year }
 
 with scenarios, test_tabs
 
 const budget_news = "The third rate rises to 31% in the Budget."
-
-fn question(tab: BrowserTab) -> Text { tab.texts(css("dialog")).join(" ") }
 
 test "an example that was written for one draft is listed before it goes out with another" {
   play(() => {
@@ -43,15 +40,12 @@ test "an example that was written for one draft is listed before it goes out wit
 test "a usual income is listed too, and a writer's change shows in the question without stopping it" {
   play(() => {
     (tama, wiri) = four_year_office()
-    set_usual(wiri, 1, 190_001)
+    set_usual_income(wiri, 1, 190_001)
     draft_year(tama, 2024, blended_scale())
     tab = asked_to_publish(tama, 2024)
     for text in ["2027–28", "Priya", "$190,001"] { expect question(tab).contains(text) }
 
-    was = wiri.send(Server.examples.one(1)).details
-    var now = copy was
-    now.wording.story = "Priya is a surgeon."
-    _ = wiri.send(Server.examples.save(1, Edit.of(was, now)))
+    edit_details(wiri, 1, it => { it.wording.story = "Priya is a surgeon." })
     if each(true, false) {
       expect test_tabs.becomes_true(5s, () => question(tab).contains("Priya is a surgeon."))
     }

@@ -7,8 +7,9 @@ import ./examples
 import ./main { play }
 import ./years
 import ./helpers/accounts { invited }
-import ./helpers/example_calls { details_of, set_income, set_published, set_usual }
+import ./helpers/example_calls { details_of, set_income, set_published, set_usual_income }
 import ./helpers/offices { budget_office }
+import ./helpers/screens { asked_to_delete, question }
 import ./helpers/year_calls { change_of, draft_year, publish_year, seen_year }
 
 with scenarios, test_tabs
@@ -170,18 +171,12 @@ test "whatever is done to a year, its whole history is one link from the list of
   })
 }
 
-fn question_on_deleting(technical: TestClient, year: Int) -> Text {
-  tab = technical.open_tab("/years/{year}")
-  tab.click("Delete draft")
-  tab.texts(css("dialog")).join(" ")
-}
-
 test "the question on deleting a draft says if a writer's income will be lost" {
   play(() => {
     (tama, wiri) = budget_office()
-    expect not question_on_deleting(tama, 2028).contains("income")
+    expect not question(asked_to_delete(tama, 2028)).contains("income")
     set_income(wiri, 1, 2028, 60_000)
-    expect question_on_deleting(tama, 2028).contains("1 example's income will be lost")
+    expect question(asked_to_delete(tama, 2028)).contains("1 example's income will be lost")
   })
 }
 
@@ -221,15 +216,15 @@ test "the question counts each example whose income there isn't its usual one, f
       }
 
       if origin is :fixed_and_left_behind | :fixed_where_it_misses | :chosen_and_then_usual {
-        set_usual(wiri, numbers[at], 60_000)
+        set_usual_income(wiri, numbers[at], 60_000)
       }
     }
 
-    question = question_on_deleting(tama, 2027)
+    said = question(asked_to_delete(tama, 2027))
     expect match origins.count(origin => origin.differs) {
-      0 => not question.contains("income")
-      1 => question.contains("1 example's income will be lost")
-      else => question.contains("2 examples' incomes will be lost")
+      0 => not said.contains("income")
+      1 => said.contains("1 example's income will be lost")
+      else => said.contains("2 examples' incomes will be lost")
     }
   })
 }

@@ -5,12 +5,13 @@ import server/scenarios
 import ../share/bands { new_scale }
 import ../share/tax_year { Span }
 import ./examples
-import ./incomes
 import ./main { play }
 import ./years
-import ./helpers/example_calls { set_income, set_span, set_usual }
+import ./helpers/example_calls { incomes_of, set_income, set_span, set_usual_income }
 import ./helpers/offices { new_band_office }
-import ./helpers/screens { corrections_in, first_year, give_reason, last_year, totals_in }
+import ./helpers/screens {
+  asked_to_delete, corrections_in, first_year, give_reason, last_year, totals, totals_in,
+}
 import ./helpers/year_calls { draft_year, seen_year }
 
 with scenarios, test_tabs
@@ -26,7 +27,7 @@ test "an example that starts in a draft is hidden from visitors until its first 
     expect tab.is_visible("That's 2027–28.") and tab.is_visible("It's used in 2027–28.")
     tab.click("Save")
     tab.click("Publish")
-    expect tab.is_visible("Published") and tab.texts(css("tfoot td")) == ["$20,000", "$2,298.00"]
+    expect tab.is_visible("Published") and totals(tab) == ["$20,000", "$2,298.00"]
     expect tab.texts(css(".years .status"))
       == ["Makes its point", "Not in this year", "Not in this year"]
 
@@ -49,7 +50,7 @@ test "an example that starts in a draft is hidden from visitors until its first 
     expect tab.has_text(css("form"), "It's used only in 2027–28. Every other year's income")
     tab.type("Usual income, in dollars", "21,000")
     tab.click("Save")
-    expect wiri.send(Server.incomes.by_year(2))[..2].map(it => it.income) == [21_000, 20_000]
+    expect incomes_of(wiri, 2)[..2] == [(2028, 21_000), (2027, 20_000)]
   })
 }
 
@@ -103,10 +104,10 @@ test "nothing new is fixed outside its years, and what it had there is kept for 
     set_span(wiri, 1, Span { last: 2026 })
     expect totals_in(2027).is_empty()
     for year in [2028, 2029] { tama.send(Server.years.publish(seen_year(tama, year))) }
-    set_usual(wiri, 1, 60_000)
+    set_usual_income(wiri, 1, 60_000)
 
     set_span(wiri, 1, Span {})
-    set_usual(wiri, 1, 70_000)
+    set_usual_income(wiri, 1, 70_000)
     expect [2027, 2028, 2029].map(year => totals_in(year)[0]) == ["$55,000", "$40,000", "$60,000"]
   })
 }
@@ -116,8 +117,7 @@ test "deleting a draft warns of an income that's kept there for an example's ret
     (tama, wiri) = new_band_office()
     set_income(wiri, 1, 2028, 40_000)
     set_span(wiri, 1, Span { last: 2027 })
-    tab = tama.open_tab("/years/2028")
-    tab.click("Delete draft")
+    tab = asked_to_delete(tama, 2028)
     expect tab.has_text(css("dialog"), "1 example's income will be lost")
   })
 }

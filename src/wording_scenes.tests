@@ -9,10 +9,13 @@ import ./review
 import ./years
 import ./helpers/accounts { invited }
 import ./helpers/example_calls {
-  details_of, seen_example, set_published, set_title, set_title_in, set_usual, title_in, version_in,
+  details_of, seen_example, set_published, set_title_in, set_usual_income, set_usual_title,
+  title_in, version_in,
 }
 import ./helpers/offices { new_band_office }
-import ./helpers/screens { corrections_in, give_reason, sent_to_visitors, totals_in }
+import ./helpers/screens {
+  asked_to_delete, corrections_in, give_reason, sent_to_visitors, totals, totals_in,
+}
 import ./helpers/year_calls { draft_year, seen_year }
 
 with scenarios, test_tabs
@@ -34,7 +37,7 @@ test "a new usual purpose and title reach the draft, and the published years rea
     tab.click("Save")
 
     expect tab.texts(css(".example h2")) == ["Aroha's new band"]
-    expect tab.texts(css("tfoot td")) == ["$55,000", "$8,360.50"]
+    expect totals(tab) == ["$55,000", "$8,360.50"]
     expect tab.count(css(".years .status.success")) == 3
     expect tab.texts(css(".years a:has(.own-wording) strong")) == ["2026–27", "2025–26"]
     tab.click(css(".years a:last-child"))
@@ -53,11 +56,10 @@ test "fixed wording lasts through a withdrawal and an unpublishing, and goes wit
     (tama, wiri) = new_band_office()
     tama.send(Server.years.withdraw(seen_year(tama, 2027)))
     set_published(wiri, 1, false)
-    for title in ["Second", "Third"] { set_title(wiri, 1, title) }
+    for title in ["Second", "Third"] { set_usual_title(wiri, 1, title) }
     expect [2026, 2027, 2028].map(year => title_in(wiri, 1, year)) == ["Aroha", "Aroha", "Third"]
 
-    tab = tama.open_tab("/years/2027")
-    tab.click("Delete draft")
+    tab = asked_to_delete(tama, 2027)
     expect tab.has_text(css("dialog"), "1 example's wording will be lost")
     expect not tab.has_text(css("dialog"), "income")
     tab.click("Delete")
@@ -70,11 +72,11 @@ test "wording is fixed by whichever of a year and an example is published second
   play(() => {
     (tama, wiri) = new_band_office()
     _ = wiri.send(Server.examples.add(details_of("First", :reaches, :third, 60_000)))
-    set_title(wiri, 2, "Second")
+    set_usual_title(wiri, 2, "Second")
     set_published(wiri, 2, true)
-    set_title(wiri, 2, "Third")
+    set_usual_title(wiri, 2, "Third")
     tama.send(Server.years.publish(seen_year(tama, 2028)))
-    set_title(wiri, 2, "Fourth")
+    set_usual_title(wiri, 2, "Fourth")
     draft_year(tama, 2029, new_scale())
 
     // It misses its point in 2027–28, and is fixed there all the same.
@@ -100,7 +102,7 @@ test "a typo is mended once, in the usual wording and in the years that are tick
     expect open_tab("/?year=2026").is_visible("She erns $55,000.")
 
     // The year that took it is still fixed.
-    set_title(wiri, 1, "Later")
+    set_usual_title(wiri, 1, "Later")
     expect title_in(wiri, 1, 2027) == "Aroha"
   })
 }
@@ -138,7 +140,7 @@ test "a tick doesn't overwrite a colleague's newer wording until the writer has 
   play(() => {
     ((tama, wiri), (sina, _)) = (new_band_office(), invited("sina", :writer))
     tama.send(Server.years.withdraw(seen_year(tama, 2027)))
-    set_title(wiri, 1, "Second")
+    set_usual_title(wiri, 1, "Second")
     tab = wiri.open_tab("/examples/1/edit")
     tab.type("Title", "Third")
     tab.click("Use it in 2026–27 too")
@@ -177,8 +179,7 @@ test "a draft gets its own wording from the Review, which visitors only read onc
       and tab.is_visible("$8,360.50")
     expect sent_to_visitors() == before
 
-    rates = tama.open_tab("/years/2028")
-    rates.click("Delete draft")
+    rates = asked_to_delete(tama, 2028)
     expect rates.has_text(css("dialog"), "1 example's wording will be lost")
     rates.click("Cancel")
     rates.click("Publish 2027–28")
@@ -202,13 +203,13 @@ test "a draft keeps its chosen wording, until it's given the usual one and so fo
     tab.click("Save for 2027–28")
     expect tab.address() == "/examples/1?year=2028" and tab.texts(css(".example h2")) == ["Own"]
     expect tab.texts(css(".years a:has(.own-wording) strong")) == ["2027–28"]
-    set_title(wiri, 1, "Second")
+    set_usual_title(wiri, 1, "Second")
     expect title_in(wiri, 1, 2028) == "Own"
 
     tab.click("Change its wording for 2027–28")
     tab.click("Use the usual wording")
     tab.click("Save for 2027–28")
-    set_title(wiri, 1, "Third")
+    set_usual_title(wiri, 1, "Third")
     expect title_in(wiri, 1, 2028) == "Third" and version_in(wiri, 1, 2028).income == 40_000
   })
 }
@@ -216,10 +217,10 @@ test "a draft keeps its chosen wording, until it's given the usual one and so fo
 test "mending a fixed year's wording leaves it fixed, and gives a new year nothing" {
   play(() => {
     (tama, wiri) = new_band_office()
-    set_title(wiri, 1, "Second")
-    set_usual(wiri, 1, 60_000)
+    set_usual_title(wiri, 1, "Second")
+    set_usual_income(wiri, 1, 60_000)
     set_title_in(wiri, 1, 2027, "Second")
-    set_title(wiri, 1, "Third")
+    set_usual_title(wiri, 1, "Third")
     draft_year(tama, 2029, new_scale())
     expect [2027, 2029].map(year => title_in(wiri, 1, year)) == ["Second", "Third"]
     expect [2027, 2029].map(year => version_in(wiri, 1, year).income) == [55_000, 60_000]

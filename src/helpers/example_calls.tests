@@ -37,6 +37,11 @@ pub fn seen_placement(staff: TestClient, number: Int, year: Int) -> Seen<Placeme
   Seen.of(placements.first_where(it => it.year == year) else panic("there's no such year"))
 }
 
+// Each year with its income there, and the newest first.
+pub fn incomes_of(staff: TestClient, number: Int) -> List<(Int, Int)> {
+  staff.send(Server.incomes.by_year(number)).map(it => (it.year, Int(it.income)))
+}
+
 pub fn version_in(writer: TestClient, number: Int, year: Int) -> Version {
   example = writer.send(Server.examples.one(number))
   Version {
@@ -104,26 +109,32 @@ pub fn delete_example(writer: TestClient, number: Int) {
   writer.send(Server.examples.delete(seen_example(writer, number), told_of(writer, number, false)))
 }
 
-// ## Changing what the editor has
+// ## Changing its details
 
-pub fn set_usual(writer: TestClient, number: Int, income: Income) {
-  was = writer.send(Server.examples.one(number)).details
-  _ = writer.send(Server.examples.save(number, Edit.of(was, Details { ..was, income })))
-}
-
-pub fn set_title(writer: TestClient, number: Int, title: Title) {
+// With no notice, this fails if the change would be a correction.
+pub fn edit_details(
+  writer: TestClient,
+  number: Int,
+  change: fn(edit Details),
+  notice: Notice? = none,
+) {
   was = writer.send(Server.examples.one(number)).details
   var now = copy was
-  now.wording.title = title
-  _ = writer.send(Server.examples.save(number, Edit.of(was, now)))
+  change(edit now)
+  _ = writer.send(Server.examples.save(number, Edit.of(was, now), notice: notice))
+}
+
+pub fn set_usual_income(writer: TestClient, number: Int, income: Income) {
+  edit_details(writer, number, it => { it.income = income })
+}
+
+pub fn set_usual_title(writer: TestClient, number: Int, title: Title) {
+  edit_details(writer, number, it => { it.wording.title = title })
 }
 
 pub fn set_span(writer: TestClient, number: Int, span: Span) {
-  was = writer.send(Server.examples.one(number)).details
   notice = notice_of(writer, number, it => { it.details.span = span })
-  _ = writer.send(
-    Server.examples.save(number, Edit.of(was, Details { ..was, span }), notice: notice)
-  )
+  edit_details(writer, number, it => { it.span = span }, notice: notice)
 }
 
 // ## Changing one year

@@ -34,10 +34,10 @@ pub fn budget_office() -> (TestClient, TestClient) {
 // the draft for 2027–28, which adds a band.
 pub fn new_band_office() -> (TestClient, TestClient) {
   ((tama, _), (wiri, _)) = (invited("tama", :technical), invited("wiri", :writer))
-  var aroha = details_of("Aroha", :reaches, :third, 55_000)
-  aroha.wording.story = "She erns [income]."
-  aroha.wording.lesson = ""
-  _ = publish_example(wiri, aroha)
+  var details = details_of("Aroha", :reaches, :third, 55_000)
+  details.wording.story = "She erns [income]."
+  details.wording.lesson = ""
+  _ = publish_example(wiri, details)
   for year in [2026, 2027] { publish_year(tama, year, new_scale()) }
   draft_year(tama, 2028, six_bands())
   (tama, wiri)
@@ -48,8 +48,8 @@ pub fn new_band_office() -> (TestClient, TestClient) {
 pub fn four_year_office() -> (TestClient, TestClient) {
   ((tama, _), (wiri, _)) = (invited("tama", :technical), invited("wiri", :writer))
   _ = publish_example(wiri, details_of("Priya", :reaches, :top, 185_000))
-  aroha = Details { ..details_of("Aroha", :reaches, :third, 55_000), span: Span { first: 2026 } }
-  _ = publish_example(wiri, aroha)
+  details = Details { ..details_of("Aroha", :reaches, :third, 55_000), span: Span { first: 2026 } }
+  _ = publish_example(wiri, details)
   publish_year(tama, 2025, blended_scale())
   for year in [2026, 2027] { publish_year(tama, year, new_scale()) }
   draft_year(tama, 2028, dearer_scale())
