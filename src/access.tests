@@ -20,7 +20,7 @@ import ./helpers/example_calls {
   set_published, set_title_in, set_version, version_in,
 }
 import ./helpers/offices { open_office }
-import ./helpers/year_calls { change_of, delete_year, draft_year, publish_year, seen_year }
+import ./helpers/year_calls { change_of, delete_year, draft_year, publish_year, withdraw_year }
 
 // This fails if a user can see or change what's another's, or use what's only for staff. It finds
 // each export by itself, so keep it when you replace the example. If the app is meant to share
@@ -183,7 +183,7 @@ fn use_years(technical: TestClient, first: Int) {
 }
 
 fn remove_year(technical: TestClient, year: Int) {
-  technical.send(Server.years.withdraw(seen_year(technical, year)))
+  withdraw_year(technical, year)
   delete_year(technical, year)
 }
 

@@ -13,7 +13,7 @@ import ./helpers/example_calls { notice_of, seen_placement }
 import ./helpers/offices { four_year_office }
 import ./helpers/screens { corrections_in, give_reason, printed }
 import ./helpers/year_calls {
-  change_of, delete_year, draft_year, publish_year, seen_year, withdraw,
+  change_of, delete_year, draft_year, publish_draft, publish_year, seen_year, withdraw_year,
 }
 
 with scenarios, test_tabs
@@ -225,7 +225,7 @@ test "a line from a draft's rates is printed in a draft, and not in a published 
     sheet = printed(wiri, "/?year=2029").screen()
     expect sheet.contains(arohas_fall) and sheet.contains(draft_note)
 
-    tama.send(Server.years.publish(seen_year(tama, 2029)))
+    publish_draft(tama, 2029)
     for address in ["/?year=2029", "/calculator?year=2029"] {
       expect printed(wiri, address).screen() == printed(anonymous(), address).screen()
     }
@@ -245,12 +245,12 @@ fn removed(label: Str) -> List<Text> {
 test "withdrawing a year and reissuing it are corrections in the next, whose workings stay" {
   play(() => {
     (tama, _) = four_year_office()
-    withdraw(tama, 2025)
+    withdraw_year(tama, 2025)
     _ = tama.send(Server.years.save(2025, change_of(blended_scale(), dearer_scale())))
     expect totals_and_lines(open_tab("/?year=2026")) == ["$51,227.50", "$8,720.50"]
     expect corrections_in(2026) == removed("2024–25")
 
-    tama.send(Server.years.publish(seen_year(tama, 2025)))
+    publish_draft(tama, 2025)
     kill()
     start([])
     expect totals_and_lines(open_tab("/?year=2026")) == [
@@ -274,7 +274,7 @@ test "a year that's published late corrects the next, even one with only a calcu
     publish_year(tama, 2026, new_scale())
     draft_year(tama, 2025, blended_scale())
     expect corrections_in(2026).is_empty()
-    tama.send(Server.years.publish(seen_year(tama, 2025)))
+    publish_draft(tama, 2025)
     expect corrections_in(2026) == added("2024–25") and corrections_in(2025).is_empty()
     expect open_tab("/calculator?year=2026").has_text(css(".comparison"), "$264.82 less.")
   })
@@ -284,7 +284,7 @@ test "a draft's line follows the year before with no correction, and goes if tha
   play(() => {
     (tama, wiri) = four_year_office()
     tab = wiri.open_tab("/examples/2?year=2028")
-    withdraw(tama, 2027)
+    withdraw_year(tama, 2027)
     _ = tama.send(Server.years.save(2027, change_of(new_scale(), dearer_scale())))
     wait(15s)
     expect totals_and_lines(tab)
@@ -293,7 +293,7 @@ test "a draft's line follows the year before with no correction, and goes if tha
     delete_year(tama, 2027)
     wait(15s)
     expect totals_and_lines(tab) == ["$8,735.50"]
-    tama.send(Server.years.publish(seen_year(tama, 2028)))
+    publish_draft(tama, 2028)
     expect corrections_in(2028).is_empty()
   })
 }
@@ -303,7 +303,7 @@ test "withdrawing the year before stops nobody who is at work on this one" {
     (tama, wiri) = four_year_office()
     (year, placement) = (seen_year(tama, 2026), seen_placement(wiri, 2, 2026))
     notice = notice_of(wiri, 2, it => { it.own_incomes[2026] = 60_000 })
-    withdraw(tama, 2025)
+    withdraw_year(tama, 2025)
     wiri.send(Server.incomes.set(placement, 60_000, notice))
     tama.send(Server.years.withdraw(year))
   })

@@ -19,7 +19,7 @@ import ./helpers/example_calls {
 }
 import ./helpers/offices { new_band_office }
 import ./helpers/screens { corrections_in, give_reason, last_year, sent_to_visitors, totals_in }
-import ./helpers/year_calls { delete_year, publish_year, seen_year, withdraw }
+import ./helpers/year_calls { delete_year, publish_draft, publish_year, seen_year, withdraw_year }
 
 with scenarios, test_tabs
 
@@ -27,16 +27,16 @@ test "a year that's published again says so, even if it was deleted and started 
   play(() => {
     (tama, wiri) = new_band_office()
     expect not open_tab("/").is_visible("Corrections")
-    withdraw(tama, 2027)
+    withdraw_year(tama, 2027)
     tab = wiri.open_tab("/examples/1?year=2027")
     tab.type("Income for example 1", "60,000")
     tab.click("Use in 2026–27 for example 1")
-    tama.send(Server.years.publish(seen_year(tama, 2027)))
+    publish_draft(tama, 2027)
     expect totals_in(2027) == ["$60,000", "$10,220.50"]
     expect corrections_in(2027) == ["1 March 2027", "Withdrawn and reissued"]
     expect corrections_in(2026).is_empty()
 
-    withdraw(tama, 2027)
+    withdraw_year(tama, 2027)
     expect not sent_to_visitors().any(reply => reply.contains("reissued"))
     delete_year(tama, 2027)
     tab.visit("/years/2027/history")
@@ -236,7 +236,7 @@ test "a save is refused if its year is published meanwhile, and is then made wit
     tab.type("Band", "the fourth band")
     tab.set_network(:late_request(5s), only: "set")
     tab.click("Save for 2027–28")
-    tama.send(Server.years.publish(seen_year(tama, 2028)))
+    publish_draft(tama, 2028)
     wait(15s)
     expect tab.has_text(
       css("form"),
@@ -268,7 +268,12 @@ test "if the years or incomes change during the question, the form and the reaso
     for year in ["2026–27", "2025–26"] { tab.click("Use it in {year} too") }
     tab.click("Save")
     meanwhile: Meanwhile = each(:withdrawal, :new_income)
-    if meanwhile is :withdrawal { withdraw(tama, 2027) } else { set_income(sina, 1, 2027, 60_000) }
+    if meanwhile is :withdrawal {
+      withdraw_year(tama, 2027)
+    } else {
+      set_income(sina, 1, 2027, 60_000)
+    }
+
     wait(each(0s, 15s))
     give_reason(tab, "Spelling")
     expect tab.has_text(css("form"), "has changed since you were asked.")
@@ -342,7 +347,7 @@ test "a writer who is mending in the Review when the year is published keeps the
     (tama, wiri) = new_band_office()
     tab = wiri.open_tab("/review")
     tab.type("Income for example 1", "40,000")
-    tama.send(Server.years.publish(seen_year(tama, 2028)))
+    publish_draft(tama, 2028)
     wait(15s)
     tab.click("Use in 2027–28 for example 1")
     give_reason(tab, "It was left out")

@@ -6,12 +6,11 @@ import server/scenarios { anonymous, kill, start }
 import ../share/bands { new_scale }
 import ./guide
 import ./main { play_on }
-import ./years
 import ./helpers/accounts { invited }
 import ./helpers/example_calls {
   incomes_of, set_published, set_usual_income, set_usual_title, title_in,
 }
-import ./helpers/year_calls { draft_year, seen_year }
+import ./helpers/year_calls { draft_year, publish_draft }
 
 with scenarios
 
@@ -65,7 +64,7 @@ test "an earlier guide has no corrections, and its wording is fixed wherever an 
 
     // Its history says which years have been published before.
     for (year, count) in [(2028, 0), (2026, 1), (2024, 1)] {
-      tama.send(Server.years.publish(seen_year(tama, year)))
+      publish_draft(tama, year)
       expect anonymous().send(Server.guide.for_year(year))?.corrections.size == count
     }
   })

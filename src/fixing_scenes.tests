@@ -14,7 +14,7 @@ import ./helpers/example_calls {
 }
 import ./helpers/offices { budget_office }
 import ./helpers/screens { totals, totals_in }
-import ./helpers/year_calls { draft_year, publish_year, seen_year }
+import ./helpers/year_calls { draft_year, publish_draft, publish_year, seen_year, withdraw_year }
 
 with scenarios, test_tabs
 
@@ -25,8 +25,8 @@ test "mending the usual income for a draft doesn't change what visitors read" {
     expect totals_in(2027) == ["$55,000", "$8,720.50"]
     expect totals(wiri.open_tab("/?year=2028")) == ["$58,001", "$8,960.30"]
 
-    tama.send(Server.years.withdraw(seen_year(tama, 2027)))
-    tama.send(Server.years.publish(seen_year(tama, 2027)))
+    withdraw_year(tama, 2027)
+    publish_draft(tama, 2027)
     set_published(wiri, 1, false)
     set_published(wiri, 1, true)
     expect totals_in(2027) == ["$55,000", "$8,720.50"]
@@ -36,11 +36,11 @@ test "mending the usual income for a draft doesn't change what visitors read" {
 test "a withdrawn year stays fixed, and a draft is fixed when it's published" {
   play(() => {
     (tama, wiri) = budget_office()
-    tama.send(Server.years.withdraw(seen_year(tama, 2027)))
+    withdraw_year(tama, 2027)
     set_usual_income(wiri, 1, 58_001)
-    tama.send(Server.years.publish(seen_year(tama, 2027)))
+    publish_draft(tama, 2027)
     expect incomes_of(wiri, 1) == [(2028, 58_001), (2027, 55_000)]
-    tama.send(Server.years.publish(seen_year(tama, 2028)))
+    publish_draft(tama, 2028)
     set_usual_income(wiri, 1, 62_000)
     expect incomes_of(wiri, 1) == [(2028, 58_001), (2027, 55_000)]
   })
@@ -49,7 +49,7 @@ test "a withdrawn year stays fixed, and a draft is fixed when it's published" {
 test "an income is fixed even where it misses its point" {
   play(() => {
     (tama, wiri) = budget_office()
-    tama.send(Server.years.publish(seen_year(tama, 2028)))
+    publish_draft(tama, 2028)
     set_usual_income(wiri, 1, 62_000)
     expect incomes_of(wiri, 1) == [(2028, 55_000), (2027, 55_000)] and totals_in(2028).is_empty()
   })
@@ -167,7 +167,7 @@ test "an example isn't published into a year that the question didn't name" {
     tab = open_hemi(wiri)
     tab.click("Publish")
     tab.type("Reason", "A new example")
-    tama.send(Server.years.publish(seen_year(tama, 2028)))
+    publish_draft(tama, 2028)
     wait(15s)
     tab.click("Publish example")
     expect tab.has_text(css("body"), "has changed since") and tab.is_visible("Unpublished")

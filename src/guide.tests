@@ -2,11 +2,10 @@ import test_tabs { open_tab }
 import server/scenarios { TestClient, anonymous, kill, start, wait }
 import ./examples
 import ./main { play }
-import ./years
 import ./helpers/accounts { invited }
 import ./helpers/example_calls { aroha, set_income, set_published }
 import ./helpers/offices { open_office }
-import ./helpers/year_calls { seen_year }
+import ./helpers/year_calls { publish_draft, withdraw_year }
 
 with scenarios
 
@@ -30,9 +29,9 @@ test "visitors and readers get a year only while it's published" {
     expect incomes_in(outsider, 2028) fails e and e.kind is :not_found
     expect incomes_in(wiri, 2028) == [60_000]
 
-    tama.send(Server.years.publish(seen_year(tama, 2028)))
+    publish_draft(tama, 2028)
     expect incomes_in(outsider, 2028) == [60_000] and incomes_in(outsider, 2027) == [50_000]
-    tama.send(Server.years.withdraw(seen_year(tama, 2028)))
+    withdraw_year(tama, 2028)
     expect incomes_in(outsider, 2028) fails e and e.kind is :not_found
   })
 }
@@ -41,7 +40,7 @@ test "an example is left out while it's unpublished, or misses its point" {
   play(() => {
     (tama, wiri) = open_office()
     _ = wiri.send(Server.examples.add(aroha()))
-    tama.send(Server.years.publish(seen_year(tama, 2028)))
+    publish_draft(tama, 2028)
     expect incomes_in(anonymous(), 2027) == [50_000] and incomes_in(anonymous(), 2028).is_empty()
     set_published(wiri, 1, false)
     expect incomes_in(anonymous(), 2027).is_empty()
@@ -52,7 +51,7 @@ test "the guide moves on to a new year on 1 April, but not while that's a draft"
   play(() => {
     (tama, _) = open_office()
     is_published = each(true, false)
-    if is_published { tama.send(Server.years.publish(seen_year(tama, 2028))) }
+    if is_published { publish_draft(tama, 2028) }
     expect anonymous().send(Server.guide.for_year(none))?.year == 2027
     kill()
     wait(24h * 31)

@@ -19,7 +19,7 @@ import ./years
 import ./helpers/example_calls { details_of, seen_example, seen_placement, version_in }
 import ./helpers/offices { budget_office }
 import ./helpers/screens { asked_to_delete, asked_to_publish, first_year, last_year }
-import ./helpers/year_calls { delete_year, draft_year, seen_year }
+import ./helpers/year_calls { delete_year, draft_year, publish_draft, withdraw_year }
 
 with scenarios, test_tabs
 
@@ -322,8 +322,8 @@ fn begin(tama: TestClient, wiri: TestClient, model: Model, step: Step) -> Int? {
   match step {
     :advance(year) => match model.years.get(year) {
       none => draft_year(tama, year.number, year.scale())
-      some(false) => tama.send(Server.years.publish(seen_year(tama, year.number)))
-      some(true) => tama.send(Server.years.withdraw(seen_year(tama, year.number)))
+      some(false) => publish_draft(tama, year.number)
+      some(true) => withdraw_year(tama, year.number)
     }
     :delete(year) => if model.years.get(year) == false { delete_year(tama, year.number) }
     :toggle(person) if not model.examples.has(person) =>

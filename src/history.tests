@@ -3,7 +3,7 @@ import ../share/bands { new_scale, old_scale }
 import ./main { play }
 import ./years
 import ./helpers/accounts { invited }
-import ./helpers/year_calls { change_of, publish_year, seen_year }
+import ./helpers/year_calls { change_of, publish_year, seen_year, withdraw_year }
 
 test "each change is recorded under its year, and a save that changes nothing isn't"
     with scenarios {
@@ -11,7 +11,7 @@ test "each change is recorded under its year, and a save that changes nothing is
     ((tama, _), (mei, _)) = (invited("tama", :technical), invited("mei", :technical))
     publish_year(tama, 2026, old_scale())
     publish_year(tama, 2027, old_scale())
-    mei.send(Server.years.withdraw(seen_year(mei, 2027)))
+    withdraw_year(mei, 2027)
     _ = mei.send(Server.years.save(2027, change_of(old_scale(), old_scale())))
     _ = mei.send(Server.years.save(2027, change_of(old_scale(), new_scale())))
     tama.send(Server.years.delete(seen_year(tama, 2027)))

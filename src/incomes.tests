@@ -8,7 +8,7 @@ import ./helpers/example_calls {
   aroha, delete_example, incomes_of, publish_example, seen_placement, set_income,
 }
 import ./helpers/offices { open_office }
-import ./helpers/year_calls { change_of, draft_year, publish_year, seen_year }
+import ./helpers/year_calls { change_of, draft_year, publish_draft, publish_year, withdraw_year }
 
 with scenarios
 
@@ -17,8 +17,8 @@ test "a year's own income lasts through changes to that year, and leaves the oth
     (tama, wiri) = open_office()
     set_income(wiri, 1, 2028, 75_000)
     _ = tama.send(Server.years.save(2028, change_of(new_scale(), blended_scale())))
-    tama.send(Server.years.publish(seen_year(tama, 2028)))
-    tama.send(Server.years.withdraw(seen_year(tama, 2028)))
+    publish_draft(tama, 2028)
+    withdraw_year(tama, 2028)
     expect incomes_of(wiri, 1) == [(2028, 75_000), (2027, 50_000)]
   })
 }

@@ -9,7 +9,9 @@ import ./years
 import ./helpers/accounts { invited }
 import ./helpers/example_calls { set_income }
 import ./helpers/offices { budget_office }
-import ./helpers/year_calls { change_of, delete_year, draft_year, seen_year }
+import ./helpers/year_calls {
+  change_of, delete_year, draft_year, publish_draft, seen_year, withdraw_year,
+}
 
 with scenarios, test_tabs
 
@@ -30,10 +32,9 @@ fn flip(technical: TestClient, year: Int, what: Flip) {
     return
   }
 
-  seen = seen_year(technical, year)
   match (what, saved.is_draft) {
-    (:status, true) => technical.send(Server.years.publish(seen))
-    (:status, false) => technical.send(Server.years.withdraw(seen))
+    (:status, true) => publish_draft(technical, year)
+    (:status, false) => withdraw_year(technical, year)
     (:existence, true) => delete_year(technical, year)
     (:rates, true) => {
       other = if saved.rates.scale == new_scale() { budget_scale() } else { new_scale() }

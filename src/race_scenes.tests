@@ -14,7 +14,7 @@ import ./main { play }
 import ./years
 import ./helpers/accounts { invited }
 import ./helpers/example_calls { aroha, publish_example, seen_example, seen_placement, told_of }
-import ./helpers/year_calls { change_of, draft_year, seen_year }
+import ./helpers/year_calls { change_of, draft_year, publish_draft, seen_year }
 
 with scenarios
 
@@ -124,10 +124,7 @@ fn details_by(who: Int) -> Details { Details { ..aroha(), income: 50_000 + who }
 fn race(desks: [Desk], year: Int, is_draft: Bool, moves: [Move], gap: Duration) -> Outcome {
   Desk { technical, writer } = desks[0]
   draft_year(technical, year, scale_by(0))
-  if not is_draft {
-    technical.send(Server.years.publish(seen_year(technical, year)))
-  }
-
+  if not is_draft { publish_draft(technical, year) }
   number = publish_example(writer, details_by(0))
   (rates, example) = (seen_year(technical, year), seen_example(writer, number))
   (placement, removal) = (seen_placement(writer, number, year), told_of(writer, number, false))

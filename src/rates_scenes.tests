@@ -10,7 +10,9 @@ import ./helpers/accounts { invited }
 import ./helpers/example_calls { details_of, set_income, set_published, set_usual_income }
 import ./helpers/offices { budget_office }
 import ./helpers/screens { asked_to_delete, question }
-import ./helpers/year_calls { change_of, draft_year, publish_year, seen_year }
+import ./helpers/year_calls {
+  change_of, draft_year, publish_draft, publish_year, seen_year, withdraw_year,
+}
 
 with scenarios, test_tabs
 
@@ -134,7 +136,7 @@ test "staff can find out who deleted a published year, and what its rates were" 
   play(() => {
     (tama, _) = invited("tama", :technical)
     publish_year(tama, 2027, scale_of([(15_600, 10.5)], 30))
-    tama.send(Server.years.withdraw(seen_year(tama, 2027)))
+    withdraw_year(tama, 2027)
     tama.send(Server.years.delete(seen_year(tama, 2027)))
     tab = invited("ann", each(:writer, :technical, :admin)).0.open_tab("/years")
     expect tab.is_visible("2026–27")
@@ -152,9 +154,9 @@ test "whatever is done to a year, its whole history is one link from the list of
     for step in 1..=5 {
       match tama.send(Server.years.list()).first() {
         none => draft_year(tama, 2027, old_scale())
-        some(year) if not year.is_draft => tama.send(Server.years.withdraw(seen_year(tama, 2027)))
+        some(year) if not year.is_draft => withdraw_year(tama, 2027)
         some(year) => match each(0..3) {
-          0 => tama.send(Server.years.publish(seen_year(tama, 2027)))
+          0 => publish_draft(tama, 2027)
           1 => tama.send(Server.years.delete(seen_year(tama, 2027)))
           else => {
             change = change_of(year.rates.scale, scale_of([(step, 10)], 30))
@@ -209,7 +211,7 @@ test "the question counts each example whose income there isn't its usual one, f
     origins: List<Origin> = [Origin.all[each(0..Origin.all.size)], each(:usual, :chosen)]
     numbers = origins.map(origin => add_with_origin(wiri, origin))
     publish_year(tama, 2027, new_scale())
-    tama.send(Server.years.withdraw(seen_year(tama, 2027)))
+    withdraw_year(tama, 2027)
     for at, origin in origins {
       if origin is :chosen | :chosen_unpublished | :chosen_and_then_usual {
         set_income(wiri, numbers[at], 2027, 60_000)

@@ -6,13 +6,12 @@ import ../share/bands { new_scale }
 import ../share/tax_year { Span }
 import ./examples
 import ./main { play }
-import ./years
 import ./helpers/example_calls { incomes_of, set_income, set_span, set_usual_income }
 import ./helpers/offices { new_band_office }
 import ./helpers/screens {
   asked_to_delete, corrections_in, first_year, give_reason, last_year, totals, totals_in,
 }
-import ./helpers/year_calls { draft_year, seen_year }
+import ./helpers/year_calls { draft_year, publish_draft }
 
 with scenarios, test_tabs
 
@@ -103,7 +102,7 @@ test "nothing new is fixed outside its years, and what it had there is kept for 
     set_income(wiri, 1, 2028, 40_000)
     set_span(wiri, 1, Span { last: 2026 })
     expect totals_in(2027).is_empty()
-    for year in [2028, 2029] { tama.send(Server.years.publish(seen_year(tama, year))) }
+    for year in [2028, 2029] { publish_draft(tama, year) }
     set_usual_income(wiri, 1, 60_000)
 
     set_span(wiri, 1, Span {})

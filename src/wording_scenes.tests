@@ -6,7 +6,6 @@ import ../share/bands { new_scale, six_bands }
 import ./examples
 import ./main { play }
 import ./review
-import ./years
 import ./helpers/accounts { invited }
 import ./helpers/example_calls {
   details_of, seen_example, set_published, set_title_in, set_usual_income, set_usual_title,
@@ -16,7 +15,7 @@ import ./helpers/offices { new_band_office }
 import ./helpers/screens {
   asked_to_delete, corrections_in, give_reason, sent_to_visitors, totals, totals_in,
 }
-import ./helpers/year_calls { draft_year, seen_year }
+import ./helpers/year_calls { draft_year, publish_draft, withdraw_year }
 
 with scenarios, test_tabs
 
@@ -54,7 +53,7 @@ test "a new usual purpose and title reach the draft, and the published years rea
 test "fixed wording lasts through a withdrawal and an unpublishing, and goes with its year" {
   play(() => {
     (tama, wiri) = new_band_office()
-    tama.send(Server.years.withdraw(seen_year(tama, 2027)))
+    withdraw_year(tama, 2027)
     set_published(wiri, 1, false)
     for title in ["Second", "Third"] { set_usual_title(wiri, 1, title) }
     expect [2026, 2027, 2028].map(year => title_in(wiri, 1, year)) == ["Aroha", "Aroha", "Third"]
@@ -75,7 +74,7 @@ test "wording is fixed by whichever of a year and an example is published second
     set_usual_title(wiri, 2, "Second")
     set_published(wiri, 2, true)
     set_usual_title(wiri, 2, "Third")
-    tama.send(Server.years.publish(seen_year(tama, 2028)))
+    publish_draft(tama, 2028)
     set_usual_title(wiri, 2, "Fourth")
     draft_year(tama, 2029, new_scale())
 
@@ -139,7 +138,7 @@ test "only a fixed year can be ticked" {
 test "a tick doesn't overwrite a colleague's newer wording until the writer has been told" {
   play(() => {
     ((tama, wiri), (sina, _)) = (new_band_office(), invited("sina", :writer))
-    tama.send(Server.years.withdraw(seen_year(tama, 2027)))
+    withdraw_year(tama, 2027)
     set_usual_title(wiri, 1, "Second")
     tab = wiri.open_tab("/examples/1/edit")
     tab.type("Title", "Third")

@@ -6,7 +6,7 @@ import ./incomes
 import ./main { play }
 import ./years
 import ./helpers/offices { open_office }
-import ./helpers/year_calls { draft_year, seen_year }
+import ./helpers/year_calls { draft_year, publish_draft, seen_year, withdraw_year }
 
 with scenarios, test_tabs
 
@@ -58,9 +58,9 @@ fn carry_out(technical: TestClient, meanwhile: Meanwhile) {
   year = meanwhile.year
   match meanwhile {
     :start_later | :start_earlier => draft_year(technical, year, new_scale())
-    :publish => technical.send(Server.years.publish(seen_year(technical, year)))
+    :publish => publish_draft(technical, year)
     :delete => technical.send(Server.years.delete(seen_year(technical, year)))
-    :withdraw => technical.send(Server.years.withdraw(seen_year(technical, year)))
+    :withdraw => withdraw_year(technical, year)
   }
 }
 

@@ -7,7 +7,9 @@ import ./people
 import ./helpers/accounts { invited, signed_in }
 import ./helpers/example_calls { set_income }
 import ./helpers/offices { budget_office }
-import ./helpers/year_calls { change_of, draft_year, publish_year, seen_year }
+import ./helpers/year_calls {
+  change_of, draft_year, publish_draft, publish_year, seen_year, withdraw_year,
+}
 
 with scenarios
 
@@ -20,7 +22,7 @@ test "a year is drafted, published, withdrawn, corrected and deleted" {
     expect tama.send(Server.years.delete(seen_year(tama, 2027))) fails e
       and e.message.contains("Withdraw")
 
-    tama.send(Server.years.withdraw(seen_year(tama, 2027)))
+    withdraw_year(tama, 2027)
     _ = tama.send(correction)
     expect tama.send(Server.years.list())
       == [Year { year: 2027, is_draft: true, rates: Rates { scale: new_scale() }, revision: 4 }]
@@ -131,8 +133,8 @@ test "a late Publish or Delete is refused if the year was published and withdraw
   play(() => {
     ((tama, wiri), (mei, _)) = (budget_office(), invited("mei", :technical))
     seen = seen_year(tama, 2028)
-    mei.send(Server.years.publish(seen_year(mei, 2028)))
-    mei.send(Server.years.withdraw(seen_year(mei, 2028)))
+    publish_draft(mei, 2028)
+    withdraw_year(mei, 2028)
     expect tama.send(Server.years.publish(seen)) fails e and e.message.contains("has changed")
     expect tama.send(Server.years.delete(seen)) fails e and e.message.contains("has changed")
     expect anonymous().send(Server.guide.for_year(2028)) fails e and e.kind is :not_found
@@ -150,8 +152,8 @@ test "a late Withdraw doesn't take down a year that has been published again" {
   play(() => {
     ((tama, _), (mei, _)) = (budget_office(), invited("mei", :technical))
     seen = seen_year(tama, 2027)
-    mei.send(Server.years.withdraw(seen_year(mei, 2027)))
-    mei.send(Server.years.publish(seen_year(mei, 2027)))
+    withdraw_year(mei, 2027)
+    publish_draft(mei, 2027)
     expect tama.send(Server.years.withdraw(seen)) fails e and e.message.contains("has changed")
     expect not tama.send(Server.years.one(2027)).is_draft
   })

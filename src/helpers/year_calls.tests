@@ -18,12 +18,17 @@ pub fn draft_year(technical: TestClient, year: TaxYear, scale: Scale) {
   _ = technical.send(Server.years.start(year, Rates { scale }))
 }
 
-pub fn publish_year(technical: TestClient, year: TaxYear, scale: Scale) {
-  draft_year(technical, year, scale)
+pub fn publish_draft(technical: TestClient, year: TaxYear) {
   technical.send(Server.years.publish(seen_year(technical, year)))
 }
 
-pub fn withdraw(technical: TestClient, year: TaxYear) {
+// Starts it, and publishes it at once.
+pub fn publish_year(technical: TestClient, year: TaxYear, scale: Scale) {
+  draft_year(technical, year, scale)
+  publish_draft(technical, year)
+}
+
+pub fn withdraw_year(technical: TestClient, year: TaxYear) {
   technical.send(Server.years.withdraw(seen_year(technical, year)))
 }
 
