@@ -65,7 +65,7 @@ Each rule in src/state.stet is checked on every change, and a change that breaks
 ## What's only tested
 `stet test --scripts` covers what the proofs leave to tests, and also:
 - All that the page shows, and accounts and signing in.
-- That each role's links lead somewhere, that a form saves to the year that it opened at, and that unsaved work isn't dropped without a question. A new form has to be added to the tables in src/year_scenes.tests and src/typing_scenes.tests.
+- That each role's links lead somewhere, that a form saves to the year that it opened at, and that unsaved work isn't dropped without a question. A new form has to be added to the tables in src/form_keeps_year_scenes.tests and src/typing_scenes.tests.
 - That an unsaved example waits for its writer however their session ends, and that no other account is shown it. It isn't encrypted, so someone who looks in that browser's storage could read it meanwhile. test/device_storage.mjs looks there to see that signing out erases it.
 - That Keep mine first says what it would replace (18). src/clash_scenes.tests tries each pair of seven kinds of change to the bands, and the other forms' fields, which are in a table there.
 - That each rule in src/state.stet refuses a change that breaks it.

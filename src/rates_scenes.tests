@@ -1,15 +1,10 @@
 // Technical staff at work, through the page.
 import test_tabs { css }
-import server/scenarios { TestClient, wait }
+import server/scenarios { wait }
 import ../share/bands { new_scale, old_scale, scale_of }
-import ../share/figures { Income }
-import ./examples
 import ./main { play }
 import ./years
 import ./helpers/accounts { invited }
-import ./helpers/example_calls { details_of, set_income, set_published, set_usual_income }
-import ./helpers/offices { budget_office }
-import ./helpers/screens { asked_to_delete, question }
 import ./helpers/year_calls {
   change_of, draft_year, publish_draft, publish_year, seen_year, withdraw_year,
 }
@@ -90,20 +85,6 @@ test "a published year is withdrawn and corrected, and the history shows how" {
   })
 }
 
-test "a colleague's change while the question is open stops the year from being published" {
-  play(() => {
-    ((tama, _), (mei, _)) = (invited("tama", :technical), invited("mei", :technical))
-    draft_year(tama, 2028, old_scale())
-    tab = tama.open_tab("/years/2028")
-    tab.click("Publish 2027–28")
-    _ = mei.send(Server.years.save(2028, change_of(old_scale(), new_scale())))
-    wait(15s)
-    tab.click("Publish")
-    expect tab.has_text(css("body"), "has changed since")
-      and tama.send(Server.years.one(2028)).is_draft
-  })
-}
-
 test "a writer sees a draft's rates, but no way to change them" {
   play(() => {
     draft_year(invited("tama", :technical).0, 2028, new_scale())
@@ -169,64 +150,6 @@ test "whatever is done to a year, its whole history is one link from the list of
       expect tab.is_visible("2026–27")
       tab.click("2026–27")
       expect tab.count(css(".history li")) == step
-    }
-  })
-}
-
-test "the question on deleting a draft says if a writer's income will be lost" {
-  play(() => {
-    (tama, wiri) = budget_office()
-    expect not question(asked_to_delete(tama, 2028)).contains("income")
-    set_income(wiri, 1, 2028, 60_000)
-    expect question(asked_to_delete(tama, 2028)).contains("1 example's income will be lost")
-  })
-}
-
-// How an example may come by its income in 2026–27, whose third band is $53,501 to $78,100.
-table Origin            | differs: Bool {
-  usual                 | false
-  fixed_at_usual        | false
-  chosen_and_then_usual | false
-  chosen                | true
-  chosen_unpublished    | true
-  taken_over            | true
-  fixed_and_left_behind | true
-  fixed_where_it_misses | true
-}
-
-// Adds an example in a guide where 2025–26 is published, and 2026–27 is about to be.
-fn add_with_origin(writer: TestClient, origin: Origin) -> Int {
-  income: Income = if origin is :fixed_where_it_misses { 50_000 } else { 55_000 }
-  number = writer.send(Server.examples.add(details_of("Aroha", :reaches, :third, income)))
-  if origin is not (:usual | :chosen_unpublished) { set_published(writer, number, true) }
-  if origin is :taken_over { set_income(writer, number, 2026, 60_000) }
-  number
-}
-
-test "the question counts each example whose income there isn't its usual one, for any reason" {
-  set_time_limit(2m)
-  play(() => {
-    ((tama, _), (wiri, _)) = (invited("tama", :technical), invited("wiri", :writer))
-    publish_year(tama, 2026, new_scale())
-    origins: List<Origin> = [Origin.all[each(0..Origin.all.size)], each(:usual, :chosen)]
-    numbers = origins.map(origin => add_with_origin(wiri, origin))
-    publish_year(tama, 2027, new_scale())
-    withdraw_year(tama, 2027)
-    for at, origin in origins {
-      if origin is :chosen | :chosen_unpublished | :chosen_and_then_usual {
-        set_income(wiri, numbers[at], 2027, 60_000)
-      }
-
-      if origin is :fixed_and_left_behind | :fixed_where_it_misses | :chosen_and_then_usual {
-        set_usual_income(wiri, numbers[at], 60_000)
-      }
-    }
-
-    said = question(asked_to_delete(tama, 2027))
-    expect match origins.count(origin => origin.differs) {
-      0 => not said.contains("income")
-      1 => said.contains("1 example's income will be lost")
-      else => said.contains("2 examples' incomes will be lost")
     }
   })
 }

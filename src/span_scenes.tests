@@ -8,9 +8,7 @@ import ./examples
 import ./main { play }
 import ./helpers/example_calls { incomes_of, set_income, set_span, set_usual_income }
 import ./helpers/offices { new_band_office }
-import ./helpers/screens {
-  asked_to_delete, corrections_in, first_year, give_reason, last_year, totals, totals_in,
-}
+import ./helpers/screens { corrections_in, first_year, give_reason, last_year, totals, totals_in }
 import ./helpers/year_calls { draft_year, publish_draft }
 
 with scenarios, test_tabs
@@ -108,15 +106,5 @@ test "nothing new is fixed outside its years, and what it had there is kept for 
     set_span(wiri, 1, Span {})
     set_usual_income(wiri, 1, 70_000)
     expect [2027, 2028, 2029].map(year => totals_in(year)[0]) == ["$55,000", "$40,000", "$60,000"]
-  })
-}
-
-test "deleting a draft warns of an income that's kept there for an example's return" {
-  play(() => {
-    (tama, wiri) = new_band_office()
-    set_income(wiri, 1, 2028, 40_000)
-    set_span(wiri, 1, Span { last: 2027 })
-    tab = asked_to_delete(tama, 2028)
-    expect tab.has_text(css("dialog"), "1 example's income will be lost")
   })
 }

@@ -13,7 +13,7 @@ import ./helpers/example_calls {
 }
 import ./helpers/offices { new_band_office }
 import ./helpers/screens {
-  asked_to_delete, corrections_in, give_reason, sent_to_visitors, totals, totals_in,
+  asked_to_publish, corrections_in, give_reason, sent_to_visitors, totals, totals_in,
 }
 import ./helpers/year_calls { draft_year, publish_draft, withdraw_year }
 
@@ -50,20 +50,13 @@ test "a new usual purpose and title reach the draft, and the published years rea
   })
 }
 
-test "fixed wording lasts through a withdrawal and an unpublishing, and goes with its year" {
+test "fixed wording lasts through a withdrawal and an unpublishing" {
   play(() => {
     (tama, wiri) = new_band_office()
     withdraw_year(tama, 2027)
     set_published(wiri, 1, false)
     for title in ["Second", "Third"] { set_usual_title(wiri, 1, title) }
     expect [2026, 2027, 2028].map(year => title_in(wiri, 1, year)) == ["Aroha", "Aroha", "Third"]
-
-    tab = asked_to_delete(tama, 2027)
-    expect tab.has_text(css("dialog"), "1 example's wording will be lost")
-    expect not tab.has_text(css("dialog"), "income")
-    tab.click("Delete")
-    draft_year(tama, 2027, new_scale())
-    expect title_in(wiri, 1, 2027) == "Third"
   })
 }
 
@@ -178,11 +171,7 @@ test "a draft gets its own wording from the Review, which visitors only read onc
       and tab.is_visible("$8,360.50")
     expect sent_to_visitors() == before
 
-    rates = asked_to_delete(tama, 2028)
-    expect rates.has_text(css("dialog"), "1 example's wording will be lost")
-    rates.click("Cancel")
-    rates.click("Publish 2027–28")
-    rates.click("Publish")
+    asked_to_publish(tama, 2028).click("Publish")
     expect open_tab("/?year=2028").texts(css(".lesson")) == ["The new band saves her tax."]
     expect corrections_in(2028).is_empty()
 

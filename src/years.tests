@@ -1,15 +1,10 @@
 import tasks
 import server/scenarios { anonymous, kill }
 import ../share/bands { blended_scale, new_scale, old_scale }
-import ./guide
 import ./main { play }
 import ./people
 import ./helpers/accounts { invited, signed_in }
-import ./helpers/example_calls { set_income }
-import ./helpers/offices { budget_office }
-import ./helpers/year_calls {
-  change_of, draft_year, publish_draft, publish_year, seen_year, withdraw_year,
-}
+import ./helpers/year_calls { change_of, draft_year, publish_year, seen_year, withdraw_year }
 
 with scenarios
 
@@ -126,35 +121,5 @@ test "someone who has been moved out of the technical staff can't finish a chang
     signed_in("admin").send(Server.people.set_role(tama_id, :reader))
     expect tama.send(publishing) fails e and e.kind is :forbidden
     expect tama.send(Server.years.one(2028)) fails e and e.kind is :forbidden
-  })
-}
-
-test "a late Publish or Delete is refused if the year was published and withdrawn meanwhile" {
-  play(() => {
-    ((tama, wiri), (mei, _)) = (budget_office(), invited("mei", :technical))
-    seen = seen_year(tama, 2028)
-    publish_draft(mei, 2028)
-    withdraw_year(mei, 2028)
-    expect tama.send(Server.years.publish(seen)) fails e and e.message.contains("has changed")
-    expect tama.send(Server.years.delete(seen)) fails e and e.message.contains("has changed")
-    expect anonymous().send(Server.guide.for_year(2028)) fails e and e.kind is :not_found
-    expect tama.send(Server.history.of_year(2028)).map(it => it.action.name)
-      == ["started", "published", "withdrew"]
-
-    fresh = seen_year(tama, 2028)
-    set_income(wiri, 1, 2028, 60_000)
-    tama.send(Server.years.publish(fresh))
-    expect anonymous().send(Server.guide.for_year(2028))?.entries.map(it => it.income) == [60_000]
-  })
-}
-
-test "a late Withdraw doesn't take down a year that has been published again" {
-  play(() => {
-    ((tama, _), (mei, _)) = (budget_office(), invited("mei", :technical))
-    seen = seen_year(tama, 2027)
-    withdraw_year(mei, 2027)
-    publish_draft(mei, 2027)
-    expect tama.send(Server.years.withdraw(seen)) fails e and e.message.contains("has changed")
-    expect not tama.send(Server.years.one(2027)).is_draft
   })
 }

@@ -1,7 +1,8 @@
 // Nobody publishes, withdraws or deletes a year without having seen the latest thing done to it.
 import test_tabs { css }
-import server/scenarios { TestClient, wait }
-import ../share/bands { budget_scale, new_scale }
+import server/scenarios { TestClient, anonymous, wait }
+import ../share/bands { budget_scale, new_scale, old_scale }
+import ./guide
 import ./history
 import ./losses
 import ./main { play }
@@ -14,6 +15,52 @@ import ./helpers/year_calls {
 }
 
 with scenarios, test_tabs
+
+test "a late Publish or Delete is refused if the year was published and withdrawn meanwhile" {
+  play(() => {
+    ((tama, wiri), (mei, _)) = (budget_office(), invited("mei", :technical))
+    seen = seen_year(tama, 2028)
+    publish_draft(mei, 2028)
+    withdraw_year(mei, 2028)
+    expect tama.send(Server.years.publish(seen)) fails e and e.message.contains("has changed")
+    expect tama.send(Server.years.delete(seen)) fails e and e.message.contains("has changed")
+    expect anonymous().send(Server.guide.for_year(2028)) fails e and e.kind is :not_found
+    expect tama.send(Server.history.of_year(2028)).map(it => it.action.name)
+      == ["started", "published", "withdrew"]
+
+    fresh = seen_year(tama, 2028)
+    set_income(wiri, 1, 2028, 60_000)
+    tama.send(Server.years.publish(fresh))
+    expect anonymous().send(Server.guide.for_year(2028))?.entries.map(it => it.income) == [60_000]
+  })
+}
+
+test "a late Withdraw doesn't take down a year that has been published again" {
+  play(() => {
+    ((tama, _), (mei, _)) = (budget_office(), invited("mei", :technical))
+    seen = seen_year(tama, 2027)
+    withdraw_year(mei, 2027)
+    publish_draft(mei, 2027)
+    expect tama.send(Server.years.withdraw(seen)) fails e and e.message.contains("has changed")
+    expect not tama.send(Server.years.one(2027)).is_draft
+  })
+}
+
+test "a colleague's change while the question is open stops the year from being published" {
+  play(() => {
+    ((tama, _), (mei, _)) = (invited("tama", :technical), invited("mei", :technical))
+    draft_year(tama, 2028, old_scale())
+    tab = tama.open_tab("/years/2028")
+    tab.click("Publish 2027–28")
+    _ = mei.send(Server.years.save(2028, change_of(old_scale(), new_scale())))
+    wait(15s)
+    tab.click("Publish")
+    expect tab.has_text(css("body"), "has changed since")
+      and tama.send(Server.years.one(2028)).is_draft
+  })
+}
+
+// ## Any decision, after any change
 
 table Decision | year: Int | button: Str           | answer: Str {
   publish      | 2028      | "Publish 2027–28"     | "Publish"
