@@ -1,4 +1,4 @@
-import test_tabs { BrowserTab, open_tab }
+import test_tabs { BrowserTab, css, open_tab }
 import server/scenarios { Reply, TestClient, anonymous, as_user, checkpoint }
 import ./main { play }
 import ./helpers/accounts { invited, mailed_code, sign_in_by_form }
@@ -54,5 +54,12 @@ test "nobody joins without the code that was mailed to their address" with scena
     refusal = if anyone_may_join { "That code is wrong" } else { "You need an invitation" }
     expect post_join("bo", code).contains(refusal)
     expect anonymous().send(Server.account.sign_in("bo@example.com", "a-password")) fails _
+  })
+}
+
+test "the sign-in form has no way to join" with scenarios, test_tabs {
+  play(() => {
+    expect open_tab("/sign-in").texts(css("main :is(button, a)"))
+      == ["Sign in", "Forgot your password?"]
   })
 }

@@ -63,6 +63,20 @@ test "if a colleague has added a band, both sets are shown whole" {
   })
 }
 
+test "Keep mine leaves a top rate that only the colleague changed, and shows that first" {
+  play(() => {
+    (tama, tab) = clash_with(
+      scale_of([(15_600, 10.5), (53_500, 17.5), (78_100, 31), (180_000, 33), (250_000, 39)], 45)
+    )
+    expect tab.texts(css(".clash .theirs li")).last() == "$250,001 and over at 45%"
+    expect tab.texts(css(".clash .mine li")).last() == "$180,001 and over at 45%"
+    tab.click("Keep mine")
+    tab.click("Save draft")
+    expect saved_scale(tama)
+      == scale_of([(15_600, 11), (53_500, 17.5), (78_100, 31), (180_000, 33)], 45)
+  })
+}
+
 test "the question keeps up with the form and the colleague until it's answered" {
   play(() => {
     theirs = scale_of([(15_600, 10.5), (53_500, 17.5), (80_000, 31), (180_000, 33)], 39)

@@ -17,7 +17,7 @@ import ./helpers/example_calls {
   delete_example, details_of, publish_example, seen_example, set_income, set_title_in,
   set_usual_title, told_of, version_in,
 }
-import ./helpers/offices { new_band_office }
+import ./helpers/offices { four_year_office, new_band_office }
 import ./helpers/screens { corrections_in, give_reason, last_year, sent_to_visitors, totals_in }
 import ./helpers/year_calls { delete_year, publish_draft, publish_year, seen_year, withdraw_year }
 
@@ -204,6 +204,23 @@ test "a new income corrects its own year once, and choosing it again adds nothin
     expect corrections_in(2026) == removal
     expect corrections_in(2027)
       == removal + ["1 March 2027", "Example 1, “Aroha”, was changed.", "A rounder figure"]
+  })
+}
+
+test "no reason is asked for an income that would miss its point, and nothing is corrected" {
+  play(() => {
+    (address, field) = each(
+      ("/examples/2?year=2027", "Income for example 2"),
+      ("/examples/2/years/2027", "Income, in dollars"),
+    )
+
+    tab = four_year_office().1.open_tab(address)
+    tab.type(field, "53,500")
+    tab.press_in(field, "enter")
+    expect tab.count(css("dialog")) == 0 and corrections_in(2027).is_empty()
+    expect tab.is_visible(
+      "$53,500 wouldn't make the point. In 2026–27 it takes $53,501 to $78,100."
+    )
   })
 }
 

@@ -3,6 +3,7 @@ import test_tabs { css, open_tab }
 import server/scenarios { TestClient, wait }
 import ../share/bands { new_scale }
 import ../share/figures { Income }
+import ../share/tax_year { Span }
 import ./examples
 import ./main { play }
 import ./years
@@ -14,7 +15,6 @@ import ./helpers/example_calls {
 import ./helpers/offices { budget_office, four_year_office, new_band_office }
 import ./helpers/screens { asked_to_delete, asked_to_publish, question }
 import ./helpers/year_calls { draft_year, publish_year, withdraw_year }
-import ../share/tax_year { Span }
 
 with scenarios, test_tabs
 
@@ -151,7 +151,25 @@ test "a writer's change while the question is open stops a draft from being dele
   })
 }
 
-test "the same change doesn't stop the draft from being published" {
+test "another income stops it though the count is the same, and one that's changed back doesn't" {
+  play(() => {
+    (tama, wiri) = four_year_office()
+    set_income(wiri, 2, 2028, 60_000)
+    tab = asked_to_delete(tama, 2028)
+    set_income(wiri, 2, 2028, 61_000)
+    tab.click("Delete")
+    expect tab.address() == "/years/2028" and tab.screen().contains("Nothing was deleted, because")
+
+    tab.click("Delete draft")
+    expect question(tab).contains("1 example's income will be lost")
+    set_income(wiri, 2, 2028, 62_000)
+    set_income(wiri, 2, 2028, 61_000)
+    tab.click("Delete")
+    expect tab.address() == "/years" and tama.send(Server.years.list())[0].year == 2027
+  })
+}
+
+test "a writer's change while the question is open doesn't stop a draft from being published" {
   play(() => {
     (tama, wiri) = four_year_office()
     tab = asked_to_publish(tama, 2028)

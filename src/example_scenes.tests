@@ -5,8 +5,8 @@ import ./examples
 import ./main { play }
 import ./helpers/accounts { invited }
 import ./helpers/example_calls { details_of, set_income }
-import ./helpers/offices { open_office }
-import ./helpers/screens { give_reason }
+import ./helpers/offices { four_year_office, open_office }
+import ./helpers/screens { corrections_in, give_reason, question }
 
 with scenarios, test_tabs
 
@@ -52,6 +52,22 @@ test "a writer unpublishes an example, and then deletes it" {
     tab.click("Delete")
     tab.click("Delete example")
     expect tab.is_visible("No example has been written yet.")
+  })
+}
+
+test "deleting an example that was never published asks first, but needs no reason" {
+  play(() => {
+    (_, wiri) = four_year_office()
+    hemi = details_of("Hemi", :reaches, :third, 60_000)
+    tab = wiri.open_tab("/examples/{wiri.send(Server.examples.add(hemi))}")
+    tab.click("Delete")
+    expect question(tab)
+      == "Delete “Hemi”? It will be gone from every year of the guide. Cancel Delete example"
+    expect tab.count(css("dialog :is(input, textarea)")) == 0
+    tab.click("Delete example")
+    expect tab.texts(css(".row-link")) == ["Priya", "Aroha"]
+    for year in 2025..=2027 { expect corrections_in(year).is_empty() }
+    expect wiri.send(Server.examples.add(hemi)) == 4
   })
 }
 

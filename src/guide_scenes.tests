@@ -4,9 +4,9 @@ import server/scenarios
 import ../share/bands { blended_scale }
 import ./main { play }
 import ./helpers/example_calls { set_income }
-import ./helpers/offices { open_office }
+import ./helpers/offices { four_year_office, open_office }
 import ./helpers/screens { totals }
-import ./helpers/year_calls { publish_year }
+import ./helpers/year_calls { publish_draft, publish_year, withdraw_year }
 
 with scenarios, test_tabs
 
@@ -49,6 +49,19 @@ test "choosing another year works the example out again" {
     expect tab.texts(css(".tax")) == ["$1,470.00", "$205.12", "$770.18", "$2,445.30"]
     expect tab.is_visible("Only the $4,401 above $15,600 is taxed at 17.5%.")
     expect tab.count(css(".bands li")) == 8 and tab.address() == "/?year=2025"
+  })
+}
+
+test "if today's year is withdrawn, the guide opens at the earlier of the two beside it" {
+  play(() => {
+    (tama, _) = four_year_office()
+    withdraw_year(tama, 2027)
+    publish_draft(tama, 2028)
+    tab = open_tab("/")
+    expect tab.is_visible("How income tax adds up in 2025–26")
+    tab.type("Tax year", "2027–28")
+    expect totals(tab) == ["$185,000", "$51,473.50", "$55,000", "$8,735.50"]
+    expect tab.count(css(".comparison, .corrections")) == 0
   })
 }
 

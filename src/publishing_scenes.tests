@@ -9,7 +9,7 @@ import ./years
 import ./helpers/example_calls { details_of, edit_details, publish_example, set_usual_income }
 import ./helpers/offices { four_year_office }
 import ./helpers/screens { asked_to_publish, question }
-import ./helpers/year_calls { draft_year, seen_year }
+import ./helpers/year_calls { draft_year, seen_year, withdraw_year }
 
 with scenarios, test_tabs
 
@@ -52,5 +52,22 @@ test "a usual income is listed too, and a writer's change shows in the question 
 
     tab.click("Publish")
     expect open_tab("/?year=2024").texts(css(".story")) == ["Priya is a surgeon."]
+  })
+}
+
+test "a withdrawn year is named beside a draft, and the examples are listed by number" {
+  play(() => {
+    (tama, wiri) = four_year_office()
+    withdraw_year(tama, 2027)
+    set_usual_income(wiri, 1, 190_001)
+    set_usual_income(wiri, 2, 60_000)
+    draft_year(tama, 2029, new_scale())
+    tab = asked_to_publish(tama, 2029)
+    expect tab.texts(css("dialog .check")) == [
+      "2 examples will be shown with a usual income or wording that visitors can't yet read in any year. Check that nothing below gives away 2026–27, 2027–28, which aren't published.",
+    ]
+    listed = tab.texts(css("dialog li"))
+    expect listed.size == 2 and listed[0].starts_with("Example 1 Priya $190,001,")
+    expect listed[1].starts_with("Example 2 Aroha $60,000,")
   })
 }

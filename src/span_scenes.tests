@@ -7,7 +7,7 @@ import ../share/tax_year { Span }
 import ./examples
 import ./main { play }
 import ./helpers/example_calls { incomes_of, set_income, set_span, set_usual_income }
-import ./helpers/offices { new_band_office }
+import ./helpers/offices { four_year_office, new_band_office }
 import ./helpers/screens { corrections_in, first_year, give_reason, last_year, totals, totals_in }
 import ./helpers/year_calls { draft_year, publish_draft }
 
@@ -106,5 +106,27 @@ test "nothing new is fixed outside its years, and what it had there is kept for 
     set_span(wiri, 1, Span {})
     set_usual_income(wiri, 1, 70_000)
     expect [2027, 2028, 2029].map(year => totals_in(year)[0]) == ["$55,000", "$40,000", "$60,000"]
+  })
+}
+
+test "an income that's chosen before an example's first year is corrected in when that moves" {
+  play(() => {
+    tab = four_year_office().1.open_tab("/examples/2?year=2025")
+    expect tab.value("Income for example 2") == "48000"
+    tab.type("Income for example 2", "20,000")
+    tab.click("Use in 2024–25 for example 2")
+    expect tab.count(css("dialog")) == 0 and totals(tab) == ["$20,000", "$2,445.12"]
+    expect open_tab("/?year=2025").texts(css("article h2")) == ["Priya"]
+
+    tab.click("Edit")
+    tab.type(first_year, "2025")
+    tab.click("Save")
+    expect tab.texts(css("dialog p"))
+      == ["Visitors will see it straight away, with an income of $20,000 in 2024–25."]
+    give_reason(tab, "It applied then too")
+    visitor = open_tab("/?year=2025")
+    expect totals(visitor)[2..] == ["$20,000", "$2,445.12"]
+      and visitor.count(css(".comparison")) == 0
+    expect corrections_in(2025)[1..] == ["Example 2, “Aroha”, was added.", "It applied then too"]
   })
 }
