@@ -3,9 +3,6 @@ import widgets/dialog
 import ../../share/correction { Effect, Notice, Reason }
 import ../../share/figures { dollars }
 import ../../share/tax_year
-import ../../share/wording { Version }
-import ../../src/examples { Details }
-import ../../src/incomes { Setting }
 
 // `told` has what the change would do to each published year that it alters.
 pub data Question {
@@ -19,22 +16,6 @@ pub data Question {
 // The question before saving a form or an income.
 pub fn on_saving(told: Map<Int, Effect>) -> Question {
   Question { title: "Correct the published guide?", accept: "Save correction", told }
-}
-
-pub fn version_in(setting: Setting, usual: Details) -> Version {
-  Version {
-    wording: setting.own_wording else usual.wording,
-    income: setting.own_income else usual.income,
-  }
-}
-
-// What visitors read of a published example in this year, if anything.
-pub fn reading(setting: Setting, usual: Details) -> Version? {
-  version = version_in(setting, usual)
-  is_shown = not setting.is_draft
-    and usual.span.has(setting.year)
-    and version.wording.purpose.is_met(setting.scale, version.income)
-  if is_shown { version } else { none }
 }
 
 pub helper correction_question() {

@@ -4,18 +4,16 @@ import drafts
 import editing { Draft }
 import form_state
 import router
-import ../../share/correction { Effect, effect_of }
 import ../../share/purpose { Aim, Target }
 import ../../share/tax_year { Span, TaxYear }
 import ../../share/wording { Wording, tags }
-import ../../src/examples { Details, Example }
+import ../../src/examples { Details }
 import ../../src/incomes { Setting }
-import ./correction_question {
-  CorrectionDialog, correction_question, on_saving, reading, version_in,
-}
+import ./correction_question { CorrectionDialog, correction_question, on_saving }
 import ./example_preview { Preview }
 import ./layout { Field, Shell }
 import ./prose_field { ProseField, Warnings }
+import ./standings
 
 view NewExampleScreen() at "/examples/new" in Shell {
   live settings = await Server.incomes.settings(none)
@@ -64,8 +62,10 @@ view EditExampleScreen(number: Int) at "/examples/{number}/edit" in Shell {
   live asking = correction_question()
 
   fn save(change: Edit<Details>) {
-    question = on_saving(effects_of(form_state.typed(change), @ticked, @example, @settings))
-    is_saved = await @asking.ask_then(question, notice => {
+    was = standings.of_settings(@settings, @example.details)
+    now = standings.of_settings(@after_ticks, form_state.typed(change))
+    told = standings.effects_of_saving(was, now, @example.is_published, aimed_at: @ticked.keys())
+    is_saved = await @asking.ask_then(on_saving(told), notice => {
       _ = await Server.examples.save(number, change, @ticked, notice)
     }) catch refusal {
       if refusal.code == "ticked_year_changed" { @ticked = ticked_afresh(@ticked, @settings) }
@@ -108,32 +108,6 @@ view EditExampleScreen(number: Int) at "/examples/{number}/edit" in Shell {
     </div>
     <CorrectionDialog asking={@asking}/>
   </main>
-}
-
-// What saving would do to each published year.
-fn effects_of(
-  typed: Details,
-  ticked: Map<Int, Wording>,
-  saved: Example,
-  settings: [Setting],
-) -> Map<Int, Effect> {
-  var effects = Map<Int, Effect>()
-  if not saved.is_published { return effects }
-  for was in settings {
-    now = after_tick(was, ticked)
-
-    // The server will refuse this and say why, so there's no need for a reason.
-    if ticked.has(now.year)
-        and not typed.wording.purpose.is_met(now.scale, version_in(now, typed).income) {
-      return Map()
-    }
-
-    if effect_of(reading(was, saved.details), reading(now, typed)) is some(effect) {
-      effects[now.year] = effect
-    }
-  }
-
-  effects
 }
 
 fn after_tick(setting: Setting, ticked: Map<Int, Wording>) -> Setting {

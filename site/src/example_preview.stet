@@ -1,13 +1,11 @@
 // An example as it's being written, checked against every year.
 import editing { Draft }
-import ../../share/comparison { YearBefore }
-import ../../share/figures { Income }
-import ../../share/purpose { Purpose }
 import ../../share/tax_year { Span }
 import ../../share/wording { Wording }
 import ../../src/examples { Details }
 import ../../src/guide { YearChoice }
 import ../../src/incomes { Setting }
+import ./standings { Standing }
 import ./worked_example { WorkedExample }
 import ./year_picker { OutsideSpan, YearPicker }
 
@@ -31,20 +29,12 @@ pub view Preview(details: Draft<Details>, settings: List<Setting>) {
       choices = settings.map(it => YearChoice { year: it.year, is_draft: it.is_draft })
       <YearPicker years={choices} chosen={setting.year} on.choose={@year = value}/>
       if as_typed(details.wording) is some(usual) {
-        if details.income.value() is some(income) and not @its_years.is_empty() {
-          <MissedYears usual={usual.purpose} usual_income={income} settings={@its_years}/>
-        }
-        if not @span.has(setting.year) { <OutsideSpan year={setting.year}/> }
-        <InYear
-          setting={setting}
-          settings={settings}
-          wording={setting.own_wording else usual}
-          income={
-            if setting.own_income is none { details.income.value() } else { setting.own_income }
-          }
-        >
-          {caption(setting)}
-        </InYear>
+        income = details.income.value()
+        years = settings.map(it => standings.of_setting(it, usual, income, @span))
+        standing = standings.of_setting(setting, usual, income, @span)
+        if income is not none and not @its_years.is_empty() { <MissedYears years={years}/> }
+        if not standing.is_in_span { <OutsideSpan year={standing.year}/> }
+        <InYear standing={standing} years={years}>{caption(setting)}</InYear>
       } else {
         <Unfillable/>
       }
@@ -77,51 +67,37 @@ fn caption(setting: Setting) -> Str {
   }
 }
 
-fn year_before(settings: [Setting], year: Int) -> YearBefore? {
-  earlier = try settings.first_where(it => it.year == year - 1)
-  YearBefore { scale: earlier.scale, is_draft: earlier.is_draft }
-}
+// `years` has them all, for the comparison.
+pub view InYear(standing: Standing, years: List<Standing>, children: view()) {
+  Standing { year, is_draft, scale, wording, .. } = standing
 
-// `settings` has every year's.
-pub view InYear(
-  setting: Setting,
-  settings: List<Setting>,
-  wording: Wording,
-  income: Income?,
-  children: view(),
-) {
   <p class="working-range">
-    "Incomes that work in {tax_year.label(setting.year)}: "
-    <strong>{wording.purpose.incomes(setting.scale)?.phrase() else "none"}</strong>
+    "Incomes that work in {tax_year.label(year)}: "
+    <strong>{wording.purpose.incomes(scale)?.phrase() else "none"}</strong>
   </p>
-  if income is some(known) {
+  if standing.income is some(income) {
     <WorkedExample
       wording={wording}
-      income={known}
-      scale={setting.scale}
-      year={setting.year}
-      is_draft={setting.is_draft}
-      year_before={year_before(settings, setting.year)}
+      income={income}
+      scale={scale}
+      year={year}
+      is_draft={is_draft}
+      year_before={standings.year_before(years, year)}
     >
       children()
-      if setting.is_draft { <span class="badge warning">"Draft rates"</span> }
+      if is_draft { <span class="badge warning">"Draft rates"</span> }
     </WorkedExample>
   } else {
     <p class="empty">"Enter an income to see it worked out."</p>
   }
 }
 
-view MissedYears(usual: Purpose, usual_income: Income, settings: List<Setting>) {
-  missed = settings.filter(it => {
-    purpose = it.own_wording?.purpose else usual
-    not purpose.is_met(it.scale, it.own_income else usual_income)
-  })
+view MissedYears(years: List<Standing>) {
+  missed = years.filter(it => it.is_in_span and not it.makes_its_point()).map(it => it.year)
 
   if missed.is_empty() {
     <p class="alert success">"It makes its point in every year."</p>
   } else {
-    <p class="alert warning">
-      "It misses its point in {missed.map(it => tax_year.label(it.year)).join(", ")}."
-    </p>
+    <p class="alert warning">"It misses its point in {tax_year.labels(missed)}."</p>
   }
 }

@@ -2,11 +2,8 @@
 import calls
 import router
 import widgets/dialog
-import ../../share/comparison { YearBefore }
-import ../../share/correction { Effect }
 import ../../share/figures { dollars }
 import ../../share/tax_year
-import ../../share/wording { Wording }
 import ../../src/account
 import ../../src/examples { Example }
 import ../../src/incomes { Placement }
@@ -14,6 +11,7 @@ import ./correction_question { CorrectionDialog, Question, correction_question }
 import ./examples_screen { PublishedBadge }
 import ./layout { Shell, may }
 import ./remedy { Remedy }
+import ./standings { Standing }
 import ./worked_example { WorkedExample }
 import ./year_picker { OutsideSpan }
 
@@ -22,11 +20,9 @@ view ExampleScreen(number: Int, year: Int? = none) at "/examples/{number}" in Sh
   live example = await Server.examples.one(number)
   live placements = await Server.incomes.by_year(number)
   live chosen = @placements.first_where(it => year is none or it.year == year)
-  live wording = if @chosen is some(it) {
-    wording_in(@example, it.year)
-  } else {
-    @example.details.wording
-  }
+  live years = standings.of_placements(@placements, @example)
+  live wording =
+    @years.first_where(it => it.year == @chosen?.year)?.wording else @example.details.wording
 
   // Another year may become the newest while a writer is mending this one.
   task stay_with_year {
@@ -39,7 +35,7 @@ view ExampleScreen(number: Int, year: Int? = none) at "/examples/{number}" in Sh
   <main class="flow">
     <header>
       <h1>"Example {number} " <PublishedBadge is_published={@example.is_published}/></h1>
-      if may(@me, :write_examples) { <Decisions example={@example} placements={@placements}/> }
+      if may(@me, :write_examples) { <Decisions example={@example} years={@years}/> }
     </header>
     if @chosen is some(placement) {
       <div class="with-aside">
@@ -55,7 +51,7 @@ view ExampleScreen(number: Int, year: Int? = none) at "/examples/{number}" in Sh
             scale={placement.scale}
             year={placement.year}
             is_draft={placement.is_draft}
-            year_before={year_before(@placements, placement.year)}
+            year_before={standings.year_before(@years, placement.year)}
           >
             "Worked out for {tax_year.label(placement.year)}"
             if placement.is_draft { <span class="badge warning">"Draft rates"</span> }
@@ -65,6 +61,7 @@ view ExampleScreen(number: Int, year: Int? = none) at "/examples/{number}" in Sh
           <div class="card">
             <Remedy
               placement={placement}
+              wording={@wording}
               is_published={@example.is_published}
               may_mend={may(@me, :write_examples)}
               from={:example}
@@ -84,15 +81,6 @@ view ExampleScreen(number: Int, year: Int? = none) at "/examples/{number}" in Sh
       </p>
     }
   </main>
-}
-
-fn wording_in(example: Example, year: Int) -> Wording {
-  example.own_wordings.get(year) else example.details.wording
-}
-
-fn year_before(placements: [Placement], year: Int) -> YearBefore? {
-  earlier = try placements.first_where(it => it.year == year - 1)
-  YearBefore { scale: earlier.scale, is_draft: earlier.is_draft }
 }
 
 view MissWarning(placement: Placement) {
@@ -126,19 +114,14 @@ view YearByYear(example: Example, placements: List<Placement>, chosen: Int) {
   </div>
 }
 
-view Decisions(example: Example, placements: List<Placement>) {
+view Decisions(example: Example, years: List<Standing>) {
   live decision = calls.deciding_on(example)
   live asking = correction_question()
   live title = example.details.wording.title
-
-  // The years in which visitors read it while it's published.
-  live public = placements.filter(
-    it => not it.is_draft and it.is_in_span and it.purpose.is_met(it.scale, it.income)
-  )
-  live removals = Map.of(@public.filter(_ => example.is_published), it => (it.year, Effect.removed))
+  live removals = standings.effects_of_removing(years, example.is_published)
 
   fn publish() {
-    told = Map.of(@public, it => (it.year, Effect.shown(it.income)))
+    told = standings.effects_of_publishing(years)
     question = Question { title: "Publish “{@title}”?", accept: "Publish example", told }
     _ = await @asking.ask_then(
       question,

@@ -1,16 +1,24 @@
 // The incomes that would make an example's point in one year, and the ways to mend it there.
 import calls
 import widgets/toasts
-import ../../share/correction { Effect }
 import ../../share/figures { Income, dollars }
 import ../../share/purpose { Incomes }
 import ../../share/tax_year
+import ../../share/wording { Wording }
 import ../../src/incomes { Placement }
 import ./correction_question { CorrectionDialog, correction_question, on_saving }
 import ./layout { AskBeforeLeaving }
+import ./standings { Standing }
 import ./year_editor_screen { Origin }
 
-pub view Remedy(placement: Placement, is_published: Bool, may_mend: Bool, from: Origin) {
+// `wording` is that year's.
+pub view Remedy(
+  placement: Placement,
+  wording: Wording,
+  is_published: Bool,
+  may_mend: Bool,
+  from: Origin,
+) {
   live found = placement.purpose.incomes(placement.scale)
 
   <div class="stack">
@@ -23,6 +31,7 @@ pub view Remedy(placement: Placement, is_published: Bool, may_mend: Bool, from: 
         <IncomeForm
           key={placement.year}
           placement={placement}
+          wording={wording}
           is_published={is_published}
           range={range}
         />
@@ -38,7 +47,7 @@ pub view Remedy(placement: Placement, is_published: Bool, may_mend: Bool, from: 
   </div>
 }
 
-view IncomeForm(placement: Placement, is_published: Bool, range: Incomes) {
+view IncomeForm(placement: Placement, wording: Wording, is_published: Bool, range: Incomes) {
   live decision = calls.deciding_on(placement)
   live label = tax_year.label(placement.year)
   live offered = if range.has(placement.income) {
@@ -51,12 +60,8 @@ view IncomeForm(placement: Placement, is_published: Bool, range: Incomes) {
 
   // Returns false if the writer cancels.
   fn choose(income: Income) -> Bool {
-    var told = Map<Int, Effect>()
-    is_public = is_published and placement.is_in_span and not placement.is_draft
-    if is_public and range.has(income) and income != placement.income {
-      told[placement.year] = :shown(income)
-    }
-
+    was = standings.of_placement(placement, wording)
+    told = standings.effects_of_choosing(was, Standing { ..was, income }, is_published)
     is_saved = await @asking.ask_then(
       on_saving(told),
       notice => await Server.incomes.set(@decision.seen, income, notice),

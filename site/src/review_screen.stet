@@ -95,6 +95,7 @@ view Miss(item: Item, may_mend: Bool) {
     <div class="remedy">
       <Remedy
         placement={item.placement}
+        wording={item.wording}
         is_published={item.is_published}
         may_mend={may_mend}
         from={:review}

@@ -3,18 +3,16 @@ import calls { Edit }
 import editing { Draft }
 import form_state
 import router
-import ../../share/correction { Effect }
 import ../../share/tax_year
 import ../../share/wording { Version }
 import ../../src/examples { Example }
-import ../../src/incomes { Setting }
+import ../../src/incomes
 import ../../src/wordings
-import ./correction_question {
-  CorrectionDialog, correction_question, on_saving, reading, version_in,
-}
+import ./correction_question { CorrectionDialog, correction_question, on_saving }
 import ./editor_screens { WordingFields }
 import ./example_preview { InYear, Unfillable, as_typed }
 import ./layout { AskBeforeLeaving, Field, Shell, StatusBadge }
+import ./standings { Standing }
 import ./year_picker { OutsideSpan }
 
 // The screen that the writer came from, and goes back to.
@@ -27,6 +25,7 @@ view YearEditorScreen(
 ) at "/examples/{number}/years/{year}" in Shell {
   live example = await Server.examples.one(number)
   live settings = await Server.incomes.settings(number)
+  live years = standings.of_settings(@settings, @example.details)
 
   fn leave() {
     match from {
@@ -37,15 +36,15 @@ view YearEditorScreen(
 
   <title>"Edit example {number} for {tax_year.label(year)}"</title>
   <main class="flow">
-    if @settings.first_where(it => it.year == year) is some(setting) {
+    if @years.first_where(it => it.year == year) is some(standing) {
       <hgroup>
         <h1>
           "Edit example {number} for {tax_year.label(year)} "
-          <StatusBadge is_draft={setting.is_draft}/>
+          <StatusBadge is_draft={standing.is_draft}/>
         </h1>
         <p>"Its usual wording and income stay as they are."</p>
       </hgroup>
-      <YearEditor example={@example} setting={setting} settings={@settings} on.done={leave()}/>
+      <YearEditor example={@example} standing={standing} years={@years} on.done={leave()}/>
     } else {
       <div class="empty">
         <p>"That tax year isn't in the guide."</p>
@@ -55,15 +54,17 @@ view YearEditorScreen(
   </main>
 }
 
-view YearEditor(example: Example, setting: Setting, settings: List<Setting>, on.done) {
+view YearEditor(example: Example, standing: Standing, years: List<Standing>, on.done) {
   live usual = example.details.wording
   live asking = correction_question()
-  var draft = Draft.of(version_in(setting, example.details))
+  var draft = Draft.of(standing.version() else panic("a saved example has an income"))
 
   fn save(change: Edit<Version>) {
-    question = on_saving(effects_of(form_state.typed(change), example, setting))
-    is_saved = await @asking.ask_then(question, notice => {
-      _ = await Server.wordings.set(example.number, setting.year, change, notice)
+    Version { wording, income } = form_state.typed(change)
+    now = Standing { ..standing, wording, income }
+    told = standings.effects_of_choosing(standing, now, example.is_published)
+    is_saved = await @asking.ask_then(on_saving(told), notice => {
+      _ = await Server.wordings.set(example.number, standing.year, change, notice)
     })
 
     if is_saved { await on.done() }
@@ -75,14 +76,14 @@ view YearEditor(example: Example, setting: Setting, settings: List<Setting>, on.
       id="year-wording"
       data-never-store=""
       edits={edit @draft}
-      key={setting.year}
+      key={standing.year}
       on.submit={await save(form)}
     >
       <WordingFields wording={edit @draft.wording}>
         <Field label="Income, in dollars" inputmode="numeric" value={edit @draft.income} required/>
       </WordingFields>
       <footer>
-        <button class="primary">"Save for {tax_year.label(setting.year)}"</button>
+        <button class="primary">"Save for {tax_year.label(standing.year)}"</button>
         <button
           type="button"
           on.click={
@@ -100,33 +101,14 @@ view YearEditor(example: Example, setting: Setting, settings: List<Setting>, on.
       </footer>
     </form>
     <div class="stack">
-      if not example.details.span.has(setting.year) { <OutsideSpan year={setting.year}/> }
+      if not standing.is_in_span { <OutsideSpan year={standing.year}/> }
       if as_typed(@draft.wording) is some(wording) {
-        <InYear
-          setting={setting}
-          settings={settings}
-          wording={wording}
-          income={@draft.income.value()}
-        >
-          "Preview"
-        </InYear>
+        typed = Standing { ..standing, wording, income: @draft.income.value() }
+        <InYear standing={typed} years={years}>"Preview"</InYear>
       } else {
         <Unfillable/>
       }
     </div>
   </div>
   <CorrectionDialog asking={@asking}/>
-}
-
-// This is empty too if what's typed misses its point, which the server will refuse.
-fn effects_of(typed: Version, saved: Example, setting: Setting) -> Map<Int, Effect> {
-  now = reading(
-    Setting { ..setting, own_wording: typed.wording, own_income: typed.income },
-    saved.details,
-  )
-  if not saved.is_published or now is none or now == reading(setting, saved.details) {
-    return Map()
-  }
-
-  Map.of([setting.year], year => (year, Effect.shown(typed.income)))
 }
