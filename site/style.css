@@ -24,6 +24,9 @@ h1 .badge { font-family: var(--font-sans); letter-spacing: normal; vertical-alig
   .editor { grid-template-columns: 26rem minmax(0, 1fr) }
 }
 
+/* Two fields side by side. */
+.pair { display: grid; grid-template-columns: 1fr 1fr; gap: 0.75rem; align-items: end }
+
 .year-picker { display: flex; align-items: center; gap: 0.6rem; white-space: nowrap }
 .year-picker select { width: auto }
 

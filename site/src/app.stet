@@ -5,15 +5,15 @@ import drafts
 import ./layout { Shell }
 import ./account_screen
 import ./calculator_screen
-import ./editor_screens
+import ./example_editor_screens
 import ./example_screen
+import ./example_year_editor_screen
 import ./examples_screen
 import ./guide_screen
 import ./people_screen
 import ./reset_screens
 import ./review_screen
 import ./sign_in { SignInForm }
-import ./year_editor_screen
 import ./year_screen
 import ./years_screens
 

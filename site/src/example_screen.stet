@@ -7,8 +7,8 @@ import ../../share/tax_year
 import ../../src/account
 import ../../src/examples { Example }
 import ../../src/incomes { Placement }
+import ./badges { PublishedBadge }
 import ./correction_question { CorrectionDialog, Question, correction_question }
-import ./examples_screen { PublishedBadge }
 import ./layout { Shell, may }
 import ./remedy { Remedy }
 import ./standings { Standing }

@@ -5,6 +5,7 @@ import ../../share/figures { dollars }
 import ../../share/tax_year
 import ../../src/account
 import ../../src/examples { Summary }
+import ./badges { PublishedBadge }
 import ./layout { Shell, may }
 
 view ExamplesScreen() at "/examples" in Shell {
@@ -59,10 +60,4 @@ view Status(summary: Summary) {
       "Misses its point in {summary.missed_years.size} years"
     </span>
   }
-}
-
-pub view PublishedBadge(is_published: Bool) {
-  <span class="badge" class.success={is_published}>
-    if is_published { "Published" } else { "Unpublished" }
-  </span>
 }

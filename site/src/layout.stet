@@ -98,11 +98,3 @@ pub view AskBeforeLeaving(form_id: Str) {
     await router.ask_before_leaving("Leave without saving?")
   }
 }
-
-pub view StatusBadge(is_draft: Bool) {
-  if is_draft {
-    <span class="badge warning">"Draft"</span>
-  } else {
-    <span class="badge success">"Published"</span>
-  }
-}

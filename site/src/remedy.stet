@@ -8,8 +8,8 @@ import ../../share/wording { Wording }
 import ../../src/incomes { Placement }
 import ./correction_question { CorrectionDialog, correction_question, on_saving }
 import ./layout { AskBeforeLeaving }
+import ./origin { Origin }
 import ./standings { Standing }
-import ./year_editor_screen { Origin }
 
 // `wording` is that year's.
 pub view Remedy(

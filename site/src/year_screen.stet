@@ -9,11 +9,12 @@ import ../../src/losses { Loss }
 import ../../src/review { Report }
 import ../../src/unread { Unread }
 import ../../src/years { Year }
+import ./badges { StatusBadge }
 import ./band_clashes { BandClashes }
 import ./band_views { BandList }
 import ./correction_lists { CorrectionEntries }
 import ./impact { Impact, misses_under }
-import ./layout { AskBeforeLeaving, Shell, StatusBadge, may }
+import ./layout { AskBeforeLeaving, Shell, may }
 import ./publishing_question { PublishingQuestion }
 import ./rates_fields { RatesFields }
 import ./year_history { History }

@@ -7,7 +7,8 @@ import ../../share/bands { Rates }
 import ../../share/figures { dollars, percent }
 import ../../share/tax_year
 import ../../src/years { Year }
-import ./layout { AskBeforeLeaving, Shell, StatusBadge, may }
+import ./badges { StatusBadge }
+import ./layout { AskBeforeLeaving, Shell, may }
 import ./rates_fields { RatesFields }
 import ../../src/account
 import ../../src/history

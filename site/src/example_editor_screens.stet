@@ -4,16 +4,15 @@ import drafts
 import editing { Draft }
 import form_state
 import router
-import ../../share/purpose { Aim, Target }
 import ../../share/tax_year { Span, TaxYear }
-import ../../share/wording { Wording, tags }
+import ../../share/wording { Wording }
 import ../../src/examples { Details }
 import ../../src/incomes { Setting }
 import ./correction_question { CorrectionDialog, correction_question, on_saving }
 import ./example_preview { Preview }
 import ./layout { Field, Shell }
-import ./prose_field { ProseField, Warnings }
 import ./standings
+import ./wording_fields { WordingFields }
 
 view NewExampleScreen() at "/examples/new" in Shell {
   live settings = await Server.incomes.settings(none)
@@ -209,44 +208,4 @@ view YearHint(year: TaxYear?) {
   <small class="muted">
     if year is some(known) { "That's {tax_year.label(known)}." } else { "Optional, as in 2028." }
   </small>
-}
-
-// `children` is the field for the income, which goes below the purpose.
-pub view WordingFields(edit wording: Draft<Wording>, children: view()) {
-  live title = @wording.title.text()
-
-  <div>
-    <Field label="Title" value={edit @wording.title} required/>
-    // A title is also listed where there's no year, so none of its tags is filled in.
-    <small><Warnings text={@title} unfilled={tags(@title)}/></small>
-  </div>
-  <div class="pair">
-    <label>
-      "It shows an income that"
-      <select value={edit @wording.purpose.aim}>
-        for aim in Aim.all { <option value={aim.name}>{aim.verb}</option> }
-      </select>
-    </label>
-    <label>
-      "Band"
-      <select value={edit @wording.purpose.target}>
-        for target in Target.all {
-          <option value={target.name}>"the {target.name} band"</option>
-        }
-      </select>
-    </label>
-  </div>
-  children()
-  <ProseField
-    id="story"
-    label="The situation"
-    sample="Aroha is a nurse who earns [income] in [year]."
-    prose={edit @wording.story}
-  />
-  <ProseField
-    id="lesson"
-    label="What to notice"
-    sample="Only [income in band] of it is taxed at [band rate]."
-    prose={edit @wording.lesson}
-  />
 }

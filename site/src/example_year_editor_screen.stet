@@ -2,23 +2,21 @@
 import calls { Edit }
 import editing { Draft }
 import form_state
-import router
 import ../../share/tax_year
 import ../../share/wording { Version }
 import ../../src/examples { Example }
 import ../../src/incomes
 import ../../src/wordings
+import ./badges { StatusBadge }
 import ./correction_question { CorrectionDialog, correction_question, on_saving }
-import ./editor_screens { WordingFields }
 import ./example_preview { InYear, Unfillable, as_typed }
-import ./layout { AskBeforeLeaving, Field, Shell, StatusBadge }
+import ./layout { AskBeforeLeaving, Field, Shell }
+import ./origin { Origin }
 import ./standings { Standing }
+import ./wording_fields { WordingFields }
 import ./year_picker { OutsideSpan }
 
-// The screen that the writer came from, and goes back to.
-pub type Origin = example | review
-
-view YearEditorScreen(
+view ExampleYearEditorScreen(
   number: Int,
   year: Int,
   from: Origin = :example,
@@ -26,13 +24,6 @@ view YearEditorScreen(
   live example = await Server.examples.one(number)
   live settings = await Server.incomes.settings(number)
   live years = standings.of_settings(@settings, @example.details)
-
-  fn leave() {
-    match from {
-      :example => router.push("/examples/{number}?year={year}")
-      :review => router.push("/review?year={year}")
-    }
-  }
 
   <title>"Edit example {number} for {tax_year.label(year)}"</title>
   <main class="flow">
@@ -44,7 +35,12 @@ view YearEditorScreen(
         </h1>
         <p>"Its usual wording and income stay as they are."</p>
       </hgroup>
-      <YearEditor example={@example} standing={standing} years={@years} on.done={leave()}/>
+      <Editor
+        example={@example}
+        standing={standing}
+        years={@years}
+        on.done={origin.go_back(from, number, year)}
+      />
     } else {
       <div class="empty">
         <p>"That tax year isn't in the guide."</p>
@@ -54,7 +50,7 @@ view YearEditorScreen(
   </main>
 }
 
-view YearEditor(example: Example, standing: Standing, years: List<Standing>, on.done) {
+view Editor(example: Example, standing: Standing, years: List<Standing>, on.done) {
   live usual = example.details.wording
   live asking = correction_question()
   var draft = Draft.of(standing.version() else panic("a saved example has an income"))

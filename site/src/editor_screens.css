@@ -1,2 +1,0 @@
-.pair { display: grid; grid-template-columns: 1fr 1fr; gap: 0.75rem; align-items: end }
-.span { align-items: start }

@@ -1,0 +1,1 @@
+.span { align-items: start }
