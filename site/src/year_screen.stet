@@ -1,11 +1,7 @@
 // One year's rates, which technical staff edit and publish here.
-import calls
 import editing { Draft }
-import router
-import widgets/dialog
 import widgets/toasts
 import ../../share/tax_year { TaxYear }
-import ../../src/losses { Loss }
 import ../../src/review { Report }
 import ../../src/unread { Unread }
 import ../../src/years { Year }
@@ -13,10 +9,11 @@ import ./badges { StatusBadge }
 import ./band_clashes { BandClashes }
 import ./band_views { BandList }
 import ./correction_lists { CorrectionEntries }
-import ./impact { Impact, misses_under }
+import ./impact { Impact }
 import ./layout { AskBeforeLeaving, Shell, may }
-import ./publishing_question { PublishingQuestion }
+import ./publishing_question { PublishingDialog, publishing_question }
 import ./rates_fields { RatesFields }
+import ./year_decisions { year_decisions }
 import ./year_history { History }
 import ../../src/account
 import ../../src/corrections
@@ -65,77 +62,29 @@ view HistoryScreen(number: TaxYear) at "/years/{number}/history" in Shell {
   </main>
 }
 
-// The decisions are made here, since the views below come and go with the year's status, and so
+// The decisions are kept here, since the views below come and go with the year's status, and so
 // would miss a colleague's publishing and then withdrawing it.
 view YearRates(year: Year, report: Report?, unread: Unread, may_change: Bool) {
-  live decision = calls.deciding_on(year)
-  live label = tax_year.label(year.year)
-  live may_publish = year.is_draft and may_change
-  var is_asking = false
-  var is_accepted = false
+  live may_edit = year.is_draft and may_change
+  live asking = publishing_question(year.year, @may_edit)
+  live decisions = year_decisions(year)
 
-  fn publish() {
-    @is_asking = true
-    @is_accepted = false
-    await until not @is_asking
-    if @is_accepted { await Server.years.publish(@decision.seen) }
-  }
-
-  // The question goes when its button does, as those of `dialog.confirm` do.
-  task drop_question {
-    run while @is_asking and not @may_publish
-
-    message = "This page changed before you could answer “Publish {@label}?”"
-    toasts.show(message, kind: :error, duration: 0s)
-    @is_asking = false
-  }
-
-  fn withdraw() {
-    detail = "It becomes a draft, and visitors won't see it until it's published again."
-    if await dialog.confirm("Withdraw {@label}?", detail, accept: "Withdraw") {
-      await Server.years.withdraw(@decision.seen)
-    }
-  }
-
-  fn delete() {
-    loss = await Server.losses.of_year(year.year)
-    if await dialog.confirm(
-      "Delete the draft for {@label}?",
-      deleting_warning(loss),
-      accept: "Delete",
-      is_destructive: true,
-    ) {
-      await Server.years.delete(@decision.seen, loss)
-      router.replace("/years")
-    }
-  }
-
-  if @is_asking {
-    <PublishingQuestion
-      year={year.year}
-      held_back={misses_under(year.rates.scale, report).count(item => item.is_published)}
-      unread={unread}
-      on.answer={
-        @is_accepted = value
-        @is_asking = false
-      }
-    />
-  }
-
-  if @may_publish {
+  <PublishingDialog asking={@asking} year={year} report={report} unread={unread}/>
+  if @may_edit {
     <DraftEditor
       year={year}
       report={report}
-      on.publish={await publish()}
-      on.delete={await delete()}
+      on.publish={await @decisions.publish(@asking)}
+      on.delete={await @decisions.delete()}
     />
   } else {
-    <FixedRates year={year} may_withdraw={may_change} on.withdraw={await withdraw()}/>
+    <ReadOnlyRates year={year} may_withdraw={may_change} on.withdraw={await @decisions.withdraw()}/>
     <Impact scale={year.rates.scale} report={report} year={year.year}/>
   }
 }
 
-view FixedRates(year: Year, may_withdraw: Bool, on.withdraw) {
+// For a published year, or for a draft that the person may not change.
+view ReadOnlyRates(year: Year, may_withdraw: Bool, on.withdraw) {
   <div class="card stack">
     <BandList scale={year.rates.scale}/>
     if not year.rates.source.is_blank() { <p class="muted">"Source: {year.rates.source}"</p> }
@@ -145,19 +94,6 @@ view FixedRates(year: Year, may_withdraw: Bool, on.withdraw) {
       <p class="muted">"Only technical staff can change rates."</p>
     }
   </div>
-}
-
-fn deleting_warning(loss: Loss) -> Text {
-  "{loss_of(loss.incomes.size, "income")} {loss_of(loss.wordings.size, "wording")}".trim()
-}
-
-fn loss_of(count: Int, what: Str) -> Text {
-  match count {
-    0 => ""
-    1 => "1 example's {what} will be lost, since it differs from the usual one in this year."
-    else =>
-      "{count} examples' {what}s will be lost, since they differ from the usual ones in this year."
-  }
 }
 
 view DraftEditor(year: Year, report: Report?, on.publish, on.delete) {
