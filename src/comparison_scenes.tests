@@ -302,7 +302,7 @@ test "withdrawing the year before stops nobody who is at work on this one" {
   play(() => {
     (tama, wiri) = four_year_office()
     (year, placement) = (seen_year(tama, 2026), seen_placement(wiri, 2, 2026))
-    notice = notice_of(wiri, 2, it => { it.own_incomes[2026] = 60_000 })
+    notice = notice_of(wiri, 2, it => { it.special_incomes[2026] = 60_000 })
     withdraw_year(tama, 2025)
     wiri.send(Server.incomes.set(placement, 60_000, notice))
     tama.send(Server.years.withdraw(year))
@@ -313,7 +313,7 @@ test "a withdrawal and a writer's correction that race are both recorded in the 
   play(() => {
     (tama, wiri) = four_year_office()
     (year, placement) = (seen_year(tama, 2025), seen_placement(wiri, 2, 2026))
-    notice = notice_of(wiri, 2, it => { it.own_incomes[2026] = 60_000 })
+    notice = notice_of(wiri, 2, it => { it.special_incomes[2026] = 60_000 })
     simulate(only: [], () => {
       replies = tasks.map_index(2, at => {
         if at == 0 { return tama.post_call(Server.years.withdraw(year)) }

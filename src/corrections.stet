@@ -14,7 +14,7 @@ import ./state { Correction, Particulars, State, office }
 import ./wordings
 
 // A correction as staff see it.
-pub data Entry { note: Note, name: Text, was: Version?, now: Version? }
+pub data StaffCorrection { note: Note, name: Text, was: Version?, now: Version? }
 
 const new_zealand = tzdata.load("Pacific/Auckland") else panic("that's a zone")
 
@@ -47,13 +47,13 @@ spec fn note_due(db: State, key: (Int, Int)) -> Note? {
 }
 
 // The newest comes first.
-export query of_year(user: User, db: State, year: Int) -> List<Entry> {
+export query of_year(user: User, db: State, year: Int) -> List<StaffCorrection> {
   claim succeeds == facts.is_staff(user)
 
   access.permit(user, :see_drafts)
   db.corrections.all().under(year).values().reversed().map(correction => {
     particulars = access.open(user, correction.particulars) else panic("the office owns them all")
-    Entry {
+    StaffCorrection {
       note: note_of(correction),
       name: account.name_of(db, particulars.user_id),
       was: particulars.was,

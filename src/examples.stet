@@ -1,6 +1,7 @@
 // Writers keep the worked examples, and decide which are ready for visitors.
 import calls { Edit, Seen }
 import fields
+import json { Json }
 import server/backend { Tx, User }
 import ../share/correction { Notice }
 import ../share/figures { Income }
@@ -11,21 +12,26 @@ import ./corrections
 import ./facts
 import ./fixing
 import ./incomes
-import ./state { Edition, State }
+import ./state { Edition, Example, State }
 import ./wordings
 
 // What a writer enters. The wording and the income are the usual ones, for years where none is
 // fixed or chosen.
 pub data Details { wording: Wording, income: Income, span: Span = Span {} }
 
-// `own_incomes` has those that were chosen for a year, or fixed at another than the usual one.
-// `own_wordings` has those that differ from the usual wording.
-pub data Example {
+// An example as staff see it. Its special incomes and wordings are by year.
+pub data StaffExample {
   number: Int,
   details: Details,
   is_published: Bool,
-  own_incomes: Map<Int, Income>,
-  own_wordings: Map<Int, Wording>,
+  special_incomes: Map<Int, Income>,
+  special_wordings: Map<Int, Wording>,
+}
+
+// Open pages and other callers know these fields by their earlier names.
+pub StaffExample is Json {
+  special_incomes as "own_incomes"
+  special_wordings as "own_wordings"
 }
 
 // `missed_years` are those in which it misses its point.
@@ -40,19 +46,19 @@ pub data Summary {
 
 pub Summary is fields.Fields
 
-fn Details.new(saved: state.Example) -> Details {
+fn Details.new(saved: Example) -> Details {
   Details { wording: saved.wording, income: saved.usual_income, span: saved.span }
 }
 
-fn shown(db: State, user: User, number: Int, saved: state.Example) -> Example {
+fn shown(db: State, user: User, number: Int, saved: Example) -> StaffExample {
   proved require facts.is_staff(user)
 
-  Example {
+  StaffExample {
     number,
     details: Details(saved),
     is_published: saved.is_published,
-    own_incomes: incomes.special_by_year(db, user, number, saved.usual_income),
-    own_wordings: wordings.special_by_year(db, user, number, saved.wording),
+    special_incomes: incomes.special_by_year(db, user, number, saved.usual_income),
+    special_wordings: wordings.special_by_year(db, user, number, saved.wording),
   }
 }
 
@@ -80,7 +86,7 @@ fn summarize(
   db: State,
   user: User,
   number: Int,
-  example: state.Example,
+  example: Example,
   editions: [(Int, Edition)],
 ) -> Summary {
   proved require facts.is_staff(user)
@@ -106,7 +112,7 @@ fn summarize(
   }
 }
 
-export query one(user: User, db: State, number: Int) -> Example {
+export query one(user: User, db: State, number: Int) -> StaffExample {
   spec is_due = facts.is_staff(user) and db.examples.row(number) is not none
   claim if succeeds { is_due }
   claim if is_due and facts.office_owns_drafts(db) { succeeds }
@@ -124,7 +130,7 @@ export mutation add(user: User, edit db: State, details: Details) -> Int {
 
   access.permit(user, :write_examples)
   db.last_example_number += 1
-  example = state.Example {
+  example = Example {
     wording: details.wording,
     usual_income: details.income,
     is_published: false,
@@ -171,7 +177,7 @@ export mutation save(
 
   saved = access.example(db, user, number, :write_examples)
   details = change.over(Details(saved))
-  updated = state.Example {
+  updated = Example {
     ..saved,
     wording: details.wording,
     usual_income: details.income,
@@ -199,7 +205,7 @@ spec fn may_save(
   wordings.may_all_take(db, number, saved, details.wording, ticked) and every year: Int {
     now = if saved.is_published
         and version_due(db, year, number, details, ticked) is some(version) {
-      facts.reading_of(db, year, state.Example { ..saved, span: details.span }, version)
+      facts.reading_of(db, year, Example { ..saved, span: details.span }, version)
     } else {
       none
     }
@@ -231,7 +237,7 @@ export mutation publish(
   user: User,
   edit db: State,
   edit tx: Tx,
-  seen: Seen<Example>,
+  seen: Seen<StaffExample>,
   notice: Notice? = none,
 ) {
   spec chosen = seen.value.number
@@ -247,7 +253,7 @@ export mutation publish(
   claim if succeeds { is_due }
   claim if is_due and facts.office_owns_drafts(old db) { succeeds }
   claim if succeeds {
-    is_saved(db, Example { ..seen.value, is_published: true })
+    is_saved(db, StaffExample { ..seen.value, is_published: true })
       and was_fixed(old db, db, chosen)
       and identical(db.wordings, (old db).wordings)
       and corrections.were_made(old db, db, tx, chosen, notice)
@@ -257,7 +263,7 @@ export mutation publish(
 
   (number, saved) = to_decide_on(db, user, seen)
   before = corrections.readings(db, number)
-  published = state.Example { ..saved, is_published: true }
+  published = Example { ..saved, is_published: true }
   db.examples.put(number, published)
   fixing.fix_in_published_years(edit db, number, published)
   corrections.record(edit db, tx, number, before, notice)
@@ -278,7 +284,7 @@ export mutation unpublish(
   user: User,
   edit db: State,
   edit tx: Tx,
-  seen: Seen<Example>,
+  seen: Seen<StaffExample>,
   notice: Notice? = none,
 ) {
   spec chosen = seen.value.number
@@ -287,14 +293,14 @@ export mutation unpublish(
   claim if succeeds { is_due }
   claim if is_due and facts.office_owns_drafts(old db) { succeeds }
   claim if succeeds {
-    is_saved(db, Example { ..seen.value, is_published: false })
+    is_saved(db, StaffExample { ..seen.value, is_published: false })
       and facts.only_example_changed(old db, db, chosen)
       and corrections.were_made(old db, db, tx, chosen, notice)
   }
 
   (number, saved) = to_decide_on(db, user, seen)
   before = corrections.readings(db, number)
-  db.examples.put(number, state.Example { ..saved, is_published: false })
+  db.examples.put(number, Example { ..saved, is_published: false })
   corrections.record(edit db, tx, number, before, notice)
 }
 
@@ -302,7 +308,7 @@ export mutation delete(
   user: User,
   edit db: State,
   edit tx: Tx,
-  seen: Seen<Example>,
+  seen: Seen<StaffExample>,
   notice: Notice? = none,
 ) {
   spec chosen = seen.value.number
@@ -329,7 +335,7 @@ export mutation delete(
 
 // Refuses if the example, or its wording or income for any year, has changed since the user saw
 // them.
-fn to_decide_on(db: State, user: User, seen: Seen<Example>) -> (Int, state.Example) {
+fn to_decide_on(db: State, user: User, seen: Seen<StaffExample>) -> (Int, Example) {
   claim if succeeds { is_up_to_date(db, user, seen.value) }
   claim if is_up_to_date(db, user, seen.value) and facts.office_owns_drafts(db) { succeeds }
   claim if succeeds {
@@ -343,21 +349,21 @@ fn to_decide_on(db: State, user: User, seen: Seen<Example>) -> (Int, state.Examp
 }
 
 // Whether the user is a writer, and the example is still as they saw it.
-spec fn is_up_to_date(db: State, user: User, saw: Example) -> Bool {
+spec fn is_up_to_date(db: State, user: User, saw: StaffExample) -> Bool {
   facts.has_role(user, :writer) and is_saved(db, saw)
 }
 
-spec fn is_saved(db: State, example: Example) -> Bool {
+spec fn is_saved(db: State, example: StaffExample) -> Bool {
   has_row(db, example.number, example.details, example.is_published) and every year: Int {
-    example.own_incomes.get(year)
+    example.special_incomes.get(year)
         == facts.special_income(db, year, example.number, example.details.income)
-      and example.own_wordings.get(year)
+      and example.special_wordings.get(year)
         == facts.special_wording(db, year, example.number, example.details.wording)
   }
 }
 
 spec fn has_row(db: State, number: Int, details: Details, is_published: Bool) -> Bool {
-  db.examples.row(number) == state.Example {
+  db.examples.row(number) == Example {
     wording: details.wording,
     usual_income: details.income,
     is_published,

@@ -14,12 +14,12 @@ test "an example starts unpublished, and its number is never used again" {
     kill()
     start([])
     expect same_call.send(Server.examples.add(aroha())) == 1
-    expect wiri.send(Server.examples.one(1)) == Example {
+    expect wiri.send(Server.examples.one(1)) == StaffExample {
       number: 1,
       details: aroha(),
       is_published: false,
-      own_incomes: Map(),
-      own_wordings: Map(),
+      special_incomes: Map(),
+      special_wordings: Map(),
     }
 
     wiri.send(Server.examples.delete(seen_example(wiri, 1)))

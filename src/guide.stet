@@ -10,7 +10,7 @@ import ../share/wording { Wording }
 import ./access
 import ./corrections
 import ./facts
-import ./state { Edition, State }
+import ./state { Edition, Example, State }
 import ./wordings
 
 pub data YearChoice { key year: Int, is_draft: Bool }
@@ -100,7 +100,7 @@ fn year_before(db: State, user: User?, year: Int) -> YearBefore? {
 pub fn entries_for(
   db: State,
   user: User?,
-  examples: [(Int, state.Example)],
+  examples: [(Int, Example)],
   year: Int,
   edition: Edition,
 ) -> List<Entry> {
@@ -121,7 +121,7 @@ pub fn entries_for(
 
 pub spec fn entries_due(
   db: State,
-  examples: [(Int, state.Example)],
+  examples: [(Int, Example)],
   year: Int,
   edition: Edition,
 ) -> List<Entry> {
@@ -142,7 +142,7 @@ pub spec fn entries_due(
 pub proof fn entries_follow_own_wording(
   one: State,
   other: State,
-  examples: [(Int, state.Example)],
+  examples: [(Int, Example)],
   year: Int,
   edition: Edition,
 ) {

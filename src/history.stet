@@ -9,8 +9,8 @@ import ./state { Event, State, office }
 
 pub type Action = state.Action
 
-// `rates` are the year's rates once the action was done.
-pub data Entry { at: Moment, name: Text, action: Action, rates: Rates }
+// An event as staff see it. `rates` are the year's rates once the action was done.
+pub data StaffEvent { at: Moment, name: Text, action: Action, rates: Rates }
 
 pub fn record(edit db: State, edit tx: Tx, year: Int, action: Action, rates: Rates) {
   event = Event { at: tx.now, user_id: tx.user_id, action, rates }
@@ -18,21 +18,21 @@ pub fn record(edit db: State, edit tx: Tx, year: Int, action: Action, rates: Rat
 }
 
 // The oldest entry comes first.
-export query of_year(user: User, db: State, year: Int) -> List<Entry> {
+export query of_year(user: User, db: State, year: Int) -> List<StaffEvent> {
   claim succeeds == facts.is_staff(user)
   claim if succeeds {
     every entry in result {
-      any key: (Int, Text) { key.0 == year and entry_due(db, key) == entry }
+      any key: (Int, Text) { key.0 == year and event_due(db, key) == entry }
     }
   }
 
   claim if succeeds {
     every id: Text {
-      if entry_due(db, (year, id)) is some(due) { result.has(due) }
+      if event_due(db, (year, id)) is some(due) { result.has(due) }
     }
   }
 
-  access.history(db, user, year).map(event => Entry {
+  access.history(db, user, year).map(event => StaffEvent {
     at: event.at,
     name: account.name_of(db, event.user_id),
     action: event.action,
@@ -66,9 +66,9 @@ export query deleted_years(user: User, db: State) -> List<Int> {
   years.filter(year => not db.published.has(year) and not db.drafts.has(year)).reversed()
 }
 
-spec fn entry_due(db: State, key: (Int, Text)) -> Entry? {
+spec fn event_due(db: State, key: (Int, Text)) -> StaffEvent? {
   event = try facts.event(db, key)
-  Entry {
+  StaffEvent {
     at: event.at,
     name: db.names.row(event.user_id) else "",
     action: event.action,

@@ -38,7 +38,7 @@ test "a new usual purpose and title reach the draft, and the published years rea
     expect tab.texts(css(".example h2")) == ["Aroha's new band"]
     expect totals(tab) == ["$55,000", "$8,360.50"]
     expect tab.count(css(".years .status.success")) == 3
-    expect tab.texts(css(".years a:has(.own-wording) strong")) == ["2026–27", "2025–26"]
+    expect tab.texts(css(".years a:has(.special-wording) strong")) == ["2026–27", "2025–26"]
     tab.click(css(".years a:last-child"))
     expect tab.texts(css(".example h2")) == ["Aroha"]
     expect tab.is_visible("Shows an income that reaches the third band.")
@@ -139,7 +139,7 @@ test "a tick doesn't overwrite a colleague's newer wording until the writer has 
     expect tab.has_text(css("form"), "in place of its different wording")
 
     usual = sina.send(Server.examples.one(1))
-    ticked = Map.of([2027], year => (year, usual.own_wordings[year]))
+    ticked = Map.of([2027], year => (year, usual.special_wordings[year]))
     _ = sina.send(Server.examples.save(1, Edit.of(usual.details, usual.details), ticked))
     wait(15s)
     tab.click("Save")
@@ -190,7 +190,7 @@ test "a draft keeps its chosen wording, until it's given the usual one and so fo
     tab.type("Income, in dollars", "40,000")
     tab.click("Save for 2027–28")
     expect tab.address() == "/examples/1?year=2028" and tab.texts(css(".example h2")) == ["Own"]
-    expect tab.texts(css(".years a:has(.own-wording) strong")) == ["2027–28"]
+    expect tab.texts(css(".years a:has(.special-wording) strong")) == ["2027–28"]
     set_usual_title(wiri, 1, "Second")
     expect title_in(wiri, 1, 2028) == "Own"
 

@@ -4,7 +4,7 @@ import ../../share/correction { Note }
 import ../../share/figures { dollars }
 import ../../share/tax_year
 import ../../share/wording { Version }
-import ../../src/corrections { Entry }
+import ../../src/corrections { StaffCorrection }
 
 // As they end the guide.
 pub view CorrectionNotes(notes: List<Note>, year: Int) {
@@ -18,7 +18,7 @@ pub view CorrectionNotes(notes: List<Note>, year: Int) {
 }
 
 // As staff see them.
-pub view CorrectionEntries(entries: List<Entry>, year: Int) {
+pub view CorrectionEntries(entries: List<StaffCorrection>, year: Int) {
   if entries.is_empty() { return }
   <section class="corrections">
     <h2>"Corrections"</h2>

@@ -12,4 +12,4 @@
 .years a:hover { background: var(--muted) }
 .years a[aria-current] { background: var(--tint) }
 .years .status { margin-inline-start: auto }
-.own-wording { flex-basis: 100% }
+.special-wording { flex-basis: 100% }

@@ -5,7 +5,7 @@ import widgets/dialog
 import ../../share/figures { dollars }
 import ../../share/tax_year
 import ../../src/account
-import ../../src/examples { Example }
+import ../../src/examples { StaffExample }
 import ../../src/incomes { Placement }
 import ./badges { PublishedBadge }
 import ./correction_question { CorrectionDialog, Question, correction_question }
@@ -92,7 +92,7 @@ view MissWarning(placement: Placement) {
   </p>
 }
 
-view YearByYear(example: Example, placements: List<Placement>, chosen: Int) {
+view YearByYear(example: StaffExample, placements: List<Placement>, chosen: Int) {
   <div class="years">
     <h2>"Year by year"</h2>
     for it in placements key it.year {
@@ -106,15 +106,15 @@ view YearByYear(example: Example, placements: List<Placement>, chosen: Int) {
         } else {
           <span class="status danger">"Misses"</span>
         }
-        if example.own_wordings.has(it.year) {
-          <small class="muted own-wording">"Wording differs from the usual"</small>
+        if example.special_wordings.has(it.year) {
+          <small class="muted special-wording">"Wording differs from the usual"</small>
         }
       </a>
     }
   </div>
 }
 
-view Decisions(example: Example, years: List<Standing>) {
+view Decisions(example: StaffExample, years: List<Standing>) {
   live decision = calls.deciding_on(example)
   live asking = correction_question()
   live title = example.details.wording.title

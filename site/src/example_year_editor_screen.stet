@@ -4,7 +4,7 @@ import editing { Draft }
 import form_state
 import ../../share/tax_year
 import ../../share/wording { Version }
-import ../../src/examples { Example }
+import ../../src/examples { StaffExample }
 import ../../src/incomes
 import ../../src/wordings
 import ./badges { StatusBadge }
@@ -50,7 +50,7 @@ view ExampleYearEditorScreen(
   </main>
 }
 
-view Editor(example: Example, standing: Standing, years: List<Standing>, on.done) {
+view Editor(example: StaffExample, standing: Standing, years: List<Standing>, on.done) {
   live usual = example.details.wording
   live asking = correction_question()
   var draft = Draft.of(standing.version() else panic("a saved example has an income"))

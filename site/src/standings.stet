@@ -6,7 +6,7 @@ import ../../share/correction { Effect, effect_of }
 import ../../share/figures { Income }
 import ../../share/tax_year { Span }
 import ../../share/wording { Version, Wording }
-import ../../src/examples { Details, Example }
+import ../../src/examples { Details, StaffExample }
 import ../../src/incomes { Placement, Setting }
 
 // `income` is none only in an editor, until one has been typed.
@@ -41,9 +41,9 @@ pub fn of_placement(placement: Placement, wording: Wording) -> Standing {
   Standing { year, is_draft, is_in_span, scale, wording, income }
 }
 
-pub fn of_placements(placements: [Placement], example: Example) -> List<Standing> {
+pub fn of_placements(placements: [Placement], example: StaffExample) -> List<Standing> {
   placements.map(
-    it => of_placement(it, example.own_wordings.get(it.year) else example.details.wording)
+    it => of_placement(it, example.special_wordings.get(it.year) else example.details.wording)
   )
 }
 

@@ -1,7 +1,7 @@
 // What has been done to a year, with the newest first.
 import widgets/relative_time { RelativeTime }
 import ../../share/bands { Rates }
-import ../../src/history { Action, Entry }
+import ../../src/history { Action, StaffEvent }
 
 table wording(action: Action) -> Str {
   :started   => "started the draft"
@@ -11,7 +11,7 @@ table wording(action: Action) -> Str {
   :deleted   => "deleted the draft"
 }
 
-pub view History(entries: List<Entry>) {
+pub view History(entries: List<StaffEvent>) {
   <aside class="history">
     <h2>"History"</h2>
     <ol>

@@ -6,7 +6,7 @@ import ../../share/figures { Income }
 import ../../share/purpose { Aim, Purpose, Target }
 import ../../share/tax_year { Span }
 import ../../share/wording { Title, Version, Wording }
-import ../examples { Details, Example }
+import ../examples { Details, StaffExample }
 import ../incomes { Placement }
 import ../review
 import ../wordings
@@ -28,7 +28,7 @@ pub fn aroha() -> Details { details_of("Aroha's pay rise", :reaches, :third, 50_
 
 // ## Reading it
 
-pub fn seen_example(staff: TestClient, number: Int) -> Seen<Example> {
+pub fn seen_example(staff: TestClient, number: Int) -> Seen<StaffExample> {
   Seen.of(staff.send(Server.examples.one(number)))
 }
 
@@ -45,8 +45,8 @@ pub fn incomes_of(staff: TestClient, number: Int) -> List<(Int, Int)> {
 pub fn version_in(writer: TestClient, number: Int, year: Int) -> Version {
   example = writer.send(Server.examples.one(number))
   Version {
-    wording: example.own_wordings.get(year) else example.details.wording,
-    income: example.own_incomes.get(year) else example.details.income,
+    wording: example.special_wordings.get(year) else example.details.wording,
+    income: example.special_incomes.get(year) else example.details.income,
   }
 }
 
@@ -61,7 +61,7 @@ pub fn title_in(staff: TestClient, number: Int, year: Int) -> Text? {
 
 // What a writer would send with a change that makes this of the example. It's none if no published
 // year would read differently.
-pub fn notice_of(staff: TestClient, number: Int, change: fn(edit Example)) -> Notice? {
+pub fn notice_of(staff: TestClient, number: Int, change: fn(edit StaffExample)) -> Notice? {
   was = staff.send(Server.examples.one(number))
   var now = copy was, told = Map<Int, Effect>()
   change(edit now)
@@ -74,9 +74,9 @@ pub fn notice_of(staff: TestClient, number: Int, change: fn(edit Example)) -> No
   if told.is_empty() { none } else { Notice { told, reason: "A test" } }
 }
 
-fn read_in(example: Example, year: Year) -> Version? {
-  wording = example.own_wordings.get(year.year) else example.details.wording
-  income = example.own_incomes.get(year.year) else example.details.income
+fn read_in(example: StaffExample, year: Year) -> Version? {
+  wording = example.special_wordings.get(year.year) else example.details.wording
+  income = example.special_incomes.get(year.year) else example.details.income
   is_shown = example.is_published
     and example.details.span.has(year.year)
     and wording.purpose.is_met(year.rates.scale, income)
@@ -140,14 +140,14 @@ pub fn set_span(writer: TestClient, number: Int, span: Span) {
 // ## Changing one year
 
 pub fn set_income(writer: TestClient, number: Int, year: Int, income: Income) {
-  notice = notice_of(writer, number, it => { it.own_incomes[year] = income })
+  notice = notice_of(writer, number, it => { it.special_incomes[year] = income })
   writer.send(Server.incomes.set(seen_placement(writer, number, year), income, notice))
 }
 
 pub fn set_version(writer: TestClient, number: Int, year: Int, now: Version) {
   notice = notice_of(writer, number, it => {
-    it.own_wordings[year] = now.wording
-    it.own_incomes[year] = now.income
+    it.special_wordings[year] = now.wording
+    it.special_incomes[year] = now.income
   })
 
   _ = writer.send(
