@@ -37,7 +37,8 @@ pub fn permit(user: User, right: Right) {
   if not may(user, right) { fail calls.forbidden(right.refusal) }
 }
 
-// This and `own_wording` are the only ways for a query or a mutation to look inside a private row.
+// This and `stored_wording` are the only ways for a query or a mutation to look inside a private
+// row.
 pub fn open<T>(user: User?, stored: Private<T>) -> read T? {
   from stored
 
@@ -121,10 +122,10 @@ pub fn examples(db: State, user: User) -> List<(Int, Example)> {
   db.examples.all().to_list()
 }
 
-// What a year has in place of an example's usual wording. Only staff get a draft's.
-pub fn own_wording(db: State, user: User?, year: Int, number: Int) -> Wording? {
+// The wording that's stored for an example in a year, if any. Only staff get a draft's.
+pub fn stored_wording(db: State, user: User?, year: Int, number: Int) -> Wording? {
   spec may_see = facts.is_published(db, year) or facts.is_staff(user)
-  claim result == (if may_see { facts.own_wording(db, year, number) } else { none })
+  claim result == (if may_see { facts.stored_wording(db, year, number) } else { none })
 
   stored = try db.wordings.get((year, number))
   if not db.published.has(year) and not may(user, :see_drafts) { return none }

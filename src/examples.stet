@@ -227,7 +227,7 @@ spec fn version_due(
     wording: if ticked.has(year) {
       details.wording
     } else {
-      facts.kept_wording(db, year, number, saved) else details.wording
+      facts.own_wording(db, year, number, saved) else details.wording
     },
     income: facts.own_income(db, year, number) else details.income,
   }
@@ -240,13 +240,13 @@ export mutation publish(
   seen: Seen<StaffExample>,
   notice: Notice? = none,
 ) {
-  spec chosen = seen.value.number
+  spec its_number = seen.value.number
   spec is_due = is_up_to_date(old db, user, seen.value) and every year: Int {
     corrections.is_told(
       notice,
       year,
-      facts.reading(old db, year, chosen),
-      facts.reading_if_published(old db, year, chosen),
+      facts.reading(old db, year, its_number),
+      facts.reading_if_published(old db, year, its_number),
     )
   }
 
@@ -254,9 +254,9 @@ export mutation publish(
   claim if is_due and facts.office_owns_drafts(old db) { succeeds }
   claim if succeeds {
     is_saved(db, StaffExample { ..seen.value, is_published: true })
-      and was_fixed(old db, db, chosen)
+      and was_fixed(old db, db, its_number)
       and identical(db.wordings, (old db).wordings)
-      and corrections.were_made(old db, db, tx, chosen, notice)
+      and corrections.were_made(old db, db, tx, its_number, notice)
   }
 
   claim if succeeds { fixing.only_fixed(old db, db) }
@@ -287,15 +287,15 @@ export mutation unpublish(
   seen: Seen<StaffExample>,
   notice: Notice? = none,
 ) {
-  spec chosen = seen.value.number
-  spec is_due =
-    is_up_to_date(old db, user, seen.value) and corrections.tells_of_removal(old db, notice, chosen)
+  spec its_number = seen.value.number
+  spec is_due = is_up_to_date(old db, user, seen.value)
+    and corrections.tells_of_removal(old db, notice, its_number)
   claim if succeeds { is_due }
   claim if is_due and facts.office_owns_drafts(old db) { succeeds }
   claim if succeeds {
     is_saved(db, StaffExample { ..seen.value, is_published: false })
-      and facts.only_example_changed(old db, db, chosen)
-      and corrections.were_made(old db, db, tx, chosen, notice)
+      and facts.only_example_changed(old db, db, its_number)
+      and corrections.were_made(old db, db, tx, its_number, notice)
   }
 
   (number, saved) = to_decide_on(db, user, seen)
@@ -311,19 +311,19 @@ export mutation delete(
   seen: Seen<StaffExample>,
   notice: Notice? = none,
 ) {
-  spec chosen = seen.value.number
-  spec is_due =
-    is_up_to_date(old db, user, seen.value) and corrections.tells_of_removal(old db, notice, chosen)
+  spec its_number = seen.value.number
+  spec is_due = is_up_to_date(old db, user, seen.value)
+    and corrections.tells_of_removal(old db, notice, its_number)
   claim if succeeds { is_due }
   claim if is_due and facts.office_owns_drafts(old db) { succeeds }
   claim if succeeds {
-    db.examples.row(chosen) is none
-      and db.examples.differs_only_at((old db).examples, chosen)
-      and facts.keeps_others_wordings(old db, db, chosen)
-      and corrections.were_made(old db, db, tx, chosen, notice)
+    db.examples.row(its_number) is none
+      and db.examples.differs_only_at((old db).examples, its_number)
+      and facts.keeps_others_wordings(old db, db, its_number)
+      and corrections.were_made(old db, db, tx, its_number, notice)
   }
 
-  claim every year: Int { incomes.loses_at_most_in(old db, db, year, chosen) }
+  claim every year: Int { incomes.loses_at_most_in(old db, db, year, its_number) }
 
   (number, _) = to_decide_on(db, user, seen)
   before = corrections.readings(db, number)

@@ -65,18 +65,13 @@ pub spec fn income_in(in_year: Edition, number: Int, example: Example) -> Income
   if in_year.fixed.get(number) is some(fixed) { fixed } else { example.usual_income }
 }
 
-pub spec fn own_wording(db: State, year: Int, number: Int) -> Wording? {
+// The row in `State.wordings`, if any.
+pub spec fn stored_wording(db: State, year: Int, number: Int) -> Wording? {
   (try db.wordings.row((year, number))).read(private_rows.read_as(office))?.wording
 }
 
 pub spec fn wording_in(db: State, year: Int, number: Int, example: Example) -> Wording {
-  if own_wording(db, year, number) is some(own) { own } else { example.wording }
-}
-
-// The same, but only if it isn't the usual wording.
-pub spec fn special_wording(db: State, year: Int, number: Int, usual: Wording) -> Wording? {
-  if not has_year(db, year) or own_wording(db, year, number) == usual { return none }
-  own_wording(db, year, number)
+  if stored_wording(db, year, number) is some(stored) { stored } else { example.wording }
 }
 
 pub spec fn is_fixed(db: State, year: Int, number: Int) -> Bool {
@@ -84,12 +79,18 @@ pub spec fn is_fixed(db: State, year: Int, number: Int) -> Bool {
 }
 
 // The wording that was chosen or fixed for this year, if any.
-pub spec fn kept_wording(db: State, year: Int, number: Int, example: Example) -> Wording? {
+pub spec fn own_wording(db: State, year: Int, number: Int, example: Example) -> Wording? {
   if is_fixed(db, year, number) {
     wording_in(db, year, number, example)
   } else {
-    own_wording(db, year, number)
+    stored_wording(db, year, number)
   }
+}
+
+// The same, but only if it isn't the usual wording.
+pub spec fn special_wording(db: State, year: Int, number: Int, usual: Wording) -> Wording? {
+  if not has_year(db, year) or stored_wording(db, year, number) == usual { return none }
+  stored_wording(db, year, number)
 }
 
 // What an example is in a year, whether or not it's shown there.

@@ -1,5 +1,8 @@
-// Once an example is published in a published year, its income there is fixed. So a usual income
-// that was chosen with a draft in mind never reaches a year that has gone out.
+// Once an example is published in a published year, its income and its wording there are fixed. So
+// a usual one that was written with a draft in mind never reaches a year that has gone out.
+//
+// Putting its income in `Edition.fixed` fixes both. `wordings.change_usual` stores the wording if
+// the usual one later changes.
 import ./facts
 import ./rules
 import ./state { Edition, Example, State }

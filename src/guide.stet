@@ -15,7 +15,7 @@ import ./wordings
 
 pub data YearChoice { key year: Int, is_draft: Bool }
 
-// This leaves out the usual income and wording, which may have been chosen with a draft in mind.
+// This leaves out the usual income and wording, which may have been written with a draft in mind.
 pub data Entry { key number: Int, wording: Wording, income: Income }
 
 pub data Guide {
@@ -139,7 +139,7 @@ pub spec fn entries_due(
 }
 
 // A year's entries owe nothing to any other year's wording.
-pub proof fn entries_follow_own_wording(
+pub proof fn entries_ignore_other_years(
   one: State,
   other: State,
   examples: [(Int, Example)],
@@ -147,13 +147,13 @@ pub proof fn entries_follow_own_wording(
   edition: Edition,
 ) {
   require every number: Int {
-    facts.own_wording(one, year, number) == facts.own_wording(other, year, number)
+    facts.stored_wording(one, year, number) == facts.stored_wording(other, year, number)
   }
 
   claim entries_due(one, examples, year, edition) == entries_due(other, examples, year, edition)
 
   if examples.size > 0 {
-    entries_follow_own_wording(one, other, examples[..examples.size - 1], year, edition)
+    entries_ignore_other_years(one, other, examples[..examples.size - 1], year, edition)
   }
 }
 

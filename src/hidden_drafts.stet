@@ -56,7 +56,7 @@ pub fn keeps_draft_wording_hidden(
   }
 
   if before.1 is :replied(some(book)) and db.published.get(book.year) is some(edition) {
-    proof guide.entries_follow_own_wording(first, db, db.examples.entries(), book.year, edition)
+    proof guide.entries_ignore_other_years(first, db, db.examples.entries(), book.year, edition)
   }
 
   after =

@@ -134,7 +134,7 @@ export query settings(user: User, db: State, number: Int?) -> List<Setting> {
           == (if number is some(known) { facts.own_income(db, it.year, known) } else { none })
         and (if number is some(known) and db.examples.row(known) is some(example) {
           it.is_fixed == facts.is_fixed(db, it.year, known)
-            and it.own_wording == facts.kept_wording(db, it.year, known, example)
+            and it.own_wording == facts.own_wording(db, it.year, known, example)
         })
     }
   }
@@ -152,7 +152,7 @@ export query settings(user: User, db: State, number: Int?) -> List<Setting> {
     setting = Setting { year, is_draft: not db.published.has(year), scale: edition.rates.scale }
     known = number else return setting
     fixed_wording = if edition.fixed.has(known) { db.examples.get(known)?.wording } else { none }
-    own = access.own_wording(db, user, year, known)
+    own = access.stored_wording(db, user, year, known)
     Setting {
       ..setting,
       own_income: edition.own_income(known),

@@ -35,8 +35,8 @@ export query of_year(user: User, db: State, year: Int) -> Loss {
       loss.incomes[number] = own
     }
 
-    if access.own_wording(db, user, year, number) is some(own) and own != example.wording {
-      loss.wordings[number] = hash_of(own)
+    if access.stored_wording(db, user, year, number) is some(stored) and stored != example.wording {
+      loss.wordings[number] = hash_of(stored)
     }
   }
 

@@ -23,7 +23,7 @@ import ./state { database }
 // nothing, can look inside a private row, such as a draft year.
 claim never uses private_rows.read_as except [
   access.open,
-  access.own_wording,
+  access.stored_wording,
   state.State.rules,
   earlier_guides.fix_incomes,
 ]

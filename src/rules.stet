@@ -88,7 +88,9 @@ pub fn incomes_are_set_singly(before: State, after: State, reader: Reader) -> Bo
     later.incomes.all((number, income) => {
       if earlier.incomes.get(number) == income { return true }
       makes_its_point(after, reader, year, later, number)
-        and later.incomes.all((other, own) => other == number or earlier.incomes.get(other) == own)
+        and later.incomes.all(
+          (other, chosen) => other == number or earlier.incomes.get(other) == chosen
+        )
     })
   })
 }

@@ -18,6 +18,16 @@ import ./rules
 pub type UserName = Text
   where not it.is_blank() and it.char_count() <= 100, "Enter a name of up to 100 characters."
 
+// An example has an income and a wording in every year. These words say where each came from:
+// - The *usual* one is the example's, and a year has it unless it has its own.
+// - A *chosen* one is what a writer set for that year, in place of the usual one.
+// - A *fixed* one is what the year had when the example went out in it. Only a writer's choice for
+//   that year changes it. One can be both chosen and fixed.
+// - A year's *own* is one that's chosen or fixed. A new usual one doesn't reach it.
+// - A *special* one is an own one that differs from the usual, or an income that's chosen. Merely
+//   fixing one doesn't make it special, so publishing a year doesn't look like a colleague's edit.
+// - A *stored* wording is an own one that has a row in `State.wordings`. A fixed wording only gets
+//   a row when the usual one changes.
 pub data Example {
   wording: Wording,
   usual_income: Income,
@@ -33,7 +43,7 @@ pub fn Example.is_published_in(self, year: Int) -> Bool { @is_published and @spa
 pub data Edition {
   rates: Rates,
 
-  // Those that were chosen in place of the usual income. A new year takes these over.
+  // The chosen ones, which a new year takes over.
   incomes: Map<Int, Income> = Map(),
 
   // Those of the examples that have been published in this year. Their wording is fixed too.
@@ -59,7 +69,7 @@ pub fn Edition.suits(self, number: Int, example: Example, purpose: Purpose) -> B
   purpose.is_met(@rates.scale, @income_of(number, example))
 }
 
-// What one year has in place of an example's usual wording.
+// A row of `State.wordings`.
 pub data OwnWording { wording: Wording }
 
 pub type Action = started | changed | published | withdrew | deleted

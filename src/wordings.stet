@@ -17,7 +17,7 @@ pub fn in_year(db: State, user: User?, year: Int, number: Int, example: Example)
     result == facts.wording_in(db, year, number, example)
   }
 
-  access.own_wording(db, user, year, number) else example.wording
+  access.stored_wording(db, user, year, number) else example.wording
 }
 
 // Whether the example is in this year, and misses the point that it has there.
@@ -33,7 +33,7 @@ pub fn misses(
     result == facts.is_a_miss(db, year, edition, number, example)
   }
 
-  purpose = access.own_wording(db, user, year, number)?.purpose else example.wording.purpose
+  purpose = access.stored_wording(db, user, year, number)?.purpose else example.wording.purpose
   example.span.has(year) and not edition.suits(number, example, purpose)
 }
 
@@ -46,8 +46,8 @@ pub fn special_by_year(db: State, user: User, number: Int, usual: Wording) -> Ma
 
   var found = Map<Int, Wording>()
   for year in access.years(db, user) {
-    if access.own_wording(db, user, year, number) is some(own) and own != usual {
-      found[year] = own
+    if access.stored_wording(db, user, year, number) is some(stored) and stored != usual {
+      found[year] = stored
     }
   }
 
@@ -79,7 +79,7 @@ export mutation set(
   // It's chosen unless it's the usual wording, and the rest of the year is left alone.
   claim if succeeds {
     db.examples.row(number) is some(usual)
-      and (facts.own_wording(db, year, number) is none) == (sent.now.wording == usual.wording)
+      and (facts.stored_wording(db, year, number) is none) == (sent.now.wording == usual.wording)
       and if sent.now.income == sent.was.income {
         identical(db.published, (old db).published) and identical(db.drafts, (old db).drafts)
       } else {
@@ -200,7 +200,7 @@ pub fn change_usual(
       if facts.edition(db, year) is none {
         is_untouched(old db, db, year, number)
       } else {
-        has_kept(old db, db, year, number, was, now, ticked)
+        is_stored_as_due(old db, db, year, number, was, now, ticked)
       }
     }
   }
@@ -209,7 +209,7 @@ pub fn change_usual(
   for done, (year, edition) in editions {
     invariant every other: Int {
       if any (listed, _) in editions[..done] { listed == other } {
-        has_kept(old db, db, other, number, was, now, ticked)
+        is_stored_as_due(old db, db, other, number, was, now, ticked)
       } else {
         is_untouched(old db, db, other, number)
       }
@@ -219,13 +219,13 @@ pub fn change_usual(
       db.wordings.remove((year, number))
     } else if was != now
         and edition.fixed.has(number)
-        and access.own_wording(db, user, year, number) is none {
+        and access.stored_wording(db, user, year, number) is none {
       db.wordings.put((year, number), Private(office, OwnWording { wording: was }))
     }
   }
 }
 
-spec fn has_kept(
+spec fn is_stored_as_due(
   before: State,
   after: State,
   year: Int,
@@ -237,8 +237,8 @@ spec fn has_kept(
   if ticked.has(year) { return after.wordings.row((year, number)) is none }
   if was != now
       and facts.is_fixed(before, year, number)
-      and facts.own_wording(before, year, number) is none {
-    facts.own_wording(after, year, number) == was
+      and facts.stored_wording(before, year, number) is none {
+    facts.stored_wording(after, year, number) == was
   } else {
     is_untouched(before, after, year, number)
   }

@@ -124,13 +124,13 @@ export mutation save(
 }
 
 export mutation publish(user: User, edit db: State, edit tx: Tx, seen: Seen<Year>) {
-  spec chosen = seen.value.year
+  spec its_year = seen.value.year
   claim succeeds == (is_up_to_date(old db, user, seen.value) and seen.value.is_draft)
   claim if succeeds {
-    facts.fixes_all(db, chosen, facts.draft(old db, chosen), db.published.row(chosen))
+    facts.fixes_all(db, its_year, facts.draft(old db, its_year), db.published.row(its_year))
   }
 
-  claim facts.only_year_changed(old db, db, chosen)
+  claim facts.only_year_changed(old db, db, its_year)
 
   (year, edition) = to_decide_on(db, user, seen)
   if db.published.has(year) { fail calls.invalid("This year is already published.") }
@@ -143,13 +143,14 @@ export mutation publish(user: User, edit db: State, edit tx: Tx, seen: Seen<Year
 
 // Makes a published year a draft again, so that a mistake in it can be put right.
 export mutation withdraw(user: User, edit db: State, edit tx: Tx, seen: Seen<Year>) {
-  spec chosen = seen.value.year
+  spec its_year = seen.value.year
   claim succeeds == (is_up_to_date(old db, user, seen.value) and not seen.value.is_draft)
   claim if succeeds {
-    not facts.is_published(db, chosen) and facts.draft(db, chosen) == (old db).published.row(chosen)
+    not facts.is_published(db, its_year)
+      and facts.draft(db, its_year) == (old db).published.row(its_year)
   }
 
-  claim facts.only_year_changed(old db, db, chosen)
+  claim facts.only_year_changed(old db, db, its_year)
 
   (year, edition) = to_decide_on(db, user, seen)
   if not db.published.has(year) { fail calls.invalid("This year is already a draft.") }
