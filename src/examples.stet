@@ -9,6 +9,7 @@ import ../share/tax_year { Span }
 import ../share/wording { Version, Wording }
 import ./access
 import ./corrections
+import ./example_years
 import ./facts
 import ./fixing
 import ./incomes
@@ -99,7 +100,7 @@ fn summarize(
 
   var missed_years = List<Int>()
   for (year, edition) in editions {
-    if wordings.misses(db, user, year, edition, number, example) { missed_years.push(year) }
+    if example_years.misses(db, user, year, edition, number, example) { missed_years.push(year) }
   }
 
   Summary {

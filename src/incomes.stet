@@ -1,4 +1,4 @@
-// An example's income in each year. Giving a year an income of its own mends the example there,
+// An example's income in each year. Choosing an income for a year mends the example there,
 // without breaking it in other years or hinting to visitors at where a draft's limits are.
 import calls { Seen }
 import server/backend { Tx, User }
@@ -8,64 +8,13 @@ import ../share/correction { Notice }
 import ../share/figures { Income, dollars }
 import ../share/purpose { Purpose }
 import ../share/tax_year
-import ../share/wording { Version, Wording }
+import ../share/wording { Version }
 import ./access
 import ./corrections
+import ./example_years { Placement, Setting, place, placement_due }
 import ./facts
 import ./state { Edition, Example, State, office }
 import ./wordings
-
-// All that decides whether an example makes its point in one year.
-pub data Placement {
-  number: Int,
-  year: Int,
-  is_draft: Bool,
-  is_in_span: Bool,
-  scale: Scale,
-  purpose: Purpose,
-  income: Income,
-  usual_income: Income,
-}
-
-pub fn place(
-  db: State,
-  user: User,
-  number: Int,
-  example: Example,
-  year: Int,
-  edition: Edition,
-) -> Placement {
-  Placement {
-    number,
-    year,
-    is_draft: not db.published.has(year),
-    is_in_span: example.span.has(year),
-    scale: edition.rates.scale,
-    purpose: wordings.in_year(db, user, year, number, example).purpose,
-    income: edition.income_of(number, example),
-    usual_income: example.usual_income,
-  }
-}
-
-// What `place` should give, for claims to use.
-pub spec fn placement_due(
-  db: State,
-  number: Int,
-  example: Example,
-  year: Int,
-  edition: Edition,
-) -> Placement {
-  Placement {
-    number,
-    year,
-    is_draft: not facts.is_published(db, year),
-    is_in_span: facts.is_in_span(example, year),
-    scale: edition.rates.scale,
-    purpose: facts.wording_in(db, year, number, example).purpose,
-    income: facts.income_in(edition, number, example),
-    usual_income: example.usual_income,
-  }
-}
 
 // The newest year comes first.
 export query by_year(user: User, db: State, number: Int) -> List<Placement> {
@@ -90,8 +39,14 @@ export query by_year(user: User, db: State, number: Int) -> List<Placement> {
     .map(((year, edition)) => place(db, user, number, example, year, edition))
 }
 
-// The incomes that were chosen for an example, or fixed at another than its usual one, by year.
-// Publishing a year doesn't add to these, so it doesn't count as a change to the example.
+// This is about wording too, but a call's address has its file's name, so it has to be exported
+// here.
+export query settings(user: User, db: State, number: Int?) -> List<Setting> {
+  claim if succeeds { example_years.are_settings_of(db, number, result) }
+
+  example_years.settings_of(db, user, number)
+}
+
 pub fn special_by_year(db: State, user: User, number: Int, usual: Income) -> Map<Int, Income> {
   claim if facts.office_owns_drafts(db) { succeeds }
   claim if succeeds and facts.is_staff(user) {
@@ -111,55 +66,6 @@ pub fn special_by_year(db: State, user: User, number: Int, usual: Income) -> Map
 fn special_in(edition: Edition, number: Int, usual: Income) -> Income? {
   own = try edition.own_income(number)
   if own != usual or edition.incomes.has(number) { own } else { none }
-}
-
-// What a year gives an example that's being written. Its own income and wording are those that are
-// chosen or fixed.
-pub data Setting {
-  year: Int,
-  is_draft: Bool,
-  scale: Scale,
-  own_income: Income? = none,
-  own_wording: Wording? = none,
-  is_fixed: Bool = false,
-}
-
-// The newest year comes first. A new example has no number.
-export query settings(user: User, db: State, number: Int?) -> List<Setting> {
-  claim if succeeds {
-    every it in result {
-      facts.edition(db, it.year)?.rates.scale == it.scale
-        and it.is_draft == not facts.is_published(db, it.year)
-        and it.own_income
-          == (if number is some(known) { facts.own_income(db, it.year, known) } else { none })
-        and (if number is some(known) and db.examples.row(known) is some(example) {
-          it.is_fixed == facts.is_fixed(db, it.year, known)
-            and it.own_wording == facts.own_wording(db, it.year, known, example)
-        })
-    }
-  }
-
-  claim if succeeds {
-    every year: Int {
-      if facts.edition(db, year) is not none {
-        any it in result { it.year == year }
-      }
-    }
-  }
-
-  access.permit(user, :write_examples)
-  access.editions(db, user).map(((year, edition)) => {
-    setting = Setting { year, is_draft: not db.published.has(year), scale: edition.rates.scale }
-    known = number else return setting
-    fixed_wording = if edition.fixed.has(known) { db.examples.get(known)?.wording } else { none }
-    own = access.stored_wording(db, user, year, known)
-    Setting {
-      ..setting,
-      own_income: edition.own_income(known),
-      own_wording: if own is none { fixed_wording } else { own },
-      is_fixed: edition.fixed.has(known),
-    }
-  })
 }
 
 // Setting the usual income makes the year follow that again, unless its income is fixed.

@@ -2,8 +2,8 @@
 import server/backend { User }
 import ../share/wording { Wording }
 import ./access
+import ./example_years { Placement, place, placement_due }
 import ./facts
-import ./incomes { Placement, place, placement_due }
 import ./state { Edition, Example, State }
 import ./wordings
 
@@ -84,7 +84,9 @@ fn count_misses(
   claim result
     == examples.count(((number, example)) => facts.is_a_miss(db, year, edition, number, example))
 
-  examples.count(((number, example)) => wordings.misses(db, user, year, edition, number, example))
+  examples.count(
+    ((number, example)) => example_years.misses(db, user, year, edition, number, example)
+  )
 }
 
 fn report(db: State, user: User, year: Int) -> Report {

@@ -20,24 +20,6 @@ pub fn in_year(db: State, user: User?, year: Int, number: Int, example: Example)
   access.stored_wording(db, user, year, number) else example.wording
 }
 
-// Whether the example is in this year, and misses the point that it has there.
-pub fn misses(
-  db: State,
-  user: User,
-  year: Int,
-  edition: Edition,
-  number: Int,
-  example: Example,
-) -> Bool {
-  claim if facts.is_staff(user) {
-    result == facts.is_a_miss(db, year, edition, number, example)
-  }
-
-  purpose = access.stored_wording(db, user, year, number)?.purpose else example.wording.purpose
-  example.span.has(year) and not edition.suits(number, example, purpose)
-}
-
-// Those that differ from the usual wording, by year.
 pub fn special_by_year(db: State, user: User, number: Int, usual: Wording) -> Map<Int, Wording> {
   proved require facts.is_staff(user)
   claim every year: Int {

@@ -6,8 +6,9 @@ import form_state
 import router
 import ../../share/tax_year { Span, TaxYear }
 import ../../share/wording { Wording }
+import ../../src/example_years { Setting }
 import ../../src/examples { Details }
-import ../../src/incomes { Setting }
+import ../../src/incomes
 import ./correction_question { CorrectionDialog, correction_question, on_saving }
 import ./example_preview { Preview }
 import ./layout { Field, Shell }

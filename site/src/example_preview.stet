@@ -2,9 +2,9 @@
 import editing { Draft }
 import ../../share/tax_year { Span }
 import ../../share/wording { Wording }
+import ../../src/example_years { Setting }
 import ../../src/examples { Details }
 import ../../src/guide { YearChoice }
-import ../../src/incomes { Setting }
 import ./standings { Standing }
 import ./worked_example { WorkedExample }
 import ./year_picker { OutsideSpan, YearPicker }

@@ -5,8 +5,9 @@ import widgets/dialog
 import ../../share/figures { dollars }
 import ../../share/tax_year
 import ../../src/account
+import ../../src/example_years { Placement }
 import ../../src/examples { StaffExample }
-import ../../src/incomes { Placement }
+import ../../src/incomes
 import ./badges { PublishedBadge }
 import ./correction_question { CorrectionDialog, Question, correction_question }
 import ./layout { Shell, may }

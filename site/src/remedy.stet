@@ -5,7 +5,8 @@ import ../../share/figures { Income, dollars }
 import ../../share/purpose { Incomes }
 import ../../share/tax_year
 import ../../share/wording { Wording }
-import ../../src/incomes { Placement }
+import ../../src/example_years { Placement }
+import ../../src/incomes
 import ./correction_question { CorrectionDialog, correction_question, on_saving }
 import ./layout { AskBeforeLeaving }
 import ./origin { Origin }

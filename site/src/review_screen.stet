@@ -7,8 +7,8 @@ import ../../share/tax_year
 import ../../share/wording { typed_figures }
 import ../../share/working { work_out }
 import ../../src/account
+import ../../src/example_years { Placement }
 import ../../src/guide
-import ../../src/incomes { Placement }
 import ../../src/review { Item, MissCount, Report }
 import ./band_views { BandBar }
 import ./layout { Shell, may }

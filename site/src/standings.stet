@@ -6,8 +6,8 @@ import ../../share/correction { Effect, effect_of }
 import ../../share/figures { Income }
 import ../../share/tax_year { Span }
 import ../../share/wording { Version, Wording }
+import ../../src/example_years { Placement, Setting }
 import ../../src/examples { Details, StaffExample }
-import ../../src/incomes { Placement, Setting }
 
 // `income` is none only in an editor, until one has been typed.
 pub data Standing {

@@ -6,8 +6,9 @@ import ../../share/figures { Income }
 import ../../share/purpose { Aim, Purpose, Target }
 import ../../share/tax_year { Span }
 import ../../share/wording { Title, Version, Wording }
+import ../example_years { Placement }
 import ../examples { Details, StaffExample }
-import ../incomes { Placement }
+import ../incomes
 import ../review
 import ../wordings
 import ../years { Year }
