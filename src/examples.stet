@@ -162,7 +162,7 @@ export mutation save(
   claim if is_due and facts.office_owns_drafts(old db) { succeeds }
   claim if succeeds {
     has_row(db, number, sent.now, is_published)
-      and was_fixed(old db, db, number)
+      and all_years_fix_example(old db, db, number)
       and facts.keeps_others_wordings(old db, db, number)
       and corrections.were_made(old db, db, tx, number, notice)
   }
@@ -174,7 +174,7 @@ export mutation save(
     }
   }
 
-  claim if succeeds { fixing.only_fixed(old db, db) }
+  claim if succeeds { fixing.years_differ_only_by_fixing(old db, db) }
 
   saved = access.example(db, user, number, :write_examples)
   details = change.over(Details(saved))
@@ -255,12 +255,12 @@ export mutation publish(
   claim if is_due and facts.office_owns_drafts(old db) { succeeds }
   claim if succeeds {
     is_saved(db, StaffExample { ..seen.value, is_published: true })
-      and was_fixed(old db, db, its_number)
+      and all_years_fix_example(old db, db, its_number)
       and identical(db.wordings, (old db).wordings)
       and corrections.were_made(old db, db, tx, its_number, notice)
   }
 
-  claim if succeeds { fixing.only_fixed(old db, db) }
+  claim if succeeds { fixing.years_differ_only_by_fixing(old db, db) }
 
   (number, saved) = to_decide_on(db, user, seen)
   before = corrections.readings(db, number)
@@ -272,12 +272,18 @@ export mutation publish(
 
 // Whether the example was fixed in each published year that it's now published in, and the rest was
 // left alone.
-spec fn was_fixed(before: State, after: State, number: Int) -> Bool {
+spec fn all_years_fix_example(before: State, after: State, number: Int) -> Bool {
   example = after.examples.row(number) else return false
   after.examples.differs_only_at(before.examples, number)
     and identical(after.drafts, before.drafts)
     and every year: Int {
-      facts.fixes_one(number, example, year, before.published.row(year), after.published.row(year))
+      facts.year_fixes_example(
+        number,
+        example,
+        year,
+        before.published.row(year),
+        after.published.row(year),
+      )
     }
 }
 

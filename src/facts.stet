@@ -222,7 +222,7 @@ pub spec fn keeps_others_wordings(before: State, after: State, number: Int) -> B
 }
 
 // Whether a year is as it was, except that each example that's published in it is now fixed.
-pub spec fn fixes_all(db: State, year: Int, was: Edition?, now: Edition?) -> Bool {
+pub spec fn year_fixes_all_examples(db: State, year: Int, was: Edition?, now: Edition?) -> Bool {
   (some(earlier), some(later)) = (was, now) else return was is none and now is none
   later.rates == earlier.rates and later.incomes == earlier.incomes and every number: Int {
     if db.examples.row(number) is some(example)
@@ -235,8 +235,8 @@ pub spec fn fixes_all(db: State, year: Int, was: Edition?, now: Edition?) -> Boo
   }
 }
 
-// The same for just one example.
-pub spec fn fixes_one(
+// Whether a year is as it was, except that this example is now fixed if it's published there.
+pub spec fn year_fixes_example(
   number: Int,
   example: Example,
   year: Int,

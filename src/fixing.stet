@@ -9,8 +9,10 @@ import ./state { Edition, Example, State }
 
 // For a year that's being published.
 pub fn with_incomes_fixed(db: State, year: Int, edition: Edition) -> Edition {
-  claim facts.fixes_all(db, year, edition, result)
-  claim rules.only_fixes(db.examples, edition, result)  // for the proof of `State.rules`
+  claim facts.year_fixes_all_examples(db, year, edition, result)
+
+  // for the proof of `State.rules`
+  claim rules.differs_only_by_fixing(db.examples, edition, result)
 
   var going_out = copy edition
   examples = db.examples.all().to_list()
@@ -40,16 +42,22 @@ spec fn has_number(examples: [(Int, Example)], wanted: Int) -> Bool {
 // For an example that has just been published or saved.
 pub fn fix_in_published_years(edit db: State, number: Int, example: Example) {
   proved require db.examples.row(number) == example
-  claim only_fixed(old db, db)
+  claim years_differ_only_by_fixing(old db, db)
   claim every year: Int {
-    facts.fixes_one(number, example, year, (old db).published.row(year), db.published.row(year))
+    facts.year_fixes_example(
+      number,
+      example,
+      year,
+      (old db).published.row(year),
+      db.published.row(year),
+    )
   }
 
   years = db.published.all().keys()
   for done, year in years {
     invariant every other: Int {
       if years[..done].has(other) {
-        facts.fixes_one(
+        facts.year_fixes_example(
           number,
           example,
           other,
@@ -69,10 +77,15 @@ pub fn fix_in_published_years(edit db: State, number: Int, example: Example) {
   }
 }
 
-// This follows from `facts.fixes_one`, and is in the form that the proof of `State.rules` needs.
-pub spec fn only_fixed(before: State, after: State) -> Bool {
+// This follows from `facts.year_fixes_example`, and is in the form that the proof of `State.rules`
+// needs.
+pub spec fn years_differ_only_by_fixing(before: State, after: State) -> Bool {
   every year: Int {
     after.published.row(year) is none
-      or rules.only_fixes(after.examples, before.published.row(year), after.published.row(year))
+      or rules.differs_only_by_fixing(
+        after.examples,
+        before.published.row(year),
+        after.published.row(year),
+      )
   }
 }

@@ -1,4 +1,5 @@
 // The questions that `State.rules` asks about a change, given the State before and after it.
+// They're in the same order as there, under the numbers of the rules in NOTES.md.
 import server/private_rows { Private, Reader }
 import server/saved_state { Tx }
 import server/store
@@ -11,183 +12,13 @@ import ./state { Action, Edition, Event, Example, Particulars, State, office }
 
 pub type Examples = store.Table<Int, Example>
 
-// Starting, publishing, withdrawing or deleting a year counts as changing its rates.
-pub fn rates_are_unchanged(before: State, after: State, reader: Reader) -> Bool {
-  all_edition_changes(before, after, reader, (_, was, now) => was?.rates == now?.rates)
-}
+// ## Rules with no number: examples that are added or deleted
 
-pub fn rate_changes_are_recorded(before: State, after: State, reader: Reader) -> Bool {
-  all_edition_changes(before, after, reader, (year, was, now) => {
-    was?.rates == now?.rates or after.history.count_under(year) > before.history.count_under(year)
+pub fn numbers_are_never_reused(before: State, after: State) -> Bool {
+  (last_before, last_after) = (before.last_example_number, after.last_example_number)
+  last_before <= last_after and after.examples.all_changes(before.examples, (number, was, _) => {
+    was is not none or last_before < number <= last_after
   })
-}
-
-// A new entry says who did what and when, and is the only one that the change adds to its year.
-pub fn new_entries_are_true(before: State, after: State, reader: Reader, tx: Tx) -> Bool {
-  after.history.all_changes(before.history, ((year, _), was, now) => {
-    (none, some(entry)) = (was, now) else return true
-    (action, rates) = what_happened(before, after, reader, year) else return false
-    entry.read(reader) == Event { at: tx.now, user_id: tx.user_id, action, rates }
-      and after.history.count_under(year) == before.history.count_under(year) + 1
-  })
-}
-
-// Returns none if the year's rates and status are as they were, or no action would explain them.
-fn what_happened(before: State, after: State, reader: Reader, year: Int) -> (Action, Rates)? {
-  published = (before.published.get(year), after.published.get(year))
-  drafts = (opened(before.drafts.get(year), reader), opened(after.drafts.get(year), reader))
-  match (published, drafts) {
-    ((none, some(now)), _) => (:published, now.rates)
-    ((some(_), none), (_, some(now))) => (:withdrew, now.rates)
-    (_, (none, some(now))) => (:started, now.rates)
-    (_, (some(was), some(now))) if was.rates != now.rates => (:changed, now.rates)
-    (_, (some(was), none)) => (:deleted, was.rates)
-    else => none
-  }
-}
-
-pub fn years_are_published_as_drafted(before: State, after: State, reader: Reader) -> Bool {
-  after.published.all_changes(before.published, (year, was, now) => match (was, now) {
-    (none, some(_)) => only_fixes(before.examples, opened(before.drafts.get(year), reader), now)
-    (some(earlier), some(later)) => earlier.rates == later.rates
-    (_, none) => true
-  })
-}
-
-// This includes their incomes and wording for each year, though incomes may come and go with a
-// whole year, and wording may go with one.
-pub fn examples_are_unchanged(before: State, after: State, reader: Reader) -> Bool {
-  same_incomes = all_edition_changes(before, after, reader, (_, was, now) => {
-    (some(earlier), some(later)) = (was, now) else return true
-    has_same_incomes(before.examples, earlier, later)
-  })
-
-  same_wordings = after.wordings.all_changes(before.wordings, ((year, _), _, now) => {
-    now is none and not has_year(after, year)
-  })
-
-  same_incomes and same_wordings and after.examples.all_changes(before.examples, (_, _, _) => false)
-}
-
-// A withdrawn year keeps all that it had. A new one has the incomes of the latest published year
-// before it, and so none of a draft's. None of them is fixed yet.
-pub fn drafts_begin_from_published(before: State, after: State, reader: Reader) -> Bool {
-  after.drafts.all_changes(before.drafts, (year, was, now) => {
-    (none, some(draft)) = (was, opened(now, reader)) else return true
-    if before.published.get(year) is some(withdrawn) { return draft == withdrawn }
-    if not draft.fixed.is_empty() { return false }
-    previous = before.published.all().before(year).keys().max() else return draft.incomes.is_empty()
-    draft.incomes == before.published.get(previous)?.incomes
-  })
-}
-
-// So a year can't be given another's incomes in bulk.
-pub fn incomes_are_set_singly(before: State, after: State, reader: Reader) -> Bool {
-  all_edition_changes(before, after, reader, (year, was, now) => {
-    (some(earlier), some(later)) = (was, now) else return true
-    later.incomes.all((number, income) => {
-      if earlier.incomes.get(number) == income { return true }
-      makes_its_point(after, reader, year, later, number)
-        and later.incomes.all(
-          (other, chosen) => other == number or earlier.incomes.get(other) == chosen
-        )
-    })
-  })
-}
-
-// Whichever of a year and an example is published second fixes the example's income in that year.
-// So does moving a published example's first or last year to take it in.
-pub fn publishing_fixes_incomes(before: State, after: State) -> Bool {
-  by_year = after.published.all_changes(before.published, (year, was, now) => {
-    (none, some(edition)) = (was, now) else return true
-    after.examples.all()
-      .to_list()
-      .all(((number, example)) => not example.is_published_in(year) or edition.fixed.has(number))
-  })
-
-  by_example = after.examples.all_changes(before.examples, (number, was, now) => {
-    after.published.all().keys().all(year => {
-      goes_out(was, year) or not goes_out(now, year) or is_fixed_in(after, year, number)
-    })
-  })
-
-  by_year and by_example
-}
-
-fn goes_out(example: Example?, year: Int) -> Bool {
-  example is some(it) and it.is_published_in(year)
-}
-
-fn is_fixed_in(db: State, year: Int, number: Int) -> Bool {
-  db.published.get(year) is some(edition) and edition.fixed.has(number)
-}
-
-// An income is fixed at what it was, and stays fixed while its example exists. Only a choice of
-// that one income can change it. The rules above cover a year that's being published or withdrawn.
-pub fn fixed_incomes_stay(before: State, after: State, reader: Reader) -> Bool {
-  all_edition_changes(before, after, reader, (year, was, now) => {
-    (some(earlier), some(later)) = (was, now) else return true
-    earlier.fixed.all((number, _) => later.fixed.has(number) or not after.examples.has(number))
-      and later.fixed.all((number, _) => {
-        keeps_income(after.examples, earlier, later, number)
-          or (makes_its_point(after, reader, year, later, number)
-            and is_one_choice(earlier, later, number))
-      })
-  })
-}
-
-// A year that has no income of its own has the usual one in `examples`.
-fn keeps_income(examples: Examples, earlier: Edition, later: Edition, number: Int) -> Bool {
-  if earlier.own_income(number) is some(own) { return later.own_income(number) == own }
-  later.own_income(number) == examples.get(number)?.usual_income
-}
-
-fn makes_its_point(db: State, reader: Reader, year: Int, edition: Edition, number: Int) -> Bool {
-  example = db.examples.get(number) else return false
-  wording = opened(db.wordings.get((year, number)), reader)?.wording else example.wording
-  edition.suits(number, example, wording.purpose)
-}
-
-fn is_one_choice(earlier: Edition, later: Edition, number: Int) -> Bool {
-  later.fixed.all((other, _) => {
-    other == number or later.own_income(other) == earlier.own_income(other)
-  })
-}
-
-// More of them may have been fixed.
-fn has_same_incomes(examples: Examples, earlier: Edition, later: Edition) -> Bool {
-  earlier.incomes == later.incomes
-    and earlier.fixed.all((number, _) => later.fixed.has(number))
-    and later.fixed.all((number, _) => keeps_income(examples, earlier, later, number))
-}
-
-pub fn only_fixes(examples: Examples, was: Edition?, now: Edition?) -> Bool {
-  (some(earlier), some(later)) = (was, now) else return false
-  earlier.rates == later.rates and has_same_incomes(examples, earlier, later)
-}
-
-// A change to a year leaves the other years and the examples alone, so it can't carry a draft's
-// figures there. Fixing incomes, or clearing a deleted example's, doesn't count, since that gives
-// no example a new figure.
-pub fn years_change_alone(before: State, after: State, reader: Reader) -> Bool {
-  all_edition_changes(before, after, reader, (year, was, now) => {
-    only_fixes(after.examples, was, now)
-      or only_forgets(after, was, now)
-      or (after.examples.all_changes(before.examples, (_, _, _) => false)
-        and all_edition_changes(before, after, reader, (other, _, _) => other == year))
-  })
-}
-
-fn only_forgets(after: State, was: Edition?, now: Edition?) -> Bool {
-  (some(earlier), some(later)) = (was, now) else return false
-  earlier.rates == later.rates
-    and only_loses_deleted(after, earlier.incomes, later.incomes)
-    and only_loses_deleted(after, earlier.fixed, later.fixed)
-}
-
-fn only_loses_deleted(after: State, earlier: Map<Int, Income>, later: Map<Int, Income>) -> Bool {
-  later.all((number, income) => earlier.get(number) == income)
-    and earlier.all((number, _) => later.has(number) or not after.examples.has(number))
 }
 
 pub fn deleted_examples_leave_no_income(before: State, after: State, reader: Reader) -> Bool {
@@ -229,7 +60,176 @@ fn no_year_has_wording(db: State, number: Int) -> Bool {
     and not db.drafts.all().keys().any(year => db.wordings.has((year, number)))
 }
 
-fn has_year(db: State, year: Int) -> Bool { db.published.has(year) or db.drafts.has(year) }
+// ## Rule 4: only technical staff change rates
+
+// Starting, publishing, withdrawing or deleting a year counts as changing its rates.
+pub fn rates_are_unchanged(before: State, after: State, reader: Reader) -> Bool {
+  all_edition_changes(before, after, reader, (_, was, now) => was?.rates == now?.rates)
+}
+
+// ## Rule 5: a draft's figures stay in their year
+
+// A withdrawn year keeps all that it had. A new one has the incomes of the latest published year
+// before it, and so none of a draft's. None of them is fixed yet.
+pub fn drafts_begin_from_published(before: State, after: State, reader: Reader) -> Bool {
+  after.drafts.all_changes(before.drafts, (year, was, now) => {
+    (none, some(draft)) = (was, opened(now, reader)) else return true
+    if before.published.get(year) is some(withdrawn) { return draft == withdrawn }
+    if not draft.fixed.is_empty() { return false }
+    previous = before.published.all().before(year).keys().max() else return draft.incomes.is_empty()
+    draft.incomes == before.published.get(previous)?.incomes
+  })
+}
+
+// So a year can't be given another's incomes in bulk.
+pub fn incomes_are_set_singly(before: State, after: State, reader: Reader) -> Bool {
+  all_edition_changes(before, after, reader, (year, was, now) => {
+    (some(earlier), some(later)) = (was, now) else return true
+    later.incomes.all((number, income) => {
+      if earlier.incomes.get(number) == income { return true }
+      makes_its_point(after, reader, year, later, number)
+        and later.incomes.all(
+          (other, chosen) => other == number or earlier.incomes.get(other) == chosen
+        )
+    })
+  })
+}
+
+// A change to a year leaves the other years and the examples alone, so it can't carry a draft's
+// figures there. Fixing incomes, or clearing a deleted example's, doesn't count, since that gives
+// no example a new figure.
+pub fn years_change_alone(before: State, after: State, reader: Reader) -> Bool {
+  all_edition_changes(before, after, reader, (year, was, now) => {
+    differs_only_by_fixing(after.examples, was, now)
+      or differs_only_by_deleting(after, was, now)
+      or (after.examples.all_changes(before.examples, (_, _, _) => false)
+        and all_edition_changes(before, after, reader, (other, _, _) => other == year))
+  })
+}
+
+// Whether a year is as it was, but for the incomes of examples that have been deleted.
+fn differs_only_by_deleting(after: State, was: Edition?, now: Edition?) -> Bool {
+  (some(earlier), some(later)) = (was, now) else return false
+  earlier.rates == later.rates
+    and only_loses_deleted(after, earlier.incomes, later.incomes)
+    and only_loses_deleted(after, earlier.fixed, later.fixed)
+}
+
+fn only_loses_deleted(after: State, earlier: Map<Int, Income>, later: Map<Int, Income>) -> Bool {
+  later.all((number, income) => earlier.get(number) == income)
+    and earlier.all((number, _) => later.has(number) or not after.examples.has(number))
+}
+
+// ## Rule 7: what's published is the draft
+
+pub fn years_are_published_as_drafted(before: State, after: State, reader: Reader) -> Bool {
+  after.published.all_changes(before.published, (year, was, now) => match (was, now) {
+    (none, some(_)) =>
+      differs_only_by_fixing(before.examples, opened(before.drafts.get(year), reader), now)
+    (some(earlier), some(later)) => earlier.rates == later.rates
+    (_, none) => true
+  })
+}
+
+// ## Rule 8: the history
+
+pub fn rate_changes_are_recorded(before: State, after: State, reader: Reader) -> Bool {
+  all_edition_changes(before, after, reader, (year, was, now) => {
+    was?.rates == now?.rates or after.history.count_under(year) > before.history.count_under(year)
+  })
+}
+
+// A new entry says who did what and when, and is the only one that the change adds to its year.
+pub fn new_entries_are_true(before: State, after: State, reader: Reader, tx: Tx) -> Bool {
+  after.history.all_changes(before.history, ((year, _), was, now) => {
+    (none, some(entry)) = (was, now) else return true
+    (action, rates) = what_happened(before, after, reader, year) else return false
+    entry.read(reader) == Event { at: tx.now, user_id: tx.user_id, action, rates }
+      and after.history.count_under(year) == before.history.count_under(year) + 1
+  })
+}
+
+// Returns none if the year's rates and status are as they were, or no action would explain them.
+fn what_happened(before: State, after: State, reader: Reader, year: Int) -> (Action, Rates)? {
+  published = (before.published.get(year), after.published.get(year))
+  drafts = (opened(before.drafts.get(year), reader), opened(after.drafts.get(year), reader))
+  match (published, drafts) {
+    ((none, some(now)), _) => (:published, now.rates)
+    ((some(_), none), (_, some(now))) => (:withdrew, now.rates)
+    (_, (none, some(now))) => (:started, now.rates)
+    (_, (some(was), some(now))) if was.rates != now.rates => (:changed, now.rates)
+    (_, (some(was), none)) => (:deleted, was.rates)
+    else => none
+  }
+}
+
+// ## Rule 9: only writers change examples
+
+// This includes their incomes and wording for each year, though incomes may come and go with a
+// whole year, and wording may go with one.
+pub fn examples_are_unchanged(before: State, after: State, reader: Reader) -> Bool {
+  same_incomes = all_edition_changes(before, after, reader, (_, was, now) => {
+    (some(earlier), some(later)) = (was, now) else return true
+    keeps_all_incomes(before.examples, earlier, later)
+  })
+
+  same_wordings = after.wordings.all_changes(before.wordings, ((year, _), _, now) => {
+    now is none and not has_year(after, year)
+  })
+
+  same_incomes and same_wordings and after.examples.all_changes(before.examples, (_, _, _) => false)
+}
+
+// ## Rule 11: fixed incomes
+
+// Whichever of a year and an example is published second fixes the example's income in that year.
+// So does moving a published example's first or last year to take it in.
+pub fn publishing_fixes_incomes(before: State, after: State) -> Bool {
+  by_year = after.published.all_changes(before.published, (year, was, now) => {
+    (none, some(edition)) = (was, now) else return true
+    after.examples.all()
+      .to_list()
+      .all(((number, example)) => not example.is_published_in(year) or edition.fixed.has(number))
+  })
+
+  by_example = after.examples.all_changes(before.examples, (number, was, now) => {
+    after.published.all().keys().all(year => {
+      goes_out(was, year) or not goes_out(now, year) or is_fixed_in(after, year, number)
+    })
+  })
+
+  by_year and by_example
+}
+
+fn goes_out(example: Example?, year: Int) -> Bool {
+  example is some(it) and it.is_published_in(year)
+}
+
+fn is_fixed_in(db: State, year: Int, number: Int) -> Bool {
+  db.published.get(year) is some(edition) and edition.fixed.has(number)
+}
+
+// An income is fixed at what it was, and stays fixed while its example exists. Only a choice of
+// that one income can change it. Rules 5 and 7 cover a year that's being published or withdrawn.
+pub fn fixed_incomes_stay(before: State, after: State, reader: Reader) -> Bool {
+  all_edition_changes(before, after, reader, (year, was, now) => {
+    (some(earlier), some(later)) = (was, now) else return true
+    earlier.fixed.all((number, _) => later.fixed.has(number) or not after.examples.has(number))
+      and later.fixed.all((number, _) => {
+        keeps_income(after.examples, earlier, later, number)
+          or (makes_its_point(after, reader, year, later, number)
+            and is_one_choice(earlier, later, number))
+      })
+  })
+}
+
+fn is_one_choice(earlier: Edition, later: Edition, number: Int) -> Bool {
+  later.fixed.all((other, _) => {
+    other == number or later.own_income(other) == earlier.own_income(other)
+  })
+}
+
+// ## Rule 13: corrections
 
 // Besides its rates, which can't change, a published year's examples are just what these three
 // tables give.
@@ -364,12 +364,7 @@ fn reading(db: State, reader: Reader, year: Int, number: Int) -> Version? {
   Version { wording, income: edition.income_of(number, example) }
 }
 
-pub fn numbers_are_never_reused(before: State, after: State) -> Bool {
-  (last_before, last_after) = (before.last_example_number, after.last_example_number)
-  last_before <= last_after and after.examples.all_changes(before.examples, (number, was, _) => {
-    was is not none or last_before < number <= last_after
-  })
-}
+// ## For `State.invariants`
 
 // Only a row that's added can break this.
 pub fn years_have_one_status(before: State, after: State) -> Bool {
@@ -385,6 +380,8 @@ pub fn years_have_one_status(before: State, after: State) -> Bool {
   not_drafts and not_published
 }
 
+// ## What several rules ask
+
 // Tests each year that was added, edited or removed, whether it's published or a draft.
 fn all_edition_changes(
   before: State,
@@ -397,5 +394,32 @@ fn all_edition_changes(
       is_allowed(year, opened(was, reader), opened(now, reader))
     })
 }
+
+// Whether a year has the same rates, and gives each example the same income.
+pub fn differs_only_by_fixing(examples: Examples, was: Edition?, now: Edition?) -> Bool {
+  (some(earlier), some(later)) = (was, now) else return false
+  earlier.rates == later.rates and keeps_all_incomes(examples, earlier, later)
+}
+
+// More of them may have been fixed.
+fn keeps_all_incomes(examples: Examples, earlier: Edition, later: Edition) -> Bool {
+  earlier.incomes == later.incomes
+    and earlier.fixed.all((number, _) => later.fixed.has(number))
+    and later.fixed.all((number, _) => keeps_income(examples, earlier, later, number))
+}
+
+// A year that has no income of its own has the usual one in `examples`.
+fn keeps_income(examples: Examples, earlier: Edition, later: Edition, number: Int) -> Bool {
+  if earlier.own_income(number) is some(own) { return later.own_income(number) == own }
+  later.own_income(number) == examples.get(number)?.usual_income
+}
+
+fn makes_its_point(db: State, reader: Reader, year: Int, edition: Edition, number: Int) -> Bool {
+  example = db.examples.get(number) else return false
+  wording = opened(db.wordings.get((year, number)), reader)?.wording else example.wording
+  edition.suits(number, example, wording.purpose)
+}
+
+fn has_year(db: State, year: Int) -> Bool { db.published.has(year) or db.drafts.has(year) }
 
 fn opened<T: Copy + Owned>(row: Private<T>?, reader: Reader) -> T? { (try row).read(reader) }

@@ -132,8 +132,9 @@ pub State is saved_state.Stored {
   keeps_jobs = true
   staff_role = Role.admin.rank()  // Only admins can call an export that takes `Staff`.
 
-  // This runs after every change, whichever mutation, job or sign-up made it. If a rule is broken,
-  // nothing is saved. To add a rule, copy one of these, and test it in state.tests.
+  // This runs after every change, and if a rule is broken, nothing is saved. `keeps_rule` makes
+  // that check, and the `proved require` after it proves that no mutation can fail it. The numbers
+  // are those in NOTES.md, and rules.stet has the same sections. state.tests breaks each rule.
   fn rules(before: State, after: State, edit tx: saved_state.Tx) {
     // A new table won't compile until it's listed here. Give it a rule, or write `name: _`.
     State {
@@ -150,106 +151,164 @@ pub State is saved_state.Stored {
 
     reader = private_rows.read_as(office)
 
+    // ## Rules with no number
+
     may_set_names = tx.role == Role.admin.rank()
       or names.all_changes(before.names, (member_id, _, _) => member_id == tx.user_id)
     tx.guard_rule("only an admin can set someone else's name", may_set_names)
 
-    may_set_rates =
-      tx.role == Role.technical.rank() or rules.rates_are_unchanged(before, after, reader)
-    kept_rates = tx.keeps_rule("only technical staff can change rates", may_set_rates)
-    proved require kept_rates
+    numbers_are_new = tx.keeps_rule(
+      "an example's number is never used again",
+      rules.numbers_are_never_reused(before, after),
+    )
+    proved require numbers_are_new
 
-    as_drafted = rules.years_are_published_as_drafted(before, after, reader)
-    kept_as_drafted = tx.keeps_rule("a published year has the rates of its draft", as_drafted)
-    proved require kept_as_drafted
+    no_income_is_left = tx.keeps_rule(
+      "a deleted example leaves no income behind",
+      rules.deleted_examples_leave_no_income(before, after, reader),
+    )
+    proved require no_income_is_left
 
-    is_recorded = rules.rate_changes_are_recorded(before, after, reader)
-    kept_recorded = tx.keeps_rule("every change of rates is recorded", is_recorded)
-    proved require kept_recorded
+    no_wording_is_left = tx.keeps_rule(
+      "a wording goes with its year or its example",
+      rules.wordings_have_a_year_and_an_example(before, after),
+    )
+    proved require no_wording_is_left
 
-    is_true = rules.new_entries_are_true(before, after, reader, tx)
-    kept_true = tx.keeps_rule("a history entry says just what happened", is_true)
-    proved require kept_true
+    // ## Rule 4: only technical staff change rates
 
-    is_fixed = history.all_old_rows(before.history, _ => false)
-    kept_fixed = tx.keeps_rule("the history never changes", is_fixed)
-    proved require kept_fixed
+    may_change_rates = tx.keeps_rule(
+      "only technical staff can change rates",
+      tx.role == Role.technical.rank() or rules.rates_are_unchanged(before, after, reader),
+    )
+    proved require may_change_rates
 
-    may_write = tx.role == Role.writer.rank() or rules.examples_are_unchanged(before, after, reader)
-    kept_examples = tx.keeps_rule("only writers can change examples", may_write)
-    proved require kept_examples
+    // ## Rule 5: a draft's figures stay in their year
+    // hidden_drafts.stet proves that no query sends them to a visitor.
 
-    from_published = rules.drafts_begin_from_published(before, after, reader)
-    kept_from_published = tx.keeps_rule("a draft begins with what was published", from_published)
-    proved require kept_from_published
+    drafts_begin_from_published = tx.keeps_rule(
+      "a draft begins with what was published",
+      rules.drafts_begin_from_published(before, after, reader),
+    )
+    proved require drafts_begin_from_published
 
-    set_singly = rules.incomes_are_set_singly(before, after, reader)
-    kept_singly = tx.keeps_rule("incomes are set one at a time, and make their point", set_singly)
-    proved require kept_singly
+    incomes_are_set_singly = tx.keeps_rule(
+      "incomes are set one at a time, and make their point",
+      rules.incomes_are_set_singly(before, after, reader),
+    )
+    proved require incomes_are_set_singly
 
-    is_fixing = rules.publishing_fixes_incomes(before, after)
-    kept_fixing = tx.keeps_rule("publishing fixes the incomes that go out", is_fixing)
-    proved require kept_fixing
+    years_change_alone = tx.keeps_rule(
+      "a change to one year leaves the rest alone",
+      rules.years_change_alone(before, after, reader),
+    )
+    proved require years_change_alone
 
-    stay_fixed = rules.fixed_incomes_stay(before, after, reader)
-    kept_staying = tx.keeps_rule("a fixed income stays until another is chosen", stay_fixed)
-    proved require kept_staying
+    // ## Rule 7: what's published is the draft
 
-    is_alone = rules.years_change_alone(before, after, reader)
-    kept_alone = tx.keeps_rule("a change to one year leaves the rest alone", is_alone)
-    proved require kept_alone
+    published_as_drafted = tx.keeps_rule(
+      "a published year has the rates of its draft",
+      rules.years_are_published_as_drafted(before, after, reader),
+    )
+    proved require published_as_drafted
 
-    is_cleared = rules.deleted_examples_leave_no_income(before, after, reader)
-    kept_cleared = tx.keeps_rule("a deleted example leaves no income behind", is_cleared)
-    proved require kept_cleared
+    // ## Rule 8: the history
 
-    are_placed = rules.wordings_have_a_year_and_an_example(before, after)
-    kept_placed = tx.keeps_rule("a wording goes with its year or its example", are_placed)
-    proved require kept_placed
+    history_is_complete = tx.keeps_rule(
+      "every change of rates is recorded",
+      rules.rate_changes_are_recorded(before, after, reader),
+    )
+    proved require history_is_complete
 
-    is_open = rules.readings_change_with_a_correction(before, after, reader)
-    kept_open = tx.keeps_rule("a published year only changes with a correction", is_open)
-    proved require kept_open
+    history_is_true = tx.keeps_rule(
+      "a history entry says just what happened",
+      rules.new_entries_are_true(before, after, reader, tx),
+    )
+    proved require history_is_true
 
-    // That only looks at the rows that changed. This says the same of every year and example.
+    history_never_changes =
+      tx.keeps_rule("the history never changes", history.all_old_rows(before.history, _ => false))
+    proved require history_never_changes
+
+    // ## Rule 9: only writers change examples
+
+    may_change_examples = tx.keeps_rule(
+      "only writers can change examples",
+      tx.role == Role.writer.rank() or rules.examples_are_unchanged(before, after, reader),
+    )
+    proved require may_change_examples
+
+    // ## Rule 11: fixed incomes
+    // Fixed wording is in the claims of `examples.save` and `wordings.set`.
+
+    publishing_fixes_incomes = tx.keeps_rule(
+      "publishing fixes the incomes that go out",
+      rules.publishing_fixes_incomes(before, after),
+    )
+    proved require publishing_fixes_incomes
+
+    fixed_incomes_stay = tx.keeps_rule(
+      "a fixed income stays until another is chosen",
+      rules.fixed_incomes_stay(before, after, reader),
+    )
+    proved require fixed_incomes_stay
+
+    // ## Rule 13: corrections
+
+    examples_are_corrected = tx.keeps_rule(
+      "a published year only changes with a correction",
+      rules.readings_change_with_a_correction(before, after, reader),
+    )
+    proved require examples_are_corrected
+
+    comparisons_are_corrected = tx.keeps_rule(
+      "a comparison only comes or goes with a correction",
+      rules.comparisons_change_with_a_correction(before, after),
+    )
+    proved require comparisons_are_corrected
+
+    // Those two only look at the rows that changed. These say the same of every year and example,
+    // and never run. The `if` leaves out a change that skips its proof, as `keeps_rule` does by
+    // itself. Only state.tests makes such changes, since it breaks the rules on purpose.
     if not tx.skips_proof {
       proved require facts.nothing_changed_unseen(before, after)
-    }
-
-    is_noted = rules.comparisons_change_with_a_correction(before, after)
-    kept_noted = tx.keeps_rule("a comparison only comes or goes with a correction", is_noted)
-    proved require kept_noted
-
-    if not tx.skips_proof {
       proved require facts.no_comparison_changed_unseen(before, after)
     }
 
-    is_announced = rules.reissues_are_corrections(before, after, reader)
-    kept_announced = tx.keeps_rule("a year that's published again says so", is_announced)
-    proved require kept_announced
+    reissues_are_corrected = tx.keeps_rule(
+      "a year that's published again says so",
+      rules.reissues_are_corrections(before, after, reader),
+    )
+    proved require reissues_are_corrected
 
-    are_true = rules.new_corrections_are_true(before, after, reader, tx)
-    kept_corrections_true = tx.keeps_rule("a correction says just what was done", are_true)
-    proved require kept_corrections_true
+    corrections_are_true = tx.keeps_rule(
+      "a correction says just what was done",
+      rules.new_corrections_are_true(before, after, reader, tx),
+    )
+    proved require corrections_are_true
 
-    are_lasting = corrections.all_old_rows(before.corrections, _ => false)
-    kept_lasting = tx.keeps_rule("a correction is never altered or removed", are_lasting)
-    proved require kept_lasting
+    // ## Rule 14: corrections last
 
-    is_unused = rules.numbers_are_never_reused(before, after)
-    kept_unused = tx.keeps_rule("an example's number is never used again", is_unused)
-    proved require kept_unused
+    corrections_never_change = tx.keeps_rule(
+      "a correction is never altered or removed",
+      corrections.all_old_rows(before.corrections, _ => false),
+    )
+    proved require corrections_never_change
   }
 
+  // These have to be true of all the rows, so a start also tests those that another build saved.
   fn invariants(before: State, after: State, edit checks: saved_state.Checks) {
-    one_status = rules.years_have_one_status(before, after)
-    kept_one_status = checks.keeps_rule("no year is both a draft and published", one_status)
-    proved require kept_one_status
+    years_have_one_status = checks.keeps_rule(
+      "no year is both a draft and published",
+      rules.years_have_one_status(before, after),
+    )
+    proved require years_have_one_status
 
     // Neither the staff nor the rules above could look inside any other draft.
-    is_owned =
-      after.drafts.all_new_values(before.drafts, row => row.owner, owner => owner == office)
-    kept_owned = checks.keeps_rule("the office owns every draft", is_owned)
-    proved require kept_owned
+    office_owns_drafts = checks.keeps_rule(
+      "the office owns every draft",
+      after.drafts.all_new_values(before.drafts, row => row.owner, owner => owner == office),
+    )
+    proved require office_owns_drafts
   }
 }

@@ -127,7 +127,12 @@ export mutation publish(user: User, edit db: State, edit tx: Tx, seen: Seen<Year
   spec its_year = seen.value.year
   claim succeeds == (is_up_to_date(old db, user, seen.value) and seen.value.is_draft)
   claim if succeeds {
-    facts.fixes_all(db, its_year, facts.draft(old db, its_year), db.published.row(its_year))
+    facts.year_fixes_all_examples(
+      db,
+      its_year,
+      facts.draft(old db, its_year),
+      db.published.row(its_year),
+    )
   }
 
   claim facts.only_year_changed(old db, db, its_year)
