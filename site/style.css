@@ -47,4 +47,3 @@ h1 .badge { font-family: var(--font-sans); letter-spacing: normal; vertical-alig
 .sign-in-again[open] { display: grid; gap: 1rem }
 .sign-in-again > .row { order: -1 }
 .sign-in-again::backdrop { background: var(--background) }
-fieldset[name=code] { display: contents }

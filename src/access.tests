@@ -6,7 +6,6 @@ import ../share/bands { Rates, new_scale, old_scale }
 import ../share/purpose { Aim }
 import ../share/tax_year { Span, TaxYear }
 import ../share/wording { Prose, Version, Wording }
-import ./account { joined }
 import ./corrections
 import ./examples { Details }
 import ./guide
@@ -141,7 +140,7 @@ const for_staff = """
 // This is called for each of two users, on one server. If the test can't make an export work, it
 // prints a line to add here, and a release waits for that.
 fn set_up_users(name: Str) -> Customer {
-  (user, signed_out, admin) = (joined(name), joined("old-{name}"), signed_in("admin"))
+  (user, signed_out, admin) = (invited(name).0, invited("old-{name}").0, signed_in("admin"))
   expect signed_out.post("/_calls/sign_out", "").status() == 204
   ((writer, _), (leaver, leaver_id)) =
     (invited("writer-{name}", :writer), invited("left-{name}", :technical))
