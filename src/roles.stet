@@ -3,7 +3,7 @@
 
 pub type Role = reader | writer | technical | admin
 
-// The gap is for roles that you add later, since a saved rank can't change its meaning.
+// A saved rank can't change its meaning, so the gap leaves room for more roles.
 pub table Role.rank(self) -> Int {
   :reader    => 0
   :writer    => 1
