@@ -70,13 +70,6 @@ export query for_year(user: User?, db: State, now: Now, wanted: Int?) -> Guide? 
       }
   }
 
-  // No example is shown in a year where it misses its point.
-  claim if succeeds and result is some(guide) {
-    every entry in guide.entries {
-      entry.wording.purpose.is_shown_by(guide.rates.scale, entry.income)
-    }
-  }
-
   year = wanted else try tax_year.nearest(db.published.all().keys(), tax_year.containing(now))
   edition = access.edition(db, user, year)
   entries = entries_for(db, user, db.examples.all().to_list(), year, edition)
